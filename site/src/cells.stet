@@ -1,0 +1,22 @@
+// A text is a list of cells, so that each character can remember whether it was set by hand.
+import ./signs { Sign, is_settable }
+
+// `hand` is the sign that the editor chose, if this character is part of one.
+pub data Cell { char: Char, hand: Sign? = none }
+
+// The cleanup must leave a protected cell just as it is.
+pub fn is_protected(cell: Cell) -> Bool { cell.hand is not none or not is_settable(cell.char) }
+
+pub fn cells_of(text: Str, hand: Sign? = none) -> List<Cell> {
+  var cells = List<Cell>()
+  for char in text.chars { cells.push(Cell { char, hand }) }
+  cells
+}
+
+pub fn text_of(cells: [Cell]) -> Text {
+  var text = ""
+  for cell in cells { text.push_char(cell.char) }
+  text
+}
+
+test "any text comes back from its cells" (text: Text) { expect text_of(cells_of(text)) == text }

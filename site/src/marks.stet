@@ -1,0 +1,31 @@
+// A mark is a stretch of punctuation together with what it means. No meaning depends on a style.
+import ./signs { Sign }
+
+pub type Apostrophe = inside | leading | trailing
+
+// Why two words should stay on one line.
+pub type Tie = title | unit | reference | given
+
+// A quotation's depth is 0 unless it's inside another.
+pub type Role =
+  | opening(depth: Int)
+  | resuming(depth: Int)
+  | closing(depth: Int)
+  | stray(Sign)
+  | apostrophe(Apostrophe)
+  | feet
+  | inches
+  | hyphen
+  | range
+  | minus
+  | pause
+  | broken_off
+  | lead_in
+  | ellipsis
+  | tie(Tie)
+  | thin_gap
+  | colon_gap
+  | by_hand(Sign)
+
+// It covers the cells from `start` up to `end`. That's none at all where a space is missing.
+pub data Mark { start: Int, end: Int, role: Role, is_guess: Bool = false }
