@@ -1,137 +1,97 @@
-// Finds each character that looks like a quotation mark, and says what its neighbors suggest.
-// What they leave in doubt is settled in nesting.stet, which sees the whole quotation.
+// Lists the characters that look like quotation marks, and looks ahead in that list.
+import unicode
 import ./cells { Cell }
-import ./context {
-  Side, char_at, is_alphanumeric, is_letter, run_start, side_after, side_before, word_from,
-  word_until,
-}
-import ./marks { Role }
-import ./signs { Sign }
+import ./context { char_at, is_blank }
+import ./leans { Family, Lean, family_of, lean_at }
 
-pub type Family = single | double | angle
+// `is_leading` means that only other quotes come before it in its paragraph.
+pub data Quote { at: Int, family: Family, lean: Lean, is_leading: Bool }
 
-pub type Lean =
-  | opens
-  | closes
-  | either
-  // It opens a quotation if something closes that. If not, it has this role, or is left alone.
-  | may_open(otherwise: Role?)
-  // It closes a quotation that's open. One that `yields` leaves that to a likelier mark further on.
-  | may_close(otherwise: Role, yields: Bool)
-  | settled(Role)
+pub data Paragraph { end: Int = 0, quotes: List<Quote> = [] }
 
-pub fn family_of(char: Char) -> Family? {
-  match char {
-    '\'' | '‘' | '’' => :single
-    '"' | '“' | '”' | '„' => :double
-    '«' | '»' => :angle
-    else => none
-  }
-}
+// Looking no further than this many quotes ahead keeps the time in step with the text's length.
+const reach = 100
 
-pub fn lean_at(cells: [Cell], at: Int) -> Lean {
-  if cells[at].hand is some(sign) { return lean_by_hand(cells, at, sign) }
-  lean_by_context(cells, at)
-}
+// Blank lines aren't paragraphs.
+pub fn paragraphs_of(cells: [Cell]) -> List<Paragraph> {
+  var paragraphs = List<Paragraph>(), is_new = true, is_leading = true
+  for at, cell in cells {
+    if ends_paragraph(cells, at) { (is_new, is_leading) = (true, true) }
+    if is_blank(cell.char) { continue }
+    if is_new { paragraphs.push(Paragraph {}) }
+    is_new = false
 
-fn lean_by_hand(cells: [Cell], at: Int, sign: Sign) -> Lean {
-  match sign {
-    :open_double | :open_single | :open_angle => :opens
-    :close_double | :close_single | :close_angle => :closes
-    :straight_double | :straight_single => lean_by_context(cells, at)
-    else => :settled(:by_hand(sign))
-  }
-}
-
-fn lean_by_context(cells: [Cell], at: Int) -> Lean {
-  char = cells[at].char
-  lean = lean_between(side_before(cells, at), char, side_after(cells, at))
-  if char_at(cells, at - 1).is_digit() and measure(cells, at) is some(measured) { return measured }
-  if family_of(char) != :single { return lean }
-  if is_inside_word(cells, at) {
-    // A ‘ there may be a letter, as it is in Hawai‘i.
-    return if char == '‘' { :may_open(none) } else { :settled(:apostrophe(:inside)) }
+    edit paragraph = paragraphs[paragraphs.size - 1]
+    paragraph.end = at + 1
+    if family_of(cell.char) is some(family) {
+      paragraph.quotes.push(Quote { at, family, lean: lean_at(cells, at), is_leading })
+    } else {
+      is_leading = false
+    }
   }
 
-  match lean {
-    :opens => before_word(cells, at)
-    :closes if is_letter(char_at(cells, at - 1)) => after_word(cells, at)
-    else => lean
-  }
+  paragraphs
 }
 
-// Word processors often curl a mark the wrong way, so its curl only counts where its neighbors
-// don't decide.
-table lean_between(before: Side, char: Char, after: Side) -> Lean {
-  _              | '«' or '„' | _                      => :opens
-  _              | '»'        | _                      => :closes
-  :gap or :dash  | _          | :word                  => :opens
-  :word or :stop | _          | :gap or :stop or :dash => :closes
-  :dash          | '“' or '‘' | :gap                   => :either
-  _              | '“' or '‘' | _                      => :opens
-  _              | '”' or '’' | _                      => :closes
-  _              | _          | _                      => :either
+// E-mail is often wrapped, so a line that begins in lower case goes on from the one above.
+fn ends_paragraph(cells: [Cell], at: Int) -> Bool {
+  cells[at].char == '\n' and not unicode.is_lower(char_at(cells, at + 1))
 }
 
-// For a mark that follows a digit.
-fn measure(cells: [Cell], at: Int) -> Lean? {
-  role: Role = match cells[at].char {
-    '\'' | '’' => :feet
-    '"' | '”' => :inches
-    else => return none
-  }
+// What the quotes ahead offer to a quotation that's open. `passes_another` means that a quotation
+// in other marks begins first.
+pub data Outlook { closer: Closer = :missing, passes_another: Bool = false }
+pub type Closer = missing | possible | likely
 
-  next = char_at(cells, at + 1)
-  is_by = next is 'x' | '×' and char_at(cells, at + 2).is_digit()
-  if is_by or (role == :feet and next.is_digit()) { return :settled(role) }
-  if is_letter(next) { none } else { :may_close(role, true) }
-}
-
-fn is_inside_word(cells: [Cell], at: Int) -> Bool {
-  if side_after(cells, at) != :word or char_at(cells, at + 1) is '(' | '[' { return false }
-  before = side_before(cells, at)
-  before == :word or (before == :stop and word_from(cells, at + 1) == "s")
-}
-
-const clipped_words: List<Text> = ["tis", "twas", "twere", "twill", "twould", "em", "til"]
-
-// These are whole words too, so each might begin a quotation.
-const perhaps_clipped_words: List<Text> = [
-  "bout", "cause", "cept", "cos", "ello", "ere", "fraid", "im", "n", "neath", "nuff", "round",
-  "scuse", "till",
-]
-
-fn before_word(cells: [Cell], at: Int) -> Lean {
-  char = cells[at].char
-  word = word_from(cells, at + 1).lower_ascii()
-  previous = word_until(cells, at - 1).lower_ascii()
-  if char == '’' or is_clipped_and(cells, at) { return :settled(:apostrophe(:leading)) }
-
-  is_year = word.size == 2 and word.parse_digits(10) is not none
-  is_decade = word.size == 3 and word[0].is_digit() and word.ends_with("0s")
-  is_likely = clipped_words.has(word) or is_decade or (is_year and previous is "of" | "in")
-  is_possible = char == '\'' and (is_year or perhaps_clipped_words.has(word))
-  if is_likely or is_possible { :may_open(:apostrophe(:leading)) } else { :opens }
-}
-
-fn after_word(cells: [Cell], at: Int) -> Lean {
-  if is_clipped_and(cells, at - 2) { return :settled(:apostrophe(:trailing)) }
-  word = word_until(cells, at).lower_ascii()
-  yields = word.ends_with("s") or word.ends_with("in") or word is "o" | "ol" | "an" | "th"
-  :may_close(:apostrophe(:trailing), yields)
-}
-
-// Whether the 'n' of "rock 'n' roll" begins here, and not that of "the letter 'n'".
-fn is_clipped_and(cells: [Cell], at: Int) -> Bool {
-  if char_at(cells, at + 1) is not 'n' | 'N' or char_at(cells, at + 2) is not '\'' | '’' {
-    return false
+pub fn outlook(ahead: [Quote], family: Family) -> Outlook {
+  var found = Outlook {}, depth = 0
+  for quote in ahead[..min(ahead.size, reach)] {
+    closer = as_closer(quote.lean)
+    if quote.lean == :opens {
+      if depth == 0 and quote.family == family { break }
+      found.passes_another = found.passes_another or found.closer == :missing
+      depth += 1
+    } else if depth > 0 {
+      if closer == :likely or (closer == :possible and quote.family != family) { depth -= 1 }
+    } else if quote.family == family and closer != :missing {
+      found.closer = closer
+      if closer == :likely { break }
+    } else if quote.lean == :closes {
+      break
+    }
   }
 
-  previous = word_until(cells, at - 1).lower_ascii()
-  match char_at(cells, at) {
-    '’' => true
-    '‘' => previous == "rock"
-    '\'' => previous is not "" | "letter" | "an" | "the" | "press" | "type"
-    else => false
+  found
+}
+
+table as_closer(lean: Lean) -> Closer {
+  :closes or :may_close(_, false) => :likely
+  :either or :may_close(_, true)  => :possible
+  else                            => :missing
+}
+
+// Whether the quotes ahead can close two quotations in the same marks, as in "a "b" c".
+pub fn closes_two(ahead: [Quote], family: Family) -> Bool {
+  var open = 2
+  for quote in ahead[..min(ahead.size, reach)] {
+    if quote.family != family { continue }
+    if quote.lean == :opens { open += 1 }
+    if as_closer(quote.lean) != :missing { open -= 1 }
+    if open == 0 { return true }
   }
+
+  false
+}
+
+// Whether the next such mark closes a quotation that was opened in an earlier paragraph.
+pub fn closes_later(paragraphs: [Paragraph], family: Family) -> Bool {
+  for paragraph in paragraphs[..min(paragraphs.size, reach)] {
+    for quote in paragraph.quotes {
+      if quote.family != family { continue }
+      if quote.lean is :opens | :either { return false }
+      if as_closer(quote.lean) == :likely { return true }
+    }
+  }
+
+  false
 }

@@ -1,0 +1,142 @@
+// Says what the neighbors of a character that looks like a quotation mark suggest that it is.
+// What they leave in doubt is settled in nesting.stet, which sees the whole quotation.
+import ./cells { Cell }
+import ./context {
+  Side, char_at, is_alphanumeric, is_letter, run_start, side_after, side_before, word_from,
+  word_until,
+}
+import ./marks { Role }
+import ./signs { Sign }
+
+pub type Family = single | double | angle
+
+pub type Lean =
+  | opens
+  | closes
+  | either
+  // It opens a quotation if something closes that. If not, it has this role, or is left alone.
+  | may_open(otherwise: Role?)
+  // It closes a quotation that's open. One that `yields` leaves that to a likelier mark further on.
+  | may_close(otherwise: Role, yields: Bool)
+  | settled(Role)
+
+pub fn family_of(char: Char) -> Family? {
+  match char {
+    '\'' | '‘' | '’' => :single
+    '"' | '“' | '”' | '„' => :double
+    '«' | '»' => :angle
+    else => none
+  }
+}
+
+pub fn lean_at(cells: [Cell], at: Int) -> Lean {
+  if cells[at].hand is some(sign) { return lean_by_hand(cells, at, sign) }
+  lean_by_context(cells, at)
+}
+
+fn lean_by_hand(cells: [Cell], at: Int, sign: Sign) -> Lean {
+  match sign {
+    :open_double | :open_single | :open_angle => :opens
+    :close_double | :close_single | :close_angle => :closes
+    :straight_double | :straight_single => lean_by_context(cells, at)
+    else => :settled(:by_hand(sign))
+  }
+}
+
+fn lean_by_context(cells: [Cell], at: Int) -> Lean {
+  char = cells[at].char
+  lean = lean_between(side_before(cells, at), char, side_after(cells, at))
+  if char_at(cells, at - 1).is_digit() and measure(cells, at) is some(measured) { return measured }
+  if family_of(char) != :single { return lean }
+  if is_inside_word(cells, at) {
+    // A ‘ there may be a letter, as it is in Hawai‘i.
+    return if char == '‘' { :may_open(none) } else { :settled(:apostrophe(:inside)) }
+  }
+
+  match lean {
+    :opens => before_word(cells, at)
+    :closes if is_letter(char_at(cells, at - 1)) => after_word(cells, at)
+    else => lean
+  }
+}
+
+// Word processors often curl a mark the wrong way, so its curl only counts where its neighbors
+// don't decide.
+table lean_between(before: Side, char: Char, after: Side) -> Lean {
+  _              | '«' or '„' | _                      => :opens
+  _              | '»'        | _                      => :closes
+  :gap or :dash  | _          | :word                  => :opens
+  :word or :stop | _          | :gap or :stop or :dash => :closes
+  :dash          | '“' or '‘' | :gap                   => :either
+  _              | '“' or '‘' | _                      => :opens
+  _              | '”' or '’' | _                      => :closes
+  _              | _          | _                      => :either
+}
+
+// For a mark that follows a digit.
+fn measure(cells: [Cell], at: Int) -> Lean? {
+  role: Role = match cells[at].char {
+    '\'' | '’' => :feet
+    '"' | '”' => :inches
+    else => return none
+  }
+
+  next = char_at(cells, at + 1)
+  is_by = next is 'x' | '×' and char_at(cells, at + 2).is_digit()
+  if is_by or (role == :feet and next.is_digit()) { return :settled(role) }
+  if is_letter(next) { none } else { :may_close(role, true) }
+}
+
+fn is_inside_word(cells: [Cell], at: Int) -> Bool {
+  if side_after(cells, at) != :word or char_at(cells, at + 1) is '(' | '[' { return false }
+  before = side_before(cells, at)
+  before == :word or (before == :stop and word_from(cells, at + 1) == "s")
+}
+
+const clipped_words: List<Text> = ["tis", "twas", "twere", "twill", "twould", "em", "til"]
+
+// These are whole words too, so each might begin a quotation.
+const perhaps_clipped_words: List<Text> = [
+  "bout", "cause", "cept", "cos", "ello", "ere", "fraid", "im", "n", "neath", "nuff", "round",
+  "scuse", "till",
+]
+
+fn before_word(cells: [Cell], at: Int) -> Lean {
+  char = cells[at].char
+  word = word_from(cells, at + 1).lower_ascii()
+  previous = word_until(cells, at - 1).lower_ascii()
+  if char == '’' or is_clipped_and(cells, at) { return :settled(:apostrophe(:leading)) }
+
+  is_year = word.size == 2 and word.parse_digits(10) is not none
+  is_decade = word.size == 3 and word[0].is_digit() and word.ends_with("0s")
+  is_likely = clipped_words.has(word) or is_decade or (is_year and previous is "of" | "in")
+  is_possible = char == '\'' and (is_year or perhaps_clipped_words.has(word))
+  if is_likely or is_possible { :may_open(:apostrophe(:leading)) } else { :opens }
+}
+
+fn after_word(cells: [Cell], at: Int) -> Lean {
+  if is_clipped_and(cells, at - 2) { return :settled(:apostrophe(:trailing)) }
+  word = word_until(cells, at).lower_ascii()
+  may_own = word.ends_with("s") and has_word_next(cells, at)
+  yields = may_own or word.ends_with("in") or word is "o" | "ol" | "an" | "th"
+  :may_close(:apostrophe(:trailing), yields)
+}
+
+fn has_word_next(cells: [Cell], at: Int) -> Bool {
+  context.is_space(char_at(cells, at + 1)) and side_after(cells, at + 1) == :word
+}
+
+// Whether the 'n' of "rock 'n' roll" begins here, and not that of "the letter 'n'".
+fn is_clipped_and(cells: [Cell], at: Int) -> Bool {
+  if char_at(cells, at + 1) is not 'n' | 'N' or char_at(cells, at + 2) is not '\'' | '’' {
+    return false
+  }
+
+  previous = word_until(cells, at - 1).lower_ascii()
+  match char_at(cells, at) {
+    '’' => true
+    '‘' => previous == "rock"
+    '\'' => previous is not "" | "letter" | "an" | "the" | "press" | "type"
+    else => false
+  }
+}

@@ -1,0 +1,154 @@
+// Pairs quotation marks, and follows nested quotations from one paragraph to the next.
+import ./cells { Cell }
+import ./context { free_end, free_start, is_space }
+import ./leans { Family }
+import ./marks { Mark, Role }
+import ./quotes { Paragraph, Quote, closes_later, closes_two, outlook, paragraphs_of }
+
+// `start` is its opening mark. `end` is just past its closing mark, or else its last paragraph.
+pub data Quotation { start: Int, end: Int, depth: Int, is_closed: Bool }
+
+pub type Nesting {
+  pub readonly marks: List<Mark> = [],
+  pub readonly quotations: List<Quotation> = [],
+  open: List<Quote> = [],
+}
+
+// What follows a quote: the rest of its paragraph, and the family that the next one opens with.
+type Ahead { quotes: [Quote], next_opens_with: Family? }
+
+pub fn read_quotes(cells: [Cell]) -> Nesting {
+  paragraphs = paragraphs_of(cells)
+  var nesting = Nesting {}
+  for index, paragraph in paragraphs {
+    later = paragraphs[index + 1..]
+    nesting.read_paragraph(cells, paragraph, opening_family(later))
+    nesting.end_paragraph(paragraph.end, later)
+  }
+
+  nesting.quotations.sort_by(quotation => quotation.start)
+  nesting
+}
+
+fn can_resume(quote: Quote) -> Bool {
+  quote.is_leading and quote.lean is :opens | :either | :may_open(_)
+}
+
+fn opening_family(paragraphs: [Paragraph]) -> Family? {
+  first = try (try paragraphs.first()).quotes.first()
+  if can_resume(first) { first.family } else { none }
+}
+
+// How many of the open quotations this paragraph takes up by repeating their opening marks.
+fn Nesting.resumed_by(self, paragraph: Paragraph) -> Int {
+  for depth, opening in @open {
+    quote = paragraph.quotes.get(depth) else return depth
+    if quote.family != opening.family or not can_resume(quote) { return depth }
+  }
+
+  @open.size
+}
+
+fn Nesting.read_paragraph(
+  edit self,
+  cells: [Cell],
+  paragraph: Paragraph,
+  next_opens_with: Family?,
+) {
+  resumed = @resumed_by(paragraph)
+  for index, quote in paragraph.quotes {
+    if index < resumed {
+      @mark(cells, quote, :resuming(index))
+    } else {
+      @read_quote(cells, quote, Ahead { quotes: paragraph.quotes[index + 1..], next_opens_with })
+    }
+  }
+}
+
+// A quotation that nothing resumes or closes ends here, so that one forgotten mark doesn't turn
+// the rest of the text inside out.
+fn Nesting.end_paragraph(edit self, end: Int, later: [Paragraph]) {
+  resumed = if later.first() is some(next) { @resumed_by(next) } else { 0 }
+  while @open.size > resumed and not closes_later(later, @open[@open.size - 1].family) {
+    @end_innermost(end, false)
+  }
+}
+
+fn Nesting.read_quote(edit self, cells: [Cell], quote: Quote, ahead: Ahead) {
+  is_awaited = @open.last()?.family == quote.family
+  match quote.lean {
+    :opens => @begin(cells, quote, ahead)
+    :closes => @close(cells, quote)
+    :either if is_awaited => @close(cells, quote)
+    :either => @begin(cells, quote, ahead)
+    :may_open(_) if not is_awaited and finds_closer(cells, quote, ahead) =>
+      @begin(cells, quote, ahead)
+    :may_open(otherwise) => if otherwise is some(role) { @mark(cells, quote, role) }
+    :may_close(otherwise, _) if not is_awaited => @mark(cells, quote, otherwise)
+    :may_close(otherwise, true) => @close_or_yield(cells, quote, ahead, otherwise)
+    :may_close(_, false) => @close(cells, quote)
+    :settled(role) => @mark(cells, quote, role)
+  }
+}
+
+// A mark that's already curled as an opening one needs less convincing than a straight one.
+fn finds_closer(cells: [Cell], quote: Quote, ahead: Ahead) -> Bool {
+  closer = outlook(ahead.quotes, quote.family).closer
+  closer == :likely or (closer == :possible and cells[quote.at].char == '‘')
+}
+
+// This decides the middle mark of 'the boys' club' or of "a 12" pizza".
+fn Nesting.close_or_yield(edit self, cells: [Cell], quote: Quote, ahead: Ahead, otherwise: Role) {
+  rest = outlook(ahead.quotes, quote.family)
+  may_go_on = rest.closer == :possible or ahead.next_opens_with == quote.family
+  if rest.closer == :likely or (rest.passes_another and may_go_on) {
+    @mark(cells, quote, otherwise)
+  } else {
+    @close(cells, quote, is_guess: rest.closer == :possible)
+  }
+}
+
+fn Nesting.begin(edit self, cells: [Cell], quote: Quote, ahead: Ahead) {
+  // The same mark twice means that the first was never closed, unless both are closed later.
+  if @open.last()?.family == quote.family and not closes_two(ahead.quotes, quote.family) {
+    @end_innermost(quote.at, false)
+  }
+
+  @mark(cells, quote, :opening(@open.size))
+  @open.push(quote)
+}
+
+fn Nesting.close(edit self, cells: [Cell], quote: Quote, is_guess: Bool = false) {
+  depth = @open.find_last_where(opening => opening.family == quote.family) else {
+    @mark(cells, quote, stray(quote.family))
+    return
+  }
+
+  while @open.size > depth + 1 { @end_innermost(quote.at, false) }
+  @end_innermost(quote.at + 1, true)
+  @mark(cells, quote, :closing(depth), is_guess: is_guess)
+}
+
+// A mark that closes nothing has no depth to go by, so it keeps its family.
+table stray(family: Family) -> Role {
+  :single => :stray(:close_single)
+  :double => :stray(:close_double)
+  :angle  => :stray(:close_angle)
+}
+
+fn Nesting.end_innermost(edit self, end: Int, is_closed: Bool) {
+  opening = @open.pop() else panic("a quotation is open")
+  @quotations.push(Quotation { start: opening.at, end, depth: @open.size, is_closed })
+}
+
+// A quotation mark takes in the spaces on its inner side, since each style has its own.
+fn Nesting.mark(edit self, cells: [Cell], quote: Quote, role: Role, is_guess: Bool = false) {
+  if cells[quote.at].hand is not none { return }
+  var mark = Mark { start: quote.at, end: quote.at + 1, role, is_guess }
+  if role is :opening(_) | :resuming(_) { mark.end = free_end(cells, mark.end, is_space) }
+  if role is :closing(_) | :stray(:close_angle) {
+    mark.start = free_start(cells, quote.at, is_space)
+  }
+
+  @marks.push(mark)
+}
