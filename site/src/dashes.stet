@@ -1,0 +1,103 @@
+// Decides whether each run of hyphens or dashes is a hyphen, a range, a minus or a dash.
+import ./cells { Cell }
+import ./context { char_at, free_end, free_start, is_dash, is_space, side_after, side_before }
+import ./marks { Mark, Role }
+import ./numbers { is_range, is_spaced_range, is_subtraction, starts_number }
+
+// The dashes are from `start` up to `end`, and with the spaces round them, from `left` to `right`.
+type Run { left: Int, start: Int, end: Int, right: Int }
+
+pub fn read_dashes(cells: [Cell]) -> List<Mark> {
+  var marks = List<Mark>(), end = 0
+  for start, cell in cells {
+    if start < end or cell.hand is not none { continue }
+    if cell.char == '−' { marks.push(Mark { start, end: start + 1, role: :minus }) }
+    if not is_dash(cell.char) { continue }
+
+    end = free_end(cells, start, is_dash)
+    run = Run {
+      left: free_start(cells, start, is_space),
+      start,
+      end,
+      right: free_end(cells, end, is_space),
+    }
+
+    if read_run(cells, run) is some(mark) { marks.push(mark) }
+  }
+
+  marks
+}
+
+fn Run.bare(self, role: Role) -> Mark { Mark { start: @start, end: @end, role } }
+
+fn Run.with_spaces(self, role: Role) -> Mark { Mark { start: @left, end: @right, role } }
+
+fn read_run(cells: [Cell], run: Run) -> Mark? {
+  if is_drawing(cells, run) { return none }
+  if run.end - run.start > 1 or cells[run.start].char == '—' { return read_long(cells, run) }
+  if run.right > run.end and side_before(cells, run.start) == :gap {
+    return read_spaced(cells, run)
+  }
+
+  run.bare(read_tight(cells, run.start))
+}
+
+// Rules, arrows and the borders of tables are drawn with hyphens too.
+fn is_drawing(cells: [Cell], run: Run) -> Bool {
+  fills_line =
+    char_at(cells, run.left - 1) is '\n' | '|' and char_at(cells, run.right) is '\n' | '|'
+  is_arrow = char_at(cells, run.start - 1) == '<' or char_at(cells, run.end) == '>'
+  run.end - run.start > 3 or fills_line or is_arrow
+}
+
+fn read_long(cells: [Cell], run: Run) -> Mark {
+  is_between_digits =
+    char_at(cells, run.start - 1).is_digit() and char_at(cells, run.end).is_digit()
+  if is_between_digits and run.end - run.start == 2 { return run.bare(:range) }
+  if side_before(cells, run.left) == :gap { return run.bare(:lead_in) }
+  between_clauses(cells, run)
+}
+
+fn read_spaced(cells: [Cell], run: Run) -> Mark? {
+  // With nothing before it, it's the bullet of a list.
+  if side_before(cells, run.left) == :gap { return none }
+  if cells[run.start].char != '-' { return between_clauses(cells, run) }
+  if is_subtraction(cells, run.left, run.right) { return run.bare(:minus) }
+  if is_spaced_range(cells, run.left, run.right) { return run.with_spaces(:range) }
+
+  is_guess = char_at(cells, run.left - 1).is_digit() and starts_number(cells, run.right)
+  Mark { ..between_clauses(cells, run), is_guess }
+}
+
+fn between_clauses(cells: [Cell], run: Run) -> Mark {
+  // Closing up the spaces would run this dash into the one beside it.
+  if is_dash(char_at(cells, run.left - 1)) or is_dash(char_at(cells, run.right)) {
+    return run.bare(:lead_in)
+  }
+
+  is_last =
+    char_at(cells, run.right) == '»' or (run.right == run.end and ends_speech(cells, run.end - 1))
+  run.with_spaces(if is_last { :broken_off } else { :pause })
+}
+
+fn ends_speech(cells: [Cell], at: Int) -> Bool { side_after(cells, at) is :gap | :stop }
+
+fn read_tight(cells: [Cell], at: Int) -> Role {
+  is_unattached = side_before(cells, at) == :gap or char_at(cells, at - 1) is '=' | '/'
+  if is_unattached and starts_number(cells, at + 1) { return :minus }
+  if cells[at].char == '–' {
+    is_open_range = char_at(cells, at - 1).is_digit()
+    return if ends_speech(cells, at) and not is_open_range { :broken_off } else { :range }
+  }
+
+  if is_range(cells, at) { return :range }
+  is_cut_short = char_at(cells, at + 1) is '"' | '”'
+    and ends_speech(cells, at)
+    and not is_quoted_prefix(cells, at)
+  if is_cut_short { :broken_off } else { :hyphen }
+}
+
+// One word alone in quotes, as in "un-", is a prefix and not an interruption.
+fn is_quoted_prefix(cells: [Cell], at: Int) -> Bool {
+  not is_space(char_at(cells, context.run_start(cells, at, context.is_letter) - 1))
+}

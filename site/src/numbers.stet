@@ -1,0 +1,98 @@
+// Tells a range or a subtraction from a date, a phone number or a code.
+import ./cells { Cell }
+import ./context {
+  char_at, is_alphanumeric, is_currency, is_dash, run_end, run_start, text_between, word_until,
+}
+
+const calendar_names: List<Text> = [
+  "January", "February", "March", "April", "May", "June", "July", "August", "September", "October",
+  "November", "December", "Monday", "Tuesday", "Wednesday", "Thursday", "Friday", "Saturday",
+  "Sunday",
+]
+
+const digits = ascii_set("0123456789")
+const numerals = ascii_set("0123456789.,:")
+
+pub fn starts_number(cells: [Cell], at: Int) -> Bool {
+  char = char_at(cells, at)
+  char.is_digit() or ((is_currency(char) or char == '.') and char_at(cells, at + 1).is_digit())
+}
+
+// The words or numbers on the two sides of a hyphen, which reach from `start` up to `end`.
+type Ends { start: Int, from: Text, to: Text, end: Int }
+
+fn ends_around(cells: [Cell], left: Int, right: Int) -> Ends {
+  start = run_start(cells, left, is_in_number)
+  next = run_end(cells, right, is_currency)
+  end = run_end(cells, next, is_in_number)
+  to = text_between(cells, next, end)
+  Ends {
+    start,
+    from: text_between(cells, start, left),
+    to: to.trim_end_chars(ascii_set(".,:")),
+    end,
+  }
+}
+
+fn is_in_number(char: Char) -> Bool { is_alphanumeric(char) or char is '.' | ',' | ':' }
+
+fn Ends.are_both(self, is_such: fn(Str) -> Bool) -> Bool { is_such(@from) and is_such(@to) }
+
+// For a hyphen that has no spaces round it.
+pub fn is_range(cells: [Cell], at: Int) -> Bool {
+  ends = ends_around(cells, at, at + 1)
+  is_in_chain =
+    is_dash(char_at(cells, ends.start - 1)) and is_alphanumeric(char_at(cells, ends.start - 2))
+  goes_on = char_at(cells, ends.end) == '-' and is_alphanumeric(char_at(cells, ends.end + 1))
+  if is_in_chain or goes_on { return false }
+  ends.are_both(is_calendar_name) or (ends.are_both(is_amount) and not is_code(ends))
+}
+
+// A spaced hyphen is usually a dash, so it takes more than two numbers to make it a range.
+pub fn is_spaced_range(cells: [Cell], left: Int, right: Int) -> Bool {
+  ends = ends_around(cells, left, right)
+  label = word_until(cells, run_start(cells, ends.start - 1, char => char == '.')).lower_ascii()
+  is_labeled = label is "pages" | "pp" | "ages" | "aged" and ends.are_both(is_amount)
+  is_labeled or ends.are_both(is_year) or ends.are_both(is_time) or ends.are_both(is_calendar_name)
+}
+
+pub fn is_subtraction(cells: [Cell], left: Int, right: Int) -> Bool {
+  ends = ends_around(cells, left, right)
+  is_in_equation = char_at(cells, ends.end + 1) == '=' or char_at(cells, ends.start - 2) == '='
+  is_in_equation and ends.are_both(term => is_amount(term) or term.size == 1)
+}
+
+// What follows the figures, such as the "am" of "9am".
+fn suffix(word: Str) -> Str? {
+  if word.get(0)?.is_digit() else false { word.trim_start_chars(numerals) } else { none }
+}
+
+const amount_suffixes: List<Text> = [
+  "", "am", "pm", "a.m", "a.m.", "p.m", "p.m.", "st", "nd", "rd", "th", "s", "k", "m", "km", "cm",
+  "mm", "kg", "g", "h",
+]
+
+fn is_amount(word: Str) -> Bool {
+  suffix(word) is some(rest) and amount_suffixes.has(rest.lower_ascii())
+}
+
+fn is_time(word: Str) -> Bool {
+  rest = suffix(word) else return false
+  word.has(':') or rest.lower_ascii() is "am" | "pm" | "h"
+}
+
+fn is_year(word: Str) -> Bool { word.size == 4 and 1000 <= (word.to_int() else 0) < 2200 }
+
+fn is_calendar_name(word: Str) -> Bool {
+  word.size >= 3 and calendar_names.any(name => name.starts_with(word))
+}
+
+// A phone number such as 555-0142, or a postal code. 500-1000 is too round to be one.
+fn is_code(ends: Ends) -> Bool {
+  is_plain = ends.are_both(part => part.trim_start_chars(digits).is_empty())
+  sizes = (ends.from.size, ends.to.size)
+  has_zero_first = ends.from.size > 2 and ends.from.starts_with("0")
+  is_plain and (has_zero_first or sizes == (5, 4) or (sizes == (3, 4) and not is_round(ends)))
+}
+
+fn is_round(ends: Ends) -> Bool { ends.from.ends_with("0") and ends.to.ends_with("00") }
