@@ -66,6 +66,8 @@ table lean_between(before: Side, char: Char, after: Side) -> Lean {
   _              | '«' or '„' | _                      => :opens
   _              | '»'        | _                      => :closes
   :gap or :dash  | _          | :word                  => :opens
+  _              | '“' or '‘' | :dash                  => :opens
+  :gap           | _          | :dash                  => :opens
   :word or :stop | _          | :gap or :stop or :dash => :closes
   :dash          | '“' or '‘' | :gap                   => :either
   _              | '“' or '‘' | _                      => :opens
@@ -83,8 +85,15 @@ fn measure(cells: [Cell], at: Int) -> Lean? {
 
   next = char_at(cells, at + 1)
   is_by = next is 'x' | '×' and char_at(cells, at + 2).is_digit()
-  if is_by or (role == :feet and next.is_digit()) { return :settled(role) }
+  is_height = if role == :feet { next.is_digit() } else { follows_feet(cells, at) }
+  if is_by or is_height { return :settled(role) }
   if is_letter(next) { none } else { :may_close(role, true) }
+}
+
+// Whether this is the last mark of 6'2" or of 6' 2".
+fn follows_feet(cells: [Cell], at: Int) -> Bool {
+  feet = run_start(cells, run_start(cells, at, Char.is_digit), context.is_space) - 1
+  char_at(cells, feet) is '\'' | '’' | '′' and char_at(cells, feet - 1).is_digit()
 }
 
 fn is_inside_word(cells: [Cell], at: Int) -> Bool {

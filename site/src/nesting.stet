@@ -14,15 +14,15 @@ pub type Nesting {
   open: List<Quote> = [],
 }
 
-// What follows a quote: the rest of its paragraph, and the family that the next one opens with.
-type Ahead { quotes: [Quote], next_opens_with: Family? }
+// What follows a quote: the rest of its paragraph, and the quotes of the next one.
+type Ahead { quotes: [Quote], next_paragraph: [Quote] }
 
 pub fn read_quotes(cells: [Cell]) -> Nesting {
   paragraphs = paragraphs_of(cells)
   var nesting = Nesting {}
   for index, paragraph in paragraphs {
     later = paragraphs[index + 1..]
-    nesting.read_paragraph(cells, paragraph, opening_family(later))
+    nesting.read_paragraph(cells, paragraph, first_quotes(later))
     nesting.end_paragraph(paragraph.end, later)
   }
 
@@ -34,33 +34,27 @@ fn can_resume(quote: Quote) -> Bool {
   quote.is_leading and quote.lean is :opens | :either | :may_open(_)
 }
 
-fn opening_family(paragraphs: [Paragraph]) -> Family? {
-  first = try (try paragraphs.first()).quotes.first()
-  if can_resume(first) { first.family } else { none }
+fn first_quotes(paragraphs: [Paragraph]) -> [Quote] {
+  if paragraphs.is_empty() { [] } else { paragraphs[0].quotes }
 }
 
-// How many of the open quotations this paragraph takes up by repeating their opening marks.
-fn Nesting.resumed_by(self, paragraph: Paragraph) -> Int {
+// How many of the open quotations a paragraph takes up by repeating their opening marks.
+fn Nesting.resumed_by(self, quotes: [Quote]) -> Int {
   for depth, opening in @open {
-    quote = paragraph.quotes.get(depth) else return depth
+    quote = quotes.get(depth) else return depth
     if quote.family != opening.family or not can_resume(quote) { return depth }
   }
 
   @open.size
 }
 
-fn Nesting.read_paragraph(
-  edit self,
-  cells: [Cell],
-  paragraph: Paragraph,
-  next_opens_with: Family?,
-) {
-  resumed = @resumed_by(paragraph)
+fn Nesting.read_paragraph(edit self, cells: [Cell], paragraph: Paragraph, next_paragraph: [Quote]) {
+  resumed = @resumed_by(paragraph.quotes)
   for index, quote in paragraph.quotes {
     if index < resumed {
       @mark(cells, quote, :resuming(index))
     } else {
-      @read_quote(cells, quote, Ahead { quotes: paragraph.quotes[index + 1..], next_opens_with })
+      @read_quote(cells, quote, Ahead { quotes: paragraph.quotes[index + 1..], next_paragraph })
     }
   }
 }
@@ -68,7 +62,7 @@ fn Nesting.read_paragraph(
 // A quotation that nothing resumes or closes ends here, so that one forgotten mark doesn't turn
 // the rest of the text inside out.
 fn Nesting.end_paragraph(edit self, end: Int, later: [Paragraph]) {
-  resumed = if later.first() is some(next) { @resumed_by(next) } else { 0 }
+  resumed = @resumed_by(first_quotes(later))
   while @open.size > resumed and not closes_later(later, @open[@open.size - 1].family) {
     @end_innermost(end, false)
   }
@@ -100,18 +94,22 @@ fn finds_closer(cells: [Cell], quote: Quote, ahead: Ahead) -> Bool {
 // This decides the middle mark of 'the boys' club' or of "a 12" pizza".
 fn Nesting.close_or_yield(edit self, cells: [Cell], quote: Quote, ahead: Ahead, otherwise: Role) {
   rest = outlook(ahead.quotes, quote.family)
-  may_go_on = rest.closer == :possible or ahead.next_opens_with == quote.family
-  if rest.closer == :likely or (rest.passes_another and may_go_on) {
+  is_resumed = @resumed_by(ahead.next_paragraph) == @open.size
+  may_go_on = rest.closer == :possible or is_resumed
+  will_go_on = rest.closer == :likely or (is_resumed and @open.size > 1)
+  if will_go_on or (may_go_on and rest.passes_another) {
     @mark(cells, quote, otherwise)
   } else {
-    @close(cells, quote, is_guess: rest.closer == :possible)
+    @close(cells, quote, is_guess: may_go_on)
   }
 }
 
 fn Nesting.begin(edit self, cells: [Cell], quote: Quote, ahead: Ahead) {
-  // The same mark twice means that the first was never closed, unless both are closed later.
-  if @open.last()?.family == quote.family and not closes_two(ahead.quotes, quote.family) {
-    @end_innermost(quote.at, false)
+  // The same mark twice means that the first was never closed, unless both are closed later. For
+  // single marks, apostrophes make that count too unsure.
+  if @open.last()?.family == quote.family {
+    is_nested = quote.family != :single and closes_two(ahead.quotes, quote.family)
+    if not is_nested { @end_innermost(quote.at, false) }
   }
 
   @mark(cells, quote, :opening(@open.size))

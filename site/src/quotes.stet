@@ -39,7 +39,7 @@ fn ends_paragraph(cells: [Cell], at: Int) -> Bool {
 }
 
 // What the quotes ahead offer to a quotation that's open. `passes_another` means that a quotation
-// in other marks begins first.
+// in other marks begins on the way.
 pub data Outlook { closer: Closer = :missing, passes_another: Bool = false }
 pub type Closer = missing | possible | likely
 
@@ -49,7 +49,7 @@ pub fn outlook(ahead: [Quote], family: Family) -> Outlook {
     closer = as_closer(quote.lean)
     if quote.lean == :opens {
       if depth == 0 and quote.family == family { break }
-      found.passes_another = found.passes_another or found.closer == :missing
+      found.passes_another = true
       depth += 1
     } else if depth > 0 {
       if closer == :likely or (closer == :possible and quote.family != family) { depth -= 1 }
@@ -61,6 +61,8 @@ pub fn outlook(ahead: [Quote], family: Family) -> Outlook {
     }
   }
 
+  // A paragraph that stops inside another quotation may be closed in the next, or as it's typed.
+  if depth > 0 and found.closer == :missing { found.closer = :possible }
   found
 }
 

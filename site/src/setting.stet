@@ -33,3 +33,8 @@ fn Setting.keep(edit self, cells: [Cell], start: Int, end: Int) {
   @cells.extend(cells[start..end])
   for origin in start..end { @origins.push(origin) }
 }
+
+// Where the cell that was at `origin` is now. If it has gone, that's where the next one is.
+pub fn Setting.position_of(self, origin: Int) -> Int {
+  @origins.partition_point(earlier => earlier < origin)
+}

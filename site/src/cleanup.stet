@@ -1,0 +1,87 @@
+// The cleanup, and the rules that it keeps.
+//
+// Finished text says less than the copy did: in ‘the boys’ club’, the apostrophe and the closing
+// mark look alike. So it might be read another way, and change, if it were cleaned again. To rule
+// that out, the cleanup rereads its own work until nothing changes, which is usually at once.
+import ./cells { Cell, is_protected }
+import ./context { char_at }
+import ./marks { Mark }
+import ./reading { Reading, reading_of }
+import ./setting { Setting, set_marks }
+import ./styles { Style }
+
+// The reading's positions, and the setting's origins, are in the copy that was given. If no setting
+// keeps every rule, the setting is just that copy, and `tangle` says where the trouble is.
+pub data Cleanup { reading: Reading, setting: Setting, tangle: Int? = none }
+
+const max_rereadings = 12
+
+pub fn clean(cells: [Cell], style: Style) -> Cleanup {
+  // Wording, and the marks that were set by hand, come out as they went in and in the same order.
+  claim result.setting.cells.filter(is_protected) == cells.filter(is_protected)
+
+  // The apostrophes are the same marks in every style, and each comes out as one.
+  claim result.reading == reading_of(cells)
+  claim if result.tangle is not none {
+    result.setting.cells == cells
+  } else {
+    every mark in reading_of(cells).marks {
+      if mark.role is :apostrophe(_) {
+        char_at(result.setting.cells, result.setting.position_of(mark.start)) == '’'
+      }
+    }
+  }
+
+  reading = reading_of(cells)
+  settled =
+    settle(set_marks(cells, reading.marks, style), style) else return withheld(cells, reading, 0)
+  if reading.marks.first_where(mark => not keeps_apostrophe(settled, mark)) is some(lost) {
+    return withheld(cells, reading, lost.start)
+  }
+
+  Cleanup { reading, setting: settled }
+}
+
+fn withheld(cells: [Cell], reading: Reading, tangle: Int) -> Cleanup {
+  Cleanup {
+    reading,
+    setting: Setting { cells, origins: List.filled_by(cells.size, at => at) },
+    tangle,
+  }
+}
+
+pub proof fn twice_is_the_same_as_once(cells: [Cell], style: Style) {
+  claim if clean(cells, style) returns once {
+    if clean(once.setting.cells, style) returns twice { twice.setting.cells == once.setting.cells }
+  }
+}
+
+fn keeps_apostrophe(setting: Setting, mark: Mark) -> Bool {
+  mark.role is not :apostrophe(_) or char_at(setting.cells, setting.position_of(mark.start)) == '’'
+}
+
+fn reread(cells: [Cell], style: Style) -> Setting {
+  set_marks(cells, reading_of(cells).marks, style)
+}
+
+fn settle(take first: Setting, style: Style) -> Setting? {
+  claim if result is some(settled) { reread(settled.cells, style).cells == settled.cells }
+  claim if result is some(settled) {
+    settled.cells.filter(is_protected) == first.cells.filter(is_protected)
+  }
+
+  claim if reread(first.cells, style).cells == first.cells { result == first }
+
+  spec given = first
+  var latest = first
+  for _ in 0..max_rereadings {
+    invariant latest.cells.filter(is_protected) == given.cells.filter(is_protected)
+    invariant if reread(given.cells, style).cells == given.cells { latest == given }
+
+    next = reread(latest.cells, style)
+    if next.cells == latest.cells { return latest }
+    latest = Setting { cells: next.cells, origins: next.origins.map(at => latest.origins[at]) }
+  }
+
+  none
+}

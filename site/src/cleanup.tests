@@ -1,0 +1,108 @@
+import random
+import ./cells { cells_of, text_of }
+
+fn cleaned(text: Str, style: Style) -> Text { text_of(clean(cells_of(text), style).setting.cells) }
+
+const scraps: List<Text> = [
+  "\"", "\"", "'", "'", "“", "”", "‘", "’", "«", "»", "„", "′", " ", " ", " ", " ", "\u{a0}", "\n",
+  "\n\n", "-", "--", " - ", "–", "—", "−", ".", "...", ",", "?", ":", "%", "(", ")", "*", "a", "A",
+  "boys", "tis", "n", "Dr", "kg", "5", "90s", "1914", "é", "www.a", "`", "<", ">", "/",
+]
+
+fn letters_and_digits(text: Str) -> List<Char> { text.char_list().filter(context.is_alphanumeric) }
+
+test "a jumble of punctuation keeps its letters, and is finished after one cleanup" {
+  var rng = random.new(1), withheld_count = 0
+  for _ in 0..2000 {
+    text = List.filled_by(1 + rng.below(14), _ => scraps[rng.below(scraps.size)]).join("")
+    for style in Style.all {
+      once = cleaned(text, style)
+      expect cleaned(once, style) == once
+      expect letters_and_digits(once) == letters_and_digits(text)
+      if clean(cells_of(text), style).tangle is not none { withheld_count += 1 }
+    }
+  }
+
+  // A cleanup that withheld every text would keep all the rules, and be of no use.
+  expect withheld_count <= 2
+}
+
+test "a text is left as it came, if setting it would turn an apostrophe into a closing mark" {
+  text = "Dr/é*‘>—?‘90s"
+  expect clean(cells_of(text), :american).tangle == 9
+  expect cleaned(text, :american) == text
+}
+
+test "a forgotten closing mark doesn't make a possessive close the next quotation" {
+  expect cleaned(`"One, he said. "The boys' club."`, :british) == "‘One, he said. ‘The boys’ club.’"
+}
+
+// The rest of this file writes a story whose right punctuation is known, since it's written
+// separately in each style. The first of each four is how it would be typed.
+table Phrase | forms: [Str] {
+  plain      | ["word", "word", "word", "word"]
+  inside     | ["don't", "don’t", "don’t", "don’t"]
+  possessive | ["the boys' club", "the boys’ club", "the boys’ club", "the boys’ club"]
+  clipped    | ["so 'tis goin' well", "so ’tis goin’ well", "so ’tis goin’ well", "so ’tis goin’ well"]
+  decade     | ["the '90s era", "the ’90s era", "the ’90s era", "the ’90s era"]
+  height     | ["6'2\" tall", "6′2\u{2033} tall", "6′2\u{2033} tall", "6′2\u{2033} tall"]
+  numbers    | ["-3 or 4-5 more", "−3 or 4–5 more", "−3 or 4–5 more", "−3 or 4–5 more"]
+  pause      | ["up - down", "up—down", "up\u{a0}– down", "up\u{a0}— down"]
+  question   | ["why?", "why?", "why?", "why\u{202f}?"]
+}
+
+type Step = say(Phrase) | quote(Phrase) | unquote | new_paragraph
+
+const openers: [[Str]] = [["\"", "'"], ["“", "‘"], ["‘", "“"], ["«\u{a0}", "“"]]
+const closers: [[Str]] = [["\"", "'"], ["”", "’"], ["’", "”"], ["\u{a0}»", "”"]]
+
+fn story(steps: [Step], form: Int) -> Text {
+  var text = "Once", depth = 0
+  for step in steps + List.filled(3, Step.unquote) {
+    match step {
+      :say(phrase) => text.add(" {phrase.forms[form]}")
+      :quote(phrase) if depth < 3 => {
+        text.add(" {openers[form][depth % 2]}{phrase.forms[form]}")
+        depth += 1
+      }
+      :unquote if depth > 0 => {
+        depth -= 1
+        text.add(closers[form][depth % 2])
+      }
+      :new_paragraph =>
+        text.add("\n\n{List.filled_by(depth, level => openers[form][level % 2]).join("")}Then")
+      else => {}
+    }
+  }
+
+  text
+}
+
+// In finished British text, a paragraph of ‘the boys’ club may or may not run on into the next.
+// Nothing in the text can tell, so all that's asked there is that the reading owns up to a guess.
+fn is_admitted_guess(steps: [Step], form: Int) -> Bool {
+  is_ambiguous = form == 2 and steps.has(:new_paragraph)
+  is_ambiguous and reading_of(cells_of(story(steps, form))).marks.any(mark => mark.is_guess)
+}
+
+test "a story comes out right in each style, from typed copy or from any other style" (
+  steps: List<Step>,
+) {
+  for form in 0..4 {
+    for style in Style.all {
+      if is_admitted_guess(steps, form) and style != :british { continue }
+      expect cleaned(story(steps, form), style) == story(steps, Int(style) + 1)
+    }
+  }
+}
+
+test "the stories that were once misread" {
+  steps: List<Step> = each(
+    [:quote(:height), :quote(:height), :quote(:possessive)],
+    [:quote(:decade), :quote(:numbers), :unquote],
+    [:quote(:plain), :quote(:possessive), :new_paragraph],
+    [:quote(:possessive), :say(:clipped), :quote(:inside), :new_paragraph],
+  )
+  style = each(Style.all)
+  expect cleaned(story(steps, 0), style) == story(steps, Int(style) + 1)
+}
