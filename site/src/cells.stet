@@ -1,8 +1,9 @@
 // A text is a list of cells, so that each character can remember whether it was set by hand.
 import ./signs { Sign, is_settable }
 
-// `hand` is the sign that the editor chose, if this character is part of one.
-pub data Cell { char: Char, hand: Sign? = none }
+// `hand` is the sign that the editor chose, if this character is part of one. The first cell of
+// such a sign keeps what it `replaced`, so that the choice can be taken back.
+pub data Cell { char: Char, hand: Sign? = none, replaced: Text? = none }
 
 // The cleanup must leave a protected cell just as it is.
 pub fn is_protected(cell: Cell) -> Bool { cell.hand is not none or not is_settable(cell.char) }

@@ -1,0 +1,103 @@
+// The text that's being edited.
+//
+// A draft keeps the copy as it was typed or pasted, and shows its cleanup. An edit to what's shown
+// is traced back and made in the copy. So a mark is read afresh as the words round it change, and
+// switching styles loses nothing.
+import ./cells { Cell, cells_of, text_of }
+import ./cleanup { Cleanup, clean }
+import ./marks { Mark }
+import ./signs { Sign, is_settable }
+import ./styles { Style }
+import ./context { char_at, is_space }
+
+pub type Draft {
+  pub readonly source: List<Cell>,
+  pub readonly style: Style,
+  pub readonly cleanup: Cleanup,
+}
+  claim @cleanup == clean(@source, @style)
+
+pub fn Draft.new(take source: List<Cell>, style: Style) -> Draft {
+  cleanup = clean(source, style)
+  Draft { source, style, cleanup }
+}
+
+pub fn Draft.shown(self) -> [Cell] { @cleanup.setting.cells }
+
+pub fn Draft.text(self) -> Text { text_of(@shown()) }
+
+pub fn Draft.marks(self) -> [Mark] { @cleanup.reading.marks }
+
+pub fn Draft.in_style(self, style: Style) -> Draft {
+  claim result.style == style and result.source == @source
+  claim result.cleanup.reading == @cleanup.reading
+
+  Draft(@source, style)
+}
+
+// A range of cells, in the source or in what's shown.
+pub data Span { start: Int, end: Int }
+
+pub fn Draft.shown_at(self, source_at: Int) -> Int { @cleanup.setting.position_of(source_at) }
+
+pub fn Draft.shown_span(self, mark: Mark) -> Span {
+  start = @shown_at(mark.start)
+  is_added_space = mark.start == mark.end and is_space(char_at(@shown(), start))
+  Span { start, end: if is_added_space { start + 1 } else { @shown_at(mark.end) } }
+}
+
+// The source of a span of what's shown. A sign can't be split, so part of one stands for it all.
+pub fn Draft.source_span(self, shown: Span) -> Span {
+  end = @source_at(@sign_end(shown.end))
+  if shown.start < shown.end { return Span { start: @source_at(shown.start), end } }
+
+  // A caret in a sign goes to the side of it that it seems to be on.
+  is_before = is_space(char_at(@shown(), shown.start - 1))
+  at = if is_before { @source_at(shown.start) } else { end }
+  Span { start: at, end: at }
+}
+
+fn Draft.sign_end(self, shown_at: Int) -> Int {
+  if shown_at == 0 or not is_settable(char_at(@shown(), shown_at)) { return shown_at }
+  @shown_at(@cleanup.setting.origins[shown_at - 1] + 1)
+}
+
+// Where a space before punctuation is hidden, the position is the one next to the word.
+fn Draft.source_at(self, shown_at: Int) -> Int {
+  origin = @cleanup.setting.origins.get(shown_at) else @source.size
+  hidden = @marks().first_where(mark => mark.end == origin and @shown_at(mark.start) == shown_at)
+  hidden?.start else origin
+}
+
+pub fn Draft.spliced(self, span: Span, cells: [Cell]) -> Draft {
+  claim result.source == @source[..span.start] + cells + @source[span.end..]
+
+  Draft(@source[..span.start] + cells + @source[span.end..], @style)
+}
+
+pub fn Draft.set_by_hand(self, mark: Mark, sign: Sign) -> Draft {
+  (span, typed, next) = @take_apart(mark, sign == :no_space)
+  var chosen = cells_of(sign.text, hand: sign) + next
+  chosen[0].hand = sign
+  chosen[0].replaced = typed
+  @spliced(span, chosen)
+}
+
+// Gives a mark that was set by hand back to the cleanup.
+pub fn Draft.released(self, mark: Mark) -> Draft {
+  (span, typed, next) = @take_apart(mark, false)
+  @spliced(span, cells_of(typed) + next)
+}
+
+// What a mark was when it was typed or pasted.
+pub fn Draft.as_typed(self, mark: Mark) -> Text {
+  if mark.role is :by_hand(_) and @source[mark.start].replaced is some(typed) { return typed }
+  text_of(@source[mark.start..mark.end])
+}
+
+// "No space" is recorded on the cell after it, so then the span takes in that cell too, and it's
+// returned to be put back.
+fn Draft.take_apart(self, mark: Mark, needs_next: Bool) -> (Span, Text, List<Cell>) {
+  end = if needs_next or mark.role == :by_hand(:no_space) { mark.end + 1 } else { mark.end }
+  (Span { start: mark.start, end }, @as_typed(mark), cells_of(text_of(@source[mark.end..end])))
+}
