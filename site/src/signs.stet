@@ -26,6 +26,7 @@ pub table Sign    | text: Str  | label: Str {
   no_break_space  | "\u{a0}"   | "Unbreakable space"
   thin_space      | "\u{202f}" | "Thin unbreakable space"
   no_space        | ""         | "No space"
+  pending_space   | " "        | "Space"
 }
 
 // Whether the cleanup may add or remove this character. Every other one is wording.

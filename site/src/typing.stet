@@ -1,0 +1,87 @@
+// Turns what happens in a text field into edits of a draft.
+import ./cells { Cell, cells_of }
+import ./context { char_at, is_space }
+import ./draft { Draft, Span }
+import ./marks { Mark }
+import ./signs { Sign }
+
+// `text` takes the place of a span of what's shown.
+pub data Change { span: Span, text: Text }
+
+// A draft, and where the caret is in what it shows.
+pub data Edited { draft: Draft, caret: Int }
+
+// A field only reports its new text. Where several changes could explain that, the caret and what
+// was selected beforehand say which it was. Positions count characters.
+pub fn change_between(before: Str, selected: Span, after: Str, caret: Int) -> Change {
+  rest = after[after.first_chars(caret).size..]
+  tail = before.common_suffix(rest).size
+  (removed, added) = (before[..before.size - tail], after[..after.size - tail])
+  end = removed.char_count()
+  shared = removed.common_prefix(added).char_count()
+  was_selected = selected.start < selected.end and selected.end == end
+  start = if was_selected { min(shared, selected.start) } else { shared }
+  Change { span: Span { start, end }, text: added[added.first_chars(start).size..] }
+}
+
+// One proper mark alone was typed on purpose, so it counts as set by hand.
+pub fn type_in(draft: Draft, change: Change) -> Edited {
+  freely = put(draft, change.span, cells_of(change.text))
+  sign = typed_sign(change.text) else return freely
+  closes = freely.draft.marks().any(mark => {
+    mark.role is :closing(_) and freely.draft.shown_at(mark.end) == freely.caret
+  })
+
+  hand: Sign = if sign == :apostrophe and closes { :close_single } else { sign }
+  put(draft, change.span, cells_of(change.text, hand: hand))
+}
+
+fn typed_sign(text: Str) -> Sign? {
+  match text {
+    "«" => :open_angle
+    "»" => :close_angle
+    "’" => :apostrophe
+    _ if text.size > 1 and text.char_count() == 1 => Sign.all.first_where(sign => sign.text == text)
+    else => none
+  }
+}
+
+// Puts cells in place of a span of what's shown.
+pub fn put(draft: Draft, shown: Span, cells: [Cell]) -> Edited {
+  span = draft.source_span(shown)
+  caret = span.start + cells.size
+  source = without_pending(draft.source[..span.start] + cells + draft.source[span.end..])
+  edited = with_pending(Draft(source, draft.style), caret)
+  Edited { caret: edited.shown_at(caret), draft: edited }
+}
+
+// Someone who adds a word before a closing quote types a space first, and the quote would swallow
+// that. So a space beside the caret is held for as long as the caret stays there.
+fn with_pending(take draft: Draft, caret: Int) -> Draft {
+  for mark in draft.marks() {
+    if space_to_hold(draft.source, mark, caret) is some(at) {
+      return draft.spliced(Span { start: at, end: at + 1 }, cells_of(" ", hand: :pending_space))
+    }
+  }
+
+  draft
+}
+
+// The space that the mark has taken in, on the side of the caret that's away from the mark.
+fn space_to_hold(source: [Cell], mark: Mark, caret: Int) -> Int? {
+  if not (mark.start <= caret <= mark.end) or mark.role is :tie(_) | :by_hand(_) { return none }
+  if mark.start < caret and are_spaces(source[mark.start..caret]) { return caret - 1 }
+  if mark.start < caret < mark.end and are_spaces(source[caret..mark.end]) { caret } else { none }
+}
+
+fn are_spaces(cells: [Cell]) -> Bool { cells.all(cell => is_space(cell.char)) }
+
+pub fn is_pending(cell: Cell) -> Bool { cell.hand == :pending_space }
+
+pub fn without_pending(take cells: List<Cell>) -> List<Cell> {
+  for edit cell in cells {
+    if is_pending(cell) { cell.hand = none }
+  }
+
+  cells
+}

@@ -1,0 +1,89 @@
+import ./styles { Style }
+
+// Types at a caret as a field would report it, where < is Backspace. The result has | at the caret.
+fn typed(text: Str, caret: Int, keys: Str, style: Style = :american) -> Text {
+  edited = keyed(Edited { draft: Draft(cells_of(text), style), caret }, keys)
+  shown = edited.draft.text()
+  head = shown.first_chars(edited.caret)
+  "{head}|{shown[head.size..]}".replace("\u{a0}", "~").replace("\u{202f}", "^")
+}
+
+fn keyed(take edited: Edited, keys: Str) -> Edited {
+  for key in keys.chars {
+    before = edited.draft.text()
+    head = if key == '<' {
+      "{before.first_chars(edited.caret - 1)}"
+    } else {
+      "{before.first_chars(edited.caret)}{key}"
+    }
+
+    after = head + before[before.first_chars(edited.caret).size..]
+    selected = Span { start: edited.caret, end: edited.caret }
+    edited = type_in(edited.draft, change_between(before, selected, after, head.char_count()))
+  }
+
+  edited
+}
+
+test "a mark is read again as the words after it arrive" {
+  expect typed("", 0, "'t") == "“t|"
+  expect typed("", 0, "'tis") == "’tis|"
+  expect typed("", 0, "2027-01") == "2027–01|"
+  expect typed("", 0, "2027-01-08") == "2027-01-08|"
+  expect typed("", 0, "9:", style: :french) == "9~:|"
+  expect typed("", 0, "9:30", style: :french) == "9:30|"
+}
+
+type Presses = List<u8> where it.size <= 60
+
+const keyboard = `"' -.?:as5`
+
+test "typing a text key by key gives the same as pasting it" (presses: Presses, style: Style) {
+  keys = presses.map(press => "{Char(keyboard[Int(press) % keyboard.size])}").join("")
+  edited = keyed(Edited { draft: Draft([], style), caret: 0 }, keys)
+  expect edited.draft == Draft(cells_of(keys), style)
+}
+
+test "Backspace takes a whole sign" {
+  expect typed("", 0, `a "<`, style: :french) == "a |"
+  expect typed("", 0, "a?<", style: :french) == "a|"
+  expect typed("", 0, "a - <", style: :british) == "a|"
+}
+
+test "words can be added and changed next to a mark that swallows spaces" {
+  expect typed(`"a" b`, 2, " ") == "“a |” b"
+  expect typed(`"a" b`, 2, " c") == "“a c|” b"
+  expect typed(`"a c" b`, 4, "<d") == "“a d|” b"
+  expect typed(`"a c" b`, 2, "<d") == "“d| c” b"
+  expect typed("a--b", 1, " c") == "a c|—b"
+  expect typed("a - b", 1, " c") == "a c|—b"
+  expect typed("a?", 1, " c") == "a c|?"
+  expect typed("« a ? »", 3, " c", style: :french) == "«~a c|^?~»"
+}
+
+test "a proper mark that's typed directly is left as it is" {
+  expect typed("", 0, "a—b “c”", style: :british) == "a—b “c”|"
+  expect typed("", 0, `'a’ "b"`, style: :british) == "‘a’ ‘b’|"
+}
+
+test "the caret and the selection say which change was made" {
+  nothing = Span { start: 0, end: 0 }
+  expect change_between("é’’", nothing, "é’", 1)
+    == Change { span: Span { start: 1, end: 2 }, text: "" }
+  expect change_between("é’’", nothing, "é’", 2)
+    == Change { span: Span { start: 2, end: 3 }, text: "" }
+  all = Span { start: 0, end: 2 }
+  expect change_between("ab", all, "abc", 3) == Change { span: all, text: "abc" }
+}
+
+test "a change always explains the field's new text" (
+  before: Text,
+  after: Text,
+  start: u8,
+  end: u8,
+  caret: u8,
+) {
+  change = change_between(before, Span { start, end }, after, caret)
+  rest = before[before.first_chars(change.span.end).size..]
+  expect "{before.first_chars(change.span.start)}{change.text}{rest}" == after
+}
