@@ -47,8 +47,18 @@ main { display: grid; grid-template-columns: minmax(0, 1fr) 22rem; gap: 1.5rem; 
 
 .paper:has(:global(textarea:focus)) { border-color: var(--input) }
 
+aside {
+  position: sticky;
+  top: 1rem;
+  display: grid;
+  gap: 1.25rem;
+  max-height: calc(100dvh - 2rem);
+  overflow-y: auto;
+}
+
 @media (max-width: 56rem) {
   .page { padding-inline: 0.75rem }
   .styles { width: 100% }
+  aside { position: static; max-height: none; overflow: visible }
   main { grid-template-columns: minmax(0, 1fr) }
 }

@@ -1,4 +1,5 @@
 import ./editor
+import ./legend { Legend }
 import ./sheet { Sheet }
 import ./styles { Style }
 
@@ -17,6 +18,9 @@ view Page() {
     </header>
     <main>
       <section class="paper" aria-label="Editor"><Sheet/></section>
+      <aside>
+        <Legend/>
+      </aside>
     </main>
   </div>
 }

@@ -1,4 +1,4 @@
-import test_tabs { open_tab }
+import test_tabs { css, open_tab }
 
 with test_tabs
 
@@ -34,4 +34,15 @@ test "a space that's left before a closing quote goes when the typing ends" {
   expect tab.value("Text") == "“a ”"
   tab.focus("British")
   expect tab.value("Text") == "“a”"
+}
+
+test "each kind of mark is highlighted and counted" {
+  tab = open_tab("/")
+  tab.type("Text", `"It's 5'10" - a 'so-so' 3 kg?" x`)
+  expect tab.texts(css(".galley [data-ink=quote]")) == ["“", "‘", "’", "”"]
+  expect tab.texts(css(".galley .nested")) == ["‘", "so-so", "’"]
+  expect tab.texts(css(".legend li")) == [
+    "4 quotation marks", "1 apostrophe", "2 foot and inch marks", "1 dash or ellipsis",
+    "1 unbreakable space", "0 set by hand",
+  ]
 }

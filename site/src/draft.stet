@@ -40,10 +40,25 @@ pub data Span { start: Int, end: Int }
 
 pub fn Draft.shown_at(self, source_at: Int) -> Int { @cleanup.setting.position_of(source_at) }
 
+// "No space" is shown by the punctuation after it, so that there's something to click.
 pub fn Draft.shown_span(self, mark: Mark) -> Span {
   start = @shown_at(mark.start)
   is_added_space = mark.start == mark.end and is_space(char_at(@shown(), start))
-  Span { start, end: if is_added_space { start + 1 } else { @shown_at(mark.end) } }
+  is_one_cell = is_added_space or mark.role == :by_hand(:no_space)
+  Span { start, end: if is_one_cell { start + 1 } else { @shown_at(mark.end) } }
+}
+
+pub fn Draft.is_visible(self, mark: Mark) -> Bool {
+  span = @shown_span(mark)
+  span.start < span.end and mark.role != :by_hand(:pending_space)
+}
+
+// The mark that a selection lies in. A caret between two marks is in the first.
+pub fn Draft.mark_at(self, selected: Span) -> Mark? {
+  @marks().first_where(mark => {
+    span = @shown_span(mark)
+    span.start <= selected.start and selected.end <= span.end and @is_visible(mark)
+  })
 }
 
 // The source of a span of what's shown. A sign can't be split, so part of one stands for it all.

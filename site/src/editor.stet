@@ -1,6 +1,7 @@
 // The page's state: the draft, and what's selected in it.
 import ./cells { cells_of }
 import ./draft { Draft, Span }
+import ./marks { Mark }
 import ./sample { sample }
 import ./styles { Style }
 import ./typing { Edited, change_between, is_pending, type_in, without_pending }
@@ -12,6 +13,12 @@ pub live text = @current.text()
 
 var selected = Span { start: 0, end: 0 }
 
+// The chosen mark is known by where it starts in the source, which is the same in every style.
+var chosen_start: Int? = none
+
+pub live chosen: Mark? = @current.marks()
+  .first_where(mark => { mark.start == @chosen_start and @current.is_visible(mark) })
+
 // The field now holds `typed`, and has its caret after this many characters.
 pub fn take_input(typed: Str, caret: Int) {
   change = change_between(@text, @selected, typed, caret)
@@ -21,6 +28,7 @@ pub fn take_input(typed: Str, caret: Int) {
 pub fn select(span: Span) {
   if span == @selected { return }
   @selected = span
+  @chosen_start = @current.mark_at(span)?.start
 }
 
 // Lets the cleanup have a space that was held for the caret's sake.
@@ -35,5 +43,6 @@ pub fn switch_style(style: Style) { @current = @current.in_style(style) }
 fn show(take edited: Edited) {
   @selected = Span { start: edited.caret, end: edited.caret }
   @current = edited.draft
+  @chosen_start = @current.mark_at(@selected)?.start
   Window.place_caret(field_id, @text.first_chars(@selected.end))
 }

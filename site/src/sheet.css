@@ -1,17 +1,47 @@
 .sheet {
   display: grid;
+  grid-template-columns: minmax(0, 1fr);
   font: 1.3125rem / 1.6 var(--font-text);
 }
 
+/* These two lie on top of each other, so they have to break their lines in the same places. */
+.galley, textarea {
+  grid-area: 1 / 1;
+  position: relative;
+  padding: 1.75rem 3.5rem 2.5rem;
+  font: inherit;
+  font-kerning: none;
+  font-variant-ligatures: none;
+  white-space: pre-wrap;
+  overflow-wrap: break-word;
+  text-wrap: wrap;
+}
+
 textarea {
+  field-sizing: fixed;
+  width: 100%;
+  height: 100%;
   min-height: 60dvh;
   max-height: none;
-  padding: 2rem 3.5rem 3rem;
+  overflow: hidden;
   border: 0;
   outline: 0;
   box-shadow: none;
   background: none;
-  font: inherit;
   caret-color: var(--red);
   resize: none;
+}
+
+.galley { color: transparent; user-select: none; forced-color-adjust: none }
+.line { min-height: 1.6em }
+
+.quoted { background: light-dark(#fdf4d8, #312a1b) }
+.nested { background: light-dark(#fae8b4, #463a1c) }
+span[data-ink] { border-radius: 3px; background: var(--ink) }
+.chosen { position: relative; border-radius: 3px; outline: 1.5px solid var(--foreground) }
+
+@media (max-width: 56rem) {
+  .sheet { font-size: 1.125rem }
+  .galley, textarea { padding: 1rem 1rem 1.5rem 2.25rem }
+  textarea { min-height: 40dvh }
 }

@@ -1,7 +1,8 @@
-// The text itself, which is an ordinary textarea.
+// The text itself, which is an ordinary textarea with highlights drawn behind it.
 import browser
 import ./draft { Span }
 import ./editor
+import ./galley { Run, lines_of }
 
 pub view Sheet() {
   // While an accent or an input method is at work, the field's text is left to the browser.
@@ -19,6 +20,9 @@ pub view Sheet() {
   }
 
   <div class="sheet">
+    <div class="galley" aria-hidden="true">
+      if @composing is some(unfinished) { {unfinished} } else { <Galley/> }
+    </div>
     <textarea
       id={editor.field_id}
       aria-label="Text"
@@ -31,6 +35,29 @@ pub view Sheet() {
       on.compositionend={read_input(false)}
       on.blur={editor.finish_typing()}
     ></textarea>
+  </div>
+}
+
+view Galley() {
+  live lines = lines_of(editor.current, editor.chosen)
+
+  for index, runs in @lines key index { <Line runs={runs}/> }
+}
+
+view Line(runs: [Run]) {
+  <div class="line">
+    for index, run in runs key index {
+      look = run.look
+      <span
+        id={if look.is_chosen { "chosen" } else { none }}
+        data-ink={look.ink?.name}
+        class.quoted={look.depth == 1}
+        class.nested={look.depth > 1}
+        class.chosen={look.is_chosen}
+      >
+        {run.text}
+      </span>
+    }
   </div>
 }
 
