@@ -1,4 +1,6 @@
+import widgets/tooltips
 import ./editor
+import ./inspector { Inspector }
 import ./legend { Legend }
 import ./sheet { Sheet }
 import ./styles { Style }
@@ -19,9 +21,11 @@ view Page() {
     <main>
       <section class="paper" aria-label="Editor"><Sheet/></section>
       <aside>
+        <Inspector/>
         <Legend/>
       </aside>
     </main>
+    <tooltips.Tooltips/>
   </div>
 }
 

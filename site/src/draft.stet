@@ -61,6 +61,15 @@ pub fn Draft.mark_at(self, selected: Span) -> Mark? {
   })
 }
 
+// The mark after or before the chosen one, or else the caret. It wraps round at the ends.
+pub fn Draft.mark_beside(self, chosen: Mark?, caret: Int, step: Int) -> Mark? {
+  visible = @marks().filter(mark => @is_visible(mark))
+  if visible.is_empty() { return none }
+  passed = visible.count(mark => @shown_at(mark.start) < caret)
+  from = visible.find_where(mark => mark == chosen) else if step > 0 { passed - 1 } else { passed }
+  visible[(from + step).floor_mod(visible.size)]
+}
+
 // The source of a span of what's shown. A sign can't be split, so part of one stands for it all.
 pub fn Draft.source_span(self, shown: Span) -> Span {
   end = @source_at(@sign_end(shown.end))
@@ -102,6 +111,11 @@ pub fn Draft.set_by_hand(self, mark: Mark, sign: Sign) -> Draft {
 pub fn Draft.released(self, mark: Mark) -> Draft {
   (span, typed, next) = @take_apart(mark, false)
   @spliced(span, cells_of(typed) + next)
+}
+
+pub fn Draft.as_shown(self, mark: Mark) -> Text {
+  span = @shown_span(mark)
+  text_of(@shown()[span.start..span.end])
 }
 
 // What a mark was when it was typed or pasted.

@@ -3,6 +3,7 @@ import ./cells { cells_of }
 import ./draft { Draft, Span }
 import ./marks { Mark }
 import ./sample { sample }
+import ./signs { Sign }
 import ./styles { Style }
 import ./typing { Edited, change_between, is_pending, type_in, without_pending }
 
@@ -28,8 +29,10 @@ pub fn take_input(typed: Str, caret: Int) {
 pub fn select(span: Span) {
   if span == @selected { return }
   @selected = span
-  @chosen_start = @current.mark_at(span)?.start
+  choose_at_caret()
 }
+
+pub fn choose_at_caret() { @chosen_start = @current.mark_at(@selected)?.start }
 
 // Lets the cleanup have a space that was held for the caret's sake.
 pub fn finish_typing() {
@@ -40,9 +43,35 @@ pub fn finish_typing() {
 
 pub fn switch_style(style: Style) { @current = @current.in_style(style) }
 
+pub fn choose(mark: Mark) {
+  @chosen_start = mark.start
+  Window.scroll_into_view("chosen")
+}
+
+pub fn choose_nothing() { @chosen_start = none }
+
+pub fn step_by(step: Int) {
+  if @current.mark_beside(@chosen, @selected.end, step) is some(mark) { choose(mark) }
+}
+
+pub fn set_by_hand(sign: Sign) {
+  if @chosen is some(mark) { revise(@current.set_by_hand(mark, sign), mark) }
+}
+
+pub fn release() {
+  if @chosen is some(mark) { revise(@current.released(mark), mark) }
+}
+
+// A mark that's read again may take in more or fewer of the spaces round it.
+fn revise(take revised: Draft, was: Mark) {
+  @current = revised
+  near = @current.marks().filter(mark => (mark.start - was.start).abs() <= 1)
+  @chosen_start = near.min_by(mark => (mark.start - was.start).abs())?.start
+}
+
 fn show(take edited: Edited) {
   @selected = Span { start: edited.caret, end: edited.caret }
   @current = edited.draft
-  @chosen_start = @current.mark_at(@selected)?.start
+  choose_at_caret()
   Window.place_caret(field_id, @text.first_chars(@selected.end))
 }

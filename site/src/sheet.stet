@@ -16,7 +16,13 @@ pub view Sheet() {
 
   fn read_selection() {
     field = find_field() else return
-    if field.value == editor.text { editor.select(selection_in(field)) }
+    if field.matches(":focus") and field.value == editor.text { editor.select(selection_in(field)) }
+  }
+
+  // A click chooses a mark even if the caret was already there.
+  fn read_click() {
+    read_selection()
+    editor.choose_at_caret()
   }
 
   <div class="sheet">
@@ -33,6 +39,7 @@ pub view Sheet() {
       on.beforeinput={read_selection()}
       on.input={read_input(is_mid_composition(event.handle))}
       on.compositionend={read_input(false)}
+      on.click={read_click()}
       on.blur={editor.finish_typing()}
     ></textarea>
   </div>

@@ -1,32 +1,33 @@
 // The signs are all that the page ever writes into a text.
 import unicode
 
-pub table Sign    | text: Str  | label: Str {
-  open_double     | "“"        | "Opening double quote"
-  close_double    | "”"        | "Closing double quote"
-  open_single     | "‘"        | "Opening single quote"
-  close_single    | "’"        | "Closing single quote"
-  open_angle      | "«\u{a0}"  | "Opening guillemet"
-  close_angle     | "\u{a0}»"  | "Closing guillemet"
-  apostrophe      | "’"        | "Apostrophe"
-  prime           | "′"        | "Prime"
-  double_prime    | "\u{2033}" | "Double prime"
-  straight_single | "'"        | "Straight single quote"
-  straight_double | "\""       | "Straight double quote"
-  hyphen          | "-"        | "Hyphen"
-  minus           | "−"        | "Minus sign"
-  en_dash         | "–"        | "En dash"
-  em_dash         | "—"        | "Em dash"
-  spaced_hyphen   | " - "      | "Spaced hyphen"
-  spaced_en_dash  | "\u{a0}– " | "Spaced en dash"
-  spaced_em_dash  | "\u{a0}— " | "Spaced em dash"
-  ellipsis        | "…"        | "Ellipsis"
-  three_dots      | "..."      | "Three dots"
-  space           | " "        | "Ordinary space"
-  no_break_space  | "\u{a0}"   | "Unbreakable space"
-  thin_space      | "\u{202f}" | "Thin unbreakable space"
-  no_space        | ""         | "No space"
-  pending_space   | " "        | "Space"
+// A `pending_space` is only held while someone types beside it (see typing.stet).
+pub table Sign    | text: Str  | caption: Str | label: Str {
+  open_double     | "“"        | "open"       | "Opening double quote"
+  close_double    | "”"        | "close"      | "Closing double quote"
+  open_single     | "‘"        | "open"       | "Opening single quote"
+  close_single    | "’"        | "close"      | "Closing single quote"
+  open_angle      | "«\u{a0}"  | "open"       | "Opening guillemet"
+  close_angle     | "\u{a0}»"  | "close"      | "Closing guillemet"
+  apostrophe      | "’"        | "apos."      | "Apostrophe"
+  prime           | "′"        | "feet"       | "Prime"
+  double_prime    | "\u{2033}" | "inches"     | "Double prime"
+  straight_single | "'"        | "straight"   | "Straight single quote"
+  straight_double | "\""       | "straight"   | "Straight double quote"
+  hyphen          | "-"        | "hyphen"     | "Hyphen"
+  minus           | "−"        | "minus"      | "Minus sign"
+  en_dash         | "–"        | "en"         | "En dash"
+  em_dash         | "—"        | "em"         | "Em dash"
+  spaced_hyphen   | " - "      | "spaced"     | "Spaced hyphen"
+  spaced_en_dash  | "\u{a0}– " | "spaced"     | "Spaced en dash"
+  spaced_em_dash  | "\u{a0}— " | "spaced"     | "Spaced em dash"
+  ellipsis        | "…"        | "ellipsis"   | "Ellipsis"
+  three_dots      | "..."      | "dots"       | "Three dots"
+  space           | " "        | "plain"      | "Ordinary space"
+  no_break_space  | "\u{a0}"   | "no-break"   | "Unbreakable space"
+  thin_space      | "\u{202f}" | "thin"       | "Thin unbreakable space"
+  no_space        | ""         | "none"       | "No space"
+  pending_space   | " "        | "plain"      | "Space"
 }
 
 // Whether the cleanup may add or remove this character. Every other one is wording.

@@ -70,7 +70,7 @@ fn is_initial(cells: [Cell], at: Int) -> Bool {
   stands_alone and unicode.is_upper(char_at(cells, at)) and char_at(cells, at + 1) == '.'
 }
 
-fn takes_gap(char: Char) -> Bool { char is '?' | '!' | ';' | ':' | '%' }
+pub fn takes_gap(char: Char) -> Bool { char is '?' | '!' | ';' | ':' | '%' }
 
 // There's none in "10:30", "3 : 1" or " :)", or between the marks of "?!".
 fn gap_before(cells: [Cell], at: Int) -> Mark? {

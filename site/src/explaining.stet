@@ -1,0 +1,79 @@
+// What the page says about a mark, and what it offers in its place.
+import ./context { char_at }
+import ./draft { Draft }
+import ./marks { Mark, Role }
+import ./signs { Sign }
+import ./spaces { takes_gap }
+
+pub table title_of(role: Role) -> Str {
+  :opening(0)                        => "Opens a quotation"
+  :opening(_)                        => "Opens an inner quotation"
+  :resuming(_)                       => "Continues a quotation"
+  :closing(0)                        => "Closes a quotation"
+  :closing(_)                        => "Closes an inner quotation"
+  :stray(_)                          => "Closes nothing"
+  :apostrophe(_)                     => "Apostrophe"
+  :feet                              => "Feet"
+  :inches                            => "Inches"
+  :hyphen                            => "Hyphen"
+  :range                             => "Range"
+  :minus                             => "Minus"
+  :pause or :broken_off or :lead_in  => "Dash"
+  :ellipsis                          => "Ellipsis"
+  :tie(_) or :thin_gap or :colon_gap => "Unbreakable space"
+  :by_hand(_)                        => "Set by hand"
+}
+
+pub table reason_for(role: Role) -> Str {
+  :opening(0)            => "It comes before the words that it quotes."
+  :opening(_)            => "Inside another quotation, it takes the other kind of mark."
+  :resuming(_)           => "The quotation runs on from the paragraph above."
+  :closing(_)            => "It matches the mark that opened the shaded words."
+  :stray(_)              => "No quotation in these marks is open here."
+  :apostrophe(:inside)   => "It’s inside a word, so it stays in every style."
+  :apostrophe(:leading)  => "It stands for what was dropped from the start of a word."
+  :apostrophe(:trailing) => "It ends a possessive, or stands for a dropped letter."
+  :feet or :inches       => "It’s read as a measure, and not as a closing quote."
+  :hyphen                => "It’s part of a word, a date or a code, so it stays short."
+  :range                 => "It means “to,” so it takes an en dash."
+  :minus                 => "It’s a number below zero, or a subtraction."
+  :pause                 => "It’s a pause, which each style spaces its own way."
+  :broken_off            => "The sentence breaks off here."
+  :lead_in               => "It leads into a speech or a name."
+  :ellipsis              => "Its three dots are one character, and stay on one line."
+  :tie(:title)           => "It keeps a title or an initial with the name."
+  :tie(:unit)            => "It keeps a number with its unit."
+  :tie(:reference)       => "It keeps a reference with its number."
+  :tie(:given)           => "It came with the copy, and has been kept."
+  :thin_gap              => "French has a thin space before this punctuation."
+  :colon_gap             => "French has a full space before a colon."
+  :by_hand(_)            => "It stays exactly like this, in every style."
+}
+
+pub const quote_signs: List<Sign> = [
+  :open_double, :close_double, :open_single, :close_single, :open_angle, :close_angle, :apostrophe,
+  :prime, :double_prime, :straight_single, :straight_double,
+]
+
+const dash_signs: List<Sign> = [
+  :hyphen, :minus, :en_dash, :em_dash, :spaced_hyphen, :spaced_en_dash, :spaced_em_dash,
+]
+
+const dot_signs: List<Sign> = [:ellipsis, :three_dots]
+
+pub fn choices_for(draft: Draft, mark: Mark) -> List<Sign> {
+  sign = draft.style.sign_for(mark.role)
+  if quote_signs.has(sign) { return quote_signs }
+  if dash_signs.has(sign) { return dash_signs }
+  if dot_signs.has(sign) { return dot_signs }
+
+  var choices: List<Sign> = [:space, :no_break_space, :thin_space]
+  if takes_gap(char_at(draft.source, mark.end)) { choices.push(:no_space) }
+  choices
+}
+
+// A sign with its spaces made visible.
+pub fn picture_of(text: Str) -> Text {
+  if text.is_empty() { return "∅" }
+  text.replace(" ", "·").replace("\u{a0}", "·").replace("\u{202f}", "·")
+}

@@ -1,0 +1,61 @@
+import test_tabs { BrowserTab, css, open_tab, role }
+
+with test_tabs
+
+fn verdict(tab: BrowserTab) -> Text { tab.texts(css(".verdict h3")).join("") }
+
+test "a click on a highlight chooses the mark that the text has there" {
+  tab = open_tab("/")
+  (field, inches) =
+    (tab.bounding_box("Text"), tab.bounding_boxes(css(".galley [data-ink=measure]"))[1])
+  tab.point_at("Text", inches.x + inches.width - 1.0 - field.x, inches.y + 10.0 - field.y)
+  tab.pointer_down()
+  tab.pointer_up()
+  expect verdict(tab) == "Inches"
+  expect tab.texts(css("#chosen")) == ["\u{2033}"]
+}
+
+test "the arrows visit each mark, and wrap round" {
+  tab = open_tab("/")
+  tab.type("Text", `"'Tis 1-2?" -3 x`)
+  var seen = List<Text>()
+  for _ in 0..6 {
+    tab.click("Next mark")
+    seen.push(verdict(tab))
+  }
+
+  expect seen == [
+    "Opens a quotation", "Apostrophe", "Range", "Closes a quotation", "Minus", "Opens a quotation",
+  ]
+  tab.click("Previous mark")
+  expect verdict(tab) == "Minus"
+  tab.type("Text", "")
+  tab.click("Next mark")
+  expect verdict(tab) == ""
+}
+
+test "a mark that's set by hand outlasts switches and typing, until it's given back" {
+  tab = open_tab("/")
+  tab.type("Text", "Flight 7-11 ")
+  tab.click("Next mark")
+  tab.click(role(:button, "Hyphen"))
+  expect verdict(tab) == "Set by hand" and tab.has_text(css(".legend"), "1 set by hand")
+  tab.click("French")
+  tab.press_in("Text", "end")
+  tab.paste("Text", `"7-11"`)
+  expect tab.value("Text") == "Flight 7-11 «\u{a0}7–11\u{a0}»"
+  tab.click("Next mark")
+  tab.click("Let the page decide")
+  expect tab.value("Text") == "Flight 7–11 «\u{a0}7–11\u{a0}»" and verdict(tab) == "Range"
+}
+
+test "no space is only offered before punctuation" {
+  tab = open_tab("/")
+  tab.click("French")
+  tab.type("Text", "5 kg Yahoo!")
+  tab.click("Next mark")
+  expect not tab.is_visible("No space")
+  tab.click("Next mark")
+  tab.click("No space")
+  expect tab.value("Text") == "5\u{a0}kg Yahoo!"
+}
