@@ -2,6 +2,7 @@ import widgets/tooltips
 import ./editor
 import ./inspector { Inspector }
 import ./legend { Legend }
+import ./query_list { QueryList }
 import ./sheet { Sheet }
 import ./styles { Style }
 
@@ -22,6 +23,7 @@ view Page() {
       <section class="paper" aria-label="Editor"><Sheet/></section>
       <aside>
         <Inspector/>
+        <QueryList/>
         <Legend/>
       </aside>
     </main>

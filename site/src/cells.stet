@@ -1,9 +1,18 @@
 // A text is a list of cells, so that each character can remember whether it was set by hand.
 import ./signs { Sign, is_settable }
 
-// `hand` is the sign that the editor chose, if this character is part of one. The first cell of
-// such a sign keeps what it `replaced`, so that the choice can be taken back.
-pub data Cell { char: Char, hand: Sign? = none, replaced: Text? = none }
+pub data Cell {
+  char: Char,
+  // The sign that the editor chose, if this character is part of one.
+  hand: Sign? = none,
+  // The first cell of such a sign keeps what it replaced, so that the choice can be taken back.
+  replaced: Text? = none,
+  // A quote that was typed to match an opening mark as that was shown, and not as it was typed.
+  is_answer: Bool = false,
+}
+
+// A cell as it is in finished text, which doesn't remember how it was typed.
+pub fn finished(cell: Cell) -> Cell { Cell { char: cell.char, hand: cell.hand } }
 
 // The cleanup must leave a protected cell just as it is.
 pub fn is_protected(cell: Cell) -> Bool { cell.hand is not none or not is_settable(cell.char) }

@@ -3,7 +3,7 @@
 // Finished text says less than the copy did: in ‘the boys’ club’, the apostrophe and the closing
 // mark look alike. So it might be read another way, and change, if it were cleaned again. To rule
 // that out, the cleanup rereads its own work until nothing changes, which is usually at once.
-import ./cells { Cell, is_protected }
+import ./cells { Cell, finished, is_protected }
 import ./context { char_at }
 import ./marks { Mark }
 import ./reading { Reading, reading_of }
@@ -17,24 +17,24 @@ pub data Cleanup { reading: Reading, setting: Setting, tangle: Int? = none }
 const max_rereadings = 12
 
 pub fn clean(cells: [Cell], style: Style) -> Cleanup {
+  claim if result.tangle is not none { result.setting.cells == cells }
+
   // Wording, and the marks that were set by hand, come out as they went in and in the same order.
-  claim result.setting.cells.filter(is_protected) == cells.filter(is_protected)
+  claim if result.tangle is none {
+    result.setting.cells.filter(is_protected) == cells.map(finished).filter(is_protected)
+  }
 
   // The apostrophes are the same marks in every style, and each comes out as one.
   claim result.reading == reading_of(cells)
-  claim if result.tangle is not none {
-    result.setting.cells == cells
-  } else {
-    every mark in reading_of(cells).marks {
-      if mark.role is :apostrophe(_) {
-        char_at(result.setting.cells, result.setting.position_of(mark.start)) == '’'
-      }
+  claim every mark in result.reading.marks {
+    if result.tangle is none and mark.role is :apostrophe(_) {
+      char_at(result.setting.cells, result.setting.position_of(mark.start)) == '’'
     }
   }
 
   reading = reading_of(cells)
-  settled =
-    settle(set_marks(cells, reading.marks, style), style) else return withheld(cells, reading, 0)
+  settled = settle(set_marks(cells.map(finished), reading.marks, style), style)
+    else return withheld(cells, reading, reading.marks.first()?.start else 0)
   if reading.marks.first_where(mark => not keeps_apostrophe(settled, mark)) is some(lost) {
     return withheld(cells, reading, lost.start)
   }

@@ -1,3 +1,5 @@
+import ./sample
+
 fn draft_of(text: Str, style: Style = :american) -> Draft { Draft(cells_of(text), style) }
 
 test "an apostrophe stays one through a style where it looks like a closing mark" {
@@ -38,4 +40,11 @@ test "an added space doesn't take the punctuation after it along" {
   draft = draft_of("a?", style: :french)
   expect draft.shown_span(draft.marks()[0]) == Span { start: 1, end: 2 }
   expect draft.source_span(Span { start: 0, end: 2 }) == Span { start: 0, end: 1 }
+}
+
+test "setting any mark by hand to what it already is changes nothing" {
+  draft = draft_of(sample.sample, style: each(Style.all))
+  for mark in draft.marks().filter(mark => draft.is_visible(mark)) {
+    expect draft.set_by_hand(mark, draft.style.sign_for(mark.role)).text() == draft.text()
+  }
 }

@@ -2,6 +2,7 @@
 import ./cells { cells_of }
 import ./draft { Draft, Span }
 import ./marks { Mark }
+import ./queries { queries_of }
 import ./sample { sample }
 import ./signs { Sign }
 import ./styles { Style }
@@ -11,6 +12,7 @@ pub const field_id = "copy"
 
 pub var current = Draft(cells_of(sample), :american)
 pub live text = @current.text()
+pub live all_queries = queries_of(@current)
 
 var selected = Span { start: 0, end: 0 }
 
@@ -43,9 +45,15 @@ pub fn finish_typing() {
 
 pub fn switch_style(style: Style) { @current = @current.in_style(style) }
 
-pub fn choose(mark: Mark) {
+fn choose(mark: Mark) {
   @chosen_start = mark.start
   Window.scroll_into_view("chosen")
+}
+
+pub fn go_to(mark: Mark) {
+  place_caret(@current.shown_span(mark).end)
+  Window.focus(field_id)
+  choose(mark)
 }
 
 pub fn choose_nothing() { @chosen_start = none }
@@ -70,8 +78,12 @@ fn revise(take revised: Draft, was: Mark) {
 }
 
 fn show(take edited: Edited) {
-  @selected = Span { start: edited.caret, end: edited.caret }
   @current = edited.draft
+  place_caret(edited.caret)
   choose_at_caret()
-  Window.place_caret(field_id, @text.first_chars(@selected.end))
+}
+
+fn place_caret(at: Int) {
+  @selected = Span { start: at, end: at }
+  Window.place_caret(field_id, @text.first_chars(at))
 }

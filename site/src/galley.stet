@@ -2,6 +2,7 @@
 import ./cells { text_of }
 import ./draft { Draft }
 import ./marks { Mark, Role }
+import ./queries { Query }
 
 pub table Ink | one: Str            | many: Str {
   quote       | "quotation mark"    | "quotation marks"
@@ -22,12 +23,20 @@ pub table ink_of(role: Role) -> Ink? {
   :by_hand(_)                         => :hand
 }
 
-// `depth` counts the quotations that a character is in.
-pub data Look { ink: Ink? = none, depth: Int = 0, is_chosen: Bool = false }
+// `depth` counts the quotations that a character is in, and `flag` is its query's number.
+pub data Look {
+  ink: Ink? = none,
+  depth: Int = 0,
+  is_left_open: Bool = false,
+  is_chosen: Bool = false,
+  flag: Int? = none,
+  is_fault: Bool = false,
+}
+
 pub data Run { text: Text, look: Look }
 
-pub fn lines_of(draft: Draft, chosen: Mark?) -> List<List<Run>> {
-  (cells, looks) = (draft.shown(), looks_of(draft, chosen))
+pub fn lines_of(draft: Draft, flagged: [Query], chosen: Mark?) -> List<List<Run>> {
+  (cells, looks) = (draft.shown(), looks_of(draft, flagged, chosen))
   var lines = List<List<Run>>(), line = List<Run>(), start = 0
   for at in 0..=cells.size {
     ends_line = at == cells.size or cells[at].char == '\n'
@@ -45,11 +54,12 @@ pub fn lines_of(draft: Draft, chosen: Mark?) -> List<List<Run>> {
   lines
 }
 
-fn looks_of(draft: Draft, chosen: Mark?) -> List<Look> {
+fn looks_of(draft: Draft, flagged: [Query], chosen: Mark?) -> List<Look> {
   var looks = List.filled(draft.shown().size, Look {})
   for quotation in draft.cleanup.reading.quotations {
     for at in draft.shown_at(quotation.start)..draft.shown_at(quotation.end) {
       looks[at].depth += 1
+      looks[at].is_left_open = not quotation.is_closed
     }
   }
 
@@ -58,6 +68,14 @@ fn looks_of(draft: Draft, chosen: Mark?) -> List<Look> {
     for at in span.start..span.end {
       looks[at].ink = ink_of(mark.role)
       looks[at].is_chosen = mark == chosen
+    }
+  }
+
+  for index, query in flagged {
+    span = draft.shown_span(query.mark)
+    for at in span.start..span.end {
+      looks[at].flag = index + 1
+      looks[at].is_fault = query.concern.is_fault
     }
   }
 

@@ -3,13 +3,14 @@ import ./styles
 
 test "runs follow marks and the depth of quotations, across paragraphs" {
   draft = Draft(cells_of("a \"b--c\n\n\"'d'\" e"), :american)
-  lines = lines_of(draft, none).map(line => line.map(run => "{run.text}{run.look.depth}").join("|"))
+  lines =
+    lines_of(draft, [], none).map(line => line.map(run => "{run.text}{run.look.depth}").join("|"))
   expect lines == ["a 0|“1|b1|—1|c1", "", "“1|‘2|d2|’2|”1| e0"]
 }
 
 test "the runs spell out the text" (text: Text, style: styles.Style) {
   draft = Draft(cells_of(text), style)
-  lines = lines_of(draft, draft.marks().first())
+  lines = lines_of(draft, queries.queries_of(draft), draft.marks().first())
   expect lines.map(line => line.map(run => run.text).join("")).join("\n") == draft.text()
 }
 

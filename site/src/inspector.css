@@ -13,8 +13,11 @@ h3 { font: 1.25rem / 1.3 var(--font-text) }
 
 .verdict { display: flex; align-items: center; gap: 0.9rem }
 
+.verdict p { margin-top: 0.1rem }
+
 .glyph {
   flex: none;
+  height: 4.25rem;
   min-width: 4.25rem;
   padding-inline: 0.3rem;
   border-radius: 8px;

@@ -3,7 +3,7 @@ import ./cells { Cell }
 import ./context { free_end, free_start, is_space }
 import ./leans { Family }
 import ./marks { Mark, Role }
-import ./quotes { Paragraph, Quote, closes_later, closes_two, outlook, paragraphs_of }
+import ./quotes { Paragraph, Quote, as_closer, closes_later, closes_two, outlook, paragraphs_of }
 
 // `start` is its opening mark. `end` is just past its closing mark, or else its last paragraph.
 pub data Quotation { start: Int, end: Int, depth: Int, is_closed: Bool }
@@ -54,7 +54,8 @@ fn Nesting.read_paragraph(edit self, cells: [Cell], paragraph: Paragraph, next_p
     if index < resumed {
       @mark(cells, quote, :resuming(index))
     } else {
-      @read_quote(cells, quote, Ahead { quotes: paragraph.quotes[index + 1..], next_paragraph })
+      ahead = Ahead { quotes: paragraph.quotes[index + 1..], next_paragraph }
+      @read_quote(cells, Quote { ..quote, family: @family_meant(cells, quote, ahead) }, ahead)
     }
   }
 }
@@ -66,6 +67,17 @@ fn Nesting.end_paragraph(edit self, end: Int, later: [Paragraph]) {
   while @open.size > resumed and not closes_later(later, @open[@open.size - 1].family) {
     @end_innermost(end, false)
   }
+}
+
+// The wrong kind of closing mark still closes a quotation that has no other.
+fn Nesting.family_meant(self, cells: [Cell], quote: Quote, ahead: Ahead) -> Family {
+  innermost = @open.last() else return quote.family
+  is_surely_quote = quote.lean == :closes and quote.family != :single
+  is_spare = is_surely_quote and not @open.any(opening => opening.family == quote.family)
+  is_answer = cells[quote.at].is_answer and as_closer(quote.lean) == :likely
+  if not is_spare and not is_answer { return quote.family }
+  is_needed = outlook(ahead.quotes, innermost.family).closer != :likely
+  if is_needed { innermost.family } else { quote.family }
 }
 
 fn Nesting.read_quote(edit self, cells: [Cell], quote: Quote, ahead: Ahead) {
@@ -106,9 +118,9 @@ fn Nesting.close_or_yield(edit self, cells: [Cell], quote: Quote, ahead: Ahead, 
 
 fn Nesting.begin(edit self, cells: [Cell], quote: Quote, ahead: Ahead) {
   // The same mark twice means that the first was never closed, unless both are closed later. For
-  // single marks, apostrophes make that count too unsure.
+  // a finished ‘, apostrophes make that count too unsure.
   if @open.last()?.family == quote.family {
-    is_nested = quote.family != :single and closes_two(ahead.quotes, quote.family)
+    is_nested = cells[quote.at].char != '‘' and closes_two(ahead.quotes, quote.family)
     if not is_nested { @end_innermost(quote.at, false) }
   }
 

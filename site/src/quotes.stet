@@ -23,7 +23,7 @@ pub fn paragraphs_of(cells: [Cell]) -> List<Paragraph> {
 
     edit paragraph = paragraphs[paragraphs.size - 1]
     paragraph.end = at + 1
-    if family_of(cell.char) is some(family) {
+    if typed_family(cell) is some(family) {
       paragraph.quotes.push(Quote { at, family, lean: lean_at(cells, at), is_leading })
     } else {
       is_leading = false
@@ -31,6 +31,13 @@ pub fn paragraphs_of(cells: [Cell]) -> List<Paragraph> {
   }
 
   paragraphs
+}
+
+// A quote that's set by hand keeps the partner that it had.
+fn typed_family(cell: Cell) -> Family? {
+  family = try family_of(cell.char)
+  typed = cell.replaced else return family
+  typed.char_list().filter_map(family_of).first() else family
 }
 
 // E-mail is often wrapped, so a line that begins in lower case goes on from the one above.
@@ -66,7 +73,7 @@ pub fn outlook(ahead: [Quote], family: Family) -> Outlook {
   found
 }
 
-table as_closer(lean: Lean) -> Closer {
+pub table as_closer(lean: Lean) -> Closer {
   :closes or :may_close(_, false) => :likely
   :either or :may_close(_, true)  => :possible
   else                            => :missing
@@ -78,7 +85,8 @@ pub fn closes_two(ahead: [Quote], family: Family) -> Bool {
   for quote in ahead[..min(ahead.size, reach)] {
     if quote.family != family { continue }
     if quote.lean == :opens { open += 1 }
-    if as_closer(quote.lean) != :missing { open -= 1 }
+    closer = as_closer(quote.lean)
+    if closer == :likely or (closer == :possible and family != :single) { open -= 1 }
     if open == 0 { return true }
   }
 

@@ -37,11 +37,30 @@ textarea {
 
 .quoted { background: light-dark(#fdf4d8, #312a1b) }
 .nested { background: light-dark(#fae8b4, #463a1c) }
+.left-open { background: light-dark(#fde6df, #42231d) }
 span[data-ink] { border-radius: 3px; background: var(--ink) }
-.chosen { position: relative; border-radius: 3px; outline: 1.5px solid var(--foreground) }
+span.fault { background: light-dark(#ffa896, #993823) }
+.chosen { border-radius: 3px; outline: 1.5px solid var(--foreground) }
+
+[data-flag]::after {
+  content: attr(data-flag);
+  position: absolute;
+  left: 1.1rem;
+  min-width: 1.25rem;
+  margin-top: 0.3em;
+  border-radius: 1rem;
+  background: var(--muted-foreground);
+  color: var(--paper);
+  font: 600 0.75rem / 1.25rem var(--font-sans);
+  text-align: center;
+  translate: 0 0.2rem;
+}
+
+.fault::after { z-index: 1; background: var(--red) }
 
 @media (max-width: 56rem) {
   .sheet { font-size: 1.125rem }
   .galley, textarea { padding: 1rem 1rem 1.5rem 2.25rem }
   textarea { min-height: 40dvh }
+  [data-flag]::after { left: 0.5rem; translate: none }
 }

@@ -46,7 +46,7 @@ pub view Sheet() {
 }
 
 view Galley() {
-  live lines = lines_of(editor.current, editor.chosen)
+  live lines = lines_of(editor.current, editor.all_queries, editor.chosen)
 
   for index, runs in @lines key index { <Line runs={runs}/> }
 }
@@ -60,6 +60,9 @@ view Line(runs: [Run]) {
         data-ink={look.ink?.name}
         class.quoted={look.depth == 1}
         class.nested={look.depth > 1}
+        data-flag={look.flag}
+        class.fault={look.is_fault}
+        class.left-open={look.is_left_open}
         class.chosen={look.is_chosen}
       >
         {run.text}

@@ -2,6 +2,7 @@
 import ./cells { Cell, cells_of }
 import ./context { char_at, is_space }
 import ./draft { Draft, Span }
+import ./leans { family_of }
 import ./marks { Mark }
 import ./signs { Sign }
 
@@ -26,14 +27,30 @@ pub fn change_between(before: Str, selected: Span, after: Str, caret: Int) -> Ch
 
 // One proper mark alone was typed on purpose, so it counts as set by hand.
 pub fn type_in(draft: Draft, change: Change) -> Edited {
-  freely = put(draft, change.span, cells_of(change.text))
+  var added = cells_of(change.text)
+  if added.size == 1 {
+    added[0].is_answer = answers(draft, change.span.start, added[0].char)
+  }
+
+  freely = put(draft, change.span, added)
   sign = typed_sign(change.text) else return freely
   closes = freely.draft.marks().any(mark => {
     mark.role is :closing(_) and freely.draft.shown_at(mark.end) == freely.caret
   })
 
-  hand: Sign = if sign == :apostrophe and closes { :close_single } else { sign }
-  put(draft, change.span, cells_of(change.text, hand: hand))
+  added[0].hand = if sign == :apostrophe and closes { :close_single } else { sign }
+  put(draft, change.span, added)
+}
+
+// A quotation that was typed with " may be shown with ‘, and then a ' should close it too.
+fn answers(draft: Draft, caret: Int, char: Char) -> Bool {
+  family = family_of(char) else return false
+  around = draft.cleanup.reading.quotations.last_where(quotation => {
+    draft.shown_at(quotation.start) < caret <= draft.shown_at(quotation.end)
+  }) else return false
+
+  shown = char_at(draft.shown(), draft.shown_at(around.start))
+  family == family_of(shown) and family != family_of(draft.source[around.start].char)
 }
 
 fn typed_sign(text: Str) -> Sign? {

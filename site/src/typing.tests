@@ -38,10 +38,16 @@ type Presses = List<u8> where it.size <= 60
 
 const keyboard = `"' -.?:as5`
 
-test "typing a text key by key gives the same as pasting it" (presses: Presses, style: Style) {
+test "typing a text key by key leaves the same copy as pasting it" (
+  presses: Presses,
+  style: Style,
+) {
   keys = presses.map(press => "{Char(keyboard[Int(press) % keyboard.size])}").join("")
   edited = keyed(Edited { draft: Draft([], style), caret: 0 }, keys)
-  expect edited.draft == Draft(cells_of(keys), style)
+  expect cells.text_of(edited.draft.source) == keys
+  if not edited.draft.source.any(cell => cell.is_answer) {
+    expect edited.draft == Draft(cells_of(keys), style)
+  }
 }
 
 test "Backspace takes a whole sign" {
@@ -86,4 +92,13 @@ test "a change always explains the field's new text" (
   change = change_between(before, Span { start, end }, after, caret)
   rest = before[before.first_chars(change.span.end).size..]
   expect "{before.first_chars(change.span.start)}{change.text}{rest}" == after
+}
+
+test "a quotation can be closed with the mark that's shown, whatever it was opened with" {
+  closed = keyed(Edited { draft: Draft(cells_of(`"a`), :british), caret: 2 }, each("'", "\""))
+  expect closed.draft.in_style(:american).text() == "“a”"
+  expect typed("'a", 3, "\"", style: :french) == "«~a~»|"
+  expect typed("'a b'", 3, "'c' ") == "“a ‘c’ |b”"
+  habit = keyed(Edited { draft: Draft([], :british), caret: 0 }, `"I'm lil' Al's 'pal'"`)
+  expect habit.draft.in_style(:american).text() == "“I’m lil’ Al’s ‘pal’”"
 }

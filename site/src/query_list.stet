@@ -1,0 +1,35 @@
+// Lists the queries, by the numbers that they have in the margin.
+import icons { Icon }
+import ./editor
+import ./queries { Query, words_around }
+
+const max_listed = 50
+
+pub view QueryList() {
+  <section aria-labelledby="queries-title">
+    <h2 id="queries-title">"Worth a look"</h2>
+    if editor.all_queries.is_empty() {
+      <p class="all-clear success"><Icon name={icons.check}/>"No quotation is left open."</p>
+    }
+    <ol class="queries">
+      for index, query in editor.all_queries key index {
+        if index < max_listed { <li><QueryButton number={index + 1} query={query}/></li> }
+      }
+    </ol>
+    if editor.all_queries.size > max_listed {
+      <p class="muted">"The margin shows {editor.all_queries.size - max_listed} more."</p>
+    }
+  </section>
+}
+
+view QueryButton(number: Int, query: Query) {
+  (before, after) = words_around(editor.current, query.mark)
+
+  <button class="plain" class.fault={query.concern.is_fault} on.click={editor.go_to(query.mark)}>
+    <span class="flag">"{number}"</span>
+    <div>
+      <strong>{query.concern.title}</strong>
+      <div class="excerpt">{before}<mark>{editor.current.as_shown(query.mark)}</mark>{after}</div>
+    </div>
+  </button>
+}

@@ -1,0 +1,25 @@
+import test_tabs { css, open_tab }
+
+with test_tabs
+
+test "a quotation that's left open is pointed to, until it's closed" {
+  tab = open_tab("/")
+  tab.type("Text", "")
+  tab.paste("Text", "\"Fine.\"\n\nHe said, \"Wait.\n\nThen he left.")
+  expect tab.texts(css(".queries li")) == ["1 This quotation is never closed He said, “Wait."]
+  expect tab.texts(css(".galley .left-open")) == ["“", "Wait."]
+  expect tab.attribute(css(".galley .fault"), "data-flag") == "1"
+  tab.click(css(".queries button"))
+  for key in ["end", "\""] { tab.press(key) }
+  expect tab.value("Text") == "“Fine.”\n\nHe said, “Wait.”\n\nThen he left."
+  expect tab.is_visible("No quotation is left open.") and tab.count(css("[data-flag]")) == 0
+}
+
+test "a query far down the text is scrolled to" {
+  tab = open_tab("/")
+  tab.type("Text", "")
+  tab.paste("Text", "{"Line.\n".repeat(80)}\"Open.")
+  tab.press("ctrl+home")
+  tab.click(css(".queries button"))
+  expect 0.0 < tab.bounding_box(css("#chosen")).y < 780.0
+}
