@@ -1,3 +1,4 @@
+import site
 import widgets/tooltips
 import ./editor
 import ./inspector { Inspector }
@@ -5,6 +6,9 @@ import ./legend { Legend }
 import ./query_list { QueryList }
 import ./sheet { Sheet }
 import ./styles { Style }
+
+// The first screen is whatever was saved, so it can't be drawn in advance.
+const config = site.Config { base: "./", render: :in_browser }
 
 view Page() {
   <div class="page">

@@ -1,16 +1,19 @@
 // The page's state: the draft, and what's selected in it.
-import ./cells { cells_of }
+import storage
 import ./draft { Draft, Span }
 import ./marks { Mark }
 import ./queries { queries_of }
 import ./sample { sample }
 import ./signs { Sign }
+import ./snapshot { Snapshot, snapshot_of }
 import ./styles { Style }
 import ./typing { Edited, change_between, is_pending, type_in, without_pending }
 
 pub const field_id = "copy"
 
-pub var current = Draft(cells_of(sample), :american)
+live saved = storage.slot("draft", Snapshot { text: sample }, on.outside_change: follow_other_tab())
+
+pub var current: Draft = @saved.value.restored()
 pub live text = @current.text()
 pub live all_queries = queries_of(@current)
 
@@ -43,7 +46,7 @@ pub fn finish_typing() {
   }
 }
 
-pub fn switch_style(style: Style) { @current = @current.in_style(style) }
+pub fn switch_style(style: Style) { keep(@current.in_style(style)) }
 
 fn choose(mark: Mark) {
   @chosen_start = mark.start
@@ -72,13 +75,13 @@ pub fn release() {
 
 // A mark that's read again may take in more or fewer of the spaces round it.
 fn revise(take revised: Draft, was: Mark) {
-  @current = revised
+  keep(revised)
   near = @current.marks().filter(mark => (mark.start - was.start).abs() <= 1)
   @chosen_start = near.min_by(mark => (mark.start - was.start).abs())?.start
 }
 
 fn show(take edited: Edited) {
-  @current = edited.draft
+  keep(edited.draft)
   place_caret(edited.caret)
   choose_at_caret()
 }
@@ -86,4 +89,15 @@ fn show(take edited: Edited) {
 fn place_caret(at: Int) {
   @selected = Span { start: at, end: at }
   Window.place_caret(field_id, @text.first_chars(at))
+}
+
+fn keep(take changed: Draft) {
+  @current = changed
+  @saved.set(snapshot_of(@current))
+}
+
+fn follow_other_tab() {
+  @current = @saved.value.restored()
+  @selected = Span { start: 0, end: 0 }
+  choose_nothing()
 }

@@ -1,4 +1,5 @@
 // The signs are all that the page ever writes into a text.
+import json { Json }
 import unicode
 
 // A `pending_space` is only held while someone types beside it (see typing.stet).
@@ -29,6 +30,8 @@ pub table Sign    | text: Str  | caption: Str | label: Str {
   no_space        | ""         | "none"       | "No space"
   pending_space   | " "        | "plain"      | "Space"
 }
+
+pub Sign is Json
 
 // Whether the cleanup may add or remove this character. Every other one is wording.
 pub fn is_settable(char: Char) -> Bool {

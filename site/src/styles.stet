@@ -1,4 +1,5 @@
 // The presets, and how each of them writes a mark.
+import json { Json }
 import ./marks { Role }
 import ./signs { Sign }
 
@@ -7,6 +8,8 @@ pub table Style | label: Str {
   british       | "British"
   french        | "French"
 }
+
+pub Style is Json
 
 pub fn Style.sign_for(self, role: Role) -> Sign {
   claim if role is :apostrophe(_) { result == :apostrophe }

@@ -1,0 +1,33 @@
+import test_tabs { open_blank_tab, open_tab, role, wait }
+
+with test_tabs
+
+test "the text, its style and its hand-set marks outlast a reload" {
+  tab = open_tab("/")
+  tab.type("Text", `a - b "the boys' toys" x`)
+  tab.click("Next mark")
+  tab.click("Minus sign")
+  tab.click("British")
+  tab.reload()
+  expect tab.value("Text") == "a−b ‘the boys’ toys’ x"
+  tab.click("American")
+  tab.click("Next mark")
+  tab.click("Let the page decide")
+  expect tab.value("Text") == "a—b “the boys’ toys” x"
+}
+
+test "two tabs take turns at one text" {
+  (first, second) = (open_tab("/"), open_tab("/"))
+  first.type("Text", `"a"`)
+  wait(1s)
+  second.click("British")
+  wait(1s)
+  expect first.value("Text") == "‘a’" and second.value("Text") == "‘a’"
+}
+
+test "a saved note that points nowhere doesn't lose the text" {
+  tab = open_blank_tab()
+  tab.store(:local, "draft", `{"text":"it's","notes":[{"at":99,"is_answer":true}]}`)
+  tab.visit("/")
+  expect tab.value("Text") == "it’s"
+}
