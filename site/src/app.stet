@@ -6,12 +6,13 @@ import ./legend { Legend }
 import ./query_list { QueryList }
 import ./sheet { Sheet }
 import ./styles { Style }
+import ./toolbar { Toolbar, take_shortcut }
 
 // The first screen is whatever was saved, so it can't be drawn in advance.
 const config = site.Config { base: "./", render: :in_browser }
 
 view Page() {
-  <div class="page">
+  <div class="page" on.keydown={take_shortcut(event)}>
     <header class="masthead">
       <hgroup>
         <h1>
@@ -24,7 +25,7 @@ view Page() {
       <StyleSwitch/>
     </header>
     <main>
-      <section class="paper" aria-label="Editor"><Sheet/></section>
+      <section class="paper" aria-label="Editor"><Toolbar/><Sheet/></section>
       <aside>
         <Inspector/>
         <QueryList/>

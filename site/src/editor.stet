@@ -1,5 +1,6 @@
-// The page's state: the draft, and what's selected in it.
+// The page's state: the draft, its history, and what's selected in it.
 import storage
+import extra/undo
 import ./draft { Draft, Span }
 import ./marks { Mark }
 import ./queries { queries_of }
@@ -25,15 +26,28 @@ var chosen_start: Int? = none
 pub live chosen: Mark? = @current.marks()
   .first_where(mark => { mark.start == @chosen_start and @current.is_visible(mark) })
 
+data Version { snapshot: Snapshot, caret: Int }
+
+var history = undo.History<Version>.new(max_steps: 200)
+pub live can_undo = @history.can_undo()
+pub live can_redo = @history.can_redo()
+
+// Keys that follow each other within this time, in one place, are undone together.
+const burst_gap = 1s
+var last_key_at: Moment? = none
+
 // The field now holds `typed`, and has its caret after this many characters.
 pub fn take_input(typed: Str, caret: Int) {
+  if typed == @text { return }
   change = change_between(@text, @selected, typed, caret)
-  show(type_in(@current, change))
+  is_key = change.text.char_count() + change.span.end - change.span.start == 1
+  show(type_in(@current, change), is_key: is_key)
 }
 
 pub fn select(span: Span) {
   if span == @selected { return }
   @selected = span
+  @last_key_at = none
   choose_at_caret()
 }
 
@@ -41,12 +55,16 @@ pub fn choose_at_caret() { @chosen_start = @current.mark_at(@selected)?.start }
 
 // Lets the cleanup have a space that was held for the caret's sake.
 pub fn finish_typing() {
-  if @current.source.any(is_pending) {
-    @current = Draft(without_pending(@current.source), @current.style)
-  }
+  pending = @current.source.find_where(is_pending) else return
+  @current = Draft(without_pending(@current.source), @current.style)
+  rest_caret(pending)
 }
 
-pub fn switch_style(style: Style) { keep(@current.in_style(style)) }
+pub fn switch_style(style: Style) {
+  caret = @current.source_span(@selected).end
+  keep(@current.in_style(style))
+  rest_caret(caret)
+}
 
 fn choose(mark: Mark) {
   @chosen_start = mark.start
@@ -76,14 +94,21 @@ pub fn release() {
 // A mark that's read again may take in more or fewer of the spaces round it.
 fn revise(take revised: Draft, was: Mark) {
   keep(revised)
+  rest_caret(was.start)
   near = @current.marks().filter(mark => (mark.start - was.start).abs() <= 1)
   @chosen_start = near.min_by(mark => (mark.start - was.start).abs())?.start
 }
 
-fn show(take edited: Edited) {
-  keep(edited.draft)
+fn show(take edited: Edited, is_key: Bool = false) {
+  keep(edited.draft, is_key: is_key)
   place_caret(edited.caret)
   choose_at_caret()
+}
+
+// Notes where the caret is in the source, without taking the focus back to the text.
+fn rest_caret(source_at: Int) {
+  at = @current.shown_at(source_at)
+  @selected = Span { start: at, end: at }
 }
 
 fn place_caret(at: Int) {
@@ -91,12 +116,41 @@ fn place_caret(at: Int) {
   Window.place_caret(field_id, @text.first_chars(at))
 }
 
-fn keep(take changed: Draft) {
+fn keep(take changed: Draft, is_key: Bool = false) {
+  if changed.style == @current.style and changed.source == @current.source { return }
+  is_in_burst = is_key and @last_key_at is some(then) and Clock.now() - then < burst_gap
+  if not is_in_burst { @history.record(this_version()) }
+  @last_key_at = if is_key { Clock.now() } else { none }
   @current = changed
   @saved.set(snapshot_of(@current))
 }
 
+fn this_version() -> Version {
+  Version { snapshot: snapshot_of(@current), caret: @selected.end }
+}
+
+pub fn go_back() {
+  var version = this_version()
+  if @history.undo(edit version) { restore(version) }
+}
+
+pub fn go_forward() {
+  var version = this_version()
+  if @history.redo(edit version) { restore(version) }
+}
+
+fn restore(version: Version) {
+  @current = version.snapshot.restored()
+  @last_key_at = none
+  @saved.set(version.snapshot)
+  place_caret(min(version.caret, @current.shown().size))
+  choose_at_caret()
+}
+
+// An Undo here would erase what the other tab did.
 fn follow_other_tab() {
+  @history.clear()
+  @last_key_at = none
   @current = @saved.value.restored()
   @selected = Span { start: 0, end: 0 }
   choose_nothing()

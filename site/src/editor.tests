@@ -23,6 +23,7 @@ test "two tabs take turns at one text" {
   second.click("British")
   wait(1s)
   expect first.value("Text") == "‘a’" and second.value("Text") == "‘a’"
+  expect first.is_disabled("Undo")
 }
 
 test "a saved note that points nowhere doesn't lose the text" {
@@ -30,4 +31,25 @@ test "a saved note that points nowhere doesn't lose the text" {
   tab.store(:local, "draft", `{"text":"it's","notes":[{"at":99,"is_answer":true}]}`)
   tab.visit("/")
   expect tab.value("Text") == "it’s"
+}
+
+test "a burst of typing, a switch and a hand-set mark are each undone in one step" {
+  tab = open_tab("/")
+  expect tab.is_disabled("Undo")
+  tab.type("Text", `"a"`)
+  wait(2s)
+  for key in ["space", "b", "c"] { tab.press(key) }
+  tab.click("British")
+  tab.click("British")
+  tab.click("Next mark")
+  tab.click("Straight double quote")
+  for earlier in ["‘a’ bc", "“a” bc", "“a”"] {
+    tab.press("ctrl+z")
+    expect tab.value("Text") == earlier
+  }
+
+  tab.press("ctrl+shift+z")
+  tab.click("Redo")
+  tab.click("Redo")
+  expect tab.value("Text") == "\"a’ bc" and tab.is_disabled("Redo")
 }

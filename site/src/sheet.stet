@@ -19,6 +19,19 @@ pub view Sheet() {
     if field.matches(":focus") and field.value == editor.text { editor.select(selection_in(field)) }
   }
 
+  // The browser's own history knows nothing of the draft, so its Edit menu gets ours.
+  fn before_input(handle: EventHandle) {
+    read_selection()
+    input = input_event(handle) else return
+    match input.input_type {
+      "historyUndo" => editor.go_back()
+      "historyRedo" => editor.go_forward()
+      else => return
+    }
+
+    input.prevent_default()
+  }
+
   // A click chooses a mark even if the caret was already there.
   fn read_click() {
     read_selection()
@@ -36,8 +49,8 @@ pub view Sheet() {
       spellcheck="false"
       value={@composing else editor.text}
       on.mount={document.on_selectionchange(_ => read_selection())}
-      on.beforeinput={read_selection()}
-      on.input={read_input(is_mid_composition(event.handle))}
+      on.beforeinput={before_input(event.handle)}
+      on.input={read_input(input_event(event.handle)?.is_composing else false)}
       on.compositionend={read_input(false)}
       on.click={read_click()}
       on.blur={editor.finish_typing()}
@@ -71,9 +84,7 @@ view Line(runs: [Run]) {
   </div>
 }
 
-fn is_mid_composition(handle: EventHandle) -> Bool {
-  browser.event_of(handle)?.as<InputEvent>()?.is_composing else false
-}
+fn input_event(handle: EventHandle) -> InputEvent? { browser.event_of(handle)?.as<InputEvent>() }
 
 fn find_field() -> HTMLTextAreaElement? {
   document.get_element_by_id(editor.field_id)?.as<HTMLTextAreaElement>()
