@@ -1,4 +1,5 @@
 import site
+import widgets/toasts
 import widgets/tooltips
 import ./editor
 import ./inspector { Inspector }
@@ -12,7 +13,13 @@ import ./toolbar { Toolbar, take_shortcut }
 const config = site.Config { base: "./", render: :in_browser }
 
 view Page() {
-  <div class="page" on.keydown={take_shortcut(event)}>
+  var shows_highlights = true
+
+  <div
+    class="page"
+    on.drop={for file in event.files { toolbar.open_file(file) }}
+    on.keydown={take_shortcut(event)}
+  >
     <header class="masthead">
       <hgroup>
         <h1>
@@ -25,7 +32,10 @@ view Page() {
       <StyleSwitch/>
     </header>
     <main>
-      <section class="paper" aria-label="Editor"><Toolbar/><Sheet/></section>
+      <section class="paper" aria-label="Editor">
+        <Toolbar shows_highlights={edit @shows_highlights}/>
+        <Sheet shows_highlights={@shows_highlights}/>
+      </section>
       <aside>
         <Inspector/>
         <QueryList/>
@@ -33,6 +43,7 @@ view Page() {
       </aside>
     </main>
     <tooltips.Tooltips/>
+    <toasts.ToastList/>
   </div>
 }
 

@@ -1,6 +1,7 @@
 // The page's state: the draft, its history, and what's selected in it.
 import storage
 import extra/undo
+import ./cells { cells_of }
 import ./draft { Draft, Span }
 import ./marks { Mark }
 import ./queries { queries_of }
@@ -8,7 +9,7 @@ import ./sample { sample }
 import ./signs { Sign }
 import ./snapshot { Snapshot, snapshot_of }
 import ./styles { Style }
-import ./typing { Edited, change_between, is_pending, type_in, without_pending }
+import ./typing { Edited, change_between, is_pending, put, type_in, without_pending }
 
 pub const field_id = "copy"
 
@@ -42,6 +43,18 @@ pub fn take_input(typed: Str, caret: Int) {
   change = change_between(@text, @selected, typed, caret)
   is_key = change.text.char_count() + change.span.end - change.span.start == 1
   show(type_in(@current, change), is_key: is_key)
+}
+
+pub fn insert(sign: Sign) {
+  show(put(@current, @selected, cells_of(sign.text, hand: sign)))
+  Window.focus(field_id)
+}
+
+// A textarea can't hold a carriage return.
+pub fn start_over(copy_text: Str) {
+  source = cells_of(copy_text.replace("\r\n", "\n").replace("\r", "\n"))
+  show(Edited { draft: Draft(source, @current.style), caret: 0 })
+  choose_nothing()
 }
 
 pub fn select(span: Span) {

@@ -50,7 +50,7 @@ pub table reason_for(role: Role) -> Str {
   :by_hand(_)            => "It stays exactly like this, in every style."
 }
 
-pub const quote_signs: List<Sign> = [
+const quote_signs: List<Sign> = [
   :open_double, :close_double, :open_single, :close_single, :open_angle, :close_angle, :apostrophe,
   :prime, :double_prime, :straight_single, :straight_double,
 ]

@@ -42,6 +42,8 @@ span[data-ink] { border-radius: 3px; background: var(--ink) }
 span.fault { background: light-dark(#ffa896, #993823) }
 .chosen { border-radius: 3px; outline: 1.5px solid var(--foreground) }
 
+.is-off span:not(.fault) { background: none }
+
 [data-flag]::after {
   content: attr(data-flag);
   position: absolute;

@@ -4,7 +4,7 @@ import ./draft { Span }
 import ./editor
 import ./galley { Run, lines_of }
 
-pub view Sheet() {
+pub view Sheet(shows_highlights: Bool) {
   // While an accent or an input method is at work, the field's text is left to the browser.
   var composing: Text? = none
 
@@ -39,7 +39,7 @@ pub view Sheet() {
   }
 
   <div class="sheet">
-    <div class="galley" aria-hidden="true">
+    <div class="galley" class.is-off={not shows_highlights} aria-hidden="true">
       if @composing is some(unfinished) { {unfinished} } else { <Galley/> }
     </div>
     <textarea

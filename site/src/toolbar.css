@@ -11,3 +11,10 @@
   border-radius: 10px 10px 0 0;
   background: var(--paper);
 }
+
+.highlights { margin-inline: auto 0.75rem }
+.sign { width: 1.5rem; font: 1.25rem / 1 var(--font-text); text-align: center }
+
+@media (max-width: 56rem) {
+  .toolbar { position: static }
+}
