@@ -9,7 +9,7 @@ import ./sample { sample }
 import ./signs { Sign }
 import ./snapshot { Snapshot, snapshot_of }
 import ./styles { Style }
-import ./typing { Edited, change_between, is_pending, put, type_in, without_pending }
+import ./typing { Clip, Edited, change_between, clip_of, is_pending, put, type_in, without_pending }
 
 pub const field_id = "copy"
 
@@ -37,12 +37,23 @@ pub live can_redo = @history.can_redo()
 const burst_gap = 1s
 var last_key_at: Moment? = none
 
+var clip: Clip? = none
+
 // The field now holds `typed`, and has its caret after this many characters.
-pub fn take_input(typed: Str, caret: Int) {
+pub fn take_input(typed: Str, caret: Int, is_paste: Bool) {
   if typed == @text { return }
   change = change_between(@text, @selected, typed, caret)
+  if is_paste and @clip is some(clip) and clip.is_pasted_as(change.text) {
+    show(put(@current, change.span, clip.source))
+    return
+  }
+
   is_key = change.text.char_count() + change.span.end - change.span.start == 1
   show(type_in(@current, change), is_key: is_key)
+}
+
+pub fn clip_selection() {
+  if @selected.start < @selected.end { @clip = clip_of(@current, @selected) }
 }
 
 pub fn insert(sign: Sign) {

@@ -53,3 +53,29 @@ test "a burst of typing, a switch and a hand-set mark are each undone in one ste
   tab.click("Redo")
   expect tab.value("Text") == "\"a’ bc" and tab.is_disabled("Redo")
 }
+
+test "a passage that's cut and pasted keeps its hand-set marks and its apostrophes" {
+  tab = open_tab("/")
+  tab.type("Text", `7-11 "the boys' toys" x`)
+  tab.click("Next mark")
+  tab.click(role(:button, "Hyphen"))
+  tab.click("British")
+  tab.press_in("Text", "ctrl+a")
+  tab.fire_event("Text", "cut")
+  tab.press("backspace")
+  expect tab.value("Text") == ""
+  tab.paste("Text", "7-11 ‘the boys’ toys’ x")
+  tab.click("American")
+  expect tab.value("Text") == "7-11 “the boys’ toys” x"
+}
+
+test "finished text that's pasted into a new page doesn't change" {
+  (first, second) = (open_tab("/"), open_tab("/", browser: "other"))
+  for style in ["British", "French", "American"] {
+    first.click(style)
+    second.click(style)
+    second.click("Clear")
+    second.paste("Text", first.value("Text"))
+    expect second.value("Text") == first.value("Text")
+  }
+}

@@ -8,10 +8,18 @@ pub view Sheet(shows_highlights: Bool) {
   // While an accent or an input method is at work, the field's text is left to the browser.
   var composing: Text? = none
 
-  fn read_input(is_composing: Bool) {
+  fn read_input(input: InputEvent?) {
     field = find_field() else return
-    @composing = if is_composing { field.value } else { none }
-    if not is_composing { editor.take_input(field.value, selection_in(field).end) }
+    @composing = if input?.is_composing == true { field.value } else { none }
+    is_paste = (input?.input_type else "") is "insertFromPaste" | "insertFromDrop"
+    if @composing is none {
+      editor.take_input(field.value, selection_in(field).end, is_paste)
+    }
+  }
+
+  fn read_clip() {
+    read_selection()
+    editor.clip_selection()
   }
 
   fn read_selection() {
@@ -50,9 +58,12 @@ pub view Sheet(shows_highlights: Bool) {
       value={@composing else editor.text}
       on.mount={document.on_selectionchange(_ => read_selection())}
       on.beforeinput={before_input(event.handle)}
-      on.input={read_input(input_event(event.handle)?.is_composing else false)}
-      on.compositionend={read_input(false)}
-      on.click={read_click()}
+      on.input={read_input(input_event(event.handle))}
+      on.compositionend={read_input(none)}
+      on.copy={read_clip()}
+      on.cut={read_clip()}
+      on.dragstart={read_clip()}
+      on.pointerup={read_click()}
       on.blur={editor.finish_typing()}
     ></textarea>
   </div>

@@ -1,5 +1,5 @@
 // Turns what happens in a text field into edits of a draft.
-import ./cells { Cell, cells_of }
+import ./cells { Cell, cells_of, text_of }
 import ./context { char_at, is_space }
 import ./draft { Draft, Span }
 import ./leans { family_of }
@@ -61,6 +61,23 @@ fn typed_sign(text: Str) -> Sign? {
     _ if text.size > 1 and text.char_count() == 1 => Sign.all.first_where(sign => sign.text == text)
     else => none
   }
+}
+
+// The clipboard only holds text. This keeps what lay behind that, so that a passage can be moved
+// without losing its hand-set marks, or having its apostrophes read again.
+pub data Clip { text: Text, source: List<Cell> }
+
+pub fn clip_of(draft: Draft, shown: Span) -> Clip {
+  span = draft.source_span(shown)
+  Clip {
+    text: text_of(draft.shown()[shown.start..shown.end]),
+    source: draft.source[span.start..span.end],
+  }
+}
+
+// Some browsers turn unbreakable spaces into ordinary ones on the way.
+pub fn Clip.is_pasted_as(self, text: Str) -> Bool {
+  @text.replace("\u{a0}", " ") == text.replace("\u{a0}", " ")
 }
 
 // Puts cells in place of a span of what's shown.
