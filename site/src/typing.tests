@@ -1,4 +1,8 @@
+import random
 import ./styles { Style }
+import ./explaining
+import ./galley
+import ./queries
 
 // Types at a caret as a field would report it, where < is Backspace. The result has | at the caret.
 fn typed(text: Str, caret: Int, keys: Str, style: Style = :american) -> Text {
@@ -101,4 +105,44 @@ test "a quotation can be closed with the mark that's shown, whatever it was open
   expect typed("'a b'", 3, "'c' ") == "“a ‘c’ |b”"
   habit = keyed(Edited { draft: Draft([], :british), caret: 0 }, `"I'm lil' Al's 'pal'"`)
   expect habit.draft.in_style(:american).text() == "“I’m lil’ Al’s ‘pal’”"
+}
+
+const scraps: List<Text> = [
+  "", "", "", " ", " ", "\"", "'", "-", " - ", "...", "?", " !", ":", "%", "a", "s", "5", "é", "\n",
+  "—", "«", "’", " kg",
+]
+
+fn wording(text: Str) -> List<Char> { text.char_list().filter(char => not signs.is_settable(char)) }
+
+fn hand_set(shown: [Cell]) -> List<Cell> {
+  shown.filter(cell => cell.hand is not none and not is_pending(cell)).map(cells.finished)
+}
+
+test "through any session, the words are the field's, and only an edit removes a hand-set mark" (
+  seed: u32,
+) {
+  var rng = random.new(seed), latest = Draft([], :american)
+  for _ in 0..80 {
+    (before, shown) = (latest.text(), latest.cleanup.setting.cells)
+    start = rng.below(shown.size + 1)
+    span = Span { start, end: min(start + rng.below(2) * rng.below(3), shown.size) }
+    text = scraps[rng.below(scraps.size)]
+    latest = type_in(latest, Change { span, text }).draft.in_style(Style.all[rng.below(3)])
+    kept = hand_set(latest.shown())
+    (head, tail) = (hand_set(shown[..span.start]), hand_set(shown[span.end..]))
+    expect kept[..head.size] == head and kept[kept.size - tail.size..] == tail
+
+    if rng.below(4) == 0 and latest.mark_beside(none, start, 1) is some(mark) {
+      choices = explaining.choices_for(latest, mark)
+      latest = if mark.role is :by_hand(_) and rng.below(2) == 0 {
+        latest.released(mark)
+      } else {
+        latest.set_by_hand(mark, choices[rng.below(choices.size)])
+      }
+    }
+
+    after = "{before.first_chars(span.start)}{text}{before[before.first_chars(span.end).size..]}"
+    expect wording(latest.text()) == wording(after)
+    _ = galley.lines_of(latest, queries.queries_of(latest), none)
+  }
 }
