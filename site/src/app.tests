@@ -46,3 +46,8 @@ test "each kind of mark is highlighted and counted" {
     "1 unbreakable space", "0 set by hand",
   ]
 }
+
+test "random use breaks nothing" {
+  set_time_limit(120s)
+  open_tab("/").run_random_steps(60)
+}

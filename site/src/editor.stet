@@ -36,6 +36,7 @@ pub live can_redo = @history.can_redo()
 // Keys that follow each other within this time, in one place, are undone together.
 const burst_gap = 1s
 var last_key_at: Moment? = none
+pub live is_typing = @last_key_at is not none
 
 var clip: Clip? = none
 

@@ -1,12 +1,18 @@
 // Explains the chosen mark, and lets the editor set it by hand.
 import icons { Icon }
+import ./cells { cells_of }
+import ./draft { Draft }
 import ./editor
 import ./explaining { choices_for, picture_of, reason_for, title_of }
 import ./galley { ink_of }
 import ./marks { Mark }
 
 pub view Inspector() {
-  <section class="inspector" class.is-open={editor.chosen is not none} aria-labelledby="mark-title">
+  <section
+    class="inspector"
+    class.is-open={editor.chosen is not none and not editor.is_typing}
+    aria-labelledby="mark-title"
+  >
     <header>
       <h2 id="mark-title">"This mark"</h2>
       <button class="ghost icon small" aria-label="Previous mark" on.click={editor.step_by(-1)}>
@@ -34,11 +40,23 @@ pub view Inspector() {
       <Verdict mark={mark}/>
       <Choices mark={mark}/>
     } else {
-      <p class="muted">
-        "Click a mark in the text to see why it was set that way, or to set it by hand."
-      </p>
+      <Primer/>
     }
   </section>
+}
+
+const examples: List<Text> = [`"a 'b' c"`, `5'10"`, "'tis", "9-5", "so -- no", "-4 kg"]
+
+view Primer() {
+  live style = editor.current.style
+
+  <p>"Click a mark in the text to see why it was set that way, or to set it by hand."</p>
+  <p class="muted">"The plain keys are all that you need:"</p>
+  <ul class="primer">
+    for example in examples {
+      <li><code>{example}</code>" " <span>{Draft(cells_of(example), @style).text()}</span></li>
+    }
+  </ul>
 }
 
 view Verdict(mark: Mark) {

@@ -59,3 +59,23 @@ test "no space is only offered before punctuation" {
   tab.click("No space")
   expect tab.value("Text") == "5\u{a0}kg Yahoo!"
 }
+
+test "the primer follows the style" {
+  tab = open_tab("/")
+  tab.click("British")
+  expect tab.texts(css(".primer span"))[..4] == ["‘a “b” c’", "5′10\u{2033}", "’tis", "9–5"]
+}
+
+test "on a phone, the chosen mark stays clear of the panel that explains it" {
+  tab = open_tab("/")
+  tab.resize(390, 800)
+  tab.click("French")
+  for _ in 0..3 {
+    tab.click("Previous mark")
+    expect not tab.bounding_box(css("#chosen")).overlaps(tab.bounding_box(css(".inspector")))
+  }
+
+  expect not tab.overflows_horizontally(css("html"))
+  tab.click("Close")
+  expect verdict(tab) == ""
+}

@@ -11,7 +11,7 @@ pub table Concern | is_fault: Bool | title: Str {
   left_open       | true           | "This quotation is never closed"
   stray           | true           | "This mark closes nothing"
   mismatch        | true           | "This quotation’s two marks don’t match"
-  runs_on         | false          | "The same speaker goes on here"
+  runs_on         | false          | "Is this still the same speaker?"
   guess           | false          | "This mark is a guess"
 }
 

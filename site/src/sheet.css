@@ -64,5 +64,6 @@ span.fault { background: light-dark(#ffa896, #993823) }
   .sheet { font-size: 1.125rem }
   .galley, textarea { padding: 1rem 1rem 1.5rem 2.25rem }
   textarea { min-height: 40dvh }
+  .chosen { scroll-margin-bottom: 15rem }
   [data-flag]::after { left: 0.5rem; translate: none }
 }
