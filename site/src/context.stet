@@ -73,12 +73,22 @@ pub fn word_until(cells: [Cell], end: Int) -> Text {
 pub type Side = gap | word | stop | dash
 
 pub fn side_before(cells: [Cell], at: Int) -> Side {
-  char = char_at(cells, run_start(cells, at, is_see_through) - 1)
+  char = neighbor(cells, at, -1)
   if is_opener(char) { :gap } else { side_of(char) }
 }
 
-pub fn side_after(cells: [Cell], at: Int) -> Side {
-  side_of(char_at(cells, run_end(cells, at + 1, is_see_through)))
+pub fn side_after(cells: [Cell], at: Int) -> Side { side_of(neighbor(cells, at, 1)) }
+
+// Without a limit, each of a long row of quotes would look along all the rest.
+const max_cluster = 16
+
+fn neighbor(cells: [Cell], at: Int, direction: Int) -> Char {
+  for distance in 1..=max_cluster {
+    char = char_at(cells, at + distance * direction)
+    if not is_see_through(char) { return char }
+  }
+
+  ' '
 }
 
 // Quotes, and Markdown's marks of emphasis, come in clusters that share their neighbors.

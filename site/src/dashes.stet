@@ -2,7 +2,7 @@
 import ./cells { Cell }
 import ./context { char_at, free_end, free_start, is_dash, is_space, side_after, side_before }
 import ./marks { Mark, Role }
-import ./numbers { is_range, is_spaced_range, is_subtraction, starts_number }
+import ./numbers { ends_negative_number, is_range, is_spaced_range, is_subtraction, starts_number }
 
 // The dashes are from `start` up to `end`, and with the spaces round them, from `left` to `right`.
 type Run { left: Int, start: Int, end: Int, right: Int }
@@ -50,10 +50,14 @@ fn is_drawing(cells: [Cell], run: Run) -> Bool {
   run.end - run.start > 3 or fills_line or is_arrow
 }
 
-fn read_long(cells: [Cell], run: Run) -> Mark {
+fn read_long(cells: [Cell], run: Run) -> Mark? {
   is_between_digits =
     char_at(cells, run.start - 1).is_digit() and char_at(cells, run.end).is_digit()
-  if is_between_digits and run.end - run.start == 2 { return run.bare(:range) }
+  if is_between_digits and run.end - run.start == 2 {
+    // The second hyphen of -5--10 may be a minus, which mustn't be lost.
+    return if ends_negative_number(cells, run.start) { none } else { run.bare(:range) }
+  }
+
   if side_before(cells, run.left) == :gap { return run.bare(:lead_in) }
   between_clauses(cells, run)
 }

@@ -24,14 +24,23 @@ test "a range takes an en dash" {
     "Mon-Fri",
     "500-1000",
     "won 3-2",
+    "20%-30%",
+    "9 a.m.-5 p.m.",
+    "Jan. 5-Feb. 2",
+    "3 May-5 June",
   )
   expect dashed(text) == text.replace("-", "–")
   expect dashed("1914 - 1918, 9:00 - 5pm, pages 4 - 9, 1--2")
     == "1914–1918, 9:00–5pm, pages 4–9, 1–2"
 }
 
+test "a spaced hyphen after an hour is only a range if another hour follows" {
+  expect dashed("9 am - 5 pm, 9 am - 5 came") == "9 am–5 pm, 9 am—5 came"
+}
+
 test "a number below zero, or a subtraction, takes a minus" {
   expect dashed("-5, (-.5), -$20, x=-1, 7 - 3 = 4") == "−5, (−.5), −$20, x=−1, 7 − 3 = 4"
+  expect dashed("-5--10") == "−5--10"
 }
 
 test "compounds, dates, phone numbers, bullets and drawings keep their hyphens" {

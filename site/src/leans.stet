@@ -46,7 +46,7 @@ fn lean_by_hand(cells: [Cell], at: Int, sign: Sign) -> Lean {
 fn lean_by_context(cells: [Cell], at: Int) -> Lean {
   char = cells[at].char
   lean = lean_between(side_before(cells, at), char, side_after(cells, at))
-  if char_at(cells, at - 1).is_digit() and measure(cells, at) is some(measured) { return measured }
+  if is_figure(char_at(cells, at - 1)) and measure(cells, at) is some(measured) { return measured }
   if family_of(char) != :single { return lean }
   if is_inside_word(cells, at) {
     // A ‘ there may be a letter, as it is in Hawai‘i.
@@ -75,7 +75,9 @@ table lean_between(before: Side, char: Char, after: Side) -> Lean {
   _              | _          | _                      => :either
 }
 
-// For a mark that follows a digit.
+fn is_figure(char: Char) -> Bool { char is '0'..='9' | '¼'..='¾' | '⅓'..='⅞' }
+
+// For a mark that follows a figure.
 fn measure(cells: [Cell], at: Int) -> Lean? {
   role: Role = match cells[at].char {
     '\'' | '’' => :feet
@@ -92,7 +94,7 @@ fn measure(cells: [Cell], at: Int) -> Lean? {
 
 // Whether this is the last mark of 6'2" or of 6' 2".
 fn follows_feet(cells: [Cell], at: Int) -> Bool {
-  feet = run_start(cells, run_start(cells, at, Char.is_digit), context.is_space) - 1
+  feet = run_start(cells, run_start(cells, at, is_figure), context.is_space) - 1
   char_at(cells, feet) is '\'' | '’' | '′' and char_at(cells, feet - 1).is_digit()
 }
 

@@ -34,6 +34,7 @@ test "feet and inches are told from closing marks" {
   expect curled(`"a 12" pizza"`) == "“a 12\u{2033} pizza”"
   expect curled(`"Route 66" and "1984"`) == "“Route 66” and “1984”"
   expect curled(`an 8'x10' shed`) == "an 8′x10′ shed"
+  expect curled(`a 2½" nail`) == "a 2½\u{2033} nail"
 }
 
 test "nested quotations run on across paragraphs" {

@@ -1,7 +1,8 @@
 // Tells a range or a subtraction from a date, a phone number or a code.
 import ./cells { Cell }
 import ./context {
-  char_at, is_alphanumeric, is_currency, is_dash, run_end, run_start, text_between, word_until,
+  char_at, is_alphanumeric, is_currency, is_dash, run_end, run_start, text_between, word_from,
+  word_until,
 }
 
 const calendar_names: List<Text> = [
@@ -34,7 +35,7 @@ fn ends_around(cells: [Cell], left: Int, right: Int) -> Ends {
   }
 }
 
-fn is_in_number(char: Char) -> Bool { is_alphanumeric(char) or char is '.' | ',' | ':' }
+fn is_in_number(char: Char) -> Bool { is_alphanumeric(char) or char is '.' | ',' | ':' | '%' | '°' }
 
 fn Ends.are_both(self, is_such: fn(Str) -> Bool) -> Bool { is_such(@from) and is_such(@to) }
 
@@ -45,15 +46,40 @@ pub fn is_range(cells: [Cell], at: Int) -> Bool {
     is_dash(char_at(cells, ends.start - 1)) and is_alphanumeric(char_at(cells, ends.start - 2))
   goes_on = char_at(cells, ends.end) == '-' and is_alphanumeric(char_at(cells, ends.end + 1))
   if is_in_chain or goes_on { return false }
-  ends.are_both(is_calendar_name) or (ends.are_both(is_amount) and not is_code(ends))
+  is_period(cells, ends) or (ends.are_both(is_amount) and not is_code(ends))
 }
 
 // A spaced hyphen is usually a dash, so it takes more than two numbers to make it a range.
 pub fn is_spaced_range(cells: [Cell], left: Int, right: Int) -> Bool {
   ends = ends_around(cells, left, right)
-  label = word_until(cells, run_start(cells, ends.start - 1, char => char == '.')).lower_ascii()
+  label = label_before(cells, ends).lower_ascii()
   is_labeled = label is "pages" | "pp" | "ages" | "aged" and ends.are_both(is_amount)
-  is_labeled or ends.are_both(is_year) or ends.are_both(is_time) or ends.are_both(is_calendar_name)
+  is_labeled or ends.are_both(is_year) or ends.are_both(is_time) or is_period(cells, ends)
+}
+
+// Such as "May-June", "Jan. 5-Feb. 2", "3 May-5 June" or "9 am-5 pm".
+fn is_period(cells: [Cell], ends: Ends) -> Bool {
+  if ends.from.lower_ascii() is "am" | "pm" | "a.m." | "p.m." {
+    return is_amount(ends.to) and is_hour_next(cells, ends)
+  }
+
+  from = if is_amount(ends.from) { label_before(cells, ends) } else { ends.from }
+  to = if is_amount(ends.to) { word_from(cells, ends.end + 1) } else { ends.to }
+  is_calendar_name(from) and is_calendar_name(to)
+}
+
+fn is_hour_next(cells: [Cell], ends: Ends) -> Bool {
+  is_dotted = text_between(cells, ends.end + 1, ends.end + 4) is "a.m" | "p.m"
+  is_dotted or word_from(cells, ends.end + 1).lower_ascii() is "am" | "pm"
+}
+
+fn label_before(cells: [Cell], ends: Ends) -> Text {
+  word_until(cells, run_start(cells, ends.start - 1, char => char == '.'))
+}
+
+pub fn ends_negative_number(cells: [Cell], end: Int) -> Bool {
+  sign = run_start(cells, end, is_in_number) - 1
+  char_at(cells, sign) is '-' | '−' and not is_alphanumeric(char_at(cells, sign - 1))
 }
 
 pub fn is_subtraction(cells: [Cell], left: Int, right: Int) -> Bool {
@@ -69,7 +95,7 @@ fn suffix(word: Str) -> Str? {
 
 const amount_suffixes: List<Text> = [
   "", "am", "pm", "a.m", "a.m.", "p.m", "p.m.", "st", "nd", "rd", "th", "s", "k", "m", "km", "cm",
-  "mm", "kg", "g", "h",
+  "mm", "kg", "g", "h", "%", "°", "°c", "°f",
 ]
 
 fn is_amount(word: Str) -> Bool {
