@@ -1,4 +1,5 @@
 // A text is a list of cells, so that each character can remember whether it was set by hand.
+import unicode
 import ./signs { Sign, is_settable }
 
 pub data Cell {
@@ -14,10 +15,22 @@ pub data Cell {
 // A cell as it is in finished text, which doesn't remember how it was typed.
 pub fn finished(cell: Cell) -> Cell { Cell { char: cell.char, hand: cell.hand } }
 
+pub spec fn are_finished(cells: [Cell]) -> Bool {
+  every cell in cells { cell.replaced is none and not cell.is_answer }
+}
+
 // The cleanup must leave a protected cell just as it is.
 pub fn is_protected(cell: Cell) -> Bool { cell.hand is not none or not is_settable(cell.char) }
 
+pub proof fn letters_digits_and_hand_set_marks_are_protected(cell: Cell) {
+  claim finished(cell).char == cell.char and finished(cell).hand == cell.hand
+  claim if unicode.is_letter(cell.char) or unicode.is_digit(cell.char) { is_protected(cell) }
+  claim if cell.hand is not none { is_protected(cell) }
+}
+
 pub fn cells_of(text: Str, hand: Sign? = none) -> List<Cell> {
+  claim are_finished(result)
+
   var cells = List<Cell>()
   for char in text.chars { cells.push(Cell { char, hand }) }
   cells

@@ -3,7 +3,7 @@
 // Finished text says less than the copy did: in ‘the boys’ club’, the apostrophe and the closing
 // mark look alike. So it might be read another way, and change, if it were cleaned again. To rule
 // that out, the cleanup rereads its own work until nothing changes, which is usually at once.
-import ./cells { Cell, finished, is_protected }
+import ./cells { Cell, are_finished, finished, is_protected }
 import ./context { char_at }
 import ./marks { Mark }
 import ./reading { Reading, reading_of }
@@ -22,6 +22,12 @@ pub fn clean(cells: [Cell], style: Style) -> Cleanup {
   // Wording, and the marks that were set by hand, come out as they went in and in the same order.
   claim if result.tangle is none {
     result.setting.cells.filter(is_protected) == cells.map(finished).filter(is_protected)
+  }
+
+  // What comes out has nothing left to set.
+  claim if result.tangle is none {
+    result.setting.cells.map(finished) == result.setting.cells
+      and reread(result.setting.cells, style).cells == result.setting.cells
   }
 
   // The apostrophes are the same marks in every style, and each comes out as one.
@@ -65,6 +71,8 @@ fn reread(cells: [Cell], style: Style) -> Setting {
 }
 
 fn settle(take first: Setting, style: Style) -> Setting? {
+  proved require are_finished(first.cells)
+  claim if result is some(settled) { are_finished(settled.cells) }
   claim if result is some(settled) { reread(settled.cells, style).cells == settled.cells }
   claim if result is some(settled) {
     settled.cells.filter(is_protected) == first.cells.filter(is_protected)
@@ -75,6 +83,7 @@ fn settle(take first: Setting, style: Style) -> Setting? {
   spec given = first
   var latest = first
   for _ in 0..max_rereadings {
+    invariant are_finished(latest.cells)
     invariant latest.cells.filter(is_protected) == given.cells.filter(is_protected)
     invariant if reread(given.cells, style).cells == given.cells { latest == given }
 

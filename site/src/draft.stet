@@ -6,6 +6,7 @@
 import ./cells { Cell, cells_of, text_of }
 import ./cleanup { Cleanup, clean }
 import ./marks { Mark }
+import ./reading { reading_of }
 import ./signs { Sign, is_settable }
 import ./styles { Style }
 import ./context { char_at, is_space }
@@ -16,6 +17,7 @@ pub type Draft {
   pub readonly cleanup: Cleanup,
 }
   claim @cleanup == clean(@source, @style)
+  claim @cleanup.reading == reading_of(@source)
 
 pub fn Draft.new(take source: List<Cell>, style: Style) -> Draft {
   cleanup = clean(source, style)

@@ -1,6 +1,6 @@
 // Writes marks in a style. The readers only propose marks, and this is the one place that changes a
 // text, so no mistake of theirs can reach a letter, a digit or a mark that was set by hand.
-import ./cells { Cell, cells_of, is_protected }
+import ./cells { Cell, are_finished, cells_of, is_protected }
 import ./marks { Mark }
 import ./styles { Style }
 
@@ -9,11 +9,13 @@ pub data Setting { cells: List<Cell> = [], origins: List<Int> = [] }
 
 pub fn set_marks(cells: [Cell], marks: [Mark], style: Style) -> Setting {
   claim result.cells.filter(is_protected) == cells.filter(is_protected)
+  claim if are_finished(cells) { are_finished(result.cells) }
 
   var setting = Setting {}, done = 0
   for mark in marks {
     invariant 0 <= done <= cells.size
     invariant setting.cells.filter(is_protected) == cells[..done].filter(is_protected)
+    invariant if are_finished(cells) { are_finished(setting.cells) }
 
     if not (done <= mark.start <= mark.end <= cells.size) { continue }
     sign = cells_of(style.sign_for(mark.role).text)
