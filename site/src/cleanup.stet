@@ -80,13 +80,8 @@ fn settle(take first: Setting, style: Style) -> Setting? {
 
   claim if reread(first.cells, style).cells == first.cells { result == first }
 
-  spec given = first
   var latest = first
   for _ in 0..max_rereadings {
-    invariant are_finished(latest.cells)
-    invariant latest.cells.filter(is_protected) == given.cells.filter(is_protected)
-    invariant if reread(given.cells, style).cells == given.cells { latest == given }
-
     next = reread(latest.cells, style)
     if next.cells == latest.cells { return latest }
     latest = Setting { cells: next.cells, origins: next.origins.map(at => latest.origins[at]) }

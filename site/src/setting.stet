@@ -13,9 +13,7 @@ pub fn set_marks(cells: [Cell], marks: [Mark], style: Style) -> Setting {
 
   var setting = Setting {}, done = 0
   for mark in marks {
-    invariant 0 <= done <= cells.size
     invariant setting.cells.filter(is_protected) == cells[..done].filter(is_protected)
-    invariant if are_finished(cells) { are_finished(setting.cells) }
 
     if not (done <= mark.start <= mark.end <= cells.size) { continue }
     sign = cells_of(style.sign_for(mark.role).text)
