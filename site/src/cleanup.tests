@@ -106,3 +106,9 @@ test "the stories that were once misread" {
   style = each(Style.all)
   expect cleaned(story(steps, 0), style) == story(steps, Int(style) + 1)
 }
+
+test "a closing mark is found beyond hundreds of apostrophes" {
+  steps = [Step.quote(:possessive), Step.quote(:plain), Step.unquote]
+    + List.filled(300, Step.say(:inside))
+  expect cleaned(story(steps, 0), :british) == story(steps, 2)
+}

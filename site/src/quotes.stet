@@ -9,8 +9,8 @@ pub data Quote { at: Int, family: Family, lean: Lean, is_leading: Bool }
 
 pub data Paragraph { end: Int = 0, quotes: List<Quote> = [] }
 
-// Looking no further than this many quotes ahead keeps the time in step with the text's length.
-const reach = 100
+// No real quotation has this many quotes or paragraphs in it. The limit bounds the time taken.
+const reach = 5000
 
 // Blank lines aren't paragraphs.
 pub fn paragraphs_of(cells: [Cell]) -> List<Paragraph> {
