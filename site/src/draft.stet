@@ -91,7 +91,10 @@ fn Draft.sign_end(self, shown_at: Int) -> Int {
 // Where a space before punctuation is hidden, the position is the one next to the word.
 fn Draft.source_at(self, shown_at: Int) -> Int {
   origin = @cleanup.setting.origins.get(shown_at) else @source.size
-  hidden = @marks().first_where(mark => mark.end == origin and @shown_at(mark.start) == shown_at)
+  hidden = @marks().first_where(mark => {
+    mark.role is :thin_gap | :colon_gap and mark.end == origin and @shown_at(mark.start) == shown_at
+  })
+
   hidden?.start else origin
 }
 

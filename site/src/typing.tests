@@ -146,3 +146,9 @@ test "through any session, the words are the field's, and only an edit removes a
     _ = galley.lines_of(latest, queries.queries_of(latest), none)
   }
 }
+
+test "a key goes in at the end, even after a dash that a rereading has moved" {
+  keys = `"- " --"`
+  expect cells.text_of(keyed(Edited { draft: Draft([], :american), caret: 0 }, keys).draft.source)
+    == keys
+}
