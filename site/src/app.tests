@@ -40,6 +40,7 @@ test "each kind of mark is highlighted and counted" {
   tab = open_tab("/")
   tab.type("Text", `"It's 5'10" - a 'so-so' 3 kg?" x`)
   expect tab.texts(css(".galley [data-ink=quote]")) == ["“", "‘", "’", "”"]
+  expect tab.texts(css(".galley span:not(.quoted, .nested)")) == ["x"]
   expect tab.texts(css(".galley .nested")) == ["‘", "so-so", "’"]
   expect tab.texts(css(".legend li")) == [
     "4 quotation marks", "1 apostrophe", "2 foot and inch marks", "1 dash or ellipsis",

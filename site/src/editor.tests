@@ -79,3 +79,22 @@ test "finished text that's pasted into a new page doesn't change" {
     expect second.value("Text") == first.value("Text")
   }
 }
+
+test "an Undo is saved too" {
+  tab = open_tab("/")
+  first = tab.value("Text")
+  tab.click("Clear")
+  tab.click("Undo")
+  tab.reload()
+  expect tab.value("Text") == first
+}
+
+test "the caret keeps its place in the words through a switch" {
+  tab = open_tab("/")
+  tab.type("Text", `"a" bc`)
+  tab.press("left")
+  tab.click("French")
+  tab.click("Insert")
+  tab.click(role(:menuitem, "Hyphen"))
+  expect tab.value("Text") == "«\u{a0}a\u{a0}» b-c"
+}

@@ -12,6 +12,7 @@ test "a click on a highlight chooses the mark that the text has there" {
   tab.pointer_down()
   tab.pointer_up()
   expect verdict(tab) == "Inches"
+  expect tab.is_visible("It’s read as a measure, and not as a closing quote.")
   expect tab.texts(css("#chosen")) == ["\u{2033}"]
 }
 
