@@ -2,8 +2,7 @@
 // What they leave in doubt is settled in nesting.stet, which sees the whole quotation.
 import ./cells { Cell }
 import ./context {
-  Side, char_at, is_alphanumeric, is_letter, run_start, side_after, side_before, word_from,
-  word_until,
+  Side, char_at, is_letter, run_start, side_after, side_before, word_from, word_until,
 }
 import ./marks { Role }
 import ./signs { Sign }
