@@ -38,6 +38,13 @@ pub fn clean(cells: [Cell], style: Style) -> Cleanup {
     }
   }
 
+  // A mark that opens, continues or closes a quotation comes out as the style's mark for that.
+  claim every mark in result.reading.marks {
+    if result.tangle is none and is_paired_quote(result.reading, mark) {
+      result.setting.has_sign(mark.start, style.sign_for(mark.role))
+    }
+  }
+
   reading = reading_of(cells)
   settled = settle(set_marks(cells.map(finished), reading.marks, style), style)
     else return withheld(cells, reading, reading.marks.first()?.start else 0)
@@ -64,6 +71,14 @@ pub proof fn twice_is_the_same_as_once(cells: [Cell], style: Style) {
 
 fn keeps_apostrophe(setting: Setting, mark: Mark) -> Bool {
   mark.role is not :apostrophe(_) or char_at(setting.cells, setting.position_of(mark.start)) == '’'
+}
+
+// A quotation that's never closed is left out, with all that's in it. Every quotation is one while
+// it's being typed, and it can't always be read back: a British ‘em with no partner is ’em.
+fn is_paired_quote(reading: Reading, mark: Mark) -> Bool {
+  mark.role is :opening(_) | :resuming(_) | :closing(_) and reading.quotations.all(around => {
+    around.is_closed or not (around.start <= mark.start < around.end)
+  })
 }
 
 fn reread(cells: [Cell], style: Style) -> Setting {

@@ -1,4 +1,5 @@
 // Everyday copy, from the paste to what's shown and listed. An unbreakable space is written as ~.
+import random
 import ./cells { cells_of }
 import ./draft { Draft }
 import ./queries { queries_of }
@@ -26,4 +27,70 @@ test "a closing quote after a figure doesn't become a foot mark" {
     == "We read ‘Catch-22’ at the Joneses’."
   expect proofed(`The "Girls' Cup" boat is 12' long.`, style: :british)
     == "The ‘Girls’ Cup’ boat is 12′ long."
+}
+
+// The text in each style that leaves it unset, or writes a mark as something that it isn't.
+fn miswritten(text: Str) -> List<Text> {
+  Style.all.filter_map(style => {
+    draft = pasted(text, style)
+    is_right = draft.marks().all(mark => draft.as_shown(mark) == style.sign_for(mark.role).text)
+    if is_right and draft.cleanup.tangle is none { none } else { "{style.name}: {draft.text()}" }
+  })
+}
+
+// The outer pair, and then the inner one.
+const quote_sets: [[Str]] = [
+  ["\"", "\"", "'", "'"],
+  ["'", "'", "\"", "\""],
+  ["“", "”", "‘", "’"],
+  ["‘", "’", "“", "”"],
+  ["« ", " »", "“", "”"],
+]
+
+fn drawn_notice(seed: u32, phrases: [Text], max_depth: Int) -> Text {
+  var rng = random.new(seed), text = "See", depth = 0
+  quotes = quote_sets[rng.below(quote_sets.size)]
+  for _ in 0..=rng.below(10) {
+    phrase = phrases[rng.below(phrases.size)]
+    match rng.below(7) {
+      0 | 1 if depth < max_depth => {
+        text.add(" {quotes[2 * depth]}{phrase}")
+        depth += 1
+      }
+      2 | 3 if depth > 0 => {
+        depth -= 1
+        text.add(quotes[2 * depth + 1])
+      }
+      4 => text.add(", {phrase}")
+      else => text.add(" {phrase}")
+    }
+  }
+
+  for open in reverse 0..depth { text.add(quotes[2 * open + 1]) }
+  "{text}."
+}
+
+const everyday_phrases: List<Text> = [
+  "fair", "cats", "cabin", "don't", "girls'", "goin'", "the '90s", "rock 'n' roll", "80s night",
+  "2027", "Catch-22", "a 10", "long", "a 12' boat", "9\" pan", "6'2", "6'2\"", "up - down", "4-5",
+]
+
+// A few notices aren't read that way, since the last mark of "6'2" is taken for inches, say.
+fn is_balanced(text: Str) -> Bool {
+  reading = pasted(text, :american).cleanup.reading
+  reading.quotations.all(quotation => quotation.is_closed)
+    and reading.marks.all(mark => mark.role is not :stray(_))
+}
+
+test "each mark in a notice is written as what the page says it is" {
+  set_time_limit(120s)
+  notices = List.filled_by(2000, seed => drawn_notice(u32(seed), everyday_phrases, 2))
+  balanced = notices.filter(notice => is_balanced(notice))
+  expect balanced.size > 1800
+  for notice in balanced { expect miswritten(notice) == [] }
+}
+
+test "so is each mark near a clipped word that the page doesn't know" {
+  phrases: List<Text> = ["Keb'", "girls'", "fair", "2027", "Catch-22", "a 12' boat"]
+  for seed in 0..500 { expect miswritten(drawn_notice(u32(seed), phrases, 1)) == [] }
 }

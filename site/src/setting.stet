@@ -1,7 +1,9 @@
 // Writes marks in a style. The readers only propose marks, and this is the one place that changes a
 // text, so no mistake of theirs can reach a letter, a digit or a mark that was set by hand.
 import ./cells { Cell, are_finished, cells_of, is_protected }
+import ./context { text_between }
 import ./marks { Mark }
+import ./signs { Sign }
 import ./styles { Style }
 
 // `origins` has, for each cell, the position that it came from. The cells of one sign share theirs.
@@ -37,4 +39,9 @@ fn Setting.keep(edit self, cells: [Cell], start: Int, end: Int) {
 // Where the cell that was at `origin` is now. If it has gone, that's where the next one is.
 pub fn Setting.position_of(self, origin: Int) -> Int {
   @origins.partition_point(earlier => earlier < origin)
+}
+
+pub fn Setting.has_sign(self, origin: Int, sign: Sign) -> Bool {
+  start = @position_of(origin)
+  text_between(@cells, start, start + sign.text.char_count()) == sign.text
 }
