@@ -97,6 +97,12 @@ fn follows_feet(cells: [Cell], at: Int) -> Bool {
   char_at(cells, feet) is '\'' | '’' | '′' and char_at(cells, feet - 1).is_digit()
 }
 
+// Such as the mark of "a 12' boat" or of "12' long".
+pub fn looks_like_length(cells: [Cell], at: Int) -> Bool {
+  word_until(cells, run_start(cells, at, is_figure) - 1).lower_ascii() is "a" | "an"
+    or word_from(cells, at + 2) is "long" | "wide" | "high" | "tall" | "deep"
+}
+
 fn is_inside_word(cells: [Cell], at: Int) -> Bool {
   if side_after(cells, at) != :word or char_at(cells, at + 1) is '(' | '[' { return false }
   before = side_before(cells, at)
@@ -128,8 +134,15 @@ fn after_word(cells: [Cell], at: Int) -> Lean {
   if is_clipped_and(cells, at - 2) { return :settled(:apostrophe(:trailing)) }
   word = word_until(cells, at).lower_ascii()
   may_own = word.ends_with("s") and has_word_next(cells, at)
-  yields = may_own or word.ends_with("in") or word is "o" | "ol" | "an" | "th"
-  :may_close(:apostrophe(:trailing), yields)
+  :may_close(:apostrophe(:trailing), may_own or may_be_clipped(word))
+}
+
+fn may_be_clipped(word: Str) -> Bool { word.ends_with("in") or word is "o" | "ol" | "an" | "th" }
+
+// Whether the word before this mark is of a kind that often ends in an apostrophe.
+pub fn looks_like_apostrophe(cells: [Cell], at: Int) -> Bool {
+  word = word_until(cells, at).lower_ascii()
+  word.ends_with("s") or may_be_clipped(word)
 }
 
 fn has_word_next(cells: [Cell], at: Int) -> Bool {

@@ -1,9 +1,11 @@
 // Pairs quotation marks, and follows nested quotations from one paragraph to the next.
 import ./cells { Cell }
 import ./context { free_end, free_start, is_space }
-import ./leans { Family }
+import ./leans { Family, looks_like_apostrophe, looks_like_length }
 import ./marks { Mark, Role }
-import ./quotes { Paragraph, Quote, as_closer, closes_later, closes_two, outlook, paragraphs_of }
+import ./quotes {
+  Paragraph, Quote, as_closer, closes_later, closes_two, count_unsure, outlook, paragraphs_of,
+}
 
 // `start` is its opening mark. `end` is just past its closing mark, or else its last paragraph.
 pub data Quotation { start: Int, end: Int, depth: Int, is_closed: Bool }
@@ -92,6 +94,8 @@ fn Nesting.read_quote(edit self, cells: [Cell], quote: Quote, ahead: Ahead) {
     :may_open(otherwise) => if otherwise is some(role) { @mark(cells, quote, role) }
     :may_close(otherwise, _) if not is_awaited => @mark(cells, quote, otherwise)
     :may_close(otherwise, true) => @close_or_yield(cells, quote, ahead, otherwise)
+    :may_close(otherwise, false) if is_outranked(cells, quote, ahead) =>
+      @mark(cells, quote, otherwise, is_guess: true)
     :may_close(_, false) => @close(cells, quote)
     :settled(role) => @mark(cells, quote, role)
   }
@@ -109,11 +113,35 @@ fn Nesting.close_or_yield(edit self, cells: [Cell], quote: Quote, ahead: Ahead, 
   is_resumed = @resumed_by(ahead.next_paragraph) == @open.size
   may_go_on = rest.closer == :possible or is_resumed
   will_go_on = rest.closer == :likely or (is_resumed and @open.size > 1)
-  if will_go_on or (may_go_on and rest.passes_another) {
+  if rest.last_closer is some(rival) and outranks(cells, quote, rival) and not rest.passes_another {
+    @close(cells, quote, is_guess: true)
+  } else if will_go_on or (may_go_on and rest.passes_another) {
     @mark(cells, quote, otherwise)
+  } else if is_outranked(cells, quote, ahead) {
+    @mark(cells, quote, otherwise, is_guess: true)
   } else {
-    @close(cells, quote, is_guess: may_go_on)
+    @close(cells, quote, is_guess: may_go_on or rest.meets_title)
   }
+}
+
+// Where a quotation could end after a figure or after a word, it ends after the figure. One hint of
+// feet isn't enough to change that, since finished text such as ‘Keb’ Mo’ 2027’ can have one too.
+fn outranks(cells: [Cell], quote: Quote, rival: Quote) -> Bool {
+  if quote.lean is not :may_close(:feet, _) or rival.lean is not :may_close(:apostrophe(_), _) {
+    return false
+  }
+
+  hints_of_feet = [
+    cells[quote.at].char == '\'',
+    looks_like_length(cells, quote.at),
+    not looks_like_apostrophe(cells, rival.at),
+  ]
+  hints_of_feet.count(holds => holds) < 2
+}
+
+fn is_outranked(cells: [Cell], quote: Quote, ahead: Ahead) -> Bool {
+  quote.family == :single
+    and ahead.quotes[..count_unsure(ahead.quotes)].any(later => outranks(cells, later, quote))
 }
 
 fn Nesting.begin(edit self, cells: [Cell], quote: Quote, ahead: Ahead) {

@@ -5,7 +5,7 @@ import ./context { char_at, is_blank }
 import ./leans { Family, Lean, family_of, lean_at }
 
 // `is_leading` means that only other quotes come before it in its paragraph.
-pub data Quote { at: Int, family: Family, lean: Lean, is_leading: Bool }
+pub data Quote { at: Int, family: Family, lean: Lean, is_leading: Bool, may_begin_title: Bool }
 
 pub data Paragraph { end: Int = 0, quotes: List<Quote> = [] }
 
@@ -24,7 +24,12 @@ pub fn paragraphs_of(cells: [Cell]) -> List<Paragraph> {
     edit paragraph = paragraphs[paragraphs.size - 1]
     paragraph.end = at + 1
     if typed_family(cell) is some(family) {
-      paragraph.quotes.push(Quote { at, family, lean: lean_at(cells, at), is_leading })
+      lean = lean_at(cells, at)
+      // The mark of ‘80s Night’ may, but not that of ‘em.
+      may_begin_title = cell.char == '‘'
+        and lean is :may_open(_)
+        and not unicode.is_lower(char_at(cells, at + 1))
+      paragraph.quotes.push(Quote { at, family, lean, is_leading, may_begin_title })
     } else {
       is_leading = false
     }
@@ -47,7 +52,13 @@ fn ends_paragraph(cells: [Cell], at: Int) -> Bool {
 
 // What the quotes ahead offer to a quotation that's open. `passes_another` means that a quotation
 // in other marks begins on the way.
-pub data Outlook { closer: Closer = :missing, passes_another: Bool = false }
+pub data Outlook {
+  closer: Closer = :missing,
+  last_closer: Quote? = none,
+  passes_another: Bool = false,
+  // The search ended at a mark that may begin a title, but may be an apostrophe.
+  meets_title: Bool = false,
+}
 pub type Closer = missing | possible | likely
 
 pub fn outlook(ahead: [Quote], family: Family) -> Outlook {
@@ -62,7 +73,11 @@ pub fn outlook(ahead: [Quote], family: Family) -> Outlook {
       if closer == :likely or (closer == :possible and quote.family != family) { depth -= 1 }
     } else if quote.family == family and closer != :missing {
       found.closer = closer
+      found.last_closer = quote
       if closer == :likely { break }
+    } else if quote.family == family and quote.may_begin_title {
+      found.meets_title = true
+      break
     } else if quote.lean == :closes {
       break
     }
@@ -71,6 +86,14 @@ pub fn outlook(ahead: [Quote], family: Family) -> Outlook {
   // A paragraph that stops inside another quotation may be closed in the next, or as it's typed.
   if depth > 0 and found.closer == :missing { found.closer = :possible }
   found
+}
+
+// How many single marks come next that aren't sure to open or close anything.
+pub fn count_unsure(ahead: [Quote]) -> Int {
+  near = ahead[..min(ahead.size, reach)]
+  near.find_where(quote => {
+    quote.family != :single or quote.lean is :opens | :closes or quote.may_begin_title
+  }) else near.size
 }
 
 pub table as_closer(lean: Lean) -> Closer {
