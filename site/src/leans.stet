@@ -91,10 +91,13 @@ fn measure(cells: [Cell], at: Int) -> Lean? {
   if is_letter(next) { none } else { :may_close(role, true) }
 }
 
-// Whether this is the last mark of 6'2" or of 6' 2".
+// Whether this is the last mark of 6'2" or of 6' 2". That of “6′2” is a quote, since finished text
+// has primes for both, and so is that of “‘Catch-22’ 2027”.
 fn follows_feet(cells: [Cell], at: Int) -> Bool {
-  feet = run_start(cells, run_start(cells, at, is_figure), context.is_space) - 1
-  char_at(cells, feet) is '\'' | '’' | '′' and char_at(cells, feet - 1).is_digit()
+  inches = run_start(cells, at, is_figure)
+  if (word_from(cells, inches).to_int() else 0) >= 12 { return false }
+  feet = run_start(cells, inches, context.is_space) - 1
+  char_at(cells, feet) is '\'' | '’' and char_at(cells, feet - 1).is_digit()
 }
 
 // Such as the mark of "a 12' boat" or of "12' long".

@@ -84,8 +84,11 @@ fn Nesting.family_meant(self, cells: [Cell], quote: Quote, ahead: Ahead) -> Fami
 
 fn Nesting.read_quote(edit self, cells: [Cell], quote: Quote, ahead: Ahead) {
   is_awaited = @open.last()?.family == quote.family
+  is_curled_open = cells[quote.at].char is '“' | '‘'
   match quote.lean {
     :opens => @begin(cells, quote, ahead)
+    :closes if not is_awaited and is_curled_open and finds_closer(cells, quote, ahead) =>
+      @begin(cells, quote, ahead)
     :closes => @close(cells, quote)
     :either if is_awaited => @close(cells, quote)
     :either => @begin(cells, quote, ahead)
@@ -94,6 +97,9 @@ fn Nesting.read_quote(edit self, cells: [Cell], quote: Quote, ahead: Ahead) {
     :may_open(otherwise) => if otherwise is some(role) { @mark(cells, quote, role) }
     :may_close(otherwise, _) if not is_awaited => @mark(cells, quote, otherwise)
     :may_close(otherwise, true) => @close_or_yield(cells, quote, ahead, otherwise)
+    :may_close(otherwise, false) if @is_doubled(quote, ahead) => @mark(cells, quote, otherwise)
+    :may_close(otherwise, false) if @holds_another(cells, quote, ahead) =>
+      @mark(cells, quote, otherwise, is_guess: true)
     :may_close(otherwise, false) if is_outranked(cells, quote, ahead) =>
       @mark(cells, quote, otherwise, is_guess: true)
     :may_close(_, false) => @close(cells, quote)
@@ -105,6 +111,24 @@ fn Nesting.read_quote(edit self, cells: [Cell], quote: Quote, ahead: Ahead) {
 fn finds_closer(cells: [Cell], quote: Quote, ahead: Ahead) -> Bool {
   closer = outlook(ahead.quotes, quote.family).closer
   closer == :likely or (closer == :possible and cells[quote.at].char == '‘')
+}
+
+// Of the two marks that end 'at the Joneses'', only the second has a quotation to close.
+fn Nesting.is_doubled(self, quote: Quote, ahead: Ahead) -> Bool {
+  next = ahead.quotes.first() else return false
+  next.at == quote.at + 1
+    and (next.family, next.lean) == (quote.family, :closes)
+    and @open.get(@open.size - 2)?.family != quote.family
+}
+
+// Whether a curled quotation goes on past this mark and round an inner one, as it does in
+// ‘At the Joneses’, we read “Emma” aloud’.
+fn Nesting.holds_another(self, cells: [Cell], quote: Quote, ahead: Ahead) -> Bool {
+  if cells[quote.at].char != '’' { return false }
+  rest = outlook(ahead.quotes[count_unsure(ahead.quotes)..], quote.family)
+  may_go_on = rest.closer == :possible or @resumed_by(ahead.next_paragraph) == @open.size
+  rest.passes_another
+    and (rest.closer == :likely or (may_go_on and looks_like_apostrophe(cells, quote.at)))
 }
 
 // This decides the middle mark of 'the boys' club' or of "a 12" pizza".

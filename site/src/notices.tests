@@ -67,6 +67,15 @@ test "feet that the copy settles are still feet" {
   expect shown.contains("12′") and not shown.has('[')
 }
 
+test "a quotation keeps its marks round a height, a possessive, an ellipsis or an inner quotation" {
+  expect proofed("'I am 6'2', he said.") == "“I am 6′2”, he said."
+  expect proofed(`'See "Catch-22" 2027'`) == "“See ‘Catch-22’ 2027”"
+  expect proofed("'At the Joneses''") == "“At the Joneses’”"
+  expect proofed("Il dit,«... oui»") == "Il dit,“… oui”"
+  expect proofed(`"At the Joneses', we read 'Emma' aloud."`, style: :british)
+    == "‘At the Joneses’, we read “Emma” aloud.’"
+}
+
 // The text in each style that leaves it unset, or writes a mark as something that it isn't.
 fn miswritten(text: Str) -> List<Text> {
   Style.all.filter_map(style => {

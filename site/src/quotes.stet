@@ -70,6 +70,8 @@ pub fn outlook(ahead: [Quote], family: Family) -> Outlook {
       found.passes_another = true
       depth += 1
     } else if depth > 0 {
+      is_apostrophe = depth == 1 and quote.family == family and quote.lean is :may_close(_, _)
+      if is_apostrophe { continue }
       if closer == :likely or (closer == :possible and quote.family != family) { depth -= 1 }
     } else if quote.family == family and closer != :missing {
       found.closer = closer
