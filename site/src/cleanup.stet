@@ -52,6 +52,12 @@ pub fn clean(cells: [Cell], style: Style) -> Cleanup {
     return withheld(cells, reading, lost.start)
   }
 
+  misset = reading.marks.first_where(mark => {
+    not settled.has_sign(mark.start, style.sign_for(mark.role)) and is_paired_quote(reading, mark)
+  })
+
+  if misset is some(quote) { return withheld(cells, reading, quote.start) }
+
   Cleanup { reading, setting: settled }
 }
 

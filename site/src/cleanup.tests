@@ -11,26 +11,49 @@ const scraps: List<Text> = [
 
 fn letters_and_digits(text: Str) -> List<Char> { text.char_list().filter(context.is_alphanumeric) }
 
+fn only_quotes_fail(cells: [Cell], style: Style) -> Bool {
+  marks = reading_of(cells).marks
+  settled = settle(set_marks(cells, marks, style), style) else return false
+  marks.all(mark => keeps_apostrophe(settled, mark))
+}
+
 test "a jumble of punctuation keeps its letters, and is finished after one cleanup" {
-  var rng = random.new(1), withheld_count = 0
+  var rng = random.new(1), withheld_count = 0, misquoted_count = 0
   for _ in 0..2000 {
     text = List.filled_by(1 + rng.below(14), _ => scraps[rng.below(scraps.size)]).join("")
     for style in Style.all {
       once = cleaned(text, style)
       expect cleaned(once, style) == once
       expect letters_and_digits(once) == letters_and_digits(text)
-      if clean(cells_of(text), style).tangle is not none { withheld_count += 1 }
+      if clean(cells_of(text), style).tangle is none { continue }
+      if only_quotes_fail(cells_of(text), style) {
+        misquoted_count += 1
+      } else {
+        withheld_count += 1
+      }
     }
   }
 
   // A cleanup that withheld every text would keep all the rules, and be of no use.
   expect withheld_count <= 2
+  expect misquoted_count <= 40
 }
 
 test "a text is left as it came, if setting it would turn an apostrophe into a closing mark" {
   text = "Dr/é*‘>—?‘90s"
   expect clean(cells_of(text), :american).tangle == 9
   expect cleaned(text, :american) == text
+}
+
+test "a text is left as it came, if setting it would turn a closing mark into an opening one" {
+  text = "«a—»b"
+  expect clean(cells_of(text), :american).tangle == 3
+  expect cleaned(text, :american) == text
+}
+
+test "a quotation that isn't closed yet doesn't stop the rest from being set" {
+  unfinished = each(`"em`, `"80s night`, `"The girls' coach said 'go' to`)
+  expect cleaned("\"One.\" {unfinished}", :british).starts_with("‘One.’ ")
 }
 
 test "a forgotten closing mark doesn't make a possessive close the next quotation" {
