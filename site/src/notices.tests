@@ -141,3 +141,14 @@ test "so is each mark near a clipped word that the page doesn't know" {
   phrases: List<Text> = ["Keb'", "girls'", "fair", "2027", "Catch-22", "a 12' boat"]
   for seed in 0..500 { expect miswritten(drawn_notice(u32(seed), phrases, 1)) == [] }
 }
+
+test "a word processor's spaced en dash can be a range" {
+  expect proofed("Open Monday – Friday, 9 a.m. – 5 p.m., 1990 – 1995.", style: each(Style.all))
+    == "Open Monday–Friday, 9~a.m.–5~p.m., 1990–1995."
+}
+
+test "the page's own British pause stays a pause" {
+  british = proofed("We met on Monday--Friday was full.", style: :british)
+  expect british == "We met on Monday~– Friday was full."
+  expect proofed(british) == "We met on Monday—Friday was full."
+}
