@@ -152,3 +152,18 @@ test "the page's own British pause stays a pause" {
   expect british == "We met on Monday~– Friday was full."
   expect proofed(british) == "We met on Monday—Friday was full."
 }
+
+const dash_neighbors: List<Text> = [
+  "word", `"word"`, "Monday", "May 3", "5 June", "1990", "9 a.m.", "7:30", "5pm", "pages 4", "20",
+  "$10", "3 = 4", "-3",
+]
+
+test "a spaced en dash is set and queried just as a spaced hyphen is" {
+  (before, after, style) = (each(dash_neighbors), each(dash_neighbors), each(Style.all))
+  expect proofed("{before} – {after}", style: style) == proofed("{before} - {after}", style: style)
+}
+
+test "an en dash after an unbreakable space is a pause, whatever it's between" {
+  (before, after) = (each(dash_neighbors), each(dash_neighbors))
+  expect proofed("{before}~– {after}") == "{proofed(before)}—{proofed(after)}"
+}

@@ -73,6 +73,7 @@ test "words can be added and changed next to a mark that swallows spaces" {
 
 test "a proper mark that's typed directly is left as it is" {
   expect typed("", 0, "a—b “c”", style: :british) == "a—b “c”|"
+  expect typed("", 0, "Monday – Friday") == "Monday – Friday|"
   expect typed("", 0, `'a’ "b"`, style: :british) == "‘a’ ‘b’|"
 }
 
