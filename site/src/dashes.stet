@@ -65,12 +65,17 @@ fn read_long(cells: [Cell], run: Run) -> Mark? {
 fn read_spaced(cells: [Cell], run: Run) -> Mark? {
   // With nothing before it, it's the bullet of a list.
   if side_before(cells, run.left) == :gap { return none }
-  if cells[run.start].char != '-' { return between_clauses(cells, run) }
+  if not is_spaced_hyphen(cells, run) { return between_clauses(cells, run) }
   if is_subtraction(cells, run.left, run.right) { return run.bare(:minus) }
   if is_spaced_range(cells, run.left, run.right) { return run.with_spaces(:range) }
 
   is_guess = char_at(cells, run.left - 1).is_digit() and starts_number(cells, run.right)
   Mark { ..between_clauses(cells, run), is_guess }
+}
+
+// Word processors make it an en dash. The page's own British pause has an unbreakable space.
+fn is_spaced_hyphen(cells: [Cell], run: Run) -> Bool {
+  cells[run.start].char == '-' or context.text_between(cells, run.start - 1, run.end + 1) == " – "
 }
 
 fn between_clauses(cells: [Cell], run: Run) -> Mark {
