@@ -167,3 +167,15 @@ test "an en dash after an unbreakable space is a pause, whatever it's between" {
   (before, after) = (each(dash_neighbors), each(dash_neighbors))
   expect proofed("{before}~– {after}") == "{proofed(before)}—{proofed(after)}"
 }
+
+test "spaced days, hours and sums are ranges, and a bare day or hour is a guess" {
+  expect proofed("The fair is March 3 - 5, from 7:30 - 9 p.m., and costs $10 - $15.")
+    == "The fair is March 3–[guess]5, from 7:30–9~p.m., and costs $10–$15."
+  expect proofed("Come 1 – 3 March, from 6 - 8pm.", style: :british)
+    == "Come 1–[guess]3 March, from 6–[guess]8pm."
+}
+
+test "a date and then a time is guessed to be a pause" {
+  expect proofed("March 3 - 7 p.m. in the hall. Week 1 – 20 came.")
+    == "March 3—[guess]7~p.m. in the hall. Week 1—[guess]20 came."
+}
