@@ -74,3 +74,63 @@ test "a spaced hyphen between other numbers is only guessed to be a dash" {
   expect read_dashes(cells_of("Week 1 - 20 came"))
     == [Mark { start: 6, end: 9, role: :pause, is_guess: true }]
 }
+
+// The role of a spaced hyphen between these two, and whether that's a guess.
+fn between(before: Str, after: Str) -> (Role, Bool) {
+  marks = read_dashes(cells_of("{before} - {after}"))
+  mark = marks.first_where(found => found.start == before.char_count()) else panic("no mark")
+  (mark.role, mark.is_guess)
+}
+
+test "two days beside a month are guessed to be a range, if the second is later" {
+  for first in 0..=32 {
+    for second in 0..=32 {
+      role: Role = if 1 <= first < second <= 31 { :range } else { :pause }
+      expect between("March {first}", "{second}, 2027") == (role, true)
+      expect between("on {first}", "{second} March") == (role, true)
+      expect between("Monday {first}", "{second} may come") == (:pause, true)
+    }
+  }
+}
+
+test "a month may be whole or shortened" {
+  month = each("January", "Feb.", "Mar", "May", "JUNE", "Sept.", "December")
+  expect between("{month} 3", "5.") == (:range, true)
+  expect between("(3rd", "5th {month})") == (:range, true)
+  expect between("{month} 3", "7 p.m.") == (:pause, true)
+}
+
+test "an hour and then a time of day is a range, and a guess if the hour is bare" {
+  lead = each("", "Friday ", "March 3, ", "in March. ", "March\n")
+  time = "{each("9", "11.45")}{each("pm", " am", "p.m.", " a.m.,", "\u{a0}PM", " P.M.")}"
+  for hour in 0..=13 {
+    is_hour = 1 <= hour <= 12
+    role: Role = if is_hour { :range } else { :pause }
+    expect between("{lead}{hour}", time) == (role, true)
+    expect between("{lead}{hour}.30", time) == (role, not is_hour)
+    if is_hour { expect between("{lead}{hour}:30", time) == (:range, false) }
+  }
+}
+
+test "no date or price makes a range with a time" {
+  before = each("March 3", "March 1-3", "March 1 - 3", "12/3", "2027-03-03", "$3", "£3.50")
+  time =
+    each("7pm", "7 p.m.", "7:30 AM", "7-9 p.m.", "7 - 9pm", "7 to 9 p.m.", "7 o'clock", "12 noon")
+  expect between(before, time) == (:pause, true)
+}
+
+test "two sums are a range if they begin with the same sign" {
+  (first, second) = (each("", "$", "£", "€", "¥"), each("", "$", "£", "€", "¥"))
+  sum = each("10", "2.50", ".75", "1,000", "5k", "2 million")
+  (role, is_guess) = between("costs {first}{sum}", "{second}{sum}.")
+  if first == second and first != "" {
+    expect role == :range and not is_guess
+  } else {
+    expect role == :pause
+  }
+}
+
+test "a sum isn't a day" {
+  expect between("March 3", "$5") == (:pause, true)
+  expect between("$3", "5 March") == (:pause, true)
+}
