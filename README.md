@@ -25,6 +25,23 @@ stet release                      # writes the site to site/dist
 
 All three use primes for feet and inches, an en dash for a range, a true minus and an ellipsis, and tie titles, initials, units and page numbers to what they go with.
 
+## Spaced ranges
+
+A spaced hyphen is a pause, unless it's a subtraction or has one of these shapes. They take a closed-up en dash in every style.
+
+| Shape | Examples | Listed as a guess |
+|-|-|-|
+| Two years | `1990 - 1995` | no |
+| Two months or weekdays, with or without a day between them | `Monday - Friday`, `Jan. 5 - Feb. 2` | no |
+| Two numbers after “pages,” “pp.,” “ages” or “aged” | `pages 4 - 9` | no |
+| Two times that each have a colon, or a closed-up am, pm or h | `9:00 - 5pm` | no |
+| Two times that each have a space before a.m., p.m., am or pm | `9 a.m. - 5 p.m.` | no |
+| Two sums that begin with the same one of $, £, € and ¥ | `$10 - $15` | no |
+| An hour from 1 to 12, and then a time that ends in a.m., p.m., am or pm | `7:30 - 9 p.m.`, `6 - 8pm` | if the hour has no minutes |
+| Two days from 1 to 31, the second later, with a month directly before or after them | `March 3 - 5`, `1st - 3rd Mar.` | yes |
+
+A date and then a time, such as `March 3 - 7 p.m.`, is a pause. Like any other between two figures, it's listed as a guess.
+
 ## The rules
 
 The proofs are about `clean`, in site/src/cleanup.stet, for every text on which it returns. It's also proved that a draft always holds the cleanup of its copy. That the cleanup never panics is only tested.
@@ -56,7 +73,7 @@ Everything else is only tested, including whether a mark is read *rightly*. The 
 
 It's in site/src. Only the last group has vars or views.
 
-- **Reading** says what each mark means, and knows no style: `reading`, with `leans`, `quotes`, `nesting`, `dashes`, `numbers`, `spaces`, `verbatim` and `context`.
+- **Reading** says what each mark means, and knows no style: `reading`, with `leans`, `quotes`, `nesting`, `dashes`, `numbers`, `listings`, `spaces`, `verbatim` and `context`.
 - **Setting** writes those marks, and has the proofs: `cleanup`, `setting`, `styles`, `signs`, `marks` and `cells`.
 - **Editing** keeps the copy as it was typed, and traces edits back to it: `draft`, `typing` and `snapshot`. `queries`, `galley` and `explaining` work out what to show.
 - **The page** has its state in `editor`, and its views in `app`, `toolbar`, `sheet`, `inspector`, `query_list` and `legend`.

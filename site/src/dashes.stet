@@ -1,6 +1,7 @@
 // Decides whether each run of hyphens or dashes is a hyphen, a range, a minus or a dash.
 import ./cells { Cell }
 import ./context { char_at, free_end, free_start, is_dash, is_space, side_after, side_before }
+import ./listings { are_days, are_hours, are_sums, ends_in_minutes }
 import ./marks { Mark, Role }
 import ./numbers { ends_negative_number, is_range, is_spaced_range, is_subtraction, starts_number }
 
@@ -67,7 +68,16 @@ fn read_spaced(cells: [Cell], run: Run) -> Mark? {
   if side_before(cells, run.left) == :gap { return none }
   if not is_spaced_hyphen(cells, run) { return between_clauses(cells, run) }
   if is_subtraction(cells, run.left, run.right) { return run.bare(:minus) }
-  if is_spaced_range(cells, run.left, run.right) { return run.with_spaces(:range) }
+
+  range = run.with_spaces(:range)
+  if is_spaced_range(cells, run.left, run.right) or are_sums(cells, run.left, run.right) {
+    return range
+  }
+
+  if are_days(cells, run.left, run.right) { return Mark { ..range, is_guess: true } }
+  if are_hours(cells, run.left, run.right) {
+    return Mark { ..range, is_guess: not ends_in_minutes(cells, run.left) }
+  }
 
   is_guess = char_at(cells, run.left - 1).is_digit() and starts_number(cells, run.right)
   Mark { ..between_clauses(cells, run), is_guess }

@@ -113,10 +113,15 @@ test "an hour and then a time of day is a range, and a guess if the hour is bare
 }
 
 test "no date or price makes a range with a time" {
-  before = each("March 3", "March 1-3", "March 1 - 3", "12/3", "2027-03-03", "$3", "£3.50")
+  before = each("March 3", "March 1-3", "March 1 - 13", "12/3", "2027-03-03", "$3", "£3.50")
   time =
     each("7pm", "7 p.m.", "7:30 AM", "7-9 p.m.", "7 - 9pm", "7 to 9 p.m.", "7 o'clock", "12 noon")
   expect between(before, time) == (:pause, true)
+}
+
+test "a number that could end the days or begin the hours begins the hours, as a guess" {
+  expect between("March 1", "3 - 7pm") == (:pause, true)
+  expect between("March 1 - 3", "7pm") == (:range, true)
 }
 
 test "two sums are a range if they begin with the same sign" {

@@ -5,11 +5,13 @@ import ./context {
   word_until,
 }
 
-const calendar_names: List<Text> = [
+pub const months: List<Text> = [
   "January", "February", "March", "April", "May", "June", "July", "August", "September", "October",
-  "November", "December", "Monday", "Tuesday", "Wednesday", "Thursday", "Friday", "Saturday",
-  "Sunday",
+  "November", "December",
 ]
+
+const calendar_names: List<Text> =
+  months + ["Monday", "Tuesday", "Wednesday", "Thursday", "Friday", "Saturday", "Sunday"]
 
 const digits = ascii_set("0123456789")
 const numerals = ascii_set("0123456789.,:")
@@ -35,7 +37,9 @@ fn ends_around(cells: [Cell], left: Int, right: Int) -> Ends {
   }
 }
 
-fn is_in_number(char: Char) -> Bool { is_alphanumeric(char) or char is '.' | ',' | ':' | '%' | '°' }
+pub fn is_in_number(char: Char) -> Bool {
+  is_alphanumeric(char) or char is '.' | ',' | ':' | '%' | '°'
+}
 
 fn Ends.are_both(self, is_such: fn(Str) -> Bool) -> Bool { is_such(@from) and is_such(@to) }
 
@@ -89,7 +93,7 @@ pub fn is_subtraction(cells: [Cell], left: Int, right: Int) -> Bool {
 }
 
 // What follows the figures, such as the "am" of "9am".
-fn suffix(word: Str) -> Str? {
+pub fn suffix(word: Str) -> Str? {
   if word.get(0)?.is_digit() else false { word.trim_start_chars(numerals) } else { none }
 }
 

@@ -25,10 +25,10 @@ pub fn paragraphs_of(cells: [Cell]) -> List<Paragraph> {
     paragraph.end = at + 1
     if typed_family(cell) is some(family) {
       lean = lean_at(cells, at)
+
       // The mark of ‘80s Night’ may, but not that of ‘em.
-      may_begin_title = cell.char == '‘'
-        and lean is :may_open(_)
-        and not unicode.is_lower(char_at(cells, at + 1))
+      may_begin_title =
+        cell.char == '‘' and lean is :may_open(_) and not unicode.is_lower(char_at(cells, at + 1))
       paragraph.quotes.push(Quote { at, family, lean, is_leading, may_begin_title })
     } else {
       is_leading = false
@@ -59,6 +59,7 @@ pub data Outlook {
   // The search ended at a mark that may begin a title, but may be an apostrophe.
   meets_title: Bool = false,
 }
+
 pub type Closer = missing | possible | likely
 
 pub fn outlook(ahead: [Quote], family: Family) -> Outlook {

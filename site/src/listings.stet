@@ -1,0 +1,106 @@
+// Finds the days, hours and sums that a listing joins with a spaced hyphen. In each pair, the first
+// ends at `left` and the second begins at `right`.
+import ./cells { Cell }
+import ./context {
+  char_at, is_alphanumeric, is_currency, is_space, run_end, run_start, text_between, word_from,
+  word_until,
+}
+import ./numbers { is_in_number, months, starts_number, suffix }
+
+// Such as "March 3 - 5" or "1st - 3rd Mar."
+pub fn are_days(cells: [Cell], left: Int, right: Int) -> Bool {
+  (start, end) = (run_start(cells, left, is_in_number), number_end(cells, right))
+  first = day_of(text_between(cells, start, left)) else return false
+  second = day_of(text_between(cells, right, end)) else return false
+  has_month =
+    follows_month(cells, start) or is_month(word_from(cells, run_end(cells, end, is_space)))
+  are_alone = stands_alone(cells, start) and not is_joined(cells, end, 1)
+  first < second and has_month and are_alone and not is_used_as_hour(cells, right, end)
+}
+
+// Such as "6 - 8pm" or "7:30 - 9 p.m.", but not "March 3 - 7 p.m."
+pub fn are_hours(cells: [Cell], left: Int, right: Int) -> Bool {
+  start = run_start(cells, left, is_in_number)
+  is_clock(text_between(cells, start, left))
+    and stands_alone(cells, start)
+    and (ends_in_minutes(cells, left) or not follows_month(cells, start))
+    and starts_time(cells, right)
+}
+
+pub fn ends_in_minutes(cells: [Cell], end: Int) -> Bool {
+  char_at(cells, end - 3) is ':' | '.' and char_at(cells, end - 2).is_digit()
+}
+
+// Such as "$10 - $15" or "£1 million - £2 million".
+pub fn are_sums(cells: [Cell], left: Int, right: Int) -> Bool {
+  word = word_until(cells, left)
+  end = if word is "thousand" | "million" | "billion" { left - word.size - 1 } else { left }
+  start = run_start(cells, end, is_in_number)
+  sign = char_at(cells, right)
+  is_currency(sign)
+    and char_at(cells, start - 1) == sign
+    and starts_number(cells, start)
+    and number_end(cells, start) == end
+    and starts_number(cells, right + 1)
+}
+
+// A period or a comma at its end belongs to the sentence.
+fn number_end(cells: [Cell], start: Int) -> Int {
+  max(start, run_start(cells, run_end(cells, start, is_in_number), context.is_stop))
+}
+
+// Whether a number isn't the end of something else, such as $3, 12/3 or 1-3.
+fn stands_alone(cells: [Cell], start: Int) -> Bool {
+  not is_currency(char_at(cells, start - 1)) and not is_joined(cells, start - 1, -1)
+}
+
+fn is_joined(cells: [Cell], at: Int, direction: Int) -> Bool {
+  char_at(cells, at) is '/' | '-' | '–' and is_alphanumeric(char_at(cells, at + direction))
+}
+
+fn day_of(word: Str) -> Int? {
+  ending = try suffix(word)
+  day = try word[..word.size - ending.size].to_int()
+  if 1 <= day <= 31 and ending is "" | "st" | "nd" | "rd" | "th" { day } else { none }
+}
+
+fn is_month(word: Str) -> Bool {
+  word.size >= 3
+    and months.any(name => name.starts_with(word) or name.upper_ascii().starts_with(word))
+}
+
+// After a month's whole name, a period ends the sentence.
+fn follows_month(cells: [Cell], start: Int) -> Bool {
+  end = run_start(cells, start, is_space)
+  if char_at(cells, end - 1) != '.' { return is_month(word_until(cells, end)) }
+  word = word_until(cells, end - 1)
+  is_month(word) and not months.any(name => name.equals_no_case_ascii(word))
+}
+
+// An hour from 1 to 12, with or without minutes.
+fn is_clock(figures: Str) -> Bool {
+  (hour, rest) = figures.cut(if figures.has(':') { ':' } else { '.' })
+  minutes = rest else "00"
+  1 <= (hour.to_int() else 0) <= 12 and minutes.size == 2 and (minutes.to_int() else 60) < 60
+}
+
+// Such as "8pm" or "9:30 a.m."
+fn starts_time(cells: [Cell], start: Int) -> Bool {
+  end = run_end(cells, start, char => char.is_digit() or char is ':' | '.')
+  next = run_end(cells, end, is_space)
+  is_dotted = text_between(cells, next, next + 3).lower_ascii() is "a.m" | "p.m"
+  is_clock(text_between(cells, start, end))
+    and (is_dotted or word_from(cells, next).lower_ascii() is "am" | "pm")
+}
+
+// Such as the 7 of "7 p.m.", "7 o'clock" or "7 to 9 p.m."
+fn is_used_as_hour(cells: [Cell], start: Int, end: Int) -> Bool {
+  if not is_clock(text_between(cells, start, end)) { return false }
+  next = run_end(cells, end, is_space)
+  link_end = run_end(cells, next, char => not context.is_blank(char))
+  if text_between(cells, next, link_end) is "to" | "-" | "–" {
+    return starts_time(cells, link_end + 1)
+  }
+
+  starts_time(cells, start) or word_from(cells, next) is "o" | "noon" | "midnight"
+}
