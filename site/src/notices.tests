@@ -179,3 +179,9 @@ test "a date and then a time is guessed to be a pause" {
   expect proofed("March 3 - 7 p.m. in the hall. Week 1 – 20 came.")
     == "March 3—[guess]7~p.m. in the hall. Week 1—[guess]20 came."
 }
+
+test "one and a half isn't a range" {
+  text = `Add 1-1/2 cups, then 1/2-3/4 cup, to an 8-1/2" pan. Closed 12/24-12/26.`
+  expect proofed(text, style: each(Style.all))
+    == "Add 1-1/2 cups, then 1/2–3/4 cup, to an 8-1/2\u{2033} pan. Closed 12/24–12/26."
+}
