@@ -139,3 +139,18 @@ test "a sum isn't a day" {
   expect between("March 3", "$5") == (:pause, true)
   expect between("$3", "5 March") == (:pause, true)
 }
+
+test "only a whole number and a proper fraction keep their hyphen" {
+  whole = each(1, 8, 12, 350)
+  for top in 1..=17 {
+    for bottom in 1..=17 {
+      fraction = "{top}/{bottom}"
+      dash = if top < bottom { "-" } else { "–" }
+      expect dashed("{whole}-{fraction}.") == "{whole}{dash}{fraction}."
+      expect dashed("9g/{whole}-{fraction}oz") == "9g/{whole}{dash}{fraction}oz"
+      expect dashed("1/{whole}-{fraction}") == "1/{whole}–{fraction}"
+      expect dashed("0.{whole}-{fraction}") == "0.{whole}–{fraction}"
+      expect dashed("{whole}-{fraction}/2027") == "{whole}–{fraction}/2027"
+    }
+  }
+}
