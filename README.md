@@ -62,6 +62,7 @@ Everything else is only tested, including whether a mark is read *rightly*. The 
 - Pasted copy is restyled even if it's already curled.
 - Where a single quotation could end either after a figure or after a word, **it ends after the figure,** and the guess is listed, as in `‘Parents’ Night 2027’`. So a real foot mark can be taken for a closing quote, as in `The ‘Osprey’ measures 12’`, until you set it by hand. The copy only settles it for feet if two of these hold: the mark is straight, it reads as a length (`a 12' boat`, `12' long`), and the word doesn't look possessive or clipped.
 - A pasted en dash with an ordinary space on each side is read, and queried, as a spaced hyphen is. One after an unbreakable space is a pause.
+- A hyphen between a whole number and a fraction less than one, as in `1-1/2`, stays a hyphen. `1/2-3/4` and `12/24-12/26` are ranges.
 - Commas and periods are never moved across a closing quote, since that depends on the sense.
 - A quotation runs on if the next paragraph repeats its opening mark, or a later one closes it. Otherwise it's reported as open, and doesn't affect what follows. A line that begins in lower case isn't a new paragraph.
 - Web and e-mail addresses, HTML tags, `code`, bullets, dates such as 2027-01-08 and the usual shapes of phone number are left alone.

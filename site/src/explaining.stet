@@ -34,7 +34,7 @@ pub table reason_for(role: Role) -> Str {
   :apostrophe(:leading)  => "It stands for what was dropped from the start of a word."
   :apostrophe(:trailing) => "It ends a possessive, or stands for a dropped letter."
   :feet or :inches       => "It’s read as a measure, and not as a closing quote."
-  :hyphen                => "It’s part of a word, a date or a code, so it stays short."
+  :hyphen                => "It’s part of a word, a number, a date or a code, so it stays short."
   :range                 => "It means “to,” so it takes an en dash."
   :minus                 => "It’s a number below zero, or a subtraction."
   :pause                 => "It’s a pause, which each style spaces its own way."

@@ -49,8 +49,24 @@ pub fn is_range(cells: [Cell], at: Int) -> Bool {
   is_in_chain =
     is_dash(char_at(cells, ends.start - 1)) and is_alphanumeric(char_at(cells, ends.start - 2))
   goes_on = char_at(cells, ends.end) == '-' and is_alphanumeric(char_at(cells, ends.end + 1))
-  if is_in_chain or goes_on { return false }
+  if is_in_chain or goes_on or is_mixed_number(cells, at, ends) { return false }
   is_period(cells, ends) or (ends.are_both(is_amount) and not is_code(ends))
+}
+
+// Such as "1-1/2", but not "1/2-3/4" or "3-5/6/2027".
+fn is_mixed_number(cells: [Cell], at: Int, ends: Ends) -> Bool {
+  is_whole = ends.from.parse_digits(10) is not none and not is_inner_slash(cells, ends.start - 1)
+  if not is_whole or not is_inner_slash(cells, ends.end) { return false }
+  end = run_end(cells, ends.end + 1, char => char.is_digit())
+  top = text_between(cells, at + 1, ends.end).to_int() else return false
+  bottom = text_between(cells, ends.end + 1, end).to_int() else return false
+  top < bottom and not is_inner_slash(cells, end)
+}
+
+fn is_inner_slash(cells: [Cell], at: Int) -> Bool {
+  char_at(cells, at) is '/' | '\u{2044}'
+    and char_at(cells, at - 1).is_digit()
+    and char_at(cells, at + 1).is_digit()
 }
 
 // A spaced hyphen is usually a dash, so it takes more than two numbers to make it a range.
