@@ -23,3 +23,17 @@ test "a query far down the text is scrolled to" {
   tab.click(css(".queries button"))
   expect 0.0 < tab.bounding_box(css("#chosen")).y < 780.0
 }
+
+test "a pasted notice is set, and only its guesses are listed" {
+  tab = open_tab("/")
+  tab.click("British")
+  tab.click("Clear")
+  tab.paste(
+    "Text",
+    "\"Parents' Night 2027\" is March 3 – 5, 7:30 - 9pm.\nBring 1-1/2 cups on Monday\u{a0}– Friday is full.",
+  )
+  expect tab.value("Text")
+    == "‘Parents’ Night 2027’ is March 3–5, 7:30–9pm.\nBring 1-1/2 cups on Monday\u{a0}– Friday is full."
+  expect tab.texts(css(".galley [data-ink=quote]")) == ["‘", "’"]
+  expect tab.texts(css(".queries li")) == ["1 This mark is a guess …2027’ is March 3–5, 7:30–9pm."]
+}
