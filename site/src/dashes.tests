@@ -101,7 +101,7 @@ test "a month may be whole or shortened" {
 }
 
 test "an hour and then a time of day is a range, and a guess if the hour is bare" {
-  lead = each("", "Friday ", "March 3, ", "in March. ", "March\n")
+  lead = each("", "Friday ", "March 3, ", "3 March ", "in March. ", "March\n")
   time = "{each("9", "11.45")}{each("pm", " am", "p.m.", " a.m.,", "\u{a0}PM", " P.M.")}"
   for hour in 0..=13 {
     is_hour = 1 <= hour <= 12

@@ -12,8 +12,8 @@ pub fn are_days(cells: [Cell], left: Int, right: Int) -> Bool {
   (start, end) = (run_start(cells, left, is_in_number), number_end(cells, right))
   first = day_of(text_between(cells, start, left)) else return false
   second = day_of(text_between(cells, right, end)) else return false
-  has_month =
-    follows_month(cells, start) or is_month(word_from(cells, run_end(cells, end, is_space)))
+  has_month = month_before(cells, start) is not none
+    or is_month(word_from(cells, run_end(cells, end, is_space)))
   are_alone = stands_alone(cells, start) and not is_joined(cells, end, 1)
   first < second and has_month and are_alone and not is_used_as_hour(cells, right, end)
 }
@@ -23,7 +23,7 @@ pub fn are_hours(cells: [Cell], left: Int, right: Int) -> Bool {
   start = run_start(cells, left, is_in_number)
   is_clock(text_between(cells, start, left))
     and stands_alone(cells, start)
-    and (ends_in_minutes(cells, left) or not follows_month(cells, start))
+    and (ends_in_minutes(cells, left) or not is_day_of_month(cells, start))
     and starts_time(cells, right)
 }
 
@@ -69,12 +69,19 @@ fn is_month(word: Str) -> Bool {
     and months.any(name => name.starts_with(word) or name.upper_ascii().starts_with(word))
 }
 
-// After a month's whole name, a period ends the sentence.
-fn follows_month(cells: [Cell], start: Int) -> Bool {
-  end = run_start(cells, start, is_space)
-  if char_at(cells, end - 1) != '.' { return is_month(word_until(cells, end)) }
-  word = word_until(cells, end - 1)
-  is_month(word) and not months.any(name => name.equals_no_case_ascii(word))
+// Where the month that's directly before a number begins.
+fn month_before(cells: [Cell], start: Int) -> Int? {
+  gap = run_start(cells, start, is_space)
+  end = if char_at(cells, gap - 1) == '.' { gap - 1 } else { gap }
+  word = word_until(cells, end)
+  ends_sentence = end < gap and months.any(name => name.equals_no_case_ascii(word))
+  if is_month(word) and not ends_sentence { end - word.size } else { none }
+}
+
+// The 7 of "March 7" is, but not that of "3 March 7", where the month already has its day.
+fn is_day_of_month(cells: [Cell], start: Int) -> Bool {
+  month = month_before(cells, start) else return false
+  day_of(word_until(cells, run_start(cells, month, is_space))) is none
 }
 
 // An hour from 1 to 12, with or without minutes.
