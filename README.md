@@ -40,7 +40,7 @@ A spaced hyphen is a pause, unless it's a subtraction or has one of these shapes
 | An hour from 1 to 12, and then a time that ends in a.m., p.m., am or pm | `7:30 - 9 p.m.`, `6 - 8pm` | if the hour has no minutes |
 | Two days from 1 to 31, the second later, with a month directly before or after them | `March 3 - 5`, `1st - 3rd Mar.` | yes |
 
-A date and then a time, such as `March 3 - 7 p.m.`, is a pause. Like any other between two figures, it's listed as a guess.
+A date and then a time, such as `March 3 - 7 p.m.`, is a pause. A spaced hyphen that's read as a pause between two figures is listed as a guess.
 
 ## The rules
 
@@ -52,9 +52,9 @@ The proofs are about `clean`, in site/src/cleanup.stet, for every text on which 
 4. **A mark that's set by hand is never overridden.** Proved: the cleanup keeps each one, in its place among the letters, in every style. That typing, cutting and pasting, Undo and a reload keep them is only tested.
 5. **A mark that's taken to open or close a quotation comes out as that style's quotation mark,** unless it's set by hand. Proved, because it's checked on every call. That leaves out a quotation that's never closed, and those inside it, where it can clash with rule 2: a British ‘80s with no partner reads back as ’80s. The page lists such a quotation, and sets the rest. Tracking where each mark lands, and that the other kinds of mark come out as what the page calls them, are only tested.
 
-If the check for rule 2, 3 or 5 fails, the page leaves the whole text as it came, and points to the trouble. That takes quotes that would read another way once they were set, such as three nested ones with a mark missing, or in British `"Keb' Mo' 2" long ago`. That it's rare is only tested.
+If the check for rule 2, 3 or 5 fails, the page leaves the whole text as it came, and points to the trouble. That takes quotes that would read another way once they were set, such as three nested ones with a mark missing, or in British `"Keb' Mo' 2" long ago`, or a quotation that begins `"80s` and runs on into another paragraph. That it's rare is only tested.
 
-Everything else is only tested, including whether a mark is read *rightly*. The tests have examples, generated stories whose right punctuation is known in each style, random editing sessions, and the page itself in Chromium.
+Everything else is only tested, including whether a mark is read *rightly*. The tests have examples, generated stories whose right punctuation is known in each style, generated notices in which each mark has to come out as it was read, random editing sessions, and the page itself in Chromium.
 
 ## What was decided
 
