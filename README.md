@@ -50,7 +50,7 @@ The proofs are about `clean`, in site/src/cleanup.stet, for every text on which 
 2. **Running the cleanup twice gives the same text as running it once.** Proved, because it's checked on every call: the cleanup rereads its own work until nothing changes.
 3. **Apostrophes stay apostrophes when styles switch.** Proved: a switch changes neither the copy nor what any mark is taken to mean. That each apostrophe then comes out as ’ is checked on every call. Finding the apostrophes, and tracking where each one lands, are only tested.
 4. **A mark that's set by hand is never overridden.** Proved: the cleanup keeps each one, in its place among the letters, in every style. That typing, cutting and pasting, Undo and a reload keep them is only tested.
-5. **A mark that's taken to open or close a quotation comes out as that style's quotation mark,** unless it's set by hand. Proved, because it's checked on every call. That leaves out a quotation that's never closed, and those inside it, where it can clash with rule 2: a British ‘80s with no partner reads back as ’80s. The page lists such a quotation, and sets the rest. Tracking where each mark lands, and that the other kinds of mark come out as what the page calls them, are only tested.
+5. **A mark that's taken to open or close a quotation comes out as that style's quotation mark,** unless it's set by hand. Proved, because it's checked on every call. That leaves out a quotation that's never closed, and those inside it, where it can clash with rule 2: a British ‘80s with no partner reads back as ’80s. The page lists such a quotation, and sets the rest. Each style's choice of marks, tracking where each mark lands, and that the other kinds of mark come out as what the page calls them, are only tested.
 
 If the check for rule 2, 3 or 5 fails, the page leaves the whole text as it came, and points to the trouble. That takes quotes that would read another way once they were set, such as three nested ones with a mark missing, or in British `"Keb' Mo' 2" long ago`, or a quotation that begins `"80s` and runs on into another paragraph. That it's rare is only tested.
 
