@@ -185,3 +185,13 @@ test "one and a half isn't a range" {
   expect proofed(text, style: each(Style.all))
     == "Add 1-1/2 cups, then 1/2–3/4 cup, to an 8-1/2\u{2033} pan. Closed 12/24–12/26."
 }
+
+test "a quotation runs on past a possessive, to an inner one in a later paragraph" {
+  gap = each("\n", "\n\n")
+  sang = "\"The girls' team sang{gap}'We Are the Champions' on the bus,\" she said."
+  expect proofed("It's on--come early.\n\n{sang}", style: :british)
+    == "It’s on~– come early.\n\n‘The girls’ team sang{gap}“We Are the Champions” on the bus,’ she said."
+  won = "\"The girls' team won.{gap}They said 'hooray' all night,\" she said."
+  expect proofed(won, style: :british)
+    == "‘The girls’ team won.{gap}They said “hooray” all night,’ she said."
+}
