@@ -195,3 +195,29 @@ test "a quotation runs on past a possessive, to an inner one in a later paragrap
   expect proofed(won, style: :british)
     == "‘The girls’ team won.{gap}They said “hooray” all night,’ she said."
 }
+
+const spoken_phrases: List<Text> = [
+  "Ann", "sang", "don't", "the girls' team", "the Joneses',", "goin' Home", "the '90s", "2027",
+  "'We Are the Champions'", "'Emma'", "'The Boys' Club'", "'Catch-22'", "won. Then",
+]
+
+test "a speech is set the same wherever an e-mail breaks its lines" {
+  set_time_limit(120s)
+  var rng = random.new(1)
+  for _ in 0..300 {
+    words = List.filled_by(1 + rng.below(6), _ => spoken_phrases[rng.below(spoken_phrases.size)])
+    ending = [",\"", " all night\","][rng.below(2)]
+    speech = "\"So {words.join(" ")} too{ending} she said."
+    gaps = List.filled_by(speech.size, _ => [" ", " ", "\n", "\n\n"][rng.below(4)])
+    for style in Style.all {
+      expect pasted(wrapped(speech, gaps), style).text()
+        == wrapped(pasted(speech, style).text(), gaps)
+    }
+  }
+}
+
+fn wrapped(text: Str, gaps: [Str]) -> Text {
+  var lines = ""
+  for index, word in text.split(' ').list() { lines.add("{word}{gaps[index]}") }
+  lines
+}
