@@ -148,6 +148,15 @@ pub fn looks_like_apostrophe(cells: [Cell], at: Int) -> Bool {
   word.ends_with("s") or may_be_clipped(word)
 }
 
+// Such as the mark of "bus,' she said" or of "night', she said", but not that of "lil' Al".
+pub fn surely_closes(cells: [Cell], at: Int) -> Bool {
+  match lean_at(cells, at) {
+    :closes => true
+    :may_close(_, false) => not looks_like_apostrophe(cells, at) and not has_word_next(cells, at)
+    else => false
+  }
+}
+
 fn has_word_next(cells: [Cell], at: Int) -> Bool {
   context.is_space(char_at(cells, at + 1)) and side_after(cells, at + 1) == :word
 }

@@ -1,10 +1,11 @@
 // Pairs quotation marks, and follows nested quotations from one paragraph to the next.
 import ./cells { Cell }
-import ./context { free_end, free_start, is_space }
-import ./leans { Family, looks_like_apostrophe, looks_like_length }
+import ./context { free_end, free_start, is_alphanumeric, is_space }
+import ./leans { Family, looks_like_apostrophe, looks_like_length, surely_closes }
 import ./marks { Mark, Role }
 import ./quotes {
-  Paragraph, Quote, as_closer, closes_later, closes_two, count_unsure, outlook, paragraphs_of,
+  Outlook, Paragraph, Quote, as_closer, closes_later, closes_later_inside, closes_two, count_unsure,
+  outlook, paragraphs_of,
 }
 
 // `start` is its opening mark. `end` is just past its closing mark, or else its last paragraph.
@@ -16,16 +17,19 @@ pub type Nesting {
   open: List<Quote> = [],
 }
 
-// What follows a quote: the rest of its paragraph, and the quotes of the next one.
-type Ahead { quotes: [Quote], next_paragraph: [Quote] }
+// What follows a quote: the quotes up to the end of its paragraph, those up to the end of the text,
+// and the later paragraphs.
+type Ahead { quotes: [Quote], all_quotes: [Quote], later: [Paragraph] }
 
 pub fn read_quotes(cells: [Cell]) -> Nesting {
   paragraphs = paragraphs_of(cells)
-  var nesting = Nesting {}
+  all_quotes = paragraphs.flat_map(paragraph => paragraph.quotes)
+  var nesting = Nesting {}, passed = 0
   for index, paragraph in paragraphs {
     later = paragraphs[index + 1..]
-    nesting.read_paragraph(cells, paragraph, first_quotes(later))
+    nesting.read_paragraph(cells, paragraph.quotes, all_quotes[passed..], later)
     nesting.end_paragraph(paragraph.end, later)
+    passed += paragraph.quotes.size
   }
 
   nesting.quotations.sort_by(quotation => quotation.start)
@@ -50,13 +54,19 @@ fn Nesting.resumed_by(self, quotes: [Quote]) -> Int {
   @open.size
 }
 
-fn Nesting.read_paragraph(edit self, cells: [Cell], paragraph: Paragraph, next_paragraph: [Quote]) {
-  resumed = @resumed_by(paragraph.quotes)
-  for index, quote in paragraph.quotes {
+fn Nesting.read_paragraph(
+  edit self,
+  cells: [Cell],
+  quotes: [Quote],
+  all_quotes: [Quote],
+  later: [Paragraph],
+) {
+  resumed = @resumed_by(quotes)
+  for index, quote in quotes {
     if index < resumed {
       @mark(cells, quote, :resuming(index))
     } else {
-      ahead = Ahead { quotes: paragraph.quotes[index + 1..], next_paragraph }
+      ahead = Ahead { quotes: quotes[index + 1..], all_quotes: all_quotes[index + 1..], later }
       @read_quote(cells, Quote { ..quote, family: @family_meant(cells, quote, ahead) }, ahead)
     }
   }
@@ -66,9 +76,14 @@ fn Nesting.read_paragraph(edit self, cells: [Cell], paragraph: Paragraph, next_p
 // the rest of the text inside out.
 fn Nesting.end_paragraph(edit self, end: Int, later: [Paragraph]) {
   resumed = @resumed_by(first_quotes(later))
-  while @open.size > resumed and not closes_later(later, @open[@open.size - 1].family) {
-    @end_innermost(end, false)
-  }
+  while @open.size > resumed and not @innermost_closes_in(later) { @end_innermost(end, false) }
+}
+
+fn Nesting.innermost_closes_in(self, later: [Paragraph]) -> Bool {
+  family = @open[@open.size - 1].family
+  closes_later(later, family)
+    or (@open.get(@open.size - 2) is some(outer)
+      and closes_later_inside(later, family, outer.family))
 }
 
 // The wrong kind of closing mark still closes a quotation that has no other.
@@ -96,6 +111,8 @@ fn Nesting.read_quote(edit self, cells: [Cell], quote: Quote, ahead: Ahead) {
       @begin(cells, quote, ahead)
     :may_open(otherwise) => if otherwise is some(role) { @mark(cells, quote, role) }
     :may_close(otherwise, _) if not is_awaited => @mark(cells, quote, otherwise)
+    :may_close(otherwise, _) if @hints_of_running_on(cells, quote, ahead) >= 2 =>
+      @mark(cells, quote, otherwise, is_guess: @hints_of_running_on(cells, quote, ahead) == 2)
     :may_close(otherwise, true) => @close_or_yield(cells, quote, ahead, otherwise)
     :may_close(otherwise, false) if @is_doubled(quote, ahead) => @mark(cells, quote, otherwise)
     :may_close(otherwise, false) if @holds_another(cells, quote, ahead) =>
@@ -126,15 +143,63 @@ fn Nesting.is_doubled(self, quote: Quote, ahead: Ahead) -> Bool {
 fn Nesting.holds_another(self, cells: [Cell], quote: Quote, ahead: Ahead) -> Bool {
   if cells[quote.at].char != '’' { return false }
   rest = outlook(ahead.quotes[count_unsure(ahead.quotes)..], quote.family)
-  may_go_on = rest.closer == :possible or @resumed_by(ahead.next_paragraph) == @open.size
+  may_go_on = rest.closer == :possible or @resumed_by(first_quotes(ahead.later)) == @open.size
   rest.passes_another
     and (rest.closer == :likely or (may_go_on and looks_like_apostrophe(cells, quote.at)))
+}
+
+// How many hints say that a quotation goes on past this mark, and closes in a later paragraph. If
+// it ended here, that later mark would be an apostrophe, or someone else's slip.
+fn Nesting.hints_of_running_on(self, cells: [Cell], quote: Quote, ahead: Ahead) -> Int {
+  if not looks_like_apostrophe(cells, quote.at) { return 0 }
+  if @open.get(@open.size - 2) is some(outer) {
+    closer = closer_in_later(outlook(ahead.all_quotes, quote.family), quote, ahead) else return 0
+    if not closes_later(ahead.later, outer.family) { return 0 }
+    hints = [not looks_like_apostrophe(cells, closer), is_wrapped(cells, quote.at, closer)]
+    return hints.count(holds => holds)
+  }
+
+  rest = outlook(ahead.all_quotes[count_unsure(ahead.all_quotes)..], quote.family)
+  if not rest.passes_another { return 0 }
+  closer = closer_in_later(rest, quote, ahead) else return 0
+  are_curled = cells[quote.at].char == '’' and cells[closer].char == '’'
+
+  // The first likely mark may be one more possessive, with the real one just behind it.
+  last_marks = ahead.all_quotes[ahead.all_quotes.partition_point(later => later.at < closer)..]
+  is_sure = last_marks[..min(count_unsure(last_marks) + 1, last_marks.size)].any(
+    later => later.family == quote.family and surely_closes(cells, later.at)
+  )
+  hints = [are_curled, is_sure, is_wrapped(cells, quote.at, closer)]
+  hints.count(holds => holds)
+}
+
+// Where the likely closing mark is, if it's in a later paragraph.
+fn closer_in_later(rest: Outlook, quote: Quote, ahead: Ahead) -> Int? {
+  closer = try rest.last_closer
+  is_later = closer.at > (ahead.quotes.last()?.at else quote.at)
+  if rest.closer == :likely and is_later and closes_later(ahead.later, quote.family) {
+    closer.at
+  } else {
+    none
+  }
+}
+
+// Whether no line from `start` up to `end` stops where a sentence does, as in a wrapped e-mail.
+fn is_wrapped(cells: [Cell], start: Int, end: Int) -> Bool {
+  var is_after_sentence = false
+  for cell in cells[start..end] {
+    if cell.char == '\n' and is_after_sentence { return false }
+    if cell.char is '.' | '!' | '?' | '…' { is_after_sentence = true }
+    if is_alphanumeric(cell.char) { is_after_sentence = false }
+  }
+
+  true
 }
 
 // This decides the middle mark of 'the boys' club' or of "a 12" pizza".
 fn Nesting.close_or_yield(edit self, cells: [Cell], quote: Quote, ahead: Ahead, otherwise: Role) {
   rest = outlook(ahead.quotes, quote.family)
-  is_resumed = @resumed_by(ahead.next_paragraph) == @open.size
+  is_resumed = @resumed_by(first_quotes(ahead.later)) == @open.size
   may_go_on = rest.closer == :possible or is_resumed
   will_go_on = rest.closer == :likely or (is_resumed and @open.size > 1)
   if rest.last_closer is some(rival) and outranks(cells, quote, rival) and not rest.passes_another {

@@ -194,10 +194,17 @@ test "a quotation runs on past a possessive, to an inner one in a later paragrap
   won = "\"The girls' team won.{gap}They said 'hooray' all night,\" she said."
   expect proofed(won, style: :british)
     == "‘The girls’ team won.{gap}They said “hooray” all night,’ she said."
+  twice = "\"The girls' team won.{gap}We sang 'Hooray' at the Joneses', too,\" she said."
+  expect proofed(twice, style: :british)
+    == "‘The girls’ team won.{gap}We sang “Hooray” at the Joneses’, too,’ she said."
 }
 
+// A possessive before a comma or a line end looks just like the end of an inner quotation, so those
+// only come before the first.
+const speech_beginnings: List<Text> = ["So", "The girls' team", "At the Joneses',"]
+
 const spoken_phrases: List<Text> = [
-  "Ann", "sang", "don't", "the girls' team", "the Joneses',", "goin' Home", "the '90s", "2027",
+  "Ann", "sang", "don't", "the girls'~team", "goin' Home", "the '90s", "2027",
   "'We Are the Champions'", "'Emma'", "'The Boys' Club'", "'Catch-22'", "won. Then",
 ]
 
@@ -207,7 +214,8 @@ test "a speech is set the same wherever an e-mail breaks its lines" {
   for _ in 0..300 {
     words = List.filled_by(1 + rng.below(6), _ => spoken_phrases[rng.below(spoken_phrases.size)])
     ending = [",\"", " all night\","][rng.below(2)]
-    speech = "\"So {words.join(" ")} too{ending} she said."
+    beginning = speech_beginnings[rng.below(speech_beginnings.size)]
+    speech = "\"{beginning} {words.join(" ")} too{ending} she said."
     gaps = List.filled_by(speech.size, _ => [" ", " ", "\n", "\n\n"][rng.below(4)])
     for style in Style.all {
       expect pasted(wrapped(speech, gaps), style).text()
@@ -220,4 +228,35 @@ fn wrapped(text: Str, gaps: [Str]) -> Text {
   var lines = ""
   for index, word in text.split(' ').list() { lines.add("{word}{gaps[index]}") }
   lines
+}
+
+test "a quotation that runs on past a possessive is a guess, unless all three hints agree" {
+  expect proofed("‘The girls’ team sang\n“Hooray” on the bus,’ she said.")
+    == "“The girls’ team sang\n‘Hooray’ on the bus,” she said."
+  expect proofed("'The girls' team sang\n\"Hooray\" on the bus,' she said.")
+    == "“The girls’[guess] team sang\n‘Hooray’ on the bus,” she said."
+  expect proofed("‘The girls’ team sang\n“Hooray” on the bus’, she said.")
+    == "“The girls’[guess] team sang\n‘Hooray’ on the bus”, she said."
+  expect proofed("‘The girls’ team won.\n“Hooray” was the word,’ she said.")
+    == "“The girls’[guess] team won.\n‘Hooray’ was the word,” she said."
+}
+
+test "a title that ends in s isn't run on to a later apostrophe or slip" {
+  expect proofed("See ‘Cats’ first.\nWe sang “Memory” at the Joneses’.")
+    == "See “Cats” first.\nWe sang “Memory” at the Joneses’."
+  expect proofed("See ‘Cats’ first.\nWe sang “Memory” with lil’ Al.")
+    == "See “Cats” first.\nWe sang “Memory” with lil’ Al."
+  expect proofed("‘Cats’ comes to town\n“Go,” said the girls’ coach.")
+    == "“Cats” comes to town\n“Go,” said the girls’ coach."
+  expect proofed("See 'Cats' first.\nI loved \"Emma\" a lot,' she said.")
+    == "See “Cats” first.\nI loved “Emma” a lot,’[stray] she said."
+}
+
+test "a line may end inside an inner quotation" {
+  expect proofed("\"We saw 'The Boys'\nClub' on the bus,\" she said.")
+    == "“We saw ‘The Boys’[guess]\nClub’ on the bus,” she said."
+  expect proofed("\"We sang 'We Are the\nChampions' on the bus,\" she said.")
+    == "“We sang ‘We Are the\nChampions’ on the bus,” she said."
+  expect proofed("\"We saw 'Apollo\n13' on the bus,\" she said.", style: :british)
+    == "‘We saw “Apollo\n13” on the bus,’ she said."
 }

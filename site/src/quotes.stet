@@ -121,13 +121,25 @@ pub fn closes_two(ahead: [Quote], family: Family) -> Bool {
 
 // Whether the next such mark closes a quotation that was opened in an earlier paragraph.
 pub fn closes_later(paragraphs: [Paragraph], family: Family) -> Bool {
+  later_closer(paragraphs, family, :likely) is not none
+}
+
+// A mark that may be an apostrophe or a measure will do for an inner quotation, if the outer one
+// closes after it.
+pub fn closes_later_inside(paragraphs: [Paragraph], inner: Family, outer: Family) -> Bool {
+  inner_end = later_closer(paragraphs, inner, :possible) else return false
+  outer_end = later_closer(paragraphs, outer, :likely) else return false
+  inner_end < outer_end
+}
+
+fn later_closer(paragraphs: [Paragraph], family: Family, closer: Closer) -> Int? {
   for paragraph in paragraphs[..min(paragraphs.size, reach)] {
     for quote in paragraph.quotes {
       if quote.family != family { continue }
-      if quote.lean is :opens | :either { return false }
-      if as_closer(quote.lean) == :likely { return true }
+      if quote.lean is :opens | :either { return none }
+      if as_closer(quote.lean) == closer { return quote.at }
     }
   }
 
-  false
+  none
 }
