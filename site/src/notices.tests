@@ -260,3 +260,16 @@ test "a line may end inside an inner quotation" {
   expect proofed("\"We saw 'Apollo\n13' on the bus,\" she said.", style: :british)
     == "‘We saw “Apollo\n13” on the bus,’ she said."
 }
+
+test "opening hours are ranges, however each time is written" {
+  hours = "Open 10 a.m. - noon, noon – 2 p.m., 9am - 5 p.m., 9 a.m.-5pm and 8 p.m.-midnight."
+  expect proofed(hours, style: each(Style.all))
+    == "Open 10~a.m.–noon, noon–2~p.m., 9am–5~p.m., 9~a.m.–5pm and 8~p.m.–midnight."
+  expect proofed("Come 10:30 - noon or 9 - noon, or Noon-2 p.m., or 11am - 12 noon.")
+    == "Come 10:30–noon or 9–[guess]noon, or Noon–2~p.m., or 11am–12 noon."
+}
+
+test "noon makes no range with a date, or as part of a word" {
+  expect proofed("March 3 - noon in the hall. Sunday afternoon - 2 p.m. sharp. A noon-hour talk.")
+    == "March 3—noon in the hall. Sunday afternoon—2~p.m. sharp. A noon-hour talk."
+}
