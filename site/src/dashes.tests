@@ -154,3 +154,49 @@ test "only a whole number and a proper fraction keep their hyphen" {
     }
   }
 }
+
+const noons: List<Text> = ["noon", "Noon", "MIDNIGHT", "12 noon", "12noon", "12\u{a0}Midnight"]
+
+fn all_times() -> List<Text> {
+  var times = copy noons
+  for clock in ["1", "12", "9:30", "11.45"] {
+    for ending in ["am", "p.m.", " pm", " a.m.", "\u{a0}P.M.", "AM"] {
+      times.push("{clock}{ending}")
+    }
+  }
+
+  times
+}
+
+test "a hyphen between any two times is a range, and isn't a guess" {
+  (lead, tail) = each(("", ""), ("Open ", ", daily"), ("March 3 (", ")."), ("Sat.", "/Sun."))
+  (link, times) = (each("-", " - ", " – ", " -", "- "), all_times())
+  for first in times {
+    start = "{lead}{first}".char_count()
+    range = Mark { start, end: start + link.char_count(), role: :range }
+    for second in times {
+      expect read_dashes(cells_of("{lead}{first}{link}{second}{tail}")) == [range]
+    }
+  }
+}
+
+test "an hour and then noon or midnight is read just as an hour and then 9 p.m. is" {
+  (lead, link) = (each("", "Friday ", "3 March ", "March 1 - "), each("-", " - ", " – "))
+  (minutes, noon) = (each("", ":30", ".30"), each(noons))
+  for hour in 1..=12 {
+    before = "{lead}{hour}{minutes}{link}"
+    expect read_dashes(cells_of("{before}{noon}")) == read_dashes(cells_of("{before}9 p.m."))
+  }
+}
+
+test "a time makes no range with a date, or with a word that only looks like a time" {
+  for time in all_times() {
+    for before in ["March 3", "3 March", "afternoon", "Here I am", "spam", "midnights"] {
+      expect between(before, time).0 == :pause
+    }
+
+    for after in ["noonday", "noon-hour talks", "midnights", "5 amps", "12 came"] {
+      expect between(time, after).0 == :pause
+    }
+  }
+}
