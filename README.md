@@ -34,11 +34,14 @@ A spaced hyphen is a pause, unless it's a subtraction or has one of these shapes
 | Two years | `1990 - 1995` | no |
 | Two months or weekdays, with or without a day between them | `Monday - Friday`, `Jan. 5 - Feb. 2` | no |
 | Two numbers after “pages,” “pp.,” “ages” or “aged” | `pages 4 - 9` | no |
-| Two times that each have a colon, or a closed-up am, pm or h | `9:00 - 5pm` | no |
-| Two times that each have a space before a.m., p.m., am or pm | `9 a.m. - 5 p.m.` | no |
+| Two times | `9am - 5 p.m.`, `noon - 2pm` | no |
+| Two numbers that each have a colon, or a closed-up am, pm or h | `9:00 - 17:00` | no |
+| Two numbers that each have a space before a.m., p.m., am or pm | `9 am - 17:00 pm` | no |
 | Two sums that begin with the same one of $, £, € and ¥ | `$10 - $15` | no |
-| An hour from 1 to 12, and then a time that ends in a.m., p.m., am or pm | `7:30 - 9 p.m.`, `6 - 8pm` | if the hour has no minutes |
+| An hour from 1 to 12, and then a time | `7:30 - 9 p.m.`, `9 - noon` | if the hour has no minutes |
 | Two days from 1 to 31, the second later, with a month directly before or after them | `March 3 - 5`, `1st - 3rd Mar.` | yes |
+
+A **time** is an hour from 1 to 12, with or without minutes, that ends in a.m., p.m., am or pm, with or without a space. So are the whole words “noon” and “midnight,” in capitals or not, with or without 12 or 12:00 before them. The noon of `noon-hour` isn't one. A hyphen between two times is a range however it's spaced, and so is the closed-up one of `9-noon`. Neither is listed.
 
 A date and then a time, such as `March 3 - 7 p.m.`, is a pause. A spaced hyphen that's read as a pause between two figures is listed as a guess.
 

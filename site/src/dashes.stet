@@ -1,7 +1,7 @@
 // Decides whether each run of hyphens or dashes is a hyphen, a range, a minus or a dash.
 import ./cells { Cell }
 import ./context { char_at, free_end, free_start, is_dash, is_space, side_after, side_before }
-import ./listings { are_days, are_hours, are_sums, ends_in_minutes }
+import ./listings { are_days, are_hour_and_noon, are_hours, are_sums, are_times, ends_in_minutes }
 import ./marks { Mark, Role }
 import ./numbers { ends_negative_number, is_range, is_spaced_range, is_subtraction, starts_number }
 
@@ -36,6 +36,10 @@ fn Run.with_spaces(self, role: Role) -> Mark { Mark { start: @left, end: @right,
 fn read_run(cells: [Cell], run: Run) -> Mark? {
   if is_drawing(cells, run) { return none }
   if run.end - run.start > 1 or cells[run.start].char == '—' { return read_long(cells, run) }
+  if stands_for_hyphen(cells, run) and are_times(cells, run.left, run.right) {
+    return run.with_spaces(:range)
+  }
+
   if run.right > run.end and side_before(cells, run.start) == :gap {
     return read_spaced(cells, run)
   }
@@ -66,7 +70,7 @@ fn read_long(cells: [Cell], run: Run) -> Mark? {
 fn read_spaced(cells: [Cell], run: Run) -> Mark? {
   // With nothing before it, it's the bullet of a list.
   if side_before(cells, run.left) == :gap { return none }
-  if not is_spaced_hyphen(cells, run) { return between_clauses(cells, run) }
+  if not stands_for_hyphen(cells, run) { return between_clauses(cells, run) }
   if is_subtraction(cells, run.left, run.right) { return run.bare(:minus) }
 
   range = run.with_spaces(:range)
@@ -83,8 +87,9 @@ fn read_spaced(cells: [Cell], run: Run) -> Mark? {
   Mark { ..between_clauses(cells, run), is_guess }
 }
 
-// Word processors make it an en dash. The page's own British pause has an unbreakable space.
-fn is_spaced_hyphen(cells: [Cell], run: Run) -> Bool {
+// Word processors make a spaced one an en dash. The page's own British pause has an unbreakable
+// space.
+fn stands_for_hyphen(cells: [Cell], run: Run) -> Bool {
   cells[run.start].char == '-' or context.text_between(cells, run.start - 1, run.end + 1) == " – "
 }
 
@@ -109,7 +114,7 @@ fn read_tight(cells: [Cell], at: Int) -> Role {
     return if ends_speech(cells, at) and not is_open_range { :broken_off } else { :range }
   }
 
-  if is_range(cells, at) { return :range }
+  if is_range(cells, at) or are_hour_and_noon(cells, at, at + 1) { return :range }
   is_cut_short = char_at(cells, at + 1) is '"' | '”'
     and ends_speech(cells, at)
     and not is_quoted_prefix(cells, at)

@@ -181,7 +181,7 @@ test "a hyphen between any two times is a range, and isn't a guess" {
 }
 
 test "an hour and then noon or midnight is read just as an hour and then 9 p.m. is" {
-  (lead, link) = (each("", "Friday ", "3 March ", "March 1 - "), each("-", " - ", " – "))
+  (lead, link) = (each("", "Friday ", "3 March ", "March 1 - "), each("-", " - ", " – ", "- "))
   (minutes, noon) = (each("", ":30", ".30"), each(noons))
   for hour in 1..=12 {
     before = "{lead}{hour}{minutes}{link}"

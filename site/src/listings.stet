@@ -1,8 +1,8 @@
-// Finds the days, hours and sums that a listing joins with a spaced hyphen. In each pair, the first
+// Finds the days, hours and sums that a listing joins with a hyphen. In each pair, the first
 // ends at `left` and the second begins at `right`.
 import ./cells { Cell }
 import ./context {
-  char_at, is_alphanumeric, is_currency, is_space, run_end, run_start, text_between, word_from,
+  char_at, is_alphanumeric, is_currency, is_letter, is_space, run_end, run_start, text_between, word_from,
   word_until,
 }
 import ./numbers { is_in_number, months, starts_number, suffix }
@@ -25,6 +25,16 @@ pub fn are_hours(cells: [Cell], left: Int, right: Int) -> Bool {
     and stands_alone(cells, start)
     and (ends_in_minutes(cells, left) or not is_day_of_month(cells, start))
     and starts_time(cells, right)
+}
+
+// Such as "9 - noon" or "10:30-midnight".
+pub fn are_hour_and_noon(cells: [Cell], left: Int, right: Int) -> Bool {
+  noon_end(cells, right) is not none and are_hours(cells, left, right)
+}
+
+// Such as "9am - 5 p.m." or "noon-2pm".
+pub fn are_times(cells: [Cell], left: Int, right: Int) -> Bool {
+  starts_time(cells, right) and ends_time(cells, left)
 }
 
 pub fn ends_in_minutes(cells: [Cell], end: Int) -> Bool {
@@ -91,13 +101,46 @@ fn is_clock(figures: Str) -> Bool {
   1 <= (hour.to_int() else 0) <= 12 and minutes.size == 2 and (minutes.to_int() else 60) < 60
 }
 
-// Such as "8pm" or "9:30 a.m."
+// Where the time that begins here ends. That's one such as "8pm", "9:30 a.m." or "12 noon".
+fn time_end(cells: [Cell], start: Int) -> Int? {
+  if noon_end(cells, start) is some(end) { return end }
+  clock_end = run_end(cells, start, is_in_clock)
+  if not is_clock(text_between(cells, start, clock_end)) { return none }
+  next = run_end(cells, clock_end, is_space)
+  if word_from(cells, next).lower_ascii() is "am" | "pm" { return next + 2 }
+  if text_between(cells, next, next + 3).lower_ascii() is not "a.m" | "p.m" { return none }
+  if char_at(cells, next + 3) == '.' { next + 4 } else { next + 3 }
+}
+
+// The same, for just noon and midnight.
+fn noon_end(cells: [Cell], start: Int) -> Int? {
+  clock_end = run_end(cells, start, is_in_clock)
+  has_twelve = text_between(cells, start, clock_end) is "12" | "12:00" | "12.00"
+  next = if has_twelve { run_end(cells, clock_end, is_space) } else { start }
+  word = word_from(cells, next).lower_ascii()
+  if word is "noon" | "midnight" { next + word.size } else { none }
+}
+
+fn is_in_clock(char: Char) -> Bool { char.is_digit() or char is ':' | '.' }
+
+// The noon of "noon-hour" is only part of a word, unlike that of "noon-midnight".
 fn starts_time(cells: [Cell], start: Int) -> Bool {
-  end = run_end(cells, start, char => char.is_digit() or char is ':' | '.')
-  next = run_end(cells, end, is_space)
-  is_dotted = text_between(cells, next, next + 3).lower_ascii() is "a.m" | "p.m"
-  is_clock(text_between(cells, start, end))
-    and (is_dotted or word_from(cells, next).lower_ascii() is "am" | "pm")
+  end = noon_end(cells, start) else return time_end(cells, start) is not none
+  goes_on = char_at(cells, end) == '-' and is_letter(char_at(cells, end + 1))
+  not goes_on or noon_end(cells, end + 1) is not none
+}
+
+// It goes back over a word and then a clock, and tries each place where a time could begin.
+fn ends_time(cells: [Cell], end: Int) -> Bool {
+  word = run_start(cells, end, char => is_letter(char) or char == '.')
+  clock = run_start(cells, run_start(cells, word, is_space), is_in_clock)
+  for start in clock..end {
+    begins_word = is_alphanumeric(cells[start].char) and not is_alphanumeric(char_at(cells, start - 1))
+    is_minutes = is_in_clock(char_at(cells, start - 1)) and char_at(cells, start - 2).is_digit()
+    if begins_word and not is_minutes and time_end(cells, start) == end { return true }
+  }
+
+  false
 }
 
 // Such as the 7 of "7 p.m.", "7 o'clock" or "7 to 9 p.m."

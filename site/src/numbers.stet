@@ -77,10 +77,11 @@ pub fn is_spaced_range(cells: [Cell], left: Int, right: Int) -> Bool {
   is_labeled or ends.are_both(is_year) or ends.are_both(is_time) or is_period(cells, ends)
 }
 
-// Such as "May-June", "Jan. 5-Feb. 2", "3 May-5 June" or "9 am-5 pm".
+// Such as "May-June", "Jan. 5-Feb. 2", "3 May-5 June" or "9 am-17:00 pm".
 fn is_period(cells: [Cell], ends: Ends) -> Bool {
   if ends.from.lower_ascii() is "am" | "pm" | "a.m." | "p.m." {
-    return is_amount(ends.to) and is_hour_next(cells, ends)
+    has_figure = char_at(cells, run_start(cells, ends.start, context.is_blank) - 1).is_digit()
+    return has_figure and is_amount(ends.to) and is_hour_next(cells, ends)
   }
 
   from = if is_amount(ends.from) { label_before(cells, ends) } else { ends.from }
