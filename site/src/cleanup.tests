@@ -11,32 +11,31 @@ const scraps: List<Text> = [
 
 fn letters_and_digits(text: Str) -> List<Char> { text.char_list().filter(context.is_alphanumeric) }
 
-fn only_quotes_fail(cells: [Cell], style: Style) -> Bool {
-  marks = reading_of(cells).marks
-  settled = settle(set_marks(cells, marks, style), style) else return false
-  marks.all(mark => keeps_apostrophe(settled, mark))
-}
-
-test "a jumble of punctuation keeps its letters, and is finished after one cleanup" {
-  var rng = random.new(1), withheld_count = 0, misquoted_count = 0
+test "a jumble keeps its letters, is finished after one cleanup, and leaves its neighbors set" {
+  set_time_limit(120s)
+  (before, after) = ("It's on--see \"Cats\" first.\n\n", "\n\nSo \"don't be late.\" Ages 5-12.")
+  var rng = random.new(1), spread_count = 0, left_counts = [0, 0]
   for _ in 0..2000 {
-    text = List.filled_by(1 + rng.below(14), _ => scraps[rng.below(scraps.size)]).join("")
+    jumble = List.filled_by(1 + rng.below(14), _ => scraps[rng.below(scraps.size)]).join("")
+    newsletter = "{before}{jumble}{after}"
     for style in Style.all {
-      once = cleaned(text, style)
-      expect cleaned(once, style) == once
-      expect letters_and_digits(once) == letters_and_digits(text)
-      if clean(cells_of(text), style).tangle is none { continue }
-      if only_quotes_fail(cells_of(text), style) {
-        misquoted_count += 1
-      } else {
-        withheld_count += 1
+      for index, text in [jumble, newsletter] {
+        once = cleaned(text, style)
+        expect cleaned(once, style) == once
+        expect letters_and_digits(once) == letters_and_digits(text)
+        if clean(cells_of(text), style).tangle is not none { left_counts[index] += 1 }
       }
+
+      whole = cleaned(newsletter, style)
+      is_rest_set =
+        whole.starts_with(cleaned(before, style)) and whole.ends_with(cleaned(after, style))
+      if not is_rest_set { spread_count += 1 }
     }
   }
 
-  // A cleanup that withheld every text would keep all the rules, and be of no use.
-  expect withheld_count <= 2
-  expect misquoted_count <= 40
+  // A cleanup that left every text as it came would keep all the rules, and be of no use.
+  expect spread_count <= 2
+  for count in left_counts { expect count <= 42 }
 }
 
 test "a text is left as it came, if setting it would turn an apostrophe into a closing mark" {

@@ -1,4 +1,5 @@
 // Newsletters in which some passage can't be set. An unbreakable space is written as ~.
+import random
 import ./cells { cells_of }
 import ./draft { Draft }
 import ./styles { Style }
@@ -33,4 +34,52 @@ test "two awkward quotations leave just their own paragraphs" {
   )
   expect shown_paragraphs(draft)
     == ["It’s on~– come early.", keb_mo, "Ages 5–12.", eighties, along, "Don’t be late."]
+}
+
+const sound_paragraphs: List<Text> = [
+  "It's on--come early.",
+  "Ages 5-12, at the Joneses'.",
+  `See "Cats" first - it's the girls' turn.`,
+  `She said, "We read 'Emma' aloud."`,
+  "The ‘Osprey’ is a 12' boat",
+  "Il dit « non » ... in the '90s.",
+]
+
+// Each has a mark missing, or can't be read back in some style.
+const awkward_passages: List<Text> = [
+  apollo,
+  keb_mo,
+  "\"80s music is back.\n\"Come along,\" she said.",
+  `I loved "Apollo 13" a lot,' she said.`,
+  "So «a—»b",
+  "He said, 'Wait.",
+  `He said, "Wait.`,
+  `It's late," she said.`,
+]
+
+test "sound paragraphs are set as they would be alone, whatever else is in the newsletter" {
+  set_time_limit(120s)
+  var rng = random.new(1)
+  for _ in 0..500 {
+    paragraphs = List.filled_by(2 + rng.below(7), _ => {
+      choices = if rng.below(3) == 0 { awkward_passages } else { sound_paragraphs }
+      choices[rng.below(choices.size)]
+    })
+
+    for style in Style.all {
+      draft = pasted(paragraphs, style)
+      shown = shown_paragraphs(draft)
+      var start = 0
+      for index, paragraph in paragraphs {
+        // Two slips can make one quotation of all that's between them.
+        is_quoted =
+          draft.cleanup.reading.quotations.any(around => around.start < start < around.end)
+        if sound_paragraphs.has(paragraph) and not is_quoted {
+          expect [shown[index]] == shown_paragraphs(pasted([paragraph], style))
+        }
+
+        start += paragraph.char_count() + 2
+      }
+    }
+  }
 }
