@@ -48,6 +48,7 @@ test "nested quotations run on across paragraphs" {
 test "a quotation that's left open is found, and doesn't upset the next" {
   expect left_open("\"One.\n\nTwo \"three\"") == ["\"One."]
   expect curled("\"One.\n\nTwo \"three\"") == "“One.\n\nTwo “three”"
+  expect curled("'One.\n\nTwo \"Keb' Mo\"") == "“One.\n\nTwo “Keb’ Mo”"
   expect left_open(`"One, he said. "Two."`) == [`"One, he said. `]
   expect left_open(`"One 'two three."`) == ["'two three."]
   expect left_open("\"One.\n\"Two.") == ["\"One.\n\"Two."]

@@ -248,6 +248,8 @@ test "a title that ends in s isn't run on to a later apostrophe or slip" {
     == "See “Cats” first.\nWe sang “Memory” with lil’ Al."
   expect proofed("‘Cats’ comes to town\n“Go,” said the girls’ coach.")
     == "“Cats” comes to town\n“Go,” said the girls’ coach."
+  expect proofed("‘Cats’ comes to town\nI loved \"Emma\" a lot,' she said.")
+    == "“Cats” comes to town\nI loved “Emma” a lot,’[stray] she said."
   expect proofed("See 'Cats' first.\nI loved \"Emma\" a lot,' she said.")
     == "See “Cats” first.\nI loved “Emma” a lot,’[stray] she said."
 }
