@@ -162,10 +162,12 @@ fn Nesting.hints_of_running_on(self, cells: [Cell], quote: Quote, ahead: Ahead) 
   rest = outlook(ahead.all_quotes[count_unsure(ahead.all_quotes)..], quote.family)
   if not rest.passes_another { return 0 }
   closer = closer_in_later(rest, quote, ahead) else return 0
-  are_curled = cells[quote.at].char == '’' and cells[closer].char == '’'
+  if cells[closer].char != cells[quote.at].char { return 0 }
+  passed = ahead.all_quotes.partition_point(later => later.at < closer)
+  are_curled = ahead.all_quotes[..=passed].all(later => cells[later.at].char is not '"' | '\'')
 
   // The first likely mark may be one more possessive, with the real one just behind it.
-  last_marks = ahead.all_quotes[ahead.all_quotes.partition_point(later => later.at < closer)..]
+  last_marks = ahead.all_quotes[passed..]
   is_sure = last_marks[..min(count_unsure(last_marks) + 1, last_marks.size)].any(
     later => later.family == quote.family and surely_closes(cells, later.at)
   )

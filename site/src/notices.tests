@@ -275,3 +275,8 @@ test "noon makes no range with a date, or as part of a word" {
   expect proofed("March 3 - noon in the hall. Sunday afternoon - 2 p.m. sharp. A noon-hour talk.")
     == "March 3—noon in the hall. Sunday afternoon—2~p.m. sharp. A noon-hour talk."
 }
+
+test "a curled title isn't run on through someone else's straight copy" {
+  expect proofed("See ‘Cats’ first.\nWe read \"Emma\" aloud.\nIt’s late,’ she said.")
+    == "See “Cats” first.\nWe read “Emma” aloud.\nIt’s late,’[stray] she said."
+}

@@ -134,9 +134,15 @@ pub fn closes_later_inside(paragraphs: [Paragraph], inner: Family, outer: Family
 
 fn later_closer(paragraphs: [Paragraph], family: Family, closer: Closer) -> Int? {
   for paragraph in paragraphs[..min(paragraphs.size, reach)] {
+    var is_in_another = false
     for quote in paragraph.quotes {
-      if quote.family != family { continue }
+      if quote.family != family {
+        is_in_another = quote.lean == :opens or (is_in_another and as_closer(quote.lean) == :missing)
+        continue
+      }
+
       if quote.lean is :opens | :either { return none }
+      if is_in_another and quote.lean is :may_close(_, _) { continue }
       if as_closer(quote.lean) == closer { return quote.at }
     }
   }
