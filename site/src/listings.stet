@@ -2,8 +2,8 @@
 // ends at `left` and the second begins at `right`.
 import ./cells { Cell }
 import ./context {
-  char_at, is_alphanumeric, is_currency, is_letter, is_space, run_end, run_start, text_between, word_from,
-  word_until,
+  char_at, is_alphanumeric, is_currency, is_letter, is_space, run_end, run_start, text_between,
+  word_from, word_until,
 }
 import ./numbers { is_in_number, months, starts_number, suffix }
 
@@ -135,7 +135,8 @@ fn ends_time(cells: [Cell], end: Int) -> Bool {
   word = run_start(cells, end, char => is_letter(char) or char == '.')
   clock = run_start(cells, run_start(cells, word, is_space), is_in_clock)
   for start in clock..end {
-    begins_word = is_alphanumeric(cells[start].char) and not is_alphanumeric(char_at(cells, start - 1))
+    begins_word =
+      is_alphanumeric(cells[start].char) and not is_alphanumeric(char_at(cells, start - 1))
     is_minutes = is_in_clock(char_at(cells, start - 1)) and char_at(cells, start - 2).is_digit()
     if begins_word and not is_minutes and time_end(cells, start) == end { return true }
   }
