@@ -50,14 +50,26 @@ A date and then a time, such as `March 3 - 7 p.m.`, is a pause. A spaced hyphen 
 The proofs are about `clean`, in site/src/cleanup.stet, for every text on which it returns. It's also proved that a draft always holds the cleanup of its copy. That the cleanup never panics is only tested.
 
 1. **Letters and digits are never changed.** Proved: the cleanup adds, removes and reorders none. That goes for every character but quotes, primes, dashes, dots and spaces.
-2. **Running the cleanup twice gives the same text as running it once.** Proved, because it's checked on every call: the cleanup rereads its own work until nothing changes.
+2. **Running the cleanup twice gives the same text as running it once.** Proved, because it's checked on every call: the cleanup rereads its own work until nothing changes, and if it left a passage unset, runs again to compare.
 3. **Apostrophes stay apostrophes when styles switch.** Proved: a switch changes neither the copy nor what any mark is taken to mean. That each apostrophe then comes out as ’ is checked on every call. Finding the apostrophes, and tracking where each one lands, are only tested.
 4. **A mark that's set by hand is never overridden.** Proved: the cleanup keeps each one, in its place among the letters, in every style. That typing, cutting and pasting, Undo and a reload keep them is only tested.
 5. **A mark that's taken to open or close a quotation comes out as that style's quotation mark,** unless it's set by hand. Proved, because it's checked on every call. That leaves out a quotation that's never closed, and those inside it, where it can clash with rule 2: a British ‘80s with no partner reads back as ’80s. The page lists such a quotation, and sets the rest. Each style's choice of marks, tracking where each mark lands, and that the other kinds of mark come out as what the page calls them, are only tested.
+6. **A passage that's left unset is exactly as it came.** Proved, because it's checked on every call.
 
-If the check for rule 2, 3 or 5 fails, the page leaves the whole text as it came, and points to the trouble. That takes quotes that would read another way once they were set, such as three nested ones with a mark missing, or in British `"Keb' Mo' 2" long ago`, or a quotation that begins `"80s` and runs on into another paragraph. That it's rare is only tested.
+Rules 1, 2 and 4 hold for the whole text, even when part of it is unset. What rules 3 and 5 say of how a mark comes out holds outside the unset passages.
 
-Everything else is only tested, including whether a mark is read *rightly*. The tests have examples, generated stories whose right punctuation is known in each style, generated notices in which each mark has to come out as it was read, random editing sessions, and the page itself in Chromium.
+Everything else is only tested, including whether a mark is read *rightly*. The tests have examples, generated stories whose right punctuation is known in each style, generated notices in which each mark has to come out as it was read, speeches with their lines broken at random, newsletters with several slips, random editing sessions, and the page itself in Chromium.
+
+## What's left unset
+
+Some quotes would read another way once they were set, and so break rule 2, 3 or 5. That's usually a mark that's missing, as in the American `I loved 'Apollo 13' a lot," she said.` A few correct British texts do it too, such as `"Keb' Mo' 2" long ago`, or a quotation that begins `"80s` and runs on into another paragraph.
+
+**Only that passage is left as it came:** the paragraphs that the quotation, and any quotation round it, stand in. All the others are set, and so is that one once it's mended.
+
+- A quotation that's never closed is left too, as a passage of its own, if the style's mark would pair it with a later stray or apostrophe and change that one's paragraph. The paragraphs between them are set.
+- If a second cleanup still wouldn't leave the same text, the last resort is to leave all of it.
+
+That no more is left than this, and that it's rare, are only tested. Of 6,000 jumbles of punctuation, at most 42 may be left by themselves, and at most 2 may unset the ordinary paragraphs round them, for all causes together.
 
 ## What was decided
 
@@ -73,14 +85,14 @@ Everything else is only tested, including whether a mark is read *rightly*. The 
 - Web and e-mail addresses, HTML tags, `code`, bullets, dates such as 2027-01-08 and the usual shapes of phone number are left alone.
 - A mark and its spaces are deleted as one.
 - The clipped words, months and weekdays that it knows are English.
-- Each key rereads the whole text. That suits a newsletter, at about 60 ms a key for 30,000 characters, but typing lags at 100,000.
+- Each key rereads the whole text. That suits a newsletter, at about 60 ms a key for 30,000 characters, but typing lags at 100,000. While a passage is unset, the cleanup does about four times the work.
 
 ## The code
 
 It's in site/src. Only the last group has vars or views.
 
 - **Reading** says what each mark means, and knows no style: `reading`, with `leans`, `quotes`, `nesting`, `dashes`, `numbers`, `listings`, `spaces`, `verbatim` and `context`.
-- **Setting** writes those marks, and has the proofs: `cleanup`, `setting`, `styles`, `signs`, `marks` and `cells`.
+- **Setting** writes those marks, and has the proofs: `cleanup`, `passages`, `setting`, `styles`, `signs`, `marks` and `cells`.
 - **Editing** keeps the copy as it was typed, and traces edits back to it: `draft`, `typing` and `snapshot`. `queries`, `galley` and `explaining` work out what to show.
 - **The page** has its state in `editor`, and its views in `app`, `toolbar`, `sheet`, `inspector`, `query_list` and `legend`.
 

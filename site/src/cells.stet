@@ -28,6 +28,12 @@ pub proof fn letters_digits_and_hand_set_marks_are_protected(cell: Cell) {
   claim if cell.hand is not none { is_protected(cell) }
 }
 
+pub proof fn finishing_keeps_protected(cells: [Cell]) {
+  claim cells.map(finished).filter(is_protected) == cells.filter(is_protected).map(finished)
+
+  if not cells.is_empty() { finishing_keeps_protected(cells[..cells.size - 1]) }
+}
+
 pub fn cells_of(text: Str, hand: Sign? = none) -> List<Cell> {
   claim are_finished(result)
 

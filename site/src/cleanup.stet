@@ -2,71 +2,69 @@
 //
 // Finished text says less than the copy did: in ‘the boys’ club’, the apostrophe and the closing
 // mark look alike. So it might be read another way, and change, if it were cleaned again. To rule
-// that out, the cleanup rereads its own work until nothing changes, which is usually at once.
-import ./cells { Cell, are_finished, finished, is_protected }
+// that out, the cleanup rereads its own work until nothing changes, which is usually at once. A
+// passage where that turns a mark into something else is left as it came, and the rest is set.
+import ./cells { Cell, are_finished, finished, finishing_keeps_protected, is_protected }
 import ./context { char_at }
 import ./marks { Mark }
+import ./nesting { Quotation }
+import ./passages { Passage, is_in_any, merged, passages_of, runs_into_any }
 import ./reading { Reading, reading_of }
 import ./setting { Setting, set_marks }
 import ./styles { Style }
 
-// The reading's positions, and the setting's origins, are in the copy that was given. If no setting
-// keeps every rule, the setting is just that copy, and `tangle` says where the trouble is.
-pub data Cleanup { reading: Reading, setting: Setting, tangle: Int? = none }
+// Every position here, and each of the setting's origins, is in the copy that was given.
+pub data Cleanup {
+  reading: Reading,
+  setting: Setting,
+  unset: List<Passage>,
+  // The quotations that are found when the setting is read back.
+  read_back: List<Quotation>,
+  // The trouble couldn't be kept to its passages, so the one that's unset is the whole text.
+  is_withheld: Bool = false,
+}
 
-const max_rereadings = 12
+const max_rounds = 12
 
 pub fn clean(cells: [Cell], style: Style) -> Cleanup {
-  claim if result.tangle is not none { result.setting.cells == cells }
+  // What's left unset is exactly as it came.
+  claim if result.is_withheld {
+    result.setting.cells == cells and not result.unset.is_empty()
+  } else {
+    result.keeps_unset(cells)
+  }
 
   // Wording, and the marks that were set by hand, come out as they went in and in the same order.
-  claim if result.tangle is none {
-    result.setting.cells.filter(is_protected) == cells.map(finished).filter(is_protected)
-  }
+  claim result.setting.cells.map(finished).filter(is_protected)
+    == cells.map(finished).filter(is_protected)
 
-  // What comes out has nothing left to set.
-  claim if result.tangle is none {
-    result.setting.cells.map(finished) == result.setting.cells
-      and reread(result.setting.cells, style).cells == result.setting.cells
-  }
+  // Unless a passage is left, what comes out has nothing left to set.
+  claim if result.unset.is_empty() { is_set(result.setting.cells, style) }
 
   // The apostrophes are the same marks in every style, and each comes out as one.
   claim result.reading == reading_of(cells)
   claim every mark in result.reading.marks {
-    if result.tangle is none and mark.role is :apostrophe(_) {
+    if result.sets(mark) and mark.role is :apostrophe(_) {
       char_at(result.setting.cells, result.setting.position_of(mark.start)) == '’'
     }
   }
 
   // A mark that opens, continues or closes a quotation comes out as the style's mark for that.
   claim every mark in result.reading.marks {
-    if result.tangle is none and is_paired_quote(result.reading, mark) {
+    if result.sets(mark) and is_paired_quote(result.reading, mark) {
       result.setting.has_sign(mark.start, style.sign_for(mark.role))
     }
   }
 
-  reading = reading_of(cells)
-  settled = settle(set_marks(cells.map(finished), reading.marks, style), style)
-    else return withheld(cells, reading, reading.marks.first()?.start else 0)
-  if reading.marks.first_where(mark => not keeps_apostrophe(settled, mark)) is some(lost) {
-    return withheld(cells, reading, lost.start)
-  }
+  once = set_apart(cells, style)
+  first = once.unset.first() else return once
+  shown = once.setting.cells
+  if shown == cells { return once }
 
-  misset = reading.marks.first_where(mark => {
-    not settled.has_sign(mark.start, style.sign_for(mark.role)) and is_paired_quote(reading, mark)
-  })
-
-  if misset is some(quote) { return withheld(cells, reading, quote.start) }
-
-  Cleanup { reading, setting: settled }
-}
-
-fn withheld(cells: [Cell], reading: Reading, tangle: Int) -> Cleanup {
-  Cleanup {
-    reading,
-    setting: Setting { cells, origins: List.filled_by(cells.size, at => at) },
-    tangle,
-  }
+  // Nothing in the text says which passages were left, so a second cleanup has to find them again.
+  is_final = set_marks(cells, once.reading.marks, style).cells != cells
+    and set_apart(shown, style).setting.cells == shown
+  if is_final { once } else { withheld(cells, once.reading, first.trouble) }
 }
 
 pub proof fn twice_is_the_same_as_once(cells: [Cell], style: Style) {
@@ -75,8 +73,119 @@ pub proof fn twice_is_the_same_as_once(cells: [Cell], style: Style) {
   }
 }
 
-fn keeps_apostrophe(setting: Setting, mark: Mark) -> Bool {
-  mark.role is not :apostrophe(_) or char_at(setting.cells, setting.position_of(mark.start)) == '’'
+// What each step of the search keeps true, whichever passages it chooses to leave.
+spec fn Cleanup.is_sound(self, cells: [Cell], style: Style) -> Bool {
+  is_left = if @is_withheld {
+    @setting.cells == cells and not @unset.is_empty()
+  } else {
+    @keeps_unset(cells)
+  }
+
+  is_left
+    and @is_settled(cells, style)
+    and every mark in @reading.marks { not @miswrites(mark, style) }
+}
+
+spec fn Cleanup.is_settled(self, cells: [Cell], style: Style) -> Bool {
+  shown = @setting.cells
+  shown.map(finished).filter(is_protected) == cells.map(finished).filter(is_protected)
+    and (not @unset.is_empty()
+      or (is_set(shown, style) and (shown == cells or not is_set(cells, style))))
+}
+
+spec fn is_set(cells: [Cell], style: Style) -> Bool {
+  are_finished(cells) and set_marks(cells, reading_of(cells).marks, style).cells == cells
+}
+
+// A quotation that's never closed gets the style's mark, which a stray in an unset passage may then
+// seem to close. If a second cleanup would set the two as one, that quotation is left too.
+fn set_apart(cells: [Cell], style: Style) -> Cleanup {
+  claim result.reading == reading_of(cells) and result.is_sound(cells, style)
+
+  var latest = set_around(cells, style, [])
+  for _ in 0..max_rounds {
+    invariant latest.reading == reading_of(cells) and latest.is_sound(cells, style)
+
+    openers = latest.openers_of(cells, latest.unset)
+    shown = latest.setting.cells
+    if openers.is_empty() or set_around(shown, style, []).setting.cells == shown { break }
+    latest = set_around(cells, style, merged(latest.unset, openers))
+  }
+
+  latest
+}
+
+// Sets all but these passages, and any others in which a mark would be miswritten.
+fn set_around(cells: [Cell], style: Style, take unset: List<Passage>) -> Cleanup {
+  claim result.reading == reading_of(cells) and result.is_sound(cells, style)
+
+  reading = reading_of(cells)
+  for _ in 0..max_rounds {
+    tried = match settle(cells, reading, style, unset) {
+      :settled(cleanup) => cleanup
+      :still_changing(at) => {
+        unset = merged(unset, passages_of(cells, reading.quotations, [reading.mark_near(at)]))
+        continue
+      }
+    }
+
+    miswritten = reading.marks.filter(mark => tried.miswrites(mark, style))
+    if miswritten.is_empty() and tried.keeps_unset(cells) { return tried }
+    troubled = passages_of(cells, reading.quotations, miswritten)
+    unset = merged(unset, tried.culprits(cells, troubled, style))
+  }
+
+  withheld(cells, reading, unset[0].trouble)
+}
+
+// A sound passage is miswritten if an earlier quotation seems to run on into it. So it's only left
+// once the likelier causes have been.
+fn Cleanup.culprits(self, cells: [Cell], troubled: [Passage], style: Style) -> List<Passage> {
+  tangled = troubled.filter(passage => is_tangled(cells[passage.start..passage.end], style))
+  if not tangled.is_empty() { return tangled }
+  openers = @openers_of(cells, troubled)
+  if openers.is_empty() { troubled } else { openers }
+}
+
+fn is_tangled(cells: [Cell], style: Style) -> Bool {
+  :settled(alone) = settle(cells, reading_of(cells), style, []) else return true
+  alone.reading.marks.any(mark => alone.miswrites(mark, style))
+}
+
+// The passages that are set, and have a quotation that's read back as running on into these.
+fn Cleanup.openers_of(self, cells: [Cell], reached: [Passage]) -> List<Passage> {
+  marks = @read_back
+    .filter(around => runs_into_any(reached, around))
+    .map(around => @reading.mark_near(around.start))
+  passages_of(cells, @reading.quotations, marks.filter(mark => @sets(mark)))
+}
+
+fn withheld(cells: [Cell], reading: Reading, trouble: Mark) -> Cleanup {
+  Cleanup {
+    reading,
+    setting: Setting { cells, origins: List.filled_by(cells.size, at => at) },
+    unset: [Passage { start: 0, end: cells.size, trouble }],
+    read_back: reading.quotations,
+    is_withheld: true,
+  }
+}
+
+fn Cleanup.sets(self, mark: Mark) -> Bool { not @is_withheld and not is_in_any(@unset, mark.start) }
+
+fn Cleanup.keeps_unset(self, cells: [Cell]) -> Bool {
+  @unset.all(passage => {
+    shown = @setting.cells[@setting.position_of(passage.start)..@setting.position_of(passage.end)]
+    shown == cells[passage.start..passage.end]
+  })
+}
+
+fn Cleanup.miswrites(self, mark: Mark, style: Style) -> Bool {
+  if not @sets(mark) { return false }
+  if mark.role is :apostrophe(_) {
+    return char_at(@setting.cells, @setting.position_of(mark.start)) != '’'
+  }
+
+  not @setting.has_sign(mark.start, style.sign_for(mark.role)) and is_paired_quote(@reading, mark)
 }
 
 // A quotation that's never closed is left out, with all that's in it. Every quotation is one while
@@ -87,26 +196,63 @@ fn is_paired_quote(reading: Reading, mark: Mark) -> Bool {
   })
 }
 
-fn reread(cells: [Cell], style: Style) -> Setting {
-  set_marks(cells, reading_of(cells).marks, style)
+type Outcome = settled(Cleanup) | still_changing(at: Int)
+
+// Sets all but these passages, and rereads that until nothing changes.
+fn settle(cells: [Cell], reading: Reading, style: Style, unset: [Passage]) -> Outcome {
+  proved require reading == reading_of(cells)
+  claim if result is :settled(cleanup) {
+    cleanup.reading == reading and not cleanup.is_withheld and cleanup.is_settled(cells, style)
+  }
+
+  marks = reading.marks.filter(mark => not is_in_any(unset, mark.start))
+  start = finished_around(cells, unset)
+  var latest = set_marks(start, marks, style), changed = 0
+  prove if unset.is_empty() { marks == reading.marks }
+  for _ in 0..max_rounds {
+    invariant latest.cells.filter(is_protected) == start.filter(is_protected)
+    invariant if unset.is_empty() { are_finished(latest.cells) }
+    invariant if unset.is_empty() and is_set(cells, style) { latest.cells == cells }
+
+    (rereading, origins) = (reading_of(latest.cells), latest.origins)
+    found = rereading.marks.filter(mark => not is_in_any(unset, origins[mark.start]))
+    next = set_marks(latest.cells, found, style)
+    prove if unset.is_empty() { found == rereading.marks }
+    if next.cells == latest.cells {
+      proof finishing_keeps_protected(latest.cells)
+      proof finishing_keeps_protected(start)
+      read_back = rereading.quotations.map(quotation => {
+        Quotation {
+          ..quotation,
+          start: origins[quotation.start],
+          end: origins[quotation.end - 1] + 1,
+        }
+      })
+
+      return :settled(Cleanup { reading, setting: latest, unset, read_back })
+    }
+
+    changed = origins[first_change(latest.cells, next.cells)]
+    latest = Setting { cells: next.cells, origins: next.origins.map(at => origins[at]) }
+  }
+
+  :still_changing(changed)
 }
 
-fn settle(take first: Setting, style: Style) -> Setting? {
-  proved require are_finished(first.cells)
-  claim if result is some(settled) { are_finished(settled.cells) }
-  claim if result is some(settled) { reread(settled.cells, style).cells == settled.cells }
-  claim if result is some(settled) {
-    settled.cells.filter(is_protected) == first.cells.filter(is_protected)
-  }
+fn first_change(before: [Cell], after: [Cell]) -> Int {
+  var at = 0
+  while at < before.size - 1 and after.get(at) == before[at] { at += 1 }
+  at
+}
 
-  claim if reread(first.cells, style).cells == first.cells { result == first }
+// An unset passage remembers how it was typed, so that it's read the same way again.
+fn finished_around(cells: [Cell], unset: [Passage]) -> List<Cell> {
+  claim result.map(finished) == cells.map(finished)
+  claim if unset.is_empty() { are_finished(result) }
+  claim if are_finished(cells) { result == cells }
 
-  var latest = first
-  for _ in 0..max_rereadings {
-    next = reread(latest.cells, style)
-    if next.cells == latest.cells { return latest }
-    latest = Setting { cells: next.cells, origins: next.origins.map(at => latest.origins[at]) }
-  }
-
-  none
+  List.filled_by(cells.size, at => {
+    cell = finished(cells[at])
+    if cell != cells[at] and is_in_any(unset, at) { cells[at] } else { cell }
+  })
 }

@@ -23,7 +23,7 @@ test "a jumble keeps its letters, is finished after one cleanup, and leaves its 
         once = cleaned(text, style)
         expect cleaned(once, style) == once
         expect letters_and_digits(once) == letters_and_digits(text)
-        if clean(cells_of(text), style).tangle is not none { left_counts[index] += 1 }
+        if not clean(cells_of(text), style).unset.is_empty() { left_counts[index] += 1 }
       }
 
       whole = cleaned(newsletter, style)
@@ -40,13 +40,13 @@ test "a jumble keeps its letters, is finished after one cleanup, and leaves its 
 
 test "a text is left as it came, if setting it would turn an apostrophe into a closing mark" {
   text = "Dr/é*‘>—?‘90s"
-  expect clean(cells_of(text), :american).tangle == 9
+  expect clean(cells_of(text), :american).unset.map(passage => passage.trouble.start) == [9]
   expect cleaned(text, :american) == text
 }
 
 test "a text is left as it came, if setting it would turn a closing mark into an opening one" {
   text = "«a—»b"
-  expect clean(cells_of(text), :american).tangle == 3
+  expect clean(cells_of(text), :american).unset.map(passage => passage.trouble.start) == [3]
   expect cleaned(text, :american) == text
 }
 

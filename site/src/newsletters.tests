@@ -83,3 +83,24 @@ test "sound paragraphs are set as they would be alone, whatever else is in the n
     }
   }
 }
+
+test "a quotation that's never closed is left too, if setting it would give a stray a partner" {
+  draft = pasted(["He said, 'Wait.", "It's on--come early.", apollo], :american)
+  expect shown_paragraphs(draft) == ["He said, 'Wait.", "It’s on—come early.", apollo]
+  apart = pasted(["He said, 'Wait.", `See "Cats" first.`, apollo], :american)
+  expect shown_paragraphs(apart) == ["He said, “Wait.", "See “Cats” first.", apollo]
+}
+
+test "a passage whose rereading never settles is left" {
+  jumbles: List<Text> = ["”‘`−`–...--–", "né − .,„” "]
+  expect shown_paragraphs(pasted(["It's on."] + jumbles, :british)) == ["It’s on."] + jumbles
+}
+
+test "hand-set marks are kept, in and out of an unset passage" {
+  var draft = pasted(["So - yes.", "{keb_mo} Up - down.", "It's on."], :british)
+  for mark in draft.marks().filter(found => found.role == :pause).reversed() {
+    draft = draft.set_by_hand(mark, :em_dash)
+  }
+
+  expect shown_paragraphs(draft) == ["So—yes.", "{keb_mo} Up—down.", "It’s on."]
+}

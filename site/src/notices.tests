@@ -81,7 +81,7 @@ fn miswritten(text: Str) -> List<Text> {
   Style.all.filter_map(style => {
     draft = pasted(text, style)
     is_right = draft.marks().all(mark => draft.as_shown(mark) == style.sign_for(mark.role).text)
-    if is_right and draft.cleanup.tangle is none { none } else { "{style.name}: {draft.text()}" }
+    if is_right and draft.cleanup.unset.is_empty() { none } else { "{style.name}: {draft.text()}" }
   })
 }
 

@@ -24,7 +24,7 @@ pub fn queries_of(draft: Draft) -> List<Query> {
     if concern_of(draft, quotation) is some(concern) { found[quotation.start] = concern }
   }
 
-  if draft.cleanup.tangle is some(at) { found[at] = :tangle }
+  for passage in draft.cleanup.unset { found[passage.trouble.start] = :tangle }
   draft.marks().filter_map(mark => {
     concern = found.get(mark.start) else try concern_alone(mark)
     if draft.is_visible(mark) { Query { concern, mark } } else { none }

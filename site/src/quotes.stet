@@ -46,7 +46,7 @@ fn typed_family(cell: Cell) -> Family? {
 }
 
 // E-mail is often wrapped, so a line that begins in lower case goes on from the one above.
-fn ends_paragraph(cells: [Cell], at: Int) -> Bool {
+pub fn ends_paragraph(cells: [Cell], at: Int) -> Bool {
   cells[at].char == '\n' and not unicode.is_lower(char_at(cells, at + 1))
 }
 
@@ -137,7 +137,8 @@ fn later_closer(paragraphs: [Paragraph], family: Family, closer: Closer) -> Int?
     var is_in_another = false
     for quote in paragraph.quotes {
       if quote.family != family {
-        is_in_another = quote.lean == :opens or (is_in_another and as_closer(quote.lean) == :missing)
+        is_in_another =
+          quote.lean == :opens or (is_in_another and as_closer(quote.lean) == :missing)
         continue
       }
 

@@ -21,6 +21,12 @@ pub fn reading_of(cells: [Cell]) -> Reading {
   Reading { marks: in_order(found), quotations: nesting.quotations }
 }
 
+// The last mark that starts at or before a position, or else the first. A rereading can find a
+// mark where the copy had none, as at the ‘ of Hawai‘i.
+pub fn Reading.mark_near(self, at: Int) -> Mark {
+  @marks[max(@marks.partition_point(mark => mark.start <= at) - 1, 0)]
+}
+
 // Two marks may both take in the space between them, and then the first keeps it.
 fn in_order(take found: List<Mark>) -> List<Mark> {
   found.sort_by(mark => (mark.start, mark.end))
