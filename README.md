@@ -4,7 +4,7 @@ An editor that sets quotation marks, apostrophes, dashes and unbreakable spaces 
 
 - **Type, paste or open** some copy. Its punctuation is set as you go, and it's saved in your browser.
 - **Switch the style** at the top, and the whole text is converted.
-- **Check “Worth a look,”** which points to quotations left open, stray marks and close calls.
+- **Check “Worth a look,”** which points to passages left unset, quotations left open, stray marks and close calls.
 - **Click a mark** to see why it was set that way, or to set it by hand.
 - **Copy or download** the result.
 
@@ -54,7 +54,7 @@ The proofs are about `clean`, in site/src/cleanup.stet, for every text on which 
 3. **Apostrophes stay apostrophes when styles switch.** Proved: a switch changes neither the copy nor what any mark is taken to mean. That each apostrophe then comes out as ’ is checked on every call. Finding the apostrophes, and tracking where each one lands, are only tested.
 4. **A mark that's set by hand is never overridden.** Proved: the cleanup keeps each one, in its place among the letters, in every style. That typing, cutting and pasting, Undo and a reload keep them is only tested.
 5. **A mark that's taken to open or close a quotation comes out as that style's quotation mark,** unless it's set by hand. Proved, because it's checked on every call. That leaves out a quotation that's never closed, and those inside it, where it can clash with rule 2: a British ‘80s with no partner reads back as ’80s. The page lists such a quotation, and sets the rest. Each style's choice of marks, tracking where each mark lands, and that the other kinds of mark come out as what the page calls them, are only tested.
-6. **A passage that's left unset is exactly as it came.** Proved, because it's checked on every call.
+6. **A passage that's left unset is exactly as it came, and is listed.** Proved: the first because it's checked on every call, and the second as far as the list of queries. Tracking where the passage lands, and that the page draws its entry, are only tested.
 
 Rules 1, 2 and 4 hold for the whole text, even when part of it is unset. What rules 3 and 5 say of how a mark comes out holds outside the unset passages.
 
@@ -64,10 +64,10 @@ Everything else is only tested, including whether a mark is read *rightly*. The 
 
 Some quotes would read another way once they were set, and so break rule 2, 3 or 5. That's usually a mark that's missing, as in the American `I loved 'Apollo 13' a lot," she said.` A few correct British texts do it too, such as `"Keb' Mo' 2" long ago`, or a quotation that begins `"80s` and runs on into another paragraph.
 
-**Only that passage is left as it came:** the paragraphs that the quotation, and any quotation round it, stand in. All the others are set, and so is that one once it's mended.
+**Only that passage is left as it came:** the paragraphs that the quotation, and any quotation round it, stand in. It has an entry of its own under “Worth a look.” All the other paragraphs are set, and so is that passage once it's mended, which for correct copy means setting its quotes by hand.
 
 - A quotation that's never closed is left too, as a passage of its own, if the style's mark would pair it with a later stray or apostrophe and change that one's paragraph. The paragraphs between them are set.
-- If a second cleanup still wouldn't leave the same text, the last resort is to leave all of it.
+- If a second cleanup still wouldn't leave the same text, the last resort is to leave all of it, and the entry says that nothing is set.
 
 That no more is left than this, and that it's rare, are only tested. Of 6,000 jumbles of punctuation, at most 42 may be left by themselves, and at most 2 may unset the ordinary paragraphs round them, for all causes together.
 

@@ -2,6 +2,7 @@
 import random
 import ./cells { cells_of }
 import ./draft { Draft }
+import ./queries { queries_of }
 import ./styles { Style }
 
 fn pasted(paragraphs: [Text], style: Style) -> Draft {
@@ -78,6 +79,10 @@ test "sound paragraphs are set as they would be alone, whatever else is in the n
           expect [shown[index]] == shown_paragraphs(pasted([paragraph], style))
         }
 
+        if draft.cleanup.unset.any(passage => passage.start <= start < passage.end) {
+          expect shown[index] == paragraph
+        }
+
         start += paragraph.char_count() + 2
       }
     }
@@ -103,4 +108,19 @@ test "hand-set marks are kept, in and out of an unset passage" {
   }
 
   expect shown_paragraphs(draft) == ["So—yes.", "{keb_mo} Up—down.", "It’s on."]
+}
+
+test "a text that has to be left whole isn't said to have only a passage left" {
+  paragraphs: List<Text> = ["Ages 5-12.", " 5‘′\"A%->", "Ages 5-12, at the Joneses'."]
+  draft = pasted(paragraphs, :american)
+  expect shown_paragraphs(draft) == paragraphs
+  expect queries_of(draft).filter(query => query.is_about_unset()).map(query => query.concern)
+    == [:tangle]
+}
+
+test "correct copy that's left unset is set once its quotes are set by hand" {
+  var draft = pasted(["{keb_mo} It's on."], :british)
+  draft = draft.set_by_hand(draft.marks()[3], :close_single)
+  draft = draft.set_by_hand(draft.marks()[0], :open_single)
+  expect draft.text() == "We played ‘Keb’ Mo’ 2’ long ago. It’s on."
 }

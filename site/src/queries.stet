@@ -8,6 +8,7 @@ import ./nesting { Quotation }
 // A fault needs mending. The others may well be right.
 pub table Concern | is_fault: Bool | title: Str {
   tangle          | true           | "Nothing is set until the quotes here are untangled"
+  unset           | true           | "Only this passage is left unset, until its quotes are mended"
   left_open       | true           | "This quotation is never closed"
   stray           | true           | "This mark closes nothing"
   mismatch        | true           | "This quotation’s two marks don’t match"
@@ -17,14 +18,28 @@ pub table Concern | is_fault: Bool | title: Str {
 
 pub data Query { concern: Concern, mark: Mark }
 
-// They're in the text's order. A mark has one at most, which is its gravest.
+pub fn Query.is_about_unset(self) -> Bool { @concern is :tangle | :unset }
+
+// They're in the text's order.
 pub fn queries_of(draft: Draft) -> List<Query> {
+  // Each passage that's left unset has an entry of its own.
+  claim result.count(query => query.is_about_unset()) >= draft.cleanup.unset.size
+  claim every passage in draft.cleanup.unset {
+    any query in result { query.is_about_unset() and query.mark == passage.trouble }
+  }
+
+  concern: Concern = if draft.cleanup.is_withheld { :tangle } else { :unset }
+  of_passages = draft.cleanup.unset.map(passage => Query { concern, mark: passage.trouble })
+  (queries_of_marks(draft) + of_passages).sorted_by(query => query.mark.start)
+}
+
+// A mark has one at most, which is its gravest.
+fn queries_of_marks(draft: Draft) -> List<Query> {
   var found = Map<Int, Concern>()
   for quotation in draft.cleanup.reading.quotations {
     if concern_of(draft, quotation) is some(concern) { found[quotation.start] = concern }
   }
 
-  for passage in draft.cleanup.unset { found[passage.trouble.start] = :tangle }
   draft.marks().filter_map(mark => {
     concern = found.get(mark.start) else try concern_alone(mark)
     if draft.is_visible(mark) { Query { concern, mark } } else { none }

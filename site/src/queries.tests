@@ -11,7 +11,7 @@ test "each concern points at its mark" {
   expect concerns_in("a.\" b \"c 'd") == [(:stray, 2), (:left_open, 6), (:left_open, 9)]
   expect concerns_in("\"A.\n\"B.\"") == [(:runs_on, 4)]
   expect concerns_in("'the boys' toys' x") == [(:guess, 9)]
-  expect concerns_in("Dr/é*‘>—?‘90s") == [(:tangle, 9)]
+  expect concerns_in("Dr/é*‘>—?‘90s") == [(:unset, 9)]
 }
 
 test "a hand-set mark is queried once its partner has changed style" {

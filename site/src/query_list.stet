@@ -3,9 +3,14 @@ import icons { Icon }
 import ./editor
 import ./queries { Query, words_around }
 
+// Beyond this many, only the unset passages are listed.
 const max_listed = 50
 
 pub view QueryList() {
+  live unlisted = editor.all_queries[min(max_listed, editor.all_queries.size)..].count(
+    query => not query.is_about_unset()
+  )
+
   <section aria-labelledby="queries-title">
     <h2 id="queries-title">"Worth a look"</h2>
     if editor.all_queries.is_empty() {
@@ -13,11 +18,13 @@ pub view QueryList() {
     }
     <ol class="queries">
       for index, query in editor.all_queries key index {
-        if index < max_listed { <li><QueryButton number={index + 1} query={query}/></li> }
+        if index < max_listed or query.is_about_unset() {
+          <li><QueryButton number={index + 1} query={query}/></li>
+        }
       }
     </ol>
-    if editor.all_queries.size > max_listed {
-      <p class="muted">"The margin shows {editor.all_queries.size - max_listed} more."</p>
+    if @unlisted > 0 {
+      <p class="muted">"The margin shows {@unlisted} more."</p>
     }
   </section>
 }
