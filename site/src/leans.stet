@@ -148,6 +148,11 @@ pub fn looks_like_apostrophe(cells: [Cell], at: Int) -> Bool {
   word.ends_with("s") or may_be_clipped(word)
 }
 
+// Such as the mark of "lil' Al".
+pub fn is_between_words(cells: [Cell], at: Int) -> Bool {
+  is_letter(char_at(cells, at - 1)) and has_word_next(cells, at)
+}
+
 // Such as the mark of "bus,' she said" or of "night', she said", but not that of "lil' Al".
 pub fn surely_closes(cells: [Cell], at: Int) -> Bool {
   match lean_at(cells, at) {

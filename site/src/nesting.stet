@@ -1,7 +1,7 @@
 // Pairs quotation marks, and follows nested quotations from one paragraph to the next.
 import ./cells { Cell }
 import ./context { free_end, free_start, is_alphanumeric, is_space }
-import ./leans { Family, looks_like_apostrophe, looks_like_length, surely_closes }
+import ./leans { Family, is_between_words, looks_like_apostrophe, looks_like_length, surely_closes }
 import ./marks { Mark, Role }
 import ./quotes {
   Outlook, Paragraph, Quote, as_closer, closes_later, closes_later_inside, closes_two, count_unsure,
@@ -162,7 +162,7 @@ fn Nesting.hints_of_running_on(self, cells: [Cell], quote: Quote, ahead: Ahead) 
   rest = outlook(ahead.all_quotes[count_unsure(ahead.all_quotes)..], quote.family)
   if not rest.passes_another { return 0 }
   closer = closer_in_later(rest, quote, ahead) else return 0
-  if cells[closer].char != cells[quote.at].char { return 0 }
+  if cells[closer].char != cells[quote.at].char or is_between_words(cells, closer) { return 0 }
   passed = ahead.all_quotes.partition_point(later => later.at < closer)
   are_curled = ahead.all_quotes[..=passed].all(later => cells[later.at].char is not '"' | '\'')
 

@@ -250,6 +250,8 @@ test "a title that ends in s isn't run on to a later apostrophe or slip" {
     == "“Cats” comes to town\n“Go,” said the girls’ coach."
   expect proofed("‘Cats’ comes to town\nI loved \"Emma\" a lot,' she said.")
     == "“Cats” comes to town\nI loved “Emma” a lot,’[stray] she said."
+  expect proofed("‘Cats’ comes to town\nWe heard “Blues” by Keb’ Mo’.")
+    == "“Cats” comes to town\nWe heard “Blues” by Keb’ Mo’."
   expect proofed("See 'Cats' first.\nI loved \"Emma\" a lot,' she said.")
     == "See “Cats” first.\nI loved “Emma” a lot,’[stray] she said."
 }
