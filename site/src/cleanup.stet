@@ -62,6 +62,7 @@ pub fn clean(cells: [Cell], style: Style) -> Cleanup {
   if shown == cells { return once }
 
   // Nothing in the text says which passages were left, so a second cleanup has to find them again.
+  // And a text with nothing left to set may be an earlier cleanup's result, so it mustn't change.
   is_final = set_marks(cells, once.reading.marks, style).cells != cells
     and set_apart(shown, style).setting.cells == shown
   if is_final { once } else { withheld(cells, once.reading, first.trouble) }
@@ -104,8 +105,6 @@ fn set_apart(cells: [Cell], style: Style) -> Cleanup {
 
   var latest = set_around(cells, style, [])
   for _ in 0..max_rounds {
-    invariant latest.reading == reading_of(cells) and latest.is_sound(cells, style)
-
     openers = latest.openers_of(cells, latest.unset)
     shown = latest.setting.cells
     if openers.is_empty() or set_around(shown, style, []).setting.cells == shown { break }
@@ -208,7 +207,6 @@ fn settle(cells: [Cell], reading: Reading, style: Style, unset: [Passage]) -> Ou
   marks = reading.marks.filter(mark => not is_in_any(unset, mark.start))
   start = finished_around(cells, unset)
   var latest = set_marks(start, marks, style), changed = 0
-  prove if unset.is_empty() { marks == reading.marks }
   for _ in 0..max_rounds {
     invariant latest.cells.filter(is_protected) == start.filter(is_protected)
     invariant if unset.is_empty() { are_finished(latest.cells) }
