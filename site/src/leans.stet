@@ -1,5 +1,6 @@
 // Says what the neighbors of a character that looks like a quotation mark suggest that it is.
 // What they leave in doubt is settled in nesting.stet, which sees the whole quotation.
+import unicode
 import ./cells { Cell }
 import ./context {
   Side, char_at, is_letter, run_start, side_after, side_before, word_from, word_until,
@@ -162,8 +163,17 @@ pub fn surely_closes(cells: [Cell], at: Int) -> Bool {
   }
 }
 
+// A line that begins in lower case goes on from the one above.
 fn has_word_next(cells: [Cell], at: Int) -> Bool {
+  if char_at(cells, at + 1) == '\n' { return unicode.is_lower(char_at(cells, at + 2)) }
   context.is_space(char_at(cells, at + 1)) and side_after(cells, at + 1) == :word
+}
+
+// Such as the mark of "lil' Al" or of "Keb' Mo", but not that of "York' at first".
+pub fn is_before_name(cells: [Cell], at: Int) -> Bool {
+  is_between_words(cells, at)
+    and unicode.is_upper(char_at(cells, at + 2))
+    and word_from(cells, at + 2) != "I"
 }
 
 // Whether the 'n' of "rock 'n' roll" begins here, and not that of "the letter 'n'".

@@ -1,12 +1,15 @@
 // Pairs quotation marks, and follows nested quotations from one paragraph to the next.
 import ./cells { Cell }
-import ./context { free_end, free_start, is_alphanumeric, is_space }
-import ./leans { Family, is_between_words, looks_like_apostrophe, looks_like_length, surely_closes }
+import ./context { char_at, is_letter, free_end, free_start, is_alphanumeric, is_space, run_start }
+import ./leans {
+  Family, is_before_name, is_between_words, looks_like_apostrophe, looks_like_length, surely_closes,
+}
 import ./marks { Mark, Role }
 import ./quotes {
-  Outlook, Paragraph, Quote, as_closer, closes_later, closes_later_inside, closes_two, count_unsure,
-  outlook, paragraphs_of,
+  Closer, Outlook, Paragraph, Quote, as_closer, closes_later, closes_later_inside, closes_two,
+  count_unsure, outlook, paragraphs_of,
 }
+import ./wrapping { closer_of_open, is_wrapped, rival_in_later }
 
 // `start` is its opening mark. `end` is just past its closing mark, or else its last paragraph.
 pub data Quotation { start: Int, end: Int, depth: Int, is_closed: Bool }
@@ -15,6 +18,8 @@ pub type Nesting {
   pub readonly marks: List<Mark> = [],
   pub readonly quotations: List<Quotation> = [],
   open: List<Quote> = [],
+  // Where a quotation has been run on to, if that was a guess.
+  guessed_closer: Int? = none,
 }
 
 // What follows a quote: the quotes up to the end of its paragraph, those up to the end of the text,
@@ -28,8 +33,9 @@ pub fn read_quotes(cells: [Cell]) -> Nesting {
   for index, paragraph in paragraphs {
     later = paragraphs[index + 1..]
     nesting.read_paragraph(cells, paragraph.quotes, all_quotes[passed..], later)
-    nesting.end_paragraph(paragraph.end, later)
     passed += paragraph.quotes.size
+    ahead = Ahead { quotes: [], all_quotes: all_quotes[passed..], later }
+    nesting.end_paragraph(cells, paragraph.end, ahead)
   }
 
   nesting.quotations.sort_by(quotation => quotation.start)
@@ -74,9 +80,17 @@ fn Nesting.read_paragraph(
 
 // A quotation that nothing resumes or closes ends here, so that one forgotten mark doesn't turn
 // the rest of the text inside out.
-fn Nesting.end_paragraph(edit self, end: Int, later: [Paragraph]) {
-  resumed = @resumed_by(first_quotes(later))
-  while @open.size > resumed and not @innermost_closes_in(later) { @end_innermost(end, false) }
+fn Nesting.end_paragraph(edit self, cells: [Cell], end: Int, ahead: Ahead) {
+  resumed = @resumed_by(first_quotes(ahead.later))
+  while @open.size > resumed and not @innermost_closes_in(ahead.later) {
+    opening = @open[@open.size - 1]
+    if closer_of_open(cells, opening, end, ahead.all_quotes) is some((closer, is_guess)) {
+      if is_guess { @guessed_closer = closer }
+      return
+    }
+
+    @end_innermost(end, false)
+  }
 }
 
 fn Nesting.innermost_closes_in(self, later: [Paragraph]) -> Bool {
@@ -119,7 +133,7 @@ fn Nesting.read_quote(edit self, cells: [Cell], quote: Quote, ahead: Ahead) {
       @mark(cells, quote, otherwise, is_guess: true)
     :may_close(otherwise, false) if is_outranked(cells, quote, ahead) =>
       @mark(cells, quote, otherwise, is_guess: true)
-    :may_close(_, false) => @close(cells, quote)
+    :may_close(otherwise, false) => @close_unless_wrapped(cells, quote, ahead, otherwise, false)
     :settled(role) => @mark(cells, quote, role)
   }
 }
@@ -186,18 +200,6 @@ fn closer_in_later(rest: Outlook, quote: Quote, ahead: Ahead) -> Int? {
   }
 }
 
-// Whether no line from `start` up to `end` stops where a sentence does, as in a wrapped e-mail.
-fn is_wrapped(cells: [Cell], start: Int, end: Int) -> Bool {
-  var is_after_sentence = false
-  for cell in cells[start..end] {
-    if cell.char == '\n' and is_after_sentence { return false }
-    if cell.char is '.' | '!' | '?' | '…' { is_after_sentence = true }
-    if is_alphanumeric(cell.char) { is_after_sentence = false }
-  }
-
-  true
-}
-
 // This decides the middle mark of 'the boys' club' or of "a 12" pizza".
 fn Nesting.close_or_yield(edit self, cells: [Cell], quote: Quote, ahead: Ahead, otherwise: Role) {
   rest = outlook(ahead.quotes, quote.family)
@@ -211,7 +213,24 @@ fn Nesting.close_or_yield(edit self, cells: [Cell], quote: Quote, ahead: Ahead, 
   } else if is_outranked(cells, quote, ahead) {
     @mark(cells, quote, otherwise, is_guess: true)
   } else {
-    @close(cells, quote, is_guess: may_go_on or rest.meets_title)
+    @close_unless_wrapped(cells, quote, ahead, otherwise, may_go_on or rest.meets_title)
+  }
+}
+
+// Nothing else in the paragraph closes the quotation, but an e-mail may have cut that short.
+fn Nesting.close_unless_wrapped(
+  edit self,
+  cells: [Cell],
+  quote: Quote,
+  ahead: Ahead,
+  otherwise: Role,
+  is_guess: Bool,
+) {
+  opening = @open[@open.size - 1]
+  match rival_in_later(cells, opening, quote, ahead.all_quotes, ahead.quotes.size) {
+    :likely => @mark(cells, quote, otherwise, is_guess: true)
+    :possible => @close(cells, quote, is_guess: true)
+    :missing => @close(cells, quote, is_guess: is_guess)
   }
 }
 
@@ -255,7 +274,7 @@ fn Nesting.close(edit self, cells: [Cell], quote: Quote, is_guess: Bool = false)
 
   while @open.size > depth + 1 { @end_innermost(quote.at, false) }
   @end_innermost(quote.at + 1, true)
-  @mark(cells, quote, :closing(depth), is_guess: is_guess)
+  @mark(cells, quote, :closing(depth), is_guess: is_guess or quote.at == @guessed_closer)
 }
 
 // A mark that closes nothing has no depth to go by, so it keeps its family.

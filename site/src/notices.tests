@@ -224,6 +224,33 @@ test "a speech is set the same wherever an e-mail breaks its lines" {
   }
 }
 
+const title_beginnings: List<Text> = [
+  "The Summer", "the girls' night", "Parents' Night", "goin' Home",
+]
+
+const title_middles: List<Text> = ["Ann", "sang", "of", "don't", "the boys' team", "goin' on"]
+const title_endings: List<Text> = ["in York", "of 1985", "out", "Out", "13", "Catch-22", "Out!"]
+
+test "so is a title, whatever marks it came in and however it ends" {
+  set_time_limit(120s)
+  var rng = random.new(1)
+  for _ in 0..600 {
+    words = [title_beginnings[rng.below(title_beginnings.size)]]
+      + List.filled_by(rng.below(3), _ => title_middles[rng.below(title_middles.size)])
+      + [title_endings[rng.below(title_endings.size)]]
+    quotes = quote_sets[rng.below(4)]
+    title = words.join(" ").replace("'", if quotes[0] is "“" | "‘" { "’" } else { "'" })
+    text =
+      "She called it {quotes[0]}{title}{quotes[1]}{[" at first.", ".", ", too."][rng.below(3)]}"
+    gaps = List.filled_by(text.size, _ => [" ", " ", "\n", "\n\n"][rng.below(4)])
+    for style in Style.all {
+      draft = pasted(wrapped(text, gaps), style)
+      expect draft.text() == wrapped(pasted(text, style).text(), gaps)
+      expect not queries_of(draft).any(query => query.concern.is_fault)
+    }
+  }
+}
+
 fn wrapped(text: Str, gaps: [Str]) -> Text {
   var lines = ""
   for index, word in text.split(' ').list() { lines.add("{word}{gaps[index]}") }
@@ -281,4 +308,55 @@ test "noon makes no range with a date, or as part of a word" {
 test "a curled title isn't run on through someone else's straight copy" {
   expect proofed("See ‘Cats’ first.\nWe read \"Emma\" aloud.\nIt’s late,’ she said.")
     == "See “Cats” first.\nWe read “Emma” aloud.\nIt’s late,’[stray] she said."
+}
+
+test "a wrapped quotation may end in a figure, or in s" {
+  gap = each("\n", "\n\n")
+  (open, close) = each(("\"", "\""), ("'", "'"), ("“", "”"), ("‘", "’"))
+  summer = "He wrote {open}The Summer of{gap}1985{close} last year."
+  expect proofed(summer) == "He wrote “The Summer of{gap}1985” last year."
+  expect proofed(summer, style: :british) == "He wrote ‘The Summer of{gap}1985’ last year."
+  expect proofed(summer, style: :french) == "He wrote «~The Summer of{gap}1985~» last year."
+  expect proofed("We saw {open}Apollo{gap}13{close} twice.")
+    == "We saw “Apollo{gap}13”[guess] twice."
+  expect proofed("We sang 'We Are the{gap}Champions' twice.")
+    == "We sang “We Are the{gap}Champions”[guess] twice."
+}
+
+test "a quotation that's left open isn't closed by a later length or possessive" {
+  expect proofed("\"Bake Sale\nBring a 9\" pan.") == "“[left_open]Bake Sale\nBring a 9\u{2033} pan."
+  expect proofed("He said, \"Wait.\nBring two 9\" pans.")
+    == "He said, “[left_open]Wait.\nBring two 9\u{2033} pans."
+  expect proofed("\"Bake Sale\nBring two 9\" pans.")
+    == "“[left_open]Bake Sale\nBring two 9\u{2033} pans."
+  expect proofed("'Bake Sale\nThe girls' team won.")
+    == "“[left_open]Bake Sale\nThe girls’ team won."
+}
+
+test "a wrapped quotation runs on past a possessive or a length, and that's listed" {
+  gap = each("\n", "\n\n")
+  (open, close) = each(("'", "'"), ("‘", "’"))
+  night = "She called it {open}the girls{close} night in{gap}York{close} at first."
+  expect proofed(night) == "She called it “the girls’[guess] night in{gap}York” at first."
+  expect proofed(night, style: :british)
+    == "She called it ‘the girls’[guess] night in{gap}York’ at first."
+  expect proofed(night, style: :french)
+    == "She called it «~the girls’[guess] night in{gap}York~» at first."
+  expect proofed("See {open}Parents{close} Night in{gap}2027{close} too.")
+    == "See “Parents’[guess] Night in{gap}2027” too."
+  expect proofed("See {open}a 12{close} boat in{gap}York{close} too.")
+    == "See “a 12′[guess] boat in{gap}York” too."
+  expect proofed("See {open}the girls{close}\nnight out{close} too.")
+    == "See “the girls’\nnight out” too."
+}
+
+test "a title that might have run on is listed, though it's taken to end" {
+  expect proofed("See 'Cats' with\nKeb' Mo' tonight.")
+    == "See “Cats”[guess] with\nKeb’ Mo’ tonight."
+  expect proofed("See 'Cats' at the\nJoneses'.") == "See “Cats”[guess] at the\nJoneses’."
+  expect proofed("See 'Cats' first.\nBring your lil' dog.")
+    == "See “Cats”[guess] first.\nBring your lil’ dog."
+  expect proofed("‘Cats’ comes to town\nThe stage is 12’ across.")
+    == "“Cats”[guess] comes to town\nThe stage is 12′ across."
+  expect proofed("'Cats' comes to town\nMeet lil' Al.") == "“Cats” comes to town\nMeet lil’ Al."
 }
