@@ -1,6 +1,6 @@
 // The presets, and how each of them writes a mark.
 import json { Json }
-import ./marks { Role }
+import ./marks { Apostrophe, Role, Tie }
 import ./signs { Sign }
 
 pub table Style | label: Str {
@@ -32,6 +32,49 @@ pub fn Style.sign_for(self, role: Role) -> Sign {
     :thin_gap => if self == :french { :thin_space } else { :no_space }
     :colon_gap => if self == :french { :no_break_space } else { :no_space }
   }
+}
+
+// The table of styles in README.md, down to the characters.
+pub proof fn each_style_has_its_marks(style: Style, depth: Size) {
+  (open, close) = (style.sign_for(:opening(depth)).text, style.sign_for(:closing(depth)).text)
+  (is_outer, dash) = (depth % 2 == 0, style.sign_for(:pause).text)
+  claim match (style, is_outer) {
+    (:american, true) | (:british, false) | (:french, false) => open == "“" and close == "”"
+    (:american, false) | (:british, true) => open == "‘" and close == "’"
+    (:french, true) => open == "«\u{a0}" and close == "\u{a0}»"
+  }
+
+  claim style.sign_for(:resuming(depth)).text == open
+  claim match style {
+    :american => dash == "—"
+    :british => dash == "\u{a0}– "
+    :french => dash == "\u{a0}— "
+  }
+
+  claim style.sign_for(:broken_off).text == if style == :british { "–" } else { "—" }
+  claim style.sign_for(:thin_gap).text == if style == :french { "\u{202f}" } else { "" }
+  claim style.sign_for(:colon_gap).text == if style == :french { "\u{a0}" } else { "" }
+}
+
+pub proof fn the_styles_share_the_other_marks(
+  style: Style,
+  kind: Apostrophe,
+  tie: Tie,
+  sign: Sign,
+) {
+  claim style.sign_for(:apostrophe(kind)).text == "’"
+  claim style.sign_for(:feet).text == "′" and style.sign_for(:inches).text == "\u{2033}"
+  claim style.sign_for(:hyphen).text == "-" and style.sign_for(:minus).text == "−"
+  claim style.sign_for(:range).text == "–" and style.sign_for(:lead_in).text == "—"
+  claim style.sign_for(:ellipsis).text == "…" and style.sign_for(:tie(tie)).text == "\u{a0}"
+  claim style.sign_for(:by_hand(sign)) == sign and style.sign_for(:stray(sign)) == sign
+}
+
+// Otherwise a reader couldn't tell where a quotation ends, or which one does.
+pub proof fn a_closing_mark_is_unlike_its_neighbors(style: Style, depth: Size) {
+  close = style.sign_for(:closing(depth)).text
+  claim close != style.sign_for(:opening(depth)).text
+  claim close != style.sign_for(:closing(depth + 1)).text
 }
 
 table quotes(style: Style, is_outer: Bool) -> (Sign, Sign) {
