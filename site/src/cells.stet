@@ -34,6 +34,32 @@ pub proof fn finishing_keeps_protected(cells: [Cell]) {
   if not cells.is_empty() { finishing_keeps_protected(cells[..cells.size - 1]) }
 }
 
+// Two texts have the same protected cells, and each is cut after the same number of them.
+pub proof fn cuts_alike(these: [Cell], here: Int, those: [Cell], there: Int) {
+  require 0 <= here <= these.size and 0 <= there <= those.size
+  require these.map(finished).filter(is_protected) == those.map(finished).filter(is_protected)
+  require these[..here].count(is_protected) == those[..there].count(is_protected)
+  claim these[..here].map(finished).filter(is_protected)
+    == those[..there].map(finished).filter(is_protected)
+  claim these[here..].map(finished).filter(is_protected)
+    == those[there..].map(finished).filter(is_protected)
+
+  cut_protected(these, here)
+  cut_protected(those, there)
+}
+
+proof fn cut_protected(cells: [Cell], at: Int) {
+  require 0 <= at <= cells.size
+
+  (whole, count) = (cells.map(finished).filter(is_protected), cells[..at].count(is_protected))
+  claim count <= whole.size
+  claim cells[..at].map(finished).filter(is_protected) == whole[..count]
+  claim cells[at..].map(finished).filter(is_protected) == whole[count..]
+
+  finishing_keeps_protected(cells[..at])
+  prove cells.map(finished) == cells[..at].map(finished) + cells[at..].map(finished)
+}
+
 pub fn cells_of(text: Str, hand: Sign? = none) -> List<Cell> {
   claim are_finished(result)
 

@@ -4,13 +4,16 @@
 // mark look alike. So it might be read another way, and change, if it were cleaned again. To rule
 // that out, the cleanup rereads its own work until nothing changes, which is usually at once. A
 // passage where that turns a mark into something else is left as it came, and the rest is set.
-import ./cells { Cell, are_finished, finished, finishing_keeps_protected, is_protected }
+import ./cells { Cell, are_finished, cuts_alike, finished, finishing_keeps_protected, is_protected }
 import ./context { char_at }
 import ./marks { Mark }
 import ./nesting { Quotation }
 import ./passages { Passage, is_in_any, merged, passages_of, runs_into_any }
 import ./reading { Reading, reading_of }
-import ./setting { Setting, set_marks }
+import ./setting {
+  Setting, as_it_came, positions_are_tracked, set_marks, tracking_carries_on,
+  tracking_ignores_finishing,
+}
 import ./styles { Style }
 
 // Every position here, and each of the setting's origins, is in the copy that was given.
@@ -37,6 +40,9 @@ pub fn clean(cells: [Cell], style: Style) -> Cleanup {
   // Wording, and the marks that were set by hand, come out as they went in and in the same order.
   claim result.setting.cells.map(finished).filter(is_protected)
     == cells.map(finished).filter(is_protected)
+
+  // The claims below look a mark up by its origin, so that has to be right.
+  claim result.setting.tracks(cells)
 
   // Unless a passage is left, what comes out has nothing left to set.
   claim if result.unset.is_empty() { is_set(result.setting.cells, style) }
@@ -74,6 +80,20 @@ pub proof fn twice_is_the_same_as_once(cells: [Cell], style: Style) {
   }
 }
 
+// Any place in the copy lands after the very same wording and hand-set marks.
+pub proof fn each_place_lands_between_the_same_letters(cells: [Cell], style: Style, at: Int) {
+  require 0 <= at <= cells.size
+  claim if clean(cells, style) returns cleanup {
+    cleanup.setting.cells[..cleanup.setting.position_of(at)].map(finished).filter(is_protected)
+      == cells[..at].map(finished).filter(is_protected)
+  }
+
+  if clean(cells, style) returns cleanup {
+    positions_are_tracked(cleanup.setting, cells, at)
+    cuts_alike(cleanup.setting.cells, cleanup.setting.position_of(at), cells, at)
+  }
+}
+
 // What each step of the search keeps true, whichever passages it chooses to leave.
 spec fn Cleanup.is_sound(self, cells: [Cell], style: Style) -> Bool {
   is_left = if @is_withheld {
@@ -90,6 +110,7 @@ spec fn Cleanup.is_sound(self, cells: [Cell], style: Style) -> Bool {
 spec fn Cleanup.is_settled(self, cells: [Cell], style: Style) -> Bool {
   shown = @setting.cells
   shown.map(finished).filter(is_protected) == cells.map(finished).filter(is_protected)
+    and @setting.tracks(cells)
     and (not @unset.is_empty()
       or (is_set(shown, style) and (shown == cells or not is_set(cells, style))))
 }
@@ -162,7 +183,7 @@ fn Cleanup.openers_of(self, cells: [Cell], reached: [Passage]) -> List<Passage> 
 fn withheld(cells: [Cell], reading: Reading, trouble: Mark) -> Cleanup {
   Cleanup {
     reading,
-    setting: Setting { cells, origins: List.filled_by(cells.size, at => at) },
+    setting: as_it_came(cells),
     unset: [Passage { start: 0, end: cells.size, trouble }],
     read_back: reading.quotations,
     is_withheld: true,
@@ -207,7 +228,9 @@ fn settle(cells: [Cell], reading: Reading, style: Style, unset: [Passage]) -> Ou
   marks = reading.marks.filter(mark => not is_in_any(unset, mark.start))
   start = finished_around(cells, unset)
   var latest = set_marks(start, marks, style), changed = 0
+  proof tracking_ignores_finishing(latest, start, cells)
   for _ in 0..max_rounds {
+    invariant latest.tracks(cells)
     invariant latest.cells.filter(is_protected) == start.filter(is_protected)
     invariant if unset.is_empty() { are_finished(latest.cells) }
     invariant if unset.is_empty() and is_set(cells, style) { latest.cells == cells }
@@ -231,7 +254,10 @@ fn settle(cells: [Cell], reading: Reading, style: Style, unset: [Passage]) -> Ou
     }
 
     changed = origins[first_change(latest.cells, next.cells)]
+    spec before = latest
+    spec step = next
     latest = Setting { cells: next.cells, origins: next.origins.map(at => origins[at]) }
+    proof tracking_carries_on(cells, before, step, latest)
   }
 
   :still_changing(changed)
