@@ -104,7 +104,13 @@ fn between_clauses(cells: [Cell], run: Run) -> Mark {
   run.with_spaces(if is_last { :broken_off } else { :pause })
 }
 
-fn ends_speech(cells: [Cell], at: Int) -> Bool { side_after(cells, at) is :gap | :stop }
+// Another dash may follow the closing quote, as in "But I--"--she stopped.
+fn ends_speech(cells: [Cell], at: Int) -> Bool {
+  side = side_after(cells, at)
+  side is :gap | :stop or (side == :dash and may_close(char_at(cells, at + 1)))
+}
+
+fn may_close(char: Char) -> Bool { char is '"' | '”' | '\'' | '’' }
 
 fn read_tight(cells: [Cell], at: Int) -> Role {
   is_unattached = side_before(cells, at) == :gap or char_at(cells, at - 1) is '=' | '/'
@@ -115,13 +121,16 @@ fn read_tight(cells: [Cell], at: Int) -> Role {
   }
 
   if is_range(cells, at) or are_hour_and_noon(cells, at, at + 1) { return :range }
-  is_cut_short = char_at(cells, at + 1) is '"' | '”'
-    and ends_speech(cells, at)
-    and not is_quoted_prefix(cells, at)
+  is_last =
+    may_close(char_at(cells, at + 1)) or char_at(cells, free_end(cells, at + 1, is_space)) == '»'
+  is_cut_short = is_last and ends_speech(cells, at) and not is_quoted_prefix(cells, at)
   if is_cut_short { :broken_off } else { :hyphen }
 }
 
 // One word alone in quotes, as in "un-", is a prefix and not an interruption.
 fn is_quoted_prefix(cells: [Cell], at: Int) -> Bool {
-  not is_space(char_at(cells, context.run_start(cells, at, context.is_letter) - 1))
+  start = context.run_start(cells, at, context.is_letter)
+  if char_at(cells, context.run_start(cells, start, is_space) - 1) == '«' { return true }
+  before = char_at(cells, start - 1)
+  not (is_space(before) or before == '—' or context.text_between(cells, start - 2, start) == "--")
 }

@@ -142,6 +142,16 @@ test "so is each mark near a clipped word that the page doesn't know" {
   for seed in 0..500 { expect miswritten(drawn_notice(u32(seed), phrases, 1)) == [] }
 }
 
+test "a hyphen that comes out as a dash is read as one" {
+  expect proofed("'But I-' she said.") == "“But I—” she said."
+  expect proofed("'But I-' she said.", style: :british) == "‘But I–’ she said."
+  expect proofed("« But I- » and « un- »") == "“But I—” and “un-”"
+  expect proofed(`"But I--"--she stopped.`, style: :british) == "‘But I–’~– she stopped."
+  expect proofed(`"No--I-"`, style: :british) == "‘No~– I–’" and proofed(`"No--I-"`) == "“No—I—”"
+  expect proofed("20 %-30 %", style: :french) == "20\u{202f}%–30\u{202f}%"
+  expect proofed("Kids—5-12 only...6-8...or 9") == "Kids—5–12 only…6–8…or 9"
+}
+
 test "a word processor's spaced en dash can be a range" {
   expect proofed("Open Monday – Friday, 9 a.m. – 5 p.m., 1990 – 1995.", style: each(Style.all))
     == "Open Monday–Friday, 9~a.m.–5~p.m., 1990–1995."

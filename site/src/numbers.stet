@@ -1,7 +1,7 @@
 // Tells a range or a subtraction from a date, a phone number or a code.
-import ./cells { Cell }
+import ./cells { Cell, text_of }
 import ./context {
-  char_at, is_alphanumeric, is_currency, is_dash, run_end, run_start, text_between, word_from,
+  char_at, is_alphanumeric, is_currency, is_space, run_end, run_start, text_between, word_from,
   word_until,
 }
 
@@ -25,16 +25,35 @@ pub fn starts_number(cells: [Cell], at: Int) -> Bool {
 type Ends { start: Int, from: Text, to: Text, end: Int }
 
 fn ends_around(cells: [Cell], left: Int, right: Int) -> Ends {
-  start = run_start(cells, left, is_in_number)
+  start = number_start(cells, left)
   next = run_end(cells, right, is_currency)
-  end = run_end(cells, next, is_in_number)
-  to = text_between(cells, next, end)
-  Ends {
-    start,
-    from: text_between(cells, start, left),
-    to: to.trim_end_chars(ascii_set(".,:")),
-    end,
-  }
+  end = number_end(cells, next)
+  to = closed_up(cells, next, end)
+  Ends { start, from: closed_up(cells, start, left), to: to.trim_end_chars(ascii_set(".,:")), end }
+}
+
+// A number has the same ends in copy as in finished text of any style. So it takes in the gap of
+// "20 %", and stops at three dots.
+fn number_start(cells: [Cell], end: Int) -> Int {
+  var at = end
+  while is_part_of_number(cells, at - 1) { at -= 1 }
+  at
+}
+
+fn number_end(cells: [Cell], start: Int) -> Int {
+  var at = start
+  while is_part_of_number(cells, at) { at += 1 }
+  at
+}
+
+fn is_part_of_number(cells: [Cell], at: Int) -> Bool {
+  (before, char, after) = (char_at(cells, at - 1), char_at(cells, at), char_at(cells, at + 1))
+  if is_space(char) { return before.is_digit() and after == '%' }
+  is_in_number(char) and not (char == '.' and (before == '.' or after == '.'))
+}
+
+fn closed_up(cells: [Cell], start: Int, end: Int) -> Text {
+  text_of(cells[start..end].filter(cell => not is_space(cell.char)))
 }
 
 pub fn is_in_number(char: Char) -> Bool {
@@ -47,7 +66,7 @@ fn Ends.are_both(self, is_such: fn(Str) -> Bool) -> Bool { is_such(@from) and is
 pub fn is_range(cells: [Cell], at: Int) -> Bool {
   ends = ends_around(cells, at, at + 1)
   is_in_chain =
-    is_dash(char_at(cells, ends.start - 1)) and is_alphanumeric(char_at(cells, ends.start - 2))
+    char_at(cells, ends.start - 1) is '-' | '–' and is_alphanumeric(char_at(cells, ends.start - 2))
   goes_on = char_at(cells, ends.end) == '-' and is_alphanumeric(char_at(cells, ends.end + 1))
   if is_in_chain or goes_on or is_mixed_number(cells, at, ends) { return false }
   is_period(cells, ends) or (ends.are_both(is_amount) and not is_code(ends))
