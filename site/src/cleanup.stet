@@ -5,8 +5,8 @@
 // that out, the cleanup rereads its own work until nothing changes, which is usually at once. A
 // passage where that turns a mark into something else is left as it came, and the rest is set.
 import ./cells { Cell, are_finished, cuts_alike, finished, finishing_keeps_protected, is_protected }
-import ./context { char_at }
-import ./marks { Mark }
+import ./context { char_at, is_space, run_end, run_start }
+import ./marks { Mark, Role }
 import ./nesting { Quotation }
 import ./passages { Passage, is_in_any, merged, passages_of, runs_into_any }
 import ./reading { Reading, reading_of }
@@ -62,6 +62,14 @@ pub fn clean(cells: [Cell], style: Style) -> Cleanup {
     }
   }
 
+  // So does each prime, dash, ellipsis and space, with nothing left over, whatever else is unset.
+  claim every mark in result.reading.marks {
+    if result.sets(mark) and mark.role.is_plain() {
+      result.setting.text_for(mark) == style.sign_for(mark.role).text
+        or result.is_reshaped_dash(cells, mark, style)
+    }
+  }
+
   once = set_apart(cells, style)
   first = once.unset.first() else return once
   shown = once.setting.cells
@@ -102,9 +110,9 @@ spec fn Cleanup.is_sound(self, cells: [Cell], style: Style) -> Bool {
     @keeps_unset(cells)
   }
 
-  is_left
-    and @is_settled(cells, style)
-    and every mark in @reading.marks { not @miswrites(mark, style) }
+  is_left and @is_settled(cells, style) and every mark in @reading.marks {
+    @miswrites(cells, mark, style) returns _ and not @miswrites(cells, mark, style)
+  }
 }
 
 spec fn Cleanup.is_settled(self, cells: [Cell], style: Style) -> Bool {
@@ -149,7 +157,7 @@ fn set_around(cells: [Cell], style: Style, take unset: List<Passage>) -> Cleanup
       }
     }
 
-    miswritten = reading.marks.filter(mark => tried.miswrites(mark, style))
+    miswritten = reading.marks.filter(mark => tried.miswrites(cells, mark, style))
     if miswritten.is_empty() and tried.keeps_unset(cells) { return tried }
     troubled = passages_of(cells, reading.quotations, miswritten)
     unset = merged(unset, tried.culprits(cells, troubled, style))
@@ -169,7 +177,7 @@ fn Cleanup.culprits(self, cells: [Cell], troubled: [Passage], style: Style) -> L
 
 fn is_tangled(cells: [Cell], style: Style) -> Bool {
   :settled(alone) = settle(cells, reading_of(cells), style, []) else return true
-  alone.reading.marks.any(mark => alone.miswrites(mark, style))
+  alone.reading.marks.any(mark => alone.miswrites(cells, mark, style))
 }
 
 // The passages that are set, and have a quotation that's read back as running on into these.
@@ -199,13 +207,36 @@ fn Cleanup.keeps_unset(self, cells: [Cell]) -> Bool {
   })
 }
 
-fn Cleanup.miswrites(self, mark: Mark, style: Style) -> Bool {
+fn Cleanup.miswrites(self, cells: [Cell], mark: Mark, style: Style) -> Bool {
   if not @sets(mark) { return false }
   if mark.role is :apostrophe(_) {
     return char_at(@setting.cells, @setting.position_of(mark.start)) != '’'
   }
 
-  not @setting.has_sign(mark.start, style.sign_for(mark.role)) and is_paired_quote(@reading, mark)
+  sign = style.sign_for(mark.role)
+  if mark.role.is_plain() {
+    return @setting.text_for(mark) != sign.text and not @is_reshaped_dash(cells, mark, style)
+  }
+
+  not @setting.has_sign(mark.start, sign) and is_paired_quote(@reading, mark)
+}
+
+// There are two things that a rereading may do to a dash. It may change the spaces round one that
+// breaks off, as in "I –" or "so– yes". And directly after an opening mark, whose space it shares
+// in French, it may make it another kind of dash.
+fn Cleanup.is_reshaped_dash(self, cells: [Cell], mark: Mark, style: Style) -> Bool {
+  shown = @setting.cells
+  at = run_end(shown, @setting.position_of(run_start(cells, mark.start, is_space)), is_space)
+  end = @setting.position_of(mark.end)
+  if at >= end or run_end(shown, at + 1, is_space) < end { return false }
+  dash = char_at(shown, at)
+  if mark.role == :broken_off {
+    return dash == if style == :british { '–' } else { '—' }
+  }
+
+  mark.role is :hyphen | :range | :minus | :pause | :lead_in
+    and dash is '-' | '−' | '–' | '—'
+    and @reading.follows_opening(mark)
 }
 
 // A quotation that's never closed is left out, with all that's in it. Every quotation is one while

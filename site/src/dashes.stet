@@ -94,14 +94,17 @@ fn stands_for_hyphen(cells: [Cell], run: Run) -> Bool {
 }
 
 fn between_clauses(cells: [Cell], run: Run) -> Mark {
-  // Closing up the spaces would run this dash into the one beside it.
-  if is_dash(char_at(cells, run.left - 1)) or is_dash(char_at(cells, run.right)) {
-    return run.bare(:lead_in)
-  }
+  // Closing up the spaces would run this dash into the one beside it, unless that's a minus.
+  is_before_dash = is_dash(char_at(cells, run.right)) and not will_be_minus(cells, run.right)
+  if is_dash(char_at(cells, run.left - 1)) or is_before_dash { return run.bare(:lead_in) }
 
   is_last =
     char_at(cells, run.right) == '»' or (run.right == run.end and ends_speech(cells, run.end - 1))
   run.with_spaces(if is_last { :broken_off } else { :pause })
+}
+
+fn will_be_minus(cells: [Cell], at: Int) -> Bool {
+  cells[at].char != '—' and cells[at].hand is none and starts_number(cells, at + 1)
 }
 
 // Another dash may follow the closing quote, as in "But I--"--she stopped.

@@ -27,5 +27,10 @@ pub type Role =
   | colon_gap
   | by_hand(Sign)
 
+// A prime, a dash, an ellipsis or a space.
+pub fn Role.is_plain(self) -> Bool {
+  self is not :opening(_) | :resuming(_) | :closing(_) | :stray(_) | :apostrophe(_) | :by_hand(_)
+}
+
 // It covers the cells from `start` up to `end`. That's none at all where a space is missing.
 pub data Mark { start: Int, end: Int, role: Role, is_guess: Bool = false }

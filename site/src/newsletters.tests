@@ -124,3 +124,11 @@ test "correct copy that's left unset is set once its quotes are set by hand" {
   draft = draft.set_by_hand(draft.marks()[0], :open_single)
   expect draft.text() == "We played ‘Keb’ Mo’ 2’ long ago. It’s on."
 }
+
+test "a passage is left if a rereading would make its hyphen a dash, until that's set by hand" {
+  draft = pasted(["It's 10%-12-5.", "Ages 5-12."], :american)
+  expect shown_paragraphs(draft) == ["It's 10%-12-5.", "Ages 5–12."]
+  expect queries_of(draft).map(query => (query.concern, query.mark.start)) == [(:unset_mark, 8)]
+  mended = draft.set_by_hand(queries_of(draft)[0].mark, :hyphen)
+  expect shown_paragraphs(mended) == ["It’s 10%-12–5.", "Ages 5–12."]
+}

@@ -142,6 +142,33 @@ test "so is each mark near a clipped word that the page doesn't know" {
   for seed in 0..500 { expect miswritten(drawn_notice(u32(seed), phrases, 1)) == [] }
 }
 
+const figures: List<Text> = ["word", "5", "-3", "1990", "10%", "20 %", "5 kg", "9\"", "Dr. Ng"]
+
+const links: List<Text> = [
+  " ", "-", " - ", "--", " -- ", " – ", "– ", "—", "...", "? ", " : ", "\n",
+]
+
+const last_marks: List<Text> = ["", ".", "?", "-", " -", "--", " –", "—", "..."]
+
+// The cleanup leaves a passage in which it would miswrite one, so this looks for such passages.
+test "everyday dashes, primes and spaces never leave a passage unset" {
+  set_time_limit(120s)
+  var rng = random.new(1)
+  for _ in 0..2000 {
+    quotes = quote_sets[rng.below(quote_sets.size)]
+    speech = [figures, links, figures, last_marks].map(choices => choices[rng.below(choices.size)])
+    text = "{quotes[0]}So {speech.join("")}{quotes[1]}{links[rng.below(links.size)]}she said."
+    for style in Style.all {
+      expect (text, pasted(text, style).cleanup.unset) == (text, [])
+    }
+  }
+}
+
+test "a dash before a negative number is a pause" {
+  expect proofed("Cold - -3") == "Cold—−3"
+  expect proofed("Cold - -3", style: :british) == "Cold~– −3"
+}
+
 test "a hyphen that comes out as a dash is read as one" {
   expect proofed("'But I-' she said.") == "“But I—” she said."
   expect proofed("'But I-' she said.", style: :british) == "‘But I–’ she said."

@@ -9,6 +9,7 @@ import ./nesting { Quotation }
 pub table Concern | is_fault: Bool | title: Str {
   tangle          | true           | "Nothing is set until the quotes here are untangled"
   unset           | true           | "Only this passage is left unset, until its quotes are mended"
+  unset_mark      | true           | "Only this passage is left unset, until this mark is set by hand"
   left_open       | true           | "This quotation is never closed"
   stray           | true           | "This mark closes nothing"
   mismatch        | true           | "This quotation’s two marks don’t match"
@@ -18,7 +19,7 @@ pub table Concern | is_fault: Bool | title: Str {
 
 pub data Query { concern: Concern, mark: Mark }
 
-pub fn Query.is_about_unset(self) -> Bool { @concern is :tangle | :unset }
+pub fn Query.is_about_unset(self) -> Bool { @concern is :tangle | :unset | :unset_mark }
 
 // They're in the text's order.
 pub fn queries_of(draft: Draft) -> List<Query> {
@@ -28,9 +29,13 @@ pub fn queries_of(draft: Draft) -> List<Query> {
     any query in result { query.is_about_unset() and query.mark == passage.trouble }
   }
 
-  concern: Concern = if draft.cleanup.is_withheld { :tangle } else { :unset }
-  of_passages = draft.cleanup.unset.map(passage => Query { concern, mark: passage.trouble })
+  of_passages = draft.cleanup.unset.map(passage => query_of_unset(draft, passage.trouble))
   (queries_of_marks(draft) + of_passages).sorted_by(query => query.mark.start)
+}
+
+fn query_of_unset(draft: Draft, mark: Mark) -> Query {
+  if draft.cleanup.is_withheld { return Query { concern: :tangle, mark } }
+  Query { concern: if mark.role.is_plain() { :unset_mark } else { :unset }, mark }
 }
 
 // A mark has one at most, which is its gravest.

@@ -27,6 +27,11 @@ pub fn Reading.mark_near(self, at: Int) -> Mark {
   @marks[max(@marks.partition_point(mark => mark.start <= at) - 1, 0)]
 }
 
+pub fn Reading.follows_opening(self, mark: Mark) -> Bool {
+  before = @mark_near(mark.start - 1)
+  before.end == mark.start and before.role is :opening(_) | :resuming(_)
+}
+
 // Two marks may both take in the space between them, and then the first keeps it.
 fn in_order(take found: List<Mark>) -> List<Mark> {
   found.sort_by(mark => (mark.start, mark.end))

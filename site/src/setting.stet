@@ -132,6 +132,13 @@ pub fn Setting.position_of(self, origin: Int) -> Int {
   @origins.partition_point(earlier => earlier < origin)
 }
 
+// All that a mark has become. A space that was missing shares its origin with the cell after it.
+pub fn Setting.text_for(self, mark: Mark) -> Text {
+  end = if mark.start < mark.end { @position_of(mark.end) } else { @position_of(mark.end + 1) - 1 }
+  start = @position_of(mark.start)
+  text_between(@cells, start, max(start, end))
+}
+
 pub fn Setting.has_sign(self, origin: Int, sign: Sign) -> Bool {
   start = @position_of(origin)
   text_between(@cells, start, start + sign.text.char_count()) == sign.text
