@@ -45,6 +45,12 @@ pub fn Draft.shown_at(self, source_at: Int) -> Int { @cleanup.setting.position_o
 // "No space" is shown by the punctuation after it, so that there's something to click.
 pub fn Draft.shown_span(self, mark: Mark) -> Span {
   start = @shown_at(mark.start)
+
+  // The dash of "I –" may have taken the place of the space before it.
+  if mark.role == :broken_off and start == @shown_at(mark.end) {
+    return Span { start: start - 1, end: start }
+  }
+
   is_added_space = mark.start == mark.end and is_space(char_at(@shown(), start))
   is_one_cell = is_added_space or mark.role == :by_hand(:no_space)
   Span { start, end: if is_one_cell { start + 1 } else { @shown_at(mark.end) } }

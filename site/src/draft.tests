@@ -48,3 +48,11 @@ test "setting any mark by hand to what it already is changes nothing" {
     expect draft.set_by_hand(mark, draft.style.sign_for(mark.role)).text() == draft.text()
   }
 }
+
+test "a dash that has lost the space before it can still be chosen" {
+  draft = draft_of("'But I –'")
+  expect draft.text() == "“But I—”"
+  dash = draft.mark_at(Span { start: 6, end: 7 }) else panic("no mark is there")
+  expect dash.role == :broken_off and draft.as_shown(dash) == "—"
+  expect draft.set_by_hand(dash, :en_dash).text() == "“But I –”"
+}
