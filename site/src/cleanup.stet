@@ -5,10 +5,11 @@
 // that out, the cleanup rereads its own work until nothing changes, which is usually at once. A
 // passage where that turns a mark into something else is left as it came, and the rest is set.
 import ./cells { Cell, are_finished, cuts_alike, finished, finishing_keeps_protected, is_protected }
-import ./context { char_at, is_space, run_end, run_start }
-import ./marks { Mark, Role }
+import ./checking { is_miswritten, is_paired_quote, is_reshaped_dash }
+import ./context { char_at }
+import ./marks { Mark }
 import ./nesting { Quotation }
-import ./passages { Passage, is_in_any, merged, passages_of, runs_into_any }
+import ./passages { Passage, are_narrow, is_in_any, merged, passages_of, runs_into_any }
 import ./reading { Reading, reading_of }
 import ./setting {
   Setting, as_it_came, positions_are_tracked, set_marks, tracking_carries_on,
@@ -36,6 +37,17 @@ pub fn clean(cells: [Cell], style: Style) -> Cleanup {
   } else {
     result.keeps_unset(cells)
   }
+
+  // Nothing is left unset, unless simply writing each mark would break one of the other rules.
+  claim if is_straightforward(cells, style) { result.is_plainly_set(cells, style) }
+
+  // If it's enough to leave the passages that can't be set even alone, all the others are set.
+  claim if around_slips(cells, style) is some(rest) and stays(rest, style) {
+    result == rest or set_marks(cells, result.reading.marks, style).cells == cells
+  }
+
+  // Short of the whole text, what's left is no more than the passage that its trouble stands in.
+  claim result.is_withheld or are_narrow(result.unset, cells, result.reading.quotations)
 
   // Wording, and the marks that were set by hand, come out as they went in and in the same order.
   claim result.setting.cells.map(finished).filter(is_protected)
@@ -66,7 +78,7 @@ pub fn clean(cells: [Cell], style: Style) -> Cleanup {
   claim every mark in result.reading.marks {
     if result.sets(mark) and mark.role.is_plain() {
       result.setting.text_for(mark) == style.sign_for(mark.role).text
-        or result.is_reshaped_dash(cells, mark, style)
+        or is_reshaped_dash(cells, result.reading, result.setting, mark, style)
     }
   }
 
@@ -102,12 +114,52 @@ pub proof fn each_place_lands_between_the_same_letters(cells: [Cell], style: Sty
   }
 }
 
+// Each mark is written once, with no rereading and no check.
+spec fn plainly_set(cells: [Cell], style: Style) -> Cleanup {
+  reading = reading_of(cells)
+  setting = set_marks(cells.map(finished), reading.marks, style)
+  Cleanup { reading, setting, unset: [], read_back: [] }
+}
+
+spec fn Cleanup.is_plainly_set(self, cells: [Cell], style: Style) -> Bool {
+  @unset.is_empty() and @setting == plainly_set(cells, style).setting
+}
+
+spec fn is_straightforward(cells: [Cell], style: Style) -> Bool {
+  plain = plainly_set(cells, style)
+  is_set(plain.setting.cells, style)
+    and every mark in plain.reading.marks { not plain.miswrites(cells, mark, style) }
+}
+
+// The passages in which a mark is miswritten, and would be even if they stood alone.
+fn slips_in(cells: [Cell], style: Style) -> List<Passage> {
+  reading = reading_of(cells)
+  :settled(whole) = settle(cells, reading, style, []) else return []
+  troubled = passages_of(cells, reading.quotations, whole.miswritten(cells, style))
+  tangled_among(cells, troubled, style)
+}
+
+// All is set but the slips. It's none if there aren't any, or if that miswrites a mark. Only claims
+// call it, but as a spec function it wouldn't tell them that `settle` returns.
+fn around_slips(cells: [Cell], style: Style) -> Cleanup? {
+  slips = slips_in(cells, style)
+  if slips.is_empty() { return none }
+  :settled(rest) = settle(cells, reading_of(cells), style, merged([], slips)) else return none
+  if rest.miswritten(cells, style).is_empty() and rest.keeps_unset(cells) { rest } else { none }
+}
+
+// Doing that again gives the same text.
+spec fn stays(rest: Cleanup, style: Style) -> Bool {
+  around_slips(rest.setting.cells, style) is some(again)
+    and again.setting.cells == rest.setting.cells
+}
+
 // What each step of the search keeps true, whichever passages it chooses to leave.
 spec fn Cleanup.is_sound(self, cells: [Cell], style: Style) -> Bool {
   is_left = if @is_withheld {
     @setting.cells == cells and not @unset.is_empty()
   } else {
-    @keeps_unset(cells)
+    @keeps_unset(cells) and are_narrow(@unset, cells, @reading.quotations)
   }
 
   is_left and @is_settled(cells, style) and every mark in @reading.marks {
@@ -131,9 +183,16 @@ spec fn is_set(cells: [Cell], style: Style) -> Bool {
 // seem to close. If a second cleanup would set the two as one, that quotation is left too.
 fn set_apart(cells: [Cell], style: Style) -> Cleanup {
   claim result.reading == reading_of(cells) and result.is_sound(cells, style)
+  claim if is_straightforward(cells, style) { result.is_plainly_set(cells, style) }
+  claim if around_slips(cells, style) is some(rest) and stays(rest, style) { result == rest }
 
   var latest = set_around(cells, style, [])
   for _ in 0..max_rounds {
+    invariant latest.reading == reading_of(cells) and latest.is_sound(cells, style)
+    invariant if is_straightforward(cells, style) { latest.is_plainly_set(cells, style) }
+    invariant if around_slips(cells, style) is some(rest) and stays(rest, style) { latest == rest }
+
+    if latest.unset.is_empty() or latest.is_withheld { break }
     openers = latest.openers_of(cells, latest.unset)
     shown = latest.setting.cells
     if openers.is_empty() or set_around(shown, style, []).setting.cells == shown { break }
@@ -145,10 +204,26 @@ fn set_apart(cells: [Cell], style: Style) -> Cleanup {
 
 // Sets all but these passages, and any others in which a mark would be miswritten.
 fn set_around(cells: [Cell], style: Style, take unset: List<Passage>) -> Cleanup {
+  proved require are_narrow(unset, cells, reading_of(cells).quotations)
   claim result.reading == reading_of(cells) and result.is_sound(cells, style)
+  claim if (old unset).is_empty() and is_straightforward(cells, style) {
+    result.is_plainly_set(cells, style)
+  }
+
+  claim if (old unset).is_empty() and around_slips(cells, style) is some(rest) { result == rest }
 
   reading = reading_of(cells)
-  for _ in 0..max_rounds {
+  for round in 0..max_rounds {
+    invariant are_narrow(unset, cells, reading.quotations)
+    invariant if (old unset).is_empty() and is_straightforward(cells, style) {
+      round == 0 and unset.is_empty()
+    }
+
+    invariant if (old unset).is_empty() and around_slips(cells, style) is not none {
+      (round == 0 and unset.is_empty())
+        or (round == 1 and unset == merged([], slips_in(cells, style)))
+    }
+
     tried = match settle(cells, reading, style, unset) {
       :settled(cleanup) => cleanup
       :still_changing(at) => {
@@ -157,7 +232,7 @@ fn set_around(cells: [Cell], style: Style, take unset: List<Passage>) -> Cleanup
       }
     }
 
-    miswritten = reading.marks.filter(mark => tried.miswrites(cells, mark, style))
+    miswritten = tried.miswritten(cells, style)
     if miswritten.is_empty() and tried.keeps_unset(cells) { return tried }
     troubled = passages_of(cells, reading.quotations, miswritten)
     unset = merged(unset, tried.culprits(cells, troubled, style))
@@ -169,10 +244,17 @@ fn set_around(cells: [Cell], style: Style, take unset: List<Passage>) -> Cleanup
 // A sound passage is miswritten if an earlier quotation seems to run on into it. So it's only left
 // once the likelier causes have been.
 fn Cleanup.culprits(self, cells: [Cell], troubled: [Passage], style: Style) -> List<Passage> {
-  tangled = troubled.filter(passage => is_tangled(cells[passage.start..passage.end], style))
+  proved require are_narrow(troubled, cells, @reading.quotations)
+  claim are_narrow(result, cells, @reading.quotations)
+
+  tangled = tangled_among(cells, troubled, style)
   if not tangled.is_empty() { return tangled }
   openers = @openers_of(cells, troubled)
   if openers.is_empty() { troubled } else { openers }
+}
+
+fn tangled_among(cells: [Cell], troubled: [Passage], style: Style) -> List<Passage> {
+  troubled.filter(passage => is_tangled(cells[passage.start..passage.end], style))
 }
 
 fn is_tangled(cells: [Cell], style: Style) -> Bool {
@@ -207,44 +289,12 @@ fn Cleanup.keeps_unset(self, cells: [Cell]) -> Bool {
   })
 }
 
+fn Cleanup.miswritten(self, cells: [Cell], style: Style) -> List<Mark> {
+  @reading.marks.filter(mark => @miswrites(cells, mark, style))
+}
+
 fn Cleanup.miswrites(self, cells: [Cell], mark: Mark, style: Style) -> Bool {
-  if not @sets(mark) { return false }
-  if mark.role is :apostrophe(_) {
-    return char_at(@setting.cells, @setting.position_of(mark.start)) != '’'
-  }
-
-  sign = style.sign_for(mark.role)
-  if mark.role.is_plain() {
-    return @setting.text_for(mark) != sign.text and not @is_reshaped_dash(cells, mark, style)
-  }
-
-  not @setting.has_sign(mark.start, sign) and is_paired_quote(@reading, mark)
-}
-
-// There are two things that a rereading may do to a dash. It may change the spaces round one that
-// breaks off, as in "I –" or "so– yes". And directly after an opening mark, whose space it shares
-// in French, it may make it another kind of dash.
-fn Cleanup.is_reshaped_dash(self, cells: [Cell], mark: Mark, style: Style) -> Bool {
-  shown = @setting.cells
-  at = run_end(shown, @setting.position_of(run_start(cells, mark.start, is_space)), is_space)
-  end = @setting.position_of(mark.end)
-  if at >= end or run_end(shown, at + 1, is_space) < end { return false }
-  dash = char_at(shown, at)
-  if mark.role == :broken_off {
-    return dash == if style == :british { '–' } else { '—' }
-  }
-
-  mark.role is :hyphen | :range | :minus | :pause | :lead_in
-    and dash is '-' | '−' | '–' | '—'
-    and @reading.follows_opening(mark)
-}
-
-// A quotation that's never closed is left out, with all that's in it. Every quotation is one while
-// it's being typed, and it can't always be read back: a British ‘em with no partner is ’em.
-fn is_paired_quote(reading: Reading, mark: Mark) -> Bool {
-  mark.role is :opening(_) | :resuming(_) | :closing(_) and reading.quotations.all(around => {
-    around.is_closed or not (around.start <= mark.start < around.end)
-  })
+  @sets(mark) and is_miswritten(cells, @reading, @setting, mark, style)
 }
 
 type Outcome = settled(Cleanup) | still_changing(at: Int)
@@ -253,15 +303,27 @@ type Outcome = settled(Cleanup) | still_changing(at: Int)
 fn settle(cells: [Cell], reading: Reading, style: Style, unset: [Passage]) -> Outcome {
   proved require reading == reading_of(cells)
   claim if result is :settled(cleanup) {
-    cleanup.reading == reading and not cleanup.is_withheld and cleanup.is_settled(cells, style)
+    cleanup.reading == reading
+      and not cleanup.is_withheld
+      and cleanup.is_settled(cells, style)
+      and cleanup.unset == unset
+  }
+
+  claim if unset.is_empty() and is_straightforward(cells, style) {
+    result is :settled(cleanup) and cleanup.is_plainly_set(cells, style)
   }
 
   marks = reading.marks.filter(mark => not is_in_any(unset, mark.start))
   start = finished_around(cells, unset)
   var latest = set_marks(start, marks, style), changed = 0
   proof tracking_ignores_finishing(latest, start, cells)
-  for _ in 0..max_rounds {
+  prove if unset.is_empty() { marks == reading.marks }
+  for round in 0..max_rounds {
     invariant latest.tracks(cells)
+    invariant if unset.is_empty() and is_straightforward(cells, style) {
+      round == 0 and latest == plainly_set(cells, style).setting
+    }
+
     invariant latest.cells.filter(is_protected) == start.filter(is_protected)
     invariant if unset.is_empty() { are_finished(latest.cells) }
     invariant if unset.is_empty() and is_set(cells, style) { latest.cells == cells }
@@ -303,7 +365,7 @@ fn first_change(before: [Cell], after: [Cell]) -> Int {
 // An unset passage remembers how it was typed, so that it's read the same way again.
 fn finished_around(cells: [Cell], unset: [Passage]) -> List<Cell> {
   claim result.map(finished) == cells.map(finished)
-  claim if unset.is_empty() { are_finished(result) }
+  claim if unset.is_empty() { are_finished(result) and result == cells.map(finished) }
   claim if are_finished(cells) { result == cells }
 
   List.filled_by(cells.size, at => {

@@ -1,5 +1,6 @@
 import random
 import ./cells { cells_of, text_of }
+import ./sample
 
 fn cleaned(text: Str, style: Style) -> Text { text_of(clean(cells_of(text), style).setting.cells) }
 
@@ -48,6 +49,15 @@ test "a text is left as it came, if setting it would turn a closing mark into an
   text = "«a—»b"
   expect clean(cells_of(text), :american).unset.map(passage => passage.trouble.start) == [3]
   expect cleaned(text, :american) == text
+}
+
+// The claims about such copy would be true, and empty, if there were none.
+test "ordinary copy is straightforward, and an ordinary slip can be set around" {
+  style = each(Style.all)
+  claim is_straightforward(cells_of(sample.sample), style)
+  slip = cells_of("It's on.\n\nI loved 'Apollo 13' a lot,\" she said.\n\nAges 5-12.")
+  claim not is_straightforward(slip, :american)
+  claim around_slips(slip, :american) is some(rest) and stays(rest, :american)
 }
 
 test "a quotation that isn't closed yet doesn't stop the rest from being set" {

@@ -25,11 +25,29 @@ pub fn runs_into_any(passages: [Passage], quotation: Quotation) -> Bool {
 }
 
 pub fn merged(these: [Passage], those: [Passage]) -> List<Passage> {
+  claim every passage in result { these.has(passage) or those.has(passage) }
+
   (these + those).sorted_by(passage => passage.start)
+}
+
+pub spec fn are_narrow(passages: [Passage], cells: [Cell], quotations: [Quotation]) -> Bool {
+  every passage in passages { passage.is_narrow(cells, quotations) }
+}
+
+// It reaches out from its trouble only over paragraph ends that a quotation runs through.
+spec fn Passage.is_narrow(self, cells: [Cell], quotations: [Quotation]) -> Bool {
+  opaque
+  every at in @start..@end {
+    @trouble.start <= at < @trouble.end
+      or (0 <= at < cells.size and not ends_paragraph(cells, at))
+      or any around in quotations { around.start < at < around.end }
+  }
 }
 
 // The passages that these marks stand in, each once.
 pub fn passages_of(cells: [Cell], quotations: [Quotation], marks: [Mark]) -> List<Passage> {
+  claim are_narrow(result, cells, quotations) and result.size <= marks.size
+
   var passages = List<Passage>()
   for trouble in marks {
     if passages.last()?.has(trouble.start) == true { continue }
