@@ -9,6 +9,8 @@ import ./numbers { ends_negative_number, is_range, is_spaced_range, is_subtracti
 type Run { left: Int, start: Int, end: Int, right: Int }
 
 pub fn read_dashes(cells: [Cell]) -> List<Mark> {
+  claim every mark in result { mark.role.is_plain() }
+
   var marks = List<Mark>(), end = 0
   for start, cell in cells {
     if start < end or cell.hand is not none { continue }

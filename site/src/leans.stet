@@ -10,15 +10,18 @@ import ./signs { Sign }
 
 pub type Family = single | double | angle
 
+// Only nesting.stet may call a mark an opening or a closing one, since it has to pair them.
+pub type Unpaired = Role where it is not :opening(_) | :closing(_)
+
 pub type Lean =
   | opens
   | closes
   | either
   // It opens a quotation if something closes that. If not, it has this role, or is left alone.
-  | may_open(otherwise: Role?)
+  | may_open(otherwise: Unpaired?)
   // It closes a quotation that's open. One that `yields` leaves that to a likelier mark further on.
-  | may_close(otherwise: Role, yields: Bool)
-  | settled(Role)
+  | may_close(otherwise: Unpaired, yields: Bool)
+  | settled(Unpaired)
 
 pub fn family_of(char: Char) -> Family? {
   match char {

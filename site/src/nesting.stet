@@ -2,7 +2,8 @@
 import ./cells { Cell }
 import ./context { char_at, is_letter, free_end, free_start, is_alphanumeric, is_space, run_start }
 import ./leans {
-  Family, is_before_name, is_between_words, looks_like_apostrophe, looks_like_length, surely_closes,
+  Family, Unpaired, is_before_name, is_between_words, looks_like_apostrophe, looks_like_length,
+  surely_closes,
 }
 import ./marks { Mark, Role }
 import ./quotes {
@@ -26,11 +27,52 @@ pub type Nesting {
 // and the later paragraphs.
 type Ahead { quotes: [Quote], all_quotes: [Quote], later: [Paragraph] }
 
+// There's a quotation for each opening mark, and a closing mark for each quotation that's called
+// closed. A quote that's set by hand has no mark of either kind.
+pub spec fn are_accounted_for(marks: [Mark], quotations: [Quotation], cells: [Cell]) -> Bool {
+  marks.count(mark => mark.role is :opening(_))
+      == quotations.count(one => is_free(cells, one.start))
+    and marks.count(mark => mark.role is :closing(_))
+      == quotations.count(one => one.is_closed and is_free(cells, one.end - 1))
+}
+
+pub proof fn the_rest_are_open(marks: [Mark], quotations: [Quotation], cells: [Cell]) {
+  require are_accounted_for(marks, quotations, cells)
+  claim if cells.all(cell => cell.hand is none) {
+    quotations.count(quotation => not quotation.is_closed)
+      == marks.count(mark => mark.role is :opening(_))
+        - marks.count(mark => mark.role is :closing(_))
+  }
+
+  if cells.all(cell => cell.hand is none) {
+    prove quotations.count(one => is_free(cells, one.start)) == quotations.size
+    prove quotations.count(one => one.is_closed and is_free(cells, one.end - 1))
+      == quotations.count(one => one.is_closed)
+  }
+}
+
+// The marks are accounted for, while some quotations are still open.
+spec fn Nesting.adds_up(self, cells: [Cell]) -> Bool {
+  @marks.count(mark => mark.role is :opening(_))
+      == @quotations.count(one => is_free(cells, one.start))
+        + @open.count(quote => is_free(cells, quote.at))
+    and @marks.count(mark => mark.role is :closing(_))
+      == @quotations.count(one => one.is_closed and is_free(cells, one.end - 1))
+}
+
+spec fn is_free(cells: [Cell], at: Int) -> Bool {
+  not (0 <= at < cells.size) or cells[at].hand is none
+}
+
 pub fn read_quotes(cells: [Cell]) -> Nesting {
+  claim are_accounted_for(result.marks, result.quotations, cells)
+
   paragraphs = paragraphs_of(cells)
   all_quotes = paragraphs.flat_map(paragraph => paragraph.quotes)
   var nesting = Nesting {}, passed = 0
   for index, paragraph in paragraphs {
+    invariant nesting.adds_up(cells) and (index < paragraphs.size or nesting.open.is_empty())
+
     later = paragraphs[index + 1..]
     nesting.read_paragraph(cells, paragraph.quotes, all_quotes[passed..], later)
     passed += paragraph.quotes.size
@@ -67,6 +109,8 @@ fn Nesting.read_paragraph(
   all_quotes: [Quote],
   later: [Paragraph],
 ) {
+  claim if (old self).adds_up(cells) { @adds_up(cells) }
+
   resumed = @resumed_by(quotes)
   for index, quote in quotes {
     if index < resumed {
@@ -81,10 +125,14 @@ fn Nesting.read_paragraph(
 // A quotation that nothing resumes or closes ends here, so that one forgotten mark doesn't turn
 // the rest of the text inside out.
 fn Nesting.end_paragraph(edit self, cells: [Cell], end: Int, ahead: Ahead) {
+  claim if (old self).adds_up(cells) { @adds_up(cells) }
+  claim if ahead.later.is_empty() { @open.is_empty() }
+
   resumed = @resumed_by(first_quotes(ahead.later))
   while @open.size > resumed and not @innermost_closes_in(ahead.later) {
     opening = @open[@open.size - 1]
-    if closer_of_open(cells, opening, end, ahead.all_quotes) is some((closer, is_guess)) {
+    if not ahead.later.is_empty()
+        and closer_of_open(cells, opening, end, ahead.all_quotes) is some((closer, is_guess)) {
       if is_guess { @guessed_closer = closer }
       return
     }
@@ -112,6 +160,8 @@ fn Nesting.family_meant(self, cells: [Cell], quote: Quote, ahead: Ahead) -> Fami
 }
 
 fn Nesting.read_quote(edit self, cells: [Cell], quote: Quote, ahead: Ahead) {
+  claim if (old self).adds_up(cells) { @adds_up(cells) }
+
   is_awaited = @open.last()?.family == quote.family
   is_curled_open = cells[quote.at].char is '“' | '‘'
   match quote.lean {
@@ -201,7 +251,13 @@ fn closer_in_later(rest: Outlook, quote: Quote, ahead: Ahead) -> Int? {
 }
 
 // This decides the middle mark of 'the boys' club' or of "a 12" pizza".
-fn Nesting.close_or_yield(edit self, cells: [Cell], quote: Quote, ahead: Ahead, otherwise: Role) {
+fn Nesting.close_or_yield(
+  edit self,
+  cells: [Cell],
+  quote: Quote,
+  ahead: Ahead,
+  otherwise: Unpaired,
+) {
   rest = outlook(ahead.quotes, quote.family)
   is_resumed = @resumed_by(first_quotes(ahead.later)) == @open.size
   may_go_on = rest.closer == :possible or is_resumed
@@ -223,7 +279,7 @@ fn Nesting.close_unless_wrapped(
   cells: [Cell],
   quote: Quote,
   ahead: Ahead,
-  otherwise: Role,
+  otherwise: Unpaired,
   is_guess: Bool,
 ) {
   opening = @open[@open.size - 1]
@@ -255,6 +311,8 @@ fn is_outranked(cells: [Cell], quote: Quote, ahead: Ahead) -> Bool {
 }
 
 fn Nesting.begin(edit self, cells: [Cell], quote: Quote, ahead: Ahead) {
+  claim if (old self).adds_up(cells) { @adds_up(cells) }
+
   // The same mark twice means that the first was never closed, unless both are closed later. For
   // a finished ‘, apostrophes make that count too unsure.
   if @open.last()?.family == quote.family {
@@ -267,6 +325,8 @@ fn Nesting.begin(edit self, cells: [Cell], quote: Quote, ahead: Ahead) {
 }
 
 fn Nesting.close(edit self, cells: [Cell], quote: Quote, is_guess: Bool = false) {
+  claim if (old self).adds_up(cells) { @adds_up(cells) }
+
   depth = @open.find_last_where(opening => opening.family == quote.family) else {
     @mark(cells, quote, stray(quote.family))
     return

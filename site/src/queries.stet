@@ -4,6 +4,7 @@ import ./draft { Draft }
 import ./leans { family_of }
 import ./marks { Mark }
 import ./nesting { Quotation }
+import ./reading { Reading }
 
 // A fault needs mending. The others may well be right.
 pub table Concern | is_fault: Bool | title: Str {
@@ -23,39 +24,82 @@ pub fn Query.is_about_unset(self) -> Bool { @concern is :tangle | :unset | :unse
 
 // They're in the text's order.
 pub fn queries_of(draft: Draft) -> List<Query> {
+  // Each quotation that's left open is pointed to, at its opening mark, and nothing else is called
+  // one.
+  claim every quotation in draft.cleanup.reading.quotations {
+    quotation.is_closed or any query in result {
+      query.concern == :left_open and query.mark.start == quotation.start
+    }
+  }
+
+  claim result.count(query => query.concern == :left_open)
+    == draft.cleanup.reading.quotations.count(quotation => not quotation.is_closed)
+
   // Each passage that's left unset has an entry of its own.
   claim result.count(query => query.is_about_unset()) >= draft.cleanup.unset.size
   claim every passage in draft.cleanup.unset {
     any query in result { query.is_about_unset() and query.mark == passage.trouble }
   }
 
-  of_passages = draft.cleanup.unset.map(passage => query_of_unset(draft, passage.trouble))
-  (queries_of_marks(draft) + of_passages).sorted_by(query => query.mark.start)
+  (
+    queries_of_open(draft.cleanup.reading) + queries_of_marks(draft) + queries_of_unset(draft)
+  ).sorted_by(query => query.mark.start)
 }
 
-fn query_of_unset(draft: Draft, mark: Mark) -> Query {
-  if draft.cleanup.is_withheld { return Query { concern: :tangle, mark } }
-  Query { concern: if mark.role.is_plain() { :unset_mark } else { :unset }, mark }
+const max_listed = 50
+
+// Whether the query at this position is under "Worth a look," and not just in the margin.
+pub fn Query.is_listed(self, index: Int) -> Bool {
+  claim if @concern == :left_open or @is_about_unset() { result }
+
+  index < max_listed or @concern is :left_open | :tangle | :unset | :unset_mark
+}
+
+pub fn count_unlisted(queries: [Query]) -> Int {
+  queries[min(max_listed, queries.size)..].count(query => not query.is_listed(max_listed))
+}
+
+fn queries_of_open(reading: Reading) -> List<Query> {
+  claim result.size == reading.quotations.count(quotation => not quotation.is_closed)
+  claim every query in result { query.concern == :left_open }
+
+  reading.quotations
+    .filter(quotation => not quotation.is_closed)
+    .map(quotation => Query { concern: :left_open, mark: reading.opening_of(quotation) })
+}
+
+fn queries_of_unset(draft: Draft) -> List<Query> {
+  claim result.count(query => query.is_about_unset()) == draft.cleanup.unset.size
+  claim result.count(query => query.concern == :left_open) == 0
+
+  draft.cleanup.unset.map(passage => {
+    mark = passage.trouble
+    if draft.cleanup.is_withheld { return Query { concern: :tangle, mark } }
+    Query { concern: if mark.role.is_plain() { :unset_mark } else { :unset }, mark }
+  })
 }
 
 // A mark has one at most, which is its gravest.
 fn queries_of_marks(draft: Draft) -> List<Query> {
-  var found = Map<Int, Concern>()
+  claim every query in result { query.concern != :left_open }
+
+  var mismatched = Set<Int>()
   for quotation in draft.cleanup.reading.quotations {
-    if concern_of(draft, quotation) is some(concern) { found[quotation.start] = concern }
+    if quotation.is_closed and is_mismatched(draft, quotation) {
+      _ = mismatched.add(quotation.start)
+    }
   }
 
   draft.marks().filter_map(mark => {
-    concern = found.get(mark.start) else try concern_alone(mark)
+    concern: Concern = if mismatched.has(mark.start) { :mismatch } else { try concern_alone(mark) }
     if draft.is_visible(mark) { Query { concern, mark } } else { none }
   })
 }
 
-fn concern_of(draft: Draft, quotation: Quotation) -> Concern? {
-  if not quotation.is_closed { return :left_open }
+fn is_mismatched(draft: Draft, quotation: Quotation) -> Bool {
   opening = char_at(draft.shown(), draft.shown_at(quotation.start))
   closing = char_at(draft.shown(), draft.shown_at(quotation.end) - 1)
-  if family_of(opening) == family_of(closing) { none } else { :mismatch }
+  family_of(opening) != family_of(closing)
 }
 
 // A forgotten mark at the end of a speech looks just like a quotation that runs on.

@@ -1,4 +1,5 @@
 import ./cells { cells_of }
+import ./styles
 
 fn concerns(draft: Draft) -> List<(Concern, Int)> {
   queries_of(draft).map(query => (query.concern, query.mark.start))
@@ -24,4 +25,10 @@ test "a hand-set mark is queried once its partner has changed style" {
 test "an excerpt stops at a whole word, or at the end of its line" {
   draft = Draft(cells_of("one two three four five six \"seven\nEight"), :american)
   expect words_around(draft, draft.marks()[0]) == ("…three four five six ", "seven")
+}
+
+test "two guillemets that are typed side by side are each left open" {
+  draft = Draft(cells_of("««", hand: :open_angle), each(styles.Style.all))
+  expect concerns(draft) == [(:left_open, 0), (:left_open, 1)]
+  expect queries_of(draft).map(query => query.mark) == draft.marks()
 }

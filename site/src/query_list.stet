@@ -1,15 +1,10 @@
 // Lists the queries, by the numbers that they have in the margin.
 import icons { Icon }
 import ./editor
-import ./queries { Query, words_around }
-
-// Beyond this many, only the unset passages are listed.
-const max_listed = 50
+import ./queries { Query, count_unlisted, words_around }
 
 pub view QueryList() {
-  live unlisted = editor.all_queries[min(max_listed, editor.all_queries.size)..].count(
-    query => not query.is_about_unset()
-  )
+  live unlisted = count_unlisted(editor.all_queries)
 
   <section aria-labelledby="queries-title">
     <h2 id="queries-title">"Worth a look"</h2>
@@ -18,7 +13,7 @@ pub view QueryList() {
     }
     <ol class="queries">
       for index, query in editor.all_queries key index {
-        if index < max_listed or query.is_about_unset() {
+        if query.is_listed(index) {
           <li><QueryButton number={index + 1} query={query}/></li>
         }
       }

@@ -15,6 +15,15 @@ test "a quotation that's left open is pointed to, until it's closed" {
   expect tab.is_visible("No quotation is left open.") and tab.count(css("[data-flag]")) == 0
 }
 
+test "a quotation that's left open has an entry, however many guesses come first" {
+  tab = open_tab("/")
+  tab.click("Clear")
+  tab.paste("Text", "{"On March 3 - 5.\n".repeat(52)}He said, \"Wait.")
+  expect tab.texts(css(".queries li"))[50..]
+    == ["53 This quotation is never closed He said, “Wait."]
+  expect tab.is_visible("The margin shows 2 more.")
+}
+
 test "a query far down the text is scrolled to" {
   tab = open_tab("/")
   tab.type("Text", "")

@@ -3,7 +3,7 @@ import ./cells { Cell }
 import ./context { char_at, free_end }
 import ./dashes { read_dashes }
 import ./marks { Mark, Role }
-import ./nesting { Quotation, read_quotes }
+import ./nesting { Quotation, are_accounted_for, read_quotes, the_rest_are_open }
 import ./spaces { read_spaces }
 import ./verbatim { disguised }
 
@@ -11,6 +11,15 @@ import ./verbatim { disguised }
 pub data Reading { marks: List<Mark>, quotations: List<Quotation> }
 
 pub fn reading_of(cells: [Cell]) -> Reading {
+  claim are_accounted_for(result.marks, result.quotations, disguised(cells))
+
+  // However the marks are paired, each opening mark that's left over is an open quotation.
+  claim if cells.all(cell => cell.hand is none) {
+    result.quotations.count(quotation => not quotation.is_closed)
+      == result.marks.count(mark => mark.role is :opening(_))
+        - result.marks.count(mark => mark.role is :closing(_))
+  }
+
   prose = disguised(cells)
   nesting = read_quotes(prose)
   found = nesting.marks
@@ -18,13 +27,25 @@ pub fn reading_of(cells: [Cell]) -> Reading {
     + read_spaces(prose)
     + read_plain(prose)
     + read_by_hand(cells)
-  Reading { marks: in_order(found), quotations: nesting.quotations }
+  reading = Reading { marks: in_order(found), quotations: nesting.quotations }
+  proof the_rest_are_open(reading.marks, reading.quotations, prose)
+  reading
 }
 
 // The last mark that starts at or before a position, or else the first. A rereading can find a
 // mark where the copy had none, as at the ‘ of Hawai‘i.
 pub fn Reading.mark_near(self, at: Int) -> Mark {
   @marks[max(@marks.partition_point(mark => mark.start <= at) - 1, 0)]
+}
+
+// The mark that a quotation begins with. If the list had lost it, this would still point there.
+pub fn Reading.opening_of(self, quotation: Quotation) -> Mark {
+  claim result.start == quotation.start and result.start < result.end
+
+  start = quotation.start
+  found = @marks.get(@marks.partition_point(mark => mark.start <= start) - 1)
+  if found is some(mark) and mark.start == start and start < mark.end { return mark }
+  Mark { start, end: start + 1, role: :opening(quotation.depth) }
 }
 
 pub fn Reading.follows_opening(self, mark: Mark) -> Bool {
@@ -34,6 +55,11 @@ pub fn Reading.follows_opening(self, mark: Mark) -> Bool {
 
 // Two marks may both take in the space between them, and then the first keeps it.
 fn in_order(take found: List<Mark>) -> List<Mark> {
+  claim result.count(mark => mark.role is :opening(_))
+    == (old found).count(mark => mark.role is :opening(_))
+  claim result.count(mark => mark.role is :closing(_))
+    == (old found).count(mark => mark.role is :closing(_))
+
   found.sort_by(mark => (mark.start, mark.end))
   var end = 0
   for edit mark in found {
@@ -47,6 +73,8 @@ fn in_order(take found: List<Mark>) -> List<Mark> {
 
 // The marks that mean the same wherever they stand.
 fn read_plain(cells: [Cell]) -> List<Mark> {
+  claim every mark in result { mark.role.is_plain() }
+
   var found = List<Mark>()
   for start, cell in cells {
     if cell.hand is not none { continue }
@@ -70,15 +98,22 @@ fn starts_three_dots(cells: [Cell], at: Int) -> Bool {
 
 // "No space" has no cell of its own, so it's recorded on the punctuation that comes next.
 fn read_by_hand(cells: [Cell]) -> List<Mark> {
+  claim every mark in result { mark.role is :by_hand(_) }
+
   var found = List<Mark>(), end = 0
   for start, cell in cells {
     sign = cell.hand else continue
     if start < end { continue }
     limit = min(start + sign.text.char_count(), cells.size)
     end = start
-    while end < limit and cells[end].hand == sign { end += 1 }
+    while end < limit and cells[end].hand == sign and not is_doubled(cells, start, end) { end += 1 }
     found.push(Mark { start, end, role: :by_hand(sign) })
   }
 
   found
+}
+
+// A guillemet that's typed has no space, so the cell after it may be another.
+fn is_doubled(cells: [Cell], start: Int, at: Int) -> Bool {
+  at > start and cells[at].char == cells[start].char and cells[at].char is '«' | '»'
 }

@@ -16,6 +16,8 @@ const units: List<Text> = [
 ]
 
 pub fn read_spaces(cells: [Cell]) -> List<Mark> {
+  claim every mark in result { mark.role.is_plain() }
+
   var marks = List<Mark>()
   for at, cell in cells {
     if cell.hand is not none { continue }

@@ -7,6 +7,9 @@ import ./context {
 // A copy in which each such stretch looks like one plain word, so that no reader finds a mark in
 // it.
 pub fn disguised(cells: [Cell]) -> List<Cell> {
+  claim result.size == cells.size
+  claim every at, cell in result { cell == cells[at] or cell == Cell { char: 'x' } }
+
   var disguise = List<Cell>()
   while disguise.size < cells.size {
     at = disguise.size
