@@ -62,6 +62,7 @@ proof fn cut_protected(cells: [Cell], at: Int) {
 
 pub fn cells_of(text: Str, hand: Sign? = none) -> List<Cell> {
   claim are_finished(result)
+  claim result == text.char_list().map(char => Cell { char, hand })
 
   var cells = List<Cell>()
   for char in text.chars { cells.push(Cell { char, hand }) }
@@ -69,6 +70,8 @@ pub fn cells_of(text: Str, hand: Sign? = none) -> List<Cell> {
 }
 
 pub fn text_of(cells: [Cell]) -> Text {
+  claim result.char_list() == cells.map(cell => cell.char)
+
   var text = ""
   for cell in cells { text.push_char(cell.char) }
   text

@@ -1,4 +1,4 @@
-import test_tabs { open_blank_tab, open_tab, role, wait }
+import test_tabs { css, open_blank_tab, open_tab, role, wait }
 
 with test_tabs
 
@@ -52,6 +52,23 @@ test "a burst of typing, a switch and a hand-set mark are each undone in one ste
   tab.click("Redo")
   tab.click("Redo")
   expect tab.value("Text") == "\"a’ bc" and tab.is_disabled("Redo")
+}
+
+test "Undo and Redo bring hand-set marks back as hand-set, and so does a reload after them" {
+  tab = open_tab("/")
+  tab.type("Text", `😀 a - b "c" d`)
+  for step in ["Next mark", "Minus sign", "Next mark", "Straight double quote", "Clear", "Undo"] {
+    tab.click(step)
+  }
+
+  expect tab.value("Text") == "😀 a−b \"c” d"
+  for step in ["Undo", "Undo", "Redo"] { tab.click(step) }
+  expect tab.value("Text") == "😀 a−b “c” d"
+  tab.click("Redo")
+  tab.reload()
+  tab.click("French")
+  expect tab.value("Text") == "😀 a−b \"c\u{a0}» d"
+  expect tab.texts(css(".legend li")).last() == "2 set by hand"
 }
 
 test "a passage that's cut and pasted keeps its hand-set marks and its apostrophes" {

@@ -13,7 +13,42 @@ pub Note is Json
 pub data Snapshot { text: Text, style: Style = :american, notes: List<Note> = [] }
 pub Snapshot is Json
 
+// Undo, Redo and a reload all go through a snapshot.
+pub proof fn a_snapshot_keeps_hand_set_marks(draft: Draft) {
+  claim if snapshot_of(draft) returns snapshot {
+    if snapshot.restored() returns back {
+      back.style == draft.style
+        and back.source.size == draft.source.size
+        and every at, cell in draft.source {
+          if cell.hand is none or is_pending(cell) {
+            back.source[at].char == cell.char and back.source[at].hand is none
+          } else {
+            back.source[at] == cell
+          }
+        }
+    }
+  }
+}
+
+pub proof fn a_snapshot_reads_back_from_json(snapshot: Snapshot) {
+  claim json.decode<Snapshot>(json.encode(snapshot)) == snapshot
+}
+
+spec fn Note.describes(self, cell: Cell) -> Bool {
+  cell.hand == @hand and cell.replaced == @replaced and cell.is_answer == @is_answer
+}
+
 pub fn snapshot_of(draft: Draft) -> Snapshot {
+  claim result.style == draft.style
+  claim result.text.char_list() == draft.source.map(cell => cell.char)
+  claim every note in result.notes {
+    draft.source.get(note.at) is some(cell) and note.describes(cell) and not is_pending(cell)
+  }
+
+  claim every at, cell in draft.source {
+    cell.hand is none or is_pending(cell) or any note in result.notes { note.at == at }
+  }
+
   var notes = List<Note>()
   for at, cell in draft.source {
     if is_pending(cell) or (cell.hand is none and not cell.is_answer) { continue }
@@ -25,6 +60,12 @@ pub fn snapshot_of(draft: Draft) -> Snapshot {
 
 // Saved text can be edited by hand, so a note may point nowhere.
 pub fn Snapshot.restored(self) -> Draft {
+  claim result.style == @style and result.source.map(cell => cell.char) == @text.char_list()
+  claim every at, cell in result.source {
+    (any note in @notes { note.at == at and note.describes(cell) })
+      or (cell.hand is none and every note in @notes { note.at != at })
+  }
+
   var source = cells_of(@text)
   for note in @notes {
     if not (0 <= note.at < source.size) { continue }
