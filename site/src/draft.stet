@@ -3,11 +3,12 @@
 // A draft keeps the copy as it was typed or pasted, and shows its cleanup. An edit to what's shown
 // is traced back and made in the copy. So a mark is read afresh as the words round it change, and
 // switching styles loses nothing.
-import ./cells { Cell, cells_of, text_of }
+import ./cells { Cell, cells_of, finished, is_protected, text_of }
 import ./cleanup { Cleanup, clean }
 import ./marks { Mark }
 import ./reading { reading_of }
-import ./signs { Sign, is_settable }
+import ./setting { origins_are_tracked, positions_are_tracked }
+import ./signs { Sign }
 import ./styles { Style }
 import ./context { char_at, is_space }
 
@@ -18,6 +19,9 @@ pub type Draft {
 }
   claim @cleanup == clean(@source, @style)
   claim @cleanup.reading == reading_of(@source)
+  claim @cleanup.setting.tracks(@source)
+  claim @cleanup.setting.cells.map(finished).filter(is_protected)
+    == @source.map(finished).filter(is_protected)
 
 pub fn Draft.new(take source: List<Cell>, style: Style) -> Draft {
   cleanup = clean(source, style)
@@ -80,6 +84,9 @@ pub fn Draft.mark_beside(self, chosen: Mark?, caret: Int, step: Int) -> Mark? {
 
 // The source of a span of what's shown. A sign can't be split, so part of one stands for it all.
 pub fn Draft.source_span(self, shown: Span) -> Span {
+  require 0 <= shown.start <= shown.end <= @shown().size
+  claim @is_level(result.start, shown.start) and @is_level(result.end, shown.end)
+
   end = @source_at(@sign_end(shown.end))
   if shown.start < shown.end { return Span { start: @source_at(shown.start), end } }
 
@@ -89,19 +96,42 @@ pub fn Draft.source_span(self, shown: Span) -> Span {
   Span { start: at, end: at }
 }
 
+// Whether these two places have as many letters and hand-set marks before them.
+pub spec fn Draft.is_level(self, source_at: Int, shown_at: Int) -> Bool {
+  0 <= source_at <= @source.size
+    and 0 <= shown_at <= @shown().size
+    and @source[..source_at].count(is_protected) == @shown()[..shown_at].count(is_protected)
+}
+
 fn Draft.sign_end(self, shown_at: Int) -> Int {
-  if shown_at == 0 or not is_settable(char_at(@shown(), shown_at)) { return shown_at }
-  @shown_at(@cleanup.setting.origins[shown_at - 1] + 1)
+  proved require 0 <= shown_at <= @shown().size
+  claim shown_at <= result <= @shown().size
+  claim @shown()[..result].count(is_protected) == @shown()[..shown_at].count(is_protected)
+
+  (shown, origins) = (@shown(), @cleanup.setting.origins)
+  var end = shown_at
+  while 0 < end < shown.size and not is_protected(shown[end]) and origins[end] == origins[end - 1] {
+    end += 1
+  }
+
+  end
 }
 
 // Where a space before punctuation is hidden, the position is the one next to the word.
 fn Draft.source_at(self, shown_at: Int) -> Int {
+  proved require 0 <= shown_at <= @shown().size
+  claim @is_level(result, shown_at)
+
+  proof origins_are_tracked(@cleanup.setting, @source, shown_at)
   origin = @cleanup.setting.origins.get(shown_at) else @source.size
   hidden = @marks().first_where(mark => {
     mark.role is :thin_gap | :colon_gap and mark.end == origin and @shown_at(mark.start) == shown_at
   })
 
-  hidden?.start else origin
+  start = hidden?.start else return origin
+  if not (0 <= start <= @source.size) { panic("a mark is outside its text") }
+  proof positions_are_tracked(@cleanup.setting, @source, start)
+  start
 }
 
 pub fn Draft.spliced(self, span: Span, cells: [Cell]) -> Draft {
@@ -111,6 +141,14 @@ pub fn Draft.spliced(self, span: Span, cells: [Cell]) -> Draft {
 }
 
 pub fn Draft.set_by_hand(self, mark: Mark, sign: Sign) -> Draft {
+  require mark.start <= mark.end
+  claim result.source.get(mark.start)?.hand == sign
+  claim every at, char in sign.text.char_list() {
+    result.source.get(mark.start + at) is some(cell) and cell.char == char and cell.hand == sign
+  }
+
+  claim @keeps_around(mark, sign == :no_space, result)
+
   (span, typed, next) = @take_apart(mark, sign == :no_space)
   var chosen = cells_of(sign.text, hand: sign) + next
   chosen[0].hand = sign
@@ -120,8 +158,21 @@ pub fn Draft.set_by_hand(self, mark: Mark, sign: Sign) -> Draft {
 
 // Gives a mark that was set by hand back to the cleanup.
 pub fn Draft.released(self, mark: Mark) -> Draft {
+  require mark.start <= mark.end
+  claim @keeps_around(mark, false, result)
+
   (span, typed, next) = @take_apart(mark, false)
   @spliced(span, cells_of(typed) + next)
+}
+
+// Whether the copy on each side of a mark is unchanged, but for a cell that records "no space."
+spec fn Draft.keeps_around(self, mark: Mark, needs_next: Bool, after: Draft) -> Bool {
+  end = if needs_next or mark.role == :by_hand(:no_space) { mark.end + 1 } else { mark.end }
+  moved = end + after.source.size - @source.size
+  0 <= mark.start <= end <= @source.size
+    and mark.start <= moved
+    and after.source[..mark.start] == @source[..mark.start]
+    and after.source[moved..] == @source[end..]
 }
 
 pub fn Draft.as_shown(self, mark: Mark) -> Text {

@@ -150,3 +150,12 @@ pub proof fn positions_are_tracked(setting: Setting, source: [Cell], origin: Int
   claim setting.cells[..setting.position_of(origin)].count(is_protected)
     == source[..origin].count(is_protected)
 }
+
+// So is one that's traced back.
+pub proof fn origins_are_tracked(setting: Setting, source: [Cell], at: Int) {
+  require setting.tracks(source) and 0 <= at <= setting.cells.size
+
+  origin = setting.origins.get(at) else source.size
+  claim 0 <= origin <= source.size
+  claim setting.cells[..at].count(is_protected) == source[..origin].count(is_protected)
+}

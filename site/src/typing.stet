@@ -1,7 +1,11 @@
 // Turns what happens in a text field into edits of a draft.
-import ./cells { Cell, cells_of, text_of }
+import ./cells { Cell, cells_of, is_protected, text_of }
 import ./context { char_at, is_space }
 import ./draft { Draft, Span }
+import ./keeping {
+  at_rest, is_replaced, lasting, lasting_joins, level_cuts_agree, level_spans_agree,
+  the_cleanup_keeps_what_lasts,
+}
 import ./leans { family_of }
 import ./marks { Mark }
 import ./signs { Sign }
@@ -27,11 +31,21 @@ pub fn change_between(before: Str, selected: Span, after: Str, caret: Int) -> Ch
 
 // One proper mark alone was typed on purpose, so it counts as set by hand.
 pub fn type_in(draft: Draft, change: Change) -> Edited {
+  claim if typed_sign(change.text) is none {
+    is_replaced(draft, change.span, cells_of(change.text), result.draft)
+  } else {
+    any sign: Sign {
+      sign != :pending_space
+        and is_replaced(draft, change.span, cells_of(change.text, hand: sign), result.draft)
+    }
+  }
+
   var added = cells_of(change.text)
   if added.size == 1 {
     added[0].is_answer = answers(draft, change.span.start, added[0].char)
   }
 
+  prove added.map(at_rest) == cells_of(change.text).map(at_rest)
   freely = put(draft, change.span, added)
   sign = typed_sign(change.text) else return freely
   closes = freely.draft.marks().any(mark => {
@@ -39,6 +53,7 @@ pub fn type_in(draft: Draft, change: Change) -> Edited {
   })
 
   added[0].hand = if sign == :apostrophe and closes { :close_single } else { sign }
+  prove added.map(at_rest) == cells_of(change.text, hand: added[0].hand).map(at_rest)
   put(draft, change.span, added)
 }
 
@@ -54,6 +69,8 @@ fn answers(draft: Draft, caret: Int, char: Char) -> Bool {
 }
 
 fn typed_sign(text: Str) -> Sign? {
+  claim if result is some(sign) { sign != :pending_space and text.char_list().size == 1 }
+
   match text {
     "«" => :open_angle
     "»" => :close_angle
@@ -68,7 +85,10 @@ fn typed_sign(text: Str) -> Sign? {
 pub data Clip { text: Text, source: List<Cell> }
 
 pub fn clip_of(draft: Draft, shown: Span) -> Clip {
+  claim lasting(result.source) == lasting(draft.shown()[shown.start..shown.end])
+
   span = draft.source_span(shown)
+  proof level_spans_agree(draft, span, shown)
   Clip {
     text: text_of(draft.shown()[shown.start..shown.end]),
     source: draft.source[span.start..span.end],
@@ -82,19 +102,31 @@ pub fn Clip.is_pasted_as(self, text: Str) -> Bool {
 
 // Puts cells in place of a span of what's shown.
 pub fn put(draft: Draft, shown: Span, cells: [Cell]) -> Edited {
+  claim is_replaced(draft, shown, cells, result.draft)
+
   span = draft.source_span(shown)
+  proof level_cuts_agree(draft, span.start, shown.start)
+  proof level_cuts_agree(draft, span.end, shown.end)
+  proof lasting_joins(draft.source[..span.start], cells, draft.source[span.end..])
   caret = span.start + cells.size
   source = without_pending(draft.source[..span.start] + cells + draft.source[span.end..])
   edited = with_pending(Draft(source, draft.style), caret)
+  proof the_cleanup_keeps_what_lasts(edited)
   Edited { caret: edited.shown_at(caret), draft: edited }
 }
 
 // Someone who adds a word before a closing quote types a space first, and the quote would swallow
 // that. So a space beside the caret is held for as long as the caret stays there.
 fn with_pending(take draft: Draft, caret: Int) -> Draft {
+  claim lasting(result.source) == lasting((old draft).source)
+
   for mark in draft.marks() {
     if space_to_hold(draft.source, mark, caret) is some(at) {
-      return draft.spliced(Span { start: at, end: at + 1 }, cells_of(" ", hand: :pending_space))
+      held = [Cell { char: ' ', hand: :pending_space }]
+      proof lasting_joins(draft.source[..at], held, draft.source[at + 1..])
+      proof lasting_joins(draft.source[..at], [draft.source[at]], draft.source[at + 1..])
+      prove draft.source == draft.source[..at] + [draft.source[at]] + draft.source[at + 1..]
+      return draft.spliced(Span { start: at, end: at + 1 }, held)
     }
   }
 
@@ -103,16 +135,22 @@ fn with_pending(take draft: Draft, caret: Int) -> Draft {
 
 // The space that the mark has taken in, on the side of the caret that's away from the mark.
 fn space_to_hold(source: [Cell], mark: Mark, caret: Int) -> Int? {
+  claim if result is some(at) { 0 <= at < source.size and not is_protected(source[at]) }
+
   if not (mark.start <= caret <= mark.end) or mark.role is :tie(_) | :by_hand(_) { return none }
   if mark.start < caret and are_spaces(source[mark.start..caret]) { return caret - 1 }
   if mark.start < caret < mark.end and are_spaces(source[caret..mark.end]) { caret } else { none }
 }
 
-fn are_spaces(cells: [Cell]) -> Bool { cells.all(cell => is_space(cell.char)) }
+fn are_spaces(cells: [Cell]) -> Bool {
+  cells.all(cell => is_space(cell.char) and cell.hand is none)
+}
 
 pub fn is_pending(cell: Cell) -> Bool { cell.hand == :pending_space }
 
 pub fn without_pending(take cells: List<Cell>) -> List<Cell> {
+  claim result.map(at_rest) == (old cells).map(at_rest)
+
   for edit cell in cells {
     if is_pending(cell) { cell.hand = none }
   }
