@@ -42,13 +42,15 @@ var clip: Clip? = none
 
 // The field now holds `typed`, and has its caret after this many characters.
 pub fn take_input(typed: Str, caret: Int, is_paste: Bool) {
-  if typed == @text { return }
   change = change_between(@text, @selected, typed, caret)
+
+  // A clip may look just like what it replaces, and still have other marks set by hand.
   if is_paste and @clip is some(clip) and clip.is_pasted_as(change.text) {
     show(put(@current, change.span, clip.source))
     return
   }
 
+  if typed == @text { return }
   is_key = change.text.char_count() + change.span.end - change.span.start == 1
   show(type_in(@current, change), is_key: is_key)
 }

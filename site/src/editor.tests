@@ -86,6 +86,21 @@ test "a passage that's cut and pasted keeps its hand-set marks and its apostroph
   expect tab.value("Text") == "7-11 “the boys’ toys” x"
 }
 
+test "a hand-set mark that's pasted over its likeness is still hand-set" {
+  tab = open_tab("/")
+  tab.type("Text", "a--b")
+  tab.click("Next mark")
+  tab.click(role(:button, "Em dash"))
+  tab.press_in("Text", "ctrl+a")
+  tab.fire_event("Text", "cut")
+  tab.press("backspace")
+  tab.type("Text", "a--b")
+  tab.press_in("Text", "ctrl+a")
+  tab.paste("Text", "a—b")
+  tab.click("British")
+  expect tab.value("Text") == "a—b"
+}
+
 test "finished text that's pasted into a new page doesn't change" {
   (first, second) = (open_tab("/"), open_tab("/", browser: "other"))
   for style in ["British", "French", "American"] {
