@@ -80,7 +80,7 @@ That no more is left than this, and that it's rare, are only tested. Of 6,000 ju
 - A hyphen between a whole number and a fraction less than one, as in `1-1/2`, stays a hyphen. `1/2-3/4` and `12/24-12/26` are ranges.
 - Commas and periods are never moved across a closing quote, since that depends on the sense.
 - A quotation runs on if the next paragraph repeats its opening mark, or a later one closes it. Otherwise it's reported as open, and doesn't affect what follows. A line that begins in lower case isn't a new paragraph.
-- A quotation is **wrapped** if none of its lines ends with a sentence. One that begins a line after a finished sentence may be a headline, so it also needs that line to stop midphrase, at a comma or a word such as “of,” or the next to begin with a figure.
+- A quotation is **wrapped** if none of its lines ends with a sentence, and it closes within 1,000 characters. One that begins a line after a finished sentence may be a headline, so it also needs that line to stop midphrase, at a comma or a word such as “of,” or the next to begin with a figure.
 - A wrapped quotation can end after a figure, unless that reads as a length, or after an s if the line stops midphrase. That's listed as a guess, unless it's a figure and the line stops midphrase. So `He said, "Wait⏎Bring two 9" pans` is closed, and listed, as a guess.
 - A wrapped quotation runs on past a possessive or a length, to a later mark that looks like neither and isn't before a name. That's listed as a guess, and so is a near miss. `Tickets for 'Cats'⏎The stage is 12' across` is misread that way, as it would be on one line.
 - Wrapped or not, a single quotation runs on past what may be a possessive, round an inner quotation and up to the same mark in a later paragraph, if two of these hold: the marks are curled, the later one doesn't look like an apostrophe, and no line between them ends with a sentence. It's listed as a guess unless all three do. A mark between two words, as in `lil’ Al`, isn't taken for that later one. An inner quotation needs the last two, and is always listed.

@@ -370,6 +370,12 @@ test "a quotation that's left open isn't closed by a later length or possessive"
     == "“[left_open]Bake Sale\nThe girls’ team won."
 }
 
+test "nor by a figure at the far end of a long list" {
+  list = "Ann Lee\n".repeat(130)
+  expect proofed("He said \"Wait\n{list}In 1985\"")
+    == "He said “[left_open]Wait\n{list}In 1985\u{2033}"
+}
+
 test "a wrapped quotation runs on past a possessive or a length, and that's listed" {
   gap = each("\n", "\n\n")
   (open, close) = each(("'", "'"), ("‘", "’"))

@@ -43,6 +43,14 @@ fn looks_like_closer(cells: [Cell], at: Int) -> Bool {
     or is_before_name(cells, at))
 }
 
+// This many characters, with no line that ends a sentence, are a list and not an e-mail's sentence.
+// Without a limit, each line of that list would look along all the rest.
+const reach = 1000
+
+fn within_reach(ahead: [Quote], from: Int) -> [Quote] {
+  ahead[..ahead.partition_point(quote => quote.at <= from + reach)]
+}
+
 // The best mark to close a quotation, among the quotes ahead that come after the first `skipped`.
 fn best_closer(cells: [Cell], opening: Quote, ahead: [Quote], skipped: Int) -> Int? {
   last = try outlook(ahead, opening.family).last_closer
@@ -65,7 +73,7 @@ fn best_closer(cells: [Cell], opening: Quote, ahead: [Quote], skipped: Int) -> I
 // may be a measure or a possessive will do to close it. This gives its place, and if it's a guess.
 pub fn closer_of_open(cells: [Cell], opening: Quote, end: Int, ahead: [Quote]) -> (Int, Bool)? {
   last_word_end = run_start(cells, end, char => not is_alphanumeric(char) and char != '\n')
-  closer = try best_closer(cells, opening, ahead, 0)
+  closer = try best_closer(cells, opening, within_reach(ahead, end), 0)
   if not is_wrapped(cells, last_word_end, closer) { return none }
   if looks_like_length(cells, closer) or may_be_headline(cells, opening, end) { return none }
   hints = [stops_midphrase(cells, end), looks_like_closer(cells, closer)]
@@ -85,7 +93,7 @@ pub fn rival_in_later(
     return :missing
   }
 
-  rival = best_closer(cells, opening, ahead, skipped) else return :missing
+  rival = best_closer(cells, opening, within_reach(ahead, quote.at), skipped) else return :missing
   if cells[rival].char != cells[quote.at].char { return :missing }
   fits = looks_like_closer(cells, rival)
 
