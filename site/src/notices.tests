@@ -148,7 +148,15 @@ const links: List<Text> = [
   " ", "-", " - ", "--", " -- ", " – ", "– ", "—", "...", "? ", " : ", "\n",
 ]
 
-const last_marks: List<Text> = ["", ".", "?", "-", " -", "--", " –", "—", "..."]
+const last_marks: List<Text> = [
+  "", ".", "?", "-", " -", "--", " –", "—", "...", " - ", "- ", " ... ",
+]
+
+test "a speech may end in a spaced dash" {
+  speech = `"I was going to - " she said.`
+  expect proofed(speech) == "“I was going to—” she said."
+  expect proofed(speech, style: :french) == "«~I was going to—~» she said."
+}
 
 // The cleanup leaves a passage in which it would miswrite one, so this looks for such passages.
 test "everyday dashes, primes and spaces never leave a passage unset" {

@@ -20,16 +20,25 @@ pub fn reading_of(cells: [Cell]) -> Reading {
         - result.marks.count(mark => mark.role is :closing(_))
   }
 
-  prose = disguised(cells)
+  var prose = disguised(cells)
   nesting = read_quotes(prose)
+  close_up(edit prose, nesting.marks)
   found = nesting.marks
     + read_dashes(prose)
     + read_spaces(prose)
     + read_plain(prose)
     + read_by_hand(cells)
   reading = Reading { marks: in_order(found), quotations: nesting.quotations }
-  proof the_rest_are_open(reading.marks, reading.quotations, prose)
+  proof the_rest_are_open(reading.marks, reading.quotations, disguised(cells))
   reading
+}
+
+// The space of "But I- " will be gone, so the other readers see more of the closing mark there.
+fn close_up(edit prose: List<Cell>, marks: [Mark]) {
+  for mark in marks {
+    if mark.role is not :closing(_) { continue }
+    for at in mark.start..mark.end - 1 { prose[at].char = prose[mark.end - 1].char }
+  }
 }
 
 // The last mark that starts at or before a position, or else the first. A rereading can find a

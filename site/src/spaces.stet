@@ -83,7 +83,7 @@ fn gap_before(cells: [Cell], at: Int) -> Mark? {
     return none
   }
 
-  if char == '%' and not before.is_digit() { return none }
+  if before == '„' or (char == '%' and not before.is_digit()) { return none }
   if side_after(cells, at) == :word or is_smiley_or_ratio(cells, start, at) { return none }
   Mark { start, end: at, role: if char == ':' { :colon_gap } else { :thin_gap } }
 }
