@@ -56,7 +56,6 @@ proof fn cut_protected(cells: [Cell], at: Int) {
   claim cells[..at].map(finished).filter(is_protected) == whole[..count]
   claim cells[at..].map(finished).filter(is_protected) == whole[count..]
 
-  finishing_keeps_protected(cells[..at])
   prove cells.map(finished) == cells[..at].map(finished) + cells[at..].map(finished)
 }
 

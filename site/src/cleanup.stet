@@ -4,7 +4,7 @@
 // mark look alike. So it might be read another way, and change, if it were cleaned again. To rule
 // that out, the cleanup rereads its own work until nothing changes, which is usually at once. A
 // passage where that turns a mark into something else is left as it came, and the rest is set.
-import ./cells { Cell, are_finished, cuts_alike, finished, finishing_keeps_protected, is_protected }
+import ./cells { Cell, are_finished, finished, finishing_keeps_protected, is_protected }
 import ./checking { is_miswritten, is_paired_quote, is_reshaped_dash }
 import ./context { char_at }
 import ./marks { Mark }
@@ -108,10 +108,7 @@ pub proof fn each_place_lands_between_the_same_letters(cells: [Cell], style: Sty
       == cells[..at].map(finished).filter(is_protected)
   }
 
-  if clean(cells, style) returns cleanup {
-    positions_are_tracked(cleanup.setting, cells, at)
-    cuts_alike(cleanup.setting.cells, cleanup.setting.position_of(at), cells, at)
-  }
+  if clean(cells, style) returns cleanup { positions_are_tracked(cleanup.setting, cells, at) }
 }
 
 // Each mark is written once, with no rereading and no check.
@@ -189,8 +186,6 @@ fn set_apart(cells: [Cell], style: Style) -> Cleanup {
   var latest = set_around(cells, style, [])
   for _ in 0..max_rounds {
     invariant latest.reading == reading_of(cells) and latest.is_sound(cells, style)
-    invariant if is_straightforward(cells, style) { latest.is_plainly_set(cells, style) }
-    invariant if around_slips(cells, style) is some(rest) and stays(rest, style) { latest == rest }
 
     if latest.unset.is_empty() or latest.is_withheld { break }
     openers = latest.openers_of(cells, latest.unset)

@@ -7,7 +7,7 @@ import ./cells { Cell, cells_of, finished, is_protected, text_of }
 import ./cleanup { Cleanup, clean }
 import ./marks { Mark }
 import ./reading { reading_of }
-import ./setting { origins_are_tracked, positions_are_tracked }
+import ./setting { positions_are_tracked }
 import ./signs { Sign }
 import ./styles { Style }
 import ./context { char_at, is_space }
@@ -122,7 +122,6 @@ fn Draft.source_at(self, shown_at: Int) -> Int {
   proved require 0 <= shown_at <= @shown().size
   claim @is_level(result, shown_at)
 
-  proof origins_are_tracked(@cleanup.setting, @source, shown_at)
   origin = @cleanup.setting.origins.get(shown_at) else @source.size
   hidden = @marks().first_where(mark => {
     mark.role is :thin_gap | :colon_gap and mark.end == origin and @shown_at(mark.start) == shown_at

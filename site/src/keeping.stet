@@ -26,8 +26,9 @@ proof fn only_protected_cells_last(cells: [Cell]) {
 pub proof fn the_cleanup_keeps_what_lasts(draft: Draft) {
   claim lasting(draft.shown()) == lasting(draft.source)
 
-  only_protected_cells_last(draft.shown())
+  // The two have the same protected cells, and what lasts depends on no others.
   only_protected_cells_last(draft.source)
+  only_protected_cells_last(draft.shown())
 }
 
 pub proof fn level_cuts_agree(draft: Draft, source_at: Int, shown_at: Int) {
@@ -36,6 +37,8 @@ pub proof fn level_cuts_agree(draft: Draft, source_at: Int, shown_at: Int) {
   claim lasting(draft.source[source_at..]) == lasting(draft.shown()[shown_at..])
 
   cuts_alike(draft.source, source_at, draft.shown(), shown_at)
+
+  // That matches the protected cells on each side, so this is needed for all four parts.
   only_protected_cells_last(draft.source[..source_at])
   only_protected_cells_last(draft.source[source_at..])
   only_protected_cells_last(draft.shown()[..shown_at])
@@ -59,8 +62,6 @@ pub proof fn level_spans_agree(draft: Draft, source: Span, shown: Span) {
 proof fn lasting_splits(cells: [Cell], start: Int, end: Int) {
   require 0 <= start <= end <= cells.size
   claim lasting(cells[..end]) == lasting(cells[..start]) + lasting(cells[start..end])
-
-  prove cells[..end] == cells[..start] + cells[start..end]
 }
 
 pub proof fn lasting_joins(head: [Cell], middle: [Cell], tail: [Cell]) {

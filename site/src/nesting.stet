@@ -43,12 +43,6 @@ pub proof fn the_rest_are_open(marks: [Mark], quotations: [Quotation], cells: [C
       == marks.count(mark => mark.role is :opening(_))
         - marks.count(mark => mark.role is :closing(_))
   }
-
-  if cells.all(cell => cell.hand is none) {
-    prove quotations.count(one => is_free(cells, one.start)) == quotations.size
-    prove quotations.count(one => one.is_closed and is_free(cells, one.end - 1))
-      == quotations.count(one => one.is_closed)
-  }
 }
 
 // The marks are accounted for, while some quotations are still open.

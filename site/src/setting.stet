@@ -45,9 +45,11 @@ pub fn set_marks(cells: [Cell], marks: [Mark], style: Style) -> Setting {
     if cells[mark.start..mark.end].any(is_protected) or sign.any(is_protected) { continue }
 
     setting.keep(cells, done, mark.start)
+    prove setting.cells.filter(is_protected) == cells[..mark.start].filter(is_protected)
     setting.write(cells, sign, mark.start)
     prove cells[mark.start..mark.end].count(is_protected) == 0 and sign.count(is_protected) == 0
     prove cells[..mark.end] == cells[..mark.start] + cells[mark.start..mark.end]
+    prove cells[mark.start..mark.end].filter(is_protected) == [] and sign.filter(is_protected) == []
     done = mark.end
   }
 
@@ -81,15 +83,8 @@ fn Setting.write(edit self, cells: [Cell], sign: [Cell], origin: Int) {
   claim @has_reached(cells, origin)
   claim @cells == old @cells + sign
 
-  spec before = self
   @cells.extend(sign)
   @origins.grow_by(sign.size, origin)
-  prove every at in 0..before.cells.size { @cells[..at] == before.cells[..at] }
-  prove every at in before.cells.size..@cells.size {
-    @cells[..at].count(is_protected) == before.cells.count(is_protected)
-  } by {
-    prove @cells[..at] == before.cells + sign[..at - before.cells.size]
-  }
 }
 
 spec fn Setting.has_reached(self, source: [Cell], done: Int) -> Bool {
@@ -118,13 +113,7 @@ pub proof fn tracking_ignores_finishing(setting: Setting, source: [Cell], other:
   require setting.tracks(source) and source.map(finished) == other.map(finished)
   claim setting.tracks(other)
 
-  prove every at in 0..source.size { is_protected(source[at]) == is_protected(other[at]) } by {
-    prove source.map(finished)[at] == other.map(finished)[at]
-  }
-
-  prove every end in 0..=source.size {
-    source[..end].count(is_protected) == other[..end].count(is_protected)
-  }
+  prove every at in 0..source.size { is_protected(source[at]) == is_protected(other[at]) }
 }
 
 // Where the cell that was at `origin` is now. If it has gone, that's where the next one is.
@@ -149,13 +138,4 @@ pub proof fn positions_are_tracked(setting: Setting, source: [Cell], origin: Int
   require setting.tracks(source) and 0 <= origin <= source.size
   claim setting.cells[..setting.position_of(origin)].count(is_protected)
     == source[..origin].count(is_protected)
-}
-
-// So is one that's traced back.
-pub proof fn origins_are_tracked(setting: Setting, source: [Cell], at: Int) {
-  require setting.tracks(source) and 0 <= at <= setting.cells.size
-
-  origin = setting.origins.get(at) else source.size
-  claim 0 <= origin <= source.size
-  claim setting.cells[..at].count(is_protected) == source[..origin].count(is_protected)
 }
