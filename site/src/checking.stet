@@ -36,6 +36,14 @@ pub fn is_reshaped_dash(
   mark: Mark,
   style: Style,
 ) -> Bool {
+  claim if result {
+    mark.role == :broken_off
+      or (mark.role is :hyphen | :range | :minus | :pause | :lead_in
+        and any before in reading.marks {
+          before.end == mark.start and before.role is :opening(_) | :resuming(_)
+        })
+  }
+
   shown = setting.cells
   at = run_end(shown, setting.position_of(run_start(cells, mark.start, is_space)), is_space)
   end = setting.position_of(mark.end)

@@ -41,9 +41,8 @@ pub fn queries_of(draft: Draft) -> List<Query> {
     any query in result { query.is_about_unset() and query.mark == passage.trouble }
   }
 
-  (
-    queries_of_open(draft.cleanup.reading) + queries_of_marks(draft) + queries_of_unset(draft)
-  ).sorted_by(query => query.mark.start)
+  found = queries_of_open(draft.cleanup.reading) + queries_of_marks(draft) + queries_of_unset(draft)
+  found.sorted_by(query => query.mark.start)
 }
 
 const max_listed = 50
