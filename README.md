@@ -47,29 +47,45 @@ A date and then a time, such as `March 3 - 7 p.m.`, is a pause. A spaced hyphen 
 
 ## The rules
 
-The proofs are about `clean`, in site/src/cleanup.stet, for every text on which it returns. It's also proved that a draft always holds the cleanup of its copy. That the cleanup never panics is only tested.
+The proofs are about `clean`, in site/src/cleanup.stet, and the edits and queries of a draft, for every text on which they return. It's also proved that a draft always holds the cleanup of its copy. That they never panic, that the page's handlers call them, and what the page draws are only tested.
 
-1. **Letters and digits are never changed.** Proved: the cleanup adds, removes and reorders none. That goes for every character but quotes, primes, dashes, dots and spaces.
+1. **Letters and digits are never changed.** Proved: the cleanup adds, removes and reorders none. That goes for every character but quotes, primes, dashes, dots and spaces. An edit changes only those that it replaces.
 2. **Running the cleanup twice gives the same text as running it once.** Proved, because it's checked on every call: the cleanup rereads its own work until nothing changes, and if it left a passage unset, runs again to compare.
-3. **Apostrophes stay apostrophes when styles switch.** Proved: a switch changes neither the copy nor what any mark is taken to mean. That each apostrophe then comes out as ’ is checked on every call. Finding the apostrophes, and tracking where each one lands, are only tested.
-4. **A mark that's set by hand is never overridden.** Proved: the cleanup keeps each one, in its place among the letters, in every style. That typing, cutting and pasting, Undo and a reload keep them is only tested.
-5. **A mark that's taken to open or close a quotation comes out as that style's quotation mark,** unless it's set by hand. Proved, because it's checked on every call. That leaves out a quotation that's never closed, and those inside it, where it can clash with rule 2: a British ‘80s with no partner reads back as ’80s. The page lists such a quotation, and sets the rest. Each style's choice of marks, tracking where each mark lands, and that the other kinds of mark come out as what the page calls them, are only tested.
-6. **A passage that's left unset is exactly as it came, and is listed.** Proved: the first because it's checked on every call, and the second as far as the list of queries. Tracking where the passage lands, and that the page draws its entry, are only tested.
+3. **Apostrophes stay apostrophes when styles switch.** Proved: a switch changes neither the copy nor what any mark is taken to mean. That each apostrophe then comes out as ’ is checked on every call. Finding the apostrophes is only tested.
+4. **A mark that's set by hand is never overridden.** Proved:
+   - The cleanup keeps each one, in its place among the letters, in every style.
+   - Typing, deleting and pasting keep each one outside the span that's replaced. What's cut or copied holds just those in its span, and pasting that puts them back.
+   - Setting one mark by hand, or giving it back, leaves the copy on each side alone.
+   - The snapshot that Undo and a reload use keeps them all, and reads back from JSON.
 
-Rules 1, 2 and 4 hold for the whole text, even when part of it is unset. What rules 3 and 5 say of how a mark comes out holds outside the unset passages.
+   Working out the span from the field's new text, recognizing a paste as what was cut, the history and the browser's storage are only tested.
+5. **A mark that's taken to open or close a quotation comes out as that style's quotation mark,** unless it's set by hand. Proved, because it's checked on every call. That leaves out a quotation that's never closed, and those inside it, where it can clash with rule 2: a British ‘80s with no partner reads back as ’80s. The page lists such a quotation, by rule 7, and sets the rest. It also leaves out a stray, whose listing is only tested.
+6. **A passage that's left unset is exactly as it came, and is listed.** Proved: the first because it's checked on every call, and the second as far as the list of queries.
+7. **Every quotation that's left open is pointed to.** Proved, as far as the list of queries: each has an entry at its opening mark, however many come first, and there are no other such entries. In a text with nothing set by hand, there are just as many as there are more opening marks than closing ones. Which marks open and close, and which pair up, are only tested.
+8. **A prime, dash, ellipsis or space comes out as what it was read to be,** even while another passage is unset. Proved, because it's checked on every call. A dash that breaks off may have other spaces round it, as in `so– yes`, and a dash directly after an opening mark may become another kind. No claim stops a rereading from setting a mark that the first reading passed over.
+9. **Copy isn't left unset without cause.** Proved:
+   - If simply writing each mark passes the checks of rules 2, 3, 5 and 8, that's the result, and nothing is unset.
+   - If it's enough to leave the passages that fail even by themselves, and a second cleanup would leave its own such passages and change nothing, just those are left. That leaves out a text in which no mark needs changing.
+   - Short of the whole text, an unset passage crosses a paragraph's end only inside a quotation.
 
-Everything else is only tested, including whether a mark is read *rightly*. The tests have examples, generated stories whose right punctuation is known in each style, generated notices in which each mark has to come out as it was read, speeches with their lines broken at random, newsletters with several slips, random editing sessions, and the page itself in Chromium.
+   The first two use the cleanup's own checks, so that ordinary copy passes those is only tested. So is how much is left when one slip upsets another paragraph.
+
+Rules 1, 2, 4 and 7 hold for the whole text, even when part of it is unset. What rules 3, 5 and 8 say of how a mark comes out holds outside the unset passages.
+
+Rules 3, 5, 6 and 8 look a mark up by where it lands. It's proved that places keep their order, and that each lands between the same letters, digits and hand-set marks. Where one mark ends and the next begins, in a row of marks, is only tested. Each style's choice of characters is proved to be as “The styles” gives it.
+
+Everything else is only tested, including whether a mark is read *rightly*. The tests have examples, generated stories whose right punctuation is known in each style, generated notices and speeches that mustn't be left unset, speeches and titles with their lines broken at random, newsletters with several slips, random editing sessions, and the page itself in Chromium.
 
 ## What's left unset
 
-Some quotes would read another way once they were set, and so break rule 2, 3 or 5. That's usually a mark that's missing, as in the American `I loved 'Apollo 13' a lot," she said.` A few correct British texts do it too, such as `"Keb' Mo' 2" long ago`, or a quotation that begins `"80s` and runs on into another paragraph.
+Some quotes would read another way once they were set, and so break rule 2, 3 or 5. That's usually a mark that's missing, as in the American `I loved 'Apollo 13' a lot," she said.` A few correct British texts do it too, such as `"Keb' Mo' 2" long ago`, or a quotation that begins `"80s` and runs on into another paragraph. Rarely, another mark would break rule 8, as the first hyphen of `10%-12-5` would, and the entry then says to set that one by hand.
 
 **Only that passage is left as it came:** the paragraphs that the quotation, and any quotation round it, stand in. It has an entry of its own under “Worth a look.” All the other paragraphs are set, and so is that passage once it's mended, which for correct copy means setting its quotes by hand.
 
 - A quotation that's never closed is left too, as a passage of its own, if the style's mark would pair it with a later stray or apostrophe and change that one's paragraph. The paragraphs between them are set.
 - If a second cleanup still wouldn't leave the same text, the last resort is to leave all of it, and the entry says that nothing is set.
 
-That no more is left than this, and that it's rare, are only tested. Of 6,000 jumbles of punctuation, at most 42 may be left by themselves, and at most 2 may unset the ordinary paragraphs round them, for all causes together.
+Rule 9 says how much of this is proved. That it's rare is only tested. Of 6,000 jumbles of punctuation, at most 42 may be left by themselves, and at most 2 may unset the ordinary paragraphs round them, for all causes together.
 
 ## What was decided
 
@@ -78,6 +94,7 @@ That no more is left than this, and that it's rare, are only tested. Of 6,000 ju
 - Where a single quotation could end either after a figure or after a word, **it ends after the figure,** and the guess is listed, as in `‘Parents’ Night 2027’`. So a real foot mark can be taken for a closing quote, as in `The ‘Osprey’ measures 12’`, until you set it by hand. The copy only settles it for feet if two of these hold: the mark is straight, it reads as a length (`a 12' boat`, `12' long`), and the word doesn't look possessive or clipped.
 - A pasted en dash with an ordinary space on each side is read, and queried, as a spaced hyphen is. One after an unbreakable space is a pause.
 - A hyphen between a whole number and a fraction less than one, as in `1-1/2`, stays a hyphen. `1/2-3/4` and `12/24-12/26` are ranges.
+- A hyphen just before a closing quote of any kind is a dash that breaks off, as in `'But I-'`, unless one word is quoted alone, as in `"un-"`.
 - Commas and periods are never moved across a closing quote, since that depends on the sense.
 - A quotation runs on if the next paragraph repeats its opening mark, or a later one closes it. Otherwise it's reported as open, and doesn't affect what follows. A line that begins in lower case isn't a new paragraph.
 - A quotation is **wrapped** if none of its lines ends with a sentence, and it closes within 1,000 characters. One that begins a line after a finished sentence may be a headline, so it also needs that line to stop midphrase, at a comma or a word such as “of,” or the next to begin with a figure.
@@ -94,9 +111,9 @@ That no more is left than this, and that it's rare, are only tested. Of 6,000 ju
 
 It's in site/src. Only the last group has vars or views.
 
-- **Reading** says what each mark means, and knows no style: `reading`, with `leans`, `quotes`, `nesting`, `dashes`, `numbers`, `listings`, `spaces`, `verbatim` and `context`.
-- **Setting** writes those marks, and has the proofs: `cleanup`, `passages`, `setting`, `styles`, `signs`, `marks` and `cells`.
-- **Editing** keeps the copy as it was typed, and traces edits back to it: `draft`, `typing` and `snapshot`. `queries`, `galley` and `explaining` work out what to show.
+- **Reading** says what each mark means, and knows no style: `reading`, with `leans`, `quotes`, `nesting`, `wrapping`, `dashes`, `numbers`, `listings`, `spaces`, `verbatim` and `context`.
+- **Setting** writes those marks, and checks them: `cleanup`, `checking`, `passages`, `setting`, `styles`, `signs`, `marks` and `cells`.
+- **Editing** keeps the copy as it was typed, and traces edits back to it: `draft`, `typing` and `snapshot`, with what they have to keep in `keeping`. `queries`, `galley` and `explaining` work out what to show.
 - **The page** has its state in `editor`, and its views in `app`, `toolbar`, `sheet`, `inspector`, `query_list` and `legend`.
 
 Of Stet's parts it uses the look, icons, menus, toasts, tooltips, `uploads.FileButton`, `shortcuts.keys_of` and extra/undo. It leaves out these:
