@@ -228,6 +228,14 @@ fn set_around(cells: [Cell], style: Style, take unset: List<Passage>) -> Cleanup
     }
 
     miswritten = tried.miswritten(cells, style)
+
+    // Without this step, the proof needs the long search.
+    prove if unset.is_empty() and is_straightforward(cells, style) {
+      every mark in miswritten {
+        is_miswritten(cells, reading, plainly_set(cells, style).setting, mark, style)
+      }
+    }
+
     if miswritten.is_empty() and tried.keeps_unset(cells) { return tried }
     troubled = passages_of(cells, reading.quotations, miswritten)
     unset = merged(unset, tried.culprits(cells, troubled, style))
