@@ -1,24 +1,8 @@
 // Everyday copy, from the paste to what's shown and listed. An unbreakable space is written as ~.
 import random
-import ./cells { cells_of }
-import ./draft { Draft }
+import ./proofing { pasted, proofed }
 import ./queries { queries_of }
 import ./styles { Style }
-
-fn pasted(text: Str, style: Style) -> Draft { Draft(cells_of(text.replace("~", "\u{a0}")), style) }
-
-// The text that's shown, with the concern of each query after its mark, as in "3–[guess]5".
-fn proofed(text: Str, style: Style = :american) -> Text {
-  draft = pasted(text, style)
-  expect pasted(draft.text(), style).text() == draft.text()
-
-  var shown = draft.shown().map(cell => "{cell.char}")
-  for query in queries_of(draft) {
-    shown[draft.shown_span(query.mark).end - 1].add("[{query.concern.name}]")
-  }
-
-  shown.join("").replace("\u{a0}", "~")
-}
 
 test "a closing quote after a figure doesn't become a foot mark" {
   expect proofed(`Sign up for "Parents' Night 2027" at the desk.`, style: :british)
