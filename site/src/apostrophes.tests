@@ -1,4 +1,5 @@
 // Copy in which an apostrophe or a measure stands where a quotation mark could.
+import random
 import ./proofing { proofed }
 
 test "two apostrophes aren't made a quotation" {
@@ -32,4 +33,59 @@ test "a quotation that could end at either of two possessives is listed" {
 test "a possessive before a comma doesn't end a speech that goes on" {
   expect proofed("‘We went to the Joneses’, and then home,’ she said.")
     == "“We went to the Joneses’[guess], and then home,” she said."
+}
+
+// Here < and > are quotation marks, ^ is a foot mark, and every ' is an apostrophe.
+const phrases: List<Text> = [
+  "we met", "Ann sang", "don't", "the '80s", "class of '87", "Jo Doe '98", "'Tis so", "get 'em",
+  "'cause", "fish 'n' chips", "sweet 'n' sour", "Hawai‘i", "the girls' team", "at the Joneses'",
+  "rockin' out", "Lil' Al", "a 6^ table", "<Cats>", "<Emma>", "<Catch-22>", "<The Boys' Club>",
+  "<Go home,> she said", "\"Emma\"",
+]
+
+const joints: List<Text> = [" ", " and ", ", ", ". So ", ".\n\nSo ", " with\nAnn and "]
+
+// A word processor curls a mark toward the word that it touches, even where that's wrong.
+fn as_typed(meant: Str, is_curled: Bool) -> Text {
+  straight = meant.replace("<", "'").replace(">", "'").replace("^", "'")
+  if is_curled { curled(straight.replace(" '", " ‘").replace("'", "’")) } else { straight }
+}
+
+fn as_meant(meant: Str) -> Text {
+  curled(meant).replace("'", "’").replace("<", "“").replace(">", "”").replace("^", "′")
+}
+
+fn curled(text: Str) -> Text { text.replace(" \"", " “").replace("\"", "”") }
+
+fn drawn_copy(edit rng: random.Rng, start: Str) -> Text {
+  var text = "{start}"
+  for _ in 0..=rng.below(4) {
+    text.add("{joints[rng.below(joints.size)]}{phrases[rng.below(phrases.size)]}")
+  }
+
+  "{text}."
+}
+
+test "every mark is read as its writer meant, or else something is listed" {
+  set_time_limit(120s)
+  var rng = random.new(1), unlisted = 0
+  for _ in 0..3000 {
+    meant = drawn_copy(edit rng, "Yes")
+    shown = proofed(as_typed(meant, rng.below(2) == 0))
+    if shown.has('[') { continue }
+    unlisted += 1
+    expect shown == as_meant(meant)
+  }
+
+  // A page that queried every text would be of no use.
+  expect unlisted > 2000
+}
+
+test "a quotation that's left open is never passed over, whatever comes after it" {
+  set_time_limit(120s)
+  var rng = random.new(1)
+  for _ in 0..3000 {
+    shown = proofed(as_typed(drawn_copy(edit rng, "He said, <Wait. Then"), rng.below(2) == 0))
+    expect shown.has('[')
+  }
 }
