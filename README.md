@@ -78,7 +78,7 @@ Everything else is only tested, including whether a mark is read *rightly*. The 
 
 ## What's left unset
 
-Some quotes would read another way once they were set, and so break rule 2, 3 or 5. That's usually a mark that's missing, as in the American `I loved 'Apollo 13' a lot," she said.` A few correct British texts do it too, such as `"Keb' Mo' 2" long ago`, or a quotation that begins `"80s` and runs on into another paragraph. Rarely, another mark would break rule 8, as the first hyphen of `10%-12-5` would, and the entry then says to set that one by hand.
+Some quotes would read another way once they were set, and so break rule 2, 3 or 5. That's usually a mark that's missing, as in the American `I loved 'Apollo 13' a lot," she said.` A few correct British texts do it too, such as `"Keb' Mo' 2" long ago`, `the "80s and 90s hits"`, or a quotation that begins `"80s` and runs on into another paragraph. Rarely, another mark would break rule 8, as the first hyphen of `10%-12-5` would, and the entry then says to set that one by hand.
 
 **Only that passage is left as it came:** the paragraphs that the quotation, and any quotation round it, stand in. It has an entry of its own under “Worth a look.” All the other paragraphs are set, and so is that passage once it's mended, which for correct copy means setting its quotes by hand.
 
@@ -101,7 +101,9 @@ Rule 9 says how much of this is proved. That it's rare is only tested. Of 6,000 
 - A wrapped quotation can end after a figure, unless that reads as a length, or after an s if the line stops midphrase. That's listed as a guess, unless it's a figure and the line stops midphrase. So `He said, "Wait⏎Bring two 9" pans` is closed, and listed, as a guess.
 - A wrapped quotation runs on past a possessive or a length, to a later mark that looks like neither and isn't before a name. That's listed as a guess, and so is a near miss. `Tickets for 'Cats'⏎The stage is 12' across` is misread that way, as it would be on one line.
 - Wrapped or not, a single quotation runs on past what may be a possessive, round an inner quotation and up to the same mark in a later paragraph, if two of these hold: the marks are curled, the later one doesn't look like an apostrophe, and no line between them ends with a sentence. It's listed as a guess unless all three do. A mark between two words, as in `lil’ Al`, isn't taken for that later one. An inner quotation needs the last two, and is always listed.
-- A possessive at the end of a line or before a comma can be taken to close a single quotation that really ended at an earlier s, as in `'Cats' at the Joneses',`.
+- Where a single quotation could end at either of two possessives, as in `'Cats' at the Joneses',`, that's listed as a guess. It isn't if the quotation is wrapped, looks like a headline and has another inside it.
+- A clipped word and a later possessive or length aren't a quotation, however they're curled, as in `the ‘80s were the girls’ years`, `get 'em at Chris'` or `Hawai‘i with the girls’ team`. If there are only one or two words, or the first may begin a title, as in `‘Tis the season for kids’ toys`, they're taken for one, and that's listed as a guess.
+- A quotation that has a whole sentence in it, and then ends at what may be a possessive or a measure, is listed as a guess, since its real closing mark may have been forgotten.
 - Web and e-mail addresses, HTML tags, `code`, bullets, dates such as 2027-01-08 and the usual shapes of phone number are left alone.
 - A mark and its spaces are deleted as one.
 - The clipped words, months and weekdays that it knows are English.
@@ -111,7 +113,7 @@ Rule 9 says how much of this is proved. That it's rare is only tested. Of 6,000 
 
 It's in site/src. Only the last group has vars or views.
 
-- **Reading** says what each mark means, and knows no style: `reading`, with `leans`, `quotes`, `nesting`, `wrapping`, `dashes`, `numbers`, `listings`, `spaces`, `verbatim` and `context`.
+- **Reading** says what each mark means, and knows no style: `reading`, with `leans`, `quotes`, `nesting`, `wrapping`, `doubts`, `dashes`, `numbers`, `listings`, `spaces`, `verbatim` and `context`.
 - **Setting** writes those marks, and checks them: `cleanup`, `checking`, `passages`, `setting`, `styles`, `signs`, `marks` and `cells`.
 - **Editing** keeps the copy as it was typed, and traces edits back to it: `draft`, `typing` and `snapshot`, with what they have to keep in `keeping`. `queries`, `galley` and `explaining` work out what to show.
 - **The page** has its state in `editor`, and its views in `app`, `toolbar`, `sheet`, `inspector`, `query_list` and `legend`.

@@ -130,11 +130,30 @@ fn before_word(cells: [Cell], at: Int) -> Lean {
   previous = word_until(cells, at - 1).lower_ascii()
   if char == '’' or is_clipped_and(cells, at) { return :settled(:apostrophe(:leading)) }
 
-  is_year = word.size == 2 and word.parse_digits(10) is not none
-  is_decade = word.size == 3 and word[0].is_digit() and word.ends_with("0s")
-  is_likely = clipped_words.has(word) or is_decade or (is_year and previous is "of" | "in")
-  is_possible = char == '\'' and (is_year or perhaps_clipped_words.has(word))
+  is_likely =
+    clipped_words.has(word) or is_decade(word) or (is_year(word) and previous is "of" | "in")
+  is_possible = char == '\'' and may_begin_clipped_word(cells, at)
   if is_likely or is_possible { :may_open(:apostrophe(:leading)) } else { :opens }
+}
+
+fn is_year(word: Str) -> Bool { word.size == 2 and word.parse_digits(10) is not none }
+
+fn is_decade(word: Str) -> Bool {
+  word.size == 3 and word[0].is_digit() and word.ends_with("0s")
+}
+
+pub fn may_begin_clipped_word(cells: [Cell], at: Int) -> Bool {
+  word = word_from(cells, at + 1).lower_ascii()
+  is_clipped = clipped_words.has(word) or perhaps_clipped_words.has(word)
+  family_of(cells[at].char) == :single and (is_clipped or is_year(word) or is_decade(word))
+}
+
+// Such as the mark of "get 'em" or of "the '80s were", but not that of "the '80s Hits' album".
+pub fn reads_as_clipped(cells: [Cell], at: Int) -> Bool {
+  word = word_from(cells, at + 1)
+  if not is_year(word) and not is_decade(word) { return clipped_words.has(word) }
+  word_until(cells, at - 1).lower_ascii() is "the" | "of" | "in" | "early" | "late"
+    and not unicode.is_upper(char_at(cells, at + word.size + 2))
 }
 
 fn after_word(cells: [Cell], at: Int) -> Lean {
@@ -150,6 +169,13 @@ fn may_be_clipped(word: Str) -> Bool { word.ends_with("in") or word is "o" | "ol
 pub fn looks_like_apostrophe(cells: [Cell], at: Int) -> Bool {
   word = word_until(cells, at).lower_ascii()
   word.ends_with("s") or may_be_clipped(word)
+}
+
+// Whether nothing suggests that this mark is an apostrophe or a measure.
+pub fn looks_like_closer(cells: [Cell], at: Int) -> Bool {
+  not (looks_like_apostrophe(cells, at)
+    or looks_like_length(cells, at)
+    or is_before_name(cells, at))
 }
 
 // Such as the mark of "lil' Al".
@@ -188,7 +214,7 @@ fn is_clipped_and(cells: [Cell], at: Int) -> Bool {
   previous = word_until(cells, at - 1).lower_ascii()
   match char_at(cells, at) {
     '’' => true
-    '‘' => previous == "rock"
+    '‘' => previous is "rock" | "fish" | "mac" | "pick"
     '\'' => previous is not "" | "letter" | "an" | "the" | "press" | "type"
     else => false
   }

@@ -1,6 +1,7 @@
 // Pairs quotation marks, and follows nested quotations from one paragraph to the next.
 import ./cells { Cell }
 import ./context { char_at, is_letter, free_end, free_start, is_alphanumeric, is_space, run_start }
+import ./doubts { are_no_pair, is_doubtful, may_not_close }
 import ./leans {
   Family, Unpaired, is_before_name, is_between_words, looks_like_apostrophe, looks_like_length,
   surely_closes,
@@ -175,6 +176,8 @@ fn Nesting.read_quote(edit self, cells: [Cell], quote: Quote, ahead: Ahead) {
     :may_close(otherwise, false) if @is_doubled(quote, ahead) => @mark(cells, quote, otherwise)
     :may_close(otherwise, false) if @holds_another(cells, quote, ahead) =>
       @mark(cells, quote, otherwise, is_guess: true)
+    :may_close(otherwise, false) if @goes_on(cells, quote, ahead) =>
+      @mark(cells, quote, otherwise, is_guess: true)
     :may_close(otherwise, false) if is_outranked(cells, quote, ahead) =>
       @mark(cells, quote, otherwise, is_guess: true)
     :may_close(otherwise, false) => @close_unless_wrapped(cells, quote, ahead, otherwise, false)
@@ -184,8 +187,9 @@ fn Nesting.read_quote(edit self, cells: [Cell], quote: Quote, ahead: Ahead) {
 
 // A mark that's already curled as an opening one needs less convincing than a straight one.
 fn finds_closer(cells: [Cell], quote: Quote, ahead: Ahead) -> Bool {
-  closer = outlook(ahead.quotes, quote.family).closer
-  closer == :likely or (closer == :possible and cells[quote.at].char == '‘')
+  rest = outlook(ahead.quotes, quote.family)
+  if rest.last_closer is some(last) and are_no_pair(cells, quote, last) { return false }
+  rest.closer == :likely or (rest.closer == :possible and cells[quote.at].char == '‘')
 }
 
 // Of the two marks that end 'at the Joneses'', only the second has a quotation to close.
@@ -193,6 +197,15 @@ fn Nesting.is_doubled(self, quote: Quote, ahead: Ahead) -> Bool {
   next = ahead.quotes.first() else return false
   next.at == quote.at + 1
     and (next.family, next.lean) == (quote.family, :closes)
+    and @open.get(@open.size - 2)?.family != quote.family
+}
+
+// Whether a mark is still to come that would be a stray if this possessive closed the quotation, as
+// in 'We saw the Joneses', and left,' she said.
+fn Nesting.goes_on(self, cells: [Cell], quote: Quote, ahead: Ahead) -> Bool {
+  next = ahead.quotes.get(count_unsure(ahead.quotes)) else return false
+  (next.family, next.lean) == (quote.family, :closes)
+    and looks_like_apostrophe(cells, quote.at)
     and @open.get(@open.size - 2)?.family != quote.family
 }
 
@@ -259,7 +272,9 @@ fn Nesting.close_or_yield(
   if rest.last_closer is some(rival) and outranks(cells, quote, rival) and not rest.passes_another {
     @close(cells, quote, is_guess: true)
   } else if will_go_on or (may_go_on and rest.passes_another) {
-    @mark(cells, quote, otherwise)
+    is_length = otherwise is not :apostrophe(_) and looks_like_length(cells, quote.at)
+    is_guess = not is_length and rest.last_closer is some(rival) and may_not_close(cells, rival)
+    @mark(cells, quote, otherwise, is_guess: is_guess)
   } else if is_outranked(cells, quote, ahead) {
     @mark(cells, quote, otherwise, is_guess: true)
   } else {
@@ -326,9 +341,15 @@ fn Nesting.close(edit self, cells: [Cell], quote: Quote, is_guess: Bool = false)
     return
   }
 
+  is_unsure = quote.at == @guessed_closer
+    or (is_doubtful(cells, @open[depth], quote, depth == 0) and not @has_guess_in(@open[depth]))
   while @open.size > depth + 1 { @end_innermost(quote.at, false) }
   @end_innermost(quote.at + 1, true)
-  @mark(cells, quote, :closing(depth), is_guess: is_guess or quote.at == @guessed_closer)
+  @mark(cells, quote, :closing(depth), is_guess: is_guess or is_unsure)
+}
+
+fn Nesting.has_guess_in(self, opening: Quote) -> Bool {
+  @marks.last_where(mark => mark.is_guess) is some(latest) and latest.start > opening.at
 }
 
 // A mark that closes nothing has no depth to go by, so it keeps its family.

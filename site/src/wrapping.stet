@@ -1,7 +1,9 @@
 // Follows a quotation over a line that an e-mail has broken, and that its writer didn't end.
 import ./cells { Cell }
 import ./context { char_at, is_alphanumeric, is_blank, run_end, run_start, word_until, is_letter }
-import ./leans { is_before_name, looks_like_apostrophe, looks_like_length, surely_closes }
+import ./leans {
+  is_before_name, looks_like_apostrophe, looks_like_closer, looks_like_length, surely_closes,
+}
 import ./quotes { Closer, Quote, as_closer, count_unsure, outlook }
 
 // Whether no line from `start` up to `end` stops where a sentence does, as in a wrapped e-mail.
@@ -35,13 +37,6 @@ fn may_be_headline(cells: [Cell], opening: Quote, at: Int) -> Bool {
 }
 
 fn line_end(cells: [Cell], at: Int) -> Int { run_end(cells, at, char => char != '\n') }
-
-// Whether nothing suggests that this mark is an apostrophe or a measure.
-fn looks_like_closer(cells: [Cell], at: Int) -> Bool {
-  not (looks_like_apostrophe(cells, at)
-    or looks_like_length(cells, at)
-    or is_before_name(cells, at))
-}
 
 // This many characters, with no line that ends a sentence, are a list and not an e-mail's sentence.
 // Without a limit, each line of that list would look along all the rest.
@@ -93,7 +88,8 @@ pub fn rival_in_later(
     return :missing
   }
 
-  rival = best_closer(cells, opening, within_reach(ahead, quote.at), skipped) else return :missing
+  near = within_reach(ahead, quote.at)
+  rival = best_closer(cells, opening, near, skipped) else return :missing
   if cells[rival].char != cells[quote.at].char { return :missing }
   fits = looks_like_closer(cells, rival)
 
@@ -104,5 +100,7 @@ pub fn rival_in_later(
 
   is_cut_short = surely_closes(cells, rival) or not may_be_headline(cells, opening, quote.at)
   if fits and is_cut_short { return :likely }
-  if fits or is_cut_short { :possible } else { :missing }
+  could_end_title = looks_like_apostrophe(cells, rival)
+    and not outlook(near, opening.family).passes_another
+  if fits or is_cut_short or could_end_title { :possible } else { :missing }
 }
