@@ -14,11 +14,17 @@ pub fn is_blank(char: Char) -> Bool {
 
 pub fn is_dash(char: Char) -> Bool { char is '-' | '–' | '—' }
 
+// The readers see an HTML tag as a row of these brackets (see verbatim.stet).
+pub const start_tag: Char = '⟨'
+pub const end_tag: Char = '⟩'
+
+pub fn is_tag(char: Char) -> Bool { char == start_tag or char == end_tag }
+
 pub fn is_stop(char: Char) -> Bool {
-  char is '.' | ',' | ';' | ':' | '!' | '?' | '…' | ')' | ']' | '}' | '»'
+  char is '.' | ',' | ';' | ':' | '!' | '?' | '…' | ')' | ']' | '}' | '»' or char == end_tag
 }
 
-pub fn is_opener(char: Char) -> Bool { char is '(' | '[' | '{' | '«' }
+pub fn is_opener(char: Char) -> Bool { char is '(' | '[' | '{' | '«' or char == start_tag }
 
 pub fn is_currency(char: Char) -> Bool { char is '$' | '£' | '€' | '¥' }
 
@@ -43,6 +49,8 @@ pub fn run_start(cells: [Cell], end: Int, belongs: fn(Char) -> Bool) -> Int {
   while 0 < at <= cells.size and belongs(cells[at - 1].char) { at -= 1 }
   at
 }
+
+pub fn before_tags(cells: [Cell], at: Int) -> Int { run_start(cells, at, is_tag) }
 
 // These two are for the extent of a mark, so they also stop at anything that was set by hand.
 pub fn free_end(cells: [Cell], start: Int, belongs: fn(Char) -> Bool) -> Int {
@@ -82,7 +90,7 @@ pub fn side_after(cells: [Cell], at: Int) -> Side { side_of(neighbor(cells, at, 
 // Without a limit, each of a long row of quotes would look along all the rest.
 const max_cluster = 16
 
-fn neighbor(cells: [Cell], at: Int, direction: Int) -> Char {
+pub fn neighbor(cells: [Cell], at: Int, direction: Int) -> Char {
   for distance in 1..=max_cluster {
     char = char_at(cells, at + distance * direction)
     if not is_see_through(char) { return char }

@@ -3,7 +3,8 @@
 import unicode
 import ./cells { Cell }
 import ./context {
-  Side, char_at, is_letter, run_start, side_after, side_before, word_from, word_until,
+  Side, before_tags, char_at, is_alphanumeric, is_letter, neighbor, run_start, side_after,
+  side_before, word_from, word_until,
 }
 import ./marks { Role }
 import ./signs { Sign }
@@ -56,9 +57,13 @@ fn lean_by_context(cells: [Cell], at: Int) -> Lean {
     return if char == '‘' { :may_open(none) } else { :settled(:apostrophe(:inside)) }
   }
 
+  if side_before(cells, at) == :word and side_after(cells, at) == :word {
+    return beside_symbol(cells, at)
+  }
+
   match lean {
     :opens => before_word(cells, at)
-    :closes if is_letter(char_at(cells, at - 1)) => after_word(cells, at)
+    :closes if is_letter(char_at(cells, before_tags(cells, at) - 1)) => after_word(cells, at)
     else => lean
   }
 }
@@ -110,10 +115,31 @@ pub fn looks_like_length(cells: [Cell], at: Int) -> Bool {
     or word_from(cells, at + 2) is "long" | "wide" | "high" | "tall" | "deep"
 }
 
+const contractions: List<Text> = ["s", "d", "ll", "m", "re", "t", "ve"]
+
+// The word before a contraction may end in anything, as in "Inc.'s" or "C++'s".
 fn is_inside_word(cells: [Cell], at: Int) -> Bool {
-  if side_after(cells, at) != :word or char_at(cells, at + 1) is '(' | '[' { return false }
-  before = side_before(cells, at)
-  before == :word or (before == :stop and word_from(cells, at + 1) == "s")
+  (is_alphanumeric(neighbor(cells, at, -1)) and is_alphanumeric(neighbor(cells, at, 1)))
+    or (side_before(cells, before_tags(cells, at)) is :word | :stop
+      and contractions.has(word_from(cells, at + 1).lower_ascii()))
+}
+
+// The French words that lose their last letter.
+const elided_words: List<Text> = ["c", "d", "j", "l", "m", "n", "qu", "s", "t"]
+
+// A bullet, an emoji or a bracket isn't part of a word, but a prime is part of its figure. The mark
+// of "l'€" still drops a letter.
+fn beside_symbol(cells: [Cell], at: Int) -> Lean {
+  (before, after) = (neighbor(cells, at, -1), neighbor(cells, at, 1))
+  follows_word = is_alphanumeric(before) or before is '′' | '\u{2033}'
+  if cells[at].char == '‘' {
+    if after is '(' | '[' { return :opens }
+    if follows_word or not is_alphanumeric(after) { return :may_open(none) }
+  }
+
+  if not follows_word { return before_word(cells, at) }
+  is_elided = elided_words.has(word_until(cells, at).lower_ascii())
+  if is_elided { :may_close(:apostrophe(:inside), true) } else { after_word(cells, at) }
 }
 
 const clipped_words: List<Text> = ["tis", "twas", "twere", "twill", "twould", "em", "til"]

@@ -1,10 +1,10 @@
 // Lists the characters that look like quotation marks, and looks ahead in that list.
 import unicode
 import ./cells { Cell }
-import ./context { char_at, is_blank }
+import ./context { char_at, is_blank, is_tag }
 import ./leans { Family, Lean, family_of, lean_at }
 
-// `is_leading` means that only other quotes come before it in its paragraph.
+// `is_leading` means that only tags and other quotes come before it in its paragraph.
 pub data Quote { at: Int, family: Family, lean: Lean, is_leading: Bool, may_begin_title: Bool }
 
 pub data Paragraph { end: Int = 0, quotes: List<Quote> = [] }
@@ -30,7 +30,7 @@ pub fn paragraphs_of(cells: [Cell]) -> List<Paragraph> {
       may_begin_title =
         cell.char == '‘' and lean is :may_open(_) and not unicode.is_lower(char_at(cells, at + 1))
       paragraph.quotes.push(Quote { at, family, lean, is_leading, may_begin_title })
-    } else {
+    } else if not is_tag(cell.char) {
       is_leading = false
     }
   }

@@ -2,7 +2,8 @@
 import unicode
 import ./cells { Cell }
 import ./context {
-  char_at, free_start, is_currency, is_space, side_after, side_before, word_from, word_until,
+  char_at, free_start, is_currency, is_space, neighbor, side_after, side_before, start_tag,
+  word_from, word_until,
 }
 import ./marks { Mark, Tie }
 
@@ -79,10 +80,9 @@ fn gap_before(cells: [Cell], at: Int) -> Mark? {
   char = cells[at].char
   start = free_start(cells, at, is_space)
   before = char_at(cells, start - 1)
-  if side_before(cells, start) is :gap | :dash or (takes_gap(before) and before != '%') {
-    return none
-  }
-
+  follows_nothing =
+    side_before(cells, start) is :gap | :dash and neighbor(cells, start, -1) != start_tag
+  if follows_nothing or (takes_gap(before) and before != '%') { return none }
   if before == '„' or (char == '%' and not before.is_digit()) { return none }
   if side_after(cells, at) == :word or is_smiley_or_ratio(cells, start, at) { return none }
   Mark { start, end: at, role: if char == ':' { :colon_gap } else { :thin_gap } }
