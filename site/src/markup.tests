@@ -46,3 +46,14 @@ test "an apostrophe may still touch a tag or a symbol" {
   expect proofed(text, style: each(Style.all)) == text.replace("'", "’")
   expect proofed("'Voir l'<i>ami</i> ici'") == "“Voir l’<i>ami</i> ici”"
 }
+
+test "an entity, an address or a block of code still works after the cleanup" {
+  text = each(
+    "Tom &amp; Jerry",
+    "example.com?id=5-7",
+    "9-5_desk@example.com",
+    "```\nx = \"a\" - 1\n```",
+    "|:--|--:|",
+  )
+  expect proofed(text, style: :french) == text
+}
