@@ -57,3 +57,40 @@ test "an entity, an address or a block of code still works after the cleanup" {
   )
   expect proofed(text, style: :french) == text
 }
+
+// It's unchanged, and the sentence round it is still set.
+fn expect_left_alone(text: Str) {
+  expect proofed("It's {text} - \"see\"?") == "It’s {text}—“see”?"
+  expect proofed("It's {text} - \"see\".", style: :french) == "It’s {text}~— «~see~»."
+}
+
+test "every web address is left alone" {
+  start = each("", "https://", "www.", "WWW.")
+  host = each("example.com", "24-7.example.org", "a--b.EXAMPLE.co.uk")
+  rest = each("/1-2", "?id=5-7", "#4-9", ":8080/1-2", "/it's", "/a...b", "/?a=-1;b")
+  expect_left_alone("{start}{host}{rest}")
+}
+
+test "every e-mail address is left alone" {
+  (first, joint) = (each("9-5", "o'neil", "a--b"), each("", ".", "_", "+", "-"))
+  expect_left_alone("{first}{joint}desk@{each("example.com", "24-7.example.org")}")
+}
+
+test "every entity is left alone, and the semicolon of a sentence isn't" {
+  entity = each("&amp;", "&nbsp;", "&Eacute;", "&frac12;", "&#8212;", "&#x2014;")
+  expect_left_alone(entity)
+  expect proofed("{entity}'Emma'") == "{entity}“Emma”"
+  expect proofed("R&D; AT&T;", style: :french) == "R&D\u{202f}; AT&T\u{202f};"
+}
+
+test "code is left alone, however many backticks are round it" {
+  (fence, code) = ("`".repeat(each(1..=4)), each(`x = "a" - 1;`, "it's --force..."))
+  expect_left_alone("{fence}{code}{fence}")
+  expect_left_alone("`{fence}{code} {fence}{code}{fence} {code}{fence}`")
+  expect_left_alone("\n``{fence}sh\n{code}\n\n{code}\n``{fence}\nso")
+}
+
+test "the rule of a Markdown table is left alone, however its columns are aligned" {
+  (columns, edge, space) = (["--", ":--", "--:", ":---:"], each("", "|"), each("", " "))
+  expect_left_alone("\n{edge}{space}{each(columns)}{space}|{space}{each(columns)}{edge}\nso")
+}
