@@ -104,7 +104,7 @@ Rule 9 says how much of this is proved. That it's rare is only tested. Of 6,000 
 - Where a single quotation could end at either of two possessives, as in `'Cats' at the Joneses',`, that's listed as a guess. It isn't if the quotation is wrapped, looks like a headline and has another inside it.
 - A clipped word and a later possessive or length aren't a quotation, however they're curled, as in `the ‘80s were the girls’ years`, `get 'em at Chris'` or `Hawai‘i with the girls’ team`. If there are only one or two words, or the first may begin a title, as in `‘Tis the season for kids’ toys`, they're taken for one, and that's listed as a guess.
 - A quotation that has a whole sentence in it, and then ends at what may be a possessive or a measure, is listed as a guess, since its real closing mark may have been forgotten.
-- Web and e-mail addresses, HTML tags, `code`, bullets, dates such as 2027-01-08 and the usual shapes of phone number are left alone.
+- Web and e-mail addresses, HTML tags and entities, Markdown's `code`, fenced code and table rules, bullets, dates such as 2027-01-08 and the usual shapes of phone number are left alone.
 - A line is set the same inside HTML tags as without them, and a bullet or an emoji beside a quote isn't taken for a word.
 - A mark and its spaces are deleted as one.
 - The clipped words, months and weekdays that it knows are English.

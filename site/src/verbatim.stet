@@ -1,4 +1,4 @@
-// Addresses, HTML tags and `code` stop working if their punctuation changes.
+// Addresses, HTML tags and entities, and `code` stop working if their punctuation changes.
 import ./cells { Cell }
 import ./context {
   char_at, end_tag, is_alphanumeric, is_blank, is_letter, is_stop, run_end, run_start, start_tag,
@@ -36,6 +36,7 @@ spec fn is_mask(char: Char) -> Bool { char == 'x' or context.is_tag(char) }
 fn masks_for(cells: [Cell], start: Int) -> (Char, Char) {
   claim is_mask(result.0) and is_mask(result.1)
 
+  if char_at(cells, start) == ';' { return (end_tag, end_tag) }
   if char_at(cells, start) != '<' { return ('x', 'x') }
   if char_at(cells, start + 1) == '/' { return (end_tag, end_tag) }
   (if word_from(cells, start + 1).lower_ascii() == "br" { end_tag } else { start_tag }, start_tag)
@@ -45,21 +46,59 @@ fn masks_for(cells: [Cell], start: Int) -> (Char, Char) {
 fn stretch_at(cells: [Cell], at: Int) -> (Int, Int)? {
   next = char_at(cells, at + 1)
   match cells[at].char {
-    '`' => enclosed(cells, at, '`')
-    '<' if is_letter(next) or next is '!' | '/' => enclosed(cells, at, '>')
+    '`' if char_at(cells, at - 1) != '`' => code(cells, at)
+    '<' if is_letter(next) or next is '!' | '/' => tag(cells, at)
+    ';' if ends_entity(cells, at) => (at, at + 1)
+    '|' => table_rule(cells, at)
     ':' if next == '/' and char_at(cells, at + 2) == '/' => address(cells, at)
-    '.' if is_alphanumeric(next) and word_until(cells, at) == "www" => address(cells, at)
-    '.' if is_letter(next) and char_at(cells, run_end(cells, at + 1, is_letter)) == '/' =>
+    '.' if is_alphanumeric(next) and word_until(cells, at).lower_ascii() == "www" =>
+      address(cells, at)
+    '.' if is_letter(next) and follows_host(cells, run_end(cells, at + 1, is_letter)) =>
       address(cells, at)
     '@' if is_alphanumeric(next) and is_alphanumeric(char_at(cells, at - 1)) => address(cells, at)
     else => none
   }
 }
 
-fn enclosed(cells: [Cell], start: Int, closer: Char) -> (Int, Int)? {
-  opener = cells[start].char
-  end = run_end(cells, start + 1, char => char != closer and char != opener and char != '\n')
-  if char_at(cells, end) == closer { (start, end + 1) } else { none }
+// It ends with as many backticks as it began with. Three or more may fence off several lines.
+fn code(cells: [Cell], start: Int) -> (Int, Int)? {
+  var end = run_end(cells, start, char => char == '`')
+  width = end - start
+  loop {
+    fence = run_end(cells, end, char => char != '`' and (char != '\n' or width >= 3))
+    end = run_end(cells, fence, char => char == '`')
+    if end == fence { return none }
+    if end - fence == width { return (start, end) }
+  }
+}
+
+fn tag(cells: [Cell], start: Int) -> (Int, Int)? {
+  end = run_end(cells, start + 1, char => char is not '<' | '>' | '\n')
+  if char_at(cells, end) == '>' { (start, end + 1) } else { none }
+}
+
+// Such as the semicolon of "&amp;" or of "&#8212;", but not that of "R&D;".
+fn ends_entity(cells: [Cell], at: Int) -> Bool {
+  name = run_start(cells, at, char => is_alphanumeric(char) or char == '#')
+  at - name >= 2 and char_at(cells, name - 1) == '&'
+}
+
+// The line under the headings of a Markdown table, such as "|:--|--:|". Its first bar finds it.
+fn table_rule(cells: [Cell], bar: Int) -> (Int, Int)? {
+  start = run_start(cells, bar, char => char is '-' | ':' | ' ')
+  if char_at(cells, start - 1) != '\n' { return none }
+  end = run_end(cells, bar, char => char is '-' | ':' | ' ' | '|')
+  if char_at(cells, end) == '\n' { (start, end) } else { none }
+}
+
+// Whether a path, a query, a fragment or a port begins here.
+fn follows_host(cells: [Cell], at: Int) -> Bool {
+  match char_at(cells, at) {
+    '/' => true
+    '?' | '#' => is_alphanumeric(char_at(cells, at + 1))
+    ':' => char_at(cells, run_end(cells, at + 1, char => char.is_digit())) == '/'
+    else => false
+  }
 }
 
 // The punctuation at an address's two ends belongs to the sentence.
@@ -67,7 +106,7 @@ fn address(cells: [Cell], at: Int) -> (Int, Int) {
   left = run_start(
     cells,
     at,
-    char => is_alphanumeric(char) or (cells[at].char != ':' and char is '-' | '.' | '\''),
+    char => is_alphanumeric(char) or (cells[at].char != ':' and char is '-' | '.' | '\'' | '_' | '+'),
   )
   right = run_end(cells, at, is_in_address)
   start = run_end(cells, left, char => char is '-' | '.' | '\'')
