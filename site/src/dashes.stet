@@ -18,6 +18,7 @@ pub fn read_dashes(cells: [Cell]) -> List<Mark> {
     if not is_dash(cell.char) { continue }
 
     end = free_end(cells, start, is_dash)
+    if end == start + 2 and is_dash_and_minus(cells, start) { end -= 1 }
     run = Run {
       left: free_start(cells, start, is_space),
       start,
@@ -29,6 +30,11 @@ pub fn read_dashes(cells: [Cell]) -> List<Mark> {
   }
 
   marks
+}
+
+// Such as the two of "cold—-5".
+fn is_dash_and_minus(cells: [Cell], at: Int) -> Bool {
+  cells[at].char != '-' and cells[at + 1].char == '-' and starts_number(cells, at + 2)
 }
 
 fn Run.bare(self, role: Role) -> Mark { Mark { start: @start, end: @end, role } }
@@ -58,11 +64,12 @@ fn is_drawing(cells: [Cell], run: Run) -> Bool {
 }
 
 fn read_long(cells: [Cell], run: Run) -> Mark? {
-  is_between_digits =
-    char_at(cells, run.start - 1).is_digit() and char_at(cells, run.end).is_digit()
-  if is_between_digits and run.end - run.start == 2 {
+  if run.end - run.start == 2 and starts_number(cells, run.end) {
     // The second hyphen of -5--10 may be a minus, which mustn't be lost.
-    return if ends_negative_number(cells, run.start) { none } else { run.bare(:range) }
+    if ends_negative_number(cells, run.start) { return none }
+    if char_at(cells, run.start - 1).is_digit() and char_at(cells, run.end).is_digit() {
+      return run.bare(:range)
+    }
   }
 
   if side_before(cells, run.left) == :gap { return run.bare(:lead_in) }
@@ -85,7 +92,8 @@ fn read_spaced(cells: [Cell], run: Run) -> Mark? {
     return Mark { ..range, is_guess: not ends_in_minutes(cells, run.left) }
   }
 
-  is_guess = char_at(cells, run.left - 1).is_digit() and starts_number(cells, run.right)
+  figure = if char_at(cells, run.right) is '-' | '−' { run.right + 1 } else { run.right }
+  is_guess = char_at(cells, run.left - 1).is_digit() and starts_number(cells, figure)
   Mark { ..between_clauses(cells, run), is_guess }
 }
 
@@ -118,7 +126,8 @@ fn ends_speech(cells: [Cell], at: Int) -> Bool {
 fn may_close(char: Char) -> Bool { char is '"' | '”' | '\'' | '’' }
 
 fn read_tight(cells: [Cell], at: Int) -> Role {
-  is_unattached = side_before(cells, at) == :gap or char_at(cells, at - 1) is '=' | '/'
+  is_unattached =
+    side_before(cells, at) == :gap or char_at(cells, at - 1) is '=' | '/' | ',' | '–' | '—'
   if is_unattached and starts_number(cells, at + 1) { return :minus }
   if cells[at].char == '–' {
     is_open_range = char_at(cells, at - 1).is_digit()

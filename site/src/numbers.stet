@@ -117,9 +117,17 @@ fn label_before(cells: [Cell], ends: Ends) -> Text {
   word_until(cells, run_start(cells, ends.start - 1, char => char == '.'))
 }
 
+// Such as "-5", "-$5" or "-5 °C".
 pub fn ends_negative_number(cells: [Cell], end: Int) -> Bool {
-  sign = run_start(cells, end, is_in_number) - 1
-  char_at(cells, sign) is '-' | '−' and not is_alphanumeric(char_at(cells, sign - 1))
+  var start = run_start(cells, end, is_in_number)
+  if char_at(cells, start) is '°' | '%' {
+    start = run_start(cells, run_start(cells, start, is_space), is_in_number)
+  }
+
+  sign = run_start(cells, start, is_currency) - 1
+  char_at(cells, sign) is '-' | '−'
+    and starts_number(cells, sign + 1)
+    and not is_alphanumeric(char_at(cells, sign - 1))
 }
 
 pub fn is_subtraction(cells: [Cell], left: Int, right: Int) -> Bool {
