@@ -20,3 +20,9 @@ test "and after a proper dash, whatever is before that" {
   text = "{each("Cold", "5", "5°C", `"Cold"`)}{each("–", "—", " —", " – ")}-10 or so"
   expect proofed(text, style: each(Style.all)).contains("−10")
 }
+
+test "shortened weekdays make a range, and a weekday and a month don't" {
+  expect proofed("Open Mon.-Fri. and Jan. - Feb.") == "Open Mon.–Fri. and Jan.–Feb."
+  expect proofed("MONDAY - FRIDAY") == "MONDAY–FRIDAY"
+  expect proofed("Friday - May Day picnic") == "Friday—May Day picnic"
+}
