@@ -26,3 +26,27 @@ test "shortened weekdays make a range, and a weekday and a month don't" {
   expect proofed("MONDAY - FRIDAY") == "MONDAY–FRIDAY"
   expect proofed("Friday - May Day picnic") == "Friday—May Day picnic"
 }
+
+const weekdays: List<Text> = ["Monday", "Tues", "Wed.", "Thurs.", "FRIDAY", "SAT", "SUN."]
+const month_names: List<Text> = ["January", "Feb", "Mar.", "May", "JUNE", "SEPT.", "DEC"]
+
+test "two weekdays or two months are a range, however each is written" {
+  (names, link) = (each(weekdays, month_names), each("-", " - ", " – "))
+  (first, second) = ("{each(names)}{each("", " 5")}", each(names))
+  expect proofed("Open {first}{link}{second}") == "Open {first}–{second}"
+}
+
+test "a weekday and a month are only a range as parts of two dates" {
+  (weekday, month) = (each(weekdays), each(month_names))
+  for (first, second) in [(weekday, month), (weekday, "{month} 6"), ("{month} 6", weekday)] {
+    expect proofed("{first} - {second} in the hall") == "{first}—{second} in the hall"
+  }
+
+  expect proofed("{month} 6 - {weekday}, {month} 7") == "{month} 6–{weekday}, {month} 7"
+  expect proofed("6 {month} - {weekday} 7 {month}") == "6 {month}–{weekday} 7 {month}"
+}
+
+test "a whole name and a period end a sentence" {
+  (first, second) = each(("May.", "June"), ("Monday.", "Friday"))
+  expect proofed("{first} - {second}") == "{first}—{second}"
+}
