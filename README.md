@@ -32,7 +32,8 @@ A spaced hyphen is a pause, unless it's a subtraction or has one of these shapes
 | Shape | Examples | Listed as a guess |
 |-|-|-|
 | Two years | `1990 - 1995` | no |
-| Two months or weekdays, with or without a day between them | `Monday - Friday`, `Jan. 5 - Feb. 2` | no |
+| Two months or two weekdays, with or without a day between them | `Mon. - Fri.`, `JAN. 5 - FEB. 2` | no |
+| A month, and then a weekday and a date | `May 2 - Monday, May 3` | no |
 | Two numbers after “pages,” “pp.,” “ages” or “aged” | `pages 4 - 9` | no |
 | Two times | `9am - 5 p.m.`, `noon - 2pm` | no |
 | Two numbers that each have a colon, or a closed-up am, pm or h | `9:00 - 17:00` | no |

@@ -5,7 +5,7 @@ import ./context {
   char_at, is_alphanumeric, is_currency, is_letter, is_space, run_end, run_start, text_between,
   word_from, word_until,
 }
-import ./numbers { is_in_number, months, starts_number, suffix }
+import ./numbers { is_in_number, is_one_of, months, starts_number, suffix }
 
 // Such as "March 3 - 5" or "1st - 3rd Mar."
 pub fn are_days(cells: [Cell], left: Int, right: Int) -> Bool {
@@ -74,10 +74,7 @@ fn day_of(word: Str) -> Int? {
   if 1 <= day <= 31 and ending is "" | "st" | "nd" | "rd" | "th" { day } else { none }
 }
 
-fn is_month(word: Str) -> Bool {
-  word.size >= 3
-    and months.any(name => name.starts_with(word) or name.upper_ascii().starts_with(word))
-}
+fn is_month(word: Str) -> Bool { is_one_of(months, word) }
 
 // Where the month that's directly before a number begins.
 fn month_before(cells: [Cell], start: Int) -> Int? {

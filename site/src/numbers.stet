@@ -10,8 +10,7 @@ pub const months: List<Text> = [
   "November", "December",
 ]
 
-const calendar_names: List<Text> =
-  months + ["Monday", "Tuesday", "Wednesday", "Thursday", "Friday", "Saturday", "Sunday"]
+const weekdays: List<Text> = ["Monday", "Tuesday", "Wednesday", "Thursday", "Friday", "Saturday", "Sunday"]
 
 const digits = ascii_set("0123456789")
 const numerals = ascii_set("0123456789.,:")
@@ -105,7 +104,15 @@ fn is_period(cells: [Cell], ends: Ends) -> Bool {
 
   from = if is_amount(ends.from) { label_before(cells, ends) } else { ends.from }
   to = if is_amount(ends.to) { word_from(cells, ends.end + 1) } else { ends.to }
-  is_calendar_name(from) and is_calendar_name(to)
+  if is_one_of(weekdays, from) { return is_one_of(weekdays, to) }
+  is_one_of(months, from)
+    and (is_one_of(months, to) or (is_one_of(weekdays, to) and starts_date(cells, ends.end + 1)))
+}
+
+// Such as "March 7" or "7 March".
+fn starts_date(cells: [Cell], at: Int) -> Bool {
+  word = word_from(cells, at)
+  is_one_of(months, if is_amount(word) { word_from(cells, at + word.size + 1) } else { word })
 }
 
 fn is_hour_next(cells: [Cell], ends: Ends) -> Bool {
@@ -157,8 +164,12 @@ fn is_time(word: Str) -> Bool {
 
 fn is_year(word: Str) -> Bool { word.size == 4 and 1000 <= (word.to_int() else 0) < 2200 }
 
-fn is_calendar_name(word: Str) -> Bool {
-  word.size >= 3 and calendar_names.any(name => name.starts_with(word))
+// A name may be shortened, or in capitals. A period after a whole name is a sentence's.
+pub fn is_one_of(names: [Text], word: Str) -> Bool {
+  stem = word.strip_suffix(".") else word
+  stem.size >= 3 and names.any(name => {
+    word.size <= name.size and (name.starts_with(stem) or name.upper_ascii().starts_with(stem))
+  })
 }
 
 // A phone number such as 555-0142, or a postal code. 500-1000 is too round to be one.
