@@ -50,3 +50,9 @@ test "a whole name and a period end a sentence" {
   (first, second) = each(("May.", "June"), ("Monday.", "Friday"))
   expect proofed("{first} - {second}") == "{first}—{second}"
 }
+
+test "a measure before a letter is still a measure, and two of them make a range" {
+  expect proofed(`It's 12"W x 8"H.`) == "It’s 12\u{2033}W x 8\u{2033}H."
+  expect proofed(`At 40°26'46"N 79°58'W.`) == "At 40°26′46\u{2033}N 79°58′W."
+  expect proofed(`Dig 6"-8" deep.`) == "Dig 6\u{2033}–8\u{2033} deep."
+}
