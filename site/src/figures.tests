@@ -56,3 +56,27 @@ test "a measure before a letter is still a measure, and two of them make a range
   expect proofed(`At 40°26'46"N 79°58'W.`) == "At 40°26′46\u{2033}N 79°58′W."
   expect proofed(`Dig 6"-8" deep.`) == "Dig 6\u{2033}–8\u{2033} deep."
 }
+
+fn primed(text: Str) -> Text { text.replace("'", "′").replace("\"", "\u{2033}") }
+
+test "a size or a bearing has primes, in a quotation or out of one" {
+  (mark, letter) = (each("'", "\""), each("W", "H", "D", "L", "N", "E"))
+  size = each("12{mark}{letter} x 8{mark}{letter}", "33°52'S 151°12'", `40°26'46"S`, `8"tall`)
+  expect proofed("It is {size} in all", style: each(Style.all)) == "It is {primed(size)} in all"
+  expect proofed("\"It is {size} in all,\" he said") == "“It is {primed(size)} in all,” he said"
+}
+
+test "a decade isn't a measure" {
+  expect proofed("the 1990's, THE 1990'S and 86'd") == "the 1990’s, THE 1990’S and 86’d"
+}
+
+test "two measures of one kind are a range, but feet and then inches are one measure" {
+  (first, second, style) =
+    (each("6", "1/2", "2.5", "2½"), each("8", "3/4", "10.5"), each(Style.all))
+  for (from, to) in [("'", "'"), ("\"", "\""), ("'2\"", "'4\"")] {
+    expect proofed("{first}{from}-{second}{to} deep", style: style)
+      == primed("{first}{from}–{second}{to} deep")
+  }
+
+  expect proofed("5'-{second}\" tall", style: style) == primed("5'-{second}\" tall")
+}
