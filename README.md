@@ -94,7 +94,7 @@ Rule 9 says how much of this is proved. That it's rare is only tested. Of 6,000 
 - Pasted copy is restyled even if it's already curled.
 - Where a single quotation could end either after a figure or after a word, **it ends after the figure,** and the guess is listed, as in `‘Parents’ Night 2027’`. So a real foot mark can be taken for a closing quote, as in `The ‘Osprey’ measures 12’`, until you set it by hand. The copy only settles it for feet if two of these hold: the mark is straight, it reads as a length (`a 12' boat`, `12' long`), and the word doesn't look possessive or clipped.
 - A pasted en dash with an ordinary space on each side is read, and queried, as a spaced hyphen is. One after an unbreakable space is a pause.
-- A hyphen between a whole number and a fraction less than one, as in `1-1/2`, stays a hyphen. `1/2-3/4` and `12/24-12/26` are ranges.
+- A hyphen between a whole number and a fraction less than one, as in `1-1/2`, stays a hyphen. So does that of the height `5'-6"`. `1/2-3/4`, `12/24-12/26` and `6"-8"` are ranges.
 - Two hyphens between a number below zero and another, as in `-5°C--10°C`, are left as they are, since the second may be a minus.
 - A hyphen just before a closing quote of any kind is a dash that breaks off, as in `'But I-'`, unless one word is quoted alone, as in `"un-"`.
 - Commas and periods are never moved across a closing quote, since that depends on the sense.

@@ -28,6 +28,8 @@ pub fn is_opener(char: Char) -> Bool { char is '(' | '[' | '{' | '«' or char ==
 
 pub fn is_currency(char: Char) -> Bool { char is '$' | '£' | '€' | '¥' }
 
+pub fn is_figure(char: Char) -> Bool { char is '0'..='9' | '¼'..='¾' | '⅓'..='⅞' }
+
 // A combining accent counts as part of its letter.
 pub fn is_letter(char: Char) -> Bool {
   if char < '\u{80}' { return char is 'a'..='z' | 'A'..='Z' }

@@ -3,7 +3,9 @@ import ./cells { Cell }
 import ./context { char_at, free_end, free_start, is_dash, is_space, side_after, side_before }
 import ./listings { are_days, are_hour_and_noon, are_hours, are_sums, are_times, ends_in_minutes }
 import ./marks { Mark, Role }
-import ./numbers { ends_negative_number, is_range, is_spaced_range, is_subtraction, starts_number }
+import ./numbers {
+  are_measures, ends_negative_number, is_range, is_spaced_range, is_subtraction, starts_number,
+}
 
 // The dashes are from `start` up to `end`, and with the spaces round them, from `left` to `right`.
 type Run { left: Int, start: Int, end: Int, right: Int }
@@ -134,7 +136,10 @@ fn read_tight(cells: [Cell], at: Int) -> Role {
     return if ends_speech(cells, at) and not is_open_range { :broken_off } else { :range }
   }
 
-  if is_range(cells, at) or are_hour_and_noon(cells, at, at + 1) { return :range }
+  if is_range(cells, at) or are_hour_and_noon(cells, at, at + 1) or are_measures(cells, at) {
+    return :range
+  }
+
   is_last =
     may_close(char_at(cells, at + 1)) or char_at(cells, free_end(cells, at + 1, is_space)) == '»'
   is_cut_short = is_last and ends_speech(cells, at) and not is_quoted_prefix(cells, at)

@@ -3,8 +3,8 @@
 import unicode
 import ./cells { Cell }
 import ./context {
-  Side, before_tags, char_at, is_alphanumeric, is_letter, neighbor, run_start, side_after,
-  side_before, word_from, word_until,
+  Side, before_tags, char_at, is_alphanumeric, is_figure, is_letter, neighbor, run_start,
+  side_after, side_before, word_from, word_until,
 }
 import ./marks { Role }
 import ./signs { Sign }
@@ -83,8 +83,6 @@ table lean_between(before: Side, char: Char, after: Side) -> Lean {
   _              | _          | _                      => :either
 }
 
-fn is_figure(char: Char) -> Bool { char is '0'..='9' | '¼'..='¾' | '⅓'..='⅞' }
-
 // For a mark that follows a figure.
 fn measure(cells: [Cell], at: Int) -> Lean? {
   role: Role = match cells[at].char {
@@ -97,7 +95,15 @@ fn measure(cells: [Cell], at: Int) -> Lean? {
   is_by = next is 'x' | '×' and char_at(cells, at + 2).is_digit()
   is_height = if role == :feet { next.is_digit() } else { follows_feet(cells, at) }
   if is_by or is_height { return :settled(role) }
-  if is_letter(next) { none } else { :may_close(role, true) }
+  if role == :inches or not is_letter(next) { return :may_close(role, true) }
+
+  // The mark of 6'W or of 33°52'S is one, but not that of 1990'S.
+  is_minutes = char_at(cells, run_start(cells, at, is_figure) - 1) == '°'
+  if is_minutes or word_from(cells, at + 1) is "W" | "H" | "D" | "L" | "N" | "E" {
+    :settled(role)
+  } else {
+    none
+  }
 }
 
 // Whether this is the last mark of 6'2" or of 6' 2". That of “6′2” is a quote, since finished text

@@ -1,7 +1,7 @@
 // Tells a range or a subtraction from a date, a phone number or a code.
 import ./cells { Cell, text_of }
 import ./context {
-  char_at, is_alphanumeric, is_currency, is_space, run_end, run_start, text_between, word_from,
+  char_at, is_alphanumeric, is_currency, is_figure, is_space, run_end, run_start, text_between, word_from,
   word_until,
 }
 
@@ -70,6 +70,20 @@ pub fn is_range(cells: [Cell], at: Int) -> Bool {
   if is_in_chain or goes_on or is_mixed_number(cells, at, ends) { return false }
   is_period(cells, ends) or (ends.are_both(is_amount) and not is_code(ends))
 }
+
+// Such as 6"-8" or 5'2"-5'4", but not 5'-6", which is one height.
+pub fn are_measures(cells: [Cell], at: Int) -> Bool {
+  if not is_figure(char_at(cells, at - 2)) or not starts_number(cells, at + 1) { return false }
+  end = run_end(cells, at + 1, char => is_figure(char) or char is '.' | '/')
+  (first, second) = (char_at(cells, at - 1), char_at(cells, end))
+  if is_foot_mark(first) { return is_foot_mark(second) }
+  is_height = is_foot_mark(second) and char_at(cells, end + 1).is_digit()
+  is_inch_mark(first) and (is_inch_mark(second) or is_height)
+}
+
+fn is_foot_mark(char: Char) -> Bool { char is '\'' | '’' | '′' }
+
+fn is_inch_mark(char: Char) -> Bool { char is '"' | '”' | '\u{2033}' }
 
 // Such as "1-1/2", but not "1/2-3/4" or "3-5/6/2027".
 fn is_mixed_number(cells: [Cell], at: Int, ends: Ends) -> Bool {
