@@ -171,6 +171,10 @@ test "a hyphen that comes out as a dash is read as one" {
   expect proofed("Kids—5-12 only...6-8...or 9") == "Kids—5–12 only…6–8…or 9"
 }
 
+test "a quoted list of prefixes keeps its last hyphen" {
+  expect proofed("the 'pre- and post-' forms") == "the “pre- and post-” forms"
+}
+
 test "a word processor's spaced en dash can be a range" {
   expect proofed("Open Monday – Friday, 9 a.m. – 5 p.m., 1990 – 1995.", style: each(Style.all))
     == "Open Monday–Friday, 9~a.m.–5~p.m., 1990–1995."
