@@ -175,6 +175,13 @@ test "a quoted list of prefixes keeps its last hyphen" {
   expect proofed("the 'pre- and post-' forms") == "the “pre- and post-” forms"
 }
 
+test "so does any list of prefixes, in any marks, but not a speech that breaks off" {
+  (quotes, style) = (each(quote_sets), each(Style.all))
+  list = "{each("", "all ", "ante-, ")}pre-{each(" and", " or", " to", ",", ", and")} post-"
+  expect proofed("the {quotes[0]}{list}{quotes[1]} forms", style: style).contains(list)
+  expect not proofed("{quotes[0]}You and I-{quotes[1]} he said", style: style).has('-')
+}
+
 test "a word processor's spaced en dash can be a range" {
   expect proofed("Open Monday – Friday, 9 a.m. – 5 p.m., 1990 – 1995.", style: each(Style.all))
     == "Open Monday–Friday, 9~a.m.–5~p.m., 1990–1995."
