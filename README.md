@@ -96,7 +96,7 @@ Rule 9 says how much of this is proved. That it's rare is only tested. Of 6,000 
 - A pasted en dash with an ordinary space on each side is read, and queried, as a spaced hyphen is. One after an unbreakable space is a pause.
 - A hyphen between a whole number and a fraction less than one, as in `1-1/2`, stays a hyphen. So does that of the height `5'-6"`. `1/2-3/4`, `12/24-12/26` and `6"-8"` are ranges.
 - Two hyphens between a number below zero and another, as in `-5°C--10°C`, are left as they are, since the second may be a minus.
-- A hyphen just before a closing quote of any kind is a dash that breaks off, as in `'But I-'`, unless one word is quoted alone, as in `"un-"`.
+- A hyphen just before a closing quote of any kind is a dash that breaks off, as in `'But I-'`, unless one word is quoted alone, as in `"un-"`, or it ends a list such as `"pre- and post-"`.
 - Commas and periods are never moved across a closing quote, since that depends on the sense.
 - A quotation runs on if the next paragraph repeats its opening mark, or a later one closes it. Otherwise it's reported as open, and doesn't affect what follows. A line that begins in lower case isn't a new paragraph.
 - A quotation is **wrapped** if none of its lines ends with a sentence, and it closes within 1,000 characters. One that begins a line after a finished sentence may be a headline, so it also needs that line to stop midphrase, at a comma or a word such as “of,” or the next to begin with a figure.

@@ -150,6 +150,16 @@ fn read_tight(cells: [Cell], at: Int) -> Role {
 fn is_quoted_prefix(cells: [Cell], at: Int) -> Bool {
   start = context.run_start(cells, at, context.is_letter)
   if char_at(cells, context.run_start(cells, start, is_space) - 1) == '«' { return true }
+  if follows_prefix(cells, start) { return true }
   before = char_at(cells, start - 1)
   not (is_space(before) or before == '—' or context.text_between(cells, start - 2, start) == "--")
+}
+
+// Such as the second word of "pre- and post-" or of "pre-, post-".
+fn follows_prefix(cells: [Cell], start: Int) -> Bool {
+  link = context.word_until(cells, start - 1)
+  next = if link is "and" | "or" | "to" { start - link.size - 1 } else { start }
+  hyphen = context.run_start(cells, next, char => char is ' ' | ',') - 1
+  is_suspended = char_at(cells, hyphen) == '-' and context.is_letter(char_at(cells, hyphen - 1))
+  is_suspended and char_at(cells, hyphen + 1) is ' ' | ',' and start - hyphen > 2
 }
