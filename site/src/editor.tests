@@ -130,3 +130,12 @@ test "the caret keeps its place in the words through a switch" {
   tab.click(role(:menuitem, "Hyphen"))
   expect tab.value("Text") == "«\u{a0}a\u{a0}» b-c"
 }
+
+test "a dash that's put in over its likeness is set by hand" {
+  tab = open_tab("/")
+  tab.type("Text", "a--b")
+  for key in ["left", "shift+left"] { tab.press(key) }
+  tab.paste("Text", "—")
+  tab.click("British")
+  expect tab.value("Text") == "a—b"
+}
