@@ -139,3 +139,16 @@ test "a dash that's put in over its likeness is set by hand" {
   tab.click("British")
   expect tab.value("Text") == "a—b"
 }
+
+test "any proper mark that's put in alone outlasts a switch, whatever it replaces" {
+  set_time_limit(120s)
+  tab = open_tab("/")
+  for (text, mark) in [(`"a"b`, "”"), ("1-2", "–"), ("a's", "’"), ("a...b", "…"), ("a+b", "—")] {
+    tab.click("American")
+    tab.type("Text", text)
+    for key in ["left", "shift+left"] { tab.press(key) }
+    tab.paste("Text", mark)
+    tab.click("French")
+    expect tab.texts(css(".galley [data-ink=hand]")) == [mark]
+  }
+}
