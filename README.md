@@ -90,7 +90,7 @@ Rule 9 says how much of this is proved. That it's rare is only tested. Of 6,000 
 
 ## What was decided
 
-- A mark is set by hand if you pick it under “This mark,” take it from Insert, or type or paste a proper mark such as — by itself. It keeps its exact shape in every style, and is queried if it stops matching its partner. Text that leaves the page is plain text, and doesn't say which marks those were.
+- A mark is set by hand if you pick it under “This mark,” take it from Insert, or type or paste a proper mark such as — by itself. One that was cut or copied from this text stays as it was, set by hand or not. A hand-set mark keeps its exact shape in every style, and is queried if it stops matching its partner. Text that leaves the page is plain text, and doesn't say which marks those were.
 - Pasted copy is restyled even if it's already curled.
 - Where a single quotation could end either after a figure or after a word, **it ends after the figure,** and the guess is listed, as in `‘Parents’ Night 2027’`. So a real foot mark can be taken for a closing quote, as in `The ‘Osprey’ measures 12’`, until you set it by hand. The copy only settles it for feet if two of these hold: the mark is straight, it reads as a length (`a 12' boat`, `12' long`), and the word doesn't look possessive or clipped.
 - A pasted en dash with an ordinary space on each side is read, and queried, as a spaced hyphen is. One after an unbreakable space is a pause.

@@ -9,7 +9,9 @@ import ./sample { sample }
 import ./signs { Sign }
 import ./snapshot { Snapshot, snapshot_of }
 import ./styles { Style }
-import ./typing { Clip, Edited, change_between, clip_of, is_pending, put, type_in, without_pending }
+import ./typing {
+  Clip, Edited, change_between, clip_of, is_pending, put, type_in, typed_sign, without_pending,
+}
 
 pub const field_id = "copy"
 
@@ -44,13 +46,13 @@ var clip: Clip? = none
 pub fn take_input(typed: Str, caret: Int, is_paste: Bool) {
   change = change_between(@text, @selected, typed, caret)
 
-  // A clip may look just like what it replaces, and still have other marks set by hand.
+  // A clip or a proper mark may look just like what it replaces, and still be set by hand.
   if is_paste and @clip is some(clip) and clip.is_pasted_as(change.text) {
     show(put(@current, change.span, clip.source))
     return
   }
 
-  if typed == @text { return }
+  if typed == @text and typed_sign(change.text) is none { return }
   is_key = change.text.char_count() + change.span.end - change.span.start == 1
   show(type_in(@current, change), is_key: is_key)
 }

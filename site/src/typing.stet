@@ -68,7 +68,7 @@ fn answers(draft: Draft, caret: Int, char: Char) -> Bool {
   family == family_of(shown) and family != family_of(draft.source[around.start].char)
 }
 
-fn typed_sign(text: Str) -> Sign? {
+pub fn typed_sign(text: Str) -> Sign? {
   claim if result is some(sign) { sign != :pending_space and text.char_list().size == 1 }
 
   match text {
