@@ -152,3 +152,23 @@ test "any proper mark that's put in alone outlasts a switch, whatever it replace
     expect tab.texts(css(".galley [data-ink=hand]")) == [mark]
   }
 }
+
+test "Insert goes in at the caret, whether or not that has left a held space" {
+  tab = open_tab("/")
+  (last_key, inserted) = each(("shift", "“a −” b"), ("end", "“a” b−"))
+  tab.type("Text", `"a" b`)
+  for key in ["left", "left", "left", "space", last_key] { tab.press(key) }
+  tab.click("Insert")
+  tab.click(role(:menuitem, "Minus sign"))
+  expect tab.value("Text") == inserted
+}
+
+test "typing goes on where it left off, though the text was set while she was away" {
+  tab = open_tab("/")
+  tab.type("Text", `"a" bc`)
+  tab.press("left")
+  tab.click("French")
+  tab.focus("Text")
+  tab.press("x")
+  expect tab.value("Text") == "«\u{a0}a\u{a0}» bxc"
+}
