@@ -172,3 +172,23 @@ test "typing goes on where it left off, though the text was set while she was aw
   tab.press("x")
   expect tab.value("Text") == "«\u{a0}a\u{a0}» bxc"
 }
+
+test "wherever the caret or the selection is moved, it's still there after a visit to a button" {
+  set_time_limit(120s)
+  tab = open_tab("/")
+  for (moves, meant) in [
+    ("home", "|😀 “a” bc"),
+    ("home right right right", "😀 “|a” bc"),
+    ("shift", "😀 “a|” bc"),
+    ("right right right", "😀 “a” b|c"),
+    ("end shift+left shift+left", "😀 “a” |"),
+    ("home shift+end", "|"),
+  ] {
+    tab.type("Text", `😀 "a" bc`)
+    for key in "left left left left space {moves}".split(' ') { tab.press(key) }
+    tab.focus("British")
+    tab.focus("Text")
+    tab.paste("Text", "|")
+    expect tab.value("Text").replace(" ”", "”") == meant
+  }
+}
