@@ -10,7 +10,8 @@ import ./signs { Sign }
 import ./snapshot { Snapshot, snapshot_of }
 import ./styles { Style }
 import ./typing {
-  Clip, Edited, change_between, clip_of, is_pending, put, type_in, typed_sign, without_pending,
+  Clip, Edited, change_between, clip_of, is_pending, put, resumed, type_in, typed_sign,
+  without_pending,
 }
 
 pub const field_id = "copy"
@@ -21,7 +22,10 @@ pub var current: Draft = @saved.value.restored()
 pub live text = @current.text()
 pub live all_queries = queries_of(@current)
 
-var selected = Span { start: 0, end: 0 }
+pub var selected = Span { start: 0, end: 0 }
+
+// Where the caret was in the source when a held space was let go, until the caret moves.
+var interrupted_at: Int? = none
 
 // The chosen mark is known by where it starts in the source, which is the same in every style.
 var chosen_start: Int? = none
@@ -62,7 +66,14 @@ pub fn clip_selection() {
 }
 
 pub fn insert(sign: Sign) {
-  show(put(@current, @selected, cells_of(sign.text, hand: sign)))
+  cells = cells_of(sign.text, hand: sign)
+  if @interrupted_at is some(at) {
+    typing = resumed(@current, at)
+    show(put(typing.draft, Span { start: typing.caret, end: typing.caret }, cells))
+  } else {
+    show(put(@current, @selected, cells))
+  }
+
   Window.focus(field_id)
 }
 
@@ -75,7 +86,7 @@ pub fn start_over(copy_text: Str) {
 
 pub fn select(span: Span) {
   if span == @selected { return }
-  @selected = span
+  note_selection(span)
   @last_key_at = none
   choose_at_caret()
 }
@@ -85,8 +96,14 @@ pub fn choose_at_caret() { @chosen_start = @current.mark_at(@selected)?.start }
 // Lets the cleanup have a space that was held for the caret's sake.
 pub fn finish_typing() {
   pending = @current.source.find_where(is_pending) else return
+  span = @current.source_span(@selected)
   @current = Draft(without_pending(@current.source), @current.style)
-  rest_caret(pending)
+
+  // The mark takes the space in, so a caret that was just after the space stays before the mark.
+  start = if span.start == pending + 1 { pending } else { span.start }
+  end = if span.end == pending + 1 { pending } else { span.end }
+  note_selection(Span { start: @current.shown_at(start), end: @current.shown_at(end) })
+  if span.start == span.end { @interrupted_at = span.end }
 }
 
 pub fn switch_style(style: Style) {
@@ -137,11 +154,16 @@ fn show(take edited: Edited, is_key: Bool = false) {
 // Notes where the caret is in the source, without taking the focus back to the text.
 fn rest_caret(source_at: Int) {
   at = @current.shown_at(source_at)
-  @selected = Span { start: at, end: at }
+  note_selection(Span { start: at, end: at })
+}
+
+fn note_selection(span: Span) {
+  @selected = span
+  @interrupted_at = none
 }
 
 fn place_caret(at: Int) {
-  @selected = Span { start: at, end: at }
+  note_selection(Span { start: at, end: at })
   Window.place_caret(field_id, @text.first_chars(at))
 }
 
@@ -181,6 +203,6 @@ fn follow_other_tab() {
   @history.clear()
   @last_key_at = none
   @current = @saved.value.restored()
-  @selected = Span { start: 0, end: 0 }
+  note_selection(Span { start: 0, end: 0 })
   choose_nothing()
 }

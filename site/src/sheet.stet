@@ -40,6 +40,14 @@ pub view Sheet(shows_highlights: Bool) {
     input.prevent_default()
   }
 
+  // The browser puts the caret at the end if the text is set while the field doesn't have the focus.
+  fn restore_selection() {
+    field = find_field() else return
+    if field.value == editor.text and selection_in(field) != editor.selected {
+      select_in(field, editor.selected)
+    }
+  }
+
   // A click chooses a mark even if the caret was already there.
   fn read_click() {
     read_selection()
@@ -64,6 +72,7 @@ pub view Sheet(shows_highlights: Bool) {
       on.cut={read_clip()}
       on.dragstart={read_clip()}
       on.pointerup={read_click()}
+      on.focus={restore_selection()}
       on.blur={editor.finish_typing()}
     ></textarea>
   </div>
@@ -108,4 +117,12 @@ fn selection_in(field: HTMLTextAreaElement) -> Span {
     start: String.slice(text, 0, field.selection_start).char_count(),
     end: String.slice(text, 0, field.selection_end).char_count(),
   }
+}
+
+fn select_in(field: HTMLTextAreaElement, span: Span) {
+  text = field.value
+  field.set_selection_range(
+    String.length(text.first_chars(span.start)),
+    String.length(text.first_chars(span.end)),
+  )
 }

@@ -115,6 +115,12 @@ pub fn put(draft: Draft, shown: Span, cells: [Cell]) -> Edited {
   Edited { caret: edited.shown_at(caret), draft: edited }
 }
 
+// Takes up the typing at a place in the source, and holds the space that was let go there.
+pub fn resumed(draft: Draft, source_at: Int) -> Edited {
+  held = with_pending(draft, source_at)
+  Edited { caret: held.shown_at(source_at), draft: held }
+}
+
 // Someone who adds a word before a closing quote types a space first, and the quote would swallow
 // that. So a space beside the caret is held for as long as the caret stays there.
 fn with_pending(take draft: Draft, caret: Int) -> Draft {
