@@ -1,4 +1,4 @@
-import test_tabs { css, open_blank_tab, open_tab, role, wait }
+import test_tabs { BrowserTab, css, open_blank_tab, open_tab, role, wait }
 
 with test_tabs
 
@@ -191,4 +191,22 @@ test "wherever the caret or the selection is moved, it's still there after a vis
     tab.paste("Text", "|")
     expect tab.value("Text").replace(" ”", "”") == meant
   }
+}
+
+// Drags the first characters to the empty end of their line.
+fn drag_to_end(tab: BrowserTab, count: Int) {
+  tab.press_in("Text", "home")
+  for _ in 0..count { tab.press("shift+right") }
+  tab.point_at("Text", 75.0, 45.0)
+  tab.pointer_down()
+  for x in [100.0, 500.0, 510.0] { tab.point_at("Text", x, 45.0) }
+  tab.pointer_up()
+  wait(1s)
+}
+
+test "a word that's dragged away from a dash is moved" {
+  tab = open_tab("/")
+  tab.type("Text", "Hello - so ")
+  drag_to_end(tab, 5)
+  expect tab.value("Text") == " - so Hello"
 }
