@@ -210,3 +210,30 @@ test "a word that's dragged away from a dash is moved" {
   drag_to_end(tab, 5)
   expect tab.value("Text") == " - so Hello"
 }
+
+test "a drag does what a cut and a paste would, and is undone in one step" {
+  set_time_limit(120s)
+  tab = open_tab("/")
+  for (style, text, count) in [
+    ("American", "Hello there ", 6),
+    ("American", "Hello's 1990 ", 5),
+    ("British", `"Hello there" `, 7),
+    ("French", "Hello? So ", 5),
+    ("French", `"Hello there," he said `, 16),
+  ] {
+    tab.click(style)
+    tab.type("Text", text)
+    before = tab.value("Text")
+    drag_to_end(tab, count)
+    dragged = tab.value("Text")
+    tab.click("Undo")
+    expect dragged != before and tab.value("Text") == before
+
+    tab.press_in("Text", "home")
+    for _ in 0..count { tab.press("shift+right") }
+    tab.fire_event("Text", "cut")
+    for key in ["backspace", "end"] { tab.press(key) }
+    tab.paste("Text", before.first_chars(count))
+    expect dragged == tab.value("Text")
+  }
+}
