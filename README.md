@@ -59,7 +59,7 @@ The proofs are about `clean`, in site/src/cleanup.stet, and the edits and querie
    - Setting one mark by hand, or giving it back, leaves the copy on each side alone.
    - The snapshot that Undo and a reload use keeps them all, and reads back from JSON.
 
-   Working out the span from the field's new text, recognizing a paste as what was cut, the history and the browser's storage are only tested.
+   Working out the span from the field's new text, recognizing a paste as what was cut, moving text by a drag, the history and the browser's storage are only tested.
 5. **A mark that's taken to open or close a quotation comes out as that style's quotation mark,** unless it's set by hand. Proved, because it's checked on every call. That leaves out a quotation that's never closed, and those inside it, where it can clash with rule 2: a British ‘80s with no partner reads back as ’80s. The page lists such a quotation, by rule 7, and sets the rest. It also leaves out a stray, whose listing is only tested.
 6. **A passage that's left unset is exactly as it came, and is listed.** Proved: the first because it's checked on every call, and the second as far as the list of queries.
 7. **Every quotation that's left open is pointed to.** Proved, as far as the list of queries: each has an entry at its opening mark, however many come first, and there are no other such entries. In a text with nothing set by hand, there are just as many as there are more opening marks than closing ones. Which marks open and close, and which pair up, are only tested.

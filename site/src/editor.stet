@@ -10,7 +10,7 @@ import ./signs { Sign }
 import ./snapshot { Snapshot, snapshot_of }
 import ./styles { Style }
 import ./typing {
-  Clip, Edited, change_between, clip_of, is_pending, put, resumed, type_in, typed_sign,
+  Clip, Edited, change_between, clip_of, is_pending, moved, put, resumed, type_in, typed_sign,
   without_pending,
 }
 
@@ -59,6 +59,11 @@ pub fn take_input(typed: Str, caret: Int, is_paste: Bool) {
   if typed == @text and typed_sign(change.text) is none { return }
   is_key = change.text.char_count() + change.span.end - change.span.start == 1
   show(type_in(@current, change), is_key: is_key)
+}
+
+// The field now holds `typed`, since a copy of this span was dropped just before the caret.
+pub fn take_drop(dragged: Span, typed: Str, caret: Int) {
+  show(moved(@current, dragged, change_between(@text, @selected, typed, caret).span.end))
 }
 
 pub fn clip_selection() {

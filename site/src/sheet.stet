@@ -8,13 +8,21 @@ pub view Sheet(shows_highlights: Bool) {
   // While an accent or an input method is at work, the field's text is left to the browser.
   var composing: Text? = none
 
+  // What's being moved by a drag. It's left in the field until it has been dropped, since setting
+  // the text in between would lose the place where it was to go.
+  var dragged: Span? = none
+
   fn read_input(input: InputEvent?) {
     field = find_field() else return
     @composing = if input?.is_composing == true { field.value } else { none }
-    is_paste = (input?.input_type else "") is "insertFromPaste" | "insertFromDrop"
-    if @composing is none {
-      editor.take_input(field.value, selection_in(field).end, is_paste)
+    (kind, caret) = (input?.input_type else "", selection_in(field).end)
+    if kind == "insertFromDrop" and @dragged is some(dragged) {
+      editor.take_drop(dragged, field.value, caret)
+    } else if @composing is none {
+      editor.take_input(field.value, caret, kind is "insertFromPaste" | "insertFromDrop")
     }
+
+    @dragged = none
   }
 
   fn read_clip() {
@@ -34,6 +42,7 @@ pub view Sheet(shows_highlights: Bool) {
     match input.input_type {
       "historyUndo" => editor.go_back()
       "historyRedo" => editor.go_forward()
+      "deleteByDrag" => @dragged = editor.selected
       else => return
     }
 
@@ -71,6 +80,7 @@ pub view Sheet(shows_highlights: Bool) {
       on.copy={read_clip()}
       on.cut={read_clip()}
       on.dragstart={read_clip()}
+      on.dragend={@dragged = none}
       on.pointerup={read_click()}
       on.focus={restore_selection()}
       on.blur={editor.finish_typing()}

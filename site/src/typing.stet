@@ -100,6 +100,17 @@ pub fn Clip.is_pasted_as(self, text: Str) -> Bool {
   @text.replace("\u{a0}", " ") == text.replace("\u{a0}", " ")
 }
 
+// Moves a span of what's shown to another place in it, in one step.
+pub fn moved(draft: Draft, shown: Span, to: Int) -> Edited {
+  span = draft.source_span(shown)
+  at = draft.source_span(Span { start: to, end: to }).start
+  passage = draft.source[span.start..span.end]
+  rest = draft.source[..span.start] + draft.source[span.end..]
+  place = if at <= span.start { at } else { max(at - passage.size, span.start) }
+  edited = Draft(without_pending(rest[..place] + passage + rest[place..]), draft.style)
+  Edited { caret: edited.shown_at(place + passage.size), draft: edited }
+}
+
 // Puts cells in place of a span of what's shown.
 pub fn put(draft: Draft, shown: Span, cells: [Cell]) -> Edited {
   claim is_replaced(draft, shown, cells, result.draft)

@@ -170,6 +170,26 @@ test "through any session, the words are the field's, and only an edit removes a
   }
 }
 
+test "a move takes its words and hand-set marks to their new place, and keeps the rest" (
+  seed: u32,
+  style: Style,
+) {
+  var rng = random.new(seed), latest = Edited { draft: Draft([], style), caret: 0 }
+  for _ in 0..12 {
+    end = Span { start: latest.caret, end: latest.caret }
+    latest = type_in(latest.draft, Change { span: end, text: scraps[rng.below(scraps.size)] })
+  }
+
+  shown = latest.draft.shown()
+  cuts = List.filled_by(3, _ => rng.below(shown.size + 1)).sorted()
+  (a, b, c) = (cuts[0], cuts[1], cuts[2])
+  swapped = kept(shown[..a] + shown[b..c] + shown[a..b] + shown[c..])
+  expect kept(moved(latest.draft, Span { start: a, end: b }, c).draft.shown()) == swapped
+  expect kept(moved(latest.draft, Span { start: b, end: c }, a).draft.shown()) == swapped
+}
+
+fn kept(shown: [Cell]) -> List<Cell> { shown.map(at_rest).filter(is_protected) }
+
 test "a key goes in at the end, even after a dash that a rereading has moved" {
   keys = `"- " --"`
   expect cells.text_of(keyed(Edited { draft: Draft([], :american), caret: 0 }, keys).draft.source)
