@@ -35,12 +35,21 @@ test "a possessive before a comma doesn't end a speech that goes on" {
     == "“We went to the Joneses’[guess], and then home,” she said."
 }
 
+test "a title that begins with a number is a quotation, or else a guess" {
+  expect proofed("See '12 Days' too.") == "See ’[guess]12 Days’ too."
+  expect proofed(`It's in "10 easy steps" too.`, style: :british) == "It’s in ‘10 easy steps’ too."
+}
+
+test "the period of a title doesn't end a sentence" {
+  expect proofed("See 'Dr. Jones' too.") == "See “Dr.~Jones” too."
+}
+
 // Here < and > are quotation marks, ^ is a foot mark, and every ' is an apostrophe.
 const phrases: List<Text> = [
   "we met", "Ann sang", "don't", "the '80s", "class of '87", "Jo Doe '98", "'Tis so", "get 'em",
   "'cause", "fish 'n' chips", "sweet 'n' sour", "Hawai‘i", "the girls' team", "at the Joneses'",
   "rockin' out", "Lil' Al", "a 6^ table", "<Cats>", "<Emma>", "<Catch-22>", "<The Boys' Club>",
-  "<Go home,> she said", "\"Emma\"",
+  "<Go home,> she said", "<12 Days>", "in <10 easy steps>", "<Round Trips>", "\"Emma\"",
 ]
 
 const joints: List<Text> = [" ", " and ", ", ", ". So ", ".\n\nSo ", " with\nAnn and "]

@@ -94,3 +94,9 @@ test "the rule of a Markdown table is left alone, however its columns are aligne
   (columns, edge, space) = (["--", ":--", "--:", ":---:"], each("", "|"), each("", " "))
   expect_left_alone("\n{edge}{space}{each(columns)}{space}|{space}{each(columns)}{edge}\nso")
 }
+
+test "a tag in the middle of a line doesn't make a dash a bullet" {
+  (start, end) = each(("", ""), ("<b>", "</b>"))
+  text = "{start}So{end}<{each("i", "SPAN class=a")}>{each(" - ", "--")}no"
+  expect proofed(text, style: :british).ends_with(">~– no")
+}
