@@ -104,7 +104,7 @@ Rule 9 says how much of this is proved. That it's rare is only tested. Of 6,000 
 - A wrapped quotation runs on past a possessive or a length, to a later mark that looks like neither and isn't before a name. That's listed as a guess, and so is a near miss. `Tickets for 'Cats'⏎The stage is 12' across` is misread that way, as it would be on one line.
 - Wrapped or not, a single quotation runs on past what may be a possessive, round an inner quotation and up to the same mark in a later paragraph, if two of these hold: the marks are curled, the later one doesn't look like an apostrophe, and no line between them ends with a sentence. It's listed as a guess unless all three do. A mark between two words, as in `lil’ Al`, isn't taken for that later one. An inner quotation needs the last two, and is always listed.
 - Where a single quotation could end at either of two possessives, as in `'Cats' at the Joneses',`, that's listed as a guess. It isn't if the quotation is wrapped, looks like a headline and has another inside it.
-- A clipped word and a later possessive or length aren't a quotation, however they're curled, as in `the ‘80s were the girls’ years`, `get 'em at Chris'` or `Hawai‘i with the girls’ team`. If there are only one or two words, or the first may begin a title, as in `‘Tis the season for kids’ toys`, they're taken for one, and that's listed as a guess.
+- A clipped word and a later possessive or length aren't a quotation, however they're curled, as in `the ‘80s were the girls’ years`, `get 'em at Chris'` or `Hawai‘i with the girls’ team`. If there are only one or two words, or the first may begin a title, as in `‘Tis the season for kids’ toys`, they may be taken for one, and that's listed as a guess. So is a straight title that's taken for two apostrophes, as `'12 Days'` is.
 - A quotation that has a whole sentence in it, and then ends at what may be a possessive or a measure, is listed as a guess, since its real closing mark may have been forgotten.
 - Web and e-mail addresses, HTML tags and entities, Markdown's `code`, fenced code and table rules, bullets, dates such as 2027-01-08 and the usual shapes of phone number are left alone.
 - A line is set the same inside HTML tags as without them, and a bullet or an emoji beside a quote isn't taken for a word.

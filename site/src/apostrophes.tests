@@ -49,8 +49,11 @@ const phrases: List<Text> = [
   "we met", "Ann sang", "don't", "the '80s", "class of '87", "Jo Doe '98", "'Tis so", "get 'em",
   "'cause", "fish 'n' chips", "sweet 'n' sour", "Hawai‘i", "the girls' team", "at the Joneses'",
   "rockin' out", "Lil' Al", "a 6^ table", "<Cats>", "<Emma>", "<Catch-22>", "<The Boys' Club>",
-  "<Go home,> she said", "<12 Days>", "in <10 easy steps>", "<Round Trips>", "\"Emma\"",
+  "<Go home,> she said", "\"Emma\"",
 ]
+
+// Nothing tells these from two apostrophes, so they're always listed.
+const doubtful_titles: List<Text> = ["<12 Days>", "in <10 easy steps>", "<Round Trips>"]
 
 const joints: List<Text> = [" ", " and ", ", ", ". So ", ".\n\nSo ", " with\nAnn and "]
 
@@ -67,9 +70,10 @@ fn as_meant(meant: Str) -> Text {
 fn curled(text: Str) -> Text { text.replace(" \"", " “").replace("\"", "”") }
 
 fn drawn_copy(edit rng: random.Rng, start: Str) -> Text {
+  choices = phrases + doubtful_titles
   var text = "{start}"
   for _ in 0..=rng.below(4) {
-    text.add("{joints[rng.below(joints.size)]}{phrases[rng.below(phrases.size)]}")
+    text.add("{joints[rng.below(joints.size)]}{choices[rng.below(choices.size)]}")
   }
 
   "{text}."
@@ -77,17 +81,18 @@ fn drawn_copy(edit rng: random.Rng, start: Str) -> Text {
 
 test "every mark is read as its writer meant, or else something is listed" {
   set_time_limit(120s)
-  var rng = random.new(1), unlisted = 0
+  var rng = random.new(1), others = 0, unlisted = 0
   for _ in 0..3000 {
     meant = drawn_copy(edit rng, "Yes")
     shown = proofed(as_typed(meant, rng.below(2) == 0))
+    if not doubtful_titles.any(title => meant.contains(title)) { others += 1 }
     if shown.has('[') { continue }
     unlisted += 1
     expect shown == as_meant(meant)
   }
 
   // A page that queried every text would be of no use.
-  expect unlisted > 2000
+  expect 3 * unlisted > 2 * others
 }
 
 test "a quotation that's left open is never passed over, whatever comes after it" {

@@ -155,7 +155,7 @@ fn is_quoted_prefix(cells: [Cell], at: Int) -> Bool {
   not (is_space(before) or before == '—' or context.text_between(cells, start - 2, start) == "--")
 }
 
-// Such as the second word of "pre- and post-" or of "pre-, post-".
+// Such as the second word of "pre- and post-" or of "pre-, post-", but not that of "I- I-".
 fn follows_prefix(cells: [Cell], start: Int) -> Bool {
   link = context.word_until(cells, start - 1)
   next = if link is "and" | "or" | "to" { start - link.size - 1 } else { start }

@@ -3,6 +3,7 @@ import ./cells { Cell }
 import ./context { char_at, is_blank, is_letter, is_space }
 import ./leans { looks_like_closer, may_begin_clipped_word, reads_as_clipped }
 import ./quotes { Quote, ends_paragraph }
+import ./spaces { ends_title }
 
 pub fn may_not_close(cells: [Cell], quote: Quote) -> Bool {
   quote.lean is :may_close(_, _) and not looks_like_closer(cells, quote.at)
@@ -38,4 +39,5 @@ pub fn is_doubtful(cells: [Cell], opening: Quote, closer: Quote, is_outermost: B
 
 fn ends_sentence(cells: [Cell], at: Int) -> Bool {
   cells[at].char is '.' | '!' | '?' and is_blank(char_at(cells, at + 1))
+    and not ends_title(cells, at + 1)
 }

@@ -3,7 +3,7 @@
 import unicode
 import ./cells { Cell }
 import ./context {
-  Side, before_tags, char_at, is_alphanumeric, is_figure, is_letter, neighbor, run_start,
+  Side, before_tags, char_at, is_alphanumeric, is_figure, is_letter, neighbor, run_end, run_start,
   side_after, side_before, word_from, word_until,
 }
 import ./marks { Role }
@@ -126,7 +126,7 @@ const contractions: List<Text> = ["s", "d", "ll", "m", "re", "t", "ve"]
 // The word before a contraction may end in anything, as in "Inc.'s" or "C++'s".
 fn is_inside_word(cells: [Cell], at: Int) -> Bool {
   (is_alphanumeric(neighbor(cells, at, -1)) and is_alphanumeric(neighbor(cells, at, 1)))
-    or (side_before(cells, before_tags(cells, at)) is :word | :stop
+    or (side_before(cells, at) is :word | :stop
       and contractions.has(word_from(cells, at + 1).lower_ascii()))
 }
 
@@ -180,12 +180,15 @@ pub fn may_begin_clipped_word(cells: [Cell], at: Int) -> Bool {
   family_of(cells[at].char) == :single and (is_clipped or is_year(word) or is_decade(word))
 }
 
-// Such as the mark of "get 'em" or of "the '80s were", but not that of "the '80s Hits' album".
+// Such as the mark of "get 'em", "the '80s were" or "of '87,", but not that of "the '80s Hits'
+// album" or of "in '10 easy steps'".
 pub fn reads_as_clipped(cells: [Cell], at: Int) -> Bool {
   word = word_from(cells, at + 1)
   if not is_year(word) and not is_decade(word) { return clipped_words.has(word) }
+  next = char_at(cells, run_end(cells, at + 1 + word.size, context.is_space))
+  may_be_title = if is_year(word) { is_letter(next) } else { unicode.is_upper(next) }
   word_until(cells, at - 1).lower_ascii() is "the" | "of" | "in" | "early" | "late"
-    and not unicode.is_upper(char_at(cells, at + word.size + 2))
+    and not may_be_title
 }
 
 fn after_word(cells: [Cell], at: Int) -> Lean {

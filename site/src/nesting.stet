@@ -4,7 +4,7 @@ import ./context { char_at, is_letter, free_end, free_start, is_alphanumeric, is
 import ./doubts { are_no_pair, is_doubtful, may_not_close }
 import ./leans {
   Family, Unpaired, is_before_name, is_between_words, looks_like_apostrophe, looks_like_length,
-  surely_closes,
+  reads_as_clipped, surely_closes,
 }
 import ./marks { Mark, Role }
 import ./quotes {
@@ -168,7 +168,9 @@ fn Nesting.read_quote(edit self, cells: [Cell], quote: Quote, ahead: Ahead) {
     :either => @begin(cells, quote, ahead)
     :may_open(_) if not is_awaited and finds_closer(cells, quote, ahead) =>
       @begin(cells, quote, ahead)
-    :may_open(otherwise) => if otherwise is some(role) { @mark(cells, quote, role) }
+    :may_open(otherwise) => if otherwise is some(role) {
+      @mark(cells, quote, role, is_guess: not is_awaited and could_open(cells, quote, ahead))
+    }
     :may_close(otherwise, _) if not is_awaited => @mark(cells, quote, otherwise)
     :may_close(otherwise, _) if @hints_of_running_on(cells, quote, ahead) >= 2 =>
       @mark(cells, quote, otherwise, is_guess: @hints_of_running_on(cells, quote, ahead) == 2)
@@ -190,6 +192,12 @@ fn finds_closer(cells: [Cell], quote: Quote, ahead: Ahead) -> Bool {
   rest = outlook(ahead.quotes, quote.family)
   if rest.last_closer is some(last) and are_no_pair(cells, quote, last) { return false }
   rest.closer == :likely or (rest.closer == :possible and cells[quote.at].char == '‘')
+}
+
+// Such as the first mark of '12 Days', which is taken for an apostrophe.
+fn could_open(cells: [Cell], quote: Quote, ahead: Ahead) -> Bool {
+  not reads_as_clipped(cells, quote.at)
+    and outlook(ahead.quotes, quote.family).last_closer is not none
 }
 
 // Of the two marks that end 'at the Joneses'', only the second has a quotation to close.

@@ -61,7 +61,7 @@ fn ends_reference(cells: [Cell], end: Int) -> Bool {
 }
 
 // A title, or an initial that another follows. A lone initial could be the end of a sentence.
-fn ends_title(cells: [Cell], end: Int) -> Bool {
+pub fn ends_title(cells: [Cell], end: Int) -> Bool {
   if char_at(cells, end - 1) != '.' { return titles.has(word_until(cells, end)) }
   word = word_until(cells, end - 1)
   has_other_initial = is_initial(cells, end + 1) or is_initial(cells, end - 5)

@@ -1,7 +1,7 @@
 // Addresses, HTML tags and entities, and `code` stop working if their punctuation changes.
 import ./cells { Cell }
 import ./context {
-  char_at, end_tag, is_alphanumeric, is_blank, is_letter, is_stop, run_end, run_start, start_tag,
+  Side, char_at, end_tag, is_alphanumeric, is_blank, is_letter, is_stop, run_end, run_start, side_before, start_tag,
   word_from, word_until,
 }
 
@@ -17,7 +17,7 @@ pub fn disguised(cells: [Cell]) -> List<Cell> {
   while disguise.size < cells.size {
     at = disguise.size
     if stretch_at(cells, at) is some((start, end)) {
-      (left, right) = masks_for(cells, start)
+      (left, right) = masks_for(cells, start, side_before(disguise, start))
       disguise.truncate(start)
       disguise.grow_by(end - start - 1, Cell { char: left })
       disguise.push(Cell { char: right })
@@ -31,15 +31,20 @@ pub fn disguised(cells: [Cell]) -> List<Cell> {
 
 spec fn is_mask(char: Char) -> Bool { char == 'x' or context.is_tag(char) }
 
-// How a stretch looks from its left, and from its right. A line break ends one thing and begins
-// another.
-fn masks_for(cells: [Cell], start: Int) -> (Char, Char) {
+const inline_tags: List<Text> = ["a", "b", "em", "font", "i", "span", "strong", "sub", "sup", "u"]
+
+// How a stretch looks from its left, and from its right. `before` is what stands before it.
+fn masks_for(cells: [Cell], start: Int, before: Side) -> (Char, Char) {
   claim is_mask(result.0) and is_mask(result.1)
 
   if char_at(cells, start) == ';' { return (end_tag, end_tag) }
   if char_at(cells, start) != '<' { return ('x', 'x') }
   if char_at(cells, start + 1) == '/' { return (end_tag, end_tag) }
-  (if word_from(cells, start + 1).lower_ascii() == "br" { end_tag } else { start_tag }, start_tag)
+
+  // A line break ends one thing and begins another, and a tag that touches a word does neither.
+  name = word_from(cells, start + 1).lower_ascii()
+  if name == "br" { return (end_tag, start_tag) }
+  (start_tag, if inline_tags.has(name) and before is :word | :stop { end_tag } else { start_tag })
 }
 
 // The stretch that the character here gives away, which always includes that character.
