@@ -15,6 +15,17 @@ stet test --thorough --scripts    # runs the tests, which need Chromium
 stet release                      # writes the site to site/dist
 ```
 
+## Open questions
+
+Each of these can give a wrong mark with nothing listed. Setting the mark by hand mends it.
+
+- **Should a curly quote that's typed count as set by hand?** It does, so a keyboard with smart punctuation makes quotes that no switch converts, and a typed « gets no unbreakable space. The other way is for only Insert and “This mark” to set a quote by hand.
+- **Should more shapes be ranges?** `5 kg-10 kg`, `1990-present` and `9h30-10h30` keep their hyphens, and `Dec. 28, 2026 - Jan. 3, 2027` is a pause.
+- **Should every pair of numbers be listed?** The codes of `Room 2-14` and `020 7946-0958` are taken for ranges. Listing them would list every real range too.
+- **Is a spaced hyphen at the end of a line a dash?** It's left as it is, since it may be a form's blank, though a wrapped e-mail means a pause by it.
+- **Should a headline be listed if a possessive comes in the next line, after another quotation?** It isn't, so the wrapped title `'The Boys' Club⏎"Emma" Chronicles'` closes early.
+- **Where does an address end?** All of `www.a.com--it's` is taken for one, and so isn't set.
+
 ## The styles
 
 | | Quotations | A pause | Before `?` `!` `;` `%` | Before `:` |
@@ -50,19 +61,19 @@ A date and then a time, such as `March 3 - 7 p.m.`, is a pause. A spaced hyphen 
 
 The proofs are about `clean`, in site/src/cleanup.stet, and the edits and queries of a draft, for every text on which they return. It's also proved that a draft always holds the cleanup of its copy. That they never panic, that the page's handlers call them, and what the page draws are only tested.
 
-1. **Letters and digits are never changed.** Proved: the cleanup adds, removes and reorders none. That goes for every character but quotes, primes, dashes, dots and spaces. An edit changes only those that it replaces.
+1. **Letters and digits are never changed.** Proved: the cleanup adds, removes and reorders none. That goes for every character but quotes, primes, dashes, dots and spaces. An edit changes only those that it replaces. That a minus or a decimal point is kept is only tested.
 2. **Running the cleanup twice gives the same text as running it once.** Proved, because it's checked on every call: the cleanup rereads its own work until nothing changes, and if it left a passage unset, runs again to compare.
 3. **Apostrophes stay apostrophes when styles switch.** Proved: a switch changes neither the copy nor what any mark is taken to mean. That each apostrophe then comes out as ’ is checked on every call. Finding the apostrophes is only tested.
 4. **A mark that's set by hand is never overridden.** Proved:
    - The cleanup keeps each one, in its place among the letters, in every style.
    - Typing, deleting and pasting keep each one outside the span that's replaced. What's cut or copied holds just those in its span, and pasting that puts them back.
-   - Setting one mark by hand, or giving it back, leaves the copy on each side alone.
+   - Setting one mark by hand, or giving it back, leaves the copy on each side alone. That the mark itself takes in no letter is only tested.
    - The snapshot that Undo and a reload use keeps them all, and reads back from JSON.
 
-   Working out the span from the field's new text, recognizing a paste as what was cut, moving text by a drag, the history and the browser's storage are only tested.
+   Working out the span from the field's new text, recognizing a paste as what was cut, moving text by a drag, the caret, the history and the browser's storage are only tested.
 5. **A mark that's taken to open or close a quotation comes out as that style's quotation mark,** unless it's set by hand. Proved, because it's checked on every call. That leaves out a quotation that's never closed, and those inside it, where it can clash with rule 2: a British ‘80s with no partner reads back as ’80s. The page lists such a quotation, by rule 7, and sets the rest. It also leaves out a stray, whose listing is only tested.
 6. **A passage that's left unset is exactly as it came, and is listed.** Proved: the first because it's checked on every call, and the second as far as the list of queries.
-7. **Every quotation that's left open is pointed to.** Proved, as far as the list of queries: each has an entry at its opening mark, however many come first, and there are no other such entries. In a text with nothing set by hand, there are just as many as there are more opening marks than closing ones. Which marks open and close, and which pair up, are only tested.
+7. **Every quotation that's left open is pointed to.** Proved, as far as the list of queries: each has an entry at its opening mark, however many come first, and there are no other such entries. In a text with nothing set by hand, there are just as many as there are more opening marks than closing ones. Which marks open and close, and which pair up, are only tested. So a later apostrophe can be taken for a forgotten closing mark, and it's only tested that this is listed as a guess.
 8. **A prime, dash, ellipsis or space comes out as what it was read to be,** even while another passage is unset. Proved, because it's checked on every call. A dash that breaks off may have other spaces round it, as in `so– yes`, and a dash directly after an opening mark may become another kind. No claim stops a rereading from setting a mark that the first reading passed over.
 9. **Copy isn't left unset without cause.** Proved:
    - If simply writing each mark passes the checks of rules 2, 3, 5 and 8, that's the result, and nothing is unset.
@@ -75,7 +86,7 @@ Rules 1, 2, 4 and 7 hold for the whole text, even when part of it is unset. What
 
 Rules 3, 5, 6 and 8 look a mark up by where it lands. It's proved that places keep their order, and that each lands between the same letters, digits and hand-set marks. Where one mark ends and the next begins, in a row of marks, is only tested. Each style's choice of characters is proved to be as “The styles” gives it.
 
-Everything else is only tested, including whether a mark is read *rightly*. The tests have examples, generated stories whose right punctuation is known in each style, generated notices and speeches that mustn't be left unset, speeches and titles with their lines broken at random, newsletters with several slips, random editing sessions, and the page itself in Chromium.
+Everything else is only tested, including whether a mark is read *rightly*. The tests have examples, generated stories whose right punctuation is known in each style, generated notices and speeches that mustn't be left unset, speeches and titles with their lines broken at random, newsletters with several slips, drawn copy whose apostrophes have to be read rightly or listed, copy among tags and addresses, random editing sessions, and the page itself in Chromium.
 
 ## What's left unset
 
@@ -103,7 +114,7 @@ Rule 9 says how much of this is proved. That it's rare is only tested. Of 6,000 
 - A wrapped quotation can end after a figure, unless that reads as a length, or after an s if the line stops midphrase. That's listed as a guess, unless it's a figure and the line stops midphrase. So `He said, "Wait⏎Bring two 9" pans` is closed, and listed, as a guess.
 - A wrapped quotation runs on past a possessive or a length, to a later mark that looks like neither and isn't before a name. That's listed as a guess, and so is a near miss. `Tickets for 'Cats'⏎The stage is 12' across` is misread that way, as it would be on one line.
 - Wrapped or not, a single quotation runs on past what may be a possessive, round an inner quotation and up to the same mark in a later paragraph, if two of these hold: the marks are curled, the later one doesn't look like an apostrophe, and no line between them ends with a sentence. It's listed as a guess unless all three do. A mark between two words, as in `lil’ Al`, isn't taken for that later one. An inner quotation needs the last two, and is always listed.
-- Where a single quotation could end at either of two possessives, as in `'Cats' at the Joneses',`, that's listed as a guess. It isn't if the quotation is wrapped, looks like a headline and has another inside it.
+- Where a single quotation could end at either of two possessives, as in `'Cats' at the Joneses',`, that's listed as a guess. “Open questions” has the one shape that isn't.
 - A clipped word and a later possessive or length aren't a quotation, however they're curled, as in `the ‘80s were the girls’ years`, `get 'em at Chris'` or `Hawai‘i with the girls’ team`. If there are only one or two words, or the first may begin a title, as in `‘Tis the season for kids’ toys`, they may be taken for one, and that's listed as a guess. So is a straight title that's taken for two apostrophes, as `'12 Days'` is.
 - A quotation that has a whole sentence in it, and then ends at what may be a possessive or a measure, is listed as a guess, since its real closing mark may have been forgotten.
 - Web and e-mail addresses, HTML tags and entities, Markdown's `code`, fenced code and table rules, bullets, dates such as 2027-01-08 and the usual shapes of phone number are left alone.
