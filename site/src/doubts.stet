@@ -25,8 +25,8 @@ pub fn is_doubtful(cells: [Cell], opening: Quote, closer: Quote, is_outermost: B
   is_lone_n = closer.at == opening.at + 2 and cells[opening.at + 1].char is 'n' | 'N'
   if (is_unsure or is_lone_n) and may_begin_clipped_word(cells, opening.at) { return true }
 
-  may_measure = closer.lean is :may_close(:feet | :inches, _)
-    and is_space(char_at(cells, closer.at + 1))
+  may_measure =
+    closer.lean is :may_close(:feet | :inches, _) and is_space(char_at(cells, closer.at + 1))
   if not is_unsure and not may_measure { return false }
   for at in opening.at..closer.at {
     if ends_sentence(cells, at) or (is_unsure and is_outermost and ends_paragraph(cells, at)) {
@@ -38,6 +38,7 @@ pub fn is_doubtful(cells: [Cell], opening: Quote, closer: Quote, is_outermost: B
 }
 
 fn ends_sentence(cells: [Cell], at: Int) -> Bool {
-  cells[at].char is '.' | '!' | '?' and is_blank(char_at(cells, at + 1))
+  cells[at].char is '.' | '!' | '?'
+    and is_blank(char_at(cells, at + 1))
     and not ends_title(cells, at + 1)
 }

@@ -1,8 +1,8 @@
 // Tells a range or a subtraction from a date, a phone number or a code.
 import ./cells { Cell, text_of }
 import ./context {
-  char_at, is_alphanumeric, is_currency, is_figure, is_space, run_end, run_start, text_between, word_from,
-  word_until,
+  char_at, is_alphanumeric, is_currency, is_figure, is_space, run_end, run_start, text_between,
+  word_from, word_until,
 }
 
 pub const months: List<Text> = [
@@ -10,7 +10,9 @@ pub const months: List<Text> = [
   "November", "December",
 ]
 
-const weekdays: List<Text> = ["Monday", "Tuesday", "Wednesday", "Thursday", "Friday", "Saturday", "Sunday"]
+const weekdays: List<Text> = [
+  "Monday", "Tuesday", "Wednesday", "Thursday", "Friday", "Saturday", "Sunday",
+]
 
 const digits = ascii_set("0123456789")
 const numerals = ascii_set("0123456789.,:")

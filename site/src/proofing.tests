@@ -5,7 +5,9 @@ import ./draft { Draft }
 import ./queries { queries_of }
 import ./styles { Style }
 
-pub fn pasted(text: Str, style: Style) -> Draft { Draft(cells_of(text.replace("~", "\u{a0}")), style) }
+pub fn pasted(text: Str, style: Style) -> Draft {
+  Draft(cells_of(text.replace("~", "\u{a0}")), style)
+}
 
 // The text that's shown, with the concern of each query after its mark, as in "3–[guess]5".
 pub fn proofed(text: Str, style: Style = :american) -> Text {

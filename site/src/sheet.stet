@@ -49,7 +49,8 @@ pub view Sheet(shows_highlights: Bool) {
     input.prevent_default()
   }
 
-  // The browser puts the caret at the end if the text is set while the field doesn't have the focus.
+  // The browser puts the caret at the end if the text is set while the field doesn't have the
+  // focus.
   fn restore_selection() {
     field = find_field() else return
     if field.value == editor.text and selection_in(field) != editor.selected {

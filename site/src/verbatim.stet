@@ -1,8 +1,8 @@
 // Addresses, HTML tags and entities, and `code` stop working if their punctuation changes.
 import ./cells { Cell }
 import ./context {
-  Side, char_at, end_tag, is_alphanumeric, is_blank, is_letter, is_stop, run_end, run_start, side_before, start_tag,
-  word_from, word_until,
+  Side, char_at, end_tag, is_alphanumeric, is_blank, is_letter, is_stop, run_end, run_start,
+  side_before, start_tag, word_from, word_until,
 }
 
 // A copy in which each such stretch looks like one plain word, or a tag like a bracket, so that no
@@ -111,7 +111,8 @@ fn address(cells: [Cell], at: Int) -> (Int, Int) {
   left = run_start(
     cells,
     at,
-    char => is_alphanumeric(char) or (cells[at].char != ':' and char is '-' | '.' | '\'' | '_' | '+'),
+    char => is_alphanumeric(char)
+      or (cells[at].char != ':' and char is '-' | '.' | '\'' | '_' | '+'),
   )
   right = run_end(cells, at, is_in_address)
   start = run_end(cells, left, char => char is '-' | '.' | '\'')

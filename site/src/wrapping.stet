@@ -100,7 +100,7 @@ pub fn rival_in_later(
 
   is_cut_short = surely_closes(cells, rival) or not may_be_headline(cells, opening, quote.at)
   if fits and is_cut_short { return :likely }
-  could_end_title = looks_like_apostrophe(cells, rival)
-    and not outlook(near, opening.family).passes_another
+  could_end_title =
+    looks_like_apostrophe(cells, rival) and not outlook(near, opening.family).passes_another
   if fits or is_cut_short or could_end_title { :possible } else { :missing }
 }
