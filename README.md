@@ -24,6 +24,7 @@ Each of these can give a wrong mark with nothing listed. Setting the mark by han
 - **Should every pair of numbers be listed?** The codes of `Room 2-14` and `020 7946-0958` are taken for ranges. Listing them would list every real range too.
 - **Is a spaced hyphen at the end of a line a dash?** It's left as it is, since it may be a form's blank, though a wrapped e-mail means a pause by it.
 - **Should a headline be listed if a possessive comes in the next line, after another quotation?** It isn't, so the wrapped title `'The Boys' Club⏎"Emma" Chronicles'` closes early.
+- **Which other clipped words should it know?** One that it doesn't, as in `'Keb' Mo' live'`, can close a single quotation early.
 - **Where does an address end?** All of `www.a.com--it's` is taken for one, and so isn't set.
 
 ## The styles
