@@ -237,3 +237,46 @@ test "a drag does what a cut and a paste would, and is undone in one step" {
     expect dragged == tab.value("Text")
   }
 }
+
+fn hand_count(tab: BrowserTab) -> Text {
+  tab.texts(css(".legend li")).last() else panic("no legend")
+}
+
+test "quotes that the keyboard has curled are set, and follow a switch" {
+  tab = open_tab("/")
+  tab.type("Text", "“It’s the ‘90s, and he’s 5’10” tall,” she said.")
+  expect tab.value("Text") == "“It’s the ’90s, and he’s 5′10\u{2033} tall,” she said."
+  expect hand_count(tab) == "0 set by hand"
+  tab.click("British")
+  expect tab.value("Text") == "‘It’s the ’90s, and he’s 5′10\u{2033} tall,’ she said."
+}
+
+test "typed guillemets get their spaces, and follow a switch" {
+  tab = open_tab("/")
+  tab.click("French")
+  tab.type("Text", "Il dit «oui».")
+  expect tab.value("Text") == "Il dit «\u{a0}oui\u{a0}»."
+  tab.click("American")
+  expect tab.value("Text") == "Il dit “oui”."
+}
+
+test "a quote that's typed over another is a correction, and outlasts a switch and a reload" {
+  tab = open_tab("/")
+  tab.click("Clear")
+  tab.paste("Text", `Ask 'Keb about "it" now.`)
+  for key in "home right right right right shift+right ’".split(' ') { tab.press(key) }
+  tab.click("British")
+  for _ in 0..2 {
+    expect tab.value("Text") == "Ask ’Keb about ‘it’ now." and hand_count(tab) == "1 set by hand"
+    tab.reload()
+  }
+}
+
+test "quotes that were saved as set by hand stay so" {
+  tab = open_blank_tab()
+  notes = `[{"at":0,"hand":"open_double","is_answer":false},{"at":2,"hand":"close_double","is_answer":false}]`
+  tab.store(:local, "draft", "\{\"text\":\"“a”\",\"notes\":{notes}}")
+  tab.visit("/")
+  tab.click("British")
+  expect tab.value("Text") == "“a”" and hand_count(tab) == "2 set by hand"
+}

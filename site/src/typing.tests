@@ -4,7 +4,8 @@ import ./explaining
 import ./galley
 import ./queries
 
-// Types at a caret as a field would report it, where < is Backspace. The result has | at the caret.
+// Types at a caret as a field would report it, where < is Backspace, and = is a hyphen on a
+// keyboard that makes a dash of two. The result has | at the caret.
 fn typed(text: Str, caret: Int, keys: Str, style: Style = :american) -> Text {
   edited = keyed(Edited { draft: Draft(cells_of(text), style), caret }, keys)
   shown = edited.draft.text()
@@ -15,13 +16,14 @@ fn typed(text: Str, caret: Int, keys: Str, style: Style = :american) -> Text {
 fn keyed(take edited: Edited, keys: Str) -> Edited {
   for key in keys.chars {
     before = edited.draft.text()
-    head = if key == '<' {
-      "{before.first_chars(edited.caret - 1)}"
-    } else {
-      "{before.first_chars(edited.caret)}{key}"
+    passed = before.first_chars(edited.caret)
+    head = match key {
+      '<' => "{before.first_chars(edited.caret - 1)}"
+      '=' => if passed.strip_suffix("-") is some(rest) { "{rest}—" } else { "{passed}-" }
+      else => "{passed}{key}"
     }
 
-    after = head + before[before.first_chars(edited.caret).size..]
+    after = head + before[passed.size..]
     selected = Span { start: edited.caret, end: edited.caret }
     edited = type_in(edited.draft, change_between(before, selected, after, head.char_count()))
   }
@@ -75,6 +77,11 @@ test "a proper mark that's typed directly is left as it is" {
   expect typed("", 0, "a—b “c”", style: :british) == "a—b “c”|"
   expect typed("", 0, "Monday – Friday") == "Monday – Friday|"
   expect typed("", 0, `'a’ "b"`, style: :british) == "‘a’ ‘b’|"
+}
+
+test "a dash that the keyboard makes of two hyphens is a pause" {
+  expect typed("", 0, "so==no", style: :british) == "so~– no|"
+  expect typed("", 0, "so—no", style: :british) == "so—no|"
 }
 
 test "the caret and the selection say which change was made" {
