@@ -56,6 +56,31 @@ test "typing a text key by key leaves the same copy as pasting it" (
   }
 }
 
+// Each key of a keyboard with smart punctuation, and the plain key that it stands for.
+const smart_keys: List<(Text, Text)> = [
+  ("“", "\""), ("”", "\""), ("‘", "'"), ("’", "'"), ("=", "-"), ("=", "-"), (" ", " "), (".", "."),
+  ("a", "a"), ("s", "s"), ("5", "5"), ("\n", "\n"), ("`", "`"), ("@", "@"),
+]
+
+test "a smart keyboard leaves the same copy as a plain one, wherever it types" (
+  presses: Presses,
+  style: Style,
+  place: u8,
+) {
+  keys = presses.map(press => smart_keys[Int(press) % smart_keys.size])
+  draft = Draft(cells_of(`"a 'b'" c-d`) + cells_of("-", hand: :hyphen), style)
+  start = Edited { draft, caret: Int(place) % (draft.shown().size + 1) }
+  expect keyed(start, keys.map(key => key.0).join(""))
+    == keyed(start, keys.map(key => key.1).join(""))
+}
+
+test "typed guillemets are set as pasted ones are" (presses: Presses, style: Style) {
+  choices = "«» a?.".char_list()
+  keys = presses.map(press => "{choices[Int(press) % choices.size]}").join("")
+  edited = keyed(Edited { draft: Draft([], style), caret: 0 }, keys)
+  expect Draft(without_pending(edited.draft.source), style) == Draft(cells_of(keys), style)
+}
+
 test "Backspace takes a whole sign" {
   expect typed("", 0, `a "<`, style: :french) == "a |"
   expect typed("", 0, "a?<", style: :french) == "a|"
