@@ -19,7 +19,6 @@ stet release                      # writes the site to site/dist
 
 Each of these can give a wrong mark with nothing listed. Setting the mark by hand mends it.
 
-- **Should a curly quote that's typed count as set by hand?** It does, so a keyboard with smart punctuation makes quotes that no switch converts, and a typed « gets no unbreakable space. The other way is for only Insert and “This mark” to set a quote by hand.
 - **Should more shapes be ranges?** `5 kg-10 kg`, `1990-present` and `9h30-10h30` keep their hyphens, and `Dec. 28, 2026 - Jan. 3, 2027` is a pause.
 - **Should every pair of numbers be listed?** The codes of `Room 2-14` and `020 7946-0958` are taken for ranges. Listing them would list every real range too.
 - **Is a spaced hyphen at the end of a line a dash?** It's left as it is, since it may be a form's blank, though a wrapped e-mail means a pause by it.
@@ -82,6 +81,7 @@ The proofs are about `clean`, in site/src/cleanup.stet, and the edits and querie
    - Short of the whole text, an unset passage crosses a paragraph's end only inside a quotation.
 
    The first two use the cleanup's own checks, so that ordinary copy passes those is only tested. So is how much is left when one slip upsets another paragraph.
+10. **A keyboard that curls quotes makes no difference.** Proved for each key: with nothing selected, typing a curly quote leaves the same draft and caret as typing the straight one. Telling a key from a paste, and a word that the keyboard puts in whole, are only tested.
 
 Rules 1, 2, 4 and 7 hold for the whole text, even when part of it is unset. What rules 3, 5 and 8 say of how a mark comes out holds outside the unset passages.
 
@@ -102,7 +102,9 @@ Rule 9 says how much of this is proved. That it's rare is only tested. Of 6,000 
 
 ## What was decided
 
-- A mark is set by hand if you pick it under “This mark,” take it from Insert, or type or paste a proper mark such as — by itself. One that was cut or copied from this text stays as it was, set by hand or not. A hand-set mark keeps its exact shape in every style, and is queried if it stops matching its partner. Text that leaves the page is plain text, and doesn't say which marks those were.
+- A mark is set by hand if you pick it under “This mark,” take it from Insert, paste a proper mark by itself, or type a proper dash, prime or ellipsis. One that was cut or copied from this text stays as it was, set by hand or not. A hand-set mark keeps its exact shape in every style, and is queried if it stops matching its partner. Text that leaves the page is plain text, and doesn't say which marks those were.
+- A typed ‘ ’ “ or ” is read as the straight quote, even in a word that the keyboard puts in whole, and a typed « or » as a pasted one. It's only set by hand if it's typed over a selection of just one quote, apostrophe or prime, since that's a correction. A guillemet may be selected with its space.
+- A dash that the keyboard puts in place of the hyphen before the caret, with nothing selected, is read as two hyphens. If the first was set by hand, it stays so.
 - Pasted copy is restyled even if it's already curled.
 - Where a single quotation could end either after a figure or after a word, **it ends after the figure,** and the guess is listed, as in `‘Parents’ Night 2027’`. So a real foot mark can be taken for a closing quote, as in `The ‘Osprey’ measures 12’`, until you set it by hand. The copy only settles it for feet if two of these hold: the mark is straight, it reads as a length (`a 12' boat`, `12' long`), and the word doesn't look possessive or clipped.
 - A pasted en dash with an ordinary space on each side is read, and queried, as a spaced hyphen is. One after an unbreakable space is a pause.

@@ -15,6 +15,15 @@ pub data Cell {
 // A cell as it is in finished text, which doesn't remember how it was typed.
 pub fn finished(cell: Cell) -> Cell { Cell { char: cell.char, hand: cell.hand } }
 
+// The cell that a keyboard would have typed, if it didn't curl quotes.
+pub fn straightened(cell: Cell) -> Cell {
+  match cell.char {
+    '“' | '”' => Cell { ..cell, char: '"' }
+    '‘' | '’' => Cell { ..cell, char: '\'' }
+    else => cell
+  }
+}
+
 pub spec fn are_finished(cells: [Cell]) -> Bool {
   every cell in cells { cell.replaced is none and not cell.is_answer }
 }

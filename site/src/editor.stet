@@ -10,8 +10,8 @@ import ./signs { Sign }
 import ./snapshot { Snapshot, snapshot_of }
 import ./styles { Style }
 import ./typing {
-  Clip, Edited, change_between, clip_of, is_pending, moved, put, resumed, type_in, typed_sign,
-  without_pending,
+  Clip, Edited, change_between, clip_of, is_pending, joins_hyphens, moved, paste_in, put, resumed,
+  type_in, typed_sign, without_pending,
 }
 
 pub const field_id = "copy"
@@ -58,7 +58,9 @@ pub fn take_input(typed: Str, caret: Int, is_paste: Bool) {
 
   if typed == @text and typed_sign(change.text) is none { return }
   is_key = change.text.char_count() + change.span.end - change.span.start == 1
-  show(type_in(@current, change), is_key: is_key)
+    or joins_hyphens(@current, @selected, change)
+  edited = if is_paste { paste_in(@current, change) } else { type_in(@current, @selected, change) }
+  show(edited, is_key: is_key)
 }
 
 // The field now holds `typed`, since a copy of this span was dropped just before the caret.

@@ -1,5 +1,5 @@
 // What an edit has to keep, and the lemmas that typing.stet uses to prove that it does.
-import ./cells { Cell, cuts_alike, finished, is_protected }
+import ./cells { Cell, cuts_alike, finished, is_protected, straightened }
 import ./draft { Draft, Span }
 
 // The wording and the hand-set marks, in order. A space that's held for the caret isn't one.
@@ -29,6 +29,13 @@ pub proof fn the_cleanup_keeps_what_lasts(draft: Draft) {
   // The two have the same protected cells, and what lasts depends on no others.
   only_protected_cells_last(draft.source)
   only_protected_cells_last(draft.shown())
+}
+
+pub proof fn straightening_keeps_what_lasts(cells: [Cell]) {
+  require every cell in cells { cell.hand is none }
+  claim lasting(cells.map(straightened)) == lasting(cells)
+
+  if not cells.is_empty() { straightening_keeps_what_lasts(cells[..cells.size - 1]) }
 }
 
 pub proof fn level_cuts_agree(draft: Draft, source_at: Int, shown_at: Int) {

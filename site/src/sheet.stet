@@ -19,7 +19,8 @@ pub view Sheet(shows_highlights: Bool) {
     if kind == "insertFromDrop" and @dragged is some(dragged) {
       editor.take_drop(dragged, field.value, caret)
     } else if @composing is none {
-      editor.take_input(field.value, caret, kind is "insertFromPaste" | "insertFromDrop")
+      is_paste = kind is "insertFromPaste" | "insertFromDrop" | "insertFromYank"
+      editor.take_input(field.value, caret, is_paste)
     }
 
     @dragged = none
@@ -37,8 +38,10 @@ pub view Sheet(shows_highlights: Bool) {
 
   // The browser's own history knows nothing of the draft, so its Edit menu gets ours.
   fn before_input(handle: EventHandle) {
-    read_selection()
     input = input_event(handle) else return
+
+    // A keyboard may select what it's about to replace, and that isn't the editor's selection.
+    if input.input_type != "insertReplacementText" { read_selection() }
     match input.input_type {
       "historyUndo" => editor.go_back()
       "historyRedo" => editor.go_forward()

@@ -1,10 +1,10 @@
 // Turns what happens in a text field into edits of a draft.
-import ./cells { Cell, cells_of, is_protected, text_of }
+import ./cells { Cell, cells_of, is_protected, straightened, text_of }
 import ./context { char_at, is_space }
 import ./draft { Draft, Span }
 import ./keeping {
   at_rest, is_replaced, lasting, lasting_joins, level_cuts_agree, level_spans_agree,
-  the_cleanup_keeps_what_lasts,
+  straightening_keeps_what_lasts, the_cleanup_keeps_what_lasts,
 }
 import ./leans { family_of }
 import ./marks { Mark }
@@ -29,32 +29,91 @@ pub fn change_between(before: Str, selected: Span, after: Str, caret: Int) -> Ch
   Change { span: Span { start, end }, text: added[added.first_chars(start).size..] }
 }
 
-// One proper mark alone was typed on purpose, so it counts as set by hand.
-pub fn type_in(draft: Draft, change: Change) -> Edited {
+// A keyboard may curl quotes and join hyphens by itself, so those are taken back to the plain keys.
+// `selected` is what was selected beforehand.
+pub fn type_in(draft: Draft, selected: Span, change: Change) -> Edited {
+  claim if joins_hyphens(draft, selected, change) {
+    is_replaced(draft, selected, cells_of("-"), result.draft)
+  } else if is_on_purpose(draft, selected, change) {
+    is_set_by_hand(draft, change, result.draft)
+  } else {
+    is_replaced(draft, change.span, cells_of(change.text), result.draft)
+  }
+
+  if joins_hyphens(draft, selected, change) { return put_freely(draft, selected, cells_of("-")) }
+  if is_on_purpose(draft, selected, change) { return paste_in(draft, change) }
+  proof straightening_keeps_what_lasts(cells_of(change.text))
+  put_freely(draft, change.span, cells_of(change.text).map(straightened))
+}
+
+// With nothing selected, a curly quote does just what the straight one does.
+pub proof fn a_curl_makes_no_difference(draft: Draft, caret: Int, curly: Text, straight: Text) {
+  require (curly is "“" | "”" and straight == "\"") or (curly is "‘" | "’" and straight == "'")
+
+  span = Span { start: caret, end: caret }
+  claim if type_in(draft, span, Change { span, text: curly }) returns smart {
+    if type_in(draft, span, Change { span, text: straight }) returns plain { smart == plain }
+  }
+}
+
+// Whether the keyboard has put a dash in place of the hyphen before the caret.
+pub fn joins_hyphens(draft: Draft, selected: Span, change: Change) -> Bool {
+  change.text is "–" | "—"
+    and selected.start == selected.end
+    and change.span == Span { start: selected.end - 1, end: selected.end }
+    and char_at(draft.shown(), change.span.start) == '-'
+}
+
+// Any proper mark that's typed alone is, but a quote only if it corrects another.
+fn is_on_purpose(draft: Draft, selected: Span, change: Change) -> Bool {
+  if typed_sign(change.text) is none { return false }
+  if change.text is not "“" | "”" | "‘" | "’" | "«" | "»" { return true }
+  selected == change.span and is_one_quote(draft.shown()[selected.start..selected.end])
+}
+
+// An apostrophe or a prime will do, and a guillemet may have its space.
+fn is_one_quote(cells: [Cell]) -> Bool {
+  match cells {
+    [only] => family_of(only.char) is not none or only.char is '′' | '\u{2033}'
+    else => text_of(cells) is "«\u{a0}" | "\u{a0}»"
+  }
+}
+
+// One proper mark alone was pasted on purpose, so it counts as set by hand.
+pub fn paste_in(draft: Draft, change: Change) -> Edited {
   claim if typed_sign(change.text) is none {
     is_replaced(draft, change.span, cells_of(change.text), result.draft)
   } else {
-    any sign: Sign {
-      sign != :pending_space
-        and is_replaced(draft, change.span, cells_of(change.text, hand: sign), result.draft)
-    }
+    is_set_by_hand(draft, change, result.draft)
   }
 
-  var added = cells_of(change.text)
-  if added.size == 1 {
-    added[0].is_answer = answers(draft, change.span.start, added[0].char)
-  }
-
-  prove added.map(at_rest) == cells_of(change.text).map(at_rest)
-  freely = put(draft, change.span, added)
+  freely = put_freely(draft, change.span, cells_of(change.text))
   sign = typed_sign(change.text) else return freely
   closes = freely.draft.marks().any(mark => {
     mark.role is :closing(_) and freely.draft.shown_at(mark.end) == freely.caret
   })
 
-  added[0].hand = if sign == :apostrophe and closes { :close_single } else { sign }
-  prove added.map(at_rest) == cells_of(change.text, hand: added[0].hand).map(at_rest)
-  put(draft, change.span, added)
+  hand: Sign = if sign == :apostrophe and closes { :close_single } else { sign }
+  put(draft, change.span, cells_of(change.text, hand: hand))
+}
+
+spec fn is_set_by_hand(before: Draft, change: Change, after: Draft) -> Bool {
+  any sign: Sign {
+    sign != :pending_space
+      and is_replaced(before, change.span, cells_of(change.text, hand: sign), after)
+  }
+}
+
+// Puts in cells for the cleanup to set.
+fn put_freely(draft: Draft, shown: Span, take added: List<Cell>) -> Edited {
+  claim is_replaced(draft, shown, old added, result.draft)
+
+  if added.size == 1 {
+    added[0].is_answer = answers(draft, shown.start, added[0].char)
+  }
+
+  prove added.map(at_rest) == (old added).map(at_rest)
+  put(draft, shown, added)
 }
 
 // A quotation that was typed with " may be shown with ‘, and then a ' should close it too.

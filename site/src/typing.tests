@@ -25,7 +25,8 @@ fn keyed(take edited: Edited, keys: Str) -> Edited {
 
     after = head + before[passed.size..]
     selected = Span { start: edited.caret, end: edited.caret }
-    edited = type_in(edited.draft, change_between(before, selected, after, head.char_count()))
+    change = change_between(before, selected, after, head.char_count())
+    edited = type_in(edited.draft, selected, change)
   }
 
   edited
@@ -98,8 +99,8 @@ test "words can be added and changed next to a mark that swallows spaces" {
   expect typed("« a ? »", 3, " c", style: :french) == "«~a c|^?~»"
 }
 
-test "a proper mark that's typed directly is left as it is" {
-  expect typed("", 0, "a—b “c”", style: :british) == "a—b “c”|"
+test "a proper mark that's typed directly is left as it is, unless it's a quote" {
+  expect typed("", 0, "a—b… 5′ “c”", style: :british) == "a—b… 5′ ‘c’|"
   expect typed("", 0, "Monday – Friday") == "Monday – Friday|"
   expect typed("", 0, `'a’ "b"`, style: :british) == "‘a’ ‘b’|"
 }
@@ -107,6 +108,41 @@ test "a proper mark that's typed directly is left as it is" {
 test "a dash that the keyboard makes of two hyphens is a pause" {
   expect typed("", 0, "so==no", style: :british) == "so~– no|"
   expect typed("", 0, "so—no", style: :british) == "so—no|"
+}
+
+fn is_by_hand(edited: Edited) -> Bool { not hand_set(edited.draft.source).is_empty() }
+
+test "a quote is set by hand if it's pasted alone, or typed over just one quote or prime" {
+  (draft, text) = (Draft(cells_of(`"a's 'b' 5'1""-`), :french), each("“", "”", "‘", "’", "«", "»"))
+  expect draft.text() == "«\u{a0}a’s “b” 5′1\u{2033}\u{a0}»-"
+  corrections = [(0, 1), (0, 2), (3, 4), (6, 7), (8, 9), (11, 12), (13, 14), (14, 16), (15, 16)]
+  for end in 0..=draft.shown().size {
+    for start in 0..=end {
+      (span, caret) = (Span { start, end }, Span { start: end, end })
+      change = Change { span, text }
+      expect is_by_hand(type_in(draft, span, change)) == corrections.has((start, end))
+      expect not is_by_hand(type_in(draft, caret, change))
+      expect is_by_hand(paste_in(draft, change))
+    }
+  }
+}
+
+test "a dash is set by hand, unless it replaces just a hyphen that wasn't selected" {
+  (draft, text) = (Draft(cells_of("a-b"), :british), each("–", "—"))
+  for end in 0..=3 {
+    for start in 0..=end {
+      (span, caret) = (Span { start, end }, Span { start: end, end })
+      change = Change { span, text }
+      expect is_by_hand(type_in(draft, span, change)) and is_by_hand(paste_in(draft, change))
+      expect is_by_hand(type_in(draft, caret, change)) == ((start, end) != (1, 2))
+    }
+  }
+}
+
+test "the quotes of a whole word that a keyboard puts in are straightened too" {
+  span = Span { start: 0, end: 0 }
+  edited = type_in(Draft([], :american), span, Change { span, text: "“O’Neil’s”" })
+  expect edited.draft.source == cells_of(`"O'Neil's"`)
 }
 
 test "the caret and the selection say which change was made" {
@@ -182,7 +218,14 @@ test "through any session, the words are the field's, and only an edit removes a
     start = rng.below(shown.size + 1)
     span = Span { start, end: min(start + rng.below(2) * rng.below(3), shown.size) }
     text = scraps[rng.below(scraps.size)]
-    latest = type_in(latest, Change { span, text }).draft.in_style(Style.all[rng.below(3)])
+    change = Change { span, text }
+    edited = if rng.below(2) == 0 {
+      paste_in(latest, change)
+    } else {
+      type_in(latest, span, change)
+    }
+
+    latest = edited.draft.in_style(Style.all[rng.below(3)])
     kept = hand_set(latest.shown())
     (head, tail) = (hand_set(shown[..span.start]), hand_set(shown[span.end..]))
     expect kept[..head.size] == head and kept[kept.size - tail.size..] == tail
@@ -209,7 +252,7 @@ test "a move takes its words and hand-set marks to their new place, and keeps th
   var rng = random.new(seed), latest = Edited { draft: Draft([], style), caret: 0 }
   for _ in 0..12 {
     end = Span { start: latest.caret, end: latest.caret }
-    latest = type_in(latest.draft, Change { span: end, text: scraps[rng.below(scraps.size)] })
+    latest = paste_in(latest.draft, Change { span: end, text: scraps[rng.below(scraps.size)] })
   }
 
   shown = latest.draft.shown()
