@@ -19,3 +19,115 @@ test "two amounts that rise are a range, and a guess if the hyphen is spaced" {
     == "Take 5~kg–10~kg, or 10\u{202f}%–[guess]15\u{202f}% of it."
   expect proofed("He lost 10 kg - 5 kg of it in May.") == "He lost 10~kg—5~kg of it in May."
 }
+
+const links: List<Text> = ["-", " - ", " – ", " -", "- ", "~- ", "  -  "]
+
+// In every style and however it's spaced, the hyphen is closed up and each end is set as it is
+// alone.
+fn expect_range(first: Str, second: Str, is_guess_if_spaced: Bool = false) {
+  for style in Style.all {
+    (from, to) = (proofed("So {first}", style: style), proofed("{second}, daily", style: style))
+    for link in links {
+      dash = if is_guess_if_spaced and link != "-" { "–[guess]" } else { "–" }
+      expect proofed("So {first}{link}{second}, daily", style: style) == "{from}{dash}{to}"
+    }
+  }
+}
+
+fn expect_pause(first: Str, second: Str) {
+  expect proofed("So {first} - {second} it is").contains("—")
+}
+
+test "any year makes a range with the whole word present" {
+  year = each("1066", "2026", "May 1990", "3/1990", "mid-1990", "Dec. 28, 2026", "1985-1990")
+  expect_range(year, each("present", "Present", "PRESENT"))
+}
+
+test "but not with part of a word, and no other number does" {
+  expect_pause("1990", each("presents", "presently", "present-day", "present's", "represent"))
+  expect_pause(each("90", "199", "19900", "9999", "1990s", "A1990", "$1990"), "present")
+}
+
+const dates: List<Text> = [
+  "Dec. 28, 2026", "December 28 2026", "MAY 1st, 2027", "3 Jan. 2027", "the 3rd of January, 2027",
+  "12/28/2026", "28/12/26", "28.12.2026", "2026-12-28", "28-Dec-2026",
+]
+
+test "any two dates with a month, a day and a year are a range, with or without weekdays" {
+  set_time_limit(120s)
+  (first, second) = (each(dates), each(dates))
+  for weekday in ["", "Monday, ", "Sun. "] { expect_range("{weekday}{first}", "{weekday}{second}") }
+}
+
+test "a date makes no range with what lacks a month, a day or a year" {
+  other = each("Jan. 32, 2027", "Room 3, 2027", "1, 2, 2027", "13/13/2027", "1.2.27", "May 3, 27")
+  expect_pause("Dec. 28, 2026", each(other, "Jan. 3", "January 2027"))
+  expect_pause(other, "Dec. 28, 2026")
+}
+
+const times: List<Text> = ["0h", "9h30", "09h05", "9 h 30", "9~h~30", "17h", "17 h", "24H"]
+
+test "any two times with an h are a range, even overnight" {
+  expect_range(each(times), each(times))
+}
+
+test "a time with an h makes no range with what only looks like one" {
+  other = each("25h30", "9h75", "9h3", "9 hours", "A9h30", "1.5 h", "930")
+  expect_pause("9h30", other)
+  expect_pause(other, "9h30")
+}
+
+// In rising order.
+const figures: List<Text> = [
+  "0,125", ".5", "3/4", "1", "1-1/4", "1 1/2", "2,5", "2.75", "9", "10", "999", "1,000", "1 200",
+  "1.200,50", "1,200.75", "20,000",
+]
+
+test "two amounts are a range just if the second is larger, however their figures are written" {
+  for low, first in figures {
+    for high, second in figures {
+      if low < high {
+        expect_range("{first} kg", "{second} kg", is_guess_if_spaced: true)
+      } else {
+        expect_pause("{first} kg", "{second} kg")
+        expect proofed("{first} kg-{second} kg").contains("kg-")
+      }
+    }
+  }
+}
+
+test "and so are halves, and amounts below zero" {
+  (low, high) = each(
+    ("½ lb", "¾ lb"),
+    ("1 lb", "1½ lbs"),
+    ("1 ½ oz.", "2 oz."),
+    ("-10 °C", "5 °C"),
+    ("−3%", "1%"),
+  )
+  expect_range(low, high, is_guess_if_spaced: true)
+  expect_pause(high, low)
+  expect proofed("-10 °C - -5 °C") == "−10~°C–[guess]−5~°C"
+}
+
+const units: List<Text> = ["%", "mm", "m", "kg", "l", "min", "kWh", "GB", "°", "°C", "°F", "€", "$"]
+
+test "two amounts need the same unit or sign, with or without a space" {
+  (unit, gap) = (each(units), each("", " ", "~"))
+  expect_range("5{gap}{unit}", "10{each("", " ")}{unit}", is_guess_if_spaced: true)
+  for other in units.filter(other => other != unit) + ["", "goats", "l'an"] {
+    expect_pause("5{gap}{unit}", "10{gap}{other}")
+  }
+
+  expect_pause("5 goats", "10 goats")
+  expect_pause("A5{gap}{unit}", "10{gap}{unit}")
+}
+
+test "hours that aren't times are amounts" {
+  expect proofed("1.5 h - 2 h, or 30 h - 40 h") == "1.5~h–[guess]2~h, or 30~h–[guess]40~h"
+}
+
+test "what was already a range or a subtraction isn't changed, or listed" {
+  expect proofed("15%-10%, 30h - 40h, $5m - $10m") == "15%–10%, 30h–40h, $5m–$10m"
+  expect proofed("10% - 15% = -5%") == "10% − 15% = −5%"
+  expect proofed("17h - 9h = 8h, and 17h -9h = 8h") == "17h − 9h = 8h, and 17h −9h = 8h"
+}
