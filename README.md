@@ -19,7 +19,6 @@ stet release                      # writes the site to site/dist
 
 Each of these can give a wrong mark with nothing listed. Setting the mark by hand mends it.
 
-- **Should more shapes be ranges?** `5 kg-10 kg`, `1990-present` and `9h30-10h30` keep their hyphens, and `Dec. 28, 2026 - Jan. 3, 2027` is a pause.
 - **Should every pair of numbers be listed?** The codes of `Room 2-14` and `020 7946-0958` are taken for ranges. Listing them would list every real range too.
 - **Is a spaced hyphen at the end of a line a dash?** It's left as it is, since it may be a form's blank, though a wrapped e-mail means a pause by it.
 - **Should a headline be listed if a possessive comes in the next line, after another quotation?** It isn't, so the wrapped title `'The Boys' Club⏎"Emma" Chronicles'` closes early.
@@ -54,6 +53,17 @@ A spaced hyphen is a pause, unless it's a subtraction or has one of these shapes
 | Two days from 1 to 31, the second later, with a month directly before or after them | `March 3 - 5`, `1st - 3rd Mar.` | yes |
 
 A **time** is an hour from 1 to 12, with or without minutes, that ends in a.m., p.m., am or pm, with or without a space. So are the whole words “noon” and “midnight,” in capitals or not, with or without 12 or 12:00 before them. The noon of `noon-hour` isn't one. A hyphen between two times is a range however it's spaced, and so is the closed-up one of `9-noon`. Neither is listed.
+
+These are ranges however the hyphen is spaced, unless it's a subtraction. One that the table above makes a range is listed as it says there.
+
+| Shape | Examples | Listed as a guess |
+|-|-|-|
+| A year, and then the whole word “present,” in capitals or not | `1990 - present`, `2019-Present` | no |
+| Two dates that each have a month, a day and a year, with or without weekdays before them | `Dec. 28, 2026 - Sunday, 3 Jan. 2027`, `12/28/26 - 1/3/27` | no |
+| Two times with an h, up to 24 | `9h30-10h30`, `9 h 30 - 17h` | no |
+| Two other amounts, the second larger, that each end in %, or in the same unit or sign of those that are tied to a number | `10% - 15%`, `5 kg-10 kg`, `5€ - 10 €` | if the hyphen has a space beside it |
+
+The present of `present-day` isn't a whole word. An **amount** may be below zero, or have a fraction. A comma or a space before three digits marks thousands, and any other comma is a decimal point, as is that of `0,125`. `lb` and `lbs` are one unit, and `°C` and `°F` are two.
 
 A date and then a time, such as `March 3 - 7 p.m.`, is a pause. A spaced hyphen that's read as a pause between two figures is listed as a guess.
 
@@ -130,7 +140,7 @@ Rule 9 says how much of this is proved. That it's rare is only tested. Of 6,000 
 
 It's in site/src. Only the last group has vars or views.
 
-- **Reading** says what each mark means, and knows no style: `reading`, with `leans`, `quotes`, `nesting`, `wrapping`, `doubts`, `dashes`, `numbers`, `listings`, `spaces`, `verbatim` and `context`.
+- **Reading** says what each mark means, and knows no style: `reading`, with `leans`, `quotes`, `nesting`, `wrapping`, `doubts`, `dashes`, `numbers`, `listings`, `ranges`, `amounts`, `spaces`, `verbatim` and `context`.
 - **Setting** writes those marks, and checks them: `cleanup`, `checking`, `passages`, `setting`, `styles`, `signs`, `marks` and `cells`.
 - **Editing** keeps the copy as it was typed, and traces edits back to it: `draft`, `typing` and `snapshot`, with what they have to keep in `keeping`. `queries`, `galley` and `explaining` work out what to show.
 - **The page** has its state in `editor`, and its views in `app`, `toolbar`, `sheet`, `inspector`, `query_list` and `legend`.

@@ -1,11 +1,14 @@
 // Decides whether each run of hyphens or dashes is a hyphen, a range, a minus or a dash.
+import ./amounts { are_rising_amounts }
 import ./cells { Cell }
 import ./context { char_at, free_end, free_start, is_dash, is_space, side_after, side_before }
 import ./listings { are_days, are_hour_and_noon, are_hours, are_sums, are_times, ends_in_minutes }
 import ./marks { Mark, Role }
 import ./numbers {
-  are_measures, ends_negative_number, is_range, is_spaced_range, is_subtraction, starts_number,
+  are_measures, ends_negative_number, is_minus, is_range, is_spaced_range, is_subtraction,
+  starts_number,
 }
+import ./ranges { are_sure_ends }
 
 // The dashes are from `start` up to `end`, and with the spaces round them, from `left` to `right`.
 type Run { left: Int, start: Int, end: Int, right: Int }
@@ -50,11 +53,25 @@ fn read_run(cells: [Cell], run: Run) -> Mark? {
     return run.with_spaces(:range)
   }
 
-  if run.right > run.end and side_before(cells, run.start) == :gap {
-    return read_spaced(cells, run)
+  is_spaced = run.right > run.end and side_before(cells, run.start) == :gap
+  mark = if is_spaced {
+    try read_spaced(cells, run)
+  } else {
+    run.bare(read_tight(cells, run.start))
   }
 
-  run.bare(read_tight(cells, run.start))
+  is_settled =
+    mark.role == :range or (mark.role == :minus and is_subtraction(cells, run.left, run.right))
+  if is_settled { mark } else { read_by_ends(cells, run) else mark }
+}
+
+// Some ends make a range however the hyphen between them is spaced.
+fn read_by_ends(cells: [Cell], run: Run) -> Mark? {
+  if not stands_for_hyphen(cells, run) { return none }
+  range = run.with_spaces(:range)
+  if are_sure_ends(cells, run.left, run.right) { return range }
+  if not are_rising_amounts(cells, run.left, run.right) { return none }
+  Mark { ..range, is_guess: run.right - run.left > 1 }
 }
 
 // Rules, arrows and the borders of tables are drawn with hyphens too.
@@ -128,12 +145,11 @@ fn ends_speech(cells: [Cell], at: Int) -> Bool {
 fn may_close(char: Char) -> Bool { char is '"' | '”' | '\'' | '’' }
 
 fn read_tight(cells: [Cell], at: Int) -> Role {
-  is_unattached =
-    side_before(cells, at) == :gap or char_at(cells, at - 1) is '=' | '/' | ',' | '–' | '—'
-  if is_unattached and starts_number(cells, at + 1) { return :minus }
+  if is_minus(cells, at) { return :minus }
   if cells[at].char == '–' {
-    is_open_range = char_at(cells, at - 1).is_digit()
-    return if ends_speech(cells, at) and not is_open_range { :broken_off } else { :range }
+    // A range may be left open, as "1990–" is, or go on with a point, as ".2 l–.5 l" does.
+    is_in_range = char_at(cells, at - 1).is_digit() or are_rising_amounts(cells, at, at + 1)
+    return if ends_speech(cells, at) and not is_in_range { :broken_off } else { :range }
   }
 
   if is_range(cells, at) or are_hour_and_noon(cells, at, at + 1) or are_measures(cells, at) {

@@ -68,13 +68,13 @@ fn is_joined(cells: [Cell], at: Int, direction: Int) -> Bool {
   char_at(cells, at) is '/' | '-' | '–' and is_alphanumeric(char_at(cells, at + direction))
 }
 
-fn day_of(word: Str) -> Int? {
+pub fn day_of(word: Str) -> Int? {
   ending = try suffix(word)
   day = try word[..word.size - ending.size].to_int()
   if 1 <= day <= 31 and ending is "" | "st" | "nd" | "rd" | "th" { day } else { none }
 }
 
-fn is_month(word: Str) -> Bool { is_one_of(months, word) }
+pub fn is_month(word: Str) -> Bool { is_one_of(months, word) }
 
 // Where the month that's directly before a number begins.
 fn month_before(cells: [Cell], start: Int) -> Int? {

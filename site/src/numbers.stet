@@ -1,16 +1,18 @@
 // Tells a range or a subtraction from a date, a phone number or a code.
+import ./amounts { are_rising_amounts }
 import ./cells { Cell, text_of }
 import ./context {
-  char_at, is_alphanumeric, is_currency, is_figure, is_space, run_end, run_start, text_between,
+  char_at, is_alphanumeric, is_currency, is_figure, is_space, run_end, run_start, side_before, text_between,
   word_from, word_until,
 }
+import ./ranges { are_sure_ends }
 
 pub const months: List<Text> = [
   "January", "February", "March", "April", "May", "June", "July", "August", "September", "October",
   "November", "December",
 ]
 
-const weekdays: List<Text> = [
+pub const weekdays: List<Text> = [
   "Monday", "Tuesday", "Wednesday", "Thursday", "Friday", "Saturday", "Sunday",
 ]
 
@@ -20,6 +22,14 @@ const numerals = ascii_set("0123456789.,:")
 pub fn starts_number(cells: [Cell], at: Int) -> Bool {
   char = char_at(cells, at)
   char.is_digit() or ((is_currency(char) or char == '.') and char_at(cells, at + 1).is_digit())
+}
+
+// Whether this is the sign of a number below zero, however it was typed.
+pub fn is_minus(cells: [Cell], at: Int) -> Bool {
+  if char_at(cells, at) is not '-' | '–' { return char_at(cells, at) == '−' }
+  is_unattached =
+    side_before(cells, at) == :gap or char_at(cells, at - 1) is '=' | '/' | ',' | '–' | '—'
+  is_unattached and starts_number(cells, at + 1)
 }
 
 // The words or numbers on the two sides of a hyphen, which reach from `start` up to `end`.
@@ -68,9 +78,15 @@ pub fn is_range(cells: [Cell], at: Int) -> Bool {
   ends = ends_around(cells, at, at + 1)
   is_in_chain =
     char_at(cells, ends.start - 1) is '-' | '–' and is_alphanumeric(char_at(cells, ends.start - 2))
-  goes_on = char_at(cells, ends.end) == '-' and is_alphanumeric(char_at(cells, ends.end + 1))
-  if is_in_chain or goes_on or is_mixed_number(cells, at, ends) { return false }
+  if is_in_chain or goes_on(cells, ends.end) or joins_fraction(cells, at) { return false }
   is_period(cells, ends) or (ends.are_both(is_amount) and not is_code(ends))
+}
+
+// The second hyphen of "1985-1990-present" will be a dash, so it doesn't make a chain.
+fn goes_on(cells: [Cell], at: Int) -> Bool {
+  char_at(cells, at) == '-'
+    and is_alphanumeric(char_at(cells, at + 1))
+    and not (are_sure_ends(cells, at, at + 1) or are_rising_amounts(cells, at, at + 1))
 }
 
 // Such as 6"-8" or 5'2"-5'4", but not 5'-6", which is one height.
@@ -87,8 +103,9 @@ fn is_foot_mark(char: Char) -> Bool { char is '\'' | '’' | '′' }
 
 fn is_inch_mark(char: Char) -> Bool { char is '"' | '”' | '\u{2033}' }
 
-// Such as "1-1/2", but not "1/2-3/4" or "3-5/6/2027".
-fn is_mixed_number(cells: [Cell], at: Int, ends: Ends) -> Bool {
+// Such as the hyphen of "1-1/2", but not that of "1/2-3/4" or "3-5/6/2027".
+pub fn joins_fraction(cells: [Cell], at: Int) -> Bool {
+  ends = ends_around(cells, at, at + 1)
   is_whole = ends.from.parse_digits(10) is not none and not is_inner_slash(cells, ends.start - 1)
   if not is_whole or not is_inner_slash(cells, ends.end) { return false }
   end = run_end(cells, ends.end + 1, char => char.is_digit())
@@ -178,7 +195,7 @@ fn is_time(word: Str) -> Bool {
   word.has(':') or rest.lower_ascii() is "am" | "pm" | "h"
 }
 
-fn is_year(word: Str) -> Bool { word.size == 4 and 1000 <= (word.to_int() else 0) < 2200 }
+pub fn is_year(word: Str) -> Bool { word.size == 4 and 1000 <= (word.to_int() else 0) < 2200 }
 
 // A name may be shortened, or in capitals. A period after a whole name is a sentence's.
 pub fn is_one_of(names: [Text], word: Str) -> Bool {

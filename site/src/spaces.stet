@@ -34,22 +34,25 @@ pub fn read_spaces(cells: [Cell]) -> List<Mark> {
 
 fn tie_at(cells: [Cell], at: Int) -> Tie? {
   (before, after) = (char_at(cells, at - 1), char_at(cells, at + 1))
-  if before.is_digit() and starts_unit(cells, at + 1) { return :unit }
+  if before.is_digit() and unit_end(cells, at + 1) is not none { return :unit }
   if after.is_digit() and ends_reference(cells, at) { return :reference }
   if unicode.is_upper(after) and ends_title(cells, at) { return :title }
   is_between_words = context.is_alphanumeric(before) and context.is_alphanumeric(after)
   if cells[at].char == '\u{a0}' and is_between_words { :given } else { none }
 }
 
-fn starts_unit(cells: [Cell], at: Int) -> Bool {
+// Where the unit or the sign that begins here ends.
+pub fn unit_end(cells: [Cell], at: Int) -> Int? {
   char = char_at(cells, at)
-  if char == '°' or (is_currency(char) and not char_at(cells, at + 1).is_digit()) { return true }
-  if context.text_between(cells, at, at + 3) is "a.m" | "p.m" { return true }
+  if char == '°' { return context.run_end(cells, at + 1, context.is_letter) }
+  if is_currency(char) and not char_at(cells, at + 1).is_digit() { return at + 1 }
+  if context.text_between(cells, at, at + 3) is "a.m" | "p.m" { return at + 3 }
 
   // The l of "en 2020 l'été" isn't a liter.
   unit = word_from(cells, at)
   end = at + unit.size
-  units.has(unit) and not (char_at(cells, end) is '\'' | '’' and side_after(cells, end) == :word)
+  is_elided = char_at(cells, end) is '\'' | '’' and side_after(cells, end) == :word
+  if units.has(unit) and not is_elided { end } else { none }
 }
 
 fn ends_reference(cells: [Cell], end: Int) -> Bool {
