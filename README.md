@@ -20,7 +20,6 @@ stet release                      # writes the site to site/dist
 Each of these can give a wrong mark with nothing listed. Setting the mark by hand mends it.
 
 - **Should every pair of numbers be listed?** The codes of `Room 2-14` and `020 7946-0958` are taken for ranges. Listing them would list every real range too.
-- **Is a spaced hyphen at the end of a line a dash?** It's left as it is, since it may be a form's blank, though a wrapped e-mail means a pause by it.
 - **Should a headline be listed if a possessive comes in the next line, after another quotation?** It isn't, so the wrapped title `'The Boys' Club⏎"Emma" Chronicles'` closes early.
 - **Which other clipped words should it know?** One that it doesn't, as in `'Keb' Mo' live'`, can close a single quotation early.
 - **Where does an address end?** All of `www.a.com--it's` is taken for one, and so isn't set.
@@ -118,6 +117,7 @@ Rule 9 says how much of this is proved. That it's rare is only tested. Of 6,000 
 - Pasted copy is restyled even if it's already curled.
 - Where a single quotation could end either after a figure or after a word, **it ends after the figure,** and the guess is listed, as in `‘Parents’ Night 2027’`. So a real foot mark can be taken for a closing quote, as in `The ‘Osprey’ measures 12’`, until you set it by hand. The copy only settles it for feet if two of these hold: the mark is straight, it reads as a length (`a 12' boat`, `12' long`), and the word doesn't look possessive or clipped.
 - A pasted en dash with an ordinary space on each side is read, and queried, as a spaced hyphen is. One after an unbreakable space is a pause.
+- Where a line ends with a word and then a spaced hyphen, two hyphens, an em dash or a spaced en dash, and the very next line begins in lower case, that's a pause. It has the style's dash and the style's space before it, and no space after it. Only the single hyphen is listed as a guess. A number is a word here, and so is a word in quotes, but not one with other punctuation after it.
 - A hyphen between a whole number and a fraction less than one, as in `1-1/2`, stays a hyphen. So does that of the height `5'-6"`. `1/2-3/4`, `12/24-12/26` and `6"-8"` are ranges.
 - Two hyphens between a number below zero and another, as in `-5°C--10°C`, are left as they are, since the second may be a minus.
 - A hyphen just before a closing quote of any kind is a dash that breaks off, as in `'But I-'`, unless one word is quoted alone, as in `"un-"`, or it ends a list such as `"pre- and post-"`.
@@ -140,7 +140,7 @@ Rule 9 says how much of this is proved. That it's rare is only tested. Of 6,000 
 
 It's in site/src. Only the last group has vars or views.
 
-- **Reading** says what each mark means, and knows no style: `reading`, with `leans`, `quotes`, `nesting`, `wrapping`, `doubts`, `dashes`, `numbers`, `listings`, `ranges`, `amounts`, `spaces`, `verbatim` and `context`.
+- **Reading** says what each mark means, and knows no style: `reading`, with `leans`, `quotes`, `nesting`, `wrapping`, `doubts`, `dashes`, `line_ends`, `numbers`, `listings`, `ranges`, `amounts`, `spaces`, `verbatim` and `context`.
 - **Setting** writes those marks, and checks them: `cleanup`, `checking`, `passages`, `setting`, `styles`, `signs`, `marks` and `cells`.
 - **Editing** keeps the copy as it was typed, and traces edits back to it: `draft`, `typing` and `snapshot`, with what they have to keep in `keeping`. `queries`, `galley` and `explaining` work out what to show.
 - **The page** has its state in `editor`, and its views in `app`, `toolbar`, `sheet`, `inspector`, `query_list` and `legend`.

@@ -2,6 +2,7 @@
 import ./amounts { are_rising_amounts }
 import ./cells { Cell }
 import ./context { char_at, free_end, free_start, is_dash, is_space, side_after, side_before }
+import ./line_ends { breaks_sentence, ends_word }
 import ./listings { are_days, are_hour_and_noon, are_hours, are_sums, are_times, ends_in_minutes }
 import ./marks { Mark, Role }
 import ./numbers {
@@ -13,7 +14,8 @@ import ./ranges { are_sure_ends }
 // The dashes are from `start` up to `end`, and with the spaces round them, from `left` to `right`.
 type Run { left: Int, start: Int, end: Int, right: Int }
 
-pub fn read_dashes(cells: [Cell]) -> List<Mark> {
+// `cells` are the disguised prose of `copy_cells`.
+pub fn read_dashes(cells: [Cell], copy_cells: [Cell]) -> List<Mark> {
   claim every mark in result { mark.role.is_plain() }
 
   var marks = List<Mark>(), end = 0
@@ -31,7 +33,11 @@ pub fn read_dashes(cells: [Cell]) -> List<Mark> {
       right: free_end(cells, end, is_space),
     }
 
-    if read_run(cells, run) is some(mark) { marks.push(mark) }
+    if breaks_sentence(cells, copy_cells, run.right) and read_last(cells, run) is some(mark) {
+      marks.push(mark)
+    } else if read_run(cells, run) is some(mark) {
+      marks.push(mark)
+    }
   }
 
   marks
@@ -45,6 +51,14 @@ fn is_dash_and_minus(cells: [Cell], at: Int) -> Bool {
 fn Run.bare(self, role: Role) -> Mark { Mark { start: @start, end: @end, role } }
 
 fn Run.with_spaces(self, role: Role) -> Mark { Mark { start: @left, end: @right, role } }
+
+// For the last thing in a line, if its sentence goes on in the next.
+fn read_last(cells: [Cell], run: Run) -> Mark? {
+  dashes = context.text_between(cells, run.start, run.end)
+  is_pause = dashes is "--" | "—" or (dashes is "-" | "–" and run.left < run.start)
+  if not is_pause or not ends_word(cells, run.left) { return none }
+  Mark { ..run.with_spaces(:line_end_pause), is_guess: dashes == "-" }
+}
 
 fn read_run(cells: [Cell], run: Run) -> Mark? {
   if is_drawing(cells, run) { return none }

@@ -2,9 +2,10 @@ import ./cells { cells_of, text_of }
 import ./setting { set_marks }
 import ./styles { Style }
 
+fn dashes_in(text: Str) -> List<Mark> { read_dashes(cells_of(text), cells_of(text)) }
+
 fn dashed(text: Str, style: Style = :american) -> Text {
-  cells = cells_of(text)
-  text_of(set_marks(cells, read_dashes(cells), style).cells).replace("\u{a0}", "~")
+  text_of(set_marks(cells_of(text), dashes_in(text), style).cells).replace("\u{a0}", "~")
 }
 
 test "a pause is written each style's way, however it came" {
@@ -71,13 +72,12 @@ test "a dash may break off a speech, or lead into one" {
 }
 
 test "a spaced hyphen between other numbers is only guessed to be a dash" {
-  expect read_dashes(cells_of("Week 1 - 20 came"))
-    == [Mark { start: 6, end: 9, role: :pause, is_guess: true }]
+  expect dashes_in("Week 1 - 20 came") == [Mark { start: 6, end: 9, role: :pause, is_guess: true }]
 }
 
 // The role of a spaced hyphen between these two, and whether that's a guess.
 fn between(before: Str, after: Str) -> (Role, Bool) {
-  marks = read_dashes(cells_of("{before} - {after}"))
+  marks = dashes_in("{before} - {after}")
   mark = marks.first_where(found => found.start == before.char_count()) else panic("no mark")
   (mark.role, mark.is_guess)
 }
@@ -175,7 +175,7 @@ test "a hyphen between any two times is a range, and isn't a guess" {
     start = "{lead}{first}".char_count()
     range = Mark { start, end: start + link.char_count(), role: :range }
     for second in times {
-      expect read_dashes(cells_of("{lead}{first}{link}{second}{tail}")) == [range]
+      expect dashes_in("{lead}{first}{link}{second}{tail}") == [range]
     }
   }
 }
@@ -185,7 +185,7 @@ test "an hour and then noon or midnight is read just as an hour and then 9 p.m. 
   (minutes, noon) = (each("", ":30", ".30"), each(noons))
   for hour in 1..=12 {
     before = "{lead}{hour}{minutes}{link}"
-    expect read_dashes(cells_of("{before}{noon}")) == read_dashes(cells_of("{before}9 p.m."))
+    expect dashes_in("{before}{noon}") == dashes_in("{before}9 p.m.")
   }
 }
 

@@ -18,7 +18,8 @@ pub table title_of(role: Role) -> Str {
   :hyphen                            => "Hyphen"
   :range                             => "Range"
   :minus                             => "Minus"
-  :pause or :broken_off or :lead_in  => "Dash"
+  :pause or :line_end_pause => "Dash"
+  :broken_off or :lead_in => "Dash"
   :ellipsis                          => "Ellipsis"
   :tie(_) or :thin_gap or :colon_gap => "Unbreakable space"
   :by_hand(_)                        => "Set by hand"
@@ -38,6 +39,7 @@ pub table reason_for(role: Role) -> Str {
   :range                 => "It means “to,” so it takes an en dash."
   :minus                 => "It’s a number below zero, or a subtraction."
   :pause                 => "It’s a pause, which each style spaces its own way."
+  :line_end_pause => "It’s a pause, since the sentence goes on in the next line."
   :broken_off            => "The sentence breaks off here."
   :lead_in               => "It leads into a speech or a name."
   :ellipsis              => "Its three dots are one character, and stay on one line."
@@ -59,12 +61,17 @@ const dash_signs: List<Sign> = [
   :hyphen, :minus, :en_dash, :em_dash, :spaced_hyphen, :spaced_en_dash, :spaced_em_dash,
 ]
 
+const line_end_signs: List<Sign> = [
+  :hyphen, :minus, :en_dash, :em_dash, :last_hyphen, :last_en_dash, :last_em_dash,
+]
+
 const dot_signs: List<Sign> = [:ellipsis, :three_dots]
 
 pub fn choices_for(draft: Draft, mark: Mark) -> List<Sign> {
   sign = draft.style.sign_for(mark.role)
   if quote_signs.has(sign) { return quote_signs }
-  if dash_signs.has(sign) { return dash_signs }
+  if dash_signs.has(sign) and mark.role != :line_end_pause { return dash_signs }
+  if line_end_signs.has(sign) { return line_end_signs }
   if dot_signs.has(sign) { return dot_signs }
 
   var choices: List<Sign> = [:space, :no_break_space, :thin_space]

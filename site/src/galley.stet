@@ -17,7 +17,8 @@ pub table ink_of(role: Role) -> Ink? {
   :opening(_) or :resuming(_) or :closing(_) or :stray(_) => :quote
   :apostrophe(_)                      => :apostrophe
   :feet or :inches                    => :measure
-  :range or :minus or :pause or :broken_off or :lead_in or :ellipsis => :dash
+  :pause or :line_end_pause or :broken_off or :lead_in => :dash
+  :range or :minus or :ellipsis => :dash
   :tie(_) or :thin_gap or :colon_gap  => :space
   :hyphen or :by_hand(:pending_space) => none
   :by_hand(_)                         => :hand

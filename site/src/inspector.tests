@@ -80,3 +80,18 @@ test "on a phone, the chosen mark stays clear of the panel that explains it" {
   tab.click("Close")
   expect verdict(tab) == ""
 }
+
+test "a hyphen at a line's end is listed, and can be set by hand just as it came" {
+  tab = open_tab("/")
+  tab.click("British")
+  tab.type("Text", "come -\nbut")
+  expect tab.value("Text") == "come\u{a0}–\nbut" and tab.is_visible("This mark is a guess")
+  tab.click("Next mark")
+  expect tab.is_visible("It’s a pause, since the sentence goes on in the next line.")
+  tab.click("Spaced hyphen")
+  tab.reload()
+  expect tab.value("Text") == "come -\nbut" and not tab.is_visible("This mark is a guess")
+  tab.click("Next mark")
+  tab.click("Spaced em dash")
+  expect tab.value("Text") == "come\u{a0}—\nbut"
+}

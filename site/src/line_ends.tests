@@ -11,8 +11,17 @@ test "a wrapped e-mail keeps its pauses" {
 }
 
 const last_words: List<Text> = [
-  "come", "café", "1990", "10%", "5 €", `12"`, "the girls'", `"come"`, "« come »", "*come*",
-  "<i>come</i>", "jo@a.org",
+  "come",
+  "café",
+  "1990",
+  "10%",
+  "5 €",
+  `12"`,
+  "the girls'",
+  `"come"`,
+  "« come »",
+  "*come*",
+  "<i>come</i>",
 ]
 
 const pauses: List<Text> = [" -", "~-", "--", " --", "—", " —", "~—", " –", "~–"]

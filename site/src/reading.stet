@@ -24,7 +24,7 @@ pub fn reading_of(cells: [Cell]) -> Reading {
   nesting = read_quotes(prose)
   close_up(edit prose, nesting.marks)
   found = nesting.marks
-    + read_dashes(prose)
+    + read_dashes(prose, cells)
     + read_spaces(prose)
     + read_plain(prose)
     + read_by_hand(cells)

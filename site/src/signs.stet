@@ -2,7 +2,8 @@
 import json { Json }
 import unicode
 
-// A `pending_space` is only held while someone types beside it (see typing.stet).
+// A `pending_space` is only held while someone types beside it (see typing.stet). A `last_` sign
+// is for the end of a line, so it has no space after it.
 pub table Sign    | text: Str  | caption: Str | label: Str {
   open_double     | "“"        | "open"       | "Opening double quote"
   close_double    | "”"        | "close"      | "Closing double quote"
@@ -22,6 +23,9 @@ pub table Sign    | text: Str  | caption: Str | label: Str {
   spaced_hyphen   | " - "      | "spaced"     | "Spaced hyphen"
   spaced_en_dash  | "\u{a0}– " | "spaced"     | "Spaced en dash"
   spaced_em_dash  | "\u{a0}— " | "spaced"     | "Spaced em dash"
+  last_hyphen     | " -"       | "spaced"     | "Spaced hyphen"
+  last_en_dash    | "\u{a0}–"  | "spaced"     | "Spaced en dash"
+  last_em_dash    | "\u{a0}—"  | "spaced"     | "Spaced em dash"
   ellipsis        | "…"        | "ellipsis"   | "Ellipsis"
   three_dots      | "..."      | "dots"       | "Three dots"
   space           | " "        | "plain"      | "Ordinary space"

@@ -24,7 +24,8 @@ pub fn Style.sign_for(self, role: Role) -> Sign {
     :hyphen => :hyphen
     :range => :en_dash
     :minus => :minus
-    :pause => pause(self)
+    :pause => pause(self).0
+    :line_end_pause => pause(self).1
     :broken_off => if self == :british { :en_dash } else { :em_dash }
     :lead_in => :em_dash
     :ellipsis => :ellipsis
@@ -49,6 +50,12 @@ pub proof fn each_style_has_its_marks(style: Style, depth: Size) {
     :american => dash == "—"
     :british => dash == "\u{a0}– "
     :french => dash == "\u{a0}— "
+  }
+
+  claim style.sign_for(:line_end_pause).text == match style {
+    :american => "—"
+    :british => "\u{a0}–"
+    :french => "\u{a0}—"
   }
 
   claim style.sign_for(:broken_off).text == if style == :british { "–" } else { "—" }
@@ -86,8 +93,9 @@ table quotes(style: Style, is_outer: Bool) -> (Sign, Sign) {
   :french   | false => (:open_double, :close_double)
 }
 
-table pause(style: Style) -> Sign {
-  :american => :em_dash
-  :british  => :spaced_en_dash
-  :french   => :spaced_em_dash
+// Within a line, and at the end of one.
+table pause(style: Style) -> (Sign, Sign) {
+  :american => (:em_dash, :em_dash)
+  :british  => (:spaced_en_dash, :last_en_dash)
+  :french   => (:spaced_em_dash, :last_em_dash)
 }
