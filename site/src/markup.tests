@@ -100,3 +100,11 @@ test "a tag in the middle of a line doesn't make a dash a bullet" {
   text = "{start}So{end}<{each("i", "SPAN class=a")}>{each(" - ", "--")}no"
   expect proofed(text, style: :british).ends_with(">~– no")
 }
+
+test "an address doesn't swallow the words after it" {
+  text = "Mail jo@a.org--she's in. See www.a.com's page, www.my--site.com and www.a.com/x--y today."
+  american =
+    "Mail jo@a.org—she’s in. See www.a.com’s page, www.my--site.com and www.a.com/x--y today."
+  expect proofed(text) == american
+  expect proofed(american, style: :british) == american.replace("—", "~– ")
+}
