@@ -22,6 +22,7 @@ const last_words: List<Text> = [
   "« come »",
   "*come*",
   "<i>come</i>",
+  "jo@a.org",
 ]
 
 const pauses: List<Text> = [" -", "~-", "--", " --", "—", " —", "~—", " –", "~–"]

@@ -108,3 +108,36 @@ test "an address doesn't swallow the words after it" {
   expect proofed(text) == american
   expect proofed(american, style: :british) == american.replace("—", "~– ")
 }
+
+const bare_addresses: List<Text> = [
+  "jo@a.org", "o'neil.o'day@a--b.co.uk", "www.a.com", "WWW.MY--SITE.COM",
+  "https://24-7.example.org", "www.café.fr",
+]
+
+test "after an address with no path or query, a dash or an apostrophe is set as after a word" {
+  (address, style) = (each(bare_addresses), each(Style.all))
+  opening = each("See ", "See (", "'See ")
+  rest = each(
+    "--she's",
+    "---so",
+    "—so",
+    "–so",
+    "'s",
+    "’s",
+    "'",
+    "--",
+    "--3.5",
+    "--so.",
+    "--why?",
+    "'s...",
+  )
+  expect proofed("{opening}{address}{rest} now", style: style)
+    == proofed("{opening}word{rest} now", style: style).replace("word", address)
+}
+
+test "but any other address keeps its hyphens and apostrophes" {
+  rest =
+    each("/a--b", "/a.b--c", "/a.b's", "?a=b.c--d", "#a.b--c", "--b.org", "--b/c", "2--b", "-b")
+  expect_left_alone("{each(bare_addresses)}{rest}")
+  expect_left_alone(each("jo@a--b", "jo.o'neil@home", "https://a--b", "www.a.xn--p1ai"))
+}
