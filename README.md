@@ -22,7 +22,6 @@ Each of these can give a wrong mark with nothing listed. Setting the mark by han
 - **Should every pair of numbers be listed?** The codes of `Room 2-14` and `020 7946-0958` are taken for ranges. Listing them would list every real range too.
 - **Should a headline be listed if a possessive comes in the next line, after another quotation?** It isn't, so the wrapped title `'The Boys' Club⏎"Emma" Chronicles'` closes early.
 - **Which other clipped words should it know?** One that it doesn't, as in `'Keb' Mo' live'`, can close a single quotation early.
-- **Where does an address end?** All of `www.a.com--it's` is taken for one, and so isn't set.
 
 ## The styles
 
@@ -131,6 +130,7 @@ Rule 9 says how much of this is proved. That it's rare is only tested. Of 6,000 
 - A clipped word and a later possessive or length aren't a quotation, however they're curled, as in `the ‘80s were the girls’ years`, `get 'em at Chris'` or `Hawai‘i with the girls’ team`. If there are only one or two words, or the first may begin a title, as in `‘Tis the season for kids’ toys`, they may be taken for one, and that's listed as a guess. So is a straight title that's taken for two apostrophes, as `'12 Days'` is.
 - A quotation that has a whole sentence in it, and then ends at what may be a possessive or a measure, is listed as a guess, since its real closing mark may have been forgotten.
 - Web and e-mail addresses, HTML tags and entities, Markdown's `code`, fenced code and table rules, bullets, dates such as 2027-01-08 and the usual shapes of phone number are left alone.
+- An address with no path or query ends with the letters after its last dot, if two hyphens, a dash or an apostrophe comes next, as in `jo@a.org--she's`. Only a dot with a letter after it counts, and not one after a #. A name such as `.xn--p1ai` is kept whole.
 - A line is set the same inside HTML tags as without them, and a bullet or an emoji beside a quote isn't taken for a word.
 - A mark and its spaces are deleted as one.
 - The clipped words, months and weekdays that it knows are English.

@@ -129,6 +129,7 @@ test "after an address with no path or query, a dash or an apostrophe is set as 
     "--3.5",
     "--so.",
     "--why?",
+    "--#1",
     "'s...",
   )
   expect proofed("{opening}{address}{rest} now", style: style)

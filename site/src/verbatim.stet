@@ -2,7 +2,7 @@
 import ./cells { Cell }
 import ./context {
   Side, char_at, end_tag, is_alphanumeric, is_blank, is_letter, is_stop, run_end, run_start,
-  side_before, start_tag, word_from, word_until,
+  side_before, start_tag, text_between, word_from, word_until,
 }
 
 // A copy in which each such stretch looks like one plain word, or a tag like a bracket, so that no
@@ -117,7 +117,25 @@ fn address(cells: [Cell], at: Int) -> (Int, Int) {
   right = run_end(cells, at, is_in_address)
   start = run_end(cells, left, char => char is '-' | '.' | '\'')
   end = run_start(cells, right, char => is_stop(char) or char == '\'')
-  (min(start, at), max(end, at + 1))
+  (min(start, at), host_end(cells, at, end) else max(end, at + 1))
+}
+
+// An address with no path or query may have words run on to it, as in "jo@a.org--she's". It's given
+// away at `at`, and would otherwise reach to `end`. A proper dash or apostrophe is never in one.
+fn host_end(cells: [Cell], at: Int, end: Int) -> Int? {
+  var last_dot: Int? = none
+  for next in (if cells[at].char == ':' { at + 3 } else { at })..end {
+    if cells[next].char is '/' | '?' { return none }
+    if cells[next].char == '#' { break }
+    if cells[next].char == '.' and is_letter(char_at(cells, next + 1)) { last_dot = next }
+  }
+
+  letters = try last_dot + 1
+  stop = run_end(cells, letters, is_letter)
+
+  // A name in another alphabet is spelled with two hyphens, as in "www.a.xn--p1ai".
+  if text_between(cells, letters, stop + 2).lower_ascii() == "xn--" { return none }
+  if char_at(cells, stop) == '\'' or text_between(cells, stop, stop + 2) == "--" { stop } else { none }
 }
 
 fn is_in_address(char: Char) -> Bool {
