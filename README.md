@@ -15,14 +15,6 @@ stet test --thorough --scripts    # runs the tests, which need Chromium
 stet release                      # writes the site to site/dist
 ```
 
-## Open questions
-
-Each of these can give a wrong mark with nothing listed. Setting the mark by hand mends it.
-
-- **Should every pair of numbers be listed?** The codes of `Room 2-14` and `020 7946-0958` are taken for ranges. Listing them would list every real range too.
-- **Should a headline be listed if a possessive comes in the next line, after another quotation?** It isn't, so the wrapped title `'The Boys' Club⏎"Emma" Chronicles'` closes early.
-- **Which other clipped words should it know?** One that it doesn't, as in `'Keb' Mo' live'`, can close a single quotation early.
-
 ## The styles
 
 | | Quotations | A pause | Before `?` `!` `;` `%` | Before `:` |
@@ -95,11 +87,11 @@ Rules 1, 2, 4 and 7 hold for the whole text, even when part of it is unset. What
 
 Rules 3, 5, 6 and 8 look a mark up by where it lands. It's proved that places keep their order, and that each lands between the same letters, digits and hand-set marks. Where one mark ends and the next begins, in a row of marks, is only tested. Each style's choice of characters is proved to be as “The styles” gives it.
 
-Everything else is only tested, including whether a mark is read *rightly*. The tests have examples, generated stories whose right punctuation is known in each style, generated notices and speeches that mustn't be left unset, speeches and titles with their lines broken at random, newsletters with several slips, drawn copy whose apostrophes have to be read rightly or listed, copy among tags and addresses, random editing sessions, and the page itself in Chromium.
+Everything else is only tested, including whether a mark is read *rightly*. The tests have examples, generated stories whose right punctuation is known in each style, generated notices and speeches that mustn't be left unset, speeches and titles with their lines broken at random, newsletters with several slips, drawn copy whose apostrophes have to be read rightly or listed, copy among tags and addresses, each kind of range with each spacing, pauses at line ends, smart keyboards against plain ones, random editing sessions, and the page itself in Chromium.
 
 ## What's left unset
 
-Some quotes would read another way once they were set, and so break rule 2, 3 or 5. That's usually a mark that's missing, as in the American `I loved 'Apollo 13' a lot," she said.` A few correct British texts do it too, such as `"Keb' Mo' 2" long ago`, `the "80s and 90s hits"`, or a quotation that begins `"80s` and runs on into another paragraph. Rarely, another mark would break rule 8, as the first hyphen of `10%-12-5` would, and the entry then says to set that one by hand.
+Some quotes would read another way once they were set, and so break rule 2, 3 or 5. That's usually a mark that's missing, as in the American `I loved 'Apollo 13' a lot," she said.` A few correct texts do it too, as “Limits” says. Rarely, another mark would break rule 8, and the entry then says to set that one by hand.
 
 **Only that passage is left as it came:** the paragraphs that the quotation, and any quotation round it, stand in. It has an entry of its own under “Worth a look.” All the other paragraphs are set, and so is that passage once it's mended, which for correct copy means setting its quotes by hand.
 
@@ -114,7 +106,7 @@ Rule 9 says how much of this is proved. That it's rare is only tested. Of 6,000 
 - A typed ‘ ’ “ or ” is read as the straight quote, even in a word that the keyboard puts in whole, and a typed « or » as a pasted one. It's only set by hand if it's typed over a selection of just one quote, apostrophe or prime, since that's a correction. A guillemet may be selected with its space.
 - A dash that the keyboard puts in place of the hyphen before the caret, with nothing selected, is read as two hyphens. If the first was set by hand, it stays so.
 - Pasted copy is restyled even if it's already curled.
-- Where a single quotation could end either after a figure or after a word, **it ends after the figure,** and the guess is listed, as in `‘Parents’ Night 2027’`. So a real foot mark can be taken for a closing quote, as in `The ‘Osprey’ measures 12’`, until you set it by hand. The copy only settles it for feet if two of these hold: the mark is straight, it reads as a length (`a 12' boat`, `12' long`), and the word doesn't look possessive or clipped.
+- Where a single quotation could end either after a figure or after a word, **it ends after the figure,** and the guess is listed, as in `‘Parents’ Night 2027’`. The copy only settles it for feet if two of these hold: the mark is straight, it reads as a length (`a 12' boat`, `12' long`), and the word doesn't look possessive or clipped.
 - A pasted en dash with an ordinary space on each side is read, and queried, as a spaced hyphen is. One after an unbreakable space is a pause.
 - Where a line ends with a word and then a spaced hyphen, two hyphens, an em dash or a spaced en dash, and the very next line begins in lower case, that's a pause. It has the style's dash and the style's space before it, and no space after it. Only the single hyphen is listed as a guess. A number is a word here, and so is a word in quotes, but not one with other punctuation after it.
 - A hyphen between a whole number and a fraction less than one, as in `1-1/2`, stays a hyphen. So does that of the height `5'-6"`. `1/2-3/4`, `12/24-12/26` and `6"-8"` are ranges.
@@ -123,10 +115,10 @@ Rule 9 says how much of this is proved. That it's rare is only tested. Of 6,000 
 - Commas and periods are never moved across a closing quote, since that depends on the sense.
 - A quotation runs on if the next paragraph repeats its opening mark, or a later one closes it. Otherwise it's reported as open, and doesn't affect what follows. A line that begins in lower case isn't a new paragraph.
 - A quotation is **wrapped** if none of its lines ends with a sentence, and it closes within 1,000 characters. One that begins a line after a finished sentence may be a headline, so it also needs that line to stop midphrase, at a comma or a word such as “of,” or the next to begin with a figure.
-- A wrapped quotation can end after a figure, unless that reads as a length, or after an s if the line stops midphrase. That's listed as a guess, unless it's a figure and the line stops midphrase. So `He said, "Wait⏎Bring two 9" pans` is closed, and listed, as a guess.
-- A wrapped quotation runs on past a possessive or a length, to a later mark that looks like neither and isn't before a name. That's listed as a guess, and so is a near miss. `Tickets for 'Cats'⏎The stage is 12' across` is misread that way, as it would be on one line.
+- A wrapped quotation can end after a figure, unless that reads as a length, or after an s if the line stops midphrase. That's listed as a guess, unless it's a figure and the line stops midphrase.
+- A wrapped quotation runs on past a possessive or a length, to a later mark that looks like neither and isn't before a name. That's listed as a guess, and so is a near miss.
 - Wrapped or not, a single quotation runs on past what may be a possessive, round an inner quotation and up to the same mark in a later paragraph, if two of these hold: the marks are curled, the later one doesn't look like an apostrophe, and no line between them ends with a sentence. It's listed as a guess unless all three do. A mark between two words, as in `lil’ Al`, isn't taken for that later one. An inner quotation needs the last two, and is always listed.
-- Where a single quotation could end at either of two possessives, as in `'Cats' at the Joneses',`, that's listed as a guess. “Open questions” has the one shape that isn't.
+- Where a single quotation could end at either of two possessives, as in `'Cats' at the Joneses',`, that's listed as a guess. “Limits” has the one shape that isn't.
 - A clipped word and a later possessive or length aren't a quotation, however they're curled, as in `the ‘80s were the girls’ years`, `get 'em at Chris'` or `Hawai‘i with the girls’ team`. If there are only one or two words, or the first may begin a title, as in `‘Tis the season for kids’ toys`, they may be taken for one, and that's listed as a guess. So is a straight title that's taken for two apostrophes, as `'12 Days'` is.
 - A quotation that has a whole sentence in it, and then ends at what may be a possessive or a measure, is listed as a guess, since its real closing mark may have been forgotten.
 - Web and e-mail addresses, HTML tags and entities, Markdown's `code`, fenced code and table rules, bullets, dates such as 2027-01-08 and the usual shapes of phone number are left alone.
@@ -135,6 +127,24 @@ Rule 9 says how much of this is proved. That it's rare is only tested. Of 6,000 
 - A mark and its spaces are deleted as one.
 - The clipped words, months and weekdays that it knows are English.
 - Each key rereads the whole text. That suits a newsletter, at about 60 ms a key for 30,000 characters, but typing lags at 100,000. While a passage is unset, the cleanup does about four times the work.
+
+## Limits
+
+Setting a mark by hand mends any of these. The first three can give a wrong mark with nothing listed.
+
+- The codes of `Room 2-14` and `020 7946-0958` are taken for ranges, since listing every pair of numbers would list every real range too.
+- A clipped word that the page doesn't know, as in `'Keb' Mo' live'`, can close a single quotation early.
+- A wrapped headline closes early if a possessive is followed by another quotation in the next line, as in `'The Boys' Club⏎"Emma" Chronicles'`.
+
+These are misread or left unset, but listed.
+
+- The first mark of `1985"Hello"`, with its space missing, is read as inches, and the second is a stray.
+- A real foot mark can be taken for a closing quote, as in `The ‘Osprey’ measures 12’`.
+- A quotation can be run on to a measure in the next line, as in `He said, "Wait⏎Bring two 9" pans` and `Tickets for 'Cats'⏎The stage is 12' across`.
+- British leaves `"Keb' Mo' 2" long ago` and `the "80s and 90s hits"` unset, and a quotation that begins `"80s` and runs on into another paragraph.
+- The first hyphen of `10%-12-5` leaves its passage unset.
+
+Some close calls are listed as guesses even when they're read rightly, such as `Friday 5 - 7 March`.
 
 ## The code
 
