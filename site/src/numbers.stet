@@ -78,8 +78,9 @@ pub fn is_range(cells: [Cell], at: Int) -> Bool {
   ends = ends_around(cells, at, at + 1)
   is_in_chain =
     char_at(cells, ends.start - 1) is '-' | '–' and is_alphanumeric(char_at(cells, ends.start - 2))
-  if is_in_chain or goes_on(cells, ends.end) or joins_fraction(cells, at) { return false }
-  is_period(cells, ends) or (ends.are_both(is_amount) and not is_code(ends))
+  if is_in_chain or goes_on(cells, ends.end) { return false }
+  is_pair = is_period(cells, ends) or (ends.are_both(is_amount) and not is_code(ends))
+  is_pair and not joins_fraction(cells, at)
 }
 
 // The second hyphen of "1985-1990-present" will be a dash, so it doesn't make a chain.

@@ -9,6 +9,8 @@ import ./listings { day_of, is_month }
 import ./numbers { is_one_of, is_year, weekdays }
 
 pub fn are_sure_ends(cells: [Cell], left: Int, right: Int) -> Bool {
+  // Most hyphens follow a word, and need no more work.
+  if char_at(cells, left - 1) is not '0'..='9' | 'h' | 'H' { return false }
   are_year_and_present(cells, left, right)
     or (starts_date(cells, right) and ends_date(cells, left))
     or (h_time_end(cells, right) is not none and ends_h_time(cells, left))
