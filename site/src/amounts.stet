@@ -23,7 +23,8 @@ pub fn are_rising_amounts(cells: [Cell], left: Int, right: Int) -> Bool {
 }
 
 fn amount_start(cells: [Cell], end: Int) -> Int {
-  unit = run_start(cells, end, char => is_letter(char) or is_currency(char) or char is '%' | '°' | '.')
+  unit =
+    run_start(cells, end, char => is_letter(char) or is_currency(char) or char is '%' | '°' | '.')
   var start = run_start(cells, unit, is_space)
   while is_in_figures(cells, start - 1) { start -= 1 }
   if is_minus(cells, start - 1) { start - 1 } else { start }
@@ -60,7 +61,9 @@ fn is_in_figures(cells: [Cell], at: Int) -> Bool {
 fn is_inner_space(cells: [Cell], at: Int) -> Bool {
   start = run_start(cells, at, char => char.is_digit())
   end = run_end(cells, at + 1, char => char.is_digit())
-  at - start <= 3 and (end - at is 1 | 4 or char_at(cells, end) == '/')
+  is_before_fraction = end == at + 1 or char_at(cells, end) == '/'
+  is_before_three_digits = end == at + 4
+  at - start <= 3 and (is_before_fraction or is_before_three_digits)
 }
 
 const fractions: List<(Text, Text)> = [
@@ -71,9 +74,13 @@ const fractions: List<(Text, Text)> = [
 
 fn value_of(figures: Str) -> F64? {
   var plain = "0{figures}".replace("-", " ").replace("\u{a0}", " ").replace("\u{202f}", " ")
-  for (sign, fraction) in fractions { plain = plain.replace(sign, " {fraction}") }
+  for (sign, fraction) in fractions {
+    if plain.contains(sign) { plain = plain.replace(sign, " {fraction}") }
+  }
+
   (above, some(bottom)) = plain.cut('/') else return decimal_of(plain)
-  (whole, some(top)) = above.cut_last(' ') else return try decimal_of(above) / try decimal_of(bottom)
+  (whole, some(top)) =
+    above.cut_last(' ') else return try decimal_of(above) / try decimal_of(bottom)
   try decimal_of(whole) + try decimal_of(top) / try decimal_of(bottom)
 }
 

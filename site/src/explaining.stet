@@ -18,8 +18,8 @@ pub table title_of(role: Role) -> Str {
   :hyphen                            => "Hyphen"
   :range                             => "Range"
   :minus                             => "Minus"
-  :pause or :line_end_pause => "Dash"
-  :broken_off or :lead_in => "Dash"
+  :pause or :line_end_pause          => "Dash"
+  :broken_off or :lead_in            => "Dash"
   :ellipsis                          => "Ellipsis"
   :tie(_) or :thin_gap or :colon_gap => "Unbreakable space"
   :by_hand(_)                        => "Set by hand"
@@ -39,7 +39,7 @@ pub table reason_for(role: Role) -> Str {
   :range                 => "It means “to,” so it takes an en dash."
   :minus                 => "It’s a number below zero, or a subtraction."
   :pause                 => "It’s a pause, which each style spaces its own way."
-  :line_end_pause => "It’s a pause, since the sentence goes on in the next line."
+  :line_end_pause        => "It’s a pause, since the sentence goes on in the next line."
   :broken_off            => "The sentence breaks off here."
   :lead_in               => "It leads into a speech or a name."
   :ellipsis              => "Its three dots are one character, and stay on one line."

@@ -18,7 +18,7 @@ pub table ink_of(role: Role) -> Ink? {
   :apostrophe(_)                      => :apostrophe
   :feet or :inches                    => :measure
   :pause or :line_end_pause or :broken_off or :lead_in => :dash
-  :range or :minus or :ellipsis => :dash
+  :range or :minus or :ellipsis       => :dash
   :tie(_) or :thin_gap or :colon_gap  => :space
   :hyphen or :by_hand(:pending_space) => none
   :by_hand(_)                         => :hand

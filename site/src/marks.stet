@@ -31,7 +31,9 @@ pub type Role =
 // A prime, a dash, an ellipsis or a space.
 pub fn Role.is_plain(self) -> Bool {
   claim if self is :feet | :inches | :ellipsis | :tie(_) | :thin_gap | :colon_gap { result }
-  claim if self is :hyphen | :range | :minus | :pause | :line_end_pause | :broken_off | :lead_in { result }
+  claim if self is :hyphen | :range | :minus | :pause | :line_end_pause | :broken_off | :lead_in {
+    result
+  }
 
   self is not :opening(_) | :resuming(_) | :closing(_) | :stray(_) | :apostrophe(_) | :by_hand(_)
 }

@@ -2,8 +2,8 @@
 import ./amounts { are_rising_amounts }
 import ./cells { Cell, text_of }
 import ./context {
-  char_at, is_alphanumeric, is_currency, is_figure, is_space, run_end, run_start, side_before, text_between,
-  word_from, word_until,
+  char_at, is_alphanumeric, is_currency, is_figure, is_space, run_end, run_start, side_before,
+  text_between, word_from, word_until,
 }
 import ./ranges { are_sure_ends }
 

@@ -135,7 +135,11 @@ fn host_end(cells: [Cell], at: Int, end: Int) -> Int? {
 
   // A name in another alphabet is spelled with two hyphens, as in "www.a.xn--p1ai".
   if text_between(cells, letters, stop + 2).lower_ascii() == "xn--" { return none }
-  if char_at(cells, stop) == '\'' or text_between(cells, stop, stop + 2) == "--" { stop } else { none }
+  if char_at(cells, stop) == '\'' or text_between(cells, stop, stop + 2) == "--" {
+    stop
+  } else {
+    none
+  }
 }
 
 fn is_in_address(char: Char) -> Bool {
