@@ -238,6 +238,12 @@ fn set_around(cells: [Cell], style: Style, take unset: List<Passage>) -> Cleanup
 
     if miswritten.is_empty() and tried.keeps_unset(cells) { return tried }
     troubled = passages_of(cells, reading.quotations, miswritten)
+
+    // Nor would the proof find, without the long search, that the first culprits are the slips.
+    prove if unset.is_empty() and around_slips(cells, style) is not none {
+      tried.culprits(cells, troubled, style) == slips_in(cells, style)
+    }
+
     unset = merged(unset, tried.culprits(cells, troubled, style))
   }
 
