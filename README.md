@@ -4,6 +4,7 @@ An editor that sets quotation marks, apostrophes, dashes and unbreakable spaces 
 
 - **Type, paste or open** some copy. Its punctuation is set as you go, and it's saved in your browser.
 - **Switch the style** at the top, and the whole text is converted.
+- **Turn on “Move commas and periods,”** and they go on the style's side of a closing quote.
 - **Check “Worth a look,”** which points to passages left unset, quotations left open, stray marks and close calls.
 - **Click a mark** to see why it was set that way, or to set it by hand.
 - **Copy or download** the result.
@@ -56,6 +57,41 @@ These are ranges however the hyphen is spaced, unless it's a subtraction. One th
 The present of `present-day` isn't a whole word. An **amount** may be below zero, or have a fraction. A comma or a space before three digits marks thousands, and any other comma is a decimal point, as is that of `0,125`. `lb` and `lbs` are one unit, and `°C` and `°F` are two.
 
 A date and then a time, such as `March 3 - 7 p.m.`, is a pause. A spaced hyphen that's read as a pause between two figures is listed as a guess.
+
+## Commas and periods
+
+“Move commas and periods” is off at first, and is remembered and undone as the style is. A **stop** is a comma or period that touches a row of closing quotes, and has no letter or digit directly after it. A guillemet's space isn't a gap.
+
+| With the switch on | A comma goes | A period goes |
+|-|-|-|
+| American | before the whole row | before the whole row |
+| British | out past each run-in quotation, and never in | the same |
+| French | after the whole row | as in British |
+
+A quotation is **run in** if it opens after a word or number with only spaces between, or directly follows a run-in quotation and its comma. One line end counts as a space if the quotation begins in lower case. It isn't run in if a sentence or paragraph ends earlier inside it. “Limits” says where that rule goes wrong.
+
+Moved stops are highlighted and counted. A period that's moved out of a quotation that begins with a capital is listed as a guess.
+
+**These aren't stops:** the dots of an ellipsis, spaced or not, and an abbreviation's period. That's one that touches its word, and
+
+- follows an initial, which is a lone capital other than I, or the last letter of `U.S.` or `p.m.`, or
+- ends etc., Inc., Ltd., Jr., Sr., or a shortened title, month or weekday that the page knows, or
+- comes before a word in lower case on the same line, with no comma or period between.
+
+**A stop stays**
+
+- if its row has another stop, or a comma or period comes directly after it.
+- if the quoted words end in ?, !, a dash or an ellipsis. The hyphen of `"un-"` isn't a dash.
+- if there are no quoted words, as in `the "," key`.
+- if it's a period, and would come up against another.
+- in an unset passage, an address or code.
+- if moving it would make any mark read another way. Then it's listed.
+
+The page moves a stop across closing quotes alone. It goes as far as an apostrophe, a prime, a stray, a quote that's set by hand, a tag or Markdown, and no further.
+
+**By hand.** Click a stop to see why it's there, and to put it “Inside” or “Outside” the whole row. It's then a mark that's set by hand, and stays there in every style, with the switch on or off, while its quotes follow the style. “Let the page decide” takes it back to where it was typed, for the page to place.
+
+**Typing.** When a stop and a quote change places, the caret is shown after both. Until the caret is moved, the next key still goes where it would have gone, so typing `, and a cake` just before a closing quote gives what pasting it would. Backspace removes the character that's shown before the caret.
 
 ## The rules
 
@@ -112,7 +148,6 @@ Rule 9 says how much of this is proved. That it's rare is only tested. Of 6,000 
 - A hyphen between a whole number and a fraction less than one, as in `1-1/2`, stays a hyphen. So does that of the height `5'-6"`. `1/2-3/4`, `12/24-12/26` and `6"-8"` are ranges.
 - Two hyphens between a number below zero and another, as in `-5°C--10°C`, are left as they are, since the second may be a minus.
 - A hyphen just before a closing quote of any kind is a dash that breaks off, as in `'But I-'`, unless one word is quoted alone, as in `"un-"`, or it ends a list such as `"pre- and post-"`.
-- Commas and periods are never moved across a closing quote, since that depends on the sense.
 - A quotation runs on if the next paragraph repeats its opening mark, or a later one closes it. Otherwise it's reported as open, and doesn't affect what follows. A line that begins in lower case isn't a new paragraph.
 - A quotation is **wrapped** if none of its lines ends with a sentence, and it closes within 1,000 characters. One that begins a line after a finished sentence may be a headline, so it also needs that line to stop midphrase, at a comma or a word such as “of,” or the next to begin with a figure.
 - A wrapped quotation can end after a figure, unless that reads as a length, or after an s if the line stops midphrase. That's listed as a guess, unless it's a figure and the line stops midphrase.
@@ -143,6 +178,13 @@ These are misread or left unset, but listed.
 - A quotation can be run on to a measure in the next line, as in `He said, "Wait⏎Bring two 9" pans` and `Tickets for 'Cats'⏎The stage is 12' across`.
 - British leaves `"Keb' Mo' 2" long ago` and `the "80s and 90s hits"` unset, and a quotation that begins `"80s` and runs on into another paragraph.
 - The first hyphen of `10%-12-5` leaves its passage unset.
+
+The run-in rule sees only punctuation, and not the sense. Placing the stop by hand mends any of these.
+
+- A whole sentence that's quoted with no comma or colon before it is taken to be run in, as in `She wrote "We won."` Its period is moved out, and that's only listed if it begins with a capital.
+- A phrase or a title isn't run in if it begins a sentence, or comes after other punctuation, a tag or Markdown. So British leaves the stops of `"Emma," a novel`, `her song, "Yesterday."` and `See <i>"Emma,"</i> too`.
+- A line inside a quotation that doesn't begin in lower case is taken for a new paragraph.
+- An abbreviation that the page doesn't know is taken to end a sentence, unless a word in lower case comes next. One that it knows never is, and `"Plan B."` is taken to end in one.
 
 Some close calls are listed as guesses even when they're read rightly, such as `Friday 5 - 7 March`.
 
