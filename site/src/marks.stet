@@ -6,6 +6,19 @@ pub type Apostrophe = inside | leading | trailing
 // Why two words should stay on one line.
 pub type Tie = title | unit | reference | given
 
+// Why a comma or period stands where it does among its closing quotes.
+pub type Placement =
+  | american
+  | french_comma
+  | run_in
+  | not_run_in
+  | outside
+  | crowded
+  | after_ending
+  | no_words
+  | hand_quote
+  | unset
+
 // A quotation's depth is 0 unless it's inside another.
 pub type Role =
   | opening(depth: Int)

@@ -55,7 +55,7 @@ pub fn unit_end(cells: [Cell], at: Int) -> Int? {
   if units.has(unit) and not is_elided { end } else { none }
 }
 
-fn ends_reference(cells: [Cell], end: Int) -> Bool {
+pub fn ends_reference(cells: [Cell], end: Int) -> Bool {
   match char_at(cells, end - 1) {
     '§' | '¶' | '№' => true
     '.' => references.has(word_until(cells, end - 1).lower_ascii())
@@ -68,8 +68,11 @@ pub fn ends_title(cells: [Cell], end: Int) -> Bool {
   if char_at(cells, end - 1) != '.' { return titles.has(word_until(cells, end)) }
   word = word_until(cells, end - 1)
   has_other_initial = is_initial(cells, end + 1) or is_initial(cells, end - 5)
-  titles.has(word) or word == "M" or (is_initial(cells, end - 2) and has_other_initial)
+  is_title(word) or (is_initial(cells, end - 2) and has_other_initial)
 }
+
+// The M of "Monsieur" is only one before a period.
+pub fn is_title(word: Str) -> Bool { titles.has(word) or word == "M" }
 
 fn is_initial(cells: [Cell], at: Int) -> Bool {
   stands_alone = not context.is_alphanumeric(char_at(cells, at - 1))
