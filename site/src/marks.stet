@@ -18,6 +18,7 @@ pub type Placement =
   | no_words
   | hand_quote
   | unset
+  | misread
 
 // A quotation's depth is 0 unless it's inside another.
 pub type Role =

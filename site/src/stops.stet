@@ -14,8 +14,9 @@ import ./verbatim { disguised }
 // It's `at` one place, and should go `to` another, or else to the same.
 pub data Stop { at: Int, to: Int, placement: Placement, is_guess: Bool = false }
 
-// They're in the text's order. One that's set by hand isn't among them.
-pub fn stops_of(cleanup: Cleanup, style: Style) -> List<Stop> {
+// They're in the text's order. One that's set by hand isn't among them. `cleanup` is that of
+// `source`.
+pub fn stops_of(source: [Cell], cleanup: Cleanup, style: Style) -> List<Stop> {
   cells = cleanup.setting.cells
   (prose, rows) = (disguised(cells), rows_of(cells, finished_closings(cleanup)))
   run_ins = if style == :american { Set<Int>() } else { run_ins_of(prose, cells, rows) }
@@ -31,17 +32,27 @@ pub fn stops_of(cleanup: Cleanup, style: Style) -> List<Stop> {
         reason_in_words(prose, row, at)
       }
 
-      stops.push(
-        if reason is some(placement) {
-          Stop { at, to: at, placement }
-        } else {
-          placed(prose, row, at, style, run_ins)
-        }
-      )
+      stop =
+        reason.map(placement => staying(at, placement)) else placed(prose, row, at, style, run_ins)
+      is_risky = stop.to < at and may_be_apostrophe(source, cleanup, stop.to)
+      stops.push(if is_risky { staying(at, :misread) } else { stop })
     }
   }
 
   stops
+}
+
+fn staying(at: Int, placement: Placement) -> Stop { Stop { at, to: at, placement } }
+
+// The American “We saw ‘Cats’ at the Joneses’.” is read as closing at its last ’, by a guess. It
+// may have been set from copy that left no doubt that this is an apostrophe, and a second cleanup
+// mustn't then move the period across it.
+fn may_be_apostrophe(source: [Cell], cleanup: Cleanup, shown_at: Int) -> Bool {
+  (at, marks) = (cleanup.setting.origins[shown_at], cleanup.reading.marks)
+  if cleanup.setting.cells[shown_at].char != '’' or source[at].char != '’' { return false }
+  passed = marks[..marks.partition_point(mark => mark.start < at)]
+  last = passed.last_where(mark => mark.is_guess and mark.role is :apostrophe(_)) else return false
+  cleanup.reading.quotations.any(around => around.end == at + 1 and around.start < last.start)
 }
 
 fn finished_closings(cleanup: Cleanup) -> List<Closing> {
@@ -85,12 +96,12 @@ fn placed(prose: [Cell], row: Row, at: Int, style: Style, run_ins: Set<Int>) -> 
   (wanted, placement) = wanted_count(row, count, is_period, style, run_ins)
   reached = reached_count(row, count, wanted)
   if reached == count {
-    return Stop { at, to: at, placement: if wanted == count { placement } else { :hand_quote } }
+    return staying(at, if wanted == count { placement } else { :hand_quote })
   }
 
   to = row.place_for(at, reached)
   if is_period and char_at(prose, if to < at { to - 1 } else { to + 1 }) is '.' | '…' {
-    return Stop { at, to: at, placement: :crowded }
+    return staying(at, :crowded)
   }
 
   is_guess = is_period

@@ -6,7 +6,7 @@ import ./cleanup { clean }
 fn wanted(text: Str, style: Style) -> Text {
   cleanup = clean(cells_of(text), style)
   var shown = cleanup.setting.cells.map(cell => "{cell.char}")
-  for stop in stops_of(cleanup, style) {
+  for stop in stops_of(cells_of(text), cleanup, style) {
     char = shown.remove(stop.at)
     shown.insert(stop.to, if stop.is_guess { "{char}[guess]" } else { char })
   }
@@ -15,7 +15,7 @@ fn wanted(text: Str, style: Style) -> Text {
 }
 
 fn placements(cells: [Cell], style: Style) -> List<Placement> {
-  stops_of(clean(cells, style), style).map(stop => stop.placement)
+  stops_of(cells, clean(cells, style), style).map(stop => stop.placement)
 }
 
 test "each style has its side, wherever in a row the stop was typed" {
@@ -172,7 +172,8 @@ test "only closing quotes are crossed" {
 test "a stop goes no further than a quote that's set by hand" {
   by_hand = cells_of(`"a 'b`) + cells_of("’", hand: :close_single)
   expect placements(by_hand + cells_of(`,"`), :american) == [:hand_quote]
-  expect stops_of(clean(by_hand + cells_of(`",`), :american), :american)
+  cells = by_hand + cells_of(`",`)
+  expect stops_of(cells, clean(cells, :american), :american)
     == [Stop { at: 7, to: 6, placement: :american }]
 }
 

@@ -1,0 +1,65 @@
+// Moves commas and periods. The rules only propose moves, and this is the one place that makes
+// them, so no mistake of theirs can reach anything but a stop and the quotes beside it.
+import ./cells { Cell }
+import ./context { run_end }
+import ./rows { is_comma_or_period }
+
+// The cell that was at `from` is then at `to`. Lists of moves are in order, and don't overlap.
+pub data Move { from: Int, to: Int }
+
+pub fn Move.start(self) -> Int { min(@from, @to) }
+
+pub fn Move.end(self) -> Int { max(@from, @to) + 1 }
+
+pub fn is_movable(cell: Cell) -> Bool { cell.hand is none and is_comma_or_period(cell.char) }
+
+// A closing quote in some style, or the space of a guillemet.
+pub fn is_crossable(cell: Cell) -> Bool {
+  cell.hand is none and cell.char is '”' | '’' | '»' | '\u{a0}'
+}
+
+pub fn with_moves(cells: [Cell], moves: [Move]) -> List<Cell> {
+  var moved = List<Cell>()
+  for move in moves {
+    (done, start, end) = (moved.size, move.start(), move.end())
+    if not (done <= start and end <= cells.size) { continue }
+    moved.extend(cells[done..start])
+    moved.extend(turned(cells[start..end]))
+  }
+
+  moved.extend(cells[moved.size..])
+  moved
+}
+
+// If these are a stop and some quotes, the stop goes to their other side.
+fn turned(cells: [Cell]) -> List<Cell> {
+  last = cells.size - 1
+  if is_movable(cells[0]) and cells[1..].all(is_crossable) { return cells[1..] + cells[..1] }
+  if is_movable(cells[last]) and cells[..last].all(is_crossable) {
+    return cells[last..] + cells[..last]
+  }
+
+  cells
+}
+
+// The moves that made one text of another.
+pub fn moves_between(before: [Cell], after: [Cell]) -> List<Move> {
+  var moves = List<Move>(), at = 0
+  while at < before.size {
+    if before[at].char == after[at].char {
+      at += 1
+      continue
+    }
+
+    move = if is_movable(before[at]) {
+      Move { from: at, to: run_end(after, at, char => not is_comma_or_period(char)) }
+    } else {
+      Move { from: run_end(before, at, char => not is_comma_or_period(char)), to: at }
+    }
+
+    moves.push(move)
+    at = move.end()
+  }
+
+  moves
+}

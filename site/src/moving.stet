@@ -1,0 +1,98 @@
+// Puts the stops of a cleanup's finished text where its style would have them.
+//
+// A move can change how a mark is read: the last quote of ‘the 80s.’ has to close something, and
+// that of ‘the 80s’. may be an apostrophe. So moves are only kept if every mark is read back as it
+// was, and as in the cleanup, the result is reread until nothing changes.
+import ./cells { Cell }
+import ./cleanup { Cleanup, clean }
+import ./marks { Mark, Role }
+import ./moves { Move, with_moves }
+import ./passages { passages_of }
+import ./reading { reading_of }
+import ./stops { stops_of }
+import ./styles { Style }
+
+// `cleanup` is that of `cells`.
+pub fn with_stops_moved(cells: [Cell], cleanup: Cleanup, style: Style) -> List<Cell> {
+  var latest = moved_once(cells, cleanup, style)
+  if latest.setting.cells == cells { return cells }
+
+  // In each style stops only go one way, so this ends.
+  loop {
+    next = moved_once(latest.setting.cells, latest, style)
+    if next.setting.cells == latest.setting.cells { return latest.setting.cells }
+    latest = next
+  }
+}
+
+// The cleanup of the finished text, once the harmless moves have been made in that.
+fn moved_once(cells: [Cell], cleanup: Cleanup, style: Style) -> Cleanup {
+  shown = cleanup.setting.cells
+  moves = harmless_in_passages(cells, cleanup, style)
+  if moves.is_empty() {
+    return if shown == cells { cleanup } else { clean(shown, style) }
+  }
+
+  if read_back(with_moves(shown, moves), cleanup, style) is some(moved) { return moved }
+
+  // Finished text may be read another way even with nothing moved, and that's no move's fault.
+  unmoved = clean(shown, style)
+  kept = sifted(moves, tried => read_back(with_moves(shown, tried), unmoved, style) is not none)
+  read_back(with_moves(shown, kept), unmoved, style) else unmoved
+}
+
+// The cleanup of these cells, if it changes nothing, and reads them as the other did its own.
+fn read_back(cells: [Cell], other: Cleanup, style: Style) -> Cleanup? {
+  again = clean(cells, style)
+  is_alike = roles_of(again.reading.marks) == roles_of(other.reading.marks)
+    and again.unset.size <= other.unset.size
+  if is_alike and again.setting.cells == cells { again } else { none }
+}
+
+fn roles_of(marks: [Mark]) -> List<Role> { marks.map(mark => mark.role) }
+
+// A move seldom upsets any passage but its own, which is much quicker to reread than the text.
+fn harmless_in_passages(cells: [Cell], cleanup: Cleanup, style: Style) -> List<Move> {
+  (setting, reading) = (cleanup.setting, cleanup.reading)
+  stops = stops_of(cells, cleanup, style).filter(stop => stop.to != stop.at)
+  marks = stops.map(stop => reading.mark_near(setting.origins[stop.at]))
+  passages_of(cells, reading.quotations, marks).flat_map(passage => {
+    (start, end) = (setting.position_of(passage.start), setting.position_of(passage.end))
+    first = reading.marks.partition_point(mark => mark.start < passage.start)
+    last = reading.marks.partition_point(mark => mark.start < passage.end)
+    moves = stops
+      .filter(stop => start <= stop.at < end)
+      .map(stop => Move { from: stop.at - start, to: stop.to - start })
+    harmless_alone(setting.cells[start..end], roles_of(reading.marks[first..last]), moves)
+      .map(move => Move { from: move.from + start, to: move.to + start })
+  })
+}
+
+// `meant` is what the passage's marks were read as in the copy.
+fn harmless_alone(passage: [Cell], meant: [Role], moves: [Move]) -> List<Move> {
+  if roles_after(passage, moves) == meant { return moves }
+  unmoved = roles_after(passage, [])
+  sifted(moves, tried => {
+    roles = roles_after(passage, tried)
+    roles == meant or roles == unmoved
+  })
+}
+
+fn roles_after(passage: [Cell], moves: [Move]) -> List<Role> {
+  roles_of(reading_of(with_moves(passage, moves)).marks)
+}
+
+// Tries the moves all together, and halves any batch that doesn't pass.
+fn sifted(moves: [Move], pass: fn([Move]) -> Bool) -> List<Move> {
+  var kept = List<Move>(), batches: List<(Int, Int)> = [(0, moves.size)]
+  while batches.pop() is some((start, end)) {
+    if pass(copy kept + moves[start..end]) {
+      kept.extend(moves[start..end])
+    } else if end - start > 1 {
+      middle = (start + end) / 2
+      batches.extend([(middle, end), (start, middle)])
+    }
+  }
+
+  kept
+}
