@@ -28,4 +28,5 @@ h2 {
 [data-ink="measure"] { --ink: light-dark(#f8c0d8, #7a3556) }
 [data-ink="dash"] { --ink: light-dark(#bde5e6, #1f5b60) }
 [data-ink="space"] { --ink: light-dark(#d9d3c7, #514b43) }
+[data-ink="moved"] { --ink: light-dark(#9fcbff, #24599c) }
 [data-ink="hand"] { --ink: light-dark(#c6c4ff, #4d49a8) }

@@ -2,10 +2,12 @@
 //
 // A draft keeps the copy as it was typed or pasted, and shows its cleanup. An edit to what's shown
 // is traced back and made in the copy. So a mark is read afresh as the words round it change, and
-// switching styles loses nothing.
+// switching styles loses nothing. Nor does moving stops, which is done to the cleanup's result.
 import ./cells { Cell, cells_of, finished, is_protected, text_of }
 import ./cleanup { Cleanup, clean }
 import ./marks { Mark }
+import ./moves { Move, caret_after, cell_after, place_before }
+import ./moving { Moving, moving_of }
 import ./reading { reading_of }
 import ./setting { positions_are_tracked }
 import ./signs { Sign }
@@ -16,6 +18,8 @@ pub type Draft {
   pub readonly source: List<Cell>,
   pub readonly style: Style,
   pub readonly cleanup: Cleanup,
+  // It's none while "Move commas and periods" is off.
+  pub readonly moving: Moving?,
 }
   claim @cleanup == clean(@source, @style)
   claim @cleanup.reading == reading_of(@source)
@@ -23,41 +27,74 @@ pub type Draft {
   claim @cleanup.setting.cells.map(finished).filter(is_protected)
     == @source.map(finished).filter(is_protected)
 
-pub fn Draft.new(take source: List<Cell>, style: Style) -> Draft {
+pub fn Draft.new(take source: List<Cell>, style: Style, moves_stops: Bool = false) -> Draft {
   cleanup = clean(source, style)
-  Draft { source, style, cleanup }
+  moving = if moves_stops { moving_of(source, cleanup, style) } else { none }
+  Draft { source, style, cleanup, moving }
 }
 
-pub fn Draft.shown(self) -> [Cell] { @cleanup.setting.cells }
+pub fn Draft.moves_stops(self) -> Bool { @moving is not none }
+
+// Other copy, to be set in the same way.
+pub fn Draft.with_source(self, take source: List<Cell>) -> Draft {
+  Draft(source, @style, moves_stops: @moves_stops())
+}
+
+pub fn Draft.shown(self) -> [Cell] {
+  if @moving is some(moving) { moving.cells } else { @unmoved() }
+}
+
+// What's shown, but with each stop where it was typed.
+pub fn Draft.unmoved(self) -> [Cell] { @cleanup.setting.cells }
+
+pub fn Draft.moves(self) -> [Move] {
+  if @moving is some(moving) { moving.moves } else { [] }
+}
 
 pub fn Draft.text(self) -> Text { text_of(@shown()) }
 
-pub fn Draft.marks(self) -> [Mark] { @cleanup.reading.marks }
+pub fn Draft.marks(self) -> [Mark] {
+  if @moving is some(moving) { moving.marks } else { @cleanup.reading.marks }
+}
 
 pub fn Draft.in_style(self, style: Style) -> Draft {
   claim result.style == style and result.source == @source
   claim result.cleanup.reading == @cleanup.reading
 
-  Draft(@source, style)
+  Draft(@source, style, moves_stops: @moves_stops())
+}
+
+pub fn Draft.moving_stops(self, is_on: Bool) -> Draft {
+  moving = if is_on { moving_of(@source, @cleanup, @style) } else { none }
+  Draft { source: @source, style: @style, cleanup: @cleanup, moving }
 }
 
 // A range of cells, in the source or in what's shown.
 pub data Span { start: Int, end: Int }
 
-pub fn Draft.shown_at(self, source_at: Int) -> Int { @cleanup.setting.position_of(source_at) }
+// A place between a stop and a quote that have changed places is shown after both.
+pub fn Draft.shown_at(self, source_at: Int) -> Int { caret_after(@moves(), @unmoved_at(source_at)) }
+
+pub fn Draft.unmoved_at(self, source_at: Int) -> Int { @cleanup.setting.position_of(source_at) }
+
+// From where the first of these cells of the source is shown, to just past the last.
+pub fn Draft.shown_between(self, source_start: Int, source_end: Int) -> Span {
+  (start, end) = (@unmoved_at(source_start), @unmoved_at(source_end))
+  if start == end { return Span { start, end } }
+  Span { start: cell_after(@moves(), start), end: cell_after(@moves(), end - 1) + 1 }
+}
 
 // "No space" is shown by the punctuation after it, so that there's something to click.
 pub fn Draft.shown_span(self, mark: Mark) -> Span {
-  start = @shown_at(mark.start)
+  span = @shown_between(mark.start, mark.end)
+  start = span.start
 
   // The dash of "I –" may have taken the place of the space before it.
-  if mark.role == :broken_off and start == @shown_at(mark.end) {
-    return Span { start: start - 1, end: start }
-  }
+  if mark.role == :broken_off and start == span.end { return Span { start: start - 1, end: start } }
 
   is_added_space = mark.start == mark.end and is_space(char_at(@shown(), start))
   is_one_cell = is_added_space or mark.role == :by_hand(:no_space)
-  Span { start, end: if is_one_cell { start + 1 } else { @shown_at(mark.end) } }
+  if is_one_cell { Span { start, end: start + 1 } } else { span }
 }
 
 pub fn Draft.is_visible(self, mark: Mark) -> Bool {
@@ -77,38 +114,47 @@ pub fn Draft.mark_at(self, selected: Span) -> Mark? {
 pub fn Draft.mark_beside(self, chosen: Mark?, caret: Int, step: Int) -> Mark? {
   visible = @marks().filter(mark => @is_visible(mark))
   if visible.is_empty() { return none }
-  passed = visible.count(mark => @shown_at(mark.start) < caret)
+  passed = visible.count(mark => @shown_between(mark.start, mark.end).start < caret)
   from = visible.find_where(mark => mark == chosen) else if step > 0 { passed - 1 } else { passed }
   visible[(from + step).floor_mod(visible.size)]
 }
 
-// The source of a span of what's shown. A sign can't be split, so part of one stands for it all.
+// The source of a span of what's shown. A stop that was moved may be on the wrong side of one end.
 pub fn Draft.source_span(self, shown: Span) -> Span {
-  require 0 <= shown.start <= shown.end <= @shown().size
-  claim @is_level(result.start, shown.start) and @is_level(result.end, shown.end)
+  claim if @moves().is_empty() {
+    @is_level(result.start, shown.start) and @is_level(result.end, shown.end)
+  }
 
-  end = @source_at(@sign_end(shown.end))
-  if shown.start < shown.end { return Span { start: @source_at(shown.start), end } }
+  @source_of_unmoved(place_before(@moves(), shown.start), place_before(@moves(), shown.end))
+}
+
+// A sign can't be split, so part of one stands for it all.
+fn Draft.source_of_unmoved(self, shown_start: Int, shown_end: Int) -> Span {
+  require 0 <= shown_start <= shown_end <= @unmoved().size
+  claim @is_level(result.start, shown_start) and @is_level(result.end, shown_end)
+
+  end = @source_at(@sign_end(shown_end))
+  if shown_start < shown_end { return Span { start: @source_at(shown_start), end } }
 
   // A caret in a sign goes to the side of it that it seems to be on.
-  is_before = is_space(char_at(@shown(), shown.start - 1))
-  at = if is_before { @source_at(shown.start) } else { end }
+  is_before = is_space(char_at(@unmoved(), shown_start - 1))
+  at = if is_before { @source_at(shown_start) } else { end }
   Span { start: at, end: at }
 }
 
 // Whether these two places have as many letters and hand-set marks before them.
 pub spec fn Draft.is_level(self, source_at: Int, shown_at: Int) -> Bool {
   0 <= source_at <= @source.size
-    and 0 <= shown_at <= @shown().size
-    and @source[..source_at].count(is_protected) == @shown()[..shown_at].count(is_protected)
+    and 0 <= shown_at <= @unmoved().size
+    and @source[..source_at].count(is_protected) == @unmoved()[..shown_at].count(is_protected)
 }
 
 fn Draft.sign_end(self, shown_at: Int) -> Int {
-  proved require 0 <= shown_at <= @shown().size
-  claim shown_at <= result <= @shown().size
-  claim @shown()[..result].count(is_protected) == @shown()[..shown_at].count(is_protected)
+  proved require 0 <= shown_at <= @unmoved().size
+  claim shown_at <= result <= @unmoved().size
+  claim @unmoved()[..result].count(is_protected) == @unmoved()[..shown_at].count(is_protected)
 
-  (shown, origins) = (@shown(), @cleanup.setting.origins)
+  (shown, origins) = (@unmoved(), @cleanup.setting.origins)
   var end = shown_at
   while 0 < end < shown.size and not is_protected(shown[end]) and origins[end] == origins[end - 1] {
     end += 1
@@ -119,12 +165,14 @@ fn Draft.sign_end(self, shown_at: Int) -> Int {
 
 // Where a space before punctuation is hidden, the position is the one next to the word.
 fn Draft.source_at(self, shown_at: Int) -> Int {
-  proved require 0 <= shown_at <= @shown().size
+  proved require 0 <= shown_at <= @unmoved().size
   claim @is_level(result, shown_at)
 
   origin = @cleanup.setting.origins.get(shown_at) else @source.size
-  hidden = @marks().first_where(mark => {
-    mark.role is :thin_gap | :colon_gap and mark.end == origin and @shown_at(mark.start) == shown_at
+  hidden = @cleanup.reading.marks.first_where(mark => {
+    mark.role is :thin_gap | :colon_gap
+      and mark.end == origin
+      and @unmoved_at(mark.start) == shown_at
   })
 
   start = hidden?.start else return origin
@@ -136,7 +184,7 @@ fn Draft.source_at(self, shown_at: Int) -> Int {
 pub fn Draft.spliced(self, span: Span, cells: [Cell]) -> Draft {
   claim result.source == @source[..span.start] + cells + @source[span.end..]
 
-  Draft(@source[..span.start] + cells + @source[span.end..], @style)
+  @with_source(@source[..span.start] + cells + @source[span.end..])
 }
 
 pub fn Draft.set_by_hand(self, mark: Mark, sign: Sign) -> Draft {

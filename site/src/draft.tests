@@ -56,3 +56,22 @@ test "a dash that has lost the space before it can still be chosen" {
   expect dash.role == :broken_off and draft.as_shown(dash) == "—"
   expect draft.set_by_hand(dash, :en_dash).text() == "“But I –”"
 }
+
+test "turning the switch off puts each stop back, whatever styles came between" {
+  draft = draft_of(`"We won," she said, "and it was fair." He called it "a fine day".`)
+  switched = draft.moving_stops(true).in_style(:french).in_style(:british).in_style(:american)
+  expect switched.text() == "“We won,” she said, “and it was fair.” He called it “a fine day.”"
+  expect switched.moving_stops(false) == draft
+}
+
+test "a stop and its quotes are each found where they're shown" {
+  (style, expected) = each((Style.american, "“ ‘ , ’ ” ’"), (Style.french, "«~ “ ” ~» , ’"))
+  draft = draft_of(`so "a 'b'," it's`, style: style).moving_stops(true)
+  expect draft.marks().map(mark => draft.as_shown(mark)).join(" ").replace("\u{a0}", "~")
+    == expected
+  for mark in draft.marks() {
+    end = draft.shown_span(mark).end
+    expect draft.mark_at(Span { start: end, end }) == mark
+    expect draft.mark_beside(none, draft.shown_span(mark).start, 1) == mark
+  }
+}

@@ -1,7 +1,7 @@
 // What the page says about a mark, and what it offers in its place.
 import ./context { char_at }
 import ./draft { Draft }
-import ./marks { Mark, Role }
+import ./marks { Mark, Placement, Role }
 import ./signs { Sign }
 import ./spaces { takes_gap }
 
@@ -23,6 +23,8 @@ pub table title_of(role: Role) -> Str {
   :ellipsis                          => "Ellipsis"
   :tie(_) or :thin_gap or :colon_gap => "Unbreakable space"
   :by_hand(_)                        => "Set by hand"
+  :stop(_, true)                     => "Moved"
+  :stop(_, false)                    => "Not moved"
 }
 
 pub table reason_for(role: Role) -> Str {
@@ -50,6 +52,22 @@ pub table reason_for(role: Role) -> Str {
   :thin_gap              => "French has a thin space before this punctuation."
   :colon_gap             => "French has a full space before a colon."
   :by_hand(_)            => "It stays exactly like this, in every style."
+  :stop(placement, _)    => reason_for_stop(placement)
+}
+
+table reason_for_stop(placement: Placement) -> Str {
+  :american     => "American puts a comma or period before the closing quotes."
+  :french_comma => "French puts a comma after the closing quotes."
+  :run_in       => "The quotation is run in, so this belongs to the sentence round it."
+  :not_run_in   => "The quotation isn’t run in, so this belongs inside it."
+  :outside      => "It came after the closing quotes, and this style never moves it in."
+  :crowded      => "There’s another comma or period at these quotes."
+  :after_ending => "The quoted words end in ?, !, a dash or an ellipsis."
+  :no_words     => "There are no quoted words for it to follow."
+  :hand_quote   => "The page never moves one across a quote that’s set by hand."
+  :unset        => "Its passage is left unset."
+  :misread      => "If it were moved, another mark might be read the wrong way."
+  :reread       => "It’s where it would go if the finished text were pasted in."
 }
 
 const quote_signs: List<Sign> = [
@@ -68,6 +86,7 @@ const line_end_signs: List<Sign> = [
 const dot_signs: List<Sign> = [:ellipsis, :three_dots]
 
 pub fn choices_for(draft: Draft, mark: Mark) -> List<Sign> {
+  if mark.role is :stop(_, _) { return [] }
   sign = draft.style.sign_for(mark.role)
   if quote_signs.has(sign) { return quote_signs }
   if dash_signs.has(sign) and mark.role != :line_end_pause { return dash_signs }

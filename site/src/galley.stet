@@ -10,6 +10,7 @@ pub table Ink | one: Str            | many: Str {
   measure     | "foot or inch mark" | "foot and inch marks"
   dash        | "dash or ellipsis"  | "dashes and ellipses"
   space       | "unbreakable space" | "unbreakable spaces"
+  moved       | "moved stop"        | "moved stops"
   hand        | "set by hand"       | "set by hand"
 }
 
@@ -22,6 +23,8 @@ pub table ink_of(role: Role) -> Ink? {
   :tie(_) or :thin_gap or :colon_gap  => :space
   :hyphen or :by_hand(:pending_space) => none
   :by_hand(_)                         => :hand
+  :stop(_, true)                      => :moved
+  :stop(_, false)                     => none
 }
 
 // `depth` counts the quotations that a character is in, and `flag` is its query's number.
@@ -58,7 +61,8 @@ pub fn lines_of(draft: Draft, flagged: [Query], chosen: Mark?) -> List<List<Run>
 fn looks_of(draft: Draft, flagged: [Query], chosen: Mark?) -> List<Look> {
   var looks = List.filled(draft.shown().size, Look {})
   for quotation in draft.cleanup.reading.quotations {
-    for at in draft.shown_at(quotation.start)..draft.shown_at(quotation.end) {
+    span = draft.shown_between(quotation.start, quotation.end)
+    for at in span.start..span.end {
       looks[at].depth += 1
       looks[at].is_left_open = not quotation.is_closed
     }

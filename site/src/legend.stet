@@ -7,6 +7,7 @@ pub view Legend() {
     <h2 id="legend-title">"In this text"</h2>
     <ul class="legend">
       for ink in Ink.all {
+        if ink == :moved and not editor.current.moves_stops() { continue }
         count = count_of(editor.current, ink)
         <li data-ink={ink.name}>
           <b>"{count}"</b>" {if count == 1 { ink.one } else { ink.many }}"

@@ -19,6 +19,7 @@ pub type Placement =
   | hand_quote
   | unset
   | misread
+  | reread
 
 // A quotation's depth is 0 unless it's inside another.
 pub type Role =
@@ -41,6 +42,8 @@ pub type Role =
   | thin_gap
   | colon_gap
   | by_hand(Sign)
+  // No reader finds this one. A draft adds it to their marks while stops are being moved.
+  | stop(Placement, is_moved: Bool)
 
 // A prime, a dash, an ellipsis or a space.
 pub fn Role.is_plain(self) -> Bool {
@@ -50,6 +53,7 @@ pub fn Role.is_plain(self) -> Bool {
   }
 
   self is not :opening(_) | :resuming(_) | :closing(_) | :stray(_) | :apostrophe(_) | :by_hand(_)
+    and self is not :stop(_, _)
 }
 
 // It covers the cells from `start` up to `end`. That's none at all where a space is missing.

@@ -11,6 +11,33 @@ pub fn Move.start(self) -> Int { min(@from, @to) }
 
 pub fn Move.end(self) -> Int { max(@from, @to) + 1 }
 
+// Whether a place is between the stop and a quote that it crossed, or between two of those.
+pub fn Move.is_split_at(self, at: Int) -> Bool { @start() < at < @end() }
+
+// The move that this cell takes part in.
+pub fn move_of(moves: [Move], at: Int) -> Move? {
+  move = try moves.get(moves.partition_point(earlier => earlier.end() <= at))
+  if move.start() <= at { move } else { none }
+}
+
+// Where a cell is after the moves.
+pub fn cell_after(moves: [Move], at: Int) -> Int {
+  move = move_of(moves, at) else return at
+  if at == move.from { move.to } else if move.to < move.from { at + 1 } else { at - 1 }
+}
+
+// Where a caret is after the moves. It's still after all the cells that it was after.
+pub fn caret_after(moves: [Move], at: Int) -> Int {
+  move = move_of(moves, at) else return at
+  if not move.is_split_at(at) { at } else if move.to < move.from { at + 1 } else { move.end() }
+}
+
+// The place that had the same quotes before it, before the moves.
+pub fn place_before(moves: [Move], at: Int) -> Int {
+  move = move_of(moves, at) else return at
+  if not move.is_split_at(at) { at } else if move.to < move.from { at - 1 } else { at + 1 }
+}
+
 pub fn is_movable(cell: Cell) -> Bool { cell.hand is none and is_comma_or_period(cell.char) }
 
 // A closing quote in some style, or the space of a guillemet.

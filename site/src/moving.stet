@@ -5,12 +5,43 @@
 // was, and as in the cleanup, the result is reread until nothing changes.
 import ./cells { Cell }
 import ./cleanup { Cleanup, clean }
-import ./marks { Mark, Role }
-import ./moves { Move, with_moves }
+import ./marks { Mark, Placement, Role }
+import ./moves { Move, cell_after, moves_between, with_moves }
 import ./passages { passages_of }
 import ./reading { reading_of }
-import ./stops { stops_of }
+import ./stops { Stop, stops_of }
 import ./styles { Style }
+
+// The finished text with its stops moved, and the reading's marks with one added for each stop.
+pub data Moving { cells: List<Cell>, moves: List<Move>, marks: List<Mark> }
+
+pub fn moving_of(source: [Cell], cleanup: Cleanup, style: Style) -> Moving {
+  setting = cleanup.setting
+  cells = with_stops_moved(source, cleanup, style)
+  moves = moves_between(setting.cells, cells)
+  stops = stops_of(source, cleanup, style)
+
+  // Finished text can say less than its copy, so a rereading may want a move that the copy didn't.
+  wanted = Set.of(stops.filter(stop => stop.to != stop.at).map(stop => stop.at))
+  unforeseen = moves
+    .filter(move => not wanted.has(move.from))
+    .map(move => Stop { at: move.from, to: move.to, placement: :reread, is_guess: true })
+  foreseen = stops.filter(stop => wanted.has(stop.at) or cell_after(moves, stop.at) == stop.at)
+  marks = (foreseen + unforeseen).map(stop => mark_for(stop, setting.origins[stop.at], moves))
+
+  // They're in the order that they're shown.
+  in_order = (marks + cleanup.reading.marks).sorted_by(
+    mark => cell_after(moves, setting.position_of(mark.start))
+  )
+  Moving { cells, moves, marks: in_order }
+}
+
+fn mark_for(stop: Stop, start: Int, moves: [Move]) -> Mark {
+  is_moved = cell_after(moves, stop.at) != stop.at
+  placement: Placement = if stop.to != stop.at and not is_moved { :misread } else { stop.placement }
+  role: Role = :stop(placement, is_moved)
+  Mark { start, end: start + 1, role, is_guess: is_moved and stop.is_guess }
+}
 
 // `cleanup` is that of `cells`.
 pub fn with_stops_moved(cells: [Cell], cleanup: Cleanup, style: Style) -> List<Cell> {

@@ -1,7 +1,6 @@
 // An unbreakable space is written as ~.
 import random
 import ./cells { cells_of, text_of }
-import ./moves { moves_between }
 
 fn moved_cells(cells: [Cell], style: Style) -> List<Cell> {
   with_stops_moved(cells, clean(cells, style), style)

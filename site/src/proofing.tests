@@ -5,14 +5,14 @@ import ./draft { Draft }
 import ./queries { queries_of }
 import ./styles { Style }
 
-pub fn pasted(text: Str, style: Style) -> Draft {
-  Draft(cells_of(text.replace("~", "\u{a0}")), style)
+pub fn pasted(text: Str, style: Style, moves_stops: Bool = false) -> Draft {
+  Draft(cells_of(text.replace("~", "\u{a0}")), style, moves_stops: moves_stops)
 }
 
 // The text that's shown, with the concern of each query after its mark, as in "3–[guess]5".
-pub fn proofed(text: Str, style: Style = :american) -> Text {
-  draft = pasted(text, style)
-  expect pasted(draft.text(), style).text() == draft.text()
+pub fn proofed(text: Str, style: Style = :american, moves_stops: Bool = false) -> Text {
+  draft = pasted(text, style, moves_stops: moves_stops)
+  expect pasted(draft.text(), style, moves_stops: moves_stops).text() == draft.text()
 
   var shown = draft.shown().map(cell => "{cell.char}")
   for query in queries_of(draft) {

@@ -15,6 +15,7 @@ pub table Concern | is_fault: Bool | title: Str {
   stray           | true           | "This mark closes nothing"
   mismatch        | true           | "This quotation’s two marks don’t match"
   runs_on         | false          | "Is this still the same speaker?"
+  held_stop       | false          | "This stop stays, since moving it would upset another mark"
   guess           | false          | "This mark is a guess"
 }
 
@@ -96,8 +97,8 @@ fn queries_of_marks(draft: Draft) -> List<Query> {
 }
 
 fn is_mismatched(draft: Draft, quotation: Quotation) -> Bool {
-  opening = char_at(draft.shown(), draft.shown_at(quotation.start))
-  closing = char_at(draft.shown(), draft.shown_at(quotation.end) - 1)
+  opening = char_at(draft.unmoved(), draft.unmoved_at(quotation.start))
+  closing = char_at(draft.unmoved(), draft.unmoved_at(quotation.end) - 1)
   family_of(opening) != family_of(closing)
 }
 
@@ -105,6 +106,7 @@ fn is_mismatched(draft: Draft, quotation: Quotation) -> Bool {
 fn concern_alone(mark: Mark) -> Concern? {
   if mark.role is :stray(_) { return :stray }
   if mark.role == :resuming(0) { return :runs_on }
+  if mark.role is :stop(:misread, _) { return :held_stop }
   if mark.is_guess { :guess } else { none }
 }
 

@@ -1,4 +1,5 @@
 import ./cells { cells_of }
+import ./proofing { proofed }
 import ./styles
 
 fn concerns(draft: Draft) -> List<(Concern, Int)> {
@@ -31,4 +32,17 @@ test "two guillemets that are typed side by side are each left open" {
   draft = Draft(cells_of("««", hand: :open_angle), each(styles.Style.all))
   expect concerns(draft) == [(:left_open, 0), (:left_open, 1)]
   expect queries_of(draft).map(query => query.mark) == draft.marks()
+}
+
+test "a period that leaves a capital's quotation is listed, and so is a stop that's held back" {
+  text = `She wrote "We won." He sang "Emma," "Rockin' Robin," and "a joy. We all sang."`
+  expect proofed(text, style: :british, moves_stops: true)
+    == "She wrote ‘We won’.[guess] He sang ‘Emma’, ‘Rockin’ Robin,[held_stop]’ and ‘a joy. We all sang.’"
+}
+
+// With its inner quotation left open, the first reads just as the second does once it's set.
+test "a move that only a second cleanup would make is made, and listed" {
+  expect proofed(`'Go "to the Joneses'.'`, moves_stops: true)
+    == "“Go ‘[left_open]to the Joneses.[guess]’”"
+  expect proofed(`"Go 'to the Joneses'."`, moves_stops: true) == "“Go ‘to the Joneses.’”"
 }
