@@ -40,16 +40,16 @@ pub proof fn straightening_keeps_what_lasts(cells: [Cell]) {
 
 pub proof fn level_cuts_agree(draft: Draft, source_at: Int, shown_at: Int) {
   require draft.is_level(source_at, shown_at)
-  claim lasting(draft.source[..source_at]) == lasting(draft.shown()[..shown_at])
-  claim lasting(draft.source[source_at..]) == lasting(draft.shown()[shown_at..])
+  claim lasting(draft.source[..source_at]) == lasting(draft.unmoved()[..shown_at])
+  claim lasting(draft.source[source_at..]) == lasting(draft.unmoved()[shown_at..])
 
-  cuts_alike(draft.source, source_at, draft.shown(), shown_at)
+  cuts_alike(draft.source, source_at, draft.unmoved(), shown_at)
 
   // That matches the protected cells on each side, so this is needed for all four parts.
   only_protected_cells_last(draft.source[..source_at])
   only_protected_cells_last(draft.source[source_at..])
-  only_protected_cells_last(draft.shown()[..shown_at])
-  only_protected_cells_last(draft.shown()[shown_at..])
+  only_protected_cells_last(draft.unmoved()[..shown_at])
+  only_protected_cells_last(draft.unmoved()[shown_at..])
 }
 
 pub proof fn level_spans_agree(draft: Draft, source: Span, shown: Span) {
@@ -57,12 +57,12 @@ pub proof fn level_spans_agree(draft: Draft, source: Span, shown: Span) {
   require shown.start <= shown.end
   claim if source.start <= source.end {
     lasting(draft.source[source.start..source.end])
-      == lasting(draft.shown()[shown.start..shown.end])
+      == lasting(draft.unmoved()[shown.start..shown.end])
   }
 
   level_cuts_agree(draft, source.start, shown.start)
   level_cuts_agree(draft, source.end, shown.end)
-  lasting_splits(draft.shown(), shown.start, shown.end)
+  lasting_splits(draft.unmoved(), shown.start, shown.end)
   if source.start <= source.end { lasting_splits(draft.source, source.start, source.end) }
 }
 

@@ -3,12 +3,14 @@ import ./cells { Cell, cells_of, is_protected, straightened, text_of }
 import ./context { char_at, is_space }
 import ./draft { Draft, Span }
 import ./keeping {
-  at_rest, is_replaced, lasting, lasting_joins, level_cuts_agree, level_spans_agree,
-  straightening_keeps_what_lasts, the_cleanup_keeps_what_lasts,
+  at_rest, is_replaced, lasting, lasting_joins, straightening_keeps_what_lasts,
+  the_cleanup_keeps_what_lasts,
 }
 import ./leans { family_of }
 import ./marks { Mark }
+import ./moves { place_before }
 import ./signs { Sign }
+import ./tracing { Cut, Traced, cut_as_shown, traced }
 
 // `text` takes the place of a span of what's shown.
 pub data Change { span: Span, text: Text }
@@ -119,11 +121,12 @@ fn put_freely(draft: Draft, shown: Span, take added: List<Cell>) -> Edited {
 // A quotation that was typed with " may be shown with ‘, and then a ' should close it too.
 fn answers(draft: Draft, caret: Int, char: Char) -> Bool {
   family = family_of(char) else return false
+  at = place_before(draft.moves(), caret)
   around = draft.cleanup.reading.quotations.last_where(quotation => {
-    draft.shown_at(quotation.start) < caret <= draft.shown_at(quotation.end)
+    draft.unmoved_at(quotation.start) < at <= draft.unmoved_at(quotation.end)
   }) else return false
 
-  shown = char_at(draft.shown(), draft.shown_at(around.start))
+  shown = char_at(draft.unmoved(), draft.unmoved_at(around.start))
   family == family_of(shown) and family != family_of(draft.source[around.start].char)
 }
 
@@ -146,11 +149,10 @@ pub data Clip { text: Text, source: List<Cell> }
 pub fn clip_of(draft: Draft, shown: Span) -> Clip {
   claim lasting(result.source) == lasting(draft.shown()[shown.start..shown.end])
 
-  span = draft.source_span(shown)
-  proof level_spans_agree(draft, span, shown)
+  Traced { source, span } = traced(draft, shown)
   Clip {
     text: text_of(draft.shown()[shown.start..shown.end]),
-    source: draft.source[span.start..span.end],
+    source: source[span.start..span.end],
   }
 }
 
@@ -162,11 +164,16 @@ pub fn Clip.is_pasted_as(self, text: Str) -> Bool {
 // Moves a span of what's shown to another place in it, in one step.
 pub fn moved(draft: Draft, shown: Span, to: Int) -> Edited {
   span = draft.source_span(shown)
-  at = draft.source_span(Span { start: to, end: to }).start
-  passage = draft.source[span.start..span.end]
-  rest = draft.source[..span.start] + draft.source[span.end..]
-  place = if at <= span.start { at } else { max(at - passage.size, span.start) }
-  edited = Draft(without_pending(rest[..place] + passage + rest[place..]), draft.style)
+  var cuts: List<Cut> = [
+    Cut { shown: shown.start, source: span.start },
+    Cut { shown: shown.end, source: span.end },
+    Cut { shown: to, source: draft.source_span(Span { start: to, end: to }).start },
+  ]
+  source = cut_as_shown(draft, edit cuts)
+  (start, end, at) = (cuts[0].source, cuts[1].source, cuts[2].source)
+  (passage, rest) = (source[start..end], source[..start] + source[end..])
+  place = if at <= start { at } else { max(at - passage.size, start) }
+  edited = draft.with_source(without_pending(rest[..place] + passage + rest[place..]))
   Edited { caret: edited.shown_at(place + passage.size), draft: edited }
 }
 
@@ -174,13 +181,11 @@ pub fn moved(draft: Draft, shown: Span, to: Int) -> Edited {
 pub fn put(draft: Draft, shown: Span, cells: [Cell]) -> Edited {
   claim is_replaced(draft, shown, cells, result.draft)
 
-  span = draft.source_span(shown)
-  proof level_cuts_agree(draft, span.start, shown.start)
-  proof level_cuts_agree(draft, span.end, shown.end)
-  proof lasting_joins(draft.source[..span.start], cells, draft.source[span.end..])
+  Traced { source, span } = traced(draft, shown)
+  proof lasting_joins(source[..span.start], cells, source[span.end..])
   caret = span.start + cells.size
-  source = without_pending(draft.source[..span.start] + cells + draft.source[span.end..])
-  edited = with_pending(Draft(source, draft.style), caret)
+  spliced = without_pending(source[..span.start] + cells + source[span.end..])
+  edited = with_pending(draft.with_source(spliced), caret)
   proof the_cleanup_keeps_what_lasts(edited)
   Edited { caret: edited.shown_at(caret), draft: edited }
 }

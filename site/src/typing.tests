@@ -6,8 +6,15 @@ import ./queries
 
 // Types at a caret as a field would report it, where < is Backspace, and = is a hyphen on a
 // keyboard that makes a dash of two. The result has | at the caret.
-fn typed(text: Str, caret: Int, keys: Str, style: Style = :american) -> Text {
-  edited = keyed(Edited { draft: Draft(cells_of(text), style), caret }, keys)
+fn typed(
+  text: Str,
+  caret: Int,
+  keys: Str,
+  style: Style = :american,
+  moves_stops: Bool = false,
+) -> Text {
+  draft = Draft(cells_of(text), style, moves_stops: moves_stops)
+  edited = keyed(Edited { draft, caret }, keys)
   shown = edited.draft.text()
   head = shown.first_chars(edited.caret)
   "{head}|{shown[head.size..]}".replace("\u{a0}", "~").replace("\u{202f}", "^")
@@ -269,4 +276,70 @@ test "a key goes in at the end, even after a dash that a rereading has moved" {
   keys = `"- " --"`
   expect cells.text_of(keyed(Edited { draft: Draft([], :american), caret: 0 }, keys).draft.source)
     == keys
+}
+
+test "the caret stays after a stop and a quote that change places, and Backspace takes what's shown" {
+  expect typed("", 0, `Bring "a pie",`, moves_stops: true) == "Bring “a pie,”|"
+  expect typed("", 0, `Bring "a pie", not "a cake"... please.`, moves_stops: true)
+    == "Bring “a pie,” not “a cake”… please.|"
+  expect typed("", 0, `Bring "a pie",<`, moves_stops: true) == "Bring “a pie,|"
+  expect typed("", 0, `Bring "a pie."`, style: :british, moves_stops: true) == "Bring ‘a pie’.|"
+  expect typed("", 0, `Bring "a pie."<`, style: :british, moves_stops: true) == "Bring ‘a pie’|"
+  expect typed("", 0, `"Go,"<<`, style: :french, moves_stops: true) == "«~Go|"
+}
+
+test "a key goes where the caret is shown, in a row whose stop was moved" {
+  expect typed(`so "a", b`, 5, "s", moves_stops: true) == "so “as|,” b"
+  expect typed(`so "a", b`, 6, " c", moves_stops: true) == "so “a, c|” b"
+  expect typed(`so "a", b`, 6, "<", moves_stops: true) == "so “a|” b"
+  expect typed(`so "a," b`, 6, " c", style: :british, moves_stops: true) == "so ‘a’ c|, b"
+  expect typed(`so "a," b`, 6, "<", style: :british, moves_stops: true) == "so ‘a|, b"
+}
+
+test "an edit or a clip only settles a moved stop as far as it cuts into its row" {
+  draft = Draft(cells_of(`"a 'b'", c`), :american, moves_stops: true)
+  expect draft.text() == "“a ‘b,’” c"
+  for (start, end, source) in [(4, 8, `b'",`), (4, 7, `b',`), (5, 6, ","), (6, 9, `'" `)] {
+    expect cells.text_of(clip_of(draft, Span { start, end }).source) == source
+  }
+
+  expect cells.text_of(put(draft, Span { start: 7, end: 8 }, []).draft.source) == `"a 'b', c`
+}
+
+// Each stop and quote is told from the others, so that an edit can't take the wrong one.
+fn skeleton(text: Str) -> Text {
+  var rest = ""
+  for char in text.chars {
+    if not is_space(char) {
+      rest.push_char(if family_of(char) is none { char } else { '"' })
+    }
+  }
+
+  rest
+}
+
+test "any span can be replaced or dragged anywhere, among moved stops" {
+  (text, style) = (each(`a "b 'c'", d "e."`, `a "b 'c,'" "d".`), each(Style.all))
+  draft = Draft(cells_of(text), style, moves_stops: true)
+  shown = draft.shown()
+  expect not draft.moves().is_empty()
+  places = List
+    .filled_by(shown.size + 1, at => at)
+    .filter(at => { char_at(shown, at - 1) != '«' and char_at(shown, at) != '»' })
+
+  for start in places {
+    for end in places.filter(at => at >= start) {
+      span = Span { start, end }
+      source = cells.text_of(put(draft, span, cells_of("#")).draft.source)
+      (head, tail) = source.cut('#')
+      expect skeleton(head).char_list().sorted()
+        == skeleton(cells.text_of(shown[..start])).char_list().sorted()
+      expect skeleton(tail else "").char_list().sorted()
+        == skeleton(cells.text_of(shown[end..])).char_list().sorted()
+      for to in places.filter(at => at >= end) {
+        swapped = shown[..start] + shown[end..to] + shown[start..end] + shown[to..]
+        expect kept(moved(draft, span, to).draft.shown()) == kept(swapped)
+      }
+    }
+  }
 }

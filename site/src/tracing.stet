@@ -1,0 +1,67 @@
+// Traces places in what's shown back to the copy, where a stop may be on the other side of a quote.
+import ./cells { Cell, is_protected }
+import ./draft { Draft, Span }
+import ./keeping { at_rest, lasting, level_cuts_agree, level_spans_agree }
+
+// A place in what's shown, and the place that it stands for in the copy.
+pub data Cut { shown: Int, source: Int }
+
+// The copy, with each stop that was moved across one of these cuts brought just across it too.
+pub fn cut_as_shown(draft: Draft, edit cuts: List<Cut>) -> List<Cell> {
+  var source = draft.source
+  for move in draft.moves() {
+    if not cuts.any(cut => move.is_split_at(cut.shown)) { continue }
+    var at = draft.cleanup.setting.origins[move.from]
+    stop = source.remove(at)
+    for edit cut in cuts {
+      if cut.source > at { cut.source -= 1 }
+    }
+
+    for cut in cuts {
+      at = if cut.shown <= move.to { max(at, cut.source) } else { min(at, cut.source) }
+    }
+
+    source.insert(at, stop)
+    for edit cut in cuts {
+      if cut.shown > move.to { cut.source += 1 }
+    }
+  }
+
+  source
+}
+
+// The copy to edit, and the span of it that stands for a span of what's shown.
+pub data Traced { source: List<Cell>, span: Span }
+
+pub fn traced(draft: Draft, shown: Span) -> Traced {
+  claim 0 <= shown.start <= shown.end <= draft.shown().size
+  claim 0 <= result.span.start <= result.source.size and 0 <= result.span.end <= result.source.size
+  claim lasting(result.source[..result.span.start]) == lasting(draft.shown()[..shown.start])
+  claim lasting(result.source[result.span.end..]) == lasting(draft.shown()[shown.end..])
+  claim if result.span.start <= result.span.end {
+    lasting(result.source[result.span.start..result.span.end])
+      == lasting(draft.shown()[shown.start..shown.end])
+  }
+
+  span = draft.source_span(shown)
+  if draft.moves().is_empty() {
+    proof level_cuts_agree(draft, span.start, shown.start)
+    proof level_cuts_agree(draft, span.end, shown.end)
+    proof level_spans_agree(draft, span, shown)
+    return Traced { source: draft.source, span }
+  }
+
+  var cuts: List<Cut> =
+    [Cut { shown: shown.start, source: span.start }, Cut { shown: shown.end, source: span.end }]
+  source = cut_as_shown(draft, edit cuts)
+  (start, end) = (cuts[0].source, cuts[1].source)
+  is_true = lasts_alike(source[..start], draft.shown()[..shown.start])
+    and lasts_alike(source[start..end], draft.shown()[shown.start..shown.end])
+    and lasts_alike(source[end..], draft.shown()[shown.end..])
+  if not is_true { panic("an edit was traced to the wrong place") }
+  Traced { source, span: Span { start, end } }
+}
+
+fn lasts_alike(these: [Cell], those: [Cell]) -> Bool {
+  these.map(at_rest).filter(is_protected) == those.map(at_rest).filter(is_protected)
+}
