@@ -12,10 +12,11 @@
 h1 { font-size: clamp(1.5rem, 4vw, 2.125rem); font-weight: 400; letter-spacing: -0.01em }
 h1 span { color: var(--red) }
 
+.switches { display: grid; gap: 0.5rem; width: 22rem }
+
 .styles {
   display: grid;
   grid-template-columns: repeat(3, 1fr);
-  width: 22rem;
   padding: 3px;
   border: 1px solid var(--rule);
   border-radius: 10px;
@@ -58,7 +59,7 @@ aside {
 
 @media (max-width: 56rem) {
   .page { padding-inline: 0.75rem }
-  .styles { width: 100% }
+  .switches { width: 100% }
   aside { position: static; max-height: none; overflow: visible }
   main { grid-template-columns: minmax(0, 1fr) }
 }

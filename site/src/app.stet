@@ -29,7 +29,18 @@ view Page() {
         </h1>
         <p>"Type or paste. The punctuation is set as you go, and the words are left alone."</p>
       </hgroup>
-      <StyleSwitch/>
+      <div class="switches">
+        <StyleSwitch/>
+        <label>
+          <input
+            type="checkbox"
+            role="switch"
+            checked={editor.current.moves_stops()}
+            on.change={editor.switch_moving(checked)}
+          />
+          "Move commas and periods"
+        </label>
+      </div>
     </header>
     <main>
       <section class="paper" aria-label="Editor">

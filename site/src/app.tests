@@ -52,3 +52,43 @@ test "random use breaks nothing" {
   set_time_limit(120s)
   open_tab("/").run_random_steps(60)
 }
+
+const stops_switch = "Move commas and periods"
+
+test "the switch moves stops, counts them, and is remembered and undone" {
+  tab = open_tab("/")
+  tab.click("Clear")
+  tab.paste("Text", "She sang 'Yesterday', 'Michelle', and 'a new one'.")
+  unmoved = "She sang “Yesterday”, “Michelle”, and “a new one”."
+  moved = "She sang “Yesterday,” “Michelle,” and “a new one.”"
+  expect not tab.is_checked(stops_switch) and tab.value("Text") == unmoved
+  for step in [stops_switch, "Undo"] { tab.click(step) }
+  expect not tab.is_checked(stops_switch) and tab.value("Text") == unmoved
+  tab.click("Redo")
+  for _ in 0..2 {
+    expect tab.is_checked(stops_switch) and tab.value("Text") == moved
+    expect tab.texts(css(".legend [data-ink=moved]")) == ["3 moved stops"]
+    expect tab.texts(css(".galley [data-ink=moved]")) == [",", ",", "."]
+    expect tab.count(css(".queries li")) == 0
+    tab.reload()
+  }
+
+  for step in ["Copy text", "Download", "Clear", "British"] { tab.click(step) }
+  expect tab.copied() == moved and tab.downloads()[0].text() == moved
+  tab.paste("Text", moved)
+  expect tab.value("Text") == "She sang ‘Yesterday’, ‘Michelle’, and ‘a new one’."
+}
+
+test "turning the switch off puts back what it moved" {
+  tab = open_tab("/")
+  for step in ["Clear", stops_switch] { tab.click(step) }
+  tab.paste("Text", `"We won," she said, "and it was fair." He called it "a fine day."`)
+  expect tab.texts(css(".legend [data-ink=moved]")) == ["0 moved stops"]
+  tab.click("French")
+  expect tab.value("Text").replace("\u{a0}", "~")
+    == "«~We won~», she said, «~and it was fair.~» He called it «~a fine day~»."
+  tab.click(stops_switch)
+  expect tab.value("Text").replace("\u{a0}", "~")
+    == "«~We won,~» she said, «~and it was fair.~» He called it «~a fine day.~»"
+  expect tab.count(css("[data-ink=moved]")) == 0
+}

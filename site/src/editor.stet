@@ -87,7 +87,7 @@ pub fn insert(sign: Sign) {
 // A textarea can't hold a carriage return.
 pub fn start_over(copy_text: Str) {
   source = cells_of(copy_text.replace("\r\n", "\n").replace("\r", "\n"))
-  show(Edited { draft: Draft(source, @current.style), caret: 0 })
+  show(Edited { draft: @current.with_source(source), caret: 0 })
   choose_nothing()
 }
 
@@ -104,7 +104,7 @@ pub fn choose_at_caret() { @chosen_start = @current.mark_at(@selected)?.start }
 pub fn finish_typing() {
   pending = @current.source.find_where(is_pending) else return
   span = @current.source_span(@selected)
-  @current = Draft(without_pending(@current.source), @current.style)
+  @current = @current.with_source(without_pending(@current.source))
 
   // The mark takes the space in, so a caret that was just after the space stays before the mark.
   start = if span.start == pending + 1 { pending } else { span.start }
@@ -113,9 +113,13 @@ pub fn finish_typing() {
   if span.start == span.end { @interrupted_at = span.end }
 }
 
-pub fn switch_style(style: Style) {
+pub fn switch_style(style: Style) { switch_to(@current.in_style(style)) }
+
+pub fn switch_moving(is_on: Bool) { switch_to(@current.moving_stops(is_on)) }
+
+fn switch_to(take switched: Draft) {
   caret = @current.source_span(@selected).end
-  keep(@current.in_style(style))
+  keep(switched)
   rest_caret(caret)
 }
 
@@ -175,7 +179,8 @@ fn place_caret(at: Int) {
 }
 
 fn keep(take changed: Draft, is_key: Bool = false) {
-  if changed.style == @current.style and changed.source == @current.source { return }
+  is_set_alike = changed.style == @current.style and changed.moves_stops() == @current.moves_stops()
+  if is_set_alike and changed.source == @current.source { return }
   is_in_burst = is_key and @last_key_at is some(then) and Clock.now() - then < burst_gap
   if not is_in_burst { @history.record(this_version()) }
   @last_key_at = if is_key { Clock.now() } else { none }

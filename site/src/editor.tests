@@ -280,3 +280,10 @@ test "quotes that were saved as set by hand stay so" {
   tab.click("British")
   expect tab.value("Text") == "“a”" and hand_count(tab) == "2 set by hand"
 }
+
+test "a draft that was saved before stops could move opens as it was" {
+  tab = open_blank_tab()
+  tab.store(:local, "draft", `{"text":"so \"a,\" b","style":"british","notes":[]}`)
+  tab.visit("/")
+  expect tab.value("Text") == "so ‘a,’ b" and not tab.is_checked("Move commas and periods")
+}

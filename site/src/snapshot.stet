@@ -10,7 +10,13 @@ import ./typing { is_pending }
 pub data Note { at: Int, hand: Sign?, replaced: Text?, is_answer: Bool }
 pub Note is Json
 
-pub data Snapshot { text: Text, style: Style = :american, notes: List<Note> = [] }
+pub data Snapshot {
+  text: Text,
+  style: Style = :american,
+  notes: List<Note> = [],
+  moves_stops: Bool = false,
+}
+
 pub Snapshot is Json
 
 // Undo, Redo and a reload all go through a snapshot.
@@ -18,6 +24,7 @@ pub proof fn a_snapshot_keeps_hand_set_marks(draft: Draft) {
   claim if snapshot_of(draft) returns snapshot {
     if snapshot.restored() returns back {
       back.style == draft.style
+        and back.moves_stops() == draft.moves_stops()
         and back.source.size == draft.source.size
         and every at, cell in draft.source {
           if cell.hand is none or is_pending(cell) {
@@ -39,7 +46,7 @@ spec fn Note.describes(self, cell: Cell) -> Bool {
 }
 
 pub fn snapshot_of(draft: Draft) -> Snapshot {
-  claim result.style == draft.style
+  claim result.style == draft.style and result.moves_stops == draft.moves_stops()
   claim result.text.char_list() == draft.source.map(cell => cell.char)
   claim every note in result.notes {
     draft.source.get(note.at) is some(cell) and note.describes(cell) and not is_pending(cell)
@@ -55,12 +62,14 @@ pub fn snapshot_of(draft: Draft) -> Snapshot {
     notes.push(Note { at, hand: cell.hand, replaced: cell.replaced, is_answer: cell.is_answer })
   }
 
-  Snapshot { text: text_of(draft.source), style: draft.style, notes }
+  text = text_of(draft.source)
+  Snapshot { text, style: draft.style, notes, moves_stops: draft.moves_stops() }
 }
 
 // Saved text can be edited by hand, so a note may point nowhere.
 pub fn Snapshot.restored(self) -> Draft {
   claim result.style == @style and result.source.map(cell => cell.char) == @text.char_list()
+  claim result.moves_stops() == @moves_stops
   claim every at, cell in result.source {
     (any note in @notes { note.at == at and note.describes(cell) })
       or (cell.hand is none and every note in @notes { note.at != at })
@@ -78,5 +87,5 @@ pub fn Snapshot.restored(self) -> Draft {
     }
   }
 
-  Draft(source, @style)
+  Draft(source, @style, moves_stops: @moves_stops)
 }
