@@ -1,7 +1,7 @@
 // The page's state: the draft, its history, and what's selected in it.
 import storage
 import extra/undo
-import ./cells { cells_of }
+import ./cells { Cell, cells_of, text_of }
 import ./draft { Draft, Span }
 import ./marks { Mark }
 import ./queries { queries_of }
@@ -10,7 +10,7 @@ import ./signs { Sign }
 import ./snapshot { Snapshot, snapshot_of }
 import ./styles { Style }
 import ./typing {
-  Clip, Edited, change_between, clip_of, is_pending, joins_hyphens, moved, paste_in, put, resumed,
+  Change, Clip, Edited, change_between, clip_of, going_on, is_pending, joins_hyphens, moved, paste_in, put, resumed,
   type_in, typed_sign, without_pending,
 }
 
@@ -26,6 +26,9 @@ pub var selected = Span { start: 0, end: 0 }
 
 // Where the caret was in the source when a held space was let go, until the caret moves.
 var interrupted_at: Int? = none
+
+// Where the last edit ended in the source, until the caret moves.
+var source_caret: Int? = none
 
 // The chosen mark is known by where it starts in the source, which is the same in every style.
 var chosen_start: Int? = none
@@ -52,15 +55,23 @@ pub fn take_input(typed: Str, caret: Int, is_paste: Bool) {
 
   // A clip or a proper mark may look just like what it replaces, and still be set by hand.
   if is_paste and @clip is some(clip) and clip.is_pasted_as(change.text) {
-    show(put(@current, change.span, clip.source))
+    show(put_at(change.span, clip.source))
     return
   }
 
   if typed == @text and typed_sign(change.text) is none { return }
   is_key = change.text.char_count() + change.span.end - change.span.start == 1
     or joins_hyphens(@current, @selected, change)
-  edited = if is_paste { paste_in(@current, change) } else { type_in(@current, @selected, change) }
+  edited = going_on(@current, @selected, @source_caret, change, (draft, selection, made) => {
+    if is_paste { paste_in(draft, made) } else { type_in(draft, selection, made) }
+  })
+
   show(edited, is_key: is_key)
+}
+
+fn put_at(span: Span, cells: [Cell]) -> Edited {
+  change = Change { span, text: text_of(cells) }
+  going_on(@current, @selected, @source_caret, change, (draft, _, made) => put(draft, made.span, cells))
 }
 
 // The field now holds `typed`, since a copy of this span was dropped just before the caret.
@@ -78,7 +89,7 @@ pub fn insert(sign: Sign) {
     typing = resumed(@current, at)
     show(put(typing.draft, Span { start: typing.caret, end: typing.caret }, cells))
   } else {
-    show(put(@current, @selected, cells))
+    show(put_at(@selected, cells))
   }
 
   Window.focus(field_id)
@@ -97,6 +108,9 @@ pub fn select(span: Span) {
   @last_key_at = none
   choose_at_caret()
 }
+
+// A click or an arrow key means the place that's shown, even if the caret is there already.
+pub fn take_caret_as_shown() { @source_caret = none }
 
 pub fn choose_at_caret() { @chosen_start = @current.mark_at(@selected)?.start }
 
@@ -159,6 +173,7 @@ fn revise(take revised: Draft, was: Mark) {
 fn show(take edited: Edited, is_key: Bool = false) {
   keep(edited.draft, is_key: is_key)
   place_caret(edited.caret)
+  @source_caret = edited.source_caret
   choose_at_caret()
 }
 
@@ -171,6 +186,7 @@ fn rest_caret(source_at: Int) {
 fn note_selection(span: Span) {
   @selected = span
   @interrupted_at = none
+  @source_caret = none
 }
 
 fn place_caret(at: Int) {

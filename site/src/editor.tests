@@ -287,3 +287,28 @@ test "a draft that was saved before stops could move opens as it was" {
   tab.visit("/")
   expect tab.value("Text") == "so ‘a,’ b" and not tab.is_checked("Move commas and periods")
 }
+
+test "a stop and a quote change places as they're typed, and Backspace takes what's shown" {
+  tab = open_tab("/")
+  tab.click("Move commas and periods")
+  tab.type("Text", `Bring "a pie",`)
+  expect tab.value("Text") == "Bring “a pie,”"
+  for key in `space n o t space " c a k e " . . . space x`.split(' ') { tab.press(key) }
+  expect tab.value("Text") == "Bring “a pie,” not “cake”… x"
+  tab.click("British")
+  tab.type("Text", `Bring "a pie."`)
+  expect tab.value("Text") == "Bring ‘a pie’."
+  tab.press("backspace")
+  expect tab.value("Text") == "Bring ‘a pie’"
+}
+
+test "typing goes on inside a quotation that its comma has left, unless the caret is moved" {
+  tab = open_tab("/")
+  (between, expected) = each(("shift", "a ‘pie, x’"), ("right", "a ‘pie’, x"), ("end", "a ‘pie’, x"))
+  for step in ["Move commas and periods", "British"] { tab.click(step) }
+  tab.type("Text", `a "pie"`)
+  for key in ["left", ","] { tab.press(key) }
+  expect tab.value("Text") == "a ‘pie’,"
+  for key in [between, "space", "x"] { tab.press(key) }
+  expect tab.value("Text") == expected
+}

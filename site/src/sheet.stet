@@ -64,7 +64,12 @@ pub view Sheet(shows_highlights: Bool) {
   // A click chooses a mark even if the caret was already there.
   fn read_click() {
     read_selection()
+    editor.take_caret_as_shown()
     editor.choose_at_caret()
+  }
+
+  fn read_key(key: Str) {
+    if key is "ArrowRight" | "ArrowDown" | "End" | "PageDown" { editor.take_caret_as_shown() }
   }
 
   <div class="sheet">
@@ -85,6 +90,7 @@ pub view Sheet(shows_highlights: Bool) {
       on.cut={read_clip()}
       on.dragstart={read_clip()}
       on.dragend={@dragged = none}
+      on.keydown={read_key(event.key)}
       on.pointerup={read_click()}
       on.focus={restore_selection()}
       on.blur={editor.finish_typing()}

@@ -8,15 +8,52 @@ import ./keeping {
 }
 import ./leans { family_of }
 import ./marks { Mark }
-import ./moves { place_before }
+import ./moves { caret_after, place_before }
 import ./signs { Sign }
 import ./tracing { Cut, Traced, cut_as_shown, traced }
 
 // `text` takes the place of a span of what's shown.
 pub data Change { span: Span, text: Text }
 
-// A draft, and where the caret is in what it shows.
-pub data Edited { draft: Draft, caret: Int }
+// A draft, and where the caret is in what it shows. Until the caret is moved, it's also known where
+// the edit ended in the source.
+pub data Edited { draft: Draft, caret: Int, source_caret: Int? = none }
+
+fn edited_at(take draft: Draft, source_caret: Int) -> Edited {
+  Edited { caret: draft.shown_at(source_caret), draft, source_caret }
+}
+
+// A caret between a stop and a quote that change places is shown after both, but the typing has to
+// go on between them, or it wouldn't leave what a paste would. So `make` is then given the draft
+// with nothing moved, and what's selected and changed in that.
+pub fn going_on(
+  draft: Draft,
+  selected: Span,
+  source_caret: Int?,
+  change: Change,
+  make: fn(Draft, Span, Change) -> Edited,
+) -> Edited {
+  span = unmoved_span(draft, source_caret, change.span) else return make(draft, selected, change)
+  caret = Span { start: span.end, end: span.end }
+  made = make(draft.moving_stops(false), caret, Change { ..change, span })
+  edited_at(
+    made.draft.moving_stops(true),
+    made.source_caret else panic("an edit says where it ended"),
+  )
+}
+
+// It's none unless this span ends at such a caret, and holds just what's before that in the copy.
+fn unmoved_span(draft: Draft, source_caret: Int?, shown: Span) -> Span? {
+  end = draft.unmoved_at(try source_caret)
+  caret = caret_after(draft.moves(), end)
+  start = end - (shown.end - shown.start)
+  if caret == end or caret != shown.end or start < 0 { return none }
+  if draft.unmoved()[start..end] == draft.shown()[shown.start..shown.end] {
+    Span { start, end }
+  } else {
+    none
+  }
+}
 
 // A field only reports its new text. Where several changes could explain that, the caret and what
 // was selected beforehand say which it was. Positions count characters.
@@ -174,7 +211,7 @@ pub fn moved(draft: Draft, shown: Span, to: Int) -> Edited {
   (passage, rest) = (source[start..end], source[..start] + source[end..])
   place = if at <= start { at } else { max(at - passage.size, start) }
   edited = draft.with_source(without_pending(rest[..place] + passage + rest[place..]))
-  Edited { caret: edited.shown_at(place + passage.size), draft: edited }
+  edited_at(edited, place + passage.size)
 }
 
 // Puts cells in place of a span of what's shown.
@@ -187,13 +224,12 @@ pub fn put(draft: Draft, shown: Span, cells: [Cell]) -> Edited {
   spliced = without_pending(source[..span.start] + cells + source[span.end..])
   edited = with_pending(draft.with_source(spliced), caret)
   proof the_cleanup_keeps_what_lasts(edited)
-  Edited { caret: edited.shown_at(caret), draft: edited }
+  edited_at(edited, caret)
 }
 
 // Takes up the typing at a place in the source, and holds the space that was let go there.
 pub fn resumed(draft: Draft, source_at: Int) -> Edited {
-  held = with_pending(draft, source_at)
-  Edited { caret: held.shown_at(source_at), draft: held }
+  edited_at(with_pending(draft, source_at), source_at)
 }
 
 // Someone who adds a word before a closing quote types a space first, and the quote would swallow

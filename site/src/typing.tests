@@ -33,7 +33,7 @@ fn keyed(take edited: Edited, keys: Str) -> Edited {
     after = head + before[passed.size..]
     selected = Span { start: edited.caret, end: edited.caret }
     change = change_between(before, selected, after, head.char_count())
-    edited = type_in(edited.draft, selected, change)
+    edited = going_on(edited.draft, selected, edited.source_caret, change, type_in)
   }
 
   edited
@@ -341,5 +341,31 @@ test "any span can be replaced or dragged anywhere, among moved stops" {
         expect kept(moved(draft, span, to).draft.shown()) == kept(swapped)
       }
     }
+  }
+}
+
+test "typing goes on between a stop and a quote, though the caret is shown after both" {
+  expect typed(`so "a" b`, 5, ",", style: :british, moves_stops: true) == "so ‘a’,| b"
+  expect typed(`so "a" b`, 5, ", c", style: :british, moves_stops: true) == "so ‘a, c|’ b"
+  expect typed(`so "a" b`, 5, ",<;", style: :british, moves_stops: true) == "so ‘a;|’ b"
+  expect typed(`so "3" b`, 6, ".5", style: :french, moves_stops: true) == "so «~3.5|~» b"
+  expect typed("I sang.", 6, ` "A"`, moves_stops: true) == "I sang “A.”|"
+  expect typed("I sang.", 6, ` "A"<h"`, moves_stops: true) == "I sang “Ah.”|"
+  expect typed("I sang.", 6, ` "A" and "B"`, moves_stops: true) == "I sang “A” and “B.”|"
+}
+
+test "with stops moving, keys leave the same copy as without, and as a paste would" (
+  presses: Presses,
+  style: Style,
+) {
+  choices: List<Text> = ["\"", "\"", "'", ",", ".", ".", " ", " a", " \"", "B"]
+  keys = presses.map(press => choices[Int(press) % choices.size]).join("")
+  (head, tail) = each(("", ""), (`so "a`, `" b`), ("so", "."))
+  draft = Draft(cells_of(head + tail), style)
+  caret = draft.shown_at(head.size)
+  moving = keyed(Edited { draft: draft.moving_stops(true), caret }, keys)
+  expect moving.draft == keyed(Edited { draft, caret }, keys).draft.moving_stops(true)
+  if tail.is_empty() and not moving.draft.source.any(cell => cell.is_answer) {
+    expect moving.draft == Draft(cells_of(keys), style, moves_stops: true)
   }
 }
