@@ -7,6 +7,7 @@ pub data Cell {
   // The sign that the editor chose, if this character is part of one.
   hand: Sign? = none,
   // The first cell of such a sign keeps what it replaced, so that the choice can be taken back.
+  // For a stop, that's the closing quotes that it was typed after.
   replaced: Text? = none,
   // A quote that was typed to match an opening mark as that was shown, and not as it was typed.
   is_answer: Bool = false,

@@ -170,10 +170,16 @@ fn read_tight(cells: [Cell], at: Int) -> Role {
     return :range
   }
 
-  is_last =
-    may_close(char_at(cells, at + 1)) or char_at(cells, free_end(cells, at + 1, is_space)) == '»'
+  is_last = may_close(char_at(cells, at + 1))
+    or char_at(cells, free_end(cells, at + 1, is_space)) == '»'
+    or was_brought_inside(cells, at + 1)
   is_cut_short = is_last and ends_speech(cells, at) and not is_quoted_prefix(cells, at)
   if is_cut_short { :broken_off } else { :hyphen }
+}
+
+// Whether this is a stop that was typed after the closing quote, and has been placed before it.
+fn was_brought_inside(cells: [Cell], at: Int) -> Bool {
+  cells.get(at) is some(cell) and cell.hand == :stop_inside and (cell.replaced else "") != ""
 }
 
 // One word alone in quotes, as in "un-", is a prefix and not an interruption.

@@ -1,9 +1,11 @@
 // The page's state: the draft, its history, and what's selected in it.
 import storage
 import extra/undo
+import widgets/toasts
 import ./cells { Cell, cells_of, text_of }
 import ./draft { Draft, Span }
 import ./marks { Mark }
+import ./placing { given_back, is_stop_mark, placed_by_hand }
 import ./queries { queries_of }
 import ./sample { sample }
 import ./signs { Sign }
@@ -155,19 +157,32 @@ pub fn step_by(step: Int) {
 }
 
 pub fn set_by_hand(sign: Sign) {
-  if @chosen is some(mark) { revise(@current.set_by_hand(mark, sign), mark) }
+  mark = @chosen else return
+  if not is_stop_mark(mark) {
+    revise(@current.set_by_hand(mark, sign), mark.start)
+  } else if placed_by_hand(@current, mark, sign) is some(placed) {
+    revise(placed.draft, placed.at)
+  } else {
+    toasts.show("Putting it there would change a mark beside it. Set that one by hand first.", kind: :error)
+  }
 }
 
 pub fn release() {
-  if @chosen is some(mark) { revise(@current.released(mark), mark) }
+  mark = @chosen else return
+  if is_stop_mark(mark) {
+    placed = given_back(@current, mark)
+    revise(placed.draft, placed.at)
+  } else {
+    revise(@current.released(mark), mark.start)
+  }
 }
 
 // A mark that's read again may take in more or fewer of the spaces round it.
-fn revise(take revised: Draft, was: Mark) {
+fn revise(take revised: Draft, start: Int) {
   keep(revised)
-  rest_caret(was.start)
-  near = @current.marks().filter(mark => (mark.start - was.start).abs() <= 1)
-  @chosen_start = near.min_by(mark => (mark.start - was.start).abs())?.start
+  rest_caret(start)
+  near = @current.marks().filter(mark => (mark.start - start).abs() <= 1)
+  @chosen_start = near.min_by(mark => (mark.start - start).abs())?.start
 }
 
 fn show(take edited: Edited, is_key: Bool = false) {

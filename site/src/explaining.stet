@@ -2,6 +2,7 @@
 import ./context { char_at }
 import ./draft { Draft }
 import ./marks { Mark, Placement, Role }
+import ./placing { is_stop_mark, row_of }
 import ./signs { Sign }
 import ./spaces { takes_gap }
 
@@ -51,6 +52,7 @@ pub table reason_for(role: Role) -> Str {
   :tie(:given)           => "It came with the copy, and has been kept."
   :thin_gap              => "French has a thin space before this punctuation."
   :colon_gap             => "French has a full space before a colon."
+  :by_hand(:stop_inside) or :by_hand(:stop_outside) => "It stays where it was put, in every style."
   :by_hand(_)            => "It stays exactly like this, in every style."
   :stop(placement, _)    => reason_for_stop(placement)
 }
@@ -85,8 +87,10 @@ const line_end_signs: List<Sign> = [
 
 const dot_signs: List<Sign> = [:ellipsis, :three_dots]
 
+const stop_signs: List<Sign> = [:stop_inside, :stop_outside]
+
 pub fn choices_for(draft: Draft, mark: Mark) -> List<Sign> {
-  if mark.role is :stop(_, _) { return [] }
+  if is_stop_mark(mark) { return if row_of(draft, mark) is none { [] } else { stop_signs } }
   sign = draft.style.sign_for(mark.role)
   if quote_signs.has(sign) { return quote_signs }
   if dash_signs.has(sign) and mark.role != :line_end_pause { return dash_signs }
@@ -102,4 +106,14 @@ pub fn choices_for(draft: Draft, mark: Mark) -> List<Sign> {
 pub fn picture_of(text: Str) -> Text {
   if text.is_empty() { return "∅" }
   text.replace(" ", "·").replace("\u{a0}", "·").replace("\u{202f}", "·")
+}
+
+// What a mark would look like, if it were set by hand to this sign.
+pub fn picture_of_choice(draft: Draft, mark: Mark, sign: Sign) -> Text {
+  quote = draft.style.sign_for(:closing(0)).text
+  match sign {
+    :stop_inside => draft.as_shown(mark) + quote
+    :stop_outside => quote.replace("\u{a0}", "") + draft.as_shown(mark)
+    else => picture_of(sign.text)
+  }
 }

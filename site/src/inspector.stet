@@ -3,7 +3,7 @@ import icons { Icon }
 import ./cells { cells_of }
 import ./draft { Draft }
 import ./editor
-import ./explaining { choices_for, picture_of, reason_for, title_of }
+import ./explaining { choices_for, picture_of, picture_of_choice, reason_for, title_of }
 import ./galley { ink_of }
 import ./marks { Mark }
 
@@ -86,7 +86,7 @@ view Choices(mark: Mark) {
         aria-pressed={mark.role == :by_hand(sign)}
         on.click={editor.set_by_hand(sign)}
       >
-        <span>{picture_of(sign.text)}</span>
+        <span>{picture_of_choice(editor.current, mark, sign)}</span>
         {sign.caption}
       </button>
     }

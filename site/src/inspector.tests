@@ -95,3 +95,71 @@ test "a hyphen at a line's end is listed, and can be set by hand just as it came
   tab.click("Spaced em dash")
   expect tab.value("Text") == "come\u{a0}—\nbut"
 }
+
+fn click_on(tab: BrowserTab, highlight: Str, index: Int) {
+  (field, box) = (tab.bounding_box("Text"), tab.bounding_boxes(css(highlight))[index])
+  tab.point_at("Text", box.x + box.width - 1.0 - field.x, box.y + 10.0 - field.y)
+  tab.pointer_down()
+  tab.pointer_up()
+}
+
+test "a period that was moved by a guess can be put back by hand, and given back" {
+  tab = open_tab("/")
+  for step in ["Clear", "British", "Move commas and periods"] { tab.click(step) }
+  tab.paste("Text", `She wrote "We won." He called it "a joy. We all sang."`)
+  expect tab.value("Text") == "She wrote ‘We won’. He called it ‘a joy. We all sang.’"
+  expect tab.texts(css(".queries strong")) == ["This mark is a guess"]
+  click_on(tab, ".galley [data-ink=moved]", 0)
+  expect verdict(tab) == "Moved"
+  expect tab.is_visible("The quotation is run in, so this belongs to the sentence round it.")
+  tab.click(role(:button, "Inside"))
+  expect tab.value("Text").starts_with("She wrote ‘We won.’ He") and verdict(tab) == "Set by hand"
+  expect tab.count(css(".queries li")) == 0
+  expect tab.texts(css(".legend li")).last() == "1 set by hand"
+  tab.click("French")
+  for _ in 0..2 {
+    expect tab.value("Text").starts_with("She wrote «\u{a0}We won.\u{a0}» He")
+    tab.reload()
+  }
+
+  click_on(tab, ".galley [data-ink=hand]", 0)
+  tab.click("Let the page decide")
+  expect tab.value("Text").starts_with("She wrote «\u{a0}We won\u{a0}». He")
+  expect verdict(tab) == "Moved"
+}
+
+test "a hand-set quote keeps its stop, and placing another is undone, cut and pasted" {
+  tab = open_tab("/")
+  tab.click("Clear")
+  tab.paste("Text", `Bring "a pie", or "a cake", please.`)
+  click_on(tab, ".galley [data-ink=quote]", 1)
+  for step in ["Closing double quote", "Move commas and periods"] { tab.click(step) }
+  inside = "Bring “a pie”, or “a cake,” please."
+  outside = "Bring “a pie”, or “a cake”, please."
+  expect tab.value("Text") == inside
+  click_on(tab, ".galley [data-ink=moved]", 0)
+  tab.click(role(:button, "Outside"))
+  expect tab.value("Text") == outside
+  tab.click("Undo")
+  expect tab.value("Text") == inside
+  tab.click("Redo")
+  tab.press_in("Text", "ctrl+a")
+  tab.fire_event("Text", "cut")
+  tab.press("backspace")
+  tab.paste("Text", outside)
+  expect tab.value("Text") == outside and tab.texts(css(".galley [data-ink=hand]")) == ["”", ","]
+}
+
+test "a stop that stays says why, and so does a place that's refused" {
+  tab = open_tab("/")
+  for step in ["British", "Move commas and periods"] { tab.click(step) }
+  tab.type("Text", `"Go," he said of "a,"-3 x`)
+  for _ in 0..2 { tab.click("Next mark") }
+  expect verdict(tab) == "Not moved"
+  expect tab.is_visible("The quotation isn’t run in, so this belongs inside it.")
+  tab.click(css(".queries button"))
+  expect tab.is_visible("If it were moved, another mark might be read the wrong way.")
+  tab.click(role(:button, "Outside"))
+  expect tab.value("Text") == "‘Go,’ he said of ‘a,’-3 x"
+  expect tab.has_text(css(".toasts"), "Set that one by hand first.")
+}

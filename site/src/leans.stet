@@ -34,8 +34,15 @@ pub fn family_of(char: Char) -> Family? {
 }
 
 pub fn lean_at(cells: [Cell], at: Int) -> Lean {
+  if is_before_placed_stop(cells, at) { return :closes }
   if cells[at].hand is some(sign) { return lean_by_hand(cells, at, sign) }
   lean_by_context(cells, at)
+}
+
+// A stop is only placed outside a closing quote, which may then look like an apostrophe or a prime.
+pub fn is_before_placed_stop(cells: [Cell], at: Int) -> Bool {
+  cells.get(at + 1)?.hand == :stop_outside
+    and cells[at].hand is none | some(:straight_double | :straight_single)
 }
 
 fn lean_by_hand(cells: [Cell], at: Int, sign: Sign) -> Lean {
@@ -47,7 +54,7 @@ fn lean_by_hand(cells: [Cell], at: Int, sign: Sign) -> Lean {
   }
 }
 
-fn lean_by_context(cells: [Cell], at: Int) -> Lean {
+pub fn lean_by_context(cells: [Cell], at: Int) -> Lean {
   char = cells[at].char
   lean = lean_between(side_before(cells, at), char, side_after(cells, at))
   if is_figure(char_at(cells, at - 1)) and measure(cells, at) is some(measured) { return measured }

@@ -3,7 +3,7 @@ import ./cells { Cell }
 import ./context { char_at, is_letter, free_end, free_start, is_alphanumeric, is_space, run_start }
 import ./doubts { are_no_pair, is_doubtful, may_not_close }
 import ./leans {
-  Family, Unpaired, is_before_name, is_between_words, looks_like_apostrophe, looks_like_length,
+  Family, Lean, Unpaired, is_before_name, is_before_placed_stop, lean_by_context, is_between_words, looks_like_apostrophe, looks_like_length,
   reads_as_clipped, surely_closes,
 }
 import ./marks { Mark, Role }
@@ -112,7 +112,8 @@ fn Nesting.read_paragraph(
       @mark(cells, quote, :resuming(index))
     } else {
       ahead = Ahead { quotes: quotes[index + 1..], all_quotes: all_quotes[index + 1..], later }
-      @read_quote(cells, Quote { ..quote, family: @family_meant(cells, quote, ahead) }, ahead)
+      meant = Quote { ..quote, lean: @lean_meant(cells, quote) }
+      @read_quote(cells, Quote { ..meant, family: @family_meant(cells, meant, ahead) }, ahead)
     }
   }
 }
@@ -141,6 +142,13 @@ fn Nesting.innermost_closes_in(self, later: [Paragraph]) -> Bool {
   closes_later(later, family)
     or (@open.get(@open.size - 2) is some(outer)
       and closes_later_inside(later, family, outer.family))
+}
+
+// A mark that has been typed in front of a placed stop may have nothing to close.
+fn Nesting.lean_meant(self, cells: [Cell], quote: Quote) -> Lean {
+  is_spare = is_before_placed_stop(cells, quote.at)
+    and not @open.any(opening => opening.family == quote.family)
+  if is_spare { lean_by_context(cells, quote.at) } else { quote.lean }
 }
 
 // The wrong kind of closing mark still closes a quotation that has no other.

@@ -3,7 +3,8 @@ import json { Json }
 import unicode
 
 // A `pending_space` is only held while someone types beside it (see typing.stet). A `last_` sign
-// is for the end of a line, so it has no space after it.
+// is for the end of a line, so it has no space after it. A `stop_` sign is never written, and only
+// says where a comma or period was placed (see placing.stet).
 pub table Sign    | text: Str  | caption: Str | label: Str {
   open_double     | "“"        | "open"       | "Opening double quote"
   close_double    | "”"        | "close"      | "Closing double quote"
@@ -33,6 +34,8 @@ pub table Sign    | text: Str  | caption: Str | label: Str {
   thin_space      | "\u{202f}" | "thin"       | "Thin unbreakable space"
   no_space        | ""         | "none"       | "No space"
   pending_space   | " "        | "plain"      | "Space"
+  stop_inside     | "."        | "Inside"     | "Inside"
+  stop_outside    | "."        | "Outside"    | "Outside"
 }
 
 pub Sign is Json

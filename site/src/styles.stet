@@ -32,7 +32,7 @@ pub fn Style.sign_for(self, role: Role) -> Sign {
     :tie(_) => :no_break_space
     :thin_gap => if self == :french { :thin_space } else { :no_space }
     :colon_gap => if self == :french { :no_break_space } else { :no_space }
-    :stop(_, _) => panic("a stop is only moved, and never written")
+    :stop(_, _) => :stop_inside  // It's never written, since no reader finds one.
   }
 }
 
