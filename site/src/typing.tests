@@ -2,6 +2,7 @@ import random
 import ./styles { Style }
 import ./explaining
 import ./galley
+import ./placing
 import ./queries
 
 // Types at a caret as a field would report it, where < is Backspace, and = is a hyphen on a
@@ -367,5 +368,46 @@ test "with stops moving, keys leave the same copy as without, and as a paste wou
   expect moving.draft == keyed(Edited { draft, caret }, keys).draft.moving_stops(true)
   if tail.is_empty() and not moving.draft.source.any(cell => cell.is_answer) {
     expect moving.draft == Draft(cells_of(keys), style, moves_stops: true)
+  }
+}
+
+const stop_scraps: List<Text> = [
+  "", "", " ", " a", " a \"b", " 'Cs", "\"", "\"", "'", ",", ",", ".", ".", "\",", ".'", "5", "-",
+  "?", "\n", "”", " « d »",
+]
+
+test "through any session with stops moving, only an edit removes a stop or a hand-set mark" (
+  seed: u32,
+) {
+  var rng = random.new(seed), latest = Draft(cells_of(`a "b 'c'", d "e."`), :american)
+  for _ in 0..30 {
+    latest = latest.moving_stops(true)
+    (before, shown) = (latest.text(), copy latest.shown())
+    start = rng.below(shown.size + 1)
+    span = Span { start, end: min(start + rng.below(2) * rng.below(3), shown.size) }
+    text = stop_scraps[rng.below(stop_scraps.size)]
+    latest = paste_in(latest, Change { span, text }).draft.in_style(Style.all[rng.below(3)])
+    kept = hand_set(latest.shown())
+    (head, tail) = (hand_set(shown[..span.start]), hand_set(shown[span.end..]))
+    expect kept[..head.size] == head and kept[kept.size - tail.size..] == tail
+
+    stops = latest.marks().filter(placing.is_stop_mark)
+    if rng.below(3) == 0 and stops.get(rng.below(stops.size + 1)) is some(stop) {
+      side: Sign = if rng.below(2) == 0 { :stop_inside } else { :stop_outside }
+      if stop.role is :by_hand(_) and rng.below(2) == 0 {
+        latest = placing.given_back(latest, stop).draft
+      } else if placing.placed_by_hand(latest, stop, side) is some(placed) {
+        latest = placed.draft
+      }
+    }
+
+    after = "{before.first_chars(span.start)}{text}{before[before.first_chars(span.end).size..]}"
+    expect wording(latest.text()).sorted() == wording(after).sorted()
+    expect latest.with_source(latest.shown()).shown() == latest.shown()
+    for mark in latest.marks().filter(placing.is_stop_mark) {
+      expect latest.as_shown(mark) is "," | "."
+    }
+
+    _ = galley.lines_of(latest, queries.queries_of(latest), none)
   }
 }
