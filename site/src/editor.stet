@@ -163,7 +163,7 @@ pub fn set_by_hand(sign: Sign) {
   } else if placed_by_hand(@current, mark, sign) is some(placed) {
     revise(placed.draft, placed.at)
   } else {
-    toasts.show("Putting it there would change a mark beside it. Set that one by hand first.", kind: :error)
+    toasts.show("Putting it there would upset another mark, in some style. Set that one by hand first.", kind: :error)
   }
 }
 

@@ -7,7 +7,6 @@ import ./cells { Cell }
 import ./cleanup { Cleanup, clean }
 import ./marks { Mark, Placement, Role }
 import ./moves { Move, cell_after, moves_between, with_moves }
-import ./passages { passages_of }
 import ./reading { reading_of }
 import ./stops { Stop, stops_of }
 import ./styles { Style }
@@ -59,7 +58,7 @@ pub fn with_stops_moved(cells: [Cell], cleanup: Cleanup, style: Style) -> List<C
 // The cleanup of the finished text, once the harmless moves have been made in that.
 fn moved_once(cells: [Cell], cleanup: Cleanup, style: Style) -> Cleanup {
   shown = cleanup.setting.cells
-  moves = harmless_in_passages(cells, cleanup, style)
+  moves = harmless_in_pieces(cells, cleanup, style)
   if moves.is_empty() {
     return if shown == cells { cleanup } else { clean(shown, style) }
   }
@@ -82,35 +81,45 @@ fn read_back(cells: [Cell], other: Cleanup, style: Style) -> Cleanup? {
 
 fn roles_of(marks: [Mark]) -> List<Role> { marks.map(mark => mark.role) }
 
-// A move seldom upsets any passage but its own, which is much quicker to reread than the text.
-fn harmless_in_passages(cells: [Cell], cleanup: Cleanup, style: Style) -> List<Move> {
-  (setting, reading) = (cleanup.setting, cleanup.reading)
+// A move seldom upsets anything but its own piece of the text, which is much quicker to reread.
+// That's from the outermost quotation that it's in, up to the next.
+fn harmless_in_pieces(cells: [Cell], cleanup: Cleanup, style: Style) -> List<Move> {
+  (setting, marks) = (cleanup.setting, cleanup.reading.marks)
   stops = stops_of(cells, cleanup, style).filter(stop => stop.to != stop.at)
-  marks = stops.map(stop => reading.mark_near(setting.origins[stop.at]))
-  passages_of(cells, reading.quotations, marks).flat_map(passage => {
-    (start, end) = (setting.position_of(passage.start), setting.position_of(passage.end))
-    first = reading.marks.partition_point(mark => mark.start < passage.start)
-    last = reading.marks.partition_point(mark => mark.start < passage.end)
-    moves = stops
-      .filter(stop => start <= stop.at < end)
+  starts = cleanup.reading.quotations.filter(one => one.depth == 0).map(one => one.start)
+  var harmless = List<Move>()
+  for index, from in starts {
+    until = starts.get(index + 1) else cells.size
+    (start, end) = (setting.position_of(from), setting.position_of(until))
+    moves = between(stops, start, end, stop => stop.at)
       .map(stop => Move { from: stop.at - start, to: stop.to - start })
-    harmless_alone(setting.cells[start..end], roles_of(reading.marks[first..last]), moves)
-      .map(move => Move { from: move.from + start, to: move.to + start })
-  })
+    if moves.is_empty() { continue }
+    meant = roles_of(between(marks, from, until, mark => mark.start))
+    for move in harmless_alone(setting.cells[start..end], meant, moves) {
+      harmless.push(Move { from: move.from + start, to: move.to + start })
+    }
+  }
+
+  harmless
 }
 
-// `meant` is what the passage's marks were read as in the copy.
-fn harmless_alone(passage: [Cell], meant: [Role], moves: [Move]) -> List<Move> {
-  if roles_after(passage, moves) == meant { return moves }
-  unmoved = roles_after(passage, [])
+fn between<T>(items: [T], start: Int, end: Int, place: fn(T) -> Int) -> [T] {
+  rest = items[items.partition_point(item => place(item) < start)..]
+  rest[..rest.partition_point(item => place(item) < end)]
+}
+
+// `meant` is what the piece's marks were read as in the copy.
+fn harmless_alone(piece: [Cell], meant: [Role], moves: [Move]) -> List<Move> {
+  if roles_after(piece, moves) == meant { return moves }
+  unmoved = roles_after(piece, [])
   sifted(moves, tried => {
-    roles = roles_after(passage, tried)
+    roles = roles_after(piece, tried)
     roles == meant or roles == unmoved
   })
 }
 
-fn roles_after(passage: [Cell], moves: [Move]) -> List<Role> {
-  roles_of(reading_of(with_moves(passage, moves)).marks)
+fn roles_after(piece: [Cell], moves: [Move]) -> List<Role> {
+  roles_of(reading_of(with_moves(piece, moves)).marks)
 }
 
 // Tries the moves all together, and halves any batch that doesn't pass.

@@ -108,3 +108,9 @@ test "in any jumble, only stops and closing quotes change places, and only once"
   // Moving nothing would keep all the rules.
   expect moved_count >= 500
 }
+
+test "a long paragraph with many stops to hold back isn't reread for each of them" {
+  sentence = `We sang "one," then "Rockin' Robin," too. `
+  expect moved(sentence.repeat(700), :british)
+    == "We sang ‘one’, then ‘Rockin’ Robin,’ too. ".repeat(700)
+}
