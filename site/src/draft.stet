@@ -4,10 +4,10 @@
 // is traced back and made in the copy. So a mark is read afresh as the words round it change, and
 // switching styles loses nothing. Nor does moving stops, which is done to the cleanup's result.
 import ./cells { Cell, cells_of, finished, is_protected, text_of }
-import ./cleanup { Cleanup, clean }
+import ./cleanup { Cleanup, clean, twice_is_the_same_as_once }
 import ./marks { Mark }
-import ./moves { Move, caret_after, cell_after, place_before }
-import ./moving { Moving, moving_of }
+import ./moves { Move, caret_after, cell_after, differ_in_stops_alone, place_before }
+import ./moving { Moving, is_cleanup_of, moving_of, moving_twice_is_the_same_as_once }
 import ./reading { reading_of }
 import ./setting { positions_are_tracked }
 import ./signs { Sign }
@@ -21,11 +21,18 @@ pub type Draft {
   // It's none while "Move commas and periods" is off.
   pub readonly moving: Moving?,
 }
-  claim @cleanup == clean(@source, @style)
+  claim is_cleanup_of(@cleanup, @source, @style)
   claim @cleanup.reading == reading_of(@source)
   claim @cleanup.setting.tracks(@source)
   claim @cleanup.setting.cells.map(finished).filter(is_protected)
     == @source.map(finished).filter(is_protected)
+  claim if @moving is some(moving) {
+    is_cleanup_of(@cleanup, @source, @style)
+      and moving_of(@source, @cleanup, @style) returns _
+      and moving == moving_of(@source, @cleanup, @style)
+      and differ_in_stops_alone(@cleanup.setting.cells, moving.cells)
+      and (not moving.moves.is_empty() or moving.cells == @cleanup.setting.cells)
+  }
 
 pub fn Draft.new(take source: List<Cell>, style: Style, moves_stops: Bool = false) -> Draft {
   cleanup = clean(source, style)
@@ -59,14 +66,26 @@ pub fn Draft.marks(self) -> [Mark] {
 
 pub fn Draft.in_style(self, style: Style) -> Draft {
   claim result.style == style and result.source == @source
-  claim result.cleanup.reading == @cleanup.reading
+  claim result.cleanup.reading == @cleanup.reading and result.moves_stops() == @moves_stops()
 
   Draft(@source, style, moves_stops: @moves_stops())
 }
 
 pub fn Draft.moving_stops(self, is_on: Bool) -> Draft {
+  claim result.moves_stops() == is_on and result.source == @source and result.style == @style
+  claim differ_in_stops_alone(clean(@source, @style).setting.cells, result.shown())
+  claim is_on or result.shown() == clean(@source, @style).setting.cells
+
   moving = if is_on { moving_of(@source, @cleanup, @style) } else { none }
   Draft { source: @source, style: @style, cleanup: @cleanup, moving }
+}
+
+// That's so with the switch on or off.
+pub proof fn cleaning_what_is_shown_changes_nothing(draft: Draft) {
+  claim if draft.with_source(draft.shown()) returns again { again.shown() == draft.shown() }
+
+  twice_is_the_same_as_once(draft.source, draft.style)
+  moving_twice_is_the_same_as_once(draft.source, draft.cleanup, draft.style)
 }
 
 // A range of cells, in the source or in what's shown.

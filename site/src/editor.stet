@@ -12,8 +12,8 @@ import ./signs { Sign }
 import ./snapshot { Snapshot, snapshot_of }
 import ./styles { Style }
 import ./typing {
-  Change, Clip, Edited, change_between, clip_of, going_on, is_pending, joins_hyphens, moved, paste_in, put, resumed,
-  type_in, typed_sign, without_pending,
+  Change, Clip, Edited, change_between, clip_of, going_on, is_pending, joins_hyphens, moved,
+  paste_in, put, resumed, type_in, typed_sign, without_pending,
 }
 
 pub const field_id = "copy"
@@ -73,7 +73,13 @@ pub fn take_input(typed: Str, caret: Int, is_paste: Bool) {
 
 fn put_at(span: Span, cells: [Cell]) -> Edited {
   change = Change { span, text: text_of(cells) }
-  going_on(@current, @selected, @source_caret, change, (draft, _, made) => put(draft, made.span, cells))
+  going_on(
+    @current,
+    @selected,
+    @source_caret,
+    change,
+    (draft, _, made) => put(draft, made.span, cells),
+  )
 }
 
 // The field now holds `typed`, since a copy of this span was dropped just before the caret.
@@ -163,7 +169,10 @@ pub fn set_by_hand(sign: Sign) {
   } else if placed_by_hand(@current, mark, sign) is some(placed) {
     revise(placed.draft, placed.at)
   } else {
-    toasts.show("Putting it there would upset another mark, in some style. Set that one by hand first.", kind: :error)
+    toasts.show(
+      "Putting it there would upset another mark, in some style. Set that one by hand first.",
+      kind: :error,
+    )
   }
 }
 

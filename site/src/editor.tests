@@ -304,7 +304,8 @@ test "a stop and a quote change places as they're typed, and Backspace takes wha
 
 test "typing goes on inside a quotation that its comma has left, unless the caret is moved" {
   tab = open_tab("/")
-  (between, expected) = each(("shift", "a ‘pie, x’"), ("right", "a ‘pie’, x"), ("end", "a ‘pie’, x"))
+  (between, expected) =
+    each(("shift", "a ‘pie, x’"), ("right", "a ‘pie’, x"), ("end", "a ‘pie’, x"))
   for step in ["Move commas and periods", "British"] { tab.click(step) }
   tab.type("Text", `a "pie"`)
   for key in ["left", ","] { tab.press(key) }

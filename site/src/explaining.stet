@@ -90,7 +90,10 @@ const dot_signs: List<Sign> = [:ellipsis, :three_dots]
 const stop_signs: List<Sign> = [:stop_inside, :stop_outside]
 
 pub fn choices_for(draft: Draft, mark: Mark) -> List<Sign> {
-  if is_stop_mark(mark) { return if row_of(draft, mark) is none { [] } else { stop_signs } }
+  if is_stop_mark(mark) {
+    return if row_of(draft, mark) is none { [] } else { stop_signs }
+  }
+
   sign = draft.style.sign_for(mark.role)
   if quote_signs.has(sign) { return quote_signs }
   if dash_signs.has(sign) and mark.role != :line_end_pause { return dash_signs }

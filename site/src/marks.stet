@@ -52,8 +52,11 @@ pub fn Role.is_plain(self) -> Bool {
     result
   }
 
-  self is not :opening(_) | :resuming(_) | :closing(_) | :stray(_) | :apostrophe(_) | :by_hand(_)
-    and self is not :stop(_, _)
+  match self {
+    :opening(_) | :resuming(_) | :closing(_) | :stray(_) | :apostrophe(_) => false
+    :by_hand(_) | :stop(_, _) => false
+    else => true
+  }
 }
 
 // It covers the cells from `start` up to `end`. That's none at all where a space is missing.

@@ -4,9 +4,9 @@
 // that of ‘the 80s’. may be an apostrophe. So moves are only kept if every mark is read back as it
 // was, and as in the cleanup, the result is reread until nothing changes.
 import ./cells { Cell }
-import ./cleanup { Cleanup, clean }
+import ./cleanup { Cleanup, clean, twice_is_the_same_as_once }
 import ./marks { Mark, Placement, Role }
-import ./moves { Move, cell_after, moves_between, with_moves }
+import ./moves { Move, cell_after, differ_in_stops_alone, moves_between, with_moves }
 import ./reading { reading_of }
 import ./stops { Stop, stops_of }
 import ./styles { Style }
@@ -15,6 +15,12 @@ import ./styles { Style }
 pub data Moving { cells: List<Cell>, moves: List<Move>, marks: List<Mark> }
 
 pub fn moving_of(source: [Cell], cleanup: Cleanup, style: Style) -> Moving {
+  proved require is_cleanup_of(cleanup, source, style)
+  claim with_stops_moved(source, cleanup, style) returns _
+    and result.cells == with_stops_moved(source, cleanup, style)
+  claim differ_in_stops_alone(cleanup.setting.cells, result.cells)
+  claim if result.moves.is_empty() { result.cells == cleanup.setting.cells }
+
   setting = cleanup.setting
   cells = with_stops_moved(source, cleanup, style)
   moves = moves_between(setting.cells, cells)
@@ -42,21 +48,50 @@ fn mark_for(stop: Stop, start: Int, moves: [Move]) -> Mark {
   Mark { start, end: start + 1, role, is_guess: is_moved and stop.is_guess }
 }
 
-// `cleanup` is that of `cells`.
 pub fn with_stops_moved(cells: [Cell], cleanup: Cleanup, style: Style) -> List<Cell> {
+  proved require is_cleanup_of(cleanup, cells, style)
+  claim differ_in_stops_alone(cleanup.setting.cells, result)
+  claim moved_once(cells, cleanup, style) returns _
+    and (moved_once(cells, cleanup, style).setting.cells != cells or result == cells)
+  claim if clean(result, style) returns again {
+    if moved_once(result, again, style) returns next { next.setting.cells == result }
+  }
+
   var latest = moved_once(cells, cleanup, style)
   if latest.setting.cells == cells { return cells }
 
   // In each style stops only go one way, so this ends.
   loop {
+    invariant is_cleanup_of(latest, latest.setting.cells, style)
+    invariant differ_in_stops_alone(cleanup.setting.cells, latest.setting.cells)
+
     next = moved_once(latest.setting.cells, latest, style)
     if next.setting.cells == latest.setting.cells { return latest.setting.cells }
     latest = next
   }
 }
 
+// Moving the stops of the result's own cleanup changes nothing.
+pub proof fn moving_twice_is_the_same_as_once(cells: [Cell], cleanup: Cleanup, style: Style) {
+  require is_cleanup_of(cleanup, cells, style)
+  claim if with_stops_moved(cells, cleanup, style) returns once {
+    if clean(once, style) returns again {
+      if with_stops_moved(once, again, style) returns twice { twice == once }
+    }
+  }
+}
+
+pub spec fn is_cleanup_of(cleanup: Cleanup, cells: [Cell], style: Style) -> Bool {
+  clean(cells, style) returns _ and cleanup == clean(cells, style)
+}
+
 // The cleanup of the finished text, once the harmless moves have been made in that.
 fn moved_once(cells: [Cell], cleanup: Cleanup, style: Style) -> Cleanup {
+  proved require is_cleanup_of(cleanup, cells, style)
+  claim is_cleanup_of(result, result.setting.cells, style)
+  claim differ_in_stops_alone(cleanup.setting.cells, result.setting.cells)
+
+  proof twice_is_the_same_as_once(cells, style)
   shown = cleanup.setting.cells
   moves = harmless_in_pieces(cells, cleanup, style)
   if moves.is_empty() {
@@ -73,6 +108,10 @@ fn moved_once(cells: [Cell], cleanup: Cleanup, style: Style) -> Cleanup {
 
 // The cleanup of these cells, if it changes nothing, and reads them as the other did its own.
 fn read_back(cells: [Cell], other: Cleanup, style: Style) -> Cleanup? {
+  claim if result is some(again) {
+    again == clean(cells, style) and again.setting.cells == cells
+  }
+
   again = clean(cells, style)
   is_alike = roles_of(again.reading.marks) == roles_of(other.reading.marks)
     and again.unset.size <= other.unset.size

@@ -3,8 +3,8 @@ import ./cells { Cell }
 import ./context { char_at, is_letter, free_end, free_start, is_alphanumeric, is_space, run_start }
 import ./doubts { are_no_pair, is_doubtful, may_not_close }
 import ./leans {
-  Family, Lean, Unpaired, is_before_name, is_before_placed_stop, lean_by_context, is_between_words, looks_like_apostrophe, looks_like_length,
-  reads_as_clipped, surely_closes,
+  Family, Lean, Unpaired, is_before_name, is_before_placed_stop, lean_by_context, is_between_words,
+  looks_like_apostrophe, looks_like_length, reads_as_clipped, surely_closes,
 }
 import ./marks { Mark, Role }
 import ./quotes {

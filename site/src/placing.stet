@@ -23,6 +23,7 @@ pub fn row_of(draft: Draft, stop: Mark) -> Row? {
 // It's none if that would change some other mark, or leave a passage unset, in any style.
 pub fn placed_by_hand(draft: Draft, stop: Mark, side: Sign) -> Placed? {
   require side is :stop_inside | :stop_outside
+  claim if result is some(placed) { placed.moves_one(draft, stop, side) }
 
   (row, cell) = (try row_of(draft, stop), draft.source[stop.start])
   passed =
@@ -36,6 +37,8 @@ pub fn placed_by_hand(draft: Draft, stop: Mark, side: Sign) -> Placed? {
 
 // Puts a stop that was placed by hand back after as many quotes as it was typed after.
 pub fn given_back(draft: Draft, stop: Mark) -> Placed {
+  claim result.moves_one(draft, stop, none)
+
   cell = draft.source[stop.start]
   at = if row_of(draft, stop) is some(row) and cell.replaced is some(passed) {
     row.place_for(stop.start, min(passed.char_count(), row.closings.size))
@@ -45,6 +48,16 @@ pub fn given_back(draft: Draft, stop: Mark) -> Placed {
 
   source = relocated(draft.source, stop.start, at, Cell { char: cell.char })
   Placed { draft: draft.with_source(source), at }
+}
+
+// Whether the stop now has this `hand`, and all the rest of the copy is as it was.
+spec fn Placed.moves_one(self, before: Draft, stop: Mark, hand: Sign?) -> Bool {
+  (was, now) = (before.source, @draft.source)
+  0 <= stop.start < was.size
+    and 0 <= @at < now.size
+    and now[@at].char == was[stop.start].char
+    and now[@at].hand == hand
+    and now[..@at] + now[@at + 1..] == was[..stop.start] + was[stop.start + 1..]
 }
 
 fn relocated(take cells: List<Cell>, from: Int, to: Int, cell: Cell) -> List<Cell> {

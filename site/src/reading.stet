@@ -23,12 +23,9 @@ pub fn reading_of(cells: [Cell]) -> Reading {
   var prose = disguised(cells)
   nesting = read_quotes(prose)
   close_up(edit prose, nesting.marks)
-  found = nesting.marks
-    + read_dashes(prose, cells)
-    + read_spaces(prose)
-    + read_plain(prose)
-    + read_by_hand(cells)
-  reading = Reading { marks: in_order(found), quotations: nesting.quotations }
+  others = read_dashes(prose, cells) + read_spaces(prose) + read_plain(prose) + read_by_hand(cells)
+  prove every mark in others { mark.role is not :opening(_) | :closing(_) }
+  reading = Reading { marks: in_order(nesting.marks + others), quotations: nesting.quotations }
   proof the_rest_are_open(reading.marks, reading.quotations, disguised(cells))
   reading
 }

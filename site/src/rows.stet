@@ -51,7 +51,8 @@ pub fn Row.touched(self, cells: [Cell]) -> List<Int> {
 
 pub fn Row.count_before(self, at: Int) -> Int { @closings.count(closing => closing.end <= at) }
 
-// Where the comma or period that's `at` this place would be, with this many of the quotes before it.
+// Where the comma or period that's `at` this place would be, with this many of the quotes before
+// it.
 pub fn Row.place_for(self, at: Int, count: Int) -> Int {
   if count < @count_before(at) { return @closings[count].start }
   if count > @count_before(at) { @closings[count - 1].end - 1 } else { at }

@@ -17,8 +17,11 @@ pub fn run_ins_of(prose: [Cell], cells: [Cell], rows: [Row]) -> Set<Int> {
     if touched.is_empty() { continue }
     for closing in row.closings {
       before = gap_start(prose, closing)
-      is_led_in = item_ends.has(before) or (is_after_word(prose, before) and not row_ends.has(before))
-      if is_led_in and not holds_an_ending(prose, cells, closing) { _ = run_ins.add(closing.opening) }
+      is_led_in =
+        item_ends.has(before) or (is_after_word(prose, before) and not row_ends.has(before))
+      if is_led_in and not holds_an_ending(prose, cells, closing) {
+        _ = run_ins.add(closing.opening)
+      }
     }
 
     // The next quotation in a list comes after this one and its comma.

@@ -118,6 +118,17 @@ fn wanted_count(
   style: Style,
   run_ins: Set<Int>,
 ) -> (Int, Placement) {
+  require 0 <= count <= row.closings.size
+  claim if style == :american {
+    result.0 == 0
+  } else if style == :french and not is_period {
+    result.0 == row.closings.size
+  } else {
+    count <= result.0 <= row.closings.size
+      and (every closing in row.closings[count..result.0] { run_ins.has(closing.opening) })
+      and (result.0 == row.closings.size or not run_ins.has(row.closings[result.0].opening))
+  }
+
   if style == :american { return (0, :american) }
   if style == :french and not is_period { return (row.closings.size, :french_comma) }
   if count == row.closings.size { return (count, :outside) }

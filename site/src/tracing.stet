@@ -51,8 +51,10 @@ pub fn traced(draft: Draft, shown: Span) -> Traced {
     return Traced { source: draft.source, span }
   }
 
-  var cuts: List<Cut> =
-    [Cut { shown: shown.start, source: span.start }, Cut { shown: shown.end, source: span.end }]
+  var cuts: List<Cut> = [
+    Cut { shown: shown.start, source: span.start },
+    Cut { shown: shown.end, source: span.end },
+  ]
   source = cut_as_shown(draft, edit cuts)
   (start, end) = (cuts[0].source, cuts[1].source)
   is_true = lasts_alike(source[..start], draft.shown()[..shown.start])
