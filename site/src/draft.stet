@@ -85,6 +85,8 @@ pub proof fn cleaning_what_is_shown_changes_nothing(draft: Draft) {
   claim if draft.with_source(draft.shown()) returns again { again.shown() == draft.shown() }
 
   twice_is_the_same_as_once(draft.source, draft.style)
+
+  // That's enough with the switch off, and this is for when it's on.
   moving_twice_is_the_same_as_once(draft.source, draft.cleanup, draft.style)
 }
 

@@ -68,6 +68,8 @@ pub fn with_moves(cells: [Cell], moves: [Move]) -> List<Cell> {
     proof parts_join(cells, start, moved, cells[done..start])
     moved.extend(cells[done..start])
     row = turned(cells[start..end])
+
+    // The row is added just as the text before it was.
     proof parts_join(cells, end, moved, row)
     moved.extend(row)
   }

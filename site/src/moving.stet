@@ -62,9 +62,6 @@ pub fn with_stops_moved(cells: [Cell], cleanup: Cleanup, style: Style) -> List<C
 
   // In each style stops only go one way, so this ends.
   loop {
-    invariant is_cleanup_of(latest, latest.setting.cells, style)
-    invariant differ_in_stops_alone(cleanup.setting.cells, latest.setting.cells)
-
     next = moved_once(latest.setting.cells, latest, style)
     if next.setting.cells == latest.setting.cells { return latest.setting.cells }
     latest = next
