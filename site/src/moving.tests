@@ -13,6 +13,11 @@ fn moved(text: Str, style: Style) -> Text {
   expect moved_cells(once, style) == once
   expect with_moves(unmoved.setting.cells, moves_between(unmoved.setting.cells, once)) == once
   expect clean(once, style).unset.size <= clean(unmoved.setting.cells, style).unset.size
+  for passage in unmoved.unset {
+    start = unmoved.setting.position_of(passage.start)
+    expect once[start..].starts_with(cells[passage.start..passage.end])
+  }
+
   text_of(once).replace("\u{a0}", "~")
 }
 

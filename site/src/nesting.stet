@@ -147,6 +147,7 @@ fn Nesting.innermost_closes_in(self, later: [Paragraph]) -> Bool {
 // A mark that has been typed in front of a placed stop may have nothing to close.
 fn Nesting.lean_meant(self, cells: [Cell], quote: Quote) -> Lean {
   is_spare = is_before_placed_stop(cells, quote.at)
+    and not cells[quote.at].is_answer
     and not @open.any(opening => opening.family == quote.family)
   if is_spare { lean_by_context(cells, quote.at) } else { quote.lean }
 }

@@ -3,7 +3,7 @@ import ./cells { cells_of }
 import ./draft { Span }
 import ./explaining { choices_for }
 import ./proofing { pasted }
-import ./typing { put }
+import ./typing { Change, put, type_in }
 
 fn shown(draft: Draft) -> Text { draft.text().replace("\u{a0}", "~") }
 
@@ -68,4 +68,11 @@ test "a placed stop that's parted from its quotes upsets nothing, and can still 
   expect parted.text() == "so “a” 9\u{2033},"
   expect choices_for(parted, last_stop(parted)).is_empty()
   expect given_back(parted, last_stop(parted)).draft.source == cells_of(`so "a" 9",`)
+}
+
+test "a stop can be placed outside a quote that was typed to match the one that's shown" {
+  open = pasted(`so "Apollo 13,`, :british, moves_stops: true)
+  end = Span { start: open.shown().size, end: open.shown().size }
+  closed = type_in(open, end, Change { span: end, text: "'" }).draft
+  expect placed(closed, :stop_outside).in_style(:american).text() == "so “Apollo 13”,"
 }
