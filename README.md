@@ -85,20 +85,21 @@ Moved stops are highlighted and counted. A period that's moved out of a quotatio
 - if there are no quoted words, as in `the "," key`.
 - if it's a period, and would come up against another.
 - in an unset passage, an address or code.
-- if moving it would make any mark read another way. Then it's listed.
+- if moving it would make any mark read another way, as in the British `sang "Rockin' Robin," too`. Then it's listed.
+- if it would go in across a ’ that came curled and only closes an inner quotation by a guess, as in the American `“We saw ‘Cats’ at the Joneses’.”` That's listed too.
 
-The page moves a stop across closing quotes alone. It goes as far as an apostrophe, a prime, a stray, a quote that's set by hand, a tag or Markdown, and no further.
+The page moves a stop across closing quotes alone. It goes as far as an apostrophe, a prime, a stray, a quote that's set by hand, a tag or Markdown, and no further. “Limits” has the one exception.
 
-**By hand.** Click a stop to see why it's there, and to put it “Inside” or “Outside” the whole row. It's then a mark that's set by hand, and stays there in every style, with the switch on or off, while its quotes follow the style. “Let the page decide” takes it back to where it was typed, for the page to place.
+**By hand.** Click a stop to see why it's there, and to put it “Inside” or “Outside” the whole row. It's then a mark that's set by hand, and stays there in every style, with the switch on or off, while its quotes follow the style. “Let the page decide” takes it back to where it was typed, for the page to place. Any stop can be placed so, even across a quote that's set by hand. The page only refuses, and says so, if that would change another mark or leave a passage unset in some style, as putting the comma of `"a,"-3` outside would make a minus.
 
-**Typing.** When a stop and a quote change places, the caret is shown after both. Until the caret is moved, the next key still goes where it would have gone, so typing `, and a cake` just before a closing quote gives what pasting it would. Backspace removes the character that's shown before the caret.
+**Typing.** When a stop and a quote change places, the caret is shown after both. Until the caret is moved, the next key still goes where it would have gone, so typing `, and a cake` just before a closing quote gives what pasting it would. Backspace removes the character that's shown before the caret. An edit between a moved stop and its quote is made as it's shown, so the stop then counts as typed on that side.
 
 ## The rules
 
-The proofs are about `clean`, in site/src/cleanup.stet, and the edits and queries of a draft, for every text on which they return. It's also proved that a draft always holds the cleanup of its copy. That they never panic, that the page's handlers call them, and what the page draws are only tested.
+The proofs are about `clean`, in site/src/cleanup.stet, the moving of stops that follows it, and the edits and queries of a draft, for every text on which they return. It's also proved that a draft always holds the cleanup of its copy. That they never panic, that the page's handlers call them, and what the page draws are only tested.
 
 1. **Letters and digits are never changed.** Proved: the cleanup adds, removes and reorders none. That goes for every character but quotes, primes, dashes, dots and spaces. An edit changes only those that it replaces. That a minus or a decimal point is kept is only tested.
-2. **Running the cleanup twice gives the same text as running it once.** Proved, because it's checked on every call: the cleanup rereads its own work until nothing changes, and if it left a passage unset, runs again to compare.
+2. **Running the cleanup twice gives the same text as running it once.** Proved, because it's checked on every call: the cleanup rereads its own work until nothing changes, and if it left a passage unset, runs again to compare. With the switch on, stops are moved until a further cleanup would move none.
 3. **Apostrophes stay apostrophes when styles switch.** Proved: a switch changes neither the copy nor what any mark is taken to mean. That each apostrophe then comes out as ’ is checked on every call. Finding the apostrophes is only tested.
 4. **A mark that's set by hand is never overridden.** Proved:
    - The cleanup keeps each one, in its place among the letters, in every style.
@@ -106,7 +107,7 @@ The proofs are about `clean`, in site/src/cleanup.stet, and the edits and querie
    - Setting one mark by hand, or giving it back, leaves the copy on each side alone. That the mark itself takes in no letter is only tested.
    - The snapshot that Undo and a reload use keeps them all, and reads back from JSON.
 
-   Working out the span from the field's new text, recognizing a paste as what was cut, moving text by a drag, the caret, the history and the browser's storage are only tested.
+   Once a stop has been moved, the second of those holds because it's checked on every call. Working out the span from the field's new text, recognizing a paste as what was cut, moving text by a drag, the caret, typing on between a stop and its quote, the history and the browser's storage are only tested.
 5. **A mark that's taken to open or close a quotation comes out as that style's quotation mark,** unless it's set by hand. Proved, because it's checked on every call. That leaves out a quotation that's never closed, and those inside it, where it can clash with rule 2: a British ‘80s with no partner reads back as ’80s. The page lists such a quotation, by rule 7, and sets the rest. It also leaves out a stray, whose listing is only tested.
 6. **A passage that's left unset is exactly as it came, and is listed.** Proved: the first because it's checked on every call, and the second as far as the list of queries.
 7. **Every quotation that's left open is pointed to.** Proved, as far as the list of queries: each has an entry at its opening mark, however many come first, and there are no other such entries. In a text with nothing set by hand, there are just as many as there are more opening marks than closing ones. Which marks open and close, and which pair up, are only tested. So a later apostrophe can be taken for a forgotten closing mark, and it's only tested that this is listed as a guess.
@@ -118,12 +119,19 @@ The proofs are about `clean`, in site/src/cleanup.stet, and the edits and querie
 
    The first two use the cleanup's own checks, so that ordinary copy passes those is only tested. So is how much is left when one slip upsets another paragraph.
 10. **A keyboard that curls quotes makes no difference.** Proved for each key: with nothing selected, typing a curly quote leaves the same draft and caret as typing the straight one. Telling a key from a paste, and a word that the keyboard puts in whole, are only tested.
+11. **Moving changes only where a comma or period stands among its closing quotes.** Proved:
+    - With the switch on, the text is the same as with it off, but for the order of commas and periods among the ”, ’, » and unbreakable spaces that touch them. None of those that change places is set by hand.
+    - The switch never changes the copy, so turning it off puts every stop back.
+    - Placing a stop by hand, or giving it back, leaves all the rest of the copy as it was. Rule 4 then keeps it after the same letters.
+    - Given a row and which quotations are run in, the place that each style asks for is the one in “Commas and periods.”
 
-Rules 1, 2, 4 and 7 hold for the whole text, even when part of it is unset. What rules 3, 5 and 8 say of how a mark comes out holds outside the unset passages.
+    Finding the stops, the rows and the run-in quotations is only tested. So is that a stop gets to its place or has a reason to stay, that the ’ it crosses isn't an apostrophe, that none moves in an unset passage, and that a placed stop stays on its side of the quotes.
+
+Rules 3, 5, 6, 8 and 9 are about the text before any stop is moved, and rule 11 says how little that changes it. Rules 1, 2, 4 and 7 hold for the whole text, even when part of it is unset. What rules 3, 5 and 8 say of how a mark comes out holds outside the unset passages.
 
 Rules 3, 5, 6 and 8 look a mark up by where it lands. It's proved that places keep their order, and that each lands between the same letters, digits and hand-set marks. Where one mark ends and the next begins, in a row of marks, is only tested. Each style's choice of characters is proved to be as “The styles” gives it.
 
-Everything else is only tested, including whether a mark is read *rightly*. The tests have examples, generated stories whose right punctuation is known in each style, generated notices and speeches that mustn't be left unset, speeches and titles with their lines broken at random, newsletters with several slips, drawn copy whose apostrophes have to be read rightly or listed, copy among tags and addresses, each kind of range with each spacing, pauses at line ends, smart keyboards against plain ones, random editing sessions, and the page itself in Chromium.
+Everything else is only tested, including whether a mark is read *rightly*. The tests have examples, generated stories whose right punctuation is known in each style, generated notices and speeches that mustn't be left unset, speeches and titles with their lines broken at random, newsletters with several slips, drawn copy whose apostrophes have to be read rightly or listed, copy among tags and addresses, each kind of range with each spacing, pauses at line ends, smart keyboards against plain ones, drawn sentences whose stops have a known place in each style, random editing sessions, and the page itself in Chromium.
 
 ## What's left unset
 
@@ -161,7 +169,7 @@ Rule 9 says how much of this is proved. That it's rare is only tested. Of 6,000 
 - A line is set the same inside HTML tags as without them, and a bullet or an emoji beside a quote isn't taken for a word.
 - A mark and its spaces are deleted as one.
 - The clipped words, months and weekdays that it knows are English.
-- Each key rereads the whole text. That suits a newsletter, at about 60 ms a key for 30,000 characters, but typing lags at 100,000. While a passage is unset, the cleanup does about four times the work.
+- Each key rereads the whole text. That suits a newsletter, at about 60 ms a key for 30,000 characters, but typing lags at 100,000. While a passage is unset, the cleanup does about four times the work. Moving commas and periods makes a key take about twice as long.
 
 ## Limits
 
@@ -186,6 +194,8 @@ The run-in rule sees only punctuation, and not the sense. Placing the stop by ha
 - A line inside a quotation that doesn't begin in lower case is taken for a new paragraph.
 - An abbreviation that the page doesn't know is taken to end a sentence, unless a word in lower case comes next. One that it knows never is, and `"Plan B."` is taken to end in one.
 
+Where the finished text reads an apostrophe or a stray as a closing quote, a second cleanup would move a stop across it. Rule 2 comes first, so the page makes that move at once, and lists it as a guess. It's rare, and usually means that a mark is missing, as in the American `'Go "to the Joneses'.'`
+
 Some close calls are listed as guesses even when they're read rightly, such as `Friday 5 - 7 March`.
 
 ## The code
@@ -194,7 +204,8 @@ It's in site/src. Only the last group has vars or views.
 
 - **Reading** says what each mark means, and knows no style: `reading`, with `leans`, `quotes`, `nesting`, `wrapping`, `doubts`, `dashes`, `line_ends`, `numbers`, `listings`, `ranges`, `amounts`, `spaces`, `verbatim` and `context`.
 - **Setting** writes those marks, and checks them: `cleanup`, `checking`, `passages`, `setting`, `styles`, `signs`, `marks` and `cells`.
-- **Editing** keeps the copy as it was typed, and traces edits back to it: `draft`, `typing` and `snapshot`, with what they have to keep in `keeping`. `queries`, `galley` and `explaining` work out what to show.
+- **Moving** puts the stops of the finished text in their places: `moving` and `moves`, with `stops`, `rows`, `run_ins` and `periods`.
+- **Editing** keeps the copy as it was typed, and traces edits back to it: `draft`, `typing`, `tracing`, `placing` and `snapshot`, with what they have to keep in `keeping`. `queries`, `galley` and `explaining` work out what to show.
 - **The page** has its state in `editor`, and its views in `app`, `toolbar`, `sheet`, `inspector`, `query_list` and `legend`.
 
 Of Stet's parts it uses the look, icons, menus, toasts, tooltips, `uploads.FileButton`, `shortcuts.keys_of` and extra/undo. It leaves out these:
