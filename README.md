@@ -83,7 +83,7 @@ Moved stops are highlighted and counted. A period that's moved out of a quotatio
 - if its row has another stop, or a comma or period comes directly after it.
 - if the quoted words end in ?, !, a dash or an ellipsis. The hyphen of `"un-"` isn't a dash.
 - if there are no quoted words, as in `the "," key`.
-- if it's a period, and would come up against another.
+- if it's a period, and would come up against another, or seem to join a spaced ellipsis.
 - in an unset passage, an address or code.
 - if moving it would make any mark read another way, as in the British `sang "Rockin' Robin," too`. Then it's listed.
 - if it would go in across a ’ that came curled and only closes an inner quotation by a guess, as in the American `“We saw ‘Cats’ at the Joneses’.”` That's listed too.

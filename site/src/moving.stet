@@ -97,10 +97,11 @@ fn moved_once(cells: [Cell], cleanup: Cleanup, style: Style) -> Cleanup {
 
   if read_back(with_moves(shown, moves), cleanup, style) is some(moved) { return moved }
 
-  // Finished text may be read another way even with nothing moved, and that's no move's fault.
-  unmoved = clean(shown, style)
-  kept = sifted(moves, tried => read_back(with_moves(shown, tried), unmoved, style) is not none)
-  read_back(with_moves(shown, kept), unmoved, style) else unmoved
+  // Finished text may be read another way than its copy, and have other rows. Then the next round
+  // starts from that, so that all the moves are made in the same rows.
+  if shown != cells { return clean(shown, style) }
+  kept = sifted(moves, tried => read_back(with_moves(shown, tried), cleanup, style) is not none)
+  read_back(with_moves(shown, kept), cleanup, style) else cleanup
 }
 
 // The cleanup of these cells, if it changes nothing, and reads them as the other did its own.

@@ -119,3 +119,9 @@ test "a long paragraph with many stops to hold back isn't reread for each of the
   expect moved(sentence.repeat(700), :british)
     == "We sang ‘one’, then ‘Rockin’ Robin,’ too. ".repeat(700)
 }
+
+// A rereading can join a row up, and a period that's moved can seem to begin an ellipsis.
+test "two stops of one row don't both move" {
+  text = each(`So "we - U.S,’.’ .”’`, `So "we 'a.' . . ."`, `"we 'U.S”.’, b`, `So "we,." . b`)
+  _ = moved(text, each(Style.all))
+}

@@ -12,10 +12,17 @@ import ./spaces { ends_reference, is_title }
 
 // Such as any dot of "so...." or of "so . . ."
 pub fn is_in_ellipsis(prose: [Cell], at: Int) -> Bool {
-  char_at(prose, at) == '.' and [-1, 1].any(step => {
-    next = char_at(prose, at + step)
-    next == '.' or (is_space(next) and char_at(prose, at + 2 * step) == '.')
-  })
+  char_at(prose, at) == '.' and (has_dot_beside(prose, at, -1) or has_dot_beside(prose, at, 1))
+}
+
+fn has_dot_beside(prose: [Cell], at: Int, step: Int) -> Bool {
+  next = char_at(prose, at + step)
+  next == '.' or (is_space(next) and char_at(prose, at + 2 * step) == '.')
+}
+
+// Whether a period that went this way to this place would seem to be part of an ellipsis.
+pub fn meets_dots(prose: [Cell], at: Int, step: Int) -> Bool {
+  has_dot_beside(prose, at, step) or char_at(prose, at + step) == '…'
 }
 
 const short_forms: List<Text> = ["etc", "inc", "ltd", "jr", "sr"]

@@ -5,7 +5,7 @@ import ./context { char_at, is_alphanumeric, is_space, is_tag, run_start }
 import ./leans { family_of }
 import ./marks { Placement }
 import ./passages { is_in_any }
-import ./periods { ends_abbreviation, is_in_ellipsis }
+import ./periods { ends_abbreviation, is_in_ellipsis, meets_dots }
 import ./rows { Closing, Row, closings_of, is_comma_or_period, rows_of }
 import ./run_ins { begins_with_capital, run_ins_of }
 import ./styles { Style }
@@ -100,7 +100,7 @@ fn placed(prose: [Cell], row: Row, at: Int, style: Style, run_ins: Set<Int>) -> 
   }
 
   to = row.place_for(at, reached)
-  if is_period and char_at(prose, if to < at { to - 1 } else { to + 1 }) is '.' | '…' {
+  if is_period and meets_dots(prose, to, if to < at { -1 } else { 1 }) {
     return staying(at, :crowded)
   }
 
