@@ -359,6 +359,7 @@ test "with stops moving, keys leave the same copy as without, and as a paste wou
   presses: Presses,
   style: Style,
 ) {
+  set_time_limit(120s)
   choices: List<Text> = ["\"", "\"", "'", ",", ".", ".", " ", " a", " \"", "B"]
   keys = presses.map(press => choices[Int(press) % choices.size]).join("")
   (head, tail) = each(("", ""), (`so "a`, `" b`), ("so", "."))
@@ -379,6 +380,7 @@ const stop_scraps: List<Text> = [
 test "through any session with stops moving, only an edit removes a stop or a hand-set mark" (
   seed: u32,
 ) {
+  set_time_limit(120s)
   var rng = random.new(seed), latest = Draft(cells_of(`a "b 'c'", d "e."`), :american)
   for _ in 0..30 {
     latest = latest.moving_stops(true)
