@@ -26,6 +26,18 @@ stet release                      # writes the site to site/dist
 
 All three use primes for feet and inches, an en dash for a range, a true minus and an ellipsis, and tie titles, initials, units and page numbers to what they go with.
 
+## Two single marks
+
+A **pair** is two single marks that touch, each straight or curled either way. It's read as one `"`, whether it's typed, pasted, opened or in a saved draft. So `''We won,''` gives “We won,” and `5'10''` gives 5′10″. Its partner may be another pair or a real double quote. It's one mark to highlight, count, delete, set by hand or move a stop across.
+
+Of three in a row, the pair is the first two if a gap comes before them or a word after them, and otherwise the last two. Four or more are read one by one. Backticks, marks that are set by hand, and those in an address, a tag or code are never part of a pair.
+
+Single quotes can touch too, and the page writes them so itself: in British, `"'Tis so"` is `‘’Tis so’`. That has to survive a second cleanup, so **two marks stay two**
+
+- if one opens or closes a quotation that has a lone single mark at its other end, and the second does too or looks like an apostrophe, as in `'At the Joneses''` and `'It was 'a fluke.''`. If both are curled, the first is enough.
+- if they're curled, and are an empty quotation, `‘’`, or stand at a clipped word and a possessive, as in `‘’Tis the Joneses’’`.
+- if they're curled, are in or at a quotation, and as a pair would neither mean inches nor have a partner, as in `‘Jaws’’s` or the unclosed `‘’Ave a go`. That's only so in a text that has no other pair.
+
 ## Spaced ranges
 
 A spaced hyphen is a pause, unless it's a subtraction or has one of these shapes. They take a closed-up en dash in every style.
