@@ -4,23 +4,46 @@ import ./context { char_at, free_end }
 import ./dashes { read_dashes }
 import ./marks { Mark, Role }
 import ./nesting { Quotation, are_accounted_for, read_quotes, the_rest_are_open }
+import ./pairs { joined, pairs_of }
 import ./spaces { read_spaces }
 import ./verbatim { disguised }
 
 // Both lists are in the text's order, and no two marks overlap.
 pub data Reading { marks: List<Mark>, quotations: List<Quotation> }
 
+// A pair of single marks is read by reading the text that has a " in its place.
 pub fn reading_of(cells: [Cell]) -> Reading {
-  claim are_accounted_for(result.marks, result.quotations, disguised(cells))
+  claim is_balanced(result, cells)
 
-  // However the marks are paired, each opening mark that's left over is an open quotation.
-  claim if cells.all(cell => cell.hand is none) {
-    result.quotations.count(quotation => not quotation.is_closed)
-      == result.marks.count(mark => mark.role is :opening(_))
-        - result.marks.count(mark => mark.role is :closing(_))
+  prose = disguised(cells)
+  pairs = pairs_of(prose)
+  if pairs.is_empty() { return read_one_by_one(cells, prose) }
+  text = joined(cells, pairs)
+  reading_of(text.cells).traced_to(text.origins)
+}
+
+// However the marks are paired, each opening mark that's left over is an open quotation.
+spec fn is_balanced(reading: Reading, cells: [Cell]) -> Bool {
+  not cells.all(cell => cell.hand is none)
+    or reading.quotations.count(quotation => not quotation.is_closed)
+      == reading.marks.count(mark => mark.role is :opening(_))
+        - reading.marks.count(mark => mark.role is :closing(_))
+}
+
+fn Reading.traced_to(self, origins: [Int]) -> Reading {
+  Reading {
+    marks: @marks.map(mark => Mark { ..mark, start: origins[mark.start], end: origins[mark.end] }),
+    quotations: @quotations.map(one => {
+      Quotation { ..one, start: origins[one.start], end: origins[one.end] }
+    }),
   }
+}
 
-  var prose = disguised(cells)
+fn read_one_by_one(cells: [Cell], take prose: List<Cell>) -> Reading {
+  proved require prose == disguised(cells)
+  claim are_accounted_for(result.marks, result.quotations, disguised(cells))
+  claim is_balanced(result, cells)
+
   nesting = read_quotes(prose)
   close_up(edit prose, nesting.marks)
   others = read_dashes(prose, cells) + read_spaces(prose) + read_plain(prose) + read_by_hand(cells)

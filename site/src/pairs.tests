@@ -1,0 +1,63 @@
+// Two single marks that touch, from the paste to what's shown and listed. An unbreakable space is
+// written as ~.
+import ./galley { count_of }
+import ./proofing { pasted, proofed }
+import ./styles { Style }
+
+test "a pair opens and closes as a double quote does, and is counted once" {
+  text = "''We won,'' she said. ''It's a fine day.''"
+  expect proofed(text) == "“We won,” she said. “It’s a fine day.”"
+  expect proofed(text, style: :british) == "‘We won,’ she said. ‘It’s a fine day.’"
+  expect proofed(text, style: :french) == "«~We won,~» she said. «~It’s a fine day.~»"
+  draft = pasted(text, :american)
+  expect (count_of(draft, :quote), count_of(draft, :apostrophe)) == (4, 1)
+}
+
+test "its partner may be a real double quote" {
+  expect proofed(each(`"We won,'' she said.`, `''We won," she said.`)) == "“We won,” she said."
+}
+
+test "a pair means inches in every style" {
+  expect proofed("He is 5'10'' tall. Take the 6''-8'' pots.", style: each(Style.all))
+    == "He is 5′10\u{2033} tall. Take the 6\u{2033}–8\u{2033} pots."
+  expect proofed("'Take the 6'' pots,' she said.") == "“Take the 6\u{2033} pots,” she said."
+}
+
+test "of three marks the pair is the outer two, and four are read one by one" {
+  expect proofed("''He called it 'a fluke.'''") == "“He called it ‘a fluke.’”"
+  expect proofed("''He called it 'a fluke.'''", style: :british) == "‘He called it “a fluke.”’"
+  expect proofed("'''Emma' is next,'' she said.") == "“‘Emma’ is next,” she said."
+  expect proofed("'''Tis so,''") == "“’Tis so,”"
+  expect proofed("''''Go.''''") == "“‘“‘Go.’”’”"
+}
+
+test "a pair is listed where a double quote would be" {
+  expect proofed("''We won.\n\n''It was fair,'' she said.")
+    == "“We won.\n\n“[runs_on]It was fair,” she said."
+  expect proofed("''The boys' team won.") == "“[left_open]The boys’ team won."
+  expect proofed("We won,'' she said.") == "We won,”[stray] she said."
+}
+
+test "a stop crosses a pair" {
+  draft = pasted("She sang ''Yesterday'', then ''Michelle''.", :american, moves_stops: true)
+  expect proofed("She sang ''Yesterday'', then ''Michelle''.", moves_stops: true)
+    == "She sang “Yesterday,” then “Michelle.”"
+  expect count_of(draft, :moved) == 2
+  expect draft.moving_stops(false).text() == "She sang “Yesterday”, then “Michelle”."
+}
+
+test "backticks make no pair, and addresses, tags and code stay as they came" {
+  expect proofed("Put `x = ''` in <a title=''>the ''new'' box</a>.")
+    == "Put `x = ''` in <a title=''>the “new” box</a>."
+  expect proofed("See ''https://a.example/?q=''&b''.") == "See “https://a.example/?q=''&b”."
+  expect proofed("``We won,'' she said.") == "``We won,”[stray] she said."
+}
+
+test "two marks stay two if each has its own place among single quotes" {
+  expect proofed("'It was 'a fluke.''") == "“It was ‘a fluke.’”"
+  expect proofed("''Emma' is next,' she said.") == "“‘Emma’ is next,” she said."
+  expect proofed("''Tis so,' she said of ''Emma''.") == "“’Tis so,” she said of “Emma”."
+  expect proofed(`"We saw 'the Joneses''."`) == "“We saw ‘the Joneses’’.”"
+  expect proofed("'We saw Keb''") == "“We saw Keb’”"
+  expect proofed("'We won,'' she said.") == "“We won,” she said."
+}
