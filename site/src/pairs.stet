@@ -1,17 +1,40 @@
 // Finds the pairs of single marks that stand for one double, as in ''We won'' or 5'10''. A pair is
 // known by where it starts, and lists of them are in the text's order.
+//
+// Single quotes touch too, and finished text has them: a British "'Tis so" is ‘’Tis so’. A second
+// cleanup has to find no pair there. So the quotes are read both ways, and the two are weighed.
 import ./cells { Cell }
-import ./context { side_after, side_before }
-import ./leans { family_of }
+import ./context { char_at, side_after, side_before, word_from }
+import ./leans { family_of, lean_at, looks_like_apostrophe, may_begin_clipped_word }
 import ./marks { Role }
 import ./nesting { Nesting, Quotation, read_quotes }
 
 // `prose` is disguised, so there are none in an address, a tag or code.
 pub fn pairs_of(prose: [Cell]) -> List<Int> {
-  touching = touching_in(prose).filter(at => not is_curled(prose, at))
+  touching = touching_in(prose)
   if touching.is_empty() { return [] }
   singly = Singly { prose, touching, nesting: read_quotes(prose) }
-  touching.filter(at => not singly.has_two_marks(at))
+  doubly = Doubly(prose, touching)
+  verdicts = touching.map(at => (at, verdict_on(at, singly, doubly)))
+
+  // Finished text has no pair at all, so one that's sure settles those that aren't.
+  if not verdicts.any(((_, verdict)) => verdict == :pair) { return [] }
+  verdicts.filter(((_, verdict)) => verdict != :two_marks).map(((at, _)) => at)
+}
+
+type Verdict = pair | two_marks | unsure
+
+fn verdict_on(at: Int, singly: Singly, doubly: Doubly) -> Verdict {
+  // The page itself may write any two curled marks, as in ‘Jaws’’s, but never a straight one.
+  is_curled = singly.prose[at].char != '\'' and singly.prose[at + 1].char != '\''
+  has_two_marks = singly.has_two_marks(at)
+  match doubly.fit_of(at) {
+    :inches => :pair
+    :pairs(ends) => if ends.all(end => singly.may_have_two_marks(end)) { :two_marks } else { :pair }
+    :double_quote => if is_curled and has_two_marks { :two_marks } else { :pair }
+    :nothing if has_two_marks => :two_marks
+    :nothing => if is_curled { :unsure } else { :pair }
+  }
 }
 
 // A text with a " in place of each pair. `origins` has the place that each cell came from, and then
@@ -56,10 +79,6 @@ fn touching_in(prose: [Cell]) -> List<Int> {
   touching
 }
 
-fn is_curled(prose: [Cell], at: Int) -> Bool {
-  prose[at].char != '\'' and prose[at + 1].char != '\''
-}
-
 // How the quotes are read if none is taken for a pair.
 type Singly { prose: [Cell], touching: [Int], nesting: Nesting }
 
@@ -71,12 +90,81 @@ fn Singly.has_two_marks(self, at: Int) -> Bool {
     and halves.all(half => @has_lone_partner(half) or role_at(@nesting, half) is :apostrophe(_))
 }
 
+// So may an empty quotation, and each end of ‘’Tis the Joneses’’, but not the start of
+// ‘’60 Minutes’’.
+fn Singly.may_have_two_marks(self, at: Int) -> Bool {
+  @has_two_marks(at) or match (@prose[at].char, @prose[at + 1].char) {
+    ('‘', '’') if side_after(@prose, at + 1) != :word => side_before(@prose, at) == :gap
+    ('‘', '’') =>
+      may_begin_clipped_word(@prose, at + 1) and word_from(@prose, at + 2).to_int() is none
+    ('’', '’') => looks_like_apostrophe(@prose, at)
+    else => false
+  }
+}
+
 // Whether this mark's quotation has a single mark that can't be half of a pair.
 fn Singly.has_lone_partner(self, at: Int) -> Bool {
   quotation = quotation_of(@nesting, at) else return false
   ends_of(quotation).any(end => {
     family_of(@prose[end].char) == :single and not is_in_any(@touching, end)
   })
+}
+
+// How the quotes are read if all are taken for pairs. `faults` are the places of the strays, and of
+// the quotations that are left open.
+type Doubly {
+  touching: [Int],
+  text: Joined,
+  nesting: Nesting,
+  faults: List<Int>,
+  line_ends: List<Int>,
+}
+
+fn Doubly.new(prose: [Cell], touching: [Int]) -> Doubly {
+  text = joined(prose, touching)
+  nesting = read_quotes(text.cells)
+  strays = nesting.marks.filter(mark => mark.role is :stray(_)).map(mark => mark.start)
+  left_open = nesting.quotations.filter(one => not one.is_closed).map(one => one.start)
+  var line_ends: List<Int> = [-1]
+  for at in 0..=text.cells.size {
+    if char_at(text.cells, at) == '\n' { line_ends.push(at) }
+  }
+
+  Doubly { touching, text, nesting, faults: (strays + left_open).sorted(), line_ends }
+}
+
+// A pair may mean inches, or belong to a sound quotation whose ends are both pairs, or aren't.
+type Fit = inches | pairs(ends: List<Int>) | double_quote | nothing
+
+fn Doubly.fit_of(self, pair: Int) -> Fit {
+  (cells, at) = (@text.cells, @text.origins.partition_point(origin => origin < pair))
+  if role_at(@nesting, at) == :inches and not is_glued(cells, at) { return :inches }
+  quotation = quotation_of(@nesting, at) else return :nothing
+  ends = ends_of(quotation)
+  if @has_fault(quotation.start, quotation.end) or ends.any(end => is_glued(cells, end)) {
+    return :nothing
+  }
+
+  origins = ends.map(end => @text.origins[end])
+  if origins.all(end => is_in_any(@touching, end)) { return :pairs(origins) }
+
+  // A fault in its line may mean that it has taken another mark's partner.
+  line = @line_ends.partition_point(end => end < at)
+  is_sure = not @has_fault(@line_ends[line - 1], @line_ends[line]) and lean_at(cells, at) != :either
+  if is_sure and ends.all(end => is_double(cells[end])) { :double_quote } else { :nothing }
+}
+
+fn Doubly.has_fault(self, start: Int, end: Int) -> Bool {
+  @faults.get(@faults.partition_point(place => place < start)) is some(next) and next < end
+}
+
+fn is_glued(cells: [Cell], at: Int) -> Bool {
+  side_before(cells, at) == :word and side_after(cells, at) == :word
+}
+
+// Finished text doesn't say what a hand-set quote replaced, and its partner may be in any style.
+fn is_double(cell: Cell) -> Bool {
+  if cell.hand is none { family_of(cell.char) != :single } else { cell.replaced is not none }
 }
 
 fn is_in_any(pairs: [Int], at: Int) -> Bool {

@@ -61,3 +61,53 @@ test "two marks stay two if each has its own place among single quotes" {
   expect proofed("'We saw Keb''") == "“We saw Keb’”"
   expect proofed("'We won,'' she said.") == "“We won,” she said."
 }
+
+const singles: List<Text> = ["'", "‘", "’"]
+
+test "each mark of a pair may be straight or curled either way" {
+  spellings = singles.flat_map(first => singles.map(second => first + second))
+  for open in spellings + ["\"", "“"] {
+    for close in spellings + ["\"", "”"] {
+      expect proofed("{open}We won,{close} she said.") == "“We won,” she said."
+      expect proofed("{open}We won,{close} she said.", style: :british) == "‘We won,’ she said."
+    }
+  }
+
+  expect proofed("Take the 6''-8'' pots and a 9’’ pan.", style: each(Style.all))
+    == "Take the 6\u{2033}–8\u{2033} pots and a 9\u{2033} pan."
+  expect proofed("a 9’’ pan") == "a 9\u{2033} pan"
+  expect proofed("See ‘’60 Minutes’’ with the kids.") == "See “60 Minutes” with the kids."
+}
+
+test "the single marks that the page puts side by side are set as before, and stay two" {
+  (text, british, american) = each(
+    (`"'Tis so," she said.`, "‘’Tis so,’ she said.", "“’Tis so,” she said."),
+    ("“’Ave a go,” she said.", "‘’Ave a go,’ she said.", "“’Ave a go,” she said."),
+    (`See "the Joneses'".`, "See ‘the Joneses’’.", "See “the Joneses’”."),
+    ("“’Tis the Joneses’”", "‘’Tis the Joneses’’", "“’Tis the Joneses’”"),
+    (`'So "'tis," I say.'`, "‘So “’tis,” I say.’", "“So ‘’tis,’ I say.”"),
+    (`'See "the Joneses'".'`, "‘See “the Joneses’”.’", "“See ‘the Joneses’’.”"),
+    (`Type "" or "".`, "Type ‘’ or ‘’.", "Type “” or “”."),
+  )
+  for copy_text in [text, british, american] {
+    expect proofed(copy_text, style: :british) == british and proofed(copy_text) == american
+  }
+
+  expect proofed("{british} ''Go.''") == "{american} “Go.”"
+}
+
+test "so are those that it doesn't read back as they were meant" {
+  expect proofed(`"Jaws"'s cast`, style: :british) == "‘Jaws’’s cast"
+  expect proofed(`"lil' and rockin'"`, style: :british) == "‘lil’ and rockin’’"
+  expect proofed(`"'Tis so`, style: :british) == "‘[left_open]’Tis so"
+  expect proofed(`"Go,"' she said.`, style: :british) == "‘Go,’’[stray] she said."
+}
+
+test "two curled marks with no partner are only a pair if the text has another" {
+  expect proofed("‘’We won.") == "“[left_open]’We won."
+  expect proofed("‘’We won, she said. ‘’Go.’’") == "“[left_open]We won, she said. “Go.”"
+}
+
+test "copy is left as it came, if its finished text would be read as pairs" {
+  expect proofed("“’Ave a go, lil’”", style: :british) == "“’[unset]Ave a go, lil’”"
+}
