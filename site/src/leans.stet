@@ -33,6 +33,12 @@ pub fn family_of(char: Char) -> Family? {
   }
 }
 
+// The family of one whole mark, which may be a pair or have spaces.
+pub fn family_in(mark: Str) -> Family? {
+  families = mark.char_list().filter_map(family_of)
+  if families == [:single, :single] { :double } else { families.first() }
+}
+
 pub fn lean_at(cells: [Cell], at: Int) -> Lean {
   if is_before_placed_stop(cells, at) { return :closes }
   if cells[at].hand is some(sign) { return lean_by_hand(cells, at, sign) }

@@ -8,6 +8,7 @@ import ./context { char_at, side_after, side_before, word_from }
 import ./leans { family_of, lean_at, looks_like_apostrophe, may_begin_clipped_word }
 import ./marks { Role }
 import ./nesting { Nesting, Quotation, read_quotes }
+import ./quotes { typed_family }
 
 // `prose` is disguised, so there are none in an address, a tag or code.
 pub fn pairs_of(prose: [Cell]) -> List<Int> {
@@ -46,7 +47,7 @@ pub fn joined(cells: [Cell], pairs: [Int]) -> Joined {
   while at < cells.size {
     text.origins.push(at)
     if pairs.get(passed) == at {
-      text.cells.push(Cell { char: '"' })
+      text.cells.push(Cell { char: '"', is_answer: cells[at + 1].is_answer })
       (at, passed) = (at + 2, passed + 1)
     } else {
       text.cells.push(cells[at])
@@ -58,7 +59,7 @@ pub fn joined(cells: [Cell], pairs: [Int]) -> Joined {
   text
 }
 
-fn is_free_single(cells: [Cell], at: Int) -> Bool {
+pub fn is_free_single(cells: [Cell], at: Int) -> Bool {
   0 <= at < cells.size and family_of(cells[at].char) == :single and cells[at].hand is none
 }
 
@@ -106,7 +107,7 @@ fn Singly.may_have_two_marks(self, at: Int) -> Bool {
 fn Singly.has_lone_partner(self, at: Int) -> Bool {
   quotation = quotation_of(@nesting, at) else return false
   ends_of(quotation).any(end => {
-    family_of(@prose[end].char) == :single and not is_in_any(@touching, end)
+    typed_family(@prose[end]) == :single and not is_in_any(@touching, end)
   })
 }
 

@@ -1,7 +1,11 @@
 // Two single marks that touch, from the paste to what's shown and listed. An unbreakable space is
 // written as ~.
+import ./cells { cells_of }
+import ./draft { Draft }
 import ./galley { count_of }
 import ./proofing { pasted, proofed }
+import ./queries { queries_of }
+import ./signs
 import ./styles { Style }
 
 test "a pair opens and closes as a double quote does, and is counted once" {
@@ -110,4 +114,37 @@ test "two curled marks with no partner are only a pair if the text has another" 
 
 test "copy is left as it came, if its finished text would be read as pairs" {
   expect proofed("“’Ave a go, lil’”", style: :british) == "“’[unset]Ave a go, lil’”"
+}
+
+test "a pair that's set by hand keeps its partner, and is a pair again once it's given back" {
+  draft = pasted(each("Say ''hello'' now", "Say ‘’hello’’ now"), :american)
+  (index, sign, shown) = each(
+    (0, signs.Sign.open_single, "Say ‘hello” now"),
+    (1, signs.Sign.close_single, "Say “hello’ now"),
+    (1, signs.Sign.straight_double, "Say “hello\" now"),
+  )
+  pinned = draft.set_by_hand(draft.marks()[index], sign)
+  expect pinned.text() == shown
+  expect pinned.cleanup.reading.quotations.map(quotation => quotation.is_closed) == [true]
+  expect pinned.released(pinned.marks()[index]) == draft
+}
+
+test "a mark that's set by hand is never half of a pair" {
+  source = cells_of("''the boys") + cells_of("'", hand: :straight_single) + cells_of("''")
+  expect Draft(source, :american).text() == "“the boys'”"
+  clipped = cells_of("'") + cells_of("’", hand: :apostrophe) + cells_of("Ave a go'")
+  expect Draft(clipped, :american).text() == "“’Ave a go”"
+}
+
+test "a hand-set double quote doesn't make a pair of an apostrophe and the page's closing mark" {
+  draft = pasted(`"the Joneses'"`, :american)
+  pinned = draft.set_by_hand(draft.marks()[0], :open_double).in_style(:british)
+  expect pinned.text() == "“the Joneses’’" and pinned.cleanup.unset.is_empty()
+}
+
+test "in an unset passage a pair stays as it came, and still matches a double quote" {
+  draft = pasted(`We played "Keb' Mo' 2'' long ago.`, :british)
+  expect draft.text() == `We played "Keb' Mo' 2'' long ago.`
+  expect queries_of(draft).map(query => query.concern)
+    == queries_of(pasted(`We played "Keb' Mo' 2" long ago.`, :british)).map(query => query.concern)
 }

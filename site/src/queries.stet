@@ -1,7 +1,7 @@
 // The places that a proofreader would query.
-import ./context { char_at, text_between }
+import ./context { text_between }
 import ./draft { Draft }
-import ./leans { family_of }
+import ./leans { family_in }
 import ./marks { Mark }
 import ./nesting { Quotation }
 import ./reading { Reading }
@@ -97,9 +97,9 @@ fn queries_of_marks(draft: Draft) -> List<Query> {
 }
 
 fn is_mismatched(draft: Draft, quotation: Quotation) -> Bool {
-  opening = char_at(draft.unmoved(), draft.unmoved_at(quotation.start))
-  closing = char_at(draft.unmoved(), draft.unmoved_at(quotation.end) - 1)
-  family_of(opening) != family_of(closing)
+  (reading, setting) = (draft.cleanup.reading, draft.cleanup.setting)
+  (opening, closing) = (reading.opening_of(quotation), reading.mark_near(quotation.end - 1))
+  family_in(setting.text_for(opening)) != family_in(setting.text_for(closing))
 }
 
 // A forgotten mark at the end of a speech looks just like a quotation that runs on.

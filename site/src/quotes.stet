@@ -2,7 +2,7 @@
 import unicode
 import ./cells { Cell }
 import ./context { char_at, is_blank, is_tag }
-import ./leans { Family, Lean, family_of, lean_at }
+import ./leans { Family, Lean, family_in, family_of, lean_at }
 
 // `is_leading` means that only tags and other quotes come before it in its paragraph.
 pub data Quote { at: Int, family: Family, lean: Lean, is_leading: Bool, may_begin_title: Bool }
@@ -39,10 +39,10 @@ pub fn paragraphs_of(cells: [Cell]) -> List<Paragraph> {
 }
 
 // A quote that's set by hand keeps the partner that it had.
-fn typed_family(cell: Cell) -> Family? {
+pub fn typed_family(cell: Cell) -> Family? {
   family = try family_of(cell.char)
   typed = cell.replaced else return family
-  typed.char_list().filter_map(family_of).first() else family
+  family_in(typed) else family
 }
 
 // E-mail is often wrapped, so a line that begins in lower case goes on from the one above.

@@ -6,9 +6,10 @@ import ./keeping {
   at_rest, is_replaced, lasting, lasting_joins, straightening_keeps_what_lasts,
   the_cleanup_keeps_what_lasts,
 }
-import ./leans { family_of }
+import ./leans { Family, family_in, family_of }
 import ./marks { Mark }
 import ./moves { caret_after, place_before }
+import ./pairs { is_free_single }
 import ./signs { Sign }
 import ./tracing { Cut, Traced, cut_as_shown, traced }
 
@@ -157,14 +158,18 @@ fn put_freely(draft: Draft, shown: Span, take added: List<Cell>) -> Edited {
 
 // A quotation that was typed with " may be shown with ‘, and then a ' should close it too.
 fn answers(draft: Draft, caret: Int, char: Char) -> Bool {
-  family = family_of(char) else return false
+  typed = family_of(char) else return false
+  source_at = draft.source_span(Span { start: caret, end: caret }).start
+  ends_pair = typed == :single and is_free_single(draft.source, source_at - 1)
+  family: Family = if ends_pair { :double } else { typed }
   at = place_before(draft.moves(), caret)
   around = draft.cleanup.reading.quotations.last_where(quotation => {
     draft.unmoved_at(quotation.start) < at <= draft.unmoved_at(quotation.end)
   }) else return false
 
-  shown = char_at(draft.unmoved(), draft.unmoved_at(around.start))
-  family == family_of(shown) and family != family_of(draft.source[around.start].char)
+  opening = draft.cleanup.reading.opening_of(around)
+  family == family_in(draft.cleanup.setting.text_for(opening))
+    and family != family_in(text_of(draft.source[opening.start..opening.end]))
 }
 
 pub fn typed_sign(text: Str) -> Sign? {

@@ -206,6 +206,15 @@ test "a quotation can be closed with the mark that's shown, whatever it was open
   expect habit.draft.in_style(:american).text() == "“I’m lil’ Al’s ‘pal’”"
 }
 
+test "so can one that was opened with a pair, and a pair can be the mark that's shown" {
+  for keys in ["'", "''", "\""] {
+    closed = keyed(Edited { draft: Draft(cells_of("''a"), :british), caret: 2 }, keys)
+    expect closed.draft.in_style(:american).text() == "“a”"
+  }
+
+  expect typed("", 0, "''a 'b,'' c''", style: :british) == "‘a “b,” c’|"
+}
+
 const scraps: List<Text> = [
   "", "", "", " ", " ", "\"", "'", "-", " - ", "...", "?", " !", ":", "%", "a", "s", "5", "é", "\n",
   "—", "«", "’", " kg",
