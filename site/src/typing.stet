@@ -27,6 +27,9 @@ fn edited_at(take draft: Draft, source_caret: Int) -> Edited {
 // A caret between a stop and a quote that change places is shown after both, but the typing has to
 // go on between them, or it wouldn't leave what a paste would. So `make` is then given the draft
 // with nothing moved, and what's selected and changed in that.
+//
+// It's the same between two single marks, which are shown as one once the a of 'a' is deleted. Then
+// `make` is given the draft with a letter there, for the change to replace.
 pub fn going_on(
   draft: Draft,
   selected: Span,
@@ -34,6 +37,13 @@ pub fn going_on(
   change: Change,
   make: fn(Draft, Span, Change) -> Edited,
 ) -> Edited {
+  if source_caret is some(at) and is_between_singles(draft, at, change.span) {
+    parted = draft.spliced(Span { start: at, end: at }, cells_of("x"))
+    letter = parted.shown_between(at, at + 1)
+    after = Span { start: letter.end, end: letter.end }
+    return make(parted, after, Change { ..change, span: letter })
+  }
+
   span = unmoved_span(draft, source_caret, change.span) else return make(draft, selected, change)
   caret = Span { start: span.end, end: span.end }
   made = make(draft.moving_stops(false), caret, Change { ..change, span })
@@ -41,6 +51,14 @@ pub fn going_on(
     made.draft.moving_stops(true),
     made.source_caret else panic("an edit says where it ended"),
   )
+}
+
+// Whether this place in the source is between two single marks, and is shown as this caret.
+fn is_between_singles(draft: Draft, at: Int, shown: Span) -> Bool {
+  caret = draft.shown_at(at)
+  shown == Span { start: caret, end: caret }
+    and is_free_single(draft.source, at - 1)
+    and is_free_single(draft.source, at)
 }
 
 // It's none unless this span ends at such a caret, and holds just what's before that in the copy.

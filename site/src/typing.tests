@@ -215,6 +215,41 @@ test "so can one that was opened with a pair, and a pair can be the mark that's 
   expect typed("", 0, "''a 'b,'' c''", style: :british) == "‘a “b,” c’|"
 }
 
+test "a pair is typed key by key, and Backspace takes all of it" {
+  expect typed("", 0, "Say ''hello''") == "Say “hello”|"
+  expect typed("", 0, "Say ''hello''<") == "Say “hello|"
+  expect typed("", 0, "Say ''<") == "Say |"
+  expect typed("", 0, "Say ‘’hello’’<", style: :french) == "Say «~hello|"
+  expect typed("", 0, "'''Emma' is 5'10'',''") == "“‘Emma’ is 5′10\u{2033},”|"
+}
+
+test "typing goes on between two single marks that have become a pair" {
+  expect typed("Say 'a'.", 6, "<") == "Say “|."
+  expect typed("Say 'a'.", 6, "<b") == "Say “b|”."
+  expect typed("Say 'go'", 7, " 'now'") == "Say “go ‘now’|”"
+  expect typed("Say 'at 5'", 9, "'2") == "Say “at 5′2|”"
+  expect typed("Say ''go''", 7, " 'now'") == "Say “go ‘now’|”"
+  expect typed("Say Emma''", 4, "''") == "Say “|Emma”"
+
+  // A rereading shows these four as fewer.
+  start = Edited { draft: Draft(cells_of("so 'a' b"), :american), caret: 5 }
+  expect cells.text_of(keyed(start, "','''5'''a").draft.source) == "so 'a','''5'''a' b"
+}
+
+test "keys that are typed beside a single mark or a pair go in just where a paste would" (
+  presses: Presses,
+  style: Style,
+  moves_stops: Bool,
+) {
+  set_time_limit(120s)
+  choices: List<Text> = ["'", "'", "'", "a", "5", ","]
+  keys = presses.map(press => choices[Int(press) % choices.size]).join("")
+  (head, tail) = each(("so 'a", "' b"), ("so ''a", "'' b"), ("so ", "'a'"), ("so ", "''a''"))
+  draft = Draft(cells_of(head + tail), style, moves_stops: moves_stops)
+  edited = keyed(Edited { draft, caret: draft.shown_at(head.size) }, keys)
+  expect cells.text_of(edited.draft.source) == head + keys + tail
+}
+
 const scraps: List<Text> = [
   "", "", "", " ", " ", "\"", "'", "-", " - ", "...", "?", " !", ":", "%", "a", "s", "5", "é", "\n",
   "—", "«", "’", " kg",
