@@ -313,3 +313,52 @@ test "typing goes on inside a quotation that its comma has left, unless the care
   for key in [between, "space", "x"] { tab.press(key) }
   expect tab.value("Text") == expected
 }
+
+test "a pair is typed, deleted, set by hand and given back as one mark" {
+  tab = open_tab("/")
+  tab.click("Clear")
+  for key in "S a y space ' ' h e l l o ' '".split(' ') { tab.press(key) }
+  expect tab.value("Text") == "Say “hello”"
+  expect tab.texts(css(".galley [data-ink=quote]")) == ["“", "”"]
+  expect tab.has_text(css(".legend"), "2 quotation marks") and tab.count(css(".queries li")) == 0
+  tab.press("backspace")
+  expect tab.value("Text") == "Say “hello"
+  expect tab.texts(css(".queries strong")) == ["This quotation is never closed"]
+  for key in ["'", "'"] { tab.press(key) }
+  click_last(tab, ".galley [data-ink=quote]")
+  tab.click("Straight double quote")
+  expect tab.value("Text") == "Say “hello\""
+  tab.reload()
+  expect tab.value("Text") == "Say “hello\""
+  click_last(tab, ".galley [data-ink=hand]")
+  tab.click("Let the page decide")
+  expect tab.value("Text") == "Say “hello”"
+}
+
+fn click_last(tab: BrowserTab, highlight: Str) {
+  box = tab.bounding_boxes(css(highlight)).last() else panic("nothing is highlighted")
+  field = tab.bounding_box("Text")
+  tab.point_at("Text", box.x + box.width - 1.0 - field.x, box.y + 10.0 - field.y)
+  tab.pointer_down()
+  tab.pointer_up()
+}
+
+test "a word in single quotes can be deleted and typed again" {
+  tab = open_tab("/")
+  tab.type("Text", "Say 'a'.")
+  for key in ["left", "left", "backspace", "b", "c"] { tab.press(key) }
+  expect tab.value("Text") == "Say “bc”."
+}
+
+test "the pairs of a saved draft, a paste and a file are each read as one mark" {
+  tab = open_blank_tab()
+  tab.store(:local, "draft", `{"text":"''Go,'' she said.","style":"british","notes":[]}`)
+  tab.visit("/")
+  expect tab.value("Text") == "‘Go,’ she said."
+  tab.click("Clear")
+  tab.paste("Text", "‘’We won,’’ she said.")
+  expect tab.value("Text") == "‘We won,’ she said."
+  tab.add_file("a.txt", "text/plain", "He is 5'10'' tall.".bytes)
+  tab.type(css("input[type=file]"), "a.txt")
+  expect tab.value("Text") == "He is 5′10\u{2033} tall."
+}
