@@ -31,7 +31,11 @@ fn verdict_on(at: Int, singly: Singly, doubly: Doubly) -> Verdict {
   has_two_marks = singly.has_two_marks(at)
   match doubly.fit_of(at) {
     :inches => :pair
-    :pairs(ends) => if ends.all(end => singly.may_have_two_marks(end)) { :two_marks } else { :pair }
+    :pairs(ends) => if ends.all(end => looks_finished(singly.prose, end)) {
+      :two_marks
+    } else {
+      :pair
+    }
     :double_quote => if is_curled and has_two_marks { :two_marks } else { :pair }
     :nothing if has_two_marks => :two_marks
     :nothing => if is_curled { :unsure } else { :pair }
@@ -91,24 +95,24 @@ fn Singly.has_two_marks(self, at: Int) -> Bool {
     and halves.all(half => @has_lone_partner(half) or role_at(@nesting, half) is :apostrophe(_))
 }
 
-// So may an empty quotation, and each end of ‘’Tis the Joneses’’, but not the start of
-// ‘’60 Minutes’’.
-fn Singly.may_have_two_marks(self, at: Int) -> Bool {
-  @has_two_marks(at) or match (@prose[at].char, @prose[at + 1].char) {
-    ('‘', '’') if side_after(@prose, at + 1) != :word => side_before(@prose, at) == :gap
-    ('‘', '’') =>
-      may_begin_clipped_word(@prose, at + 1) and word_from(@prose, at + 2).to_int() is none
-    ('’', '’') => looks_like_apostrophe(@prose, at)
-    else => false
-  }
-}
-
 // Whether this mark's quotation has a single mark that can't be half of a pair.
 fn Singly.has_lone_partner(self, at: Int) -> Bool {
   quotation = quotation_of(@nesting, at) else return false
   ends_of(quotation).any(end => {
     typed_family(@prose[end]) == :single and not is_in_any(@touching, end)
   })
+}
+
+// Such as an empty quotation, or each end of ‘’Tis the Joneses’’, but not the start of
+// ‘’60 Minutes’’.
+fn looks_finished(prose: [Cell], at: Int) -> Bool {
+  match (prose[at].char, prose[at + 1].char) {
+    ('‘', '’') if side_after(prose, at + 1) != :word => side_before(prose, at) == :gap
+    ('‘', '’') =>
+      may_begin_clipped_word(prose, at + 1) and word_from(prose, at + 2).to_int() is none
+    ('’', '’') => looks_like_apostrophe(prose, at)
+    else => false
+  }
 }
 
 // How the quotes are read if all are taken for pairs. `faults` are the places of the strays, and of

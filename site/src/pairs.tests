@@ -1,5 +1,6 @@
 // Two single marks that touch, from the paste to what's shown and listed. An unbreakable space is
 // written as ~.
+import random
 import ./cells { cells_of }
 import ./draft { Draft }
 import ./galley { count_of }
@@ -81,6 +82,8 @@ test "each mark of a pair may be straight or curled either way" {
     == "Take the 6\u{2033}–8\u{2033} pots and a 9\u{2033} pan."
   expect proofed("a 9’’ pan") == "a 9\u{2033} pan"
   expect proofed("See ‘’60 Minutes’’ with the kids.") == "See “60 Minutes” with the kids."
+  expect proofed("‘’See the Joneses’ and ‘Emma’ and Cats’’")
+    == "“See the Joneses’ and ‘Emma’ and Cats”"
 }
 
 test "the single marks that the page puts side by side are set as before, and stay two" {
@@ -147,4 +150,103 @@ test "in an unset passage a pair stays as it came, and still matches a double qu
   expect draft.text() == `We played "Keb' Mo' 2'' long ago.`
   expect queries_of(draft).map(query => query.concern)
     == queries_of(pasted(`We played "Keb' Mo' 2" long ago.`, :british)).map(query => query.concern)
+}
+
+// Here < and > are double quotes, ( and ) are single ones, # is an inch mark, and every ' is an
+// apostrophe.
+const phrases: List<Text> = [
+  "we met", "don't", "the '80s were", "get 'em now", "rock 'n' roll", "the girls' team", "Cats",
+  "a 9# pan", "5'10# tall", "6#-8# pots", "Apollo 13", "Go!", "so -- no", "(Emma) won",
+  "we read (Emma)", "we read (Emma,)", "see the Joneses'",
+]
+
+const endings: List<Text> = [">", ",>", ">,", ".>", ">.", ".\n\n<Yes.>"]
+
+fn drawn_speech(edit rng: random.Rng) -> Text {
+  var text = "So"
+  for _ in 0..=rng.below(3) {
+    words = List.filled_by(1 + rng.below(3), _ => phrases[rng.below(phrases.size)]).join(" and ")
+    text.add(" said <{words}{endings[rng.below(endings.size)]}")
+  }
+
+  text
+}
+
+// How each keyboard makes an opening pair, a closing pair, and the two single quotes.
+const keyboards: [[Str]] = [["''", "''", "'", "'"], ["‘’", "’’", "‘", "’"], ["‘‘", "’’", "‘", "’"]]
+
+fn spelled(meant: Str, marks: [Str]) -> Text {
+  meant
+    .replace("'", marks[3])
+    .replace("<", marks[0])
+    .replace(">", marks[1])
+    .replace("#", marks[1])
+    .replace("(", marks[2])
+    .replace(")", marks[3])
+}
+
+test "speeches with pairs are set and listed just as they are with double quotes" {
+  set_time_limit(120s)
+  var rng = random.new(1)
+  for _ in 0..1000 {
+    (meant, marks) = (drawn_speech(edit rng), keyboards[rng.below(keyboards.size)])
+    (style, moves_stops) = (Style.all[rng.below(3)], rng.below(2) == 0)
+    plain = spelled(meant, ["\"", "\"", marks[2], marks[3]])
+    expect proofed(spelled(meant, marks), style: style, moves_stops: moves_stops)
+      == proofed(plain, style: style, moves_stops: moves_stops)
+  }
+}
+
+const scraps: List<Text> = [
+  "''", "''", "‘’", "’’", "‘‘", "'", "’", "\"", "“", "”", "«", " ", " ", " ", "\n", "-", "--", ".",
+  ",", "?", "a", "boys", "tis", "5", "www.a", "/", "`", "<i>",
+]
+
+test "in any jumble, whatever is read as one mark comes out as a double quote would" {
+  set_time_limit(120s)
+  var rng = random.new(1), compared_count = 0
+  for _ in 0..2000 {
+    jumble = List.filled_by(1 + rng.below(12), _ => scraps[rng.below(scraps.size)]).join("")
+    draft = pasted(jumble, Style.all[rng.below(3)], moves_stops: rng.below(2) == 0)
+    var plain = draft.source
+    for mark in draft.cleanup.reading.marks.reversed() {
+      quotes = List
+        .filled_by(mark.end - mark.start, at => mark.start + at)
+        .filter(at => family_of(plain[at].char) is not none)
+      if quotes.size == 2 {
+        plain = plain[..quotes[0]] + cells_of("\"") + plain[quotes[1] + 1..]
+      }
+    }
+
+    other = draft.with_source(plain)
+    expect pasted(draft.text(), draft.style, moves_stops: draft.moves_stops()).text()
+      == draft.text()
+    if plain == draft.source or not other.cleanup.unset.is_empty() { continue }
+    expect draft.text() == other.text()
+    expect queries_of(draft).map(query => query.concern)
+      == queries_of(other).map(query => query.concern)
+    compared_count += 1
+  }
+
+  // Reading no pairs would keep that rule.
+  expect compared_count >= 500
+}
+
+test "a speech that begins or ends with an apostrophe keeps it in each style, from any style" {
+  var meant = List<Text>()
+  for first in ["We", "'Tis", "'Twas", "'80s hits are", "'Cause it's"] {
+    for last in ["so", "the Joneses'", "rockin'"] { meant.push("<{first} {last}>") }
+  }
+
+  (outer, inner) = each((0, 1), (1, 0))
+  for one in meant {
+    for other in meant {
+      american = "So <we say {one.replace("<", "(").replace(">", ")")} now> and {other}."
+      forms = [["“", "”", "‘", "’"], ["‘", "’", "“", "”"]].map(marks => {
+        spelled(american.replace("'", "’"), marks)
+      })
+
+      expect pasted(forms[outer], Style.all[inner]).text() == forms[inner]
+    }
+  }
 }
