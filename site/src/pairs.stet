@@ -12,6 +12,9 @@ import ./quotes { typed_family }
 
 // `prose` is disguised, so there are none in an address, a tag or code.
 pub fn pairs_of(prose: [Cell]) -> List<Int> {
+  claim every at in result { is_free_single(prose, at) and is_free_single(prose, at + 1) }
+  claim every at in result { not is_in_four(prose, at) }
+
   touching = touching_in(prose)
   if touching.is_empty() { return [] }
   singly = Singly { prose, touching, nesting: read_quotes(prose) }
@@ -47,6 +50,8 @@ fn verdict_on(at: Int, singly: Singly, doubly: Doubly) -> Verdict {
 pub data Joined { cells: List<Cell> = [], origins: List<Int> = [] }
 
 pub fn joined(cells: [Cell], pairs: [Int]) -> Joined {
+  claim if cells.all(cell => cell.hand is none) { result.cells.all(cell => cell.hand is none) }
+
   var text = Joined {}, at = 0, passed = 0
   while at < cells.size {
     text.origins.push(at)
@@ -67,8 +72,18 @@ pub fn is_free_single(cells: [Cell], at: Int) -> Bool {
   0 <= at < cells.size and family_of(cells[at].char) == :single and cells[at].hand is none
 }
 
+// Whether the two single marks that start here are part of a row of four or more.
+spec fn is_in_four(cells: [Cell], at: Int) -> Bool {
+  (is_free_single(cells, at - 2) and is_free_single(cells, at - 1))
+    or (is_free_single(cells, at - 1) and is_free_single(cells, at + 2))
+    or (is_free_single(cells, at + 2) and is_free_single(cells, at + 3))
+}
+
 // Each two in a row, and the outer two of each three.
 fn touching_in(prose: [Cell]) -> List<Int> {
+  claim every at in result { is_free_single(prose, at) and is_free_single(prose, at + 1) }
+  claim every at in result { not is_in_four(prose, at) }
+
   var touching = List<Int>(), start = 0
   while start < prose.size {
     var end = start

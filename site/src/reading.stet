@@ -14,12 +14,19 @@ pub data Reading { marks: List<Mark>, quotations: List<Quotation> }
 // A pair of single marks is read by reading the text that has a " in its place.
 pub fn reading_of(cells: [Cell]) -> Reading {
   claim is_balanced(result, cells)
+  claim if has_no_singles_touching(cells) { result == read_one_by_one(cells, disguised(cells)) }
 
   prose = disguised(cells)
   pairs = pairs_of(prose)
   if pairs.is_empty() { return read_one_by_one(cells, prose) }
   text = joined(cells, pairs)
   reading_of(text.cells).traced_to(text.origins)
+}
+
+spec fn has_no_singles_touching(cells: [Cell]) -> Bool {
+  every at in 1..cells.size {
+    cells[at - 1].char is not '\'' | '‘' | '’' or cells[at].char is not '\'' | '‘' | '’'
+  }
 }
 
 // However the marks are paired, each opening mark that's left over is an open quotation.
