@@ -158,7 +158,14 @@ type Fit = inches | pairs(ends: List<Int>) | double_quote | nothing
 
 fn Doubly.fit_of(self, pair: Int) -> Fit {
   (cells, at) = (@text.cells, @text.origins.partition_point(origin => origin < pair))
-  if role_at(@nesting, at) == :inches and not is_glued(cells, at) { return :inches }
+
+  // A fault in its line may mean that the pair has taken what another mark needs.
+  line = @line_ends.partition_point(end => end < at)
+  is_line_sound = not @has_fault(@line_ends[line - 1], @line_ends[line])
+  if role_at(@nesting, at) == :inches and (is_line_sound or not is_glued(cells, at)) {
+    return :inches
+  }
+
   quotation = quotation_of(@nesting, at) else return :nothing
   ends = ends_of(quotation)
   if @has_fault(quotation.start, quotation.end) or ends.any(end => is_glued(cells, end)) {
@@ -167,10 +174,7 @@ fn Doubly.fit_of(self, pair: Int) -> Fit {
 
   origins = ends.map(end => @text.origins[end])
   if origins.all(end => is_in_any(@touching, end)) { return :pairs(origins) }
-
-  // A fault in its line may mean that it has taken another mark's partner.
-  line = @line_ends.partition_point(end => end < at)
-  is_sure = not @has_fault(@line_ends[line - 1], @line_ends[line]) and lean_at(cells, at) != :either
+  is_sure = is_line_sound and lean_at(cells, at) != :either
   if is_sure and ends.all(end => is_double(cells[end])) { :double_quote } else { :nothing }
 }
 

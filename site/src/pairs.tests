@@ -80,7 +80,10 @@ test "each mark of a pair may be straight or curled either way" {
 
   expect proofed("Take the 6''-8'' pots and a 9’’ pan.", style: each(Style.all))
     == "Take the 6\u{2033}–8\u{2033} pots and a 9\u{2033} pan."
-  expect proofed("a 9’’ pan") == "a 9\u{2033} pan"
+  for (text, shown) in [("a 9’’ pan", "a 9# pan"), ("6’’x8", "6#x8"), ("12’’W", "12#W")] {
+    expect proofed(text) == shown.replace("#", "\u{2033}")
+  }
+
   expect proofed("See ‘’60 Minutes’’ with the kids.") == "See “60 Minutes” with the kids."
   expect proofed("‘’See the Joneses’ and ‘Emma’ and Cats’’")
     == "“See the Joneses’ and ‘Emma’ and Cats”"
@@ -105,6 +108,7 @@ test "the single marks that the page puts side by side are set as before, and st
 
 test "so are those that it doesn't read back as they were meant" {
   expect proofed(`"Jaws"'s cast`, style: :british) == "‘Jaws’’s cast"
+  expect proofed(`"Catch-22"'s cast`, style: :british) == "‘Catch-22’’s cast"
   expect proofed(`"lil' and rockin'"`, style: :british) == "‘lil’ and rockin’’"
   expect proofed(`"'Tis so`, style: :british) == "‘[left_open]’Tis so"
   expect proofed(`"Go,"' she said.`, style: :british) == "‘Go,’’[stray] she said."
