@@ -28,15 +28,19 @@ All three use primes for feet and inches, an en dash for a range, a true minus a
 
 ## Two single marks
 
-A **pair** is two single marks that touch, each straight or curled either way. It's read as one `"`, whether it's typed, pasted, opened or in a saved draft. So `''We won,''` gives “We won,” and `5'10''` gives 5′10″. Its partner may be another pair or a real double quote. It's one mark to highlight, count, delete, set by hand or move a stop across.
+A **pair** is two single marks that touch, each straight or curled either way. It's read as one `"`, whether it's typed, pasted, opened or in a saved draft. So `''We won,''` gives “We won,” and `5'10''` gives 5′10″. Its partner may be another pair or a real double quote. It's one mark to highlight, count, delete, set by hand or move a stop across. In an unset passage it stays as it came.
 
 Of three in a row, the pair is the first two if a gap comes before them or a word after them, and otherwise the last two. Four or more are read one by one. Backticks, marks that are set by hand, and those in an address, a tag or code are never part of a pair.
 
-Single quotes can touch too, and the page writes them so itself: in British, `"'Tis so"` is `‘’Tis so’`. That has to survive a second cleanup, so **two marks stay two**
+Single quotes can touch too, and the page writes them so itself: in British, `"'Tis so"` is `‘’Tis so’`. That has to be set as it always was, and survive a second cleanup. So **two marks stay two**
 
-- if one opens or closes a quotation that has a lone single mark at its other end, and the second does too or looks like an apostrophe, as in `'At the Joneses''` and `'It was 'a fluke.''`. If both are curled, the first is enough.
-- if they're curled, and are an empty quotation, `‘’`, or stand at a clipped word and a possessive, as in `‘’Tis the Joneses’’`.
-- if they're curled, are in or at a quotation, and as a pair would neither mean inches nor have a partner, as in `‘Jaws’’s` or the unclosed `‘’Ave a go`. That's only so in a text that has no other pair.
+- if one opens or closes a quotation that has a lone single mark at its other end, and the second does too or is an apostrophe, as in `'At the Joneses''` and `'It was 'a fluke.''`. They're still a pair if that means inches or makes a sound quotation with another pair, or, unless both are curled, with a double quote.
+- if they and their partner each look like the page's own. That's an empty quotation, as in `‘’ or ‘’`, or a clipped word and then a possessive or another, as in `‘’Tis the Joneses’’`.
+- if both are curled, they don't mean inches or make a sound quotation, and the text has no other pair, as in `‘Jaws’’s` and the unclosed `‘’Ave a go`.
+
+A quotation is **sound** if it's closed, holds no stray and nothing that's left open, and has neither end in the middle of a word. If one end is a real double quote, the rest of the pair's line has no such fault either. “Limits” says where these rules go wrong.
+
+**Typing.** If a key or a deletion leaves the caret between the two marks of a pair, it's shown after the pair. Until the caret is moved, the next key still goes between them, so the word in `'a'` can be deleted and typed again.
 
 ## Spaced ranges
 
@@ -119,7 +123,7 @@ The proofs are about `clean`, in site/src/cleanup.stet, the moving of stops that
    - Setting one mark by hand, or giving it back, leaves the copy on each side alone. That the mark itself takes in no letter is only tested.
    - The snapshot that Undo and a reload use keeps them all, and reads back from JSON.
 
-   Once a stop has been moved, the second of those holds because it's checked on every call. Working out the span from the field's new text, recognizing a paste as what was cut, moving text by a drag, the caret, typing on between a stop and its quote, the history and the browser's storage are only tested.
+   Once a stop has been moved, the second of those holds because it's checked on every call. Working out the span from the field's new text, recognizing a paste as what was cut, moving text by a drag, the caret, typing on between a stop and its quote or inside a pair, the history and the browser's storage are only tested.
 5. **A mark that's taken to open or close a quotation comes out as that style's quotation mark,** unless it's set by hand. Proved, because it's checked on every call. That leaves out a quotation that's never closed, and those inside it, where it can clash with rule 2: a British ‘80s with no partner reads back as ’80s. The page lists such a quotation, by rule 7, and sets the rest. It also leaves out a stray, whose listing is only tested.
 6. **A passage that's left unset is exactly as it came, and is listed.** Proved: the first because it's checked on every call, and the second as far as the list of queries.
 7. **Every quotation that's left open is pointed to.** Proved, as far as the list of queries: each has an entry at its opening mark, however many come first, and there are no other such entries. In a text with nothing set by hand, there are just as many as there are more opening marks than closing ones. Which marks open and close, and which pair up, are only tested. So a later apostrophe can be taken for a forgotten closing mark, and it's only tested that this is listed as a guess.
@@ -138,12 +142,17 @@ The proofs are about `clean`, in site/src/cleanup.stet, the moving of stops that
     - Given a row and which quotations are run in, the place that each style asks for is the one in “Commas and periods.”
 
     Finding the stops, the rows and the run-in quotations is only tested. So is that a stop gets to its place or has a reason to stay, that the ’ it crosses isn't an apostrophe, that none moves in an unset passage, and that a placed stop stays on its side of the quotes.
+12. **A pair comes out just as a `"` would, and copy in which no two single marks touch is set as before.** Proved:
+    - A pair is two single marks that touch, in a row of three at most. Neither is set by hand, or in what was taken for an address, a tag or code.
+    - If no two single marks touch, the copy is read one mark at a time.
+
+    Which marks make a pair, and that it comes out as a `"` would, are only tested. So is that the page's own single marks aren't read back as a pair. Where they would be, rule 2 comes first, as “Limits” says.
 
 Rules 3, 5, 6, 8 and 9 are about the text before any stop is moved, and rule 11 says how little that changes it. Rules 1, 2, 4 and 7 hold for the whole text, even when part of it is unset. What rules 3, 5 and 8 say of how a mark comes out holds outside the unset passages.
 
 Rules 3, 5, 6 and 8 look a mark up by where it lands. It's proved that places keep their order, and that each lands between the same letters, digits and hand-set marks. Where one mark ends and the next begins, in a row of marks, is only tested. Each style's choice of characters is proved to be as “The styles” gives it.
 
-Everything else is only tested, including whether a mark is read *rightly*. The tests have examples, generated stories whose right punctuation is known in each style, generated notices and speeches that mustn't be left unset, speeches and titles with their lines broken at random, newsletters with several slips, drawn copy whose apostrophes have to be read rightly or listed, copy among tags and addresses, each kind of range with each spacing, pauses at line ends, smart keyboards against plain ones, drawn sentences whose stops have a known place in each style, random editing sessions, and the page itself in Chromium.
+Everything else is only tested, including whether a mark is read *rightly*. The tests have examples, generated stories whose right punctuation is known in each style, generated notices and speeches that mustn't be left unset, speeches and titles with their lines broken at random, newsletters with several slips, drawn copy whose apostrophes have to be read rightly or listed, copy among tags and addresses, each kind of range with each spacing, pauses at line ends, smart keyboards against plain ones, pairs against double quotes, drawn sentences whose stops have a known place in each style, random editing sessions, and the page itself in Chromium.
 
 ## What's left unset
 
@@ -199,6 +208,13 @@ These are misread or left unset, but listed.
 - British leaves `"Keb' Mo' 2" long ago` and `the "80s and 90s hits"` unset, and a quotation that begins `"80s` and runs on into another paragraph.
 - The first hyphen of `10%-12-5` leaves its passage unset.
 
+Finished text can look just like copy with pairs, and then only one of them can be read rightly.
+
+- Curled pairs round a clipped word and a possessive, as in `‘’80s hits’’`, stay four marks, with nothing listed. A pair that closes a quotation which a single mark opened, directly after a word, as in `'Hello''`, is an apostrophe and a closing quote.
+- A curled pair with no partner, as in `‘’We won.`, stays two marks and is listed, until it's closed or the text has another pair.
+- British leaves `“’Ave a go, lil’”` and `“’87 was rockin’”` unset and listed, since once set they'd read as `‘’We won’’` and `‘’60 Minutes’’` do. American does the same to an inner quotation. It takes an apostrophe at each end, or a quote that's missing or misread. For the same reason a stop may be held back, and in a jumble of strays two marks may come out as one.
+- The pair of three marks is always the outer two. So `'He said ''Go'''` and `'He is 5'10'''` are misread, and listed. So is `''He is 5'10''''`, which ends in four.
+
 The run-in rule sees only punctuation, and not the sense. Placing the stop by hand mends any of these.
 
 - A whole sentence that's quoted with no comma or colon before it is taken to be run in, as in `She wrote "We won."` Its period is moved out, and that's only listed if it begins with a capital.
@@ -214,7 +230,7 @@ Some close calls are listed as guesses even when they're read rightly, such as `
 
 It's in site/src. Only the last group has vars or views.
 
-- **Reading** says what each mark means, and knows no style: `reading`, with `leans`, `quotes`, `nesting`, `wrapping`, `doubts`, `dashes`, `line_ends`, `numbers`, `listings`, `ranges`, `amounts`, `spaces`, `verbatim` and `context`.
+- **Reading** says what each mark means, and knows no style: `reading`, with `pairs`, `leans`, `quotes`, `nesting`, `wrapping`, `doubts`, `dashes`, `line_ends`, `numbers`, `listings`, `ranges`, `amounts`, `spaces`, `verbatim` and `context`.
 - **Setting** writes those marks, and checks them: `cleanup`, `checking`, `passages`, `setting`, `styles`, `signs`, `marks` and `cells`.
 - **Moving** puts the stops of the finished text in their places: `moving` and `moves`, with `stops`, `rows`, `run_ins` and `periods`.
 - **Editing** keeps the copy as it was typed, and traces edits back to it: `draft`, `typing`, `tracing`, `placing` and `snapshot`, with what they have to keep in `keeping`. `queries`, `galley` and `explaining` work out what to show.
