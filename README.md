@@ -208,7 +208,7 @@ These are misread or left unset, but listed.
 - British leaves `"Keb' Mo' 2" long ago` and `the "80s and 90s hits"` unset, and a quotation that begins `"80s` and runs on into another paragraph.
 - The first hyphen of `10%-12-5` leaves its passage unset.
 
-Finished text can look just like copy with pairs, and then only one of them can be read rightly.
+Finished text can look just like copy with pairs, and then only one of them can be read rightly. Typing `"` for the pair, or setting the single quotes by hand, mends these.
 
 - Curled pairs round a clipped word and a possessive, as in `‘’80s hits’’`, stay four marks, with nothing listed. A pair that closes a quotation which a single mark opened, directly after a word, as in `'Hello''`, is an apostrophe and a closing quote.
 - A curled pair with no partner, as in `‘’We won.`, stays two marks and is listed, until it's closed or the text has another pair.

@@ -76,3 +76,10 @@ test "a stop can be placed outside a quote that was typed to match the one that'
   closed = type_in(open, end, Change { span: end, text: "'" }).draft
   expect placed(closed, :stop_outside).in_style(:american).text() == "so “Apollo 13”,"
 }
+
+test "a stop can be placed on either side of a pair, and given back" {
+  draft = pasted(each("so ''a 'b','' c", "so ‘’a ‘b,’’’ c"), :american, moves_stops: true)
+  (inside, outside) = (placed(draft, :stop_inside), placed(draft, :stop_outside))
+  expect (shown(inside), shown(outside)) == ("so “a ‘b,’” c", "so “a ‘b’”, c")
+  for chosen in [inside, outside] { expect given_back(chosen, last_stop(chosen)).draft == draft }
+}
