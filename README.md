@@ -112,47 +112,54 @@ The page moves a stop across closing quotes alone. It goes as far as an apostrop
 
 ## The rules
 
-The proofs are about `clean`, in site/src/cleanup.stet, the moving of stops that follows it, and the edits and queries of a draft, for every text on which they return. It's also proved that a draft always holds the cleanup of its copy. That they never panic, that the page's handlers call them, and what the page draws are only tested.
+The **copy** is the text as it was typed or pasted. The page keeps it, and shows its **cleanup**, which is that text with its punctuation set. It's proved that a draft always holds the cleanup of its copy.
 
-1. **Letters and digits are never changed.** Proved: the cleanup adds, removes and reorders none. That goes for every character but quotes, primes, dashes, dots and spaces. An edit changes only those that it replaces. That a minus or a decimal point is kept is only tested.
-2. **Running the cleanup twice gives the same text as running it once.** Proved, because it's checked on every call: the cleanup rereads its own work until nothing changes, and if it left a passage unset, runs again to compare. With the switch on, stops are moved until a further cleanup would move none.
-3. **Apostrophes stay apostrophes when styles switch.** Proved: a switch changes neither the copy nor what any mark is taken to mean. That each apostrophe then comes out as ’ is checked on every call. Finding the apostrophes is only tested.
+Some rules are **checked on every call**: the cleanup tests its own work, and leaves a passage unset if that fails. It's proved that nothing gets past those checks.
+
+1. **Letters and digits are never changed.** Proved: the cleanup adds, removes and reorders none. That goes for every character but quotes, primes, dashes, dots and spaces. Typing, deleting and pasting change only those that they replace. That a minus or a decimal point is kept is only tested.
+2. **Running the cleanup twice gives the same text as running it once.** Checked on every call, with “Move commas and periods” on or off. The second run has the same style, and knows which marks were set by hand.
+3. **Apostrophes stay apostrophes when styles switch.** Proved: a switch changes neither the copy nor what any mark is taken to mean. That each mark that's taken for an apostrophe comes out as ’ is checked on every call.
 4. **A mark that's set by hand is never overridden.** Proved:
    - The cleanup keeps each one, in its place among the letters, in every style.
-   - Typing, deleting and pasting keep each one outside the span that's replaced. What's cut or copied holds just those in its span, and pasting that puts them back.
-   - Setting one mark by hand, or giving it back, leaves the copy on each side alone. That the mark itself takes in no letter is only tested.
-   - The snapshot that Undo and a reload use keeps them all, and reads back from JSON.
+   - Typing, deleting and pasting keep each one that they don't replace.
+   - What's cut or copied in the text holds just the ones that were selected, and pasting that puts them back.
+   - Setting one mark by hand, or giving it back, leaves the copy on each side alone.
+   - What's saved for Undo and a reload keeps them all.
 
-   Once a stop has been moved, the second of those holds because it's checked on every call. Working out the span from the field's new text, recognizing a paste as what was cut, moving text by a drag, the caret, typing on between a stop and its quote or inside a pair, the history and the browser's storage are only tested.
-5. **A mark that's taken to open or close a quotation comes out as that style's quotation mark,** unless it's set by hand. Proved, because it's checked on every call. That leaves out a quotation that's never closed, and those inside it, where it can clash with rule 2: a British ‘80s with no partner reads back as ’80s. The page lists such a quotation, by rule 7, and sets the rest. It also leaves out a stray, whose listing is only tested.
-6. **A passage that's left unset is exactly as it came, and is listed.** Proved: the first because it's checked on every call, and the second as far as the list of queries.
-7. **Every quotation that's left open is pointed to.** Proved, as far as the list of queries: each has an entry at its opening mark, however many come first, and there are no other such entries. In a text with nothing set by hand, there are just as many as there are more opening marks than closing ones. Which marks open and close, and which pair up, are only tested. So a later apostrophe can be taken for a forgotten closing mark, and it's only tested that this is listed as a guess.
-8. **A prime, dash, ellipsis or space comes out as what it was read to be,** even while another passage is unset. Proved, because it's checked on every call. A dash that breaks off may have other spaces round it, as in `so– yes`, and a dash directly after an opening mark may become another kind. No claim stops a rereading from setting a mark that the first reading passed over.
+   It's only tested that the cleanup adds no space beside one, and so that “No space” is obeyed, and that setting one replaces no letter.
+5. **A mark that's taken to open or close a quotation comes out as that style's quotation mark,** unless it's set by hand. Checked on every call. That leaves out a quotation that's never closed, with any inside it, which rule 7 lists. It also leaves out a stray, whose listing is only tested.
+6. **A passage that's left unset is exactly as it came, and is listed.** The first is checked on every call, and the second is proved.
+7. **Every quotation that's left open is pointed to.** Proved: each one that the page finds is listed at its opening mark, however long the list is, and nothing else is called one. If nothing is set by hand, there's one for each opening mark that's left over. But a later apostrophe can be taken for the forgotten closing mark, and it's only tested that this is listed as a guess.
+8. **A prime, dash, ellipsis or space comes out as what it was read to be.** Checked on every call, with two exceptions. A dash that breaks off may have other spaces round it, as in `so– yes`, and a dash directly after an opening mark may become another kind.
 9. **Copy isn't left unset without cause.** Proved:
    - If simply writing each mark passes the checks of rules 2, 3, 5 and 8, that's the result, and nothing is unset.
-   - If it's enough to leave the passages that fail even by themselves, and a second cleanup would leave its own such passages and change nothing, just those are left. That leaves out a text in which no mark needs changing.
-   - Short of the whole text, an unset passage crosses a paragraph's end only inside a quotation.
+   - If some passages fail even by themselves, and leaving just those passes the checks, all the others are set, so long as a second cleanup would do the same. That leaves out a text in which no mark needs changing.
+   - Unless the whole text is left, an unset passage crosses a paragraph's end only inside a quotation.
 
-   The first two use the cleanup's own checks, so that ordinary copy passes those is only tested. So is how much is left when one slip upsets another paragraph.
-10. **A keyboard that curls quotes makes no difference.** Proved for each key: with nothing selected, typing a curly quote leaves the same draft and caret as typing the straight one. Telling a key from a paste, and a word that the keyboard puts in whole, are only tested.
+   That ordinary copy passes the checks is only tested. So is how much is left when one slip upsets another paragraph.
+10. **A keyboard that curls quotes makes no difference.** Proved for each key: with nothing selected, typing a curly quote leaves the same draft and caret as typing the straight one. A word that the keyboard puts in whole is only tested.
 11. **Moving changes only where a comma or period stands among its closing quotes.** Proved:
     - With the switch on, the text is the same as with it off, but for the order of commas and periods among the ”, ’, » and unbreakable spaces that touch them. None of those that change places is set by hand.
     - The switch never changes the copy, so turning it off puts every stop back.
-    - Placing a stop by hand, or giving it back, leaves all the rest of the copy as it was. Rule 4 then keeps it after the same letters.
-    - Given a row and which quotations are run in, the place that each style asks for is the one in “Commas and periods.”
+    - Placing a stop by hand, or giving it back, leaves all the rest of the copy as it was.
+    - Given a row and which quotations are run in, each style asks for the place that “Commas and periods” gives.
 
-    Finding the stops, the rows and the run-in quotations is only tested. So is that a stop gets to its place or has a reason to stay, that the ’ it crosses isn't an apostrophe, that none moves in an unset passage, and that a placed stop stays on its side of the quotes.
-12. **A pair comes out just as a `"` would, and copy in which no two single marks touch is set as before.** Proved:
-    - A pair is two single marks that touch, in a row of three at most. Neither is set by hand, or in what was taken for an address, a tag or code.
-    - If no two single marks touch, the copy is read one mark at a time.
+    It's only tested that a stop gets to that place or has a reason to stay, that the ’ it crosses isn't an apostrophe, that none moves in an unset passage, and that one that's placed by hand stays on its side of the quotes.
+12. **A pair comes out just as a `"` would, and copy in which no two single marks touch is set as if there were no rule for pairs.** Both are only tested, and “Limits” has exceptions to the second, since the cleanup may itself write two marks that touch. Just this much is proved:
+    - Only two single marks that touch, in a row of three at most, are taken for a pair. Neither is set by hand, or in what was taken for an address, a tag or code.
+    - If no two single marks touch in the copy, no pair is found in it.
 
-    Which marks make a pair, and that it comes out as a `"` would, are only tested. So is that the page's own single marks aren't read back as a pair. Where they would be, rule 2 comes first, as “Limits” says.
+It's also proved that each style has the characters that “The styles” gives it.
 
-Rules 3, 5, 6, 8 and 9 are about the text before any stop is moved, and rule 11 says how little that changes it. Rules 1, 2, 4 and 7 hold for the whole text, even when part of it is unset. What rules 3, 5 and 8 say of how a mark comes out holds outside the unset passages.
+**What the proofs leave out**
 
-Rules 3, 5, 6 and 8 look a mark up by where it lands. It's proved that places keep their order, and that each lands between the same letters, digits and hand-set marks. Where one mark ends and the next begins, in a row of marks, is only tested. Each style's choice of characters is proved to be as “The styles” gives it.
+- **Whether a mark is read rightly is only tested.** That covers which marks are apostrophes, quotes, ranges or stops, which quotes belong together, and which quotations are run in. No proof stops the cleanup from changing punctuation that it should leave alone, such as that of an address, a tag or code. REVIEWS.md has cases that go wrong.
+- **Rules 2, 3 and 4 hold while the text stays in the page.** What's downloaded, taken by “Copy text” or pasted after a reload is plain text. It's read afresh, so a mark that was set by hand can then change.
+- **The page round the rules is only tested.** That covers working out what an edit replaced, telling a key from a paste, recognizing a paste as what was cut, dragging, the caret, typing on between a stop and its quote or inside a pair, Undo's history, the browser's storage, and all that's drawn, including “Worth a look.” No proof rules out a crash or a hang.
+- **Rules 3, 5 and 8 don't say how a mark comes out in an unset passage.** They find each mark by the letters round it, so in a row of marks, which is which is only tested.
+- **Rules 3, 5, 6, 8 and 9 are about the text before any stop is moved.** Rule 11 says how little that changes it. Once a stop has been moved, what rules 1 and 4 say of an edit holds because each edit is checked, and stops with an error if it fails.
 
-Everything else is only tested, including whether a mark is read *rightly*. The tests have examples, generated stories whose right punctuation is known in each style, generated notices and speeches that mustn't be left unset, speeches and titles with their lines broken at random, newsletters with several slips, drawn copy whose apostrophes have to be read rightly or listed, copy among tags and addresses, each kind of range with each spacing, pauses at line ends, smart keyboards against plain ones, pairs against double quotes, drawn sentences whose stops have a known place in each style, random editing sessions, and the page itself in Chromium.
+Everything else is only tested. The tests have examples, generated stories whose right punctuation is known in each style, generated notices and speeches that mustn't be left unset, speeches and titles with their lines broken at random, newsletters with several slips, drawn copy whose apostrophes have to be read rightly or listed, copy among tags and addresses, each kind of range with each spacing, pauses at line ends, smart keyboards against plain ones, pairs against double quotes, drawn sentences whose stops have a known place in each style, random editing sessions, and the page itself in Chromium.
 
 ## What's left unset
 
