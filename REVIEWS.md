@@ -69,3 +69,76 @@ These look deliberate, or README.md names them, but each could hurt.
 - These are as “Limits” says: `Room 2–14`, `020 7946–0958`, the wrapped headline, `“’80s hits’”` and `“Hello’”`. The phone number `550-1200` is taken for a range too.
 
 **The last ticket's “set as before” doesn't always hold.** British leaves `“’Ave a go, lil’”` unset and listed, though no two single marks touch in it.
+
+## 2027-01-08, a second review, at ee2b48f
+
+The notation is as above, and `^` is a thin unbreakable space. Again each case was seen in the built page, in Chromium, pasted in American and with nothing listed, unless it says otherwise. The first review's bugs are still open, and aren't repeated.
+
+**Tried:** editing text that came in another style, against the same edit in the same text pasted afresh; Backspace and Delete round dashes, quotes and French gaps; mouse drags, dropped text and files, an input method, control characters, scrolling, and a phone's width; about 180 more lines of copy, some with stops moving; nine long, awkward texts with stops moving, none of which took over 2 s to paste or 0.7 s a key. A test that isn't committed ran 400,000 drawn sessions of six edits, drags or hand-set marks each, and nothing panicked.
+
+### Bugs, worst first
+
+**1. A possessive that's typed into converted copy closes the quotation.** Unlike bug 4 above, it takes just one paragraph, and no switch.
+
+- Input: paste `She said ‘We went to the Joneses, then saw Cats’ and left.`, which is shown with “ and ”. Type `'` after `Joneses`.
+- Right: `She said “We went to the Joneses’, then saw Cats” and left.`, as the same key gives if the shown text is pasted afresh. She typed an apostrophe inside double quotes, and didn't touch the closing one.
+- Seen: `She said “We went to the Joneses”, then saw Cats’ and left.`
+- Also: pasting `She said 'We went to the Joneses', then saw Cats' and left.` gives the same. README.md says that a quotation that could end at either of two possessives is listed as a guess.
+- Also: in British, paste `She said "We met the Joneses, in 1985" and left.`, and type `'` after `Joneses`. The closing quote becomes inches: `‘We met the Joneses’, in 1985″`.
+
+**2. Converted copy can't be edited with the quotes that are shown.** In each case the page spoils a right edit, and lists a closed quotation as never closed. The first four come out right if the shown text is pasted afresh before the edit.
+
+| Paste | Then | Right | Seen |
+|-|-|-|-|
+| `‘We saw last night,’ she said.` | type `'Cats' ` before `last` | `“We saw ‘Cats’ last night,”` | `“We saw “Cats’ last night,”` |
+| `'We won. It was fair,' she said.` | type `⏎⏎"` after `won.`, and leave the text | `“We won.⏎⏎“It was fair,”` | `“We won.⏎⏎‘It was fair,”` |
+| `'We won,' she said.` | delete the “, and type `"` | `“We won,”` | `“We won,’` |
+| in British, `She sang "Cats" today.` | delete the ’, type `'`, and switch to American | `“Cats”` | `“Cats’` |
+| `"We won." 'It was fair.'` | type a space over `” “` | `“We won. It was fair.”` | `“We won. It was fair.’` |
+
+**3. Links are broken.** README.md says that web addresses and HTML tags are left alone.
+
+- Input: `[Minutes](/news/2026-27/may.html)`, and `<a title="Home > News" href="/n">News</a>`
+- Right: both unchanged.
+- Seen: `[Minutes](/news/2026–27/may.html)`, whose en dash makes it a dead link, and `<a title="Home > News” href=”/n“>News</a>`. The second has three entries, all about quotations.
+
+**4. In French, deleting a `?` leaves its gap behind, in every style.** So does deleting a `:` or a `%`.
+
+- Input: in French, paste `Vraiment ? Oui`. Press Backspace after the `?`, type `.`, and switch to American.
+- Right: `Vraiment. Oui`, as the same keys give in American, or in French if the copy had no space. README.md says that a mark and its spaces are deleted as one.
+- Seen: `Vraiment . Oui`, in both styles. Copy that came with a thin space gives `Vraiment^. Oui`.
+
+**5. A colon between two numbers doesn't follow the style.**
+
+- Input: `Budget 2027 : 300 €. Lieu : Paris.`, and the same with no space before either colon.
+- Right: `Budget 2027~: 300~€.` in French, and `Budget 2027: 300~€.` in American, by the table in “The styles.” README.md gives no exception, and this is no time or ratio.
+- Seen: `Lieu` is set, but the first colon stays as it came. So French has `2027: 300`, or a space at which the line can break, and American has `2027 : 300`. `Samedi 12 : 14 h` and `Jour 1 : 20 km` do the same.
+
+**6. A spaced range of feet or inches becomes a pause, and isn't listed.**
+
+- Input: `Heights 5'2" - 5'4", pots 6" - 8", boards 10' - 12'.`
+- Right: en dashes, as `6"-8"` gets, or at least listed guesses, as `6 - 8` gets. README.md says that a pause between two figures is listed.
+- Seen: `Heights 5′2″—5′4″, pots 6″—8″, boards 10′—12′.`
+
+**7. In French, the Delete key can't get past a gap.**
+
+- Input: in French, paste `Vraiment ? Oui`, put the caret after `Vraiment`, and press Delete five times.
+- Right: the `?` goes, and then what follows it, as in American.
+- Seen: `Vraiment^? Oui`, with the caret where it was. Nothing is ever deleted.
+
+**8. A rule of spaced hyphens gets em dashes.**
+
+- Input: `News⏎- - -⏎Sports`, and `- - - - cut here - - - -`
+- Right: both unchanged, as `---` and `* * *` are. None of these hyphens is a range, a minus or a dash.
+- Seen: `News⏎- — -⏎Sports`, which is no longer a rule in Markdown, and `- — — — cut here — — — -`
+
+### For the owner to decide
+
+These look deliberate, or README.md names them, but each could hurt.
+
+- A forgotten closing quote isn't pointed to if a possessive or a measure follows in the same sentence. `'The kids' toys are here, she said.` gives `“The kids” toys`, and `"Bring a 9" pan, she said.` gives `“Bring a 9” pan`, under “No quotation is left open.”
+- A minus can be lost: `Balance: - $45.20` gives `Balance:—$45.20`, `She got "an A-"` gives `“an A—”`, and `10-3=7` gives `10–3=7`.
+- Two numbers of one shape are a range even if the second is smaller: `Adults $10 - $5 for members` gives `$10–$5`, and `2026 - 1200 people came` gives `2026–1200`.
+- A year that a word processor has curled the wrong way opens a quotation, unless “of” or “in” comes before it: `Jo Smith ‘87 won.` gives `Jo Smith “87 won.` It's listed as never closed, but each one in a list of alumni has to be mended by hand.
+- Typing `-` over the en dash of `Room 2–14` does nothing, though typing a dash over a mark sets it by hand.
+- If an input method composes a word again, a hand-set mark in it is given back: the hyphen of `2-14` became the dash of `2–145`. That was through Chromium's own calls for input methods, and not on a phone.
