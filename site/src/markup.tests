@@ -142,3 +142,12 @@ test "but any other address keeps its hyphens and apostrophes" {
   expect_left_alone("{each(bare_addresses)}{rest}")
   expect_left_alone(each("jo@a--b", "jo.o'neil@home", "https://a--b", "www.a.xn--p1ai"))
 }
+
+test "a tag or a comment that runs over a line end stays as it came" {
+  link = "<a href=\"https://a.org/news\"\n   class=\"button\">"
+  expect proofed("{link}It's \"new\"</a>") == "{link}It’s “new”</a>"
+  comment = "<!--\nDraft \"note\" -- x\n\n-->"
+  expect proofed("{comment}\nIt's out.", style: each(Style.all)) == "{comment}\nIt’s out."
+  expect proofed("If a<b, say \"stop\"\n> \"Go,\" he said.")
+    == "If a<b, say “stop”\n> “Go,” he said."
+}
