@@ -1,4 +1,5 @@
 // Copy that has tags, symbols, addresses or code among its words.
+import random
 import ./proofing { proofed }
 import ./styles { Style }
 
@@ -150,4 +151,65 @@ test "a tag or a comment that runs over a line end stays as it came" {
   expect proofed("{comment}\nIt's out.", style: each(Style.all)) == "{comment}\nIt’s out."
   expect proofed("If a<b, say \"stop\"\n> \"Go,\" he said.")
     == "If a<b, say “stop”\n> “Go,” he said."
+}
+
+const attributes: List<Text> = [
+  `href="/2026-27/a--b"`, "class='a b'", "hidden", "width=5-7", `title="It's > 5 kg, <so"`,
+  `alt = "Wait... - 'no'?"`, `data-a=""`, "style=\"margin: -5px;\nfont: 'A'\"", "x:y=\n'1-2'",
+]
+
+const tag_gaps: List<Text> = [" ", "\n", "\n   ", " \n\t"]
+
+const hidden_scraps: List<Text> = [
+  " ", "\n", "\n\n", "Note", "\"", "it's", " -- ", "...", "<b>", "> ", "<!-- ", "5-7", "`", "?",
+]
+
+fn one_of(edit rng: random.Rng, choices: [Text]) -> Text { choices[rng.below(choices.size)] }
+
+fn drawn_markup(edit rng: random.Rng) -> Text {
+  if rng.below(3) == 0 {
+    return "<!--{List.filled_by(rng.below(8), _ => one_of(edit rng, hidden_scraps)).join("")}-->"
+  }
+
+  var tag = one_of(edit rng, ["<p", "<IMG", "<my-box", "<h1"])
+  for _ in 0..rng.below(4) {
+    tag.add(one_of(edit rng, tag_gaps) + one_of(edit rng, attributes))
+  }
+
+  tag + one_of(edit rng, [">", "\n>", " />", "\n/>"])
+}
+
+test "any tag or comment comes out as it went in, and the prose round it is set as round <p>" {
+  var rng = random.new(1)
+  for _ in 0..1000 {
+    (markup, style) = (drawn_markup(edit rng), Style.all[rng.below(3)])
+    text = "It's \"on\", so - <p>{one_of(edit rng, quoting)}</p\n> Why?"
+    moves_stops = rng.below(2) == 0
+    plain = proofed(text.replace("</p\n>", "</p>"), style: style, moves_stops: moves_stops)
+    expect proofed(text.replace("<p>", markup), style: style, moves_stops: moves_stops)
+      == plain.replace("</p>", "</p\n>").replace("<p>", markup)
+  }
+}
+
+test "a declaration may be wrapped, and so may a tag that's written carelessly" {
+  expect_left_alone(
+    each(
+      "\n<!DOCTYPE html PUBLIC \"-//W3C//DTD XHTML 1.0//EN\"\n  \"a-1.dtd\">so",
+      "<a href=\"a\"class=\"b\",\n\{\{ extra }} id='c'>so",
+    )
+  )
+}
+
+test "prose after a < that begins no tag or comment is set, though a later line has a >" {
+  rest = each(
+    "b, say \"stop\"\n> Go",
+    "b say \"stop\"\n> Go",
+    "b then it's\n> Go",
+    "b -- or 5-7\n> Go",
+    "b when c=2, see 5-7\n> Go",
+    "b c=\"d\"\n\n> Go",
+    "b c=\"d\n \ne\"> Go",
+    "!\"No\"\n> Go",
+  )
+  expect proofed("If a<{rest}") == proofed("If a+{rest}").replace("+", "<")
 }
