@@ -159,7 +159,7 @@ It's also proved that each style has the characters that “The styles” gives 
 - **Rules 3, 5 and 8 don't say how a mark comes out in an unset passage.** They find each mark by the letters round it, so in a row of marks, which is which is only tested.
 - **Rules 3, 5, 6, 8 and 9 are about the text before any stop is moved.** Rule 11 says how little that changes it. Once a stop has been moved, what rules 1 and 4 say of an edit holds because each edit is checked, and stops with an error if it fails.
 
-Everything else is only tested. The tests have examples, generated stories whose right punctuation is known in each style, generated notices and speeches that mustn't be left unset, speeches and titles with their lines broken at random, newsletters with several slips, drawn copy whose apostrophes have to be read rightly or listed, copy among tags and addresses, each kind of range with each spacing, pauses at line ends, smart keyboards against plain ones, pairs against double quotes, drawn sentences whose stops have a known place in each style, random editing sessions, and the page itself in Chromium.
+Everything else is only tested. The tests have examples, generated stories whose right punctuation is known in each style, generated notices and speeches that mustn't be left unset, speeches and titles with their lines broken at random, newsletters with several slips, drawn copy whose apostrophes have to be read rightly or listed, copy among tags and addresses, drawn tags and comments that are wrapped anywhere, each kind of range with each spacing, pauses at line ends, smart keyboards against plain ones, pairs against double quotes, drawn sentences whose stops have a known place in each style, random editing sessions, and the page itself in Chromium.
 
 ## What's left unset
 
@@ -193,6 +193,7 @@ Rule 9 says how much of this is proved. That it's rare is only tested. Of 6,000 
 - A clipped word and a later possessive or length aren't a quotation, however they're curled, as in `the ‘80s were the girls’ years`, `get 'em at Chris'` or `Hawai‘i with the girls’ team`. If there are only one or two words, or the first may begin a title, as in `‘Tis the season for kids’ toys`, they may be taken for one, and that's listed as a guess. So is a straight title that's taken for two apostrophes, as `'12 Days'` is.
 - A quotation that has a whole sentence in it, and then ends at what may be a possessive or a measure, is listed as a guess, since its real closing mark may have been forgotten.
 - Web and e-mail addresses, HTML tags and entities, Markdown's `code`, fenced code and table rules, bullets, dates such as 2027-01-08 and the usual shapes of phone number are left alone.
+- A comment runs from `<!--` to its `-->`, and is left alone too. A tag may cross line ends, but not a blank line. To cross one it has to have a name and then only attributes, so `a<b, say "stop"⏎> Go` is prose.
 - An address with no path or query ends with the letters after its last dot, if two hyphens, a dash or an apostrophe comes next, as in `jo@a.org--she's`. Only a dot with a letter after it counts, and not one after a #. A name such as `.xn--p1ai` is kept whole.
 - A line is set the same inside HTML tags as without them, and a bullet or an emoji beside a quote isn't taken for a word.
 - A mark and its spaces are deleted as one.
@@ -237,7 +238,7 @@ Some close calls are listed as guesses even when they're read rightly, such as `
 
 It's in site/src. Only the last group has vars or views.
 
-- **Reading** says what each mark means, and knows no style: `reading`, with `pairs`, `leans`, `quotes`, `nesting`, `wrapping`, `doubts`, `dashes`, `line_ends`, `numbers`, `listings`, `ranges`, `amounts`, `spaces`, `verbatim` and `context`.
+- **Reading** says what each mark means, and knows no style: `reading`, with `pairs`, `leans`, `quotes`, `nesting`, `wrapping`, `doubts`, `dashes`, `line_ends`, `numbers`, `listings`, `ranges`, `amounts`, `spaces`, `verbatim`, `tags` and `context`.
 - **Setting** writes those marks, and checks them: `cleanup`, `checking`, `passages`, `setting`, `styles`, `signs`, `marks` and `cells`.
 - **Moving** puts the stops of the finished text in their places: `moving` and `moves`, with `stops`, `rows`, `run_ins` and `periods`.
 - **Editing** keeps the copy as it was typed, and traces edits back to it: `draft`, `typing`, `tracing`, `placing` and `snapshot`, with what they have to keep in `keeping`. `queries`, `galley` and `explaining` work out what to show.

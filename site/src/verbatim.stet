@@ -1,9 +1,10 @@
-// Addresses, HTML tags and entities, and `code` stop working if their punctuation changes.
+// Addresses, HTML tags, comments and entities, and `code` stop working if their punctuation changes.
 import ./cells { Cell }
 import ./context {
   Side, char_at, end_tag, is_alphanumeric, is_blank, is_letter, is_stop, run_end, run_start,
   side_before, start_tag, text_between, word_from, word_until,
 }
+import ./tags { last_comment_close, markup_end }
 
 // A copy in which each such stretch looks like one plain word, or a tag like a bracket, so that no
 // reader finds a mark in it.
@@ -13,10 +14,11 @@ pub fn disguised(cells: [Cell]) -> List<Cell> {
     cell == cells[at] or (cell == Cell { char: cell.char } and is_mask(cell.char))
   }
 
+  last_close = last_comment_close(cells)
   var disguise = List<Cell>()
   while disguise.size < cells.size {
     at = disguise.size
-    if stretch_at(cells, at) is some((start, end)) {
+    if stretch_at(cells, at, last_close) is some((start, end)) {
       (left, right) = masks_for(cells, start, side_before(disguise, start))
       disguise.truncate(start)
       disguise.grow_by(end - start - 1, Cell { char: left })
@@ -48,11 +50,11 @@ fn masks_for(cells: [Cell], start: Int, before: Side) -> (Char, Char) {
 }
 
 // The stretch that the character here gives away, which always includes that character.
-fn stretch_at(cells: [Cell], at: Int) -> (Int, Int)? {
+fn stretch_at(cells: [Cell], at: Int, last_close: Int?) -> (Int, Int)? {
   next = char_at(cells, at + 1)
   match cells[at].char {
     '`' if char_at(cells, at - 1) != '`' => code(cells, at)
-    '<' if is_letter(next) or next is '!' | '/' => tag(cells, at)
+    '<' if is_letter(next) or next is '!' | '/' => (at, try markup_end(cells, at, last_close))
     ';' if ends_entity(cells, at) => (at, at + 1)
     '|' => table_rule(cells, at)
     ':' if next == '/' and char_at(cells, at + 2) == '/' => address(cells, at)
@@ -75,11 +77,6 @@ fn code(cells: [Cell], start: Int) -> (Int, Int)? {
     if end == fence { return none }
     if end - fence == width { return (start, end) }
   }
-}
-
-fn tag(cells: [Cell], start: Int) -> (Int, Int)? {
-  end = run_end(cells, start + 1, char => char is not '<' | '>' | '\n')
-  if char_at(cells, end) == '>' { (start, end + 1) } else { none }
 }
 
 // Such as the semicolon of "&amp;" or of "&#8212;", but not that of "R&D;".
