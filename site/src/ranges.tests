@@ -131,3 +131,14 @@ test "what was already a range or a subtraction isn't changed, or listed" {
   expect proofed("10% - 15% = -5%") == "10% − 15% = −5%"
   expect proofed("17h - 9h = 8h, and 17h -9h = 8h") == "17h − 9h = 8h, and 17h −9h = 8h"
 }
+
+test "a range with a space only before its hyphen gets no minus, and either reading is listed" {
+  expect proofed(
+    "Chair 1990 -1995. Ages 5 -12, 6 -8pm, $10 -$15. Open 7:30 –9 p.m.",
+    style: each(Style.all),
+  )
+    == "Chair 1990–[guess]1995. Ages 5–[guess]12, 6–[guess]8pm, $10–[guess]$15. "
+      + "Open 7:30–[guess]9~p.m."
+  expect proofed("Dues $100 -$15. In 1990 -12 was the low. It fell to -5. Open 9am -5pm.")
+    == "Dues $100 −[guess]$15. In 1990 −[guess]12 was the low. It fell to −5. Open 9am–5pm."
+}
