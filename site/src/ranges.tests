@@ -142,3 +142,49 @@ test "a range with a space only before its hyphen gets no minus, and either read
   expect proofed("Dues $100 -$15. In 1990 -12 was the low. It fell to -5. Open 9am -5pm.")
     == "Dues $100 −[guess]$15. In 1990 −[guess]12 was the low. It fell to −5. Open 9am–5pm."
 }
+
+const ends: List<Text> = [
+  "5", "12", "40", "2.5", "1½", "1990", "1995", "7:30", "17:00", "6pm", "8 p.m.", "9 am", "9h30",
+  "3rd", "10%", "15 %", "5 kg", "10 kg", "20 €", "4°C", "$10", "£2 million", "12/28/2026", "6\"",
+]
+
+test "between any two numbers, it's a range just if a spaced hyphen is, and no minus is unlisted" {
+  set_time_limit(120s)
+  (lead, first, second) = (each("So", "Ages", "March"), each(ends), each(ends))
+  spaced = proofed("{lead} {first} - {second} now").replace("[guess]", "")
+  for link in [" -", " –", "  -"] {
+    shown = proofed("{lead} {first}{link}{second} now")
+    is_range_anyhow = link != " –" and not proofed("{lead} {first}- {second} now").contains("- ")
+    if not is_range_anyhow {
+      expect shown.contains("–[guess]") or shown.contains(" −[guess]")
+    }
+
+    if spaced.contains("–") {
+      expect shown.replace("[guess]", "") == spaced
+    } else {
+      expect shown.contains(" −")
+    }
+  }
+}
+
+// In rising order.
+const sums: List<Text> = [
+  ".50", "9", "10", "10.25", "999", "1,000", "1990", "2000", "5k", "20 thousand", "1m",
+  "1.5 million", "2,000,000", "1bn", "2 billion",
+]
+
+test "between sums it's a minus if the second is smaller" {
+  sign = each("$", "€")
+  for low, first in sums {
+    for high, second in sums {
+      dash = if high < low { " −" } else { "–" }
+      expect proofed("{sign}{first} -{sign}{second}.")
+        == "{sign}{first}{dash}[guess]{sign}{second}."
+    }
+  }
+}
+
+test "a minus that follows no number, or that came as one, isn't listed" {
+  text = each("Mon -5 Tue -3", "In 1990, -12", "Zone B2 -5", "It was 5. -3 came next", "1990 −1995")
+  expect proofed(text) == text.replace("-", "−")
+}
