@@ -74,6 +74,8 @@ The present of `present-day` isn't a whole word. An **amount** may be below zero
 
 A date and then a time, such as `March 3 - 7 p.m.`, is a pause. A spaced hyphen that's read as a pause between two figures is listed as a guess.
 
+Between two numbers, a hyphen or en dash with **a space only before it** is a range if it would be with a space on each side, as in `1990 -1995`, unless it's between sums and the second is smaller, as in `$100 -$15`. Otherwise it's a minus. Either is listed as a guess, but a hyphen in one of the shapes that are ranges however they're spaced is read and listed as that shape is. A number may have a unit here, and a sum may end in k, m, bn, thousand, million or billion.
+
 ## Commas and periods
 
 “Move commas and periods” is off at first, and is remembered and undone as the style is. A **stop** is a comma or period that touches a row of closing quotes, and has no letter or digit directly after it. A guillemet's space isn't a gap.

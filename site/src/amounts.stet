@@ -1,8 +1,8 @@
-// Reads an amount, which is a number and then % or a unit, so that two can be compared.
+// Reads an amount, which is a number and then % or a unit, or a sum, so that two can be compared.
 import ./cells { Cell }
 import ./context {
   char_at, is_alphanumeric, is_currency, is_figure, is_letter, is_space, run_end, run_start,
-  text_between,
+  text_between, word_from,
 }
 import ./numbers { is_minus, joins_fraction }
 import ./spaces { unit_end }
@@ -22,10 +22,56 @@ pub fn are_rising_amounts(cells: [Cell], left: Int, right: Int) -> Bool {
     and first.value < second.value
 }
 
+// Such as "5", "3rd", "9h30", "10 %", "8 p.m.", "2 million" or 6", but not "B2" or "5."
+pub fn ends_number(cells: [Cell], end: Int) -> Bool {
+  is_measure = char_at(cells, end - 1) is '"' | '\'' | '”' | '’' | '′' | '\u{2033}'
+  unit = if is_measure { end - 1 } else { unit_start(cells, end) }
+  figures_end = run_start(cells, unit, is_space)
+  if not is_figure(char_at(cells, figures_end - 1)) { return false }
+  word = run_start(cells, figures_end, char => is_alphanumeric(char) or is_figure(char))
+  name = text_between(cells, unit, end)
+  is_unit = name.lower_ascii() is "" | "%" | "a.m." | "p.m."
+    or unit_end(cells, unit) == end
+    or scale_of(name) > 1.0
+  is_closed_up = figures_end == unit and not name.ends_with(".")
+  is_figure(cells[word].char) and (is_unit or is_closed_up)
+}
+
+// Such as "$100 -$15" or "£2 million -£500k".
+pub fn are_falling_sums(cells: [Cell], left: Int, right: Int) -> Bool {
+  first = sum_at(cells, amount_start(cells, left) - 1) else return false
+  sum_at(cells, right) is some(second) and second < first
+}
+
+// What the sum whose sign is here comes to.
+fn sum_at(cells: [Cell], sign: Int) -> F64? {
+  end = figures_end_from(cells, sign + 1)
+  if not is_currency(char_at(cells, sign)) or end == sign + 1 { return none }
+  scale = scale_of(word_from(cells, run_end(cells, end, is_space)))
+  try value_of(text_between(cells, sign + 1, end)) * scale
+}
+
+fn scale_of(word: Str) -> F64 {
+  match word.lower_ascii() {
+    "k" | "thousand" => 1e3
+    "m" | "million" => 1e6
+    "b" | "bn" | "billion" => 1e9
+    else => 1.0
+  }
+}
+
+fn unit_start(cells: [Cell], end: Int) -> Int {
+  run_start(cells, end, char => is_letter(char) or is_currency(char) or char is '%' | '°' | '.')
+}
+
+fn figures_end_from(cells: [Cell], start: Int) -> Int {
+  var end = start
+  while is_in_figures(cells, end) { end += 1 }
+  end
+}
+
 fn amount_start(cells: [Cell], end: Int) -> Int {
-  unit =
-    run_start(cells, end, char => is_letter(char) or is_currency(char) or char is '%' | '°' | '.')
-  var start = run_start(cells, unit, is_space)
+  var start = run_start(cells, unit_start(cells, end), is_space)
   while is_in_figures(cells, start - 1) { start -= 1 }
   if is_minus(cells, start - 1) { start - 1 } else { start }
 }
@@ -33,8 +79,7 @@ fn amount_start(cells: [Cell], end: Int) -> Int {
 fn amount_at(cells: [Cell], at: Int) -> Amount? {
   is_negative = is_minus(cells, at)
   start = if is_negative { at + 1 } else { at }
-  var figures_end = start
-  while is_in_figures(cells, figures_end) { figures_end += 1 }
+  figures_end = figures_end_from(cells, start)
   if figures_end == start or is_alphanumeric(char_at(cells, start - 1)) { return none }
   unit = run_end(cells, figures_end, is_space)
   end = if char_at(cells, unit) == '%' { unit + 1 } else { try unit_end(cells, unit) }

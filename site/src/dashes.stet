@@ -1,5 +1,5 @@
 // Decides whether each run of hyphens or dashes is a hyphen, a range, a minus or a dash.
-import ./amounts { are_rising_amounts }
+import ./amounts { are_falling_sums, are_rising_amounts, ends_number }
 import ./cells { Cell }
 import ./context { char_at, free_end, free_start, is_dash, is_space, side_after, side_before }
 import ./line_ends { breaks_sentence, ends_word }
@@ -12,7 +12,7 @@ import ./numbers {
 import ./ranges { are_sure_ends }
 
 // The dashes are from `start` up to `end`, and with the spaces round them, from `left` to `right`.
-type Run { left: Int, start: Int, end: Int, right: Int }
+type Run { left: Int, start: Int, end: Int, right: Int, stands_for_hyphen: Bool }
 
 // `cells` are the disguised prose of `copy_cells`.
 pub fn read_dashes(cells: [Cell], copy_cells: [Cell]) -> List<Mark> {
@@ -31,6 +31,7 @@ pub fn read_dashes(cells: [Cell], copy_cells: [Cell]) -> List<Mark> {
       start,
       end,
       right: free_end(cells, end, is_space),
+      stands_for_hyphen: stands_for_hyphen(cells, start),
     }
 
     if breaks_sentence(cells, copy_cells, run.right) and read_last(cells, run) is some(mark) {
@@ -63,11 +64,38 @@ fn read_last(cells: [Cell], run: Run) -> Mark? {
 fn read_run(cells: [Cell], run: Run) -> Mark? {
   if is_drawing(cells, run) { return none }
   if run.end - run.start > 1 or cells[run.start].char == '—' { return read_long(cells, run) }
-  if stands_for_hyphen(cells, run) and are_times(cells, run.left, run.right) {
+  is_spaced = run.right > run.end and side_before(cells, run.start) == :gap
+  mark = try read_short(cells, run, is_spaced)
+  follows_number = run.left < run.start and ends_number(cells, run.left)
+  if mark.role == :minus and not is_spaced and follows_number {
+    range_or_minus(cells, run)
+  } else {
+    mark
+  }
+}
+
+// For the hyphen of "5 -12", which may be a range that has lost one of its spaces.
+fn range_or_minus(cells: [Cell], run: Run) -> Mark {
+  // Such ends would have made a range, so this is a subtraction, as in "17h -9h = 8h".
+  if read_by_ends(cells, run) is not none { return run.bare(:minus) }
+
+  spaced = Run {
+    ..run,
+    stands_for_hyphen: run.stands_for_hyphen or cells[run.start - 1].char == ' ',
+  }
+
+  means_to = read_short(cells, spaced, true)?.role == :range
+    and not are_falling_sums(cells, run.left, run.right)
+  mark = if means_to { run.with_spaces(:range) } else { run.bare(:minus) }
+  Mark { ..mark, is_guess: true }
+}
+
+// For one hyphen or en dash.
+fn read_short(cells: [Cell], run: Run, is_spaced: Bool) -> Mark? {
+  if run.stands_for_hyphen and are_times(cells, run.left, run.right) {
     return run.with_spaces(:range)
   }
 
-  is_spaced = run.right > run.end and side_before(cells, run.start) == :gap
   mark = if is_spaced {
     try read_spaced(cells, run)
   } else {
@@ -81,7 +109,7 @@ fn read_run(cells: [Cell], run: Run) -> Mark? {
 
 // Some ends make a range however the hyphen between them is spaced.
 fn read_by_ends(cells: [Cell], run: Run) -> Mark? {
-  if not stands_for_hyphen(cells, run) { return none }
+  if not run.stands_for_hyphen { return none }
   range = run.with_spaces(:range)
   if are_sure_ends(cells, run.left, run.right) { return range }
   if not are_rising_amounts(cells, run.left, run.right) { return none }
@@ -112,7 +140,7 @@ fn read_long(cells: [Cell], run: Run) -> Mark? {
 fn read_spaced(cells: [Cell], run: Run) -> Mark? {
   // With nothing before it, it's the bullet of a list.
   if side_before(cells, run.left) == :gap { return none }
-  if not stands_for_hyphen(cells, run) { return between_clauses(cells, run) }
+  if not run.stands_for_hyphen { return between_clauses(cells, run) }
   if is_subtraction(cells, run.left, run.right) { return run.bare(:minus) }
 
   range = run.with_spaces(:range)
@@ -132,8 +160,8 @@ fn read_spaced(cells: [Cell], run: Run) -> Mark? {
 
 // Word processors make a spaced one an en dash. The page's own British pause has an unbreakable
 // space.
-fn stands_for_hyphen(cells: [Cell], run: Run) -> Bool {
-  cells[run.start].char == '-' or context.text_between(cells, run.start - 1, run.end + 1) == " – "
+fn stands_for_hyphen(cells: [Cell], at: Int) -> Bool {
+  cells[at].char == '-' or context.text_between(cells, at - 1, at + 2) == " – "
 }
 
 fn between_clauses(cells: [Cell], run: Run) -> Mark {

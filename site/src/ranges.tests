@@ -169,7 +169,7 @@ test "between any two numbers, it's a range just if a spaced hyphen is, and no m
 
 // In rising order.
 const sums: List<Text> = [
-  ".50", "9", "10", "10.25", "999", "1,000", "1990", "2000", "5k", "20 thousand", "1m",
+  "0.50", "9", "10", "10.25", "999", "1,000", "1990", "2000", "5k", "20 thousand", "1m",
   "1.5 million", "2,000,000", "1bn", "2 billion",
 ]
 

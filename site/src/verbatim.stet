@@ -1,4 +1,5 @@
-// Addresses, HTML tags, comments and entities, and `code` stop working if their punctuation changes.
+// Addresses, HTML tags, comments and entities, and `code` stop working if their punctuation
+// changes.
 import ./cells { Cell }
 import ./context {
   Side, char_at, end_tag, is_alphanumeric, is_blank, is_letter, is_stop, run_end, run_start,
