@@ -362,3 +362,22 @@ test "the pairs of a saved draft, a paste and a file are each read as one mark" 
   tab.type(css("input[type=file]"), "a.txt")
   expect tab.value("Text") == "He is 5′10\u{2033} tall."
 }
+
+test "in French, Backspace takes a mark's gap with it" {
+  set_time_limit(120s)
+  tab = open_tab("/")
+  for (text, rest, keys, meant) in [
+    ("Vraiment ? Oui", 4, "backspace .", "Vraiment. Oui"),
+    ("Vraiment\u{202f}? Oui", 4, "backspace .", "Vraiment. Oui"),
+    ("Lieu : Paris", 6, "backspace ,", "Lieu, Paris"),
+    ("Il a 10 % ici", 4, "backspace", "Il a 10 ici"),
+  ] {
+    for step in ["French", "Clear"] { tab.click(step) }
+    tab.paste("Text", text)
+    for _ in 0..rest { tab.press("left") }
+    for key in keys.split(' ') { tab.press(key) }
+    expect tab.value("Text") == meant
+    tab.click("American")
+    expect tab.value("Text") == meant
+  }
+}
