@@ -5,8 +5,8 @@ import ./galley
 import ./placing
 import ./queries
 
-// Types at a caret as a field would report it, where < is Backspace, and = is a hyphen on a
-// keyboard that makes a dash of two. The result has | at the caret.
+// Types at a caret as a field would report it, where < is Backspace, > is Delete, and = is a hyphen
+// on a keyboard that makes a dash of two. The result has | at the caret.
 fn typed(
   text: Str,
   caret: Int,
@@ -27,11 +27,12 @@ fn keyed(take edited: Edited, keys: Str) -> Edited {
     passed = before.first_chars(edited.caret)
     head = match key {
       '<' => "{before.first_chars(edited.caret - 1)}"
+      '>' => "{passed}"
       '=' => if passed.strip_suffix("-") is some(rest) { "{rest}—" } else { "{passed}-" }
       else => "{passed}{key}"
     }
 
-    after = head + before[passed.size..]
+    after = head + before[before.first_chars(edited.caret + if key == '>' { 1 } else { 0 }).size..]
     selected = Span { start: edited.caret, end: edited.caret }
     change = change_between(before, selected, after, head.char_count())
     edited = going_on(edited.draft, selected, edited.source_caret, change, type_in)
@@ -94,6 +95,43 @@ test "Backspace takes a whole sign" {
   expect typed("", 0, `a "<`, style: :french) == "a |"
   expect typed("", 0, "a?<", style: :french) == "a|"
   expect typed("", 0, "a - <", style: :british) == "a|"
+}
+
+// Each is some copy, cut on each side of a mark and its spaces.
+const cut_marks: List<(Text, Text, Text)> = [
+  ("a", "?", " b"), ("a", " ?", " b"), ("a", "\u{202f}!", ""), ("a", "  ;", " b"),
+  ("a", "\u{a0}:", " b"), ("10", " %", " b"), ("10 %", " ?", ""), ("« a", " ?", " »"),
+  ("so ", "« ", "a »"), ("so ", "\"", "a\""), ("« a", " »", " b"), ("\"a", "\"", " b"),
+  ("a", " - ", "b"), ("a", "--", "b"), ("1990", " - ", "1995"), ("a", " --", "\nb"),
+]
+
+test "a mark goes with its spaces and nothing else, in any style, however it's taken out" {
+  ((head, middle, tail), style) = (each(cut_marks), each(Style.all))
+  var draft = Draft(cells_of(head + middle + tail), style)
+  mark = draft.marks().first_where(mark => mark.start == head.char_count()) else panic("no mark")
+  if each(false, true) and mark.role is not :thin_gap | :colon_gap {
+    draft = draft.set_by_hand(mark, style.sign_for(mark.role))
+  }
+
+  (start, end) = (draft.shown_at(mark.start), draft.shown_at(draft.source.size - tail.char_count()))
+  expect copy_of(keyed(Edited { draft, caret: end }, "<")) == head + tail
+  expect copy_of(keyed(Edited { draft, caret: start }, ">")) == head + tail
+
+  at = context.run_end(draft.shown(), start, is_space)
+  for text in ["", "x"] {
+    span = Span { start: at, end: at + 1 }
+    expect copy_of(going_on(draft, span, none, Change { span, text }, type_in))
+      == head + text + tail
+  }
+}
+
+fn copy_of(edited: Edited) -> Text { cells.text_of(edited.draft.source) }
+
+test "a ? that's dragged away takes its gap, and a gap that's set by hand stays" {
+  draft = Draft(cells_of("a ? b"), :french)
+  expect moved(draft, Span { start: 2, end: 3 }, 5).draft.text() == "a b\u{202f}?"
+  pinned = draft.set_by_hand(draft.marks()[0], :no_break_space)
+  expect copy_of(keyed(Edited { draft: pinned, caret: 3 }, "<")) == "a\u{a0} b"
 }
 
 test "words can be added and changed next to a mark that swallows spaces" {
