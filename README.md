@@ -198,7 +198,7 @@ Rule 9 says how much of this is proved. That it's rare is only tested. Of 6,000 
 - A comment runs from `<!--` to its `-->`, and is left alone too. A tag may cross line ends, but not a blank line. To cross one it has to have a name and then only attributes, so `a<b, say "stop"⏎> Go` is prose.
 - An address with no path or query ends with the letters after its last dot, if two hyphens, a dash or an apostrophe comes next, as in `jo@a.org--she's`. Only a dot with a letter after it counts, and not one after a #. A name such as `.xn--p1ai` is kept whole.
 - A line is set the same inside HTML tags as without them, and a bullet or an emoji beside a quote isn't taken for a word.
-- A mark and its spaces are deleted as one.
+- A mark and its spaces are deleted as one, in every style, and whether or not it's set by hand. That goes for a `?` and its gap, unless the gap is itself set by hand. Backspace between the two only steps over the gap.
 - The clipped words, months and weekdays that it knows are English.
 - Each key rereads the whole text. That suits a newsletter, at about 60 ms a key for 30,000 characters, but typing lags at 100,000. While a passage is unset, the cleanup does about four times the work. Moving commas and periods makes a key take about twice as long.
 

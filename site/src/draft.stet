@@ -155,7 +155,9 @@ fn Draft.source_of_unmoved(self, shown_start: Int, shown_end: Int) -> Span {
   claim @is_level(result.start, shown_start) and @is_level(result.end, shown_end)
 
   end = @source_at(@sign_end(shown_end))
-  if shown_start < shown_end { return Span { start: @source_at(shown_start), end } }
+  if shown_start < shown_end {
+    return Span { start: @source_at(@gap_start(shown_start)), end }
+  }
 
   // A caret in a sign goes to the side of it that it seems to be on.
   is_before = is_space(char_at(@unmoved(), shown_start - 1))
@@ -184,6 +186,20 @@ fn Draft.sign_end(self, shown_at: Int) -> Int {
   end
 }
 
+// The gap before a ? goes with it.
+fn Draft.gap_start(self, shown_at: Int) -> Int {
+  proved require 0 <= shown_at < @unmoved().size
+  claim 0 <= result <= shown_at
+  claim @unmoved()[..result].count(is_protected) == @unmoved()[..shown_at].count(is_protected)
+
+  (shown, origin) = (@unmoved(), @cleanup.setting.origins[shown_at])
+  gap = @cleanup.reading.marks.first_where(mark => mark.role.is_gap() and mark.end == origin)
+  limit = @unmoved_at(gap?.start else return shown_at)
+  var start = shown_at
+  while start > max(limit, 0) and not is_protected(shown[start - 1]) { start -= 1 }
+  start
+}
+
 // Where a space before punctuation is hidden, the position is the one next to the word.
 fn Draft.source_at(self, shown_at: Int) -> Int {
   proved require 0 <= shown_at <= @unmoved().size
@@ -191,9 +207,7 @@ fn Draft.source_at(self, shown_at: Int) -> Int {
 
   origin = @cleanup.setting.origins.get(shown_at) else @source.size
   hidden = @cleanup.reading.marks.first_where(mark => {
-    mark.role is :thin_gap | :colon_gap
-      and mark.end == origin
-      and @unmoved_at(mark.start) == shown_at
+    mark.role.is_gap() and mark.end == origin and @unmoved_at(mark.start) == shown_at
   })
 
   start = hidden?.start else return origin

@@ -59,5 +59,8 @@ pub fn Role.is_plain(self) -> Bool {
   }
 }
 
+// The space that French puts before punctuation.
+pub fn Role.is_gap(self) -> Bool { self is :thin_gap | :colon_gap }
+
 // It covers the cells from `start` up to `end`. That's none at all where a space is missing.
 pub data Mark { start: Int, end: Int, role: Role, is_guess: Bool = false }

@@ -32,11 +32,13 @@ fn edited_at(take draft: Draft, source_caret: Int) -> Edited {
 // `make` is given the draft with a letter there, for the change to replace.
 pub fn going_on(
   draft: Draft,
-  selected: Span,
+  selection: Span,
   source_caret: Int?,
-  change: Change,
+  reported: Change,
   make: fn(Draft, Span, Change) -> Edited,
 ) -> Edited {
+  change = Change { ..reported, span: with_whole_marks(draft, selection, reported) }
+  selected = if selection == reported.span { change.span } else { selection }
   if source_caret is some(at) and is_between_singles(draft, at, change.span) {
     parted = draft.spliced(Span { start: at, end: at }, cells_of("x"))
     letter = parted.shown_between(at, at + 1)
@@ -51,6 +53,28 @@ pub fn going_on(
     made.draft.moving_stops(true),
     made.source_caret else panic("an edit says where it ended"),
   )
+}
+
+// The span that a change really takes. A sign that's set by hand goes with its spaces, as the
+// page's own do, and the Delete key takes a ? along with the gap before it.
+fn with_whole_marks(draft: Draft, selected: Span, change: Change) -> Span {
+  var span = change.span
+  if span.start == span.end or joins_hyphens(draft, selected, change) { return span }
+  is_key = change.text.is_empty() and selected.start == selected.end
+  for mark in draft.marks() {
+    if not mark.role.is_gap() and mark.role is not :by_hand(_) { continue }
+    whole = draft.shown_span(mark)
+    (start, end) = (max(whole.start, span.start), min(whole.end, span.end))
+    if start >= end { continue }
+    if mark.role.is_gap() {
+      if is_key and span == whole and selected.end == span.start { span.end += 1 }
+    } else if mark.role != :by_hand(:three_dots)
+        and (is_key or context.run_end(draft.shown(), start, is_space) < end) {
+      span = Span { start: min(whole.start, span.start), end: max(whole.end, span.end) }
+    }
+  }
+
+  span
 }
 
 // Whether this place in the source is between two single marks, and is shown as this caret.
