@@ -254,3 +254,10 @@ test "a speech that begins or ends with an apostrophe keeps it in each style, fr
     }
   }
 }
+
+test "an apostrophe that's struck twice is two apostrophes and one guess" {
+  expect proofed("''We won,'' she said. It''s fine, don''t worry. Take a 6''x8'' card.")
+    == "“We won,” she said. It’’[guess]s fine, don’’[guess]t worry. Take a 6\u{2033}x8\u{2033} card."
+  expect proofed("''It''s fine,'' she said.") == "“It’’[guess]s fine,” she said."
+  expect proofed("''It''s fine,'' she said.", style: :british) == "‘It’’[guess]s fine,’ she said."
+}
