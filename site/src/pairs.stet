@@ -3,6 +3,7 @@
 //
 // Single quotes touch too, and finished text has them: a British "'Tis so" is ‘’Tis so’. A second
 // cleanup has to find no pair there. So the quotes are read both ways, and the two are weighed.
+import unicode
 import ./cells { Cell }
 import ./context { char_at, side_after, side_before, word_from }
 import ./leans { family_of, lean_at, looks_like_apostrophe, may_begin_clipped_word }
@@ -14,6 +15,7 @@ import ./quotes { typed_family }
 pub fn pairs_of(prose: [Cell]) -> List<Int> {
   claim every at in result { is_free_single(prose, at) and is_free_single(prose, at + 1) }
   claim every at in result { not is_in_four(prose, at) }
+  claim every at in result { not is_between_letters(prose, at) }
 
   touching = touching_in(prose)
   if touching.is_empty() { return [] }
@@ -79,10 +81,17 @@ spec fn is_in_four(cells: [Cell], at: Int) -> Bool {
     or (is_free_single(cells, at + 2) and is_free_single(cells, at + 3))
 }
 
+spec fn is_between_letters(cells: [Cell], at: Int) -> Bool {
+  0 < at < cells.size - 2
+    and unicode.is_letter(cells[at - 1].char)
+    and unicode.is_letter(cells[at + 2].char)
+}
+
 // Each two in a row, and the outer two of each three.
 fn touching_in(prose: [Cell]) -> List<Int> {
   claim every at in result { is_free_single(prose, at) and is_free_single(prose, at + 1) }
   claim every at in result { not is_in_four(prose, at) }
+  claim every at in result { not is_between_letters(prose, at) }
 
   var touching = List<Int>(), start = 0
   while start < prose.size {

@@ -8,6 +8,7 @@ import ./proofing { pasted, proofed }
 import ./queries { queries_of }
 import ./signs
 import ./styles { Style }
+import ./typing
 
 test "a pair opens and closes as a double quote does, and is counted once" {
   text = "''We won,'' she said. ''It's a fine day.''"
@@ -260,4 +261,20 @@ test "an apostrophe that's struck twice is two apostrophes and one guess" {
     == "“We won,” she said. It’’[guess]s fine, don’’[guess]t worry. Take a 6\u{2033}x8\u{2033} card."
   expect proofed("''It''s fine,'' she said.") == "“It’’[guess]s fine,” she said."
   expect proofed("''It''s fine,'' she said.", style: :british) == "‘It’’[guess]s fine,’ she said."
+}
+
+test "between two letters, however they're curled, two marks leave the rest as one apostrophe would" {
+  (marks, style) = (each(singles) + each(singles), each(Style.all))
+  word = each("It#s", "O#Neil", "l#été", "cafe\u{301}#s")
+  text = each("@", "@ and @", "''@,'' I say", "'@,' I say", "‘’So @’’", "\"@ won", "a 9'' @")
+    .replace("@", word)
+  expect proofed(text.replace("#", marks), style: style)
+    == proofed(text.replace("#", "'x"), style: style).replace("’x", "’’[guess]")
+}
+
+test "taking one of the two out, or setting it by hand, ends the guess" {
+  (draft, index) = (pasted("It''s", :american), each(0, 1))
+  kept = typing.put(draft, draft.shown_span(draft.marks()[index]), []).draft
+  expect kept.text() == "It’s" and queries_of(kept).is_empty()
+  expect queries_of(draft.set_by_hand(draft.marks()[index], :apostrophe)).is_empty()
 }
