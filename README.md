@@ -32,11 +32,13 @@ A **pair** is two single marks that touch, each straight or curled either way. I
 
 Of three in a row, the pair is the first two if a gap comes before them or a word after them, and otherwise the last two. Four or more are read one by one. Backticks, marks that are set by hand, and those in an address, a tag or code are never part of a pair.
 
+Two single marks with a letter directly on each side, as in `It''s`, are never a pair, however they're curled. They come out as two apostrophes, and the second is listed as a guess.
+
 Single quotes can touch too, and the page writes them so itself: in British, `"'Tis so"` is `‘’Tis so’`. That has to be set as it always was, and survive a second cleanup. So **two marks stay two**
 
 - if one opens or closes a quotation that has a lone single mark at its other end, and the second does too or is an apostrophe, as in `'At the Joneses''` and `'It was 'a fluke.''`. They're still a pair if that means inches or makes a sound quotation with another pair, or, unless both are curled, with a double quote.
 - if they and their partner each look like the page's own. That's an empty quotation, as in `‘’ or ‘’`, or a clipped word and then a possessive or another, as in `‘’Tis the Joneses’’`.
-- if both are curled, they don't mean inches or make a sound quotation, and the text has no other pair, as in `‘Jaws’’s` and the unclosed `‘’Ave a go`.
+- if both are curled, they don't mean inches or make a sound quotation, and the text has no other pair, as in `‘Catch-22’’s` and the unclosed `‘’Ave a go`.
 
 A quotation is **sound** if it's closed, holds no stray and nothing that's left open, and has neither end in the middle of a word. If one end is a real double quote, the rest of the pair's line has no such fault either. “Limits” says where these rules go wrong.
 
@@ -148,7 +150,7 @@ Some rules are **checked on every call**: the cleanup tests its own work, and le
 
     It's only tested that a stop gets to that place or has a reason to stay, that the ’ it crosses isn't an apostrophe, that none moves in an unset passage, and that one that's placed by hand stays on its side of the quotes.
 12. **A pair comes out just as a `"` would, and copy in which no two single marks touch is set as if there were no rule for pairs.** Both are only tested, and “Limits” has exceptions to the second, since the cleanup may itself write two marks that touch. Just this much is proved:
-    - Only two single marks that touch, in a row of three at most, are taken for a pair. Neither is set by hand, or in what was taken for an address, a tag or code.
+    - Only two single marks that touch, in a row of three at most, are taken for a pair, and never with a letter on each side. Neither is set by hand, or in what was taken for an address, a tag or code.
     - If no two single marks touch in the copy, no pair is found in it.
 
 It's also proved that each style has the characters that “The styles” gives it.
@@ -216,6 +218,7 @@ These are misread or left unset, but listed.
 - A real foot mark can be taken for a closing quote, as in `The ‘Osprey’ measures 12’`.
 - A quotation can be run on to a measure in the next line, as in `He said, "Wait⏎Bring two 9" pans` and `Tickets for 'Cats'⏎The stage is 12' across`.
 - British leaves `"Keb' Mo' 2" long ago` and `the "80s and 90s hits"` unset, and a quotation that begins `"80s` and runs on into another paragraph.
+- British leaves `l'"ami"` unset, since `l’‘ami’` would read as an apostrophe that's struck twice. American does the same to an inner quotation.
 - The first hyphen of `10%-12-5` leaves its passage unset.
 
 Finished text can look just like copy with pairs, and then only one of them can be read rightly. Typing `"` for the pair, or setting the single quotes by hand, mends these.

@@ -39,6 +39,18 @@ pub fn family_in(mark: Str) -> Family? {
   if families == [:single, :single] { :double } else { families.first() }
 }
 
+pub fn is_free_single(cells: [Cell], at: Int) -> Bool {
+  0 <= at < cells.size and family_of(cells[at].char) == :single and cells[at].hand is none
+}
+
+// Whether the two marks of "It''s" begin here.
+pub fn is_struck_twice(cells: [Cell], at: Int) -> Bool {
+  is_free_single(cells, at)
+    and is_free_single(cells, at + 1)
+    and is_letter(char_at(cells, at - 1))
+    and is_letter(char_at(cells, at + 2))
+}
+
 pub fn lean_at(cells: [Cell], at: Int) -> Lean {
   if is_before_placed_stop(cells, at) { return :closes }
   if cells[at].hand is some(sign) { return lean_by_hand(cells, at, sign) }
@@ -67,7 +79,8 @@ pub fn lean_by_context(cells: [Cell], at: Int) -> Lean {
   if family_of(char) != :single { return lean }
   if is_inside_word(cells, at) {
     // A ‘ there may be a letter, as it is in Hawai‘i.
-    return if char == '‘' { :may_open(none) } else { :settled(:apostrophe(:inside)) }
+    may_be_letter = char == '‘' and not is_struck_twice(cells, at) and not is_struck_twice(cells, at - 1)
+    return if may_be_letter { :may_open(none) } else { :settled(:apostrophe(:inside)) }
   }
 
   if side_before(cells, at) == :word and side_after(cells, at) == :word {

@@ -4,7 +4,7 @@ import ./context { char_at, is_letter, free_end, free_start, is_alphanumeric, is
 import ./doubts { are_no_pair, is_doubtful, may_not_close }
 import ./leans {
   Family, Lean, Unpaired, is_before_name, is_before_placed_stop, lean_by_context, is_between_words,
-  looks_like_apostrophe, looks_like_length, reads_as_clipped, surely_closes,
+  is_struck_twice, looks_like_apostrophe, looks_like_length, reads_as_clipped, surely_closes,
 }
 import ./marks { Mark, Role }
 import ./quotes {
@@ -192,7 +192,7 @@ fn Nesting.read_quote(edit self, cells: [Cell], quote: Quote, ahead: Ahead) {
     :may_close(otherwise, false) if is_outranked(cells, quote, ahead) =>
       @mark(cells, quote, otherwise, is_guess: true)
     :may_close(otherwise, false) => @close_unless_wrapped(cells, quote, ahead, otherwise, false)
-    :settled(role) => @mark(cells, quote, role)
+    :settled(role) => @mark(cells, quote, role, is_guess: is_struck_twice(cells, quote.at - 1))
   }
 }
 

@@ -6,7 +6,10 @@
 import unicode
 import ./cells { Cell }
 import ./context { char_at, side_after, side_before, word_from }
-import ./leans { family_of, lean_at, looks_like_apostrophe, may_begin_clipped_word }
+import ./leans {
+  family_of, is_free_single, is_struck_twice, lean_at, looks_like_apostrophe,
+  may_begin_clipped_word,
+}
 import ./marks { Role }
 import ./nesting { Nesting, Quotation, read_quotes }
 import ./quotes { typed_family }
@@ -31,7 +34,7 @@ pub fn pairs_of(prose: [Cell]) -> List<Int> {
 type Verdict = pair | two_marks | unsure
 
 fn verdict_on(at: Int, singly: Singly, doubly: Doubly) -> Verdict {
-  // The page itself may write any two curled marks, as in ‘Jaws’’s, but never a straight one.
+  // The page itself may write any two curled marks, as in ‘Catch-22’’s, but never a straight one.
   is_curled = singly.prose[at].char != '\'' and singly.prose[at + 1].char != '\''
   has_two_marks = singly.has_two_marks(at)
   match doubly.fit_of(at) {
@@ -70,10 +73,6 @@ pub fn joined(cells: [Cell], pairs: [Int]) -> Joined {
   text
 }
 
-pub fn is_free_single(cells: [Cell], at: Int) -> Bool {
-  0 <= at < cells.size and family_of(cells[at].char) == :single and cells[at].hand is none
-}
-
 // Whether the two single marks that start here are part of a row of four or more.
 spec fn is_in_four(cells: [Cell], at: Int) -> Bool {
   (is_free_single(cells, at - 2) and is_free_single(cells, at - 1))
@@ -87,7 +86,7 @@ spec fn is_between_letters(cells: [Cell], at: Int) -> Bool {
     and unicode.is_letter(cells[at + 2].char)
 }
 
-// Each two in a row, and the outer two of each three.
+// Each two in a row that aren't inside a word, and the outer two of each three.
 fn touching_in(prose: [Cell]) -> List<Int> {
   claim every at in result { is_free_single(prose, at) and is_free_single(prose, at + 1) }
   claim every at in result { not is_in_four(prose, at) }
@@ -97,7 +96,7 @@ fn touching_in(prose: [Cell]) -> List<Int> {
   while start < prose.size {
     var end = start
     while is_free_single(prose, end) { end += 1 }
-    if end - start is 2 | 3 {
+    if end - start is 2 | 3 and not is_struck_twice(prose, start) {
       opens = side_before(prose, start) == :gap or side_after(prose, end - 1) == :word
       touching.push(if opens { start } else { end - 2 })
     }

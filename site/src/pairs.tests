@@ -278,3 +278,8 @@ test "taking one of the two out, or setting it by hand, ends the guess" {
   expect kept.text() == "It’s" and queries_of(kept).is_empty()
   expect queries_of(draft.set_by_hand(draft.marks()[index], :apostrophe)).is_empty()
 }
+
+test "copy is left as it came, if an opening quote would read as the second of the two" {
+  expect proofed(`Voir l'"ami" ici`) == "Voir l’“ami” ici"
+  expect proofed(`Voir l'"ami" ici`, style: :british) == `Voir l'"[unset]ami" ici`
+}

@@ -6,10 +6,9 @@ import ./keeping {
   at_rest, is_replaced, lasting, lasting_joins, straightening_keeps_what_lasts,
   the_cleanup_keeps_what_lasts,
 }
-import ./leans { Family, family_in, family_of }
+import ./leans { Family, family_in, family_of, is_free_single }
 import ./marks { Mark }
 import ./moves { caret_after, place_before }
-import ./pairs { is_free_single }
 import ./signs { Sign }
 import ./tracing { Cut, Traced, cut_as_shown, traced }
 
