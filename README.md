@@ -133,7 +133,7 @@ Some rules are **checked on every call**: the cleanup tests its own work, and le
    It's only tested that the cleanup adds no space beside one, and so that “No space” is obeyed, and that setting one replaces no letter.
 5. **A mark that's taken to open or close a quotation comes out as that style's quotation mark,** unless it's set by hand. Checked on every call. That leaves out a quotation that's never closed, with any inside it, which rule 7 lists. It also leaves out a stray, whose listing is only tested.
 6. **A passage that's left unset is exactly as it came, and is listed.** The first is checked on every call, and the second is proved.
-7. **Every quotation that's left open is pointed to.** Proved: each one that the page finds is listed at its opening mark, however long the list is, and nothing else is called one. If nothing is set by hand, there's one for each opening mark that's left over. But a later apostrophe can be taken for the forgotten closing mark, and it's only tested that this is listed as a guess.
+7. **Every quotation that's left open is pointed to.** Proved: each one that the page finds is listed at its opening mark, however long the list is, and nothing else is called one. In every text, with pairs or without, there's a quotation for each opening mark, and a closing mark for each quotation that's called closed, leaving out just the ends that are set by hand. So if nothing is set by hand, one is listed for each opening mark that's left over. But a later apostrophe can be taken for the forgotten closing mark, and it's only tested that this is listed as a guess.
 8. **A prime, dash, ellipsis or space comes out as what it was read to be.** Checked on every call, with two exceptions. A dash that breaks off may have other spaces round it, as in `so– yes`, and a dash directly after an opening mark may become another kind.
 9. **Copy isn't left unset without cause.** Proved:
    - If simply writing each mark passes the checks of rules 2, 3, 5 and 8, that's the result, and nothing is unset.

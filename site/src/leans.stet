@@ -79,7 +79,8 @@ pub fn lean_by_context(cells: [Cell], at: Int) -> Lean {
   if family_of(char) != :single { return lean }
   if is_inside_word(cells, at) {
     // A ‘ there may be a letter, as it is in Hawai‘i.
-    may_be_letter = char == '‘' and not is_struck_twice(cells, at) and not is_struck_twice(cells, at - 1)
+    may_be_letter =
+      char == '‘' and not is_struck_twice(cells, at) and not is_struck_twice(cells, at - 1)
     return if may_be_letter { :may_open(none) } else { :settled(:apostrophe(:inside)) }
   }
 

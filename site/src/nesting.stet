@@ -46,6 +46,18 @@ pub proof fn the_rest_are_open(marks: [Mark], quotations: [Quotation], cells: [C
   }
 }
 
+pub proof fn only_hands_count(
+  marks: [Mark],
+  quotations: [Quotation],
+  these: [Cell],
+  those: [Cell],
+) {
+  require these.size == those.size and every at, cell in these { cell.hand == those[at].hand }
+  claim are_accounted_for(marks, quotations, these) == are_accounted_for(marks, quotations, those)
+
+  prove every at: Int { is_free(these, at) == is_free(those, at) }
+}
+
 // The marks are accounted for, while some quotations are still open.
 spec fn Nesting.adds_up(self, cells: [Cell]) -> Bool {
   @marks.count(mark => mark.role is :opening(_))
@@ -55,7 +67,7 @@ spec fn Nesting.adds_up(self, cells: [Cell]) -> Bool {
       == @quotations.count(one => one.is_closed and is_free(cells, one.end - 1))
 }
 
-spec fn is_free(cells: [Cell], at: Int) -> Bool {
+pub spec fn is_free(cells: [Cell], at: Int) -> Bool {
   not (0 <= at < cells.size) or cells[at].hand is none
 }
 

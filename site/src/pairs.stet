@@ -11,7 +11,7 @@ import ./leans {
   may_begin_clipped_word,
 }
 import ./marks { Role }
-import ./nesting { Nesting, Quotation, read_quotes }
+import ./nesting { Nesting, Quotation, is_free, read_quotes }
 import ./quotes { typed_family }
 
 // `prose` is disguised, so there are none in an address, a tag or code.
@@ -54,7 +54,23 @@ fn verdict_on(at: Int, singly: Singly, doubly: Doubly) -> Verdict {
 // the end.
 pub data Joined { cells: List<Cell> = [], origins: List<Int> = [] }
 
+// Whether each cell is set by hand just if the first and the last that it came from are.
+pub spec fn Joined.keeps_hands_of(self, cells: [Cell]) -> Bool {
+  @origins.size == @cells.size + 1
+    and @origins[0] == 0
+    and @origins[@cells.size] == cells.size
+    and every at, cell in @cells {
+      is_free(cells, @origins[at]) == (cell.hand is none)
+        and is_free(cells, @origins[at + 1] - 1) == (cell.hand is none)
+    }
+}
+
+spec fn are_free(cells: [Cell], pairs: [Int]) -> Bool {
+  every at in pairs { is_free_single(cells, at) and is_free_single(cells, at + 1) }
+}
+
 pub fn joined(cells: [Cell], pairs: [Int]) -> Joined {
+  claim if are_free(cells, pairs) { result.keeps_hands_of(cells) }
   claim if cells.all(cell => cell.hand is none) { result.cells.all(cell => cell.hand is none) }
 
   var text = Joined {}, at = 0, passed = 0

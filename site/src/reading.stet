@@ -3,8 +3,8 @@ import ./cells { Cell }
 import ./context { char_at, free_end }
 import ./dashes { read_dashes }
 import ./marks { Mark, Role }
-import ./nesting { Quotation, are_accounted_for, read_quotes, the_rest_are_open }
-import ./pairs { joined, pairs_of }
+import ./nesting { Quotation, are_accounted_for, only_hands_count, read_quotes, the_rest_are_open }
+import ./pairs { Joined, joined, pairs_of }
 import ./spaces { read_spaces }
 import ./verbatim { disguised }
 
@@ -13,6 +13,7 @@ pub data Reading { marks: List<Mark>, quotations: List<Quotation> }
 
 // A pair of single marks is read by reading the text that has a " in its place.
 pub fn reading_of(cells: [Cell]) -> Reading {
+  claim are_accounted_for(result.marks, result.quotations, cells)
   claim is_balanced(result, cells)
   claim if has_no_singles_touching(cells) { result == read_one_by_one(cells, disguised(cells)) }
 
@@ -20,7 +21,7 @@ pub fn reading_of(cells: [Cell]) -> Reading {
   pairs = pairs_of(prose)
   if pairs.is_empty() { return read_one_by_one(cells, prose) }
   text = joined(cells, pairs)
-  reading_of(text.cells).traced_to(text.origins)
+  reading_of(text.cells).traced_to(text, cells)
 }
 
 spec fn has_no_singles_touching(cells: [Cell]) -> Bool {
@@ -37,26 +38,36 @@ spec fn is_balanced(reading: Reading, cells: [Cell]) -> Bool {
         - reading.marks.count(mark => mark.role is :closing(_))
 }
 
-fn Reading.traced_to(self, origins: [Int]) -> Reading {
-  Reading {
+fn Reading.traced_to(self, text: Joined, cells: [Cell]) -> Reading {
+  proved require text.keeps_hands_of(cells) and are_accounted_for(@marks, @quotations, text.cells)
+  claim are_accounted_for(result.marks, result.quotations, cells)
+  claim is_balanced(result, cells)
+
+  origins = text.origins
+  traced = Reading {
     marks: @marks.map(mark => Mark { ..mark, start: origins[mark.start], end: origins[mark.end] }),
     quotations: @quotations.map(one => {
       Quotation { ..one, start: origins[one.start], end: origins[one.end] }
     }),
   }
+
+  proof the_rest_are_open(traced.marks, traced.quotations, cells)
+  traced
 }
 
 fn read_one_by_one(cells: [Cell], take prose: List<Cell>) -> Reading {
-  proved require prose == disguised(cells)
-  claim are_accounted_for(result.marks, result.quotations, disguised(cells))
+  proved require prose.size == cells.size
+    and every at, cell in prose { cell.hand == cells[at].hand }
+  claim are_accounted_for(result.marks, result.quotations, cells)
   claim is_balanced(result, cells)
 
   nesting = read_quotes(prose)
+  proof only_hands_count(nesting.marks, nesting.quotations, prose, cells)
   close_up(edit prose, nesting.marks)
   others = read_dashes(prose, cells) + read_spaces(prose) + read_plain(prose) + read_by_hand(cells)
   prove every mark in others { mark.role is not :opening(_) | :closing(_) }
   reading = Reading { marks: in_order(nesting.marks + others), quotations: nesting.quotations }
-  proof the_rest_are_open(reading.marks, reading.quotations, disguised(cells))
+  proof the_rest_are_open(reading.marks, reading.quotations, cells)
   reading
 }
 

@@ -8,11 +8,12 @@ import ./context {
 import ./tags { last_comment_close, markup_end }
 
 // A copy in which each such stretch looks like one plain word, or a tag like a bracket, so that no
-// reader finds a mark in it.
+// reader finds a mark in it. Each cell still says whether it was set by hand.
 pub fn disguised(cells: [Cell]) -> List<Cell> {
   claim result.size == cells.size
   claim every at, cell in result {
-    cell == cells[at] or (cell == Cell { char: cell.char } and is_mask(cell.char))
+    cell == cells[at]
+      or (cell == Cell { char: cell.char, hand: cells[at].hand } and is_mask(cell.char))
   }
 
   last_close = last_comment_close(cells)
@@ -22,8 +23,12 @@ pub fn disguised(cells: [Cell]) -> List<Cell> {
     if stretch_at(cells, at, last_close) is some((start, end)) {
       (left, right) = masks_for(cells, start, side_before(disguise, start))
       disguise.truncate(start)
-      disguise.grow_by(end - start - 1, Cell { char: left })
-      disguise.push(Cell { char: right })
+      for masked in start..end {
+        disguise.push(Cell {
+          char: if masked < end - 1 { left } else { right },
+          hand: cells[masked].hand,
+        })
+      }
     } else {
       disguise.push(cells[at])
     }
