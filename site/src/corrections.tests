@@ -1,0 +1,180 @@
+// Drawn corrections whose right result is known, made in copy that came in any style.
+import random
+import ./cells { cells_of }
+import ./draft { Draft, Span }
+import ./queries { queries_of }
+import ./styles { Style }
+import ./typing { Change, Edited, going_on, type_in, without_pending }
+
+// Here < and > are outer quotes, ( and ) are inner ones, # is an inch mark, and every ' is an
+// apostrophe. Each [old|new] is one edit, and each @ stands for some words.
+const corrections: List<Text> = [
+  "<@ at the Joneses[|'], then @>", "<@ and the girls[|'] team and @>", "<@> at the Joneses[|']",
+  "<@ and [|(Cats) ]then @>", "<@ and [|(]Cats[|)] then @>", "<@ and [(|]Emma[)|] then @>",
+  "<@ and [(|(]Cats) then @>", "<@ and (Cats[)|)] then @>", "<@.[ |\n\n<]Then @>",
+  "<@.[\n\n<| ]Then @>", "<@[|>] and [|<]@>", "<@[ and |> and <]@>", "<@[> and <| and ]@>",
+  "<@[>|] and [<|]@>", "<@.[>|]\n\n<Then @>", "<@.[|>]\n\n<Then @>", "[<|<]@>", "<@[>|>]",
+  "<@[|>] and @[>|]", "<@[>|] and @[|>]", "[|<]@ and [<|]@>", "<[Go home|Cats]> and <@>",
+  "<[Emma|12 Days]>", "<@> and [|<Cats> and ]<@>", "[<|]@[>|]", "<@ and [|a 9# pan and ]@>",
+]
+
+const phrases: List<Text> = [
+  "we won", "Emma", "Cats", "Dogs", "it's on", "the boys' club", "get 'em now", "the '80s show",
+  "Apollo 13", "in 1985", "we read (Emma) aloud", "a 9# pan", "Go!",
+]
+
+const leads: List<Text> = ["", "She said ", "<Yes,> I say. ", "It's <the kids' day>.\n\nSee "]
+const endings: List<Text> = [".", " today.", ", she said.", " and the girls' team.", ".\n\n<Go.>"]
+
+// How a keyboard or a style makes each of < > ( ) ' #.
+const hands: [[Str]] = [
+  ["\"", "\"", "'", "'", "'", "\""], ["'", "'", "\"", "\"", "'", "\""],
+  ["“", "”", "‘", "’", "’", "\u{2033}"], ["‘", "’", "“", "”", "’", "\u{2033}"],
+  ["« ", " »", "“", "”", "’", "\u{2033}"], ["''", "''", "'", "'", "'", "''"],
+]
+
+const seen_keys: [[Str]] = [hands[0], hands[1], ["\"", "\"", "\"", "\"", "'", "\""]]
+
+// It goes on to the next way of writing marks after each quotation.
+fn spelled(meant: Str, ways: [[Str]]) -> Text {
+  var text = "", closed = 0
+  for char in meant.chars {
+    index = "<>()'#".char_list().find(char)
+    if index is some(at) { text.add(ways[closed % ways.size][at]) } else { text.push_char(char) }
+    if char == '>' { closed += 1 }
+  }
+
+  text
+}
+
+// `at` is a place in the text as it was before any edit.
+type Step { at: Int, removed: Int, added: Text }
+
+type Correction { before: Text, after: Text, steps: List<Step>, selects: Bool }
+
+fn drawn_correction(edit rng: random.Rng) -> Correction {
+  var plan = leads[rng.below(leads.size)]
+  for char in corrections[rng.below(corrections.size)].chars {
+    if char == '@' { plan.add(phrases[rng.below(phrases.size)]) } else { plan.push_char(char) }
+  }
+
+  plan.add(endings[rng.below(endings.size)])
+  var drawn = Correction { before: "", after: "", steps: [], selects: rng.below(2) == 0 }
+  for part in plan.split('[') {
+    (first, rest) = part.cut(']')
+    (removed, added) = first.cut('|')
+    if added is some(keys) {
+      drawn.steps.push(Step { at: drawn.before.size, removed: removed.size, added: keys })
+    }
+
+    drawn.before.add("{removed}{rest else ""}")
+    drawn.after.add("{added else removed}{rest else ""}")
+  }
+
+  if rng.below(2) == 0 { drawn.steps.reverse() }
+  drawn
+}
+
+// Where a place is shown, since French adds unbreakable spaces.
+fn shown_place(draft: Draft, at: Int) -> Int {
+  var place = 0, passed = 0
+  for index, cell in draft.shown() {
+    is_added = cell.char is '\u{a0}' | '\u{202f}'
+    if is_added and index > 0 and draft.shown()[index - 1].char == '«' and passed <= at {
+      place = index + 1
+    } else if not is_added and passed < at {
+      (place, passed) = (index + 1, passed + 1)
+    } else if not is_added {
+      break
+    }
+  }
+
+  place
+}
+
+fn pressed(edited: Edited, selected: Span, span: Span, text: Str) -> Edited {
+  going_on(edited.draft, selected, edited.source_caret, Change { span, text }, type_in)
+}
+
+// The caret is moved before each edit. What goes is selected, and then deleted or typed over.
+fn corrected(take draft: Draft, correction: Correction, keys: [Str]) -> Draft {
+  for index, step in correction.steps {
+    earlier = correction.steps[..index].filter(other => other.at < step.at)
+    at = step.at + earlier.sum(other => other.added.size - other.removed)
+    var span = Span { start: shown_place(draft, at), end: shown_place(draft, at + step.removed) }
+    var edited = Edited { draft, caret: span.end }
+    presses = spelled(step.added, [keys]).char_list().map(key => "{key}")
+    deletes = step.removed > 0 and (presses.is_empty() or not correction.selects)
+    for key in if deletes { [""] + presses } else { presses } {
+      edited = pressed(edited, span, span, key)
+      span = Span { start: edited.caret, end: edited.caret }
+    }
+
+    draft = edited.draft.with_source(without_pending(edited.draft.source))
+  }
+
+  draft
+}
+
+fn is_right(draft: Draft, meant: Str) -> Bool {
+  draft.in_style(:american).text() == spelled(meant, [hands[2]])
+}
+
+fn guess_count(draft: Draft) -> Int { queries_of(draft).count(query => query.concern == :guess) }
+
+// Only in British does one key make both an apostrophe and an outer quote.
+fn is_owned_up_to(draft: Draft) -> Bool { draft.style == :british and guess_count(draft) > 0 }
+
+test "an edit that's right in text that's pasted afresh is right in converted text, or is listed" {
+  set_time_limit(120s)
+  var rng = random.new(1), wrong = List<Text>(), compared_count = 0, guessed_count = 0
+  for _ in 0..3000 {
+    (correction, style) = (drawn_correction(edit rng), Style.all[rng.below(3)])
+    text = spelled(
+      correction.before,
+      List.filled_by(1 + rng.below(2), _ => hands[rng.below(hands.size)]),
+    )
+    (converted, keys) = (Draft(cells_of(text), style), seen_keys[Int(style)])
+    afresh = corrected(Draft(cells_of(converted.text()), style), correction, keys)
+    if not is_right(converted, correction.before) or not is_right(afresh, correction.after) {
+      continue
+    }
+
+    compared_count += 1
+    made = corrected(converted, correction, keys)
+    if is_right(made, correction.after) { continue }
+    if is_owned_up_to(made) {
+      guessed_count += 1
+    } else {
+      wrong.push("{style.name}: {text} to {correction.after}")
+    }
+  }
+
+  expect (wrong.size, wrong.first()) == (0, none)
+  expect compared_count >= 1500 and guessed_count * 100 <= compared_count
+}
+
+test "the keys that the copy was typed with still work, wherever pasting the result would" {
+  set_time_limit(120s)
+  var rng = random.new(1), wrong = List<Text>(), compared_count = 0, guessed_count = 0
+  for _ in 0..3000 {
+    (correction, style) = (drawn_correction(edit rng), Style.all[rng.below(3)])
+    keys = hands[rng.below(2)]
+    text = spelled(correction.before, [keys])
+    (draft, whole) =
+      (Draft(cells_of(text), style), Draft(cells_of(spelled(correction.after, [keys])), style))
+    if not is_right(draft, correction.before) or not is_right(whole, correction.after) { continue }
+
+    compared_count += 1
+    made = corrected(draft, correction, keys)
+    if is_right(made, correction.after) { continue }
+    if is_owned_up_to(made) {
+      guessed_count += 1
+    } else {
+      wrong.push("{style.name}: {text} to {correction.after}")
+    }
+  }
+
+  expect (wrong.size, wrong.first()) == (0, none)
+  expect compared_count >= 1500 and guessed_count * 100 <= compared_count
+}
