@@ -11,6 +11,8 @@ pub data Cell {
   replaced: Text? = none,
   // A quote that was typed to match an opening mark as that was shown, and not as it was typed.
   is_answer: Bool = false,
+  // A quote is read as this, if an edit went by how it was shown. A pair's second half has :no_space.
+  taken_as: Sign? = none,
 }
 
 // A cell as it is in finished text, which doesn't remember how it was typed.
@@ -26,7 +28,7 @@ pub fn straightened(cell: Cell) -> Cell {
 }
 
 pub spec fn are_finished(cells: [Cell]) -> Bool {
-  every cell in cells { cell.replaced is none and not cell.is_answer }
+  every cell in cells { cell == finished(cell) }
 }
 
 // The cleanup must leave a protected cell just as it is.

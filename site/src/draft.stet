@@ -262,8 +262,10 @@ pub fn Draft.as_shown(self, mark: Mark) -> Text {
   text_of(@shown()[span.start..span.end])
 }
 
-// What a mark was when it was typed or pasted.
+// What a mark was when it was typed or pasted, or else what an edit has since taken it as.
 pub fn Draft.as_typed(self, mark: Mark) -> Text {
+  taken = @source[mark.start..mark.end].filter_map(cell => cell.taken_as)
+  if taken.first() is some(sign) { return sign.text }
   if mark.role is :by_hand(_) and @source[mark.start].replaced is some(typed) { return typed }
   text_of(@source[mark.start..mark.end])
 }

@@ -6,13 +6,24 @@ import ./marks { Mark, Role }
 import ./nesting { Quotation, are_accounted_for, only_hands_count, read_quotes, the_rest_are_open }
 import ./pairs { Joined, joined, pairs_of }
 import ./spaces { read_spaces }
+import ./taken { as_taken }
 import ./verbatim { disguised }
 
 // Both lists are in the text's order, and no two marks overlap.
 pub data Reading { marks: List<Mark>, quotations: List<Quotation> }
 
-// A pair of single marks is read by reading the text that has a " in its place.
 pub fn reading_of(cells: [Cell]) -> Reading {
+  claim are_accounted_for(result.marks, result.quotations, cells)
+  claim is_balanced(result, cells)
+  claim if cells.all(cell => cell.taken_as is none) { result == read_with_pairs(cells) }
+
+  if cells.all(cell => cell.taken_as is none) { return read_with_pairs(cells) }
+  text = as_taken(cells, disguised(cells))
+  read_with_pairs(text.cells).traced_to(text, cells)
+}
+
+// A pair of single marks is read by reading the text that has a " in its place.
+fn read_with_pairs(cells: [Cell]) -> Reading {
   claim are_accounted_for(result.marks, result.quotations, cells)
   claim is_balanced(result, cells)
   claim if has_no_singles_touching(cells) { result == read_one_by_one(cells, disguised(cells)) }
@@ -21,7 +32,7 @@ pub fn reading_of(cells: [Cell]) -> Reading {
   pairs = pairs_of(prose)
   if pairs.is_empty() { return read_one_by_one(cells, prose) }
   text = joined(cells, pairs)
-  reading_of(text.cells).traced_to(text, cells)
+  read_with_pairs(text.cells).traced_to(text, cells)
 }
 
 spec fn has_no_singles_touching(cells: [Cell]) -> Bool {

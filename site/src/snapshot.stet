@@ -7,7 +7,7 @@ import ./styles { Style }
 import ./typing { is_pending }
 
 // What the cell at this position has besides its character.
-pub data Note { at: Int, hand: Sign?, replaced: Text?, is_answer: Bool }
+pub data Note { at: Int, hand: Sign?, replaced: Text?, is_answer: Bool, taken_as: Sign? = none }
 pub Note is Json
 
 pub data Snapshot {
@@ -42,7 +42,7 @@ pub proof fn a_snapshot_reads_back_from_json(snapshot: Snapshot) {
 }
 
 spec fn Note.describes(self, cell: Cell) -> Bool {
-  cell.hand == @hand and cell.replaced == @replaced and cell.is_answer == @is_answer
+  cell.hand == @hand and cell.replaced == @replaced and cell.is_answer == @is_answer and cell.taken_as == @taken_as
 }
 
 pub fn snapshot_of(draft: Draft) -> Snapshot {
@@ -58,8 +58,9 @@ pub fn snapshot_of(draft: Draft) -> Snapshot {
 
   var notes = List<Note>()
   for at, cell in draft.source {
-    if is_pending(cell) or (cell.hand is none and not cell.is_answer) { continue }
-    notes.push(Note { at, hand: cell.hand, replaced: cell.replaced, is_answer: cell.is_answer })
+    is_plain = cell.hand is none and not cell.is_answer and cell.taken_as is none
+    if is_plain or is_pending(cell) { continue }
+    notes.push(Note { at, hand: cell.hand, replaced: cell.replaced, is_answer: cell.is_answer, taken_as: cell.taken_as })
   }
 
   text = text_of(draft.source)
@@ -84,6 +85,7 @@ pub fn Snapshot.restored(self) -> Draft {
       hand: note.hand,
       replaced: note.replaced,
       is_answer: note.is_answer,
+      taken_as: note.taken_as,
     }
   }
 
