@@ -26,6 +26,14 @@ stet release                      # writes the site to site/dist
 
 All three use primes for feet and inches, an en dash for a range, a true minus and an ellipsis, and tie titles, initials, units and page numbers to what they go with.
 
+## Correcting converted copy
+
+Copy may have come in other quotes than it's shown in, and **an edit works with the quotes that you see.** The keys that the copy came in still work too. The quotations round an edit are read both ways, and the page keeps the way that upsets less: fewer quotations left open, strays, and marks that turn into something else. In a tie it goes by what was shown. That's saved, and holds in every style.
+
+- What you type in one go, without moving the caret, is read as typed. So typing a text gives what pasting it would.
+- A correction may take several edits. Until its passage is sound again, the quotes count as they were shown before the first.
+- Deleting a closing quote leaves its quotation open, and listed, rather than close it at an apostrophe or a prime that the copy left in no doubt. But you can cut a quotation back to an apostrophe, by deleting all that's after it.
+
 ## Two single marks
 
 A **pair** is two single marks that touch, each straight or curled either way. It's read as one `"`, whether it's typed, pasted, opened or in a saved draft. So `''We won,''` gives “We won,” and `5'10''` gives 5′10″. Its partner may be another pair or a real double quote. It's one mark to highlight, count, delete, set by hand or move a stop across. In an unset passage it stays as it came.
@@ -42,7 +50,7 @@ Single quotes can touch too, and the page writes them so itself: in British, `"'
 
 A quotation is **sound** if it's closed, holds no stray and nothing that's left open, and has neither end in the middle of a word. If one end is a real double quote, the rest of the pair's line has no such fault either. “Limits” says where these rules go wrong.
 
-**Typing.** If a key or a deletion leaves the caret between the two marks of a pair, it's shown after the pair. Until the caret is moved, the next key still goes between them, so the word in `'a'` can be deleted and typed again.
+**Typing.** If a key or a deletion leaves the caret between the two marks of a pair, it's shown after the pair. Until the caret is moved, the next key still goes between them, so `'Emma'` can be typed directly before a closing `'`.
 
 ## Spaced ranges
 
@@ -243,10 +251,10 @@ Some close calls are listed as guesses even when they're read rightly, such as `
 
 It's in site/src. Only the last group has vars or views.
 
-- **Reading** says what each mark means, and knows no style: `reading`, with `pairs`, `leans`, `quotes`, `nesting`, `wrapping`, `doubts`, `dashes`, `line_ends`, `numbers`, `listings`, `ranges`, `amounts`, `spaces`, `verbatim`, `tags` and `context`.
+- **Reading** says what each mark means, and knows no style: `reading`, with `taken`, `pairs`, `leans`, `quotes`, `nesting`, `wrapping`, `doubts`, `dashes`, `line_ends`, `numbers`, `listings`, `ranges`, `amounts`, `spaces`, `verbatim`, `tags` and `context`.
 - **Setting** writes those marks, and checks them: `cleanup`, `checking`, `passages`, `setting`, `styles`, `signs`, `marks` and `cells`.
 - **Moving** puts the stops of the finished text in their places: `moving` and `moves`, with `stops`, `rows`, `run_ins` and `periods`.
-- **Editing** keeps the copy as it was typed, and traces edits back to it: `draft`, `typing`, `tracing`, `placing` and `snapshot`, with what they have to keep in `keeping`. `queries`, `galley` and `explaining` work out what to show.
+- **Editing** keeps the copy as it was typed, and traces edits back to it: `draft`, `typing`, `tracing`, `placing` and `snapshot`, with what they have to keep in `keeping`. `sights`, `weighing` and `ways` choose which quotes an edit goes by. `queries`, `galley` and `explaining` work out what to show.
 - **The page** has its state in `editor`, and its views in `app`, `toolbar`, `sheet`, `inspector`, `query_list` and `legend`.
 
 Of Stet's parts it uses the look, icons, menus, toasts, tooltips, `uploads.FileButton`, `shortcuts.keys_of` and extra/undo. It leaves out these:

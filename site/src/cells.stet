@@ -1,6 +1,8 @@
 // A text is a list of cells, so that each character can remember whether it was set by hand.
 import unicode
+import ./marks { Role }
 import ./signs { Sign, is_settable }
+import ./styles { Style }
 
 pub data Cell {
   char: Char,
@@ -11,12 +13,19 @@ pub data Cell {
   replaced: Text? = none,
   // A quote that was typed to match an opening mark as that was shown, and not as it was typed.
   is_answer: Bool = false,
-  // A quote is read as this, if an edit went by how it was shown. A pair's second half has :no_space.
+  // A quote is read as this, if an edit went by how it was shown. The mark's first cell has the
+  // sign, and any others have :no_space.
   taken_as: Sign? = none,
+  // How a quote was shown before the correction that's being made. It isn't saved.
+  sight: Sight? = none,
 }
+
+pub data Sight { style: Style, sign: Sign, role: Role, is_guess: Bool }
 
 // A cell as it is in finished text, which doesn't remember how it was typed.
 pub fn finished(cell: Cell) -> Cell { Cell { char: cell.char, hand: cell.hand } }
+
+pub fn without_sight(cell: Cell) -> Cell { Cell { ..cell, sight: none } }
 
 // The cell that a keyboard would have typed, if it didn't curl quotes.
 pub fn straightened(cell: Cell) -> Cell {

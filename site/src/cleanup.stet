@@ -266,7 +266,7 @@ fn tangled_among(cells: [Cell], troubled: [Passage], style: Style) -> List<Passa
   troubled.filter(passage => is_tangled(cells[passage.start..passage.end], style))
 }
 
-fn is_tangled(cells: [Cell], style: Style) -> Bool {
+pub fn is_tangled(cells: [Cell], style: Style) -> Bool {
   :settled(alone) = settle(cells, reading_of(cells), style, []) else return true
   alone.reading.marks.any(mark => alone.miswrites(cells, mark, style))
 }
@@ -289,7 +289,9 @@ fn withheld(cells: [Cell], reading: Reading, trouble: Mark) -> Cleanup {
   }
 }
 
-fn Cleanup.sets(self, mark: Mark) -> Bool { not @is_withheld and not is_in_any(@unset, mark.start) }
+pub fn Cleanup.sets(self, mark: Mark) -> Bool {
+  not @is_withheld and not is_in_any(@unset, mark.start)
+}
 
 fn Cleanup.keeps_unset(self, cells: [Cell]) -> Bool {
   @unset.all(passage => {

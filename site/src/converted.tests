@@ -79,3 +79,11 @@ test "in British, a ' closes and opens quotations that came in double quotes" wi
   tab.click("American")
   expect tab.value("Text") == "We saw “Cats” and “Dogs” today." and listed(tab).is_empty()
 }
+
+test "a key that changes nothing leaves nothing to undo" with test_tabs {
+  tab = open_tab("/")
+  start_with(tab, "French", `"Oui"?`)
+  press_after(tab, "«\u{a0}Oui\u{a0}»\u{202f}", "backspace")
+  tab.click("Undo")
+  expect tab.value("Text") == ""
+}

@@ -92,13 +92,16 @@ fn shown_place(draft: Draft, at: Int) -> Int {
   place
 }
 
-fn pressed(edited: Edited, selected: Span, span: Span, text: Str) -> Edited {
-  going_on(edited.draft, selected, edited.source_caret, Change { span, text }, type_in)
+fn pressed(edited: Edited, span: Span, text: Str) -> Edited {
+  change = Change { span, text, goes_on: edited.source_caret is not none }
+  going_on(edited.draft, span, edited.source_caret, change, type_in)
 }
 
 // The caret is moved before each edit. What goes is selected, and then deleted or typed over.
 fn corrected(take draft: Draft, correction: Correction, keys: [Str]) -> Draft {
   for index, step in correction.steps {
+    // She would have to go by other marks now.
+    if index > 0 and not draft.cleanup.unset.is_empty() { break }
     earlier = correction.steps[..index].filter(other => other.at < step.at)
     at = step.at + earlier.sum(other => other.added.size - other.removed)
     var span = Span { start: shown_place(draft, at), end: shown_place(draft, at + step.removed) }
@@ -106,7 +109,7 @@ fn corrected(take draft: Draft, correction: Correction, keys: [Str]) -> Draft {
     presses = spelled(step.added, [keys]).char_list().map(key => "{key}")
     deletes = step.removed > 0 and (presses.is_empty() or not correction.selects)
     for key in if deletes { [""] + presses } else { presses } {
-      edited = pressed(edited, span, span, key)
+      edited = pressed(edited, span, key)
       span = Span { start: edited.caret, end: edited.caret }
     }
 
@@ -123,7 +126,9 @@ fn is_right(draft: Draft, meant: Str) -> Bool {
 fn guess_count(draft: Draft) -> Int { queries_of(draft).count(query => query.concern == :guess) }
 
 // Only in British does one key make both an apostrophe and an outer quote.
-fn is_owned_up_to(draft: Draft) -> Bool { draft.style == :british and guess_count(draft) > 0 }
+fn is_owned_up_to(draft: Draft) -> Bool {
+  (draft.style == :british and guess_count(draft) > 0) or not draft.cleanup.unset.is_empty()
+}
 
 test "an edit that's right in text that's pasted afresh is right in converted text, or is listed" {
   set_time_limit(120s)
@@ -146,11 +151,13 @@ test "an edit that's right in text that's pasted afresh is right in converted te
     if is_owned_up_to(made) {
       guessed_count += 1
     } else {
-      wrong.push("{style.name}: {text} to {correction.after}")
+      wrong.push(
+        "{style.name}: {text} became {made.in_style(:american).text()}, not {correction.after}"
+      )
     }
   }
 
-  expect (wrong.size, wrong.first()) == (0, none)
+  expect wrong == []
   expect compared_count >= 1500 and guessed_count * 100 <= compared_count
 }
 
@@ -171,10 +178,12 @@ test "the keys that the copy was typed with still work, wherever pasting the res
     if is_owned_up_to(made) {
       guessed_count += 1
     } else {
-      wrong.push("{style.name}: {text} to {correction.after}")
+      wrong.push(
+        "{style.name}: {text} became {made.in_style(:american).text()}, not {correction.after}"
+      )
     }
   }
 
-  expect (wrong.size, wrong.first()) == (0, none)
+  expect wrong == []
   expect compared_count >= 1500 and guessed_count * 100 <= compared_count
 }

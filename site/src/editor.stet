@@ -2,7 +2,7 @@
 import storage
 import extra/undo
 import widgets/toasts
-import ./cells { Cell, cells_of, text_of }
+import ./cells { Cell, cells_of, text_of, without_sight }
 import ./draft { Draft, Span }
 import ./marks { Mark }
 import ./placing { given_back, is_stop_mark, placed_by_hand }
@@ -32,6 +32,9 @@ var interrupted_at: Int? = none
 // Where the last edit ended in the source, until the caret moves.
 var source_caret: Int? = none
 
+// Whether that edit typed a key or a word, so that the next key goes on from it.
+var goes_on = false
+
 // The chosen mark is known by where it starts in the source, which is the same in every style.
 var chosen_start: Int? = none
 
@@ -53,7 +56,7 @@ var clip: Clip? = none
 
 // The field now holds `typed`, and has its caret after this many characters.
 pub fn take_input(typed: Str, caret: Int, is_paste: Bool) {
-  change = change_between(@text, @selected, typed, caret)
+  change = Change { ..change_between(@text, @selected, typed, caret), goes_on: @goes_on }
 
   // A clip or a proper mark may look just like what it replaces, and still be set by hand.
   if is_paste and @clip is some(clip) and clip.is_pasted_as(change.text) {
@@ -69,6 +72,7 @@ pub fn take_input(typed: Str, caret: Int, is_paste: Bool) {
   })
 
   show(edited, is_key: is_key)
+  @goes_on = not is_paste and not change.text.trim().has(' ')
 }
 
 fn put_at(span: Span, cells: [Cell]) -> Edited {
@@ -118,7 +122,10 @@ pub fn select(span: Span) {
 }
 
 // A click or an arrow key means the place that's shown, even if the caret is there already.
-pub fn take_caret_as_shown() { @source_caret = none }
+pub fn take_caret_as_shown() {
+  @source_caret = none
+  @goes_on = false
+}
 
 pub fn choose_at_caret() { @chosen_start = @current.mark_at(@selected)?.start }
 
@@ -211,6 +218,7 @@ fn note_selection(span: Span) {
   @selected = span
   @interrupted_at = none
   @source_caret = none
+  @goes_on = false
 }
 
 fn place_caret(at: Int) {
@@ -220,7 +228,14 @@ fn place_caret(at: Int) {
 
 fn keep(take changed: Draft, is_key: Bool = false) {
   is_set_alike = changed.style == @current.style and changed.moves_stops() == @current.moves_stops()
-  if is_set_alike and changed.source == @current.source { return }
+  is_same = is_set_alike
+    and changed.source.size == @current.source.size
+    and changed.source.map(without_sight) == @current.source.map(without_sight)
+  if is_same {
+    @current = changed
+    return
+  }
+
   is_in_burst = is_key and @last_key_at is some(then) and Clock.now() - then < burst_gap
   if not is_in_burst { @history.record(this_version()) }
   @last_key_at = if is_key { Clock.now() } else { none }

@@ -59,6 +59,8 @@ pub fn Role.is_plain(self) -> Bool {
   }
 }
 
+pub fn Role.is_quote(self) -> Bool { self is :opening(_) | :resuming(_) | :closing(_) | :stray(_) }
+
 // The space that French puts before punctuation.
 pub fn Role.is_gap(self) -> Bool { self is :thin_gap | :colon_gap }
 

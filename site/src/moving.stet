@@ -140,7 +140,8 @@ fn harmless_in_pieces(cells: [Cell], cleanup: Cleanup, style: Style) -> List<Mov
   harmless
 }
 
-fn between<T>(items: [T], start: Int, end: Int, place: fn(T) -> Int) -> [T] {
+// Those of a sorted list whose places are from `start` up to `end`.
+pub fn between<T>(items: [T], start: Int, end: Int, place: fn(T) -> Int) -> [T] {
   rest = items[items.partition_point(item => place(item) < start)..]
   rest[..rest.partition_point(item => place(item) < end)]
 }

@@ -1,6 +1,6 @@
 // A draft in a compact form, for saving.
 import json { Json }
-import ./cells { Cell, cells_of, text_of }
+import ./cells { Cell, cells_of, text_of, without_sight }
 import ./draft { Draft }
 import ./signs { Sign }
 import ./styles { Style }
@@ -30,7 +30,7 @@ pub proof fn a_snapshot_keeps_hand_set_marks(draft: Draft) {
           if cell.hand is none or is_pending(cell) {
             back.source[at].char == cell.char and back.source[at].hand is none
           } else {
-            back.source[at] == cell
+            back.source[at] == without_sight(cell)
           }
         }
     }
@@ -42,7 +42,10 @@ pub proof fn a_snapshot_reads_back_from_json(snapshot: Snapshot) {
 }
 
 spec fn Note.describes(self, cell: Cell) -> Bool {
-  cell.hand == @hand and cell.replaced == @replaced and cell.is_answer == @is_answer and cell.taken_as == @taken_as
+  cell.hand == @hand
+    and cell.replaced == @replaced
+    and cell.is_answer == @is_answer
+    and cell.taken_as == @taken_as
 }
 
 pub fn snapshot_of(draft: Draft) -> Snapshot {
@@ -60,7 +63,13 @@ pub fn snapshot_of(draft: Draft) -> Snapshot {
   for at, cell in draft.source {
     is_plain = cell.hand is none and not cell.is_answer and cell.taken_as is none
     if is_plain or is_pending(cell) { continue }
-    notes.push(Note { at, hand: cell.hand, replaced: cell.replaced, is_answer: cell.is_answer, taken_as: cell.taken_as })
+    notes.push(Note {
+      at,
+      hand: cell.hand,
+      replaced: cell.replaced,
+      is_answer: cell.is_answer,
+      taken_as: cell.taken_as,
+    })
   }
 
   text = text_of(draft.source)

@@ -2,13 +2,13 @@
 import ./cells { Cell, is_protected }
 import ./draft { Draft, Span }
 import ./keeping { at_rest, lasting, level_cuts_agree, level_spans_agree }
+import ./sights { with_sights }
 
 // A place in what's shown, and the place that it stands for in the copy.
 pub data Cut { shown: Int, source: Int }
 
 // The copy, with each stop that was moved across one of these cuts brought just across it too.
-pub fn cut_as_shown(draft: Draft, edit cuts: List<Cut>) -> List<Cell> {
-  var source = draft.source
+pub fn cut_as_shown(draft: Draft, take source: List<Cell>, edit cuts: List<Cut>) -> List<Cell> {
   for move in draft.moves() {
     if not cuts.any(cut => move.is_split_at(cut.shown)) { continue }
     var at = draft.cleanup.setting.origins[move.from]
@@ -33,7 +33,7 @@ pub fn cut_as_shown(draft: Draft, edit cuts: List<Cut>) -> List<Cell> {
 // The copy to edit, and the span of it that stands for a span of what's shown.
 pub data Traced { source: List<Cell>, span: Span }
 
-pub fn traced(draft: Draft, shown: Span) -> Traced {
+pub fn traced(draft: Draft, shown: Span, goes_on: Bool = false) -> Traced {
   claim 0 <= shown.start <= shown.end <= draft.shown().size
   claim 0 <= result.span.start <= result.source.size and 0 <= result.span.end <= result.source.size
   claim lasting(result.source[..result.span.start]) == lasting(draft.shown()[..shown.start])
@@ -44,18 +44,19 @@ pub fn traced(draft: Draft, shown: Span) -> Traced {
   }
 
   span = draft.source_span(shown)
+  noted = if goes_on { draft.source } else { with_sights(draft) }
   if draft.moves().is_empty() {
     proof level_cuts_agree(draft, span.start, shown.start)
     proof level_cuts_agree(draft, span.end, shown.end)
     proof level_spans_agree(draft, span, shown)
-    return Traced { source: draft.source, span }
+    return Traced { source: noted, span }
   }
 
   var cuts: List<Cut> = [
     Cut { shown: shown.start, source: span.start },
     Cut { shown: shown.end, source: span.end },
   ]
-  source = cut_as_shown(draft, edit cuts)
+  source = cut_as_shown(draft, noted, edit cuts)
   (start, end) = (cuts[0].source, cuts[1].source)
   is_true = lasts_alike(source[..start], draft.shown()[..shown.start])
     and lasts_alike(source[start..end], draft.shown()[shown.start..shown.end])

@@ -9,11 +9,14 @@ import ./keeping {
 import ./leans { Family, family_in, family_of, is_free_single }
 import ./marks { Mark }
 import ./moves { caret_after, place_before }
+import ./sights { with_sights }
 import ./signs { Sign }
 import ./tracing { Cut, Traced, cut_as_shown, traced }
+import ./weighing { weighed }
 
-// `text` takes the place of a span of what's shown.
-pub data Change { span: Span, text: Text }
+// `text` takes the place of a span of what's shown. It `goes_on` from the last key, unless the
+// caret has been moved or something else has been done since.
+pub data Change { span: Span, text: Text, goes_on: Bool = false }
 
 // A draft, and where the caret is in what it shows. Until the caret is moved, it's also known where
 // the edit ended in the source.
@@ -80,8 +83,13 @@ fn with_whole_marks(draft: Draft, selected: Span, change: Change) -> Span {
 fn is_between_singles(draft: Draft, at: Int, shown: Span) -> Bool {
   caret = draft.shown_at(at)
   shown == Span { start: caret, end: caret }
-    and is_free_single(draft.source, at - 1)
-    and is_free_single(draft.source, at)
+    and is_read_as_single(draft.source, at - 1)
+    and is_read_as_single(draft.source, at)
+}
+
+fn is_read_as_single(source: [Cell], at: Int) -> Bool {
+  is_free_single(source, at)
+    or (source.get(at)?.taken_as is some(sign) and family_in(sign.text) == :single)
 }
 
 // It's none unless this span ends at such a caret, and holds just what's before that in the copy.
@@ -121,19 +129,30 @@ pub fn type_in(draft: Draft, selected: Span, change: Change) -> Edited {
     is_replaced(draft, change.span, cells_of(change.text), result.draft)
   }
 
-  if joins_hyphens(draft, selected, change) { return put_freely(draft, selected, cells_of("-")) }
+  if joins_hyphens(draft, selected, change) {
+    return put_freely(draft, selected, cells_of("-"), change.goes_on)
+  }
+
   if is_on_purpose(draft, selected, change) { return paste_in(draft, change) }
   proof straightening_keeps_what_lasts(cells_of(change.text))
-  put_freely(draft, change.span, cells_of(change.text).map(straightened))
+  put_freely(draft, change.span, cells_of(change.text).map(straightened), change.goes_on)
 }
 
 // With nothing selected, a curly quote does just what the straight one does.
-pub proof fn a_curl_makes_no_difference(draft: Draft, caret: Int, curly: Text, straight: Text) {
+pub proof fn a_curl_makes_no_difference(
+  draft: Draft,
+  caret: Int,
+  curly: Text,
+  straight: Text,
+  goes_on: Bool,
+) {
   require (curly is "“" | "”" and straight == "\"") or (curly is "‘" | "’" and straight == "'")
 
   span = Span { start: caret, end: caret }
-  claim if type_in(draft, span, Change { span, text: curly }) returns smart {
-    if type_in(draft, span, Change { span, text: straight }) returns plain { smart == plain }
+  claim if type_in(draft, span, Change { span, text: curly, goes_on }) returns smart {
+    if type_in(draft, span, Change { span, text: straight, goes_on }) returns plain {
+      smart == plain
+    }
   }
 }
 
@@ -168,14 +187,14 @@ pub fn paste_in(draft: Draft, change: Change) -> Edited {
     is_set_by_hand(draft, change, result.draft)
   }
 
-  freely = put_freely(draft, change.span, cells_of(change.text))
+  freely = put_freely(draft, change.span, cells_of(change.text), change.goes_on)
   sign = typed_sign(change.text) else return freely
   closes = freely.draft.marks().any(mark => {
     mark.role is :closing(_) and freely.draft.shown_at(mark.end) == freely.caret
   })
 
   hand: Sign = if sign == :apostrophe and closes { :close_single } else { sign }
-  put(draft, change.span, cells_of(change.text, hand: hand))
+  put(draft, change.span, cells_of(change.text, hand: hand), goes_on: change.goes_on)
 }
 
 spec fn is_set_by_hand(before: Draft, change: Change, after: Draft) -> Bool {
@@ -186,7 +205,7 @@ spec fn is_set_by_hand(before: Draft, change: Change, after: Draft) -> Bool {
 }
 
 // Puts in cells for the cleanup to set.
-fn put_freely(draft: Draft, shown: Span, take added: List<Cell>) -> Edited {
+fn put_freely(draft: Draft, shown: Span, take added: List<Cell>, goes_on: Bool) -> Edited {
   claim is_replaced(draft, shown, old added, result.draft)
 
   if added.size == 1 {
@@ -194,7 +213,7 @@ fn put_freely(draft: Draft, shown: Span, take added: List<Cell>) -> Edited {
   }
 
   prove added.map(at_rest) == (old added).map(at_rest)
-  put(draft, shown, added)
+  put(draft, shown, added, goes_on: goes_on)
 }
 
 // A quotation that was typed with " may be shown with ‘, and then a ' should close it too.
@@ -252,23 +271,25 @@ pub fn moved(draft: Draft, shown: Span, to: Int) -> Edited {
     Cut { shown: shown.end, source: span.end },
     Cut { shown: to, source: draft.source_span(Span { start: to, end: to }).start },
   ]
-  source = cut_as_shown(draft, edit cuts)
+  source = cut_as_shown(draft, with_sights(draft), edit cuts)
   (start, end, at) = (cuts[0].source, cuts[1].source, cuts[2].source)
   (passage, rest) = (source[start..end], source[..start] + source[end..])
   place = if at <= start { at } else { max(at - passage.size, start) }
   edited = draft.with_source(without_pending(rest[..place] + passage + rest[place..]))
-  edited_at(edited, place + passage.size)
+  caret = place + passage.size
+  edited_at(weighed(edited, Span { start: place, end: caret }), caret)
 }
 
 // Puts cells in place of a span of what's shown.
-pub fn put(draft: Draft, shown: Span, cells: [Cell]) -> Edited {
+pub fn put(draft: Draft, shown: Span, cells: [Cell], goes_on: Bool = false) -> Edited {
   claim is_replaced(draft, shown, cells, result.draft)
 
-  Traced { source, span } = traced(draft, shown)
+  Traced { source, span } = traced(draft, shown, goes_on: goes_on)
   proof lasting_joins(source[..span.start], cells, source[span.end..])
   caret = span.start + cells.size
   spliced = without_pending(source[..span.start] + cells + source[span.end..])
-  edited = with_pending(draft.with_source(spliced), caret)
+  meant = weighed(draft.with_source(spliced), Span { start: span.start, end: caret })
+  edited = with_pending(meant, caret)
   proof the_cleanup_keeps_what_lasts(edited)
   edited_at(edited, caret)
 }

@@ -34,7 +34,8 @@ fn keyed(take edited: Edited, keys: Str) -> Edited {
 
     after = head + before[before.first_chars(edited.caret + if key == '>' { 1 } else { 0 }).size..]
     selected = Span { start: edited.caret, end: edited.caret }
-    change = change_between(before, selected, after, head.char_count())
+    reported = change_between(before, selected, after, head.char_count())
+    change = Change { ..reported, goes_on: edited.source_caret is not none }
     edited = going_on(edited.draft, selected, edited.source_caret, change, type_in)
   }
 
@@ -262,7 +263,7 @@ test "a pair is typed key by key, and Backspace takes all of it" {
 }
 
 test "typing goes on between two single marks that have become a pair" {
-  expect typed("Say 'a'.", 6, "<") == "Say “|."
+  expect typed("Say 'a'.", 6, "<") == "Say “|”."
   expect typed("Say 'a'.", 6, "<b") == "Say “b|”."
   expect typed("Say 'go'", 7, " 'now'") == "Say “go ‘now’|”"
   expect typed("Say 'at 5'", 9, "'2") == "Say “at 5′2|”"

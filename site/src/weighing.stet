@@ -1,0 +1,116 @@
+// The editor can only go by the quotes that she sees. But her habit may be the keys that the copy
+// came in, and those can say more: the British ‘the boys’ club’ was plain as "the boys' club". So
+// the quotations round an edit are read both as they were shown and as they were typed, and the
+// way that upsets less is kept.
+import ./cells { Cell }
+import ./context { is_blank, run_end }
+import ./draft { Draft, Span }
+import ./keeping { at_rest }
+import ./leans { family_of }
+import ./nesting { Quotation }
+import ./reading { reading_of }
+import ./sights { changed_in, is_upset, marks_in, may_be_quote, paragraphs_round }
+import ./styles { Style }
+import ./ways { Way }
+
+// `draft` has just had this span of its source put in.
+pub fn weighed(take draft: Draft, added: Span) -> Draft {
+  claim result.source.map(at_rest) == (old draft).source.map(at_rest)
+
+  if not is_in_doubt(draft, added) { return draft }
+  near = reach_of(draft, added)
+  around = paragraphs_round(draft.source, near)
+
+  // The next paragraph says whether a quotation runs on.
+  next = run_end(draft.source, around.end, is_blank)
+  start = around.start
+  cells = draft.source[start..paragraphs_round(draft.source, Span { start, end: next }).end]
+  best = best_way(cells, less(near, start), less(around, start), added.start - start, draft.style)
+  if best == cells { return draft }
+  var source = draft.source
+  for at, cell in best {
+    source[start + at] = Cell { ..cell, char: cells[at].char, hand: cells[at].hand }
+  }
+
+  draft.with_source(source)
+}
+
+fn less(span: Span, offset: Int) -> Span {
+  Span { start: span.start - offset, end: span.end - offset }
+}
+
+// Most edits are in a passage whose quotes are all still just as she saw them.
+fn is_in_doubt(draft: Draft, added: Span) -> Bool {
+  passage = paragraphs_round(draft.source, grown(added, draft.cleanup.reading.quotations))
+  has_new_mark = marks_in(draft, passage).any(mark => {
+    may_be_quote(mark.role) and draft.source[mark.start].sight?.is_guess != mark.is_guess
+  })
+
+  draft.source.any(cell => cell.sight is not none)
+    and (has_new_mark or is_upset(draft, passage) or not changed_in(draft, passage).is_empty())
+}
+
+// The edit, the marks round it that have changed, and each quotation that they're part of, whether
+// that's read as it stands or as it was shown.
+fn reach_of(draft: Draft, added: Span) -> Span {
+  shown = reading_of(as_shown(draft.source, Span { start: 0, end: draft.source.size }))
+  quotations = (draft.cleanup.reading.quotations + shown.quotations).sorted_by(one => one.start)
+  var near = grown(added, quotations)
+  for at in changed_in(draft, paragraphs_round(draft.source, near)) {
+    near = Span { start: min(near.start, at), end: max(near.end, at + 1) }
+  }
+
+  grown(near, quotations)
+}
+
+// It takes in each quotation that it touches, and each that those touch.
+fn grown(take span: Span, quotations: [Quotation]) -> Span {
+  for one in quotations + quotations.reversed() {
+    if one.start <= span.end and span.start <= one.end {
+      span = Span { start: min(span.start, one.start), end: max(span.end, one.end) }
+    }
+  }
+
+  span
+}
+
+// Only the quotes that are `near` are taken another way, unless they need those `around` them to
+// be. In a tie she means what she saw. But if the copy gives the same quotations, it's left as it
+// was typed, since that may say more.
+fn best_way(cells: [Cell], near: Span, around: Span, edited_at: Int, style: Style) -> List<Cell> {
+  (shown, all_shown) = (Way(as_shown(cells, near)), Way(as_shown(cells, around)))
+  (current, typed) = (Way(cells), Way(as_typed(cells, near)))
+  ways = [shown, all_shown, current, typed]
+  cheapest = if ways.all(way => way.is_read_like(current)) {
+    current
+  } else {
+    ways.min_by(way => (way.cost(edited_at, style), way.changed_count()))
+      else panic("there are four")
+  }
+
+  alike = [typed, current, shown, all_shown].filter(way => way.is_read_like(cheapest))
+  best = alike.min_by(way => way.new_guess_count()) else panic("a way is like itself")
+
+  // An apostrophe that she has cut a quotation back to is hers now, as if she had typed it.
+  var chosen = best.cells
+  for mark in best.promoted() {
+    if mark.end == edited_at { chosen[mark.start].sight = none }
+  }
+
+  chosen
+}
+
+// A quote that's set by hand is then paired by its own shape, and not by what it replaced.
+fn as_shown(take cells: List<Cell>, span: Span) -> List<Cell> {
+  for edit cell in cells[span.start..span.end] {
+    if cell.replaced is not none and family_of(cell.char) is not none { cell.taken_as = cell.hand }
+    if cell.sight is some(sight) { cell.taken_as = sight.sign }
+  }
+
+  cells
+}
+
+fn as_typed(take cells: List<Cell>, span: Span) -> List<Cell> {
+  for edit cell in cells[span.start..span.end] { cell.taken_as = none }
+  cells
+}
