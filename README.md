@@ -33,6 +33,7 @@ Copy may have come in other quotes than it's shown in, and **an edit works with 
 - What you type in one go, without moving the caret, is read as typed. So typing a text gives what pasting it would.
 - A correction may take several edits. Until its passage is sound again, the quotes count as they were shown before the first.
 - Deleting a closing quote leaves its quotation open, and listed, rather than close it at an apostrophe or a prime that the copy left in no doubt. But you can cut a quotation back to an apostrophe, by deleting all that's after it.
+- **One key can mean two things.** Inside single quotes, a `'` after a word may be an apostrophe or a new closing quote, as after `Joneses` in `‘We went to the Joneses, then saw Cats’`. If the copy came in double quotes it's taken for an apostrophe, and otherwise it usually closes the quotation. Either is listed as a guess, until another edit settles it or it's set by hand.
 
 ## Two single marks
 

@@ -16,6 +16,8 @@ pub data Cell {
   // A quote is read as this, if an edit went by how it was shown. The mark's first cell has the
   // sign, and any others have :no_space.
   taken_as: Sign? = none,
+  // A ' that was typed where it could be an apostrophe, or could take over from a closing quote.
+  is_doubted: Bool = false,
   // How a quote was shown before the correction that's being made. It isn't saved.
   sight: Sight? = none,
 }

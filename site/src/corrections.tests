@@ -2,7 +2,9 @@
 import random
 import ./cells { cells_of }
 import ./draft { Draft, Span }
+import ./proofing { proofs_of }
 import ./queries { queries_of }
+import ./snapshot { snapshot_of }
 import ./styles { Style }
 import ./typing { Change, Edited, going_on, type_in, without_pending }
 
@@ -59,20 +61,25 @@ fn drawn_correction(edit rng: random.Rng) -> Correction {
   }
 
   plan.add(endings[rng.below(endings.size)])
-  var drawn = Correction { before: "", after: "", steps: [], selects: rng.below(2) == 0 }
+  var drawn = Correction { ..correction_of(plan), selects: rng.below(2) == 0 }
+  if rng.below(2) == 0 { drawn.steps.reverse() }
+  drawn
+}
+
+fn correction_of(plan: Str) -> Correction {
+  var correction = Correction { before: "", after: "", steps: [], selects: false }
   for part in plan.split('[') {
     (first, rest) = part.cut(']')
     (removed, added) = first.cut('|')
     if added is some(keys) {
-      drawn.steps.push(Step { at: drawn.before.size, removed: removed.size, added: keys })
+      correction.steps.push(Step { at: correction.before.size, removed: removed.size, added: keys })
     }
 
-    drawn.before.add("{removed}{rest else ""}")
-    drawn.after.add("{added else removed}{rest else ""}")
+    correction.before.add("{removed}{rest else ""}")
+    correction.after.add("{added else removed}{rest else ""}")
   }
 
-  if rng.below(2) == 0 { drawn.steps.reverse() }
-  drawn
+  correction
 }
 
 // Where a place is shown, since French adds unbreakable spaces.
@@ -186,4 +193,54 @@ test "the keys that the copy was typed with still work, wherever pasting the res
 
   expect wrong == []
   expect compared_count >= 1500 and guessed_count * 100 <= compared_count
+}
+
+// Pastes the text, makes the edits that it marks, and gives that in American with what's listed.
+fn proofed_after(style: Style, plan: Str) -> Text {
+  correction = correction_of(plan)
+  made = corrected(Draft(cells_of(correction.before), style), correction, seen_keys[Int(style)])
+  expect snapshot_of(made).restored().marks() == made.marks()
+  proofs_of(made.in_style(:american))
+}
+
+test "a ' that could be an apostrophe or the closing quote is listed" {
+  expect proofed_after(:british, `"We went to the Joneses[|'], then saw Cats" today.`)
+    == "“We went to the Joneses’[guess], then saw Cats” today."
+  expect proofed_after(:british, "'We went to the Joneses[|'], then saw Cats' today.")
+    == "“We went to the Joneses”[guess], then saw Cats’ today."
+  expect proofed_after(:british, "\"We went to the Joneses[|'].\n\n\"Then we left.\"")
+    == "“We went to the Joneses”[guess].\n\n“Then we left.”"
+  expect proofed_after(:american, `"We saw 'the Joneses[|'], then Cats' today."`)
+    == "“We saw ‘the Joneses’[guess], then Cats’ today.”"
+}
+
+test "it isn't listed once her other keys settle it" {
+  (open, close) = each(("\"", "\""), ("'", "'"))
+  (first, second) = (each("Cats", "Hamlet"), each("Dogs", "Macbeth"))
+  expect proofed_after(:british, "See {open}{first}[|'] and [|']{second}{close}.")
+    == "See “{first}” and “{second}”."
+  expect proofed_after(
+    :british,
+    "See {open}Hamlet[|'] and [|']{second}{close}.\n\n{open}Go.{close}",
+  ) == "See “Hamlet” and “{second}”.\n\n“Go.”"
+  expect proofed_after(:british, "See {open}{first}[|'] and {second}[{close}|] today.")
+    == "See “{first}” and {second} today."
+  expect proofed_after(:british, "See {open}{first}[|'s] and {second}{close} today.")
+    == "See “{first}’s and {second}” today."
+}
+
+test "an apostrophe only closes a quotation that's cut back to it" {
+  expect proofed_after(:british, `"The boys' team won,["|] she said.`)
+    == "“[left_open]The boys’ team won, she said."
+  expect proofed_after(:american, `"Bring a 9" pan,["|] she said.`)
+    == "“[left_open]Bring a 9\u{2033} pan, she said."
+  expect proofed_after(:british, `"The boys'[ team"|] won[|, I say].`) == "“The boys” won, I say."
+}
+
+test "an edit to the words leaves each mark as it was read, and each guess listed" {
+  expect proofed_after(:british, `"I'm lil' Al's [pal|friend]" here`)
+    == "“I’m lil’ Al’s friend” here"
+  expect proofed_after(:british, `"[Emma|Cats]" at the Joneses', too`)
+    == "“Cats” at the Joneses’, too"
+  expect proofed_after(:american, "'[the|all] boys' toys' sold") == "“all boys”[guess] toys’ sold"
 }

@@ -124,7 +124,12 @@ fn Nesting.read_paragraph(
       @mark(cells, quote, :resuming(index))
     } else {
       ahead = Ahead { quotes: quotes[index + 1..], all_quotes: all_quotes[index + 1..], later }
-      meant = Quote { ..quote, lean: @lean_meant(cells, quote) }
+      meant = Quote {
+        ..quote,
+        lean: @lean_meant(cells, quote),
+        is_guess: @is_still_doubted(cells, quote, ahead),
+      }
+
       @read_quote(cells, Quote { ..meant, family: @family_meant(cells, meant, ahead) }, ahead)
     }
   }
@@ -162,6 +167,15 @@ fn Nesting.lean_meant(self, cells: [Cell], quote: Quote) -> Lean {
     and not cells[quote.at].is_answer
     and not @open.any(opening => opening.family == quote.family)
   if is_spare { lean_by_context(cells, quote.at) } else { quote.lean }
+}
+
+// A key that could mean two things is a guess for as long as its quotation could end elsewhere.
+fn Nesting.is_still_doubted(self, cells: [Cell], quote: Quote, ahead: Ahead) -> Bool {
+  if not cells[quote.at].is_doubted or quote.lean is not :may_close(_, _) { return false }
+  innermost = @open.last() else return false
+  may_run_on = @resumed_by(first_quotes(ahead.later)) == @open.size
+    and not ahead.quotes.any(later => later.lean == :opens)
+  may_run_on or outlook(ahead.quotes, innermost.family).closer != :missing
 }
 
 // The wrong kind of closing mark still closes a quotation that has no other.
@@ -396,7 +410,7 @@ fn Nesting.end_innermost(edit self, end: Int, is_closed: Bool) {
 // A quotation mark takes in the spaces on its inner side, since each style has its own.
 fn Nesting.mark(edit self, cells: [Cell], quote: Quote, role: Role, is_guess: Bool = false) {
   if cells[quote.at].hand is not none { return }
-  var mark = Mark { start: quote.at, end: quote.at + 1, role, is_guess }
+  var mark = Mark { start: quote.at, end: quote.at + 1, role, is_guess: is_guess or quote.is_guess }
   if role is :opening(_) | :resuming(_) { mark.end = free_end(cells, mark.end, is_space) }
   if role is :closing(_) | :stray(:close_angle) {
     mark.start = free_start(cells, quote.at, is_space)

@@ -13,7 +13,10 @@ pub fn pasted(text: Str, style: Style, moves_stops: Bool = false) -> Draft {
 pub fn proofed(text: Str, style: Style = :american, moves_stops: Bool = false) -> Text {
   draft = pasted(text, style, moves_stops: moves_stops)
   expect pasted(draft.text(), style, moves_stops: moves_stops).text() == draft.text()
+  proofs_of(draft)
+}
 
+pub fn proofs_of(draft: Draft) -> Text {
   var shown = draft.shown().map(cell => "{cell.char}")
   for query in queries_of(draft) {
     shown[draft.shown_span(query.mark).end - 1].add("[{query.concern.name}]")

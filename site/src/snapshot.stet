@@ -7,7 +7,7 @@ import ./styles { Style }
 import ./typing { is_pending }
 
 // What the cell at this position has besides its character.
-pub data Note { at: Int, hand: Sign?, replaced: Text?, is_answer: Bool, taken_as: Sign? = none }
+pub data Note { at: Int, hand: Sign?, replaced: Text?, is_answer: Bool, taken_as: Sign? = none, is_doubted: Bool = false }
 pub Note is Json
 
 pub data Snapshot {
@@ -46,6 +46,7 @@ spec fn Note.describes(self, cell: Cell) -> Bool {
     and cell.replaced == @replaced
     and cell.is_answer == @is_answer
     and cell.taken_as == @taken_as
+    and cell.is_doubted == @is_doubted
 }
 
 pub fn snapshot_of(draft: Draft) -> Snapshot {
@@ -61,7 +62,7 @@ pub fn snapshot_of(draft: Draft) -> Snapshot {
 
   var notes = List<Note>()
   for at, cell in draft.source {
-    is_plain = cell.hand is none and not cell.is_answer and cell.taken_as is none
+    is_plain = cell.hand is none and not cell.is_answer and cell.taken_as is none and not cell.is_doubted
     if is_plain or is_pending(cell) { continue }
     notes.push(Note {
       at,
@@ -69,6 +70,7 @@ pub fn snapshot_of(draft: Draft) -> Snapshot {
       replaced: cell.replaced,
       is_answer: cell.is_answer,
       taken_as: cell.taken_as,
+      is_doubted: cell.is_doubted,
     })
   }
 
@@ -95,6 +97,7 @@ pub fn Snapshot.restored(self) -> Draft {
       replaced: note.replaced,
       is_answer: note.is_answer,
       taken_as: note.taken_as,
+      is_doubted: note.is_doubted,
     }
   }
 

@@ -20,7 +20,7 @@ pub fn as_taken(cells: [Cell], prose: [Cell]) -> Joined {
 
     text.origins.push(at)
     if quote_for(prose[at..end]) is some(char) {
-      text.cells.push(Cell { char, hand: cells[at].hand })
+      text.cells.push(Cell { char, hand: cells[at].hand, is_doubted: cells[at].is_doubted })
       at = end
     } else {
       text.cells.push(cells[at])

@@ -3,7 +3,7 @@
 import ./cells { Cell, Sight }
 import ./cleanup { is_tangled }
 import ./context { is_space, run_end }
-import ./leans { looks_like_closer }
+import ./leans { is_free_single, looks_like_closer }
 import ./marks { Mark }
 import ./nesting { Quotation }
 import ./reading { reading_of }
@@ -43,7 +43,7 @@ pub fn Way.cost(self, edited_at: Int, style: Style) -> Int {
   @fault_count() + @lost_count() + odd_apostrophes + 2 * (unasked + unset)
 }
 
-pub fn Way.fault_count(self) -> Int {
+fn Way.fault_count(self) -> Int {
   @quotations.count(one => not one.is_closed) + @marks.count(mark => mark.role is :stray(_))
 }
 
@@ -59,6 +59,14 @@ pub fn Way.promoted(self) -> List<Mark> {
   quotes = @marks.filter(mark => mark.role.is_quote())
   if quotes.any(mark => @sight_of(mark) is none) { return [] }
   quotes.filter(mark => @sight_of(mark)?.role.is_quote() == false)
+}
+
+// The single marks that she has typed, and that close a quotation that she saw opened.
+pub fn Way.typed_closers(self) -> List<Int> {
+  @quotations
+    .filter(one => one.is_closed and @cells[one.start].sight is not none)
+    .map(one => one.end - 1)
+    .filter(at => @cells[at].sight is none and is_free_single(@cells, at))
 }
 
 pub fn Way.changed_count(self) -> Int {

@@ -97,6 +97,15 @@ fn best_way(cells: [Cell], near: Span, around: Span, edited_at: Int, style: Styl
     if mark.end == edited_at { chosen[mark.start].sight = none }
   }
 
+  // By what she saw, her key may have taken over from a closing quote, at little cost or none.
+  keys = shown.typed_closers()
+  is_close_call = not keys.is_empty()
+    and shown.changed_count() > 0
+    and shown.cost(edited_at, style) <= best.cost(edited_at, style) + 1
+  if is_close_call {
+    for at in keys { chosen[at].is_doubted = true }
+  }
+
   chosen
 }
 
