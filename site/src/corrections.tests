@@ -6,7 +6,7 @@ import ./proofing { proofs_of }
 import ./queries { queries_of }
 import ./snapshot { snapshot_of }
 import ./styles { Style }
-import ./typing { Change, Edited, going_on, type_in, without_pending }
+import ./typing { Change, Edited, clip_of, going_on, moved, put, type_in, without_pending }
 
 // Here < and > are outer quotes, ( and ) are inner ones, # is an inch mark, and every ' is an
 // apostrophe. Each [old|new] is one edit, and each @ stands for some words.
@@ -243,4 +243,45 @@ test "an edit to the words leaves each mark as it was read, and each guess liste
   expect proofed_after(:british, `"[Emma|Cats]" at the Joneses', too`)
     == "“Cats” at the Joneses’, too"
   expect proofed_after(:american, "'[the|all] boys' toys' sold") == "“all boys”[guess] toys’ sold"
+}
+
+test "the quotes that are shown follow a switch between two edits, and a new outer quotation" {
+  first = corrected(
+    Draft(cells_of("'We saw Cats,' I say."), :american),
+    correction_of("'We saw [|(]Cats[|)],"),
+    seen_keys[0],
+  )
+  second =
+    corrected(first.in_style(:british), correction_of("'We saw (Cats[)|)],[>|>]"), seen_keys[1])
+  expect proofs_of(second.in_style(:american)) == "“We saw ‘Cats’,” I say."
+
+  wrapped = corrected(
+    Draft(cells_of(`See "Cats" now.`), :american),
+    correction_of("[|<]See (Cats) now.[|>]"),
+    seen_keys[0],
+  )
+  expect proofs_of(corrected(wrapped, correction_of("<See (Cats[)|)]"), seen_keys[0]))
+    == "“See ‘Cats’ now.”"
+}
+
+test "a quote that's set by hand is matched as it's shown" {
+  draft = Draft(cells_of("'We won,' she said."), :american)
+  pinned = draft.set_by_hand(draft.marks()[1], :close_double)
+  expect proofs_of(corrected(pinned, correction_of("[<|<]"), seen_keys[0])) == "“We won,” she said."
+
+  span = Span { start: 0, end: 1 }
+  expect proofs_of(type_in(draft, span, Change { span, text: "“" }).draft) == "“We won,” she said."
+}
+
+test "a quote that's copied or dragged is still the one that was shown" {
+  draft = Draft(cells_of(`'Go,' I say. "Now.`), :american)
+  (closer, end) = (Span { start: 4, end: 5 }, Span { start: 18, end: 18 })
+  expect proofs_of(put(draft, end, clip_of(draft, closer).source).draft) == "“Go,” I say. “Now.”"
+  expect proofs_of(moved(draft, closer, 18).draft) == "“[left_open]Go, I say. “Now.”"
+}
+
+test "an edit goes by the quotes that are shown while stops are moved" {
+  draft = Draft(cells_of("We saw 'the Joneses, then Cats'."), :american, moves_stops: true)
+  made = corrected(draft, correction_of("We saw <the Joneses[|']"), seen_keys[0])
+  expect proofs_of(made) == "We saw “the Joneses’, then Cats.”"
 }

@@ -82,6 +82,7 @@ pub fn snapshot_of(draft: Draft) -> Snapshot {
 pub fn Snapshot.restored(self) -> Draft {
   claim result.style == @style and result.source.map(cell => cell.char) == @text.char_list()
   claim result.moves_stops() == @moves_stops
+  claim every cell in result.source { cell.sight is none }
   claim every at, cell in result.source {
     (any note in @notes { note.at == at and note.describes(cell) })
       or (cell.hand is none and every note in @notes { note.at != at })

@@ -154,6 +154,8 @@ pub proof fn a_curl_makes_no_difference(
       smart == plain
     }
   }
+
+  prove cells_of(curly).map(straightened) == cells_of(straight).map(straightened)
 }
 
 // Whether the keyboard has put a dash in place of the hyphen before the caret.

@@ -46,7 +46,7 @@ fn is_in_doubt(draft: Draft, added: Span) -> Bool {
     may_be_quote(mark.role) and draft.source[mark.start].sight?.is_guess != mark.is_guess
   })
 
-  draft.source.any(cell => cell.sight is not none)
+  draft.source.any(cell => cell.sight is not none or cell.replaced is not none)
     and (has_new_mark or is_upset(draft, passage) or not changed_in(draft, passage).is_empty())
 }
 
