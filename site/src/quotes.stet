@@ -5,7 +5,14 @@ import ./context { char_at, is_blank, is_tag }
 import ./leans { Family, Lean, family_in, family_of, lean_at }
 
 // `is_leading` means that only tags and other quotes come before it in its paragraph.
-pub data Quote { at: Int, family: Family, lean: Lean, is_leading: Bool, may_begin_title: Bool, is_guess: Bool = false }
+pub data Quote {
+  at: Int,
+  family: Family,
+  lean: Lean,
+  is_leading: Bool,
+  may_begin_title: Bool,
+  is_guess: Bool = false,
+}
 
 pub data Paragraph { end: Int = 0, quotes: List<Quote> = [] }
 

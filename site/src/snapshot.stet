@@ -7,7 +7,15 @@ import ./styles { Style }
 import ./typing { is_pending }
 
 // What the cell at this position has besides its character.
-pub data Note { at: Int, hand: Sign?, replaced: Text?, is_answer: Bool, taken_as: Sign? = none, is_doubted: Bool = false }
+pub data Note {
+  at: Int,
+  hand: Sign?,
+  replaced: Text?,
+  is_answer: Bool,
+  taken_as: Sign? = none,
+  is_doubted: Bool = false,
+}
+
 pub Note is Json
 
 pub data Snapshot {
@@ -62,7 +70,8 @@ pub fn snapshot_of(draft: Draft) -> Snapshot {
 
   var notes = List<Note>()
   for at, cell in draft.source {
-    is_plain = cell.hand is none and not cell.is_answer and cell.taken_as is none and not cell.is_doubted
+    is_plain =
+      cell.hand is none and not cell.is_answer and cell.taken_as is none and not cell.is_doubted
     if is_plain or is_pending(cell) { continue }
     notes.push(Note {
       at,

@@ -7,6 +7,7 @@ import ./context { is_blank, run_end }
 import ./draft { Draft, Span }
 import ./keeping { at_rest }
 import ./leans { family_of }
+import ./marks { Mark }
 import ./nesting { Quotation }
 import ./reading { reading_of }
 import ./sights { changed_in, is_upset, marks_in, may_be_quote, paragraphs_round }
@@ -17,8 +18,11 @@ import ./ways { Way }
 pub fn weighed(take draft: Draft, added: Span) -> Draft {
   claim result.source.map(at_rest) == (old draft).source.map(at_rest)
 
-  if not is_in_doubt(draft, added) { return draft }
-  near = reach_of(draft, added)
+  if not draft.source.any(cell => cell.sight is not none or cell.replaced is not none) {
+    return draft
+  }
+
+  near = reach_of(draft, added) else return draft
   around = paragraphs_round(draft.source, near)
 
   // The next paragraph says whether a quotation runs on.
@@ -39,28 +43,33 @@ fn less(span: Span, offset: Int) -> Span {
   Span { start: span.start - offset, end: span.end - offset }
 }
 
-// Most edits are in a passage whose quotes are all still just as she saw them.
-fn is_in_doubt(draft: Draft, added: Span) -> Bool {
-  passage = paragraphs_round(draft.source, grown(added, draft.cleanup.reading.quotations))
-  has_new_mark = marks_in(draft, passage).any(mark => {
-    may_be_quote(mark.role) and draft.source[mark.start].sight?.is_guess != mark.is_guess
-  })
+// The edit, the marks round it that have changed, and each quotation that they're part of. It's
+// none if the passage's quotes are all just as she saw them, as they are after most edits.
+fn reach_of(draft: Draft, added: Span) -> Span? {
+  var quotations = draft.cleanup.reading.quotations
+  passage = paragraphs_round(draft.source, grown(added, quotations))
+  is_sound = not is_upset(draft, passage) and changed_in(draft, passage).is_empty()
+  if is_sound and not marks_in(draft, passage).any(mark => is_new(draft, mark)) { return none }
 
-  draft.source.any(cell => cell.sight is not none or cell.replaced is not none)
-    and (has_new_mark or is_upset(draft, passage) or not changed_in(draft, passage).is_empty())
-}
+  // By what was shown, a loose end may have a partner in any other paragraph.
+  if not is_sound or quotations.any(one => not one.is_closed) {
+    whole = Span { start: 0, end: draft.source.size }
+    quotations.extend(reading_of(as_shown(draft.source, whole)).quotations)
+    quotations.sort_by(one => one.start)
+  }
 
-// The edit, the marks round it that have changed, and each quotation that they're part of, whether
-// that's read as it stands or as it was shown.
-fn reach_of(draft: Draft, added: Span) -> Span {
-  shown = reading_of(as_shown(draft.source, Span { start: 0, end: draft.source.size }))
-  quotations = (draft.cleanup.reading.quotations + shown.quotations).sorted_by(one => one.start)
   var near = grown(added, quotations)
   for at in changed_in(draft, paragraphs_round(draft.source, near)) {
     near = Span { start: min(near.start, at), end: max(near.end, at + 1) }
   }
 
   grown(near, quotations)
+}
+
+// Whether she has typed this quote, or it has become a guess.
+fn is_new(draft: Draft, mark: Mark) -> Bool {
+  sight = draft.source[mark.start].sight else return may_be_quote(mark.role)
+  mark.is_guess and not sight.is_guess
 }
 
 // It takes in each quotation that it touches, and each that those touch.
