@@ -22,7 +22,8 @@ pub data Cell {
   sight: Sight? = none,
 }
 
-pub data Sight { style: Style, sign: Sign, role: Role, is_guess: Bool }
+// A quote is paired unless it was a stray, or its quotation was left open.
+pub data Sight { style: Style, sign: Sign, role: Role, is_guess: Bool, is_paired: Bool }
 
 // A cell as it is in finished text, which doesn't remember how it was typed.
 pub fn finished(cell: Cell) -> Cell { Cell { char: cell.char, hand: cell.hand } }

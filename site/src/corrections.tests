@@ -285,3 +285,14 @@ test "an edit goes by the quotes that are shown while stops are moved" {
   made = corrected(draft, correction_of("We saw <the Joneses[|']"), seen_keys[0])
   expect proofs_of(made) == "We saw “the Joneses’, then Cats.”"
 }
+
+test "a mark is still read afresh when a slip beside it is mended, or its word is changed" {
+  (plan, meant) = each(
+    ("I don[ |]'t know.", "I don’t know."),
+    (`A 9[ |]" pan.`, "A 9\u{2033} pan."),
+    ("'T[|i]s so.", "’Tis so."),
+    ("The [12|kids]' boat.", "The kids’ boat."),
+    ("See '[90s|Cats',] too.", "See “Cats”, too."),
+  )
+  expect proofed_after(each(Style.american, :british), plan) == meant
+}

@@ -6,8 +6,7 @@ import ./marks { Mark, Role }
 import ./moving { between }
 import ./nesting { Quotation }
 import ./quotes { ends_paragraph }
-import ./signs
-import ./leans
+import ./signs { is_settable }
 
 // The copy with its quotes noted. A correction may take several edits, and what's shown between
 // them is no guide, so a passage keeps its notes until it's sound again.
@@ -56,12 +55,14 @@ pub fn marks_in(draft: Draft, span: Span) -> [Mark] {
 // marks of an unset passage are shown as they were typed.
 fn sight_at(draft: Draft, at: Int, is_first: Bool) -> Sight? {
   cell = draft.source[at]
-  if not signs.is_settable(cell.char) { return none }
+  if not is_settable(cell.char) { return none }
   mark = try mark_over(draft.cleanup.reading.marks, at)
   is_known = mark.role.is_quote() or is_first or cell.sight is not none
   if not is_known or not may_be_quote(mark.role) or not draft.cleanup.sets(mark) { return none }
   sign = if at == mark.start { draft.style.sign_for(mark.role) } else { :no_space }
-  Sight { style: draft.style, sign, role: mark.role, is_guess: mark.is_guess }
+  is_paired = mark.role is :opening(_) | :resuming(_) | :closing(_)
+    and quotations_in(draft, Span { start: mark.start, end: mark.end }).all(one => one.is_closed)
+  Sight { style: draft.style, sign, role: mark.role, is_guess: mark.is_guess, is_paired }
 }
 
 // Whether it has a fault, or a mark that has become another kind of mark.

@@ -47,11 +47,12 @@ fn Way.fault_count(self) -> Int {
   @quotations.count(one => not one.is_closed) + @marks.count(mark => mark.role is :stray(_))
 }
 
-// How many of the quotes that she saw are no longer quotes.
+// How many of the paired quotes that she saw are no longer quotes. Any other may have been a slip,
+// as in "don 't", which she's now mending.
 fn Way.lost_count(self) -> Int {
   seen = @cells.filter_map(cell => cell.sight)
-  seen.count(sight => sight.role.is_quote() and sight.sign != :no_space)
-    - @marks.count(mark => mark.role.is_quote() and @sight_of(mark)?.role.is_quote() == true)
+  seen.count(sight => sight.is_paired and sight.sign != :no_space)
+    - @marks.count(mark => mark.role.is_quote() and @sight_of(mark)?.is_paired == true)
 }
 
 // The apostrophes and primes that have become quotes, though she has typed none for them to match.

@@ -3,14 +3,15 @@
 // the quotations round an edit are read both as they were shown and as they were typed, and the
 // way that upsets less is kept.
 import ./cells { Cell }
-import ./context { is_blank, run_end }
+import ./context { is_blank, is_figure, neighbor, run_end }
 import ./draft { Draft, Span }
 import ./keeping { at_rest }
-import ./leans { family_of }
+import ./leans { family_of, may_begin_clipped_word }
 import ./marks { Mark }
 import ./nesting { Quotation }
 import ./reading { reading_of }
 import ./sights { changed_in, is_upset, marks_in, may_be_quote, paragraphs_round }
+import ./signs { Sign }
 import ./styles { Style }
 import ./ways { Way }
 
@@ -118,14 +119,23 @@ fn best_way(cells: [Cell], near: Span, around: Span, edited_at: Int, style: Styl
   chosen
 }
 
-// A quote that's set by hand is then paired by its own shape, and not by what it replaced.
-fn as_shown(take cells: List<Cell>, span: Span) -> List<Cell> {
-  for edit cell in cells[span.start..span.end] {
-    if cell.replaced is not none and family_of(cell.char) is not none { cell.taken_as = cell.hand }
-    if cell.sight is some(sight) { cell.taken_as = sight.sign }
-  }
+fn as_shown(cells: [Cell], span: Span) -> List<Cell> {
+  var taken: List<Cell> = cells
+  for at in span.start..span.end { taken[at].taken_as = shown_sign(cells, at) }
+  taken
+}
 
-  cells
+// A quote that's set by hand is paired by its own shape, and not by what it replaced. A prime or an
+// apostrophe is read afresh once it has lost the figure or the clipped word that made it one.
+fn shown_sign(cells: [Cell], at: Int) -> Sign? {
+  cell = cells[at]
+  if cell.replaced is not none and family_of(cell.char) is not none { return cell.hand }
+  sight = cell.sight else return cell.taken_as
+  match sight.role {
+    :feet | :inches if not is_figure(neighbor(cells, at, -1)) => none
+    :apostrophe(:leading) if not may_begin_clipped_word(cells, at) => none
+    else => sight.sign
+  }
 }
 
 fn as_typed(take cells: List<Cell>, span: Span) -> List<Cell> {
