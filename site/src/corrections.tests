@@ -214,6 +214,13 @@ test "a ' that could be an apostrophe or the closing quote is listed" {
     == "“We saw ‘the Joneses’[guess], then Cats’ today.”"
 }
 
+test "so is one that's typed in one go with a \" that's shown as a single quote" {
+  expect proofed_after(:british, "[|\"See the Joneses'.\n\n\"Then we left.\"]")
+    == "“See the Joneses”[guess].\n\n“Then we left.”"
+  expect proofed_after(:british, `[|"See the Joneses', then go." "Emma', I say.]`)
+    == "“See the Joneses’, then go.” “Emma”, I say."
+}
+
 test "it isn't listed once her other keys settle it" {
   (open, close) = each(("\"", "\""), ("'", "'"))
   (first, second) = (each("Cats", "Hamlet"), each("Dogs", "Macbeth"))

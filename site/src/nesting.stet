@@ -124,13 +124,12 @@ fn Nesting.read_paragraph(
       @mark(cells, quote, :resuming(index))
     } else {
       ahead = Ahead { quotes: quotes[index + 1..], all_quotes: all_quotes[index + 1..], later }
-      meant = Quote {
-        ..quote,
-        lean: @lean_meant(cells, quote),
-        is_guess: @is_still_doubted(cells, quote, ahead),
-      }
-
-      @read_quote(cells, Quote { ..meant, family: @family_meant(cells, meant, ahead) }, ahead)
+      meant = Quote { ..quote, lean: @lean_meant(cells, quote) }
+      family = @family_meant(cells, meant, ahead)
+      is_doubted = cells[quote.at].is_doubted
+        or (family != quote.family and looks_like_apostrophe(cells, quote.at))
+      is_guess = is_doubted and @may_end_elsewhere(meant, ahead)
+      @read_quote(cells, Quote { ..meant, family, is_guess }, ahead)
     }
   }
 }
@@ -170,10 +169,12 @@ fn Nesting.lean_meant(self, cells: [Cell], quote: Quote) -> Lean {
 }
 
 // A key that could mean two things is a guess for as long as its quotation could end elsewhere.
-fn Nesting.is_still_doubted(self, cells: [Cell], quote: Quote, ahead: Ahead) -> Bool {
-  if not cells[quote.at].is_doubted or quote.lean is not :may_close(_, _) { return false }
+fn Nesting.may_end_elsewhere(self, quote: Quote, ahead: Ahead) -> Bool {
+  if quote.lean is not :may_close(_, _) { return false }
   innermost = @open.last() else return false
-  may_run_on = @resumed_by(first_quotes(ahead.later)) == @open.size
+
+  // The next paragraph may still have the marks that it was typed with, so any kind will do.
+  may_run_on = first_quotes(ahead.later).first() is some(next) and can_resume(next)
     and not ahead.quotes.any(later => later.lean == :opens)
   may_run_on or outlook(ahead.quotes, innermost.family).closer != :missing
 }
