@@ -24,16 +24,18 @@ stet release                      # writes the site to site/dist
 | British | ‘a “b” c’ | a – b | no space | no space |
 | French | « a “b” c » | a — b | a thin unbreakable space | an unbreakable space |
 
+A colon between two numbers is taken for a time or a ratio, and keeps the spaces that it came with, even in `Budget 2027 : 300 €`.
+
 All three use primes for feet and inches, an en dash for a range, a true minus and an ellipsis, and tie titles, initials, units and page numbers to what they go with.
 
 ## Correcting converted copy
 
 Copy may have come in other quotes than it's shown in, and **an edit works with the quotes that you see.** The keys that the copy came in still work too. The quotations round an edit are read both ways, and the page keeps the way that upsets less: fewer quotations left open, strays, and marks that turn into something else. In a tie it goes by what was shown. That's saved, and holds in every style.
 
-- What you type in one go, without moving the caret, is read as typed. So typing a text gives what pasting it would.
+- What you type in one go, without moving the caret, is read by the keys that you typed. The mark that's shown will still close a quotation that has no other.
 - A correction may take several edits. Until its passage is sound again, the quotes count as they were shown before the first.
 - Deleting a closing quote leaves its quotation open, and listed, rather than close it at an apostrophe or a prime that the copy left in no doubt. But you can cut a quotation back to an apostrophe, by deleting all that's after it.
-- **One key can mean two things.** Inside single quotes, a `'` after a word may be an apostrophe or a new closing quote, as after `Joneses` in `‘We went to the Joneses, then saw Cats’`. If the copy came in double quotes it's taken for an apostrophe, and otherwise it usually closes the quotation. Either is listed as a guess, until another edit settles it or it's set by hand.
+- **One key can mean two things.** Inside single quotes, a `'` after a word may be an apostrophe or a new closing quote, as after `Joneses` in `‘We went to the Joneses, then saw Cats’`. If the copy came in double quotes it's taken for an apostrophe, and otherwise it usually closes the quotation. Either is listed as a guess, until another edit settles it or it's set by hand. “Limits” has more.
 
 ## Two single marks
 
@@ -83,7 +85,7 @@ These are ranges however the hyphen is spaced, unless it's a subtraction. One th
 
 The present of `present-day` isn't a whole word. An **amount** may be below zero, or have a fraction. A comma or a space before three digits marks thousands, and any other comma is a decimal point, as is that of `0,125`. `lb` and `lbs` are one unit, and `°C` and `°F` are two.
 
-A date and then a time, such as `March 3 - 7 p.m.`, is a pause. A spaced hyphen that's read as a pause between two figures is listed as a guess.
+A date and then a time, such as `March 3 - 7 p.m.`, is a pause. A spaced hyphen that's read as a pause between two figures is listed as a guess, but not one after a foot or inch mark.
 
 Between two numbers, a hyphen or en dash with **a space only before it** is a range if it would be with a space on each side, as in `1990 -1995`, unless it's between sums and the second is smaller, as in `$100 -$15`. Otherwise it's a minus. Either is listed as a guess, but a hyphen in one of the shapes that are ranges however they're spaced is read and listed as that shape is. A number may have a unit here, and a sum may end in k, m, bn, thousand, million or billion.
 
@@ -129,9 +131,9 @@ The **copy** is the text as it was typed or pasted. The page keeps it, and shows
 
 Some rules are **checked on every call**: the cleanup tests its own work, and leaves a passage unset if that fails. It's proved that nothing gets past those checks.
 
-1. **Letters and digits are never changed.** Proved: the cleanup adds, removes and reorders none. That goes for every character but quotes, primes, dashes, dots and spaces. Typing, deleting and pasting change only those that they replace. That a minus or a decimal point is kept is only tested.
+1. **Letters and digits are never changed.** Proved: the cleanup adds, removes and reorders none. That goes for every character but quotes, primes, dashes, dots and spaces. Typing, deleting and pasting change only those that they replace. That a minus or a decimal point is kept is only tested, and “Limits” has some that are lost.
 2. **Running the cleanup twice gives the same text as running it once.** Checked on every call, with “Move commas and periods” on or off. The second run has the same style, and knows which marks were set by hand.
-3. **Apostrophes stay apostrophes when styles switch.** Proved: a switch changes neither the copy nor what any mark is taken to mean. That each mark that's taken for an apostrophe comes out as ’ is checked on every call.
+3. **Apostrophes stay apostrophes when styles switch.** Proved: a switch changes neither the copy nor what any mark is taken to mean. That each mark that's taken for an apostrophe comes out as ’ is checked on every call. An edit is another matter, since it can change what the marks round it are taken to mean.
 4. **A mark that's set by hand is never overridden.** Proved:
    - The cleanup keeps each one, in its place among the letters, in every style.
    - Typing, deleting and pasting keep each one that they don't replace.
@@ -142,7 +144,7 @@ Some rules are **checked on every call**: the cleanup tests its own work, and le
    It's only tested that the cleanup adds no space beside one, and so that “No space” is obeyed, and that setting one replaces no letter.
 5. **A mark that's taken to open or close a quotation comes out as that style's quotation mark,** unless it's set by hand. Checked on every call. That leaves out a quotation that's never closed, with any inside it, which rule 7 lists. It also leaves out a stray, whose listing is only tested.
 6. **A passage that's left unset is exactly as it came, and is listed.** The first is checked on every call, and the second is proved.
-7. **Every quotation that's left open is pointed to.** Proved: each one that the page finds is listed at its opening mark, however long the list is, and nothing else is called one. In every text, with pairs or without, there's a quotation for each opening mark, and a closing mark for each quotation that's called closed, leaving out just the ends that are set by hand. So if nothing is set by hand, one is listed for each opening mark that's left over. But a later apostrophe can be taken for the forgotten closing mark, and it's only tested that this is listed as a guess.
+7. **Every quotation that's left open is pointed to.** Proved: each one that the page finds is listed at its opening mark, however long the list is, and nothing else is called one. In every text, with pairs or without, there's a quotation for each opening mark, and a closing mark for each quotation that's called closed, leaving out just the ends that are set by hand. So if nothing is set by hand, one is listed for each opening mark that's left over. But a later apostrophe or measure can be taken for the forgotten closing mark. That's only listed as a guess if a sentence ends between the two, and that much is only tested.
 8. **A prime, dash, ellipsis or space comes out as what it was read to be.** Checked on every call, with two exceptions. A dash that breaks off may have other spaces round it, as in `so– yes`, and a dash directly after an opening mark may become another kind.
 9. **Copy isn't left unset without cause.** Proved:
    - If simply writing each mark passes the checks of rules 2, 3, 5 and 8, that's the result, and nothing is unset.
@@ -160,19 +162,21 @@ Some rules are **checked on every call**: the cleanup tests its own work, and le
     It's only tested that a stop gets to that place or has a reason to stay, that the ’ it crosses isn't an apostrophe, that none moves in an unset passage, and that one that's placed by hand stays on its side of the quotes.
 12. **A pair comes out just as a `"` would, and copy in which no two single marks touch is set as if there were no rule for pairs.** Both are only tested, and “Limits” has exceptions to the second, since the cleanup may itself write two marks that touch. Just this much is proved:
     - Only two single marks that touch, in a row of three at most, are taken for a pair, and never with a letter on each side. Neither is set by hand, or in what was taken for an address, a tag or code.
-    - If no two single marks touch in the copy, no pair is found in it.
+    - If no two single marks touch in the copy, and no edit has gone by the quotes that were shown, no pair is found in it.
+13. **An edit that comes out right in text that's pasted afresh comes out right in the same text converted from another style,** or is listed. Only tested, on drawn corrections. It's proved that choosing which quotes to go by changes no character of the copy, and no mark that's set by hand.
+14. **Tags and comments come out as they went in, and a mark and its spaces are deleted as one.** Both are only tested.
 
 It's also proved that each style has the characters that “The styles” gives it.
 
 **What the proofs leave out**
 
-- **Whether a mark is read rightly is only tested.** That covers which marks are apostrophes, quotes, ranges or stops, which quotes belong together, and which quotations are run in. No proof stops the cleanup from changing punctuation that it should leave alone, such as that of an address, a tag or code. REVIEWS.md has cases that go wrong.
+- **Whether a mark is read rightly is only tested.** That covers which marks are apostrophes, quotes, ranges or stops, which quotes belong together, and which quotations are run in. No proof stops the cleanup from changing punctuation that it should leave alone, such as that of an address, a tag or code. “Limits” has cases that go wrong.
 - **Rules 2, 3 and 4 hold while the text stays in the page.** What's downloaded, taken by “Copy text” or pasted after a reload is plain text. It's read afresh, so a mark that was set by hand can then change.
-- **The page round the rules is only tested.** That covers working out what an edit replaced, telling a key from a paste, recognizing a paste as what was cut, dragging, the caret, typing on between a stop and its quote or inside a pair, Undo's history, the browser's storage, and all that's drawn, including “Worth a look.” No proof rules out a crash or a hang.
+- **The page round the rules is only tested.** That covers working out what an edit replaced and which spaces go with it, telling a key from a paste, recognizing a paste as what was cut, dragging, the caret, typing on between a stop and its quote or inside a pair, Undo's history, the browser's storage, and all that's drawn, including “Worth a look.” No proof rules out a crash or a hang.
 - **Rules 3, 5 and 8 don't say how a mark comes out in an unset passage.** They find each mark by the letters round it, so in a row of marks, which is which is only tested.
 - **Rules 3, 5, 6, 8 and 9 are about the text before any stop is moved.** Rule 11 says how little that changes it. Once a stop has been moved, what rules 1 and 4 say of an edit holds because each edit is checked, and stops with an error if it fails.
 
-Everything else is only tested. The tests have examples, generated stories whose right punctuation is known in each style, generated notices and speeches that mustn't be left unset, speeches and titles with their lines broken at random, newsletters with several slips, drawn copy whose apostrophes have to be read rightly or listed, copy among tags and addresses, drawn tags and comments that are wrapped anywhere, each kind of range with each spacing, pauses at line ends, smart keyboards against plain ones, pairs against double quotes, drawn sentences whose stops have a known place in each style, random editing sessions, and the page itself in Chromium.
+Everything else is only tested. The tests have examples, generated stories whose right punctuation is known in each style, generated notices and speeches that mustn't be left unset, speeches and titles with their lines broken at random, newsletters with several slips, drawn copy whose apostrophes have to be read rightly or listed, copy among tags and addresses, drawn tags and comments that are wrapped anywhere, each kind of range with each spacing, pauses at line ends, smart keyboards against plain ones, pairs against double quotes, drawn corrections to copy in each style, drawn sentences whose stops have a known place in each style, random editing sessions, and the page itself in Chromium.
 
 ## What's left unset
 
@@ -202,10 +206,10 @@ Rule 9 says how much of this is proved. That it's rare is only tested. Of 6,000 
 - A wrapped quotation can end after a figure, unless that reads as a length, or after an s if the line stops midphrase. That's listed as a guess, unless it's a figure and the line stops midphrase.
 - A wrapped quotation runs on past a possessive or a length, to a later mark that looks like neither and isn't before a name. That's listed as a guess, and so is a near miss.
 - Wrapped or not, a single quotation runs on past what may be a possessive, round an inner quotation and up to the same mark in a later paragraph, if two of these hold: the marks are curled, the later one doesn't look like an apostrophe, and no line between them ends with a sentence. It's listed as a guess unless all three do. A mark between two words, as in `lil’ Al`, isn't taken for that later one. An inner quotation needs the last two, and is always listed.
-- Where a single quotation could end at either of two possessives, as in `'Cats' at the Joneses',`, that's listed as a guess. “Limits” has the one shape that isn't.
+- Where a single quotation could end at either of two possessives, as in `'Cats' at the Joneses',`, that's listed as a guess. “Limits” has the two shapes that aren't.
 - A clipped word and a later possessive or length aren't a quotation, however they're curled, as in `the ‘80s were the girls’ years`, `get 'em at Chris'` or `Hawai‘i with the girls’ team`. If there are only one or two words, or the first may begin a title, as in `‘Tis the season for kids’ toys`, they may be taken for one, and that's listed as a guess. So is a straight title that's taken for two apostrophes, as `'12 Days'` is.
 - A quotation that has a whole sentence in it, and then ends at what may be a possessive or a measure, is listed as a guess, since its real closing mark may have been forgotten.
-- Web and e-mail addresses, HTML tags and entities, Markdown's `code`, fenced code and table rules, bullets, dates such as 2027-01-08 and the usual shapes of phone number are left alone.
+- Web and e-mail addresses, HTML tags and entities, Markdown's `code`, fenced code and table rules, bullets, dates such as 2027-01-08 and the usual shapes of phone number are left alone. “Limits” has the ones that it doesn't know.
 - A comment runs from `<!--` to its `-->`, and is left alone too. A tag may cross line ends, but not a blank line. To cross one it has to have a name and then only attributes, so `a<b, say "stop"⏎> Go` is prose.
 - An address with no path or query ends with the letters after its last dot, if two hyphens, a dash or an apostrophe comes next, as in `jo@a.org--she's`. Only a dot with a letter after it counts, and not one after a #. A name such as `.xn--p1ai` is kept whole.
 - A line is set the same inside HTML tags as without them, and a bullet or an emoji beside a quote isn't taken for a word.
@@ -215,11 +219,18 @@ Rule 9 says how much of this is proved. That it's rare is only tested. Of 6,000 
 
 ## Limits
 
-Setting a mark by hand mends any of these. The first three can give a wrong mark with nothing listed.
+Setting a mark by hand mends any of these. Those in the first list can give a wrong mark with nothing listed.
 
-- The codes of `Room 2-14` and `020 7946-0958` are taken for ranges, since listing every pair of numbers would list every real range too.
-- A clipped word that the page doesn't know, as in `'Keb' Mo' live'`, can close a single quotation early.
+- The codes of `Room 2-14`, `550-1200` and `020 7946-0958` are taken for ranges, since listing every pair of numbers would list every real range too.
+- A clipped word that the page doesn't know, as in `'Keb' Mo' live'`, can close a single quotation early. Two such marks can make one, as in `Toys 'R' Us`.
 - A wrapped headline closes early if a possessive is followed by another quotation in the next line, as in `'The Boys' Club⏎"Emma" Chronicles'`.
+- A pasted single quotation closes at a possessive before punctuation, if its real end could be a possessive too, as in `'We went to the Joneses', then saw Cats' and left.`
+- A forgotten closing quote isn't pointed to if a possessive or a measure follows in the same sentence, as in `'The kids' toys are here, she said.`
+- Curled pairs round a title whose first word could be clipped and whose last could be too, as in `‘’Till We Meet Again’’` and `‘’Round Robin’’`, stay four marks.
+- A bullet is only left alone if it begins its line and has a space after it. That of `-2 pencils` becomes a minus, and that of `> - eggs` a pause. So do the inner hyphens of the rule `- - -`.
+- A minus is lost in `Balance: - $45.20`, `"an A-"` and `10-3=7`. One is made in `3 May -5 June`, whose hyphen doesn't follow a number.
+- A spaced range of feet or inches, as in `6" - 8"`, becomes a pause.
+- An address needs a host to be left alone, so `/news/2026-27/may.html` gets an en dash, and a `'` that ends one is taken for the sentence's. The title of a Markdown link is set as prose, and so is what's between `<code>` or `<style>` tags. Two backticks that were typed for apostrophes make code of what's between them.
 
 These are misread or left unset, but listed.
 
@@ -229,6 +240,13 @@ These are misread or left unset, but listed.
 - British leaves `"Keb' Mo' 2" long ago` and `the "80s and 90s hits"` unset, and a quotation that begins `"80s` and runs on into another paragraph.
 - British leaves `l'"ami"` unset, since `l’‘ami’` would read as an apostrophe that's struck twice. American does the same to an inner quotation.
 - The first hyphen of `10%-12-5` leaves its passage unset.
+
+An edit is read from its keys alone, and they can't always say what was meant.
+
+- Inside single quotes, a `'` after a word may be an apostrophe or a closing quote. The page can choose wrongly, and lists it as a guess if the other reading is nearly as good.
+- If you open a quotation with `"` in British, and in the same go close it with `'` after an s and before a word, that's taken for a possessive. The quotation is listed as open.
+- In copy that two stray marks have made a quotation of, as in `don 't tell the boys' team`, mending the slip leaves them quotes, since they're shown so. Type them again.
+- An input method that composes a word again replaces it, so a mark in it that was set by hand is given back.
 
 Finished text can look just like copy with pairs, and then only one of them can be read rightly. Typing `"` for the pair, or setting the single quotes by hand, mends these.
 

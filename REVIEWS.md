@@ -1,5 +1,7 @@
 # Reviews
 
+Since these were written, bugs 1, 2 and 6 of the first review have been fixed, and so have 1, 2, 4 and 7 of the second, and the tag of its bug 3. The first's bug 4 is now listed as a guess. The owner has settled the questions as the page behaves. README.md gives what's left as limits, along with the pasted text of the second's bug 1.
+
 ## 2027-01-08, at d94937c
 
 `⏎` is a line end, and `~` is an unbreakable space. Each case was seen in the built page, in Chromium. Text is pasted in American, and nothing is listed under “Worth a look,” unless the case says otherwise.
