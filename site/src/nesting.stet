@@ -54,8 +54,6 @@ pub proof fn only_hands_count(
 ) {
   require these.size == those.size and every at, cell in these { cell.hand == those[at].hand }
   claim are_accounted_for(marks, quotations, these) == are_accounted_for(marks, quotations, those)
-
-  prove every at: Int { is_free(these, at) == is_free(those, at) }
 }
 
 // The marks are accounted for, while some quotations are still open.
@@ -174,7 +172,8 @@ fn Nesting.may_end_elsewhere(self, quote: Quote, ahead: Ahead) -> Bool {
   innermost = @open.last() else return false
 
   // The next paragraph may still have the marks that it was typed with, so any kind will do.
-  may_run_on = first_quotes(ahead.later).first() is some(next) and can_resume(next)
+  may_run_on = first_quotes(ahead.later).first() is some(next)
+    and can_resume(next)
     and not ahead.quotes.any(later => later.lean == :opens)
   may_run_on or outlook(ahead.quotes, innermost.family).closer != :missing
 }

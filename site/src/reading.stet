@@ -78,7 +78,6 @@ fn read_one_by_one(cells: [Cell], take prose: List<Cell>) -> Reading {
   others = read_dashes(prose, cells) + read_spaces(prose) + read_plain(prose) + read_by_hand(cells)
   prove every mark in others { mark.role is not :opening(_) | :closing(_) }
   reading = Reading { marks: in_order(nesting.marks + others), quotations: nesting.quotations }
-  proof the_rest_are_open(reading.marks, reading.quotations, cells)
   reading
 }
 

@@ -38,6 +38,8 @@ pub fn set_marks(cells: [Cell], marks: [Mark], style: Style) -> Setting {
   var setting = Setting {}, done = 0
   for mark in marks {
     invariant setting.cells.filter(is_protected) == cells[..done].filter(is_protected)
+
+    // This is what `keep` and `write` each need, and hand on.
     invariant setting.has_reached(cells, done)
 
     if not (done <= mark.start <= mark.end <= cells.size) { continue }

@@ -214,7 +214,6 @@ fn put_freely(draft: Draft, shown: Span, take added: List<Cell>, goes_on: Bool) 
     added[0].is_answer = answers(draft, shown.start, added[0].char)
   }
 
-  prove added.map(at_rest) == (old added).map(at_rest)
   put(draft, shown, added, goes_on: goes_on)
 }
 
