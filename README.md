@@ -215,7 +215,7 @@ Rule 9 says how much of this is proved. That it's rare is only tested. Of 6,000 
 - A line is set the same inside HTML tags as without them, and a bullet or an emoji beside a quote isn't taken for a word.
 - A mark and its spaces are deleted as one, in every style, and whether or not it's set by hand. That goes for a `?` and its gap, unless the gap is itself set by hand. Backspace between the two only steps over the gap.
 - The clipped words, months and weekdays that it knows are English.
-- Each key rereads the whole text. That suits a newsletter, at about 60 ms a key for 30,000 characters, but typing lags at 100,000. While a passage is unset, the cleanup does about four times the work. Moving commas and periods makes a key take about twice as long.
+- Each key rereads the whole text. That suits a newsletter, at about 60 ms a key for 30,000 characters, but typing lags at 100,000. While a passage is unset, the cleanup does about four times the work. Moving commas and periods makes a key take about twice as long. A key that leaves a quote unmatched takes up to half as long again, and more if the text is one long paragraph.
 
 ## Limits
 
