@@ -1,13 +1,13 @@
 // Edits to copy whose quotes are shown in other marks than they came in.
 import test_tabs { BrowserTab, css, open_tab }
 
-fn start_with(tab: BrowserTab, style: Str, text: Str) {
+pub fn start_with(tab: BrowserTab, style: Str, text: Str) {
   for step in [style, "Clear"] { tab.click(step) }
   tab.paste("Text", text)
 }
 
 // Puts the caret after `head`, and presses these keys.
-fn press_after(tab: BrowserTab, head: Str, keys: Str) {
+pub fn press_after(tab: BrowserTab, head: Str, keys: Str) {
   shown = tab.value("Text")
   expect shown.starts_with(head)
   tab.press_in("Text", "ctrl+end")
@@ -15,7 +15,7 @@ fn press_after(tab: BrowserTab, head: Str, keys: Str) {
   for key in keys.split(' ') { tab.press(key) }
 }
 
-fn listed(tab: BrowserTab) -> List<Text> { tab.texts(css(".queries strong")) }
+pub fn listed(tab: BrowserTab) -> List<Text> { tab.texts(css(".queries strong")) }
 
 test "a possessive that's typed into converted copy doesn't close its quotation" with test_tabs {
   set_time_limit(120s)
