@@ -29,16 +29,16 @@ const leads: List<Text> = ["", "She said ", "<Yes,> I say. ", "It's <the kids' d
 const endings: List<Text> = [".", " today.", ", she said.", " and the girls' team.", ".\n\n<Go.>"]
 
 // How a keyboard or a style makes each of < > ( ) ' #.
-const hands: [[Str]] = [
+pub const hands: [[Str]] = [
   ["\"", "\"", "'", "'", "'", "\""], ["'", "'", "\"", "\"", "'", "\""],
   ["“", "”", "‘", "’", "’", "\u{2033}"], ["‘", "’", "“", "”", "’", "\u{2033}"],
   ["« ", " »", "“", "”", "’", "\u{2033}"], ["''", "''", "'", "'", "'", "''"],
 ]
 
-const seen_keys: [[Str]] = [hands[0], hands[1], ["\"", "\"", "\"", "\"", "'", "\""]]
+pub const seen_keys: [[Str]] = [hands[0], hands[1], ["\"", "\"", "\"", "\"", "'", "\""]]
 
 // It goes on to the next way of writing marks after each quotation.
-fn spelled(meant: Str, ways: [[Str]]) -> Text {
+pub fn spelled(meant: Str, ways: [[Str]]) -> Text {
   var text = "", closed = 0
   for char in meant.chars {
     index = "<>()'#".char_list().find(char)
@@ -130,7 +130,9 @@ fn is_right(draft: Draft, meant: Str) -> Bool {
   draft.in_style(:american).text() == spelled(meant, [hands[2]])
 }
 
-fn guess_count(draft: Draft) -> Int { queries_of(draft).count(query => query.concern == :guess) }
+fn guess_count(draft: Draft) -> Int {
+  queries_of(draft).count(query => query.concern == :guess)
+}
 
 // Only in British does one key make both an apostrophe and an outer quote.
 fn is_owned_up_to(draft: Draft) -> Bool {
@@ -193,6 +195,23 @@ test "the keys that the copy was typed with still work, wherever pasting the res
 
   expect wrong == []
   expect compared_count >= 1500 and guessed_count * 100 <= compared_count
+}
+
+test "a correction that's right stays so when she types on at the end of the text" {
+  set_time_limit(120s)
+  var rng = random.new(1), wrong = List<Text>()
+  for _ in 0..1000 {
+    (correction, style) = (drawn_correction(edit rng), Style.all[rng.below(3)])
+    (text, keys) = (spelled(correction.before, [hands[rng.below(hands.size)]]), seen_keys[Int(style)])
+    made = corrected(Draft(cells_of(text), style), correction, keys)
+    if not is_right(made, correction.after) { continue }
+
+    more = [" It's on.", " The boys' club won.", "\n\n<Yes,> I say."][rng.below(3)]
+    longer = corrected(made, correction_of("{correction.after}[|{more}]"), keys)
+    if not longer.text().starts_with(made.text()) { wrong.push("{made.text()} became {longer.text()}") }
+  }
+
+  expect wrong == []
 }
 
 // Pastes the text, makes the edits that it marks, and gives that in American with what's listed.
