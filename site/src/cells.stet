@@ -18,6 +18,10 @@ pub data Cell {
   taken_as: Sign? = none,
   // A ' that was typed where it could be an apostrophe, or could take over from a closing quote.
   is_doubted: Bool = false,
+  // Whether this is the last cell before a speech that she has typed among other text, or the first
+  // after it (see edges.stet).
+  precedes_speech: Bool = false,
+  follows_speech: Bool = false,
   // How a quote was shown before the correction that's being made. It isn't saved.
   sight: Sight? = none,
 }

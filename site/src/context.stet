@@ -36,6 +36,10 @@ pub fn is_letter(char: Char) -> Bool {
   char is '\u{300}'..='\u{36f}' or unicode.is_letter(char)
 }
 
+pub fn is_in_word(cells: [Cell], at: Int) -> Bool {
+  is_letter(char_at(cells, at - 1)) and is_letter(char_at(cells, at + 1))
+}
+
 pub fn is_alphanumeric(char: Char) -> Bool { char.is_digit() or is_letter(char) }
 
 // Where the run of such characters that begins at `start` ends.

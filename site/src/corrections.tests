@@ -130,9 +130,7 @@ fn is_right(draft: Draft, meant: Str) -> Bool {
   draft.in_style(:american).text() == spelled(meant, [hands[2]])
 }
 
-fn guess_count(draft: Draft) -> Int {
-  queries_of(draft).count(query => query.concern == :guess)
-}
+fn guess_count(draft: Draft) -> Int { queries_of(draft).count(query => query.concern == :guess) }
 
 // Only in British does one key make both an apostrophe and an outer quote.
 fn is_owned_up_to(draft: Draft) -> Bool {
@@ -202,13 +200,16 @@ test "a correction that's right stays so when she types on at the end of the tex
   var rng = random.new(1), wrong = List<Text>()
   for _ in 0..1000 {
     (correction, style) = (drawn_correction(edit rng), Style.all[rng.below(3)])
-    (text, keys) = (spelled(correction.before, [hands[rng.below(hands.size)]]), seen_keys[Int(style)])
+    (text, keys) =
+      (spelled(correction.before, [hands[rng.below(hands.size)]]), seen_keys[Int(style)])
     made = corrected(Draft(cells_of(text), style), correction, keys)
     if not is_right(made, correction.after) { continue }
 
     more = [" It's on.", " The boys' club won.", "\n\n<Yes,> I say."][rng.below(3)]
     longer = corrected(made, correction_of("{correction.after}[|{more}]"), keys)
-    if not longer.text().starts_with(made.text()) { wrong.push("{made.text()} became {longer.text()}") }
+    if not longer.text().starts_with(made.text()) {
+      wrong.push("{made.text()} became {longer.text()}")
+    }
   }
 
   expect wrong == []

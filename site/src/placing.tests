@@ -67,8 +67,9 @@ test "a placed stop that's parted from its quotes upsets nothing, and can still 
   parted = put(outside, Span { start: 6, end: 6 }, cells_of(` 9"`)).draft
   expect parted.text() == "so “a” 9\u{2033},"
   expect choices_for(parted, last_stop(parted)).is_empty()
-  expect given_back(parted, last_stop(parted)).draft.source.map(cells.without_sight)
-    == cells_of(`so "a" 9",`)
+  var typed = cells_of(`so "a" 9",`)
+  typed[5].precedes_speech = true
+  expect given_back(parted, last_stop(parted)).draft.source.map(cells.without_sight) == typed
 }
 
 test "a stop can be placed outside a quote that was typed to match the one that's shown" {

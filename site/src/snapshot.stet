@@ -14,6 +14,8 @@ pub data Note {
   is_answer: Bool,
   taken_as: Sign? = none,
   is_doubted: Bool = false,
+  precedes_speech: Bool = false,
+  follows_speech: Bool = false,
 }
 
 pub Note is Json
@@ -55,6 +57,8 @@ spec fn Note.describes(self, cell: Cell) -> Bool {
     and cell.is_answer == @is_answer
     and cell.taken_as == @taken_as
     and cell.is_doubted == @is_doubted
+    and cell.precedes_speech == @precedes_speech
+    and cell.follows_speech == @follows_speech
 }
 
 pub fn snapshot_of(draft: Draft) -> Snapshot {
@@ -72,7 +76,8 @@ pub fn snapshot_of(draft: Draft) -> Snapshot {
   for at, cell in draft.source {
     is_plain =
       cell.hand is none and not cell.is_answer and cell.taken_as is none and not cell.is_doubted
-    if is_plain or is_pending(cell) { continue }
+    is_edge = cell.precedes_speech or cell.follows_speech
+    if (is_plain and not is_edge) or is_pending(cell) { continue }
     notes.push(Note {
       at,
       hand: cell.hand,
@@ -80,6 +85,8 @@ pub fn snapshot_of(draft: Draft) -> Snapshot {
       is_answer: cell.is_answer,
       taken_as: cell.taken_as,
       is_doubted: cell.is_doubted,
+      precedes_speech: cell.precedes_speech,
+      follows_speech: cell.follows_speech,
     })
   }
 
@@ -108,6 +115,8 @@ pub fn Snapshot.restored(self) -> Draft {
       is_answer: note.is_answer,
       taken_as: note.taken_as,
       is_doubted: note.is_doubted,
+      precedes_speech: note.precedes_speech,
+      follows_speech: note.follows_speech,
     }
   }
 

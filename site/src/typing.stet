@@ -2,6 +2,7 @@
 import ./cells { Cell, cells_of, is_protected, straightened, text_of }
 import ./context { char_at, is_space }
 import ./draft { Draft, Span }
+import ./edges { with_edges }
 import ./keeping {
   at_rest, is_replaced, lasting, lasting_joins, straightening_keeps_what_lasts,
   the_cleanup_keeps_what_lasts,
@@ -289,7 +290,8 @@ pub fn put(draft: Draft, shown: Span, cells: [Cell], goes_on: Bool = false) -> E
   proof lasting_joins(source[..span.start], cells, source[span.end..])
   caret = span.start + cells.size
   spliced = without_pending(source[..span.start] + cells + source[span.end..])
-  meant = weighed(draft.with_source(spliced), Span { start: span.start, end: caret })
+  added = Span { start: span.start, end: caret }
+  meant = weighed(draft.with_source(with_edges(spliced, added, source, span)), added)
   edited = with_pending(meant, caret)
   proof the_cleanup_keeps_what_lasts(edited)
   edited_at(edited, caret)
@@ -307,7 +309,7 @@ fn with_pending(take draft: Draft, caret: Int) -> Draft {
 
   for mark in draft.marks() {
     if space_to_hold(draft.source, mark, caret) is some(at) {
-      held = [Cell { char: ' ', hand: :pending_space }]
+      held = [Cell { ..draft.source[at], char: ' ', hand: :pending_space }]
       proof lasting_joins(draft.source[..at], held, draft.source[at + 1..])
       proof lasting_joins(draft.source[..at], [draft.source[at]], draft.source[at + 1..])
       prove draft.source == draft.source[..at] + [draft.source[at]] + draft.source[at + 1..]

@@ -1,0 +1,54 @@
+// Keeps track of where she has typed a speech among other text, so that going on with it can be
+// told from correcting the copy round it. The notes are on the cells beside it, where Backspace
+// doesn't reach them. The two ends of the text need none.
+import ./cells { Cell }
+import ./context { is_in_word }
+import ./draft { Span }
+import ./keeping { at_rest }
+import ./leans { family_of }
+
+// `added` has just taken the place of what was `removed` from `before`. Any edit of a quote may
+// begin a speech, unless it goes on with one.
+pub fn with_edges(
+  take cells: List<Cell>,
+  added: Span,
+  before: [Cell],
+  removed: Span,
+) -> List<Cell> {
+  claim result.map(at_rest) == (old cells).map(at_rest)
+
+  begins =
+    not is_at_end(before, removed.end) and (has_quote(before, removed) or has_quote(cells, added))
+  var precedes = begins, follows = begins
+  for at in removed.start..removed.end {
+    if before[at].precedes_speech { precedes = true }
+    if before[at].follows_speech { follows = true }
+  }
+
+  if precedes and added.start > 0 { cells[added.start - 1].precedes_speech = true }
+  if follows and added.end < cells.size { cells[added.end].follows_speech = true }
+  cells
+}
+
+// All that she has typed or pasted here, from start to end. It's none unless that ends here.
+pub fn keys_until(cells: [Cell], end: Int) -> Span? {
+  if not is_at_end(cells, end) { return none }
+  var start = end
+  while start > 0 and not cells[start - 1].precedes_speech {
+    start -= 1
+    if cells[start].follows_speech { break }
+  }
+
+  Span { start, end }
+}
+
+fn is_at_end(cells: [Cell], at: Int) -> Bool { at == cells.size or cells[at].follows_speech }
+
+// The apostrophe of "it's" counts as a letter.
+fn has_quote(cells: [Cell], span: Span) -> Bool {
+  for at in span.start..span.end {
+    if family_of(cells[at].char) is not none and not is_in_word(cells, at) { return true }
+  }
+
+  false
+}
