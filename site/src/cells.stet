@@ -22,6 +22,8 @@ pub data Cell {
   // after it (see edges.stet).
   precedes_speech: Bool = false,
   follows_speech: Bool = false,
+  // A quote in a speech that she has broken off, and gone on with. It isn't saved.
+  is_interrupted: Bool = false,
   // How a quote was shown before the correction that's being made. It isn't saved.
   sight: Sight? = none,
 }
@@ -32,7 +34,7 @@ pub data Sight { style: Style, sign: Sign, role: Role, is_guess: Bool, is_paired
 // A cell as it is in finished text, which doesn't remember how it was typed.
 pub fn finished(cell: Cell) -> Cell { Cell { char: cell.char, hand: cell.hand } }
 
-pub fn without_sight(cell: Cell) -> Cell { Cell { ..cell, sight: none } }
+pub fn as_saved(cell: Cell) -> Cell { Cell { ..cell, is_interrupted: false, sight: none } }
 
 // The cell that a keyboard would have typed, if it didn't curl quotes.
 pub fn straightened(cell: Cell) -> Cell {

@@ -37,7 +37,7 @@ pub fn is_doubtful(cells: [Cell], opening: Quote, closer: Quote, is_outermost: B
   false
 }
 
-fn ends_sentence(cells: [Cell], at: Int) -> Bool {
+pub fn ends_sentence(cells: [Cell], at: Int) -> Bool {
   cells[at].char is '.' | '!' | '?'
     and is_blank(char_at(cells, at + 1))
     and not ends_title(cells, at + 1)

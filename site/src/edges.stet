@@ -30,6 +30,18 @@ pub fn with_edges(
   cells
 }
 
+// She broke off just before `added`.
+pub fn interrupted(take cells: List<Cell>, added: Span) -> List<Cell> {
+  claim result.map(at_rest) == (old cells).map(at_rest)
+
+  keys = keys_until(cells, added.end) else return cells
+  for at in keys.start..added.start {
+    if family_of(cells[at].char) is not none { cells[at].is_interrupted = true }
+  }
+
+  cells
+}
+
 // All that she has typed or pasted here, from start to end. It's none unless that ends here.
 pub fn keys_until(cells: [Cell], end: Int) -> Span? {
   if not is_at_end(cells, end) { return none }

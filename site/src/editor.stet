@@ -2,7 +2,7 @@
 import storage
 import extra/undo
 import widgets/toasts
-import ./cells { Cell, cells_of, text_of, without_sight }
+import ./cells { Cell, as_saved, cells_of, text_of }
 import ./draft { Draft, Span }
 import ./marks { Mark }
 import ./placing { given_back, is_stop_mark, placed_by_hand }
@@ -230,7 +230,7 @@ fn keep(take changed: Draft, is_key: Bool = false) {
   is_set_alike = changed.style == @current.style and changed.moves_stops() == @current.moves_stops()
   is_same = is_set_alike
     and changed.source.size == @current.source.size
-    and changed.source.map(without_sight) == @current.source.map(without_sight)
+    and changed.source.map(as_saved) == @current.source.map(as_saved)
   if is_same {
     @current = changed
     return

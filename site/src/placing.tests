@@ -69,7 +69,7 @@ test "a placed stop that's parted from its quotes upsets nothing, and can still 
   expect choices_for(parted, last_stop(parted)).is_empty()
   var typed = cells_of(`so "a" 9",`)
   typed[5].precedes_speech = true
-  expect given_back(parted, last_stop(parted)).draft.source.map(cells.without_sight) == typed
+  expect given_back(parted, last_stop(parted)).draft.source.map(cells.as_saved) == typed
 }
 
 test "a stop can be placed outside a quote that was typed to match the one that's shown" {

@@ -93,7 +93,7 @@ table is_alike(now: Role?, before: Role?) -> Bool {
   _                  | _                  => false
 }
 
-fn mark_over(marks: [Mark], at: Int) -> Mark? {
+pub fn mark_over(marks: [Mark], at: Int) -> Mark? {
   mark = try marks.get(marks.partition_point(earlier => earlier.end <= at))
   if mark.start <= at { mark } else { none }
 }

@@ -1,6 +1,6 @@
 // A draft in a compact form, for saving.
 import json { Json }
-import ./cells { Cell, cells_of, text_of, without_sight }
+import ./cells { Cell, as_saved, cells_of, text_of }
 import ./draft { Draft }
 import ./signs { Sign }
 import ./styles { Style }
@@ -40,7 +40,7 @@ pub proof fn a_snapshot_keeps_hand_set_marks(draft: Draft) {
           if cell.hand is none or is_pending(cell) {
             back.source[at].char == cell.char and back.source[at].hand is none
           } else {
-            back.source[at] == without_sight(cell)
+            back.source[at] == as_saved(cell)
           }
         }
     }

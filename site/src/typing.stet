@@ -2,7 +2,7 @@
 import ./cells { Cell, cells_of, is_protected, straightened, text_of }
 import ./context { char_at, is_space }
 import ./draft { Draft, Span }
-import ./edges { with_edges }
+import ./edges { interrupted, with_edges }
 import ./keeping {
   at_rest, is_replaced, lasting, lasting_joins, straightening_keeps_what_lasts,
   the_cleanup_keeps_what_lasts,
@@ -12,6 +12,7 @@ import ./marks { Mark }
 import ./moves { caret_after, place_before }
 import ./sights { with_sights }
 import ./signs { Sign }
+import ./speeches { as_meant }
 import ./tracing { Cut, Traced, cut_as_shown, traced }
 import ./weighing { weighed }
 
@@ -291,7 +292,10 @@ pub fn put(draft: Draft, shown: Span, cells: [Cell], goes_on: Bool = false) -> E
   caret = span.start + cells.size
   spliced = without_pending(source[..span.start] + cells + source[span.end..])
   added = Span { start: span.start, end: caret }
-  meant = weighed(draft.with_source(with_edges(spliced, added, source, span)), added)
+  resumes = not goes_on or cells.size > 1
+  edged = with_edges(spliced, added, source, span)
+  noted = if resumes { interrupted(edged, added) } else { edged }
+  meant = as_meant(draft.with_source(noted), added, resumes)
   edited = with_pending(meant, caret)
   proof the_cleanup_keeps_what_lasts(edited)
   edited_at(edited, caret)

@@ -4,7 +4,7 @@ import ./cells { Cell, Sight }
 import ./cleanup { is_tangled }
 import ./context { is_space, run_end }
 import ./leans { is_free_single, looks_like_closer }
-import ./marks { Mark }
+import ./marks { Mark, Role }
 import ./nesting { Quotation }
 import ./reading { reading_of }
 import ./sights { may_be_quote }
@@ -25,6 +25,10 @@ pub fn Way.is_read_like(self, other: Way) -> Bool {
 
 fn Way.without_guesses(self) -> List<Mark> { @marks.map(mark => Mark { ..mark, is_guess: false }) }
 
+pub fn Way.roles(self, before: Int = Int.max_value()) -> List<Role> {
+  @marks.filter(mark => mark.start < before).map(mark => mark.role)
+}
+
 // It's none for a mark that she has typed since.
 fn Way.sight_of(self, mark: Mark) -> Sight? { @cells[run_end(@cells, mark.start, is_space)].sight }
 
@@ -43,7 +47,7 @@ pub fn Way.cost(self, edited_at: Int, style: Style) -> Int {
   @fault_count() + @lost_count() + odd_apostrophes + 2 * (unasked + unset)
 }
 
-fn Way.fault_count(self) -> Int {
+pub fn Way.fault_count(self) -> Int {
   @quotations.count(one => not one.is_closed) + @marks.count(mark => mark.role is :stray(_))
 }
 

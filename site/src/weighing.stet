@@ -25,22 +25,35 @@ pub fn weighed(take draft: Draft, added: Span) -> Draft {
 
   near = reach_of(draft, added) else return draft
   around = paragraphs_round(draft.source, near)
-
-  // The next paragraph says whether a quotation runs on.
-  next = run_end(draft.source, around.end, is_blank)
-  start = around.start
-  cells = draft.source[start..paragraphs_round(draft.source, Span { start, end: next }).end]
+  Span { start, end } = passage_round(draft.source, near)
+  cells = draft.source[start..end]
   best = best_way(cells, less(near, start), less(around, start), added.start - start, draft.style)
-  if best == cells { return draft }
+  if best == cells { draft } else { retaken(draft, start, best) }
+}
+
+// Its paragraphs and the next, which says whether a quotation runs on.
+pub fn passage_round(cells: [Cell], span: Span) -> Span {
+  around = paragraphs_round(cells, span)
+  paragraphs_round(cells, Span { start: around.start, end: run_end(cells, around.end, is_blank) })
+}
+
+// From `start` on, the copy takes the notes of these cells.
+pub fn retaken(draft: Draft, start: Int, noted: [Cell]) -> Draft {
+  claim result.source.map(at_rest) == draft.source.map(at_rest)
+
   var source = draft.source
-  for at, cell in best {
-    source[start + at] = Cell { ..cell, char: cells[at].char, hand: cells[at].hand }
+  for at, cell in noted {
+    source[start + at] = Cell {
+      ..cell,
+      char: source[start + at].char,
+      hand: source[start + at].hand,
+    }
   }
 
   draft.with_source(source)
 }
 
-fn less(span: Span, offset: Int) -> Span {
+pub fn less(span: Span, offset: Int) -> Span {
   Span { start: span.start - offset, end: span.end - offset }
 }
 
@@ -74,7 +87,7 @@ fn is_new(draft: Draft, mark: Mark) -> Bool {
 }
 
 // It takes in each quotation that it touches, and each that those touch.
-fn grown(take span: Span, quotations: [Quotation]) -> Span {
+pub fn grown(take span: Span, quotations: [Quotation]) -> Span {
   for one in quotations + quotations.reversed() {
     if one.start <= span.end and span.start <= one.end {
       span = Span { start: min(span.start, one.start), end: max(span.end, one.end) }
