@@ -133,3 +133,15 @@ test "it can still be finished with the quotes that are shown" with test_tabs {
     expect shown(tab) == meant and listed(tab).is_empty()
   }
 }
+
+test "the space after a speech outlasts an interruption just after its quote" with test_tabs {
+  set_time_limit(180s)
+  tab = open_tab("/")
+  start_with(tab, "British", "It rained. We left.")
+  press_after(tab, "It rained.", `space "`)
+  if each(false, true) { tab.reload() }
+  tab.click("American")
+  press_after(tab, "It rained. “", "G")
+  press_each(tab, `o," I say.`)
+  expect shown(tab) == "It rained. “Go,” I say. We left."
+}
