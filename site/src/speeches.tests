@@ -31,6 +31,8 @@ const places: List<(Text, Text)> = [
   ("It's <the kids' day>.\n\n", "\n\n<Go,> he said."),
   ("", "The boys' club left."),
   ("See <Dogs> too. ", "We left."),
+  ("", " The boys' club left."),
+  ("It rained. ", " <Go,> he said."),
 ]
 
 // A `slip` goes back for a letter that was left out, and `retype` deletes one and types it again.
