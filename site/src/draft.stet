@@ -161,8 +161,23 @@ fn Draft.source_of_unmoved(self, shown_start: Int, shown_end: Int) -> Span {
 
   // A caret in a sign goes to the side of it that it seems to be on.
   is_before = is_space(char_at(@unmoved(), shown_start - 1))
-  at = if is_before { @source_at(shown_start) } else { end }
+  at = @speech_end(shown_start) else if is_before { @source_at(shown_start) } else { end }
   Span { start: at, end: at }
+}
+
+// A sign may have taken in the space after a speech, and the speech still goes on before that.
+fn Draft.speech_end(self, shown_at: Int) -> Int? {
+  proved require 0 <= shown_at <= @unmoved().size
+  claim if result is some(at) { @is_level(at, shown_at) }
+
+  for at, cell in @source {
+    if cell.follows_speech and is_space(cell.char) and @unmoved_at(at) == shown_at {
+      proof positions_are_tracked(@cleanup.setting, @source, at)
+      return at
+    }
+  }
+
+  none
 }
 
 // Whether these two places have as many letters and hand-set marks before them.

@@ -65,7 +65,7 @@ pub fn snapshot_of(draft: Draft) -> Snapshot {
   claim result.style == draft.style and result.moves_stops == draft.moves_stops()
   claim result.text.char_list() == draft.source.map(cell => cell.char)
   claim every note in result.notes {
-    draft.source.get(note.at) is some(cell) and note.describes(cell) and not is_pending(cell)
+    draft.source.get(note.at) is some(cell) and note.describes(let_go(cell))
   }
 
   claim every at, cell in draft.source {
@@ -73,11 +73,11 @@ pub fn snapshot_of(draft: Draft) -> Snapshot {
   }
 
   var notes = List<Note>()
-  for at, cell in draft.source {
+  for at, held in draft.source {
+    cell = let_go(held)
     is_plain =
       cell.hand is none and not cell.is_answer and cell.taken_as is none and not cell.is_doubted
-    is_edge = cell.precedes_speech or cell.follows_speech
-    if (is_plain and not is_edge) or is_pending(cell) { continue }
+    if is_plain and not cell.precedes_speech and not cell.follows_speech { continue }
     notes.push(Note {
       at,
       hand: cell.hand,
@@ -93,6 +93,9 @@ pub fn snapshot_of(draft: Draft) -> Snapshot {
   text = text_of(draft.source)
   Snapshot { text, style: draft.style, notes, moves_stops: draft.moves_stops() }
 }
+
+// A space that's held for the caret is saved as any other.
+fn let_go(cell: Cell) -> Cell { if is_pending(cell) { Cell { ..cell, hand: none } } else { cell } }
 
 // Saved text can be edited by hand, so a note may point nowhere.
 pub fn Snapshot.restored(self) -> Draft {
