@@ -101,7 +101,7 @@ fn let_go(cell: Cell) -> Cell { if is_pending(cell) { Cell { ..cell, hand: none 
 pub fn Snapshot.restored(self) -> Draft {
   claim result.style == @style and result.source.map(cell => cell.char) == @text.char_list()
   claim result.moves_stops() == @moves_stops
-  claim every cell in result.source { cell.sight is none }
+  claim every cell in result.source { cell == as_saved(cell) }
   claim every at, cell in result.source {
     (any note in @notes { note.at == at and note.describes(cell) })
       or (cell.hand is none and every note in @notes { note.at != at })
