@@ -256,6 +256,16 @@ test "it isn't listed once her other keys settle it" {
     == "See “{first}’s and {second}” today."
 }
 
+test "a guess stays listed while she types on after the next paragraph" {
+  made = corrected(
+    Draft(cells_of("« In 1985 ».\n\n« Go. »"), :american),
+    correction_of("<In 1985[>|>]"),
+    seen_keys[0],
+  )
+  longer = corrected(made, correction_of("<In 1985>.\n\n<Go.>[| So.]"), seen_keys[0])
+  expect proofs_of(longer) == "“In 1985”[guess].\n\n“Go.” So."
+}
+
 test "an apostrophe only closes a quotation that's cut back to it" {
   expect proofed_after(:british, `"The boys' team won,["|] she said.`)
     == "“[left_open]The boys’ team won, she said."

@@ -53,7 +53,7 @@ pub fn as_meant(take edited: Draft, added: Span, resumes: Bool) -> Draft {
   }
 
   best = speech.reread() else return draft
-  retaken(draft, passage.start, best)
+  if best == speech.cells { draft } else { retaken(draft, passage.start, best) }
 }
 
 fn is_interrupted(cells: [Cell], span: Span) -> Bool {
@@ -77,19 +77,12 @@ fn as_pasted(take cells: List<Cell>, span: Span) -> List<Cell> {
 // `span` is the speech so far, among the cells of its passage. It ends with what was just `added`.
 type Speech { cells: [Cell], span: Span, added: Span, style: Style }
 
+// Whether it looks wrong as it's read now, or has a key that a paste would read another way.
 fn Speech.is_in_doubt(self) -> Bool {
   current = Way(@cells)
   @has_fault(current)
     or oddities(current) > 0
     or @cells[@span.start..@span.end].any(cell => cell.is_answer)
-}
-
-// Its quotes in the middle of a word, and its apostrophes that look like closing quotes.
-fn oddities(way: Way) -> Int {
-  way.marks.count(mark => {
-    if mark.role.is_quote() { return is_in_word(way.cells, mark.start) }
-    mark.role == :apostrophe(:trailing) and looks_like_closer(way.cells, mark.start)
-  })
 }
 
 fn Speech.is_changed_by_key(self) -> Bool {
@@ -164,9 +157,11 @@ fn Speech.surely_closes(self, one: Quotation) -> Bool {
 }
 
 fn Speech.preferred(self, keyed: Way, current: Way) -> List<Cell>? {
-  is_better = if keyed.is_read_like(current) {
-    keyed.marks.count(mark => mark.is_guess) <= current.marks.count(mark => mark.is_guess)
-  } else if @flaws(keyed) != @flaws(current) {
+  if keyed.is_read_like(current) {
+    return @with_sights_kept(if guess_count(keyed) < guess_count(current) { keyed } else { current })
+  }
+
+  is_better = if @flaws(keyed) != @flaws(current) {
     @flaws(keyed) < @flaws(current)
   } else {
     not @upsets_copy(keyed, current) and not keeps_possessive(current, keyed)
@@ -186,20 +181,32 @@ fn Speech.upsets_copy(self, keyed: Way, current: Way) -> Bool {
 
 // What she saw of a mark that has now changed mustn't bring it back at her next edit. But her last
 // key may yet turn out to be the apostrophe of "it's", and then it should.
-fn Speech.with_sights_kept(self, keyed: Way) -> List<Cell> {
+fn Speech.with_sights_kept(self, way: Way) -> List<Cell> {
   last = @span.end - 1
   may_be_in_word = family_of(@cells[last].char) == :single and is_letter(char_at(@cells, last - 1))
-  var cells = keyed.cells
+  var cells = way.cells
   for at in @span.start..@span.end {
     sight = @cells[at].sight else continue
-    if mark_over(keyed.marks, at)?.role == sight.role {
-      cells[at].sight = sight
+    cells[at].sight = if mark_over(way.marks, at)?.role == sight.role {
+      sight
     } else if may_be_in_word {
-      cells[at].sight = Sight { ..sight, is_paired: false }
+      Sight { ..sight, is_paired: false }
+    } else {
+      none
     }
   }
 
   cells
+}
+
+fn guess_count(way: Way) -> Int { way.marks.count(mark => mark.is_guess) }
+
+// Its quotes in the middle of a word, and its apostrophes that look like closing quotes.
+fn oddities(way: Way) -> Int {
+  way.marks.count(mark => {
+    if mark.role.is_quote() { return is_in_word(way.cells, mark.start) }
+    mark.role == :apostrophe(:trailing) and looks_like_closer(way.cells, mark.start)
+  })
 }
 
 // Whether this way keeps a ' after an s an apostrophe where the other doesn't, and loses no mark by
