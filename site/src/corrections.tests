@@ -256,6 +256,11 @@ test "it isn't listed once her other keys settle it" {
     == "See “{first}’s and {second}” today."
 }
 
+test "a ' at the very end of the text is a correction too" {
+  expect proofed_after(:american, "See 'Cats' at the Joneses[|']") == "See “Cats” at the Joneses’"
+  expect proofed_after(:british, `See "a 9" pan["|']`) == "See “a 9\u{2033} pan”"
+}
+
 test "a guess stays listed while she types on after the next paragraph" {
   made = corrected(
     Draft(cells_of("« In 1985 ».\n\n« Go. »"), :american),

@@ -41,17 +41,15 @@ pub fn as_meant(take edited: Draft, added: Span, resumes: Bool) -> Draft {
     cells: draft.source[passage.start..passage.end],
     span: less(Span { start: max(reach.start, keys.start), end: keys.end }, passage.start),
     added: less(added, passage.start),
+    resumes,
     style: draft.style,
   }
 
-  // A letter that she broke off to mend may be all that was wrong with it.
-  is_in_doubt = resumes
-    and keys.start <= reach.start < last
-    and (speech.is_in_doubt() or is_in_any(draft.cleanup.unset, last))
-  if not (is_retaken or is_in_doubt or last + 1 >= added.start or speech.is_changed_by_key()) {
-    return draft
-  }
-
+  // The key after a quote settles it. And a letter that she broke off to mend may be all that was
+  // wrong with the speech.
+  is_due = keys.start <= reach.start < last and (last + 1 == added.start
+    or (resumes and (speech.is_in_doubt() or is_in_any(draft.cleanup.unset, last))))
+  if not (is_due or is_retaken or speech.is_changed_by_key()) { return draft }
   best = speech.reread() else return draft
   if best == speech.cells { draft } else { retaken(draft, passage.start, best) }
 }
@@ -75,7 +73,7 @@ fn as_pasted(take cells: List<Cell>, span: Span) -> List<Cell> {
 }
 
 // `span` is the speech so far, among the cells of its passage. It ends with what was just `added`.
-type Speech { cells: [Cell], span: Span, added: Span, style: Style }
+type Speech { cells: [Cell], span: Span, added: Span, resumes: Bool, style: Style }
 
 // Whether it looks wrong as it's read now, or has a key that a paste would read another way.
 fn Speech.is_in_doubt(self) -> Bool {
@@ -158,16 +156,32 @@ fn Speech.surely_closes(self, one: Quotation) -> Bool {
 
 fn Speech.preferred(self, keyed: Way, current: Way) -> List<Cell>? {
   if keyed.is_read_like(current) {
-    return @with_sights_kept(if guess_count(keyed) < guess_count(current) { keyed } else { current })
+    is_surer = @guess_count(keyed) < @guess_count(current)
+    return @with_sights_kept(if is_surer { keyed } else { current })
   }
 
   is_better = if @flaws(keyed) != @flaws(current) {
     @flaws(keyed) < @flaws(current)
   } else {
-    not @upsets_copy(keyed, current) and not keeps_possessive(current, keyed)
+    not (@may_be_correction(keyed, current) or @upsets_copy(keyed, current) or keeps_possessive(current, keyed))
   }
 
   if is_better { @with_sights_kept(keyed) } else { none }
+}
+
+fn Speech.guess_count(self, way: Way) -> Int {
+  way.marks.count(mark => mark.is_guess and @span.start <= mark.start < @span.end)
+}
+
+// A ' after the last word of the text may be a possessive that she came back to add, or a closing
+// quote that she has typed again. Any further key shows that the speech goes on.
+fn Speech.may_be_correction(self, keyed: Way, current: Way) -> Bool {
+  is_possessive = @resumes and @added.start == @span.end - 1 and looks_like_apostrophe(@cells, @span.end - 1)
+  @may_end_in_word() and (is_possessive or oddities(keyed) > oddities(current))
+}
+
+fn Speech.may_end_in_word(self) -> Bool {
+  family_of(@cells[@span.end - 1].char) == :single and is_letter(char_at(@cells, @span.end - 2))
 }
 
 // Whether it changes a mark before the speech, or runs on past it a quotation that she has closed.
@@ -179,17 +193,15 @@ fn Speech.upsets_copy(self, keyed: Way, current: Way) -> Bool {
     })
 }
 
-// What she saw of a mark that has now changed mustn't bring it back at her next edit. But her last
-// key may yet turn out to be the apostrophe of "it's", and then it should.
+// What she saw of a mark that has now changed mustn't bring it back at her next edit, unless her
+// last key turns out to be the apostrophe of "it's".
 fn Speech.with_sights_kept(self, way: Way) -> List<Cell> {
-  last = @span.end - 1
-  may_be_in_word = family_of(@cells[last].char) == :single and is_letter(char_at(@cells, last - 1))
   var cells = way.cells
   for at in @span.start..@span.end {
     sight = @cells[at].sight else continue
     cells[at].sight = if mark_over(way.marks, at)?.role == sight.role {
       sight
-    } else if may_be_in_word {
+    } else if @may_end_in_word() {
       Sight { ..sight, is_paired: false }
     } else {
       none
@@ -198,8 +210,6 @@ fn Speech.with_sights_kept(self, way: Way) -> List<Cell> {
 
   cells
 }
-
-fn guess_count(way: Way) -> Int { way.marks.count(mark => mark.is_guess) }
 
 // Its quotes in the middle of a word, and its apostrophes that look like closing quotes.
 fn oddities(way: Way) -> Int {
