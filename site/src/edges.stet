@@ -2,24 +2,32 @@
 // told from correcting the copy round it. The notes are on the cells beside it, where Backspace
 // doesn't reach them. The two ends of the text need none.
 import ./cells { Cell }
-import ./context { is_in_word }
+import ./context { is_in_word, is_space, run_start }
 import ./draft { Span }
 import ./keeping { at_rest }
 import ./leans { family_of }
+import ./nesting { Quotation }
 
-// `added` has just taken the place of what was `removed` from `before`. Any edit of a quote may
-// begin a speech, unless it goes on with one.
+// `added` has just taken the place of what was `removed` from `before`, which had these quotations.
+// Any edit of a quote may begin a speech, unless it goes on with one.
 pub fn with_edges(
   take cells: List<Cell>,
   added: Span,
   before: [Cell],
   removed: Span,
+  quotations: [Quotation],
 ) -> List<Cell> {
   claim result.map(at_rest) == (old cells).map(at_rest)
 
-  begins =
-    not is_at_end(before, removed.end) and (has_quote(before, removed) or has_quote(cells, added))
-  var precedes = begins, follows = begins
+  // Copy may come with a speech that stops short at the end of a line.
+  takes_up = removed.start == removed.end
+    and before.get(removed.end)?.char == '\n'
+    and quotations.any(
+      one => not one.is_closed and one.end == run_start(before, removed.end, is_space)
+    )
+  begins = not (takes_up or is_at_end(before, removed.end))
+    and (has_quote(before, removed) or has_quote(cells, added))
+  var precedes = begins, follows = begins or takes_up
   for at in removed.start..removed.end {
     if before[at].precedes_speech { precedes = true }
     if before[at].follows_speech { follows = true }

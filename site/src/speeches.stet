@@ -47,8 +47,9 @@ pub fn as_meant(take edited: Draft, added: Span, resumes: Bool) -> Draft {
 
   // The key after a quote settles it. And a letter that she broke off to mend may be all that was
   // wrong with the speech.
-  is_due = keys.start <= reach.start < last and (last + 1 == added.start
-    or (resumes and (speech.is_in_doubt() or is_in_any(draft.cleanup.unset, last))))
+  is_due = keys.start <= reach.start < last
+    and (last + 1 == added.start
+      or (resumes and (speech.is_in_doubt() or is_in_any(draft.cleanup.unset, last))))
   if not (is_due or is_retaken or speech.is_changed_by_key()) { return draft }
   best = speech.reread() else return draft
   if best == speech.cells { draft } else { retaken(draft, passage.start, best) }
@@ -163,7 +164,9 @@ fn Speech.preferred(self, keyed: Way, current: Way) -> List<Cell>? {
   is_better = if @flaws(keyed) != @flaws(current) {
     @flaws(keyed) < @flaws(current)
   } else {
-    not (@may_be_correction(keyed, current) or @upsets_copy(keyed, current) or keeps_possessive(current, keyed))
+    not (@may_be_correction(keyed, current)
+      or @upsets_copy(keyed, current)
+      or keeps_possessive(current, keyed))
   }
 
   if is_better { @with_sights_kept(keyed) } else { none }
@@ -176,7 +179,8 @@ fn Speech.guess_count(self, way: Way) -> Int {
 // A ' after the last word of the text may be a possessive that she came back to add, or a closing
 // quote that she has typed again. Any further key shows that the speech goes on.
 fn Speech.may_be_correction(self, keyed: Way, current: Way) -> Bool {
-  is_possessive = @resumes and @added.start == @span.end - 1 and looks_like_apostrophe(@cells, @span.end - 1)
+  is_possessive =
+    @resumes and @added.start == @span.end - 1 and looks_like_apostrophe(@cells, @span.end - 1)
   @may_end_in_word() and (is_possessive or oddities(keyed) > oddities(current))
 }
 

@@ -207,7 +207,14 @@ test "a speech whose keys are right when they're pasted is right with any interr
   expect compared_count >= 500 and limited_count * 100 <= compared_count
 }
 
-test "so is one that she closes with the quotes that she sees, if it's right typed in one go" {
+test "it may have come unfinished, in the middle of the copy" {
+  keys = each(` 'Cats' today," I say.`, ` the girls' team," I say.`)
+  draft = Draft(cells_of("So. \"We saw\n\nWe left."), :british)
+  made = entered(draft, 11, keys.char_list().map(key => "{key}"))
+  expect proofs_of(made) == proofs_of(Draft(cells_of("So. \"We saw{keys}\n\nWe left."), :british))
+}
+
+test "one that she closes with the quotes that she sees is right, if it is when typed in one go" {
   set_time_limit(5m)
   var rng = random.new(1), wrong = List<Text>(), compared_count = 0, limited_count = 0
   for _ in 0..600 {

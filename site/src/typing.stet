@@ -293,7 +293,7 @@ pub fn put(draft: Draft, shown: Span, cells: [Cell], goes_on: Bool = false) -> E
   spliced = without_pending(source[..span.start] + cells + source[span.end..])
   added = Span { start: span.start, end: caret }
   resumes = not goes_on or cells.size > 1
-  edged = with_edges(spliced, added, source, span)
+  edged = with_edges(spliced, added, source, span, draft.cleanup.reading.quotations)
   noted = if resumes { interrupted(edged, added) } else { edged }
   meant = as_meant(draft.with_source(noted), added, resumes)
   edited = with_pending(meant, caret)
