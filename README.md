@@ -37,6 +37,15 @@ Copy may have come in other quotes than it's shown in, and **an edit works with 
 - Deleting a closing quote leaves its quotation open, and listed, rather than close it at an apostrophe or a prime that the copy left in no doubt. But you can cut a quotation back to an apostrophe, by deleting all that's after it.
 - **One key can mean two things.** Inside single quotes, a `'` after a word may be an apostrophe or a new closing quote, as after `Joneses` in `‘We went to the Joneses, then saw Cats’`. If the copy came in double quotes it's taken for an apostrophe, and otherwise it usually closes the quotation. Either is listed as a guess, until another edit settles it or it's set by hand. “Limits” has more.
 
+## Interruptions
+
+**A speech that you type from start to end comes out as its keys would if they were pasted in one go,** so long as that leaves no quotation open and no stray. You can break off any number of times, to move the caret, mend a letter, paste some of it, switch style or reload. That holds in every style, and wherever in the text the speech is.
+
+- After an interruption you can also finish it with the quotes that you see. So half a speech may be shown either way: the British `"We saw the girls' team` looks closed until its `"` comes.
+- **The same keys can work both ways.** Then the page takes the way that keeps a `'` after an s an apostrophe, and otherwise the paste's. That may be listed as a guess. So in American, `'We saw the girls' team.⏎⏎"Then we left," she said.` is one speech if you break off after `saw`, and two if you don't.
+- If each way keeps such an apostrophe, it's the paste's, unless that draws a quotation out past the end of a sentence. A quotation that you opened with a pair is closed by one, even after an s.
+- You're going on with a speech if you type where you left off, at the end of the text, or at the end of a line where a quotation is left open. Any other edit is a correction, and so is a lone `'` after the last word, until another key follows it. “Limits” has more.
+
 ## Two single marks
 
 A **pair** is two single marks that touch, each straight or curled either way. It's read as one `"`, whether it's typed, pasted, opened or in a saved draft. So `''We won,''` gives “We won,” and `5'10''` gives 5′10″. Its partner may be another pair or a real double quote. It's one mark to highlight, count, delete, set by hand or move a stop across. In an unset passage it stays as it came.
@@ -165,6 +174,7 @@ Some rules are **checked on every call**: the cleanup tests its own work, and le
     - If no two single marks touch in the copy, and no edit has gone by the quotes that were shown, no pair is found in it.
 13. **An edit that comes out right in text that's pasted afresh comes out right in the same text converted from another style,** or is listed. Only tested, on drawn corrections. It's proved that choosing which quotes to go by changes no character of the copy, and no mark that's set by hand.
 14. **Tags and comments come out as they went in, and a mark and its spaces are deleted as one.** Both are only tested.
+15. **A speech that comes out right when it's typed in one go comes out right with interruptions,** unless its keys work both ways. Only tested, on drawn speeches, and “Limits” has exceptions. It's proved that going back to its keys changes no character of the copy, and no mark that's set by hand.
 
 It's also proved that each style has the characters that “The styles” gives it.
 
@@ -176,7 +186,7 @@ It's also proved that each style has the characters that “The styles” gives 
 - **Rules 3, 5 and 8 don't say how a mark comes out in an unset passage.** They find each mark by the letters round it, so in a row of marks, which is which is only tested.
 - **Rules 3, 5, 6, 8 and 9 are about the text before any stop is moved.** Rule 11 says how little that changes it. Once a stop has been moved, what rules 1 and 4 say of an edit holds because each edit is checked, and stops with an error if it fails.
 
-Everything else is only tested. The tests have examples, generated stories whose right punctuation is known in each style, generated notices and speeches that mustn't be left unset, speeches and titles with their lines broken at random, newsletters with several slips, drawn copy whose apostrophes have to be read rightly or listed, copy among tags and addresses, drawn tags and comments that are wrapped anywhere, each kind of range with each spacing, pauses at line ends, smart keyboards against plain ones, pairs against double quotes, drawn corrections to copy in each style, drawn sentences whose stops have a known place in each style, random editing sessions, and the page itself in Chromium.
+Everything else is only tested. The tests have examples, generated stories whose right punctuation is known in each style, generated notices and speeches that mustn't be left unset, speeches and titles with their lines broken at random, newsletters with several slips, drawn copy whose apostrophes have to be read rightly or listed, copy among tags and addresses, drawn tags and comments that are wrapped anywhere, each kind of range with each spacing, pauses at line ends, smart keyboards against plain ones, pairs against double quotes, drawn corrections to copy in each style, drawn speeches with drawn interruptions, drawn sentences whose stops have a known place in each style, random editing sessions, and the page itself in Chromium.
 
 ## What's left unset
 
@@ -215,7 +225,7 @@ Rule 9 says how much of this is proved. That it's rare is only tested. Of 6,000 
 - A line is set the same inside HTML tags as without them, and a bullet or an emoji beside a quote isn't taken for a word.
 - A mark and its spaces are deleted as one, in every style, and whether or not it's set by hand. That goes for a `?` and its gap, unless the gap is itself set by hand. Backspace between the two only steps over the gap.
 - The clipped words, months and weekdays that it knows are English.
-- Each key rereads the whole text. That suits a newsletter, at about 60 ms a key for 30,000 characters, but typing lags at 100,000. While a passage is unset, the cleanup does about four times the work. Moving commas and periods makes a key take about twice as long. A key that leaves a quote unmatched takes up to half as long again, and more if the text is one long paragraph.
+- Each key rereads the whole text. That suits a newsletter, at about 60 ms a key for 30,000 characters, but typing lags at 100,000. While a passage is unset, the cleanup does about four times the work. Moving commas and periods makes a key take about twice as long. A key that leaves a quote unmatched takes up to half as long again, and more if the text is one long paragraph. So does a quote in a speech that has been interrupted, and the key after it.
 
 ## Limits
 
@@ -248,6 +258,13 @@ An edit is read from its keys alone, and they can't always say what was meant.
 - In copy that two stray marks have made a quotation of, as in `don 't tell the boys' team`, mending the slip leaves them quotes, since they're shown so. Type them again.
 - An input method that composes a word again replaces it, so a mark in it that was set by hand is given back.
 
+An interruption can still matter.
+
+- Adding or deleting a quote anywhere but at the end of a speech is a correction, and what comes before it is then read as it's shown. So is a letter that changes how a quote is read, as the s of `girls'` does, if you only put it in once you've finished typing or begun another quotation.
+- Typed with no interruption at all, a British `'` closes a `"` that has no other end in its paragraph, as in `"See the Joneses'.⏎⏎"Then we left."` That's listed as a guess. With an interruption it's an apostrophe, as in a paste.
+- Changing to the quotes that you see partway through may fail if the paragraph had other quotes before you began, as in the British `"We saw "Emma",'`. The speech is then listed as open.
+- With “Move commas and periods” on, a stop that follows the speech may have moved in across its last quote. If you then break off, you go on where the caret is shown, after both.
+
 Finished text can look just like copy with pairs, and then only one of them can be read rightly. Typing `"` for the pair, or setting the single quotes by hand, mends these.
 
 - Curled pairs round a clipped word and a possessive, as in `‘’80s hits’’`, stay four marks, with nothing listed. A pair that closes a quotation which a single mark opened, directly after a word, as in `'Hello''`, is an apostrophe and a closing quote.
@@ -273,7 +290,7 @@ It's in site/src. Only the last group has vars or views.
 - **Reading** says what each mark means, and knows no style: `reading`, with `taken`, `pairs`, `leans`, `quotes`, `nesting`, `wrapping`, `doubts`, `dashes`, `line_ends`, `numbers`, `listings`, `ranges`, `amounts`, `spaces`, `verbatim`, `tags` and `context`.
 - **Setting** writes those marks, and checks them: `cleanup`, `checking`, `passages`, `setting`, `styles`, `signs`, `marks` and `cells`.
 - **Moving** puts the stops of the finished text in their places: `moving` and `moves`, with `stops`, `rows`, `run_ins` and `periods`.
-- **Editing** keeps the copy as it was typed, and traces edits back to it: `draft`, `typing`, `tracing`, `placing` and `snapshot`, with what they have to keep in `keeping`. `sights`, `weighing` and `ways` choose which quotes an edit goes by. `queries`, `galley` and `explaining` work out what to show.
+- **Editing** keeps the copy as it was typed, and traces edits back to it: `draft`, `typing`, `tracing`, `placing` and `snapshot`, with what they have to keep in `keeping`. `sights`, `weighing` and `ways` choose which quotes an edit goes by, and `edges` and `speeches` take an interrupted speech back to its keys. `queries`, `galley` and `explaining` work out what to show.
 - **The page** has its state in `editor`, and its views in `app`, `toolbar`, `sheet`, `inspector`, `query_list` and `legend`.
 
 Of Stet's parts it uses the look, icons, menus, toasts, tooltips, `uploads.FileButton`, `shortcuts.keys_of` and extra/undo. It leaves out these:
