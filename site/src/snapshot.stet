@@ -95,7 +95,9 @@ pub fn snapshot_of(draft: Draft) -> Snapshot {
 }
 
 // A space that's held for the caret is saved as any other.
-fn let_go(cell: Cell) -> Cell { if is_pending(cell) { Cell { ..cell, hand: none } } else { cell } }
+fn let_go(cell: Cell) -> Cell {
+  if is_pending(cell) { Cell { ..cell, hand: none } } else { cell }
+}
 
 // Saved text can be edited by hand, so a note may point nowhere.
 pub fn Snapshot.restored(self) -> Draft {
