@@ -1,21 +1,6 @@
 // Edits to copy whose quotes are shown in other marks than they came in.
-import test_tabs { BrowserTab, css, open_tab }
-
-pub fn start_with(tab: BrowserTab, style: Str, text: Str) {
-  for step in [style, "Clear"] { tab.click(step) }
-  tab.paste("Text", text)
-}
-
-// Puts the caret after `head`, and presses these keys.
-pub fn press_after(tab: BrowserTab, head: Str, keys: Str) {
-  shown = tab.value("Text")
-  expect shown.starts_with(head)
-  tab.press_in("Text", "ctrl+end")
-  for _ in head.char_count()..shown.char_count() { tab.press("left") }
-  for key in keys.split(' ') { tab.press(key) }
-}
-
-pub fn listed(tab: BrowserTab) -> List<Text> { tab.texts(css(".queries strong")) }
+import test_tabs { open_tab }
+import ./browsing { listed, press_after, start_with }
 
 test "a possessive that's typed into converted copy doesn't close its quotation" with test_tabs {
   set_time_limit(120s)

@@ -1,4 +1,5 @@
 import test_tabs { BrowserTab, css, open_blank_tab, open_tab, role, wait }
+import ./browsing { click_on }
 
 with test_tabs
 
@@ -325,22 +326,14 @@ test "a pair is typed, deleted, set by hand and given back as one mark" {
   expect tab.value("Text") == "Say “hello"
   expect tab.texts(css(".queries strong")) == ["This quotation is never closed"]
   for key in ["'", "'"] { tab.press(key) }
-  click_last(tab, ".galley [data-ink=quote]")
+  click_on(tab, ".galley [data-ink=quote]", 1)
   tab.click("Straight double quote")
   expect tab.value("Text") == "Say “hello\""
   tab.reload()
   expect tab.value("Text") == "Say “hello\""
-  click_last(tab, ".galley [data-ink=hand]")
+  click_on(tab, ".galley [data-ink=hand]", 0)
   tab.click("Let the page decide")
   expect tab.value("Text") == "Say “hello”"
-}
-
-fn click_last(tab: BrowserTab, highlight: Str) {
-  box = tab.bounding_boxes(css(highlight)).last() else panic("nothing is highlighted")
-  field = tab.bounding_box("Text")
-  tab.point_at("Text", box.x + box.width - 1.0 - field.x, box.y + 10.0 - field.y)
-  tab.pointer_down()
-  tab.pointer_up()
 }
 
 test "a word in single quotes can be deleted and typed again" {

@@ -1,4 +1,5 @@
 import test_tabs { BrowserTab, css, open_tab, role }
+import ./browsing { click_on }
 
 with test_tabs
 
@@ -6,11 +7,7 @@ fn verdict(tab: BrowserTab) -> Text { tab.texts(css(".verdict h3")).join("") }
 
 test "a click on a highlight chooses the mark that the text has there" {
   tab = open_tab("/")
-  (field, inches) =
-    (tab.bounding_box("Text"), tab.bounding_boxes(css(".galley [data-ink=measure]"))[1])
-  tab.point_at("Text", inches.x + inches.width - 1.0 - field.x, inches.y + 10.0 - field.y)
-  tab.pointer_down()
-  tab.pointer_up()
+  click_on(tab, ".galley [data-ink=measure]", 1)
   expect verdict(tab) == "Inches"
   expect tab.is_visible("It’s read as a measure, and not as a closing quote.")
   expect tab.texts(css("#chosen")) == ["\u{2033}"]
@@ -94,13 +91,6 @@ test "a hyphen at a line's end is listed, and can be set by hand just as it came
   tab.click("Next mark")
   tab.click("Spaced em dash")
   expect tab.value("Text") == "come\u{a0}—\nbut"
-}
-
-fn click_on(tab: BrowserTab, highlight: Str, index: Int) {
-  (field, box) = (tab.bounding_box("Text"), tab.bounding_boxes(css(highlight))[index])
-  tab.point_at("Text", box.x + box.width - 1.0 - field.x, box.y + 10.0 - field.y)
-  tab.pointer_down()
-  tab.pointer_up()
 }
 
 test "a period that was moved by a guess can be put back by hand, and given back" {

@@ -1,28 +1,6 @@
 // Speeches that are typed into the page from start to end, with interruptions.
 import test_tabs { BrowserTab, open_tab }
-import ./converted { listed, press_after, start_with }
-
-fn start_empty(tab: BrowserTab, style: Str) { start_with(tab, style, "") }
-
-// Goes to the end of the text, and types there.
-fn type_on(tab: BrowserTab, keys: Str) {
-  tab.press_in("Text", "ctrl+end")
-  press_each(tab, keys)
-}
-
-// A | is Left and then Right.
-fn press_each(tab: BrowserTab, keys: Str) {
-  for key in keys.chars {
-    match key {
-      '|' => for arrow in ["left", "right"] { tab.press(arrow) }
-      ' ' => tab.press("space")
-      '\n' => tab.press("enter")
-      else => tab.press("{key}")
-    }
-  }
-}
-
-fn shown(tab: BrowserTab) -> Text { tab.value("Text").replace("\u{a0}", "~") }
+import ./browsing { listed, press_after, press_each, shown, start_with, type_on }
 
 const guess = "This mark is a guess"
 
@@ -35,7 +13,7 @@ fn listed_but_one_guess(tab: BrowserTab) -> List<Text> {
 test "a speech that's interrupted comes out as if it were typed straight on" with test_tabs {
   set_time_limit(180s)
   tab = open_tab("/")
-  start_empty(tab, "British")
+  start_with(tab, "British", "")
   type_on(tab, `"We saw| the girls' team," she said.`)
   expect shown(tab) == "‘We saw the girls’ team,’ she said." and listed(tab).is_empty()
   tab.click("American")
@@ -50,7 +28,7 @@ test "a speech that's interrupted comes out as if it were typed straight on" wit
       "«~Bring a 12\u{2033} pizza today,~» she said.",
     ),
   ] {
-    start_empty(tab, style)
+    start_with(tab, style, "")
     type_on(tab, keys)
     expect shown(tab) == meant and listed(tab).is_empty()
   }
@@ -59,12 +37,12 @@ test "a speech that's interrupted comes out as if it were typed straight on" wit
 test "so does one that has several interruptions, or several possessives" with test_tabs {
   set_time_limit(180s)
   tab = open_tab("/")
-  start_empty(tab, "British")
+  start_with(tab, "British", "")
   type_on(tab, `"We saw| 'Cats' |at the girls' |club," she said.`)
   expect shown(tab) == "‘We saw “Cats” at the girls’ club,’ she said."
   expect listed_but_one_guess(tab).is_empty()
 
-  start_empty(tab, "French")
+  start_with(tab, "French", "")
   type_on(tab, `"We saw 'James' hat| trick' today," she said.`)
   expect shown(tab) == "«~We saw “James’ hat trick” today,~» she said."
   expect listed_but_one_guess(tab).is_empty()
@@ -74,7 +52,7 @@ test "the interruption may be a reload, a paste or a switch of style" with test_
   set_time_limit(180s)
   tab = open_tab("/")
   interruption = each("reload", "paste", "switch")
-  start_empty(tab, if interruption == "switch" { "American" } else { "British" })
+  start_with(tab, if interruption == "switch" { "American" } else { "British" }, "")
   if interruption == "paste" { tab.paste("Text", `"We saw`) } else { type_on(tab, `"We saw`) }
   if interruption == "reload" { tab.reload() }
   if interruption == "switch" { tab.click("British") }
@@ -85,13 +63,13 @@ test "the interruption may be a reload, a paste or a switch of style" with test_
 test "it may be to mend a letter, or to paste a name" with test_tabs {
   set_time_limit(180s)
   tab = open_tab("/")
-  start_empty(tab, "British")
+  start_with(tab, "British", "")
   type_on(tab, `"We sw the`)
   press_after(tab, "‘We s", "a")
   type_on(tab, ` girls' team," she said.`)
   expect shown(tab) == "‘We saw the girls’ team,’ she said." and listed(tab).is_empty()
 
-  start_empty(tab, "British")
+  start_with(tab, "British", "")
   type_on(tab, `"We met `)
   tab.paste("Text", "Jo Okafor")
   press_each(tab, ` at the girls' match," she said.`)
@@ -103,7 +81,7 @@ test "where the keys work both ways, a ' after an s stays an apostrophe" with te
   set_time_limit(180s)
   tab = open_tab("/")
   (style, opening) = each(("British", "\""), ("American", "'"))
-  start_empty(tab, style)
+  start_with(tab, style, "")
   type_on(tab, "{opening}We saw| the girls' team.\n\n\"Then we left,\" she said.")
   tab.click("American")
   expect shown(tab) == "“We saw the girls’ team.\n\n“Then we left,” she said."
@@ -128,7 +106,7 @@ test "it can still be finished with the quotes that are shown" with test_tabs {
     ("British", `"We saw| the girls' team,' she said.`, "‘We saw the girls’ team,’ she said."),
     ("American", `'We saw| 'Cats' today," she said.`, "“We saw ‘Cats’ today,” she said."),
   ] {
-    start_empty(tab, style)
+    start_with(tab, style, "")
     type_on(tab, keys)
     expect shown(tab) == meant and listed(tab).is_empty()
   }
