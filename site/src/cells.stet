@@ -36,6 +36,9 @@ pub fn finished(cell: Cell) -> Cell { Cell { char: cell.char, hand: cell.hand } 
 
 pub fn as_saved(cell: Cell) -> Cell { Cell { ..cell, is_interrupted: false, sight: none } }
 
+// Whether it's a space that's only held for the caret (see held_spaces.stet).
+pub fn is_pending(cell: Cell) -> Bool { cell.hand == :pending_space }
+
 // The cell that a keyboard would have typed, if it didn't curl quotes.
 pub fn straightened(cell: Cell) -> Cell {
   match cell.char {

@@ -1,12 +1,17 @@
 // Drawn corrections whose right result is known, made in copy that came in any style.
 import random
+import ./aiming { going_on }
 import ./cells { cells_of }
+import ./changes { Change }
+import ./clips { clip_of, moved }
 import ./draft { Draft, Span }
+import ./edits { Edited, put }
+import ./held_spaces { without_pending }
 import ./proofing { proofs_of }
 import ./queries { queries_of }
 import ./snapshot { snapshot_of }
 import ./styles { Style }
-import ./typing { Change, Edited, clip_of, going_on, moved, put, type_in, without_pending }
+import ./typing { type_in }
 
 // Here < and > are outer quotes, ( and ) are inner ones, # is an inch mark, and every ' is an
 // apostrophe. Each [old|new] is one edit, and each @ stands for some words.

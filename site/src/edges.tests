@@ -1,7 +1,7 @@
 import ./cells { cells_of, text_of }
 import ./draft { Draft }
+import ./edits { put }
 import ./snapshot { snapshot_of }
-import ./typing { put }
 
 fn replaced(draft: Draft, start: Int, end: Int, text: Str) -> Draft {
   put(draft, Span { start, end }, cells_of(text)).draft

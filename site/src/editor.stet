@@ -2,8 +2,13 @@
 import storage
 import extra/undo
 import widgets/toasts
-import ./cells { Cell, as_saved, cells_of, text_of }
+import ./aiming { going_on }
+import ./cells { Cell, as_saved, cells_of, is_pending, text_of }
+import ./changes { Change, change_between }
+import ./clips { Clip, clip_of, moved }
 import ./draft { Draft, Span }
+import ./edits { Edited, put, resumed }
+import ./held_spaces { without_pending }
 import ./marks { Mark }
 import ./placing { given_back, is_stop_mark, placed_by_hand }
 import ./queries { queries_of }
@@ -11,10 +16,7 @@ import ./sample { sample }
 import ./signs { Sign }
 import ./snapshot { Snapshot, snapshot_of }
 import ./styles { Style }
-import ./typing {
-  Change, Clip, Edited, change_between, clip_of, going_on, is_pending, joins_hyphens, moved,
-  paste_in, put, resumed, type_in, typed_sign, without_pending,
-}
+import ./typing { joins_hyphens, paste_in, type_in, typed_sign }
 
 pub const field_id = "copy"
 

@@ -1,4 +1,4 @@
-// What an edit has to keep, and the lemmas that typing.stet uses to prove that it does.
+// What an edit has to keep, and the lemmas that are used to prove that it does.
 import ./cells { Cell, cuts_alike, finished, is_protected, straightened }
 import ./draft { Draft, Span }
 

@@ -3,12 +3,12 @@
 import random
 import ./cells { cells_of }
 import ./draft { Draft }
+import ./edits { put }
 import ./galley { count_of }
 import ./proofing { pasted, proofed }
 import ./queries { queries_of }
 import ./signs
 import ./styles { Style }
-import ./typing
 
 test "a pair opens and closes as a double quote does, and is counted once" {
   text = "''We won,'' she said. ''It's a fine day.''"
@@ -274,7 +274,7 @@ test "between two letters, however they're curled, two marks leave the rest as o
 
 test "taking one of the two out, or setting it by hand, ends the guess" {
   (draft, index) = (pasted("It''s", :american), each(0, 1))
-  kept = typing.put(draft, draft.shown_span(draft.marks()[index]), []).draft
+  kept = put(draft, draft.shown_span(draft.marks()[index]), []).draft
   expect kept.text() == "It’s" and queries_of(kept).is_empty()
   expect queries_of(draft.set_by_hand(draft.marks()[index], :apostrophe)).is_empty()
 }

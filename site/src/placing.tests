@@ -1,9 +1,11 @@
 // An unbreakable space is written as ~.
 import ./cells { cells_of }
+import ./changes { Change }
 import ./draft { Span }
+import ./edits { put }
 import ./explaining { choices_for }
 import ./proofing { pasted }
-import ./typing { Change, put, type_in }
+import ./typing { type_in }
 
 fn shown(draft: Draft) -> Text { draft.text().replace("\u{a0}", "~") }
 

@@ -2,9 +2,9 @@
 import json { Json }
 import unicode
 
-// A `pending_space` is only held while someone types beside it (see typing.stet). A `last_` sign
-// is for the end of a line, so it has no space after it. A `stop_` sign is never written, and only
-// says where a comma or period was placed (see placing.stet).
+// A `pending_space` is only held while someone types beside it (see held_spaces.stet). A `last_`
+// sign is for the end of a line, so it has no space after it. A `stop_` sign is never written, and
+// only says where a comma or period was placed (see placing.stet).
 pub table Sign    | text: Str  | caption: Str | label: Str {
   open_double     | "“"        | "open"       | "Opening double quote"
   close_double    | "”"        | "close"      | "Closing double quote"

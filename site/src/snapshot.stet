@@ -1,10 +1,9 @@
 // A draft in a compact form, for saving.
 import json { Json }
-import ./cells { Cell, as_saved, cells_of, text_of }
+import ./cells { Cell, as_saved, cells_of, is_pending, text_of }
 import ./draft { Draft }
 import ./signs { Sign }
 import ./styles { Style }
-import ./typing { is_pending }
 
 // What the cell at this position has besides its character.
 pub data Note {

@@ -1,13 +1,17 @@
 // Drawn speeches that are typed from start to end, with drawn interruptions.
 import random
+import ./aiming { going_on }
 import ./cells { cells_of }
+import ./changes { Change }
 import ./corrections { hands, seen_keys, spelled }
 import ./draft { Draft, Span }
+import ./edits { Edited }
+import ./held_spaces { without_pending }
 import ./proofing { proofs_of }
 import ./queries { queries_of }
 import ./snapshot { snapshot_of }
 import ./styles { Style }
-import ./typing { Change, Edited, going_on, paste_in, type_in, without_pending }
+import ./typing { paste_in, type_in }
 
 // These are written as in corrections.tests, and each @ stands for some words.
 const shapes: List<Text> = [

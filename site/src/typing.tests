@@ -1,9 +1,16 @@
 import random
-import ./styles { Style }
+import ./aiming { going_on }
+import ./cells { is_pending, is_protected }
+import ./changes { change_between }
+import ./clips { clip_of, moved }
+import ./context { is_space }
 import ./explaining
 import ./galley
+import ./held_spaces { without_pending }
+import ./keeping { at_rest }
 import ./placing
 import ./queries
+import ./styles { Style }
 
 // Types at a caret as a field would report it, where < is Backspace, > is Delete, and = is a hyphen
 // on a keyboard that makes a dash of two. The result has | at the caret.
@@ -190,50 +197,6 @@ test "the quotes of a whole word that a keyboard puts in are straightened too" {
   span = Span { start: 0, end: 0 }
   edited = type_in(Draft([], :american), span, Change { span, text: "“O’Neil’s”" })
   expect edited.draft.source == cells_of(`"O'Neil's"`)
-}
-
-test "the caret and the selection say which change was made" {
-  nothing = Span { start: 0, end: 0 }
-  expect change_between("é’’", nothing, "é’", 1)
-    == Change { span: Span { start: 1, end: 2 }, text: "" }
-  expect change_between("é’’", nothing, "é’", 2)
-    == Change { span: Span { start: 2, end: 3 }, text: "" }
-  all = Span { start: 0, end: 2 }
-  expect change_between("ab", all, "abc", 3) == Change { span: all, text: "abc" }
-}
-
-// Of two marks that look alike, only one may be set by hand, so it matters which one an edit took.
-test "every edit in a row of like marks is traced to its own place" {
-  for before in ["———", "a——", "—a—", "——😀"] {
-    for end in 0..=3 {
-      for start in 0..=end {
-        (head, tail) = (before.first_chars(start), before[before.first_chars(end).size..])
-        span = Span { start, end }
-        for text in ["", "—", "——", "a—"] {
-          caret = start + text.char_count()
-          expect change_between(before, span, "{head}{text}{tail}", caret) == Change { span, text }
-        }
-
-        // Delete and Backspace begin with a caret at one end.
-        for caret in [start, end] {
-          expect change_between(before, Span { start: caret, end: caret }, head + tail, start)
-            == Change { span, text: "" }
-        }
-      }
-    }
-  }
-}
-
-test "a change always explains the field's new text" (
-  before: Text,
-  after: Text,
-  start: u8,
-  end: u8,
-  caret: u8,
-) {
-  change = change_between(before, Span { start, end }, after, caret)
-  rest = before[before.first_chars(change.span.end).size..]
-  expect "{before.first_chars(change.span.start)}{change.text}{rest}" == after
 }
 
 test "a quotation can be closed with the mark that's shown, whatever it was opened with" {
