@@ -8,13 +8,15 @@ import ./leans { family_in, is_free_single }
 import ./moves { caret_after }
 import ./typing { joins_hyphens }
 
-// A caret between a stop and a quote that change places is shown after both, but the typing has to
-// go on between them, or it wouldn't leave what a paste would. So `make` is then given the draft
+// Has `make` make the change that was reported, at the place that she means.
+//
+// A caret between a stop and a quote that change places is shown after both, but the next key has
+// to go between them, or it wouldn't leave what a paste would. So `make` is then given the draft
 // with nothing moved, and what's selected and changed in that.
 //
 // It's the same between two single marks, which are shown as one once the a of 'a' is deleted. Then
 // `make` is given the draft with a letter there, for the change to replace.
-pub fn going_on(
+pub fn aimed(
   draft: Draft,
   selection: Span,
   source_caret: Int?,

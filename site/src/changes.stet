@@ -1,9 +1,9 @@
 // Works out what was done in a text field, from its old text and its new.
 import ./draft { Span }
 
-// `text` takes the place of a span of what's shown. It `goes_on` from the last key, unless the
+// `text` takes the place of a span of what's shown. It's in one go with the last key, unless the
 // caret has been moved or something else has been done since.
-pub data Change { span: Span, text: Text, goes_on: Bool = false }
+pub data Change { span: Span, text: Text, is_in_one_go: Bool = false }
 
 // A field only reports its new text. Where several changes could explain that, the caret and what
 // was selected beforehand say which it was. Positions count characters.

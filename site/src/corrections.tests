@@ -1,6 +1,6 @@
 // Drawn corrections whose right result is known, made in copy that came in any style.
 import random
-import ./aiming { going_on }
+import ./aiming { aimed }
 import ./cells { cells_of }
 import ./changes { Change }
 import ./clips { clip_of, moved }
@@ -105,8 +105,8 @@ fn shown_place(draft: Draft, at: Int) -> Int {
 }
 
 fn pressed(edited: Edited, span: Span, text: Str) -> Edited {
-  change = Change { span, text, goes_on: edited.source_caret is not none }
-  going_on(edited.draft, span, edited.source_caret, change, type_in)
+  change = Change { span, text, is_in_one_go: edited.source_caret is not none }
+  aimed(edited.draft, span, edited.source_caret, change, type_in)
 }
 
 // The caret is moved before each edit. What goes is selected, and then deleted or typed over.

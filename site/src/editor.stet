@@ -2,12 +2,12 @@
 import storage
 import extra/undo
 import widgets/toasts
-import ./aiming { going_on }
+import ./aiming { aimed }
 import ./cells { Cell, as_saved, cells_of, is_pending, text_of }
 import ./changes { Change, change_between }
 import ./clips { Clip, clip_of, moved }
 import ./draft { Draft, Span }
-import ./edits { Edited, put, resumed }
+import ./edits { Edited, put, put_at_held_space }
 import ./held_spaces { without_pending }
 import ./marks { Mark }
 import ./placing { given_back, is_stop_mark, placed_by_hand }
@@ -28,14 +28,21 @@ pub live all_queries = queries_of(@current)
 
 pub var selected = Span { start: 0, end: 0 }
 
-// Where the caret was in the source when a held space was let go, until the caret moves.
-var interrupted_at: Int? = none
+// Where the typing stands, which can be more than the caret shows. It's idle once the caret moves.
+type Typing =
+  | idle
+  // The last edit ended here in the source. If it typed a key or a word, the next is in one go.
+  | after_edit(source_at: Int, was_typed: Bool)
+  // She has left the text, and a space that was held here in the source has been let go.
+  | at_held_space(source_at: Int)
 
-// Where the last edit ended in the source, until the caret moves.
-var source_caret: Int? = none
+fn Typing.edit_end(self) -> Int? {
+  if self is :after_edit(source_at, _) { source_at } else { none }
+}
 
-// Whether that edit typed a key or a word, so that the next key goes on from it.
-var goes_on = false
+fn Typing.is_in_one_go(self) -> Bool { self is :after_edit(_, was_typed) and was_typed }
+
+var typing = Typing.idle
 
 // The chosen mark is known by where it starts in the source, which is the same in every style.
 var chosen_start: Int? = none
@@ -58,7 +65,10 @@ var clip: Clip? = none
 
 // The field now holds `typed`, and has its caret after this many characters.
 pub fn take_input(typed: Str, caret: Int, is_paste: Bool) {
-  change = Change { ..change_between(@text, @selected, typed, caret), goes_on: @goes_on }
+  change = Change {
+    ..change_between(@text, @selected, typed, caret),
+    is_in_one_go: @typing.is_in_one_go(),
+  }
 
   // A clip or a proper mark may look just like what it replaces, and still be set by hand.
   if is_paste and @clip is some(clip) and clip.is_pasted_as(change.text) {
@@ -69,20 +79,19 @@ pub fn take_input(typed: Str, caret: Int, is_paste: Bool) {
   if typed == @text and typed_sign(change.text) is none { return }
   is_key = change.text.char_count() + change.span.end - change.span.start == 1
     or joins_hyphens(@current, @selected, change)
-  edited = going_on(@current, @selected, @source_caret, change, (draft, selection, made) => {
+  edited = aimed(@current, @selected, @typing.edit_end(), change, (draft, selection, made) => {
     if is_paste { paste_in(draft, made) } else { type_in(draft, selection, made) }
   })
 
-  show(edited, is_key: is_key)
-  @goes_on = not is_paste and not change.text.trim().has(' ')
+  show(edited, is_key: is_key, was_typed: not is_paste and not change.text.trim().has(' '))
 }
 
 fn put_at(span: Span, cells: [Cell]) -> Edited {
   change = Change { span, text: text_of(cells) }
-  going_on(
+  aimed(
     @current,
     @selected,
-    @source_caret,
+    @typing.edit_end(),
     change,
     (draft, _, made) => put(draft, made.span, cells),
   )
@@ -99,9 +108,8 @@ pub fn clip_selection() {
 
 pub fn insert(sign: Sign) {
   cells = cells_of(sign.text, hand: sign)
-  if @interrupted_at is some(at) {
-    typing = resumed(@current, at)
-    show(put(typing.draft, Span { start: typing.caret, end: typing.caret }, cells))
+  if @typing is :at_held_space(source_at) {
+    show(put_at_held_space(@current, source_at, cells))
   } else {
     show(put_at(@selected, cells))
   }
@@ -125,8 +133,7 @@ pub fn select(span: Span) {
 
 // A click or an arrow key means the place that's shown, even if the caret is there already.
 pub fn take_caret_as_shown() {
-  @source_caret = none
-  @goes_on = false
+  if @typing is :after_edit(_, _) { @typing = :idle }
 }
 
 pub fn choose_at_caret() { @chosen_start = @current.mark_at(@selected)?.start }
@@ -141,7 +148,7 @@ pub fn finish_typing() {
   start = if span.start == pending + 1 { pending } else { span.start }
   end = if span.end == pending + 1 { pending } else { span.end }
   note_selection(Span { start: @current.shown_at(start), end: @current.shown_at(end) })
-  if span.start == span.end { @interrupted_at = span.end }
+  if span.start == span.end { @typing = :at_held_space(span.end) }
 }
 
 pub fn switch_style(style: Style) { switch_to(@current.in_style(style)) }
@@ -203,10 +210,10 @@ fn revise(take revised: Draft, start: Int) {
   @chosen_start = near.min_by(mark => (mark.start - start).abs())?.start
 }
 
-fn show(take edited: Edited, is_key: Bool = false) {
+fn show(take edited: Edited, is_key: Bool = false, was_typed: Bool = false) {
   keep(edited.draft, is_key: is_key)
   place_caret(edited.caret)
-  @source_caret = edited.source_caret
+  if edited.source_caret is some(source_at) { @typing = :after_edit(source_at, was_typed) }
   choose_at_caret()
 }
 
@@ -218,9 +225,7 @@ fn rest_caret(source_at: Int) {
 
 fn note_selection(span: Span) {
   @selected = span
-  @interrupted_at = none
-  @source_caret = none
-  @goes_on = false
+  @typing = :idle
 }
 
 fn place_caret(at: Int) {

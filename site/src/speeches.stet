@@ -16,8 +16,8 @@ import ./styles { Style }
 import ./ways { Way }
 import ./weighing { grown, less, passage_round, retaken, weighed }
 
-// `edited` has just had this span of its source put in, which may resume after an interruption.
-pub fn as_meant(take edited: Draft, added: Span, resumes: Bool) -> Draft {
+// `edited` has just had this span of its source put in, which may itself interrupt a speech.
+pub fn as_meant(take edited: Draft, added: Span, is_interruption: Bool) -> Draft {
   claim result.source.map(at_rest) == (old edited).source.map(at_rest)
 
   unweighed = copy edited.cleanup.reading
@@ -31,7 +31,7 @@ pub fn as_meant(take edited: Draft, added: Span, resumes: Bool) -> Draft {
   // Most keys are too far from a quote to bear on it.
   is_retaken = draft.cleanup.reading != unweighed
   is_near = draft.source[latest.start..added.start].count(cell => is_blank(cell.char)) <= 2
-  if not (is_near or is_retaken or resumes) { return draft }
+  if not (is_near or is_retaken or is_interruption) { return draft }
 
   // A quotation that she has corrected is still copy.
   reach = reach_of(draft, keys, latest)
@@ -41,7 +41,7 @@ pub fn as_meant(take edited: Draft, added: Span, resumes: Bool) -> Draft {
     cells: draft.source[passage.start..passage.end],
     span: less(Span { start: max(reach.start, keys.start), end: keys.end }, passage.start),
     added: less(added, passage.start),
-    resumes,
+    is_interruption,
     style: draft.style,
   }
 
@@ -49,7 +49,7 @@ pub fn as_meant(take edited: Draft, added: Span, resumes: Bool) -> Draft {
   // wrong with the speech.
   is_due = keys.start <= reach.start < last
     and (last + 1 == added.start
-      or (resumes and (speech.is_in_doubt() or is_in_any(draft.cleanup.unset, last))))
+      or (is_interruption and (speech.is_in_doubt() or is_in_any(draft.cleanup.unset, last))))
   if not (is_due or is_retaken or speech.is_changed_by_key()) { return draft }
   best = speech.reread() else return draft
   if best == speech.cells { draft } else { retaken(draft, passage.start, best) }
@@ -74,7 +74,7 @@ fn as_pasted(take cells: List<Cell>, span: Span) -> List<Cell> {
 }
 
 // `span` is the speech so far, among the cells of its passage. It ends with what was just `added`.
-type Speech { cells: [Cell], span: Span, added: Span, resumes: Bool, style: Style }
+type Speech { cells: [Cell], span: Span, added: Span, is_interruption: Bool, style: Style }
 
 // Whether it looks wrong as it's read now, or has a key that a paste would read another way.
 fn Speech.is_in_doubt(self) -> Bool {
@@ -179,8 +179,9 @@ fn Speech.guess_count(self, way: Way) -> Int {
 // A ' after the last word of the text may be a possessive that she came back to add, or a closing
 // quote that she has typed again. Any further key shows that the speech goes on.
 fn Speech.may_be_correction(self, keyed: Way, current: Way) -> Bool {
-  is_possessive =
-    @resumes and @added.start == @span.end - 1 and looks_like_apostrophe(@cells, @span.end - 1)
+  is_possessive = @is_interruption
+    and @added.start == @span.end - 1
+    and looks_like_apostrophe(@cells, @span.end - 1)
   @may_end_in_word() and (is_possessive or oddities(keyed) > oddities(current))
 }
 

@@ -1,6 +1,6 @@
 // Drawn speeches that are typed from start to end, with drawn interruptions.
 import random
-import ./aiming { going_on }
+import ./aiming { aimed }
 import ./cells { cells_of }
 import ./changes { Change }
 import ./corrections { hands, seen_keys, spelled }
@@ -151,8 +151,8 @@ fn entered(take draft: Draft, caret: Int, texts: [Text]) -> Draft {
   var edited = Edited { draft, caret }
   for index, text in texts {
     span = Span { start: edited.caret, end: edited.caret }
-    change = Change { span, text, goes_on: index > 0 }
-    edited = going_on(edited.draft, span, edited.source_caret, change, (before, selected, made) => {
+    change = Change { span, text, is_in_one_go: index > 0 }
+    edited = aimed(edited.draft, span, edited.source_caret, change, (before, selected, made) => {
       if text.char_count() > 1 { paste_in(before, made) } else { type_in(before, selected, made) }
     })
   }

@@ -33,7 +33,7 @@ pub fn cut_as_shown(draft: Draft, take source: List<Cell>, edit cuts: List<Cut>)
 // The copy to edit, and the span of it that stands for a span of what's shown.
 pub data Traced { source: List<Cell>, span: Span }
 
-pub fn traced(draft: Draft, shown: Span, goes_on: Bool = false) -> Traced {
+pub fn traced(draft: Draft, shown: Span, is_in_one_go: Bool = false) -> Traced {
   claim 0 <= shown.start <= shown.end <= draft.shown().size
   claim 0 <= result.span.start <= result.source.size and 0 <= result.span.end <= result.source.size
   claim lasting(result.source[..result.span.start]) == lasting(draft.shown()[..shown.start])
@@ -44,7 +44,7 @@ pub fn traced(draft: Draft, shown: Span, goes_on: Bool = false) -> Traced {
   }
 
   span = draft.source_span(shown)
-  noted = if goes_on { draft.source } else { with_sights(draft) }
+  noted = if is_in_one_go { draft.source } else { with_sights(draft) }
   if draft.moves().is_empty() {
     proof level_cuts_agree(draft, span.start, shown.start)
     proof level_cuts_agree(draft, span.end, shown.end)

@@ -21,12 +21,12 @@ pub fn type_in(draft: Draft, selected: Span, change: Change) -> Edited {
   }
 
   if joins_hyphens(draft, selected, change) {
-    return put_freely(draft, selected, cells_of("-"), change.goes_on)
+    return put_freely(draft, selected, cells_of("-"), change.is_in_one_go)
   }
 
   if is_on_purpose(draft, selected, change) { return paste_in(draft, change) }
   proof straightening_keeps_what_lasts(cells_of(change.text))
-  put_freely(draft, change.span, cells_of(change.text).map(straightened), change.goes_on)
+  put_freely(draft, change.span, cells_of(change.text).map(straightened), change.is_in_one_go)
 }
 
 // With nothing selected, a curly quote does just what the straight one does.
@@ -35,13 +35,13 @@ pub proof fn a_curl_makes_no_difference(
   caret: Int,
   curly: Text,
   straight: Text,
-  goes_on: Bool,
+  is_in_one_go: Bool,
 ) {
   require (curly is "“" | "”" and straight == "\"") or (curly is "‘" | "’" and straight == "'")
 
   span = Span { start: caret, end: caret }
-  claim if type_in(draft, span, Change { span, text: curly, goes_on }) returns smart {
-    if type_in(draft, span, Change { span, text: straight, goes_on }) returns plain {
+  claim if type_in(draft, span, Change { span, text: curly, is_in_one_go }) returns smart {
+    if type_in(draft, span, Change { span, text: straight, is_in_one_go }) returns plain {
       smart == plain
     }
   }
@@ -80,14 +80,14 @@ pub fn paste_in(draft: Draft, change: Change) -> Edited {
     is_set_by_hand(draft, change, result.draft)
   }
 
-  freely = put_freely(draft, change.span, cells_of(change.text), change.goes_on)
+  freely = put_freely(draft, change.span, cells_of(change.text), change.is_in_one_go)
   sign = typed_sign(change.text) else return freely
   closes = freely.draft.marks().any(mark => {
     mark.role is :closing(_) and freely.draft.shown_at(mark.end) == freely.caret
   })
 
   hand: Sign = if sign == :apostrophe and closes { :close_single } else { sign }
-  put(draft, change.span, cells_of(change.text, hand: hand), goes_on: change.goes_on)
+  put(draft, change.span, cells_of(change.text, hand: hand), is_in_one_go: change.is_in_one_go)
 }
 
 spec fn is_set_by_hand(before: Draft, change: Change, after: Draft) -> Bool {
@@ -98,14 +98,14 @@ spec fn is_set_by_hand(before: Draft, change: Change, after: Draft) -> Bool {
 }
 
 // Puts in cells for the cleanup to set.
-fn put_freely(draft: Draft, shown: Span, take added: List<Cell>, goes_on: Bool) -> Edited {
+fn put_freely(draft: Draft, shown: Span, take added: List<Cell>, is_in_one_go: Bool) -> Edited {
   claim is_replaced(draft, shown, old added, result.draft)
 
   if added.size == 1 {
     added[0].is_answer = is_answer(draft, shown.start, added[0].char)
   }
 
-  put(draft, shown, added, goes_on: goes_on)
+  put(draft, shown, added, is_in_one_go: is_in_one_go)
 }
 
 pub fn typed_sign(text: Str) -> Sign? {

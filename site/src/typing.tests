@@ -1,5 +1,5 @@
 import random
-import ./aiming { going_on }
+import ./aiming { aimed }
 import ./cells { is_pending, is_protected }
 import ./changes { change_between }
 import ./clips { clip_of, moved }
@@ -42,8 +42,8 @@ fn keyed(take edited: Edited, keys: Str) -> Edited {
     after = head + before[before.first_chars(edited.caret + if key == '>' { 1 } else { 0 }).size..]
     selected = Span { start: edited.caret, end: edited.caret }
     reported = change_between(before, selected, after, head.char_count())
-    change = Change { ..reported, goes_on: edited.source_caret is not none }
-    edited = going_on(edited.draft, selected, edited.source_caret, change, type_in)
+    change = Change { ..reported, is_in_one_go: edited.source_caret is not none }
+    edited = aimed(edited.draft, selected, edited.source_caret, change, type_in)
   }
 
   edited
@@ -128,8 +128,7 @@ test "a mark goes with its spaces and nothing else, in any style, however it's t
   at = context.run_end(draft.shown(), start, is_space)
   for text in ["", "x"] {
     span = Span { start: at, end: at + 1 }
-    expect copy_of(going_on(draft, span, none, Change { span, text }, type_in))
-      == head + text + tail
+    expect copy_of(aimed(draft, span, none, Change { span, text }, type_in)) == head + text + tail
   }
 }
 
