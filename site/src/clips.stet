@@ -4,8 +4,7 @@ import ./draft { Draft, Span }
 import ./edits { Edited, edited_at }
 import ./held_spaces { without_pending }
 import ./keeping { lasting }
-import ./sights { with_sights }
-import ./tracing { Cut, Traced, cut_as_shown, traced }
+import ./tracing { Traced, traced, traced_with_drop }
 import ./weighing { weighed }
 
 // The clipboard only holds text. This keeps what lay behind that, so that a passage can be moved
@@ -28,18 +27,11 @@ pub fn Clip.is_pasted_as(self, text: Str) -> Bool {
 }
 
 // Moves a span of what's shown to another place in it, in one step.
-pub fn moved(draft: Draft, shown: Span, to: Int) -> Edited {
-  span = draft.source_span(shown)
-  var cuts: List<Cut> = [
-    Cut { shown: shown.start, source: span.start },
-    Cut { shown: shown.end, source: span.end },
-    Cut { shown: to, source: draft.source_span(Span { start: to, end: to }).start },
-  ]
-  source = cut_as_shown(draft, with_sights(draft), edit cuts)
-  (start, end, at) = (cuts[0].source, cuts[1].source, cuts[2].source)
-  (passage, rest) = (source[start..end], source[..start] + source[end..])
-  place = if at <= start { at } else { max(at - passage.size, start) }
-  edited = draft.with_source(without_pending(rest[..place] + passage + rest[place..]))
-  caret = place + passage.size
+pub fn dragged(draft: Draft, shown: Span, to: Int) -> Edited {
+  (Traced { source, span }, drop) = traced_with_drop(draft, shown, to)
+  (taken, rest) = (source[span.start..span.end], source[..span.start] + source[span.end..])
+  place = if drop <= span.start { drop } else { max(drop - taken.size, span.start) }
+  edited = draft.with_source(without_pending(rest[..place] + taken + rest[place..]))
+  caret = place + taken.size
   edited_at(weighed(edited, Span { start: place, end: caret }), caret)
 }

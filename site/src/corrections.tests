@@ -3,7 +3,7 @@ import random
 import ./aiming { aimed }
 import ./cells { cells_of }
 import ./changes { Change }
-import ./clips { clip_of, moved }
+import ./clips { clip_of, dragged }
 import ./draft { Draft, Span }
 import ./edits { Edited, put }
 import ./held_spaces { without_pending }
@@ -324,7 +324,7 @@ test "a quote that's copied or dragged is still the one that was shown" {
   draft = Draft(cells_of(`'Go,' I say. "Now.`), :american)
   (closer, end) = (Span { start: 4, end: 5 }, Span { start: 18, end: 18 })
   expect proofs_of(put(draft, end, clip_of(draft, closer).source).draft) == "“Go,” I say. “Now.”"
-  expect proofs_of(moved(draft, closer, 18).draft) == "“[left_open]Go, I say. “Now.”"
+  expect proofs_of(dragged(draft, closer, 18).draft) == "“[left_open]Go, I say. “Now.”"
 }
 
 test "an edit goes by the quotes that are shown while stops are moved" {

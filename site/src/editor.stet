@@ -5,7 +5,7 @@ import widgets/toasts
 import ./aiming { aimed }
 import ./cells { Cell, as_saved, cells_of, is_pending, text_of }
 import ./changes { Change, change_between }
-import ./clips { Clip, clip_of, moved }
+import ./clips { Clip, clip_of, dragged }
 import ./draft { Draft, Span }
 import ./edits { Edited, put, put_at_held_space }
 import ./held_spaces { without_pending }
@@ -98,8 +98,8 @@ fn put_at(span: Span, cells: [Cell]) -> Edited {
 }
 
 // The field now holds `typed`, since a copy of this span was dropped just before the caret.
-pub fn take_drop(dragged: Span, typed: Str, caret: Int) {
-  show(moved(@current, dragged, change_between(@text, @selected, typed, caret).span.end))
+pub fn take_drop(span: Span, typed: Str, caret: Int) {
+  show(dragged(@current, span, change_between(@text, @selected, typed, caret).span.end))
 }
 
 pub fn clip_selection() {

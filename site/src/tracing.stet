@@ -5,10 +5,14 @@ import ./keeping { at_rest, lasting, level_cuts_agree, level_spans_agree }
 import ./sights { with_sights }
 
 // A place in what's shown, and the place that it stands for in the copy.
-pub data Cut { shown: Int, source: Int }
+data Cut { shown: Int, source: Int }
+
+fn cuts_at_ends(shown: Span, source: Span) -> List<Cut> {
+  [Cut { shown: shown.start, source: source.start }, Cut { shown: shown.end, source: source.end }]
+}
 
 // The copy, with each stop that was moved across one of these cuts brought just across it too.
-pub fn cut_as_shown(draft: Draft, take source: List<Cell>, edit cuts: List<Cut>) -> List<Cell> {
+fn cut_as_shown(draft: Draft, take source: List<Cell>, edit cuts: List<Cut>) -> List<Cell> {
   for move in draft.moves() {
     if not cuts.any(cut => move.is_split_at(cut.shown)) { continue }
     var at = draft.cleanup.setting.origins[move.from]
@@ -52,10 +56,7 @@ pub fn traced(draft: Draft, shown: Span, is_in_one_go: Bool = false) -> Traced {
     return Traced { source: noted, span }
   }
 
-  var cuts: List<Cut> = [
-    Cut { shown: shown.start, source: span.start },
-    Cut { shown: shown.end, source: span.end },
-  ]
+  var cuts = cuts_at_ends(shown, span)
   source = cut_as_shown(draft, noted, edit cuts)
   (start, end) = (cuts[0].source, cuts[1].source)
   is_true = lasts_alike(source[..start], draft.shown()[..shown.start])
@@ -63,6 +64,14 @@ pub fn traced(draft: Draft, shown: Span, is_in_one_go: Bool = false) -> Traced {
     and lasts_alike(source[end..], draft.shown()[shown.end..])
   if not is_true { panic("an edit was traced to the wrong place") }
   Traced { source, span: Span { start, end } }
+}
+
+// The same for a span that's dragged, along with the place in that copy where it's dropped.
+pub fn traced_with_drop(draft: Draft, shown: Span, to: Int) -> (Traced, Int) {
+  var cuts = cuts_at_ends(shown, draft.source_span(shown))
+  cuts.push(Cut { shown: to, source: draft.source_span(Span { start: to, end: to }).start })
+  source = cut_as_shown(draft, with_sights(draft), edit cuts)
+  (Traced { source, span: Span { start: cuts[0].source, end: cuts[1].source } }, cuts[2].source)
 }
 
 fn lasts_alike(these: [Cell], those: [Cell]) -> Bool {

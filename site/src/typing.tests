@@ -2,7 +2,7 @@ import random
 import ./aiming { aimed }
 import ./cells { is_pending, is_protected }
 import ./changes { change_between }
-import ./clips { clip_of, moved }
+import ./clips { clip_of, dragged }
 import ./context { is_space }
 import ./explaining
 import ./galley
@@ -136,7 +136,7 @@ fn copy_of(edited: Edited) -> Text { cells.text_of(edited.draft.source) }
 
 test "a ? that's dragged away takes its gap, and a gap that's set by hand stays" {
   draft = Draft(cells_of("a ? b"), :french)
-  expect moved(draft, Span { start: 2, end: 3 }, 5).draft.text() == "a b\u{202f}?"
+  expect dragged(draft, Span { start: 2, end: 3 }, 5).draft.text() == "a b\u{202f}?"
   pinned = draft.set_by_hand(draft.marks()[0], :no_break_space)
   expect copy_of(keyed(Edited { draft: pinned, caret: 3 }, "<")) == "a\u{a0} b"
 }
@@ -312,8 +312,8 @@ test "a move takes its words and hand-set marks to their new place, and keeps th
   cuts = List.filled_by(3, _ => rng.below(shown.size + 1)).sorted()
   (a, b, c) = (cuts[0], cuts[1], cuts[2])
   swapped = kept(shown[..a] + shown[b..c] + shown[a..b] + shown[c..])
-  expect kept(moved(latest.draft, Span { start: a, end: b }, c).draft.shown()) == swapped
-  expect kept(moved(latest.draft, Span { start: b, end: c }, a).draft.shown()) == swapped
+  expect kept(dragged(latest.draft, Span { start: a, end: b }, c).draft.shown()) == swapped
+  expect kept(dragged(latest.draft, Span { start: b, end: c }, a).draft.shown()) == swapped
 }
 
 fn kept(shown: [Cell]) -> List<Cell> { shown.map(at_rest).filter(is_protected) }
@@ -384,7 +384,7 @@ test "any span can be replaced or dragged anywhere, among moved stops" {
         == skeleton(cells.text_of(shown[end..])).char_list().sorted()
       for to in places.filter(at => at >= end) {
         swapped = shown[..start] + shown[end..to] + shown[start..end] + shown[to..]
-        expect kept(moved(draft, span, to).draft.shown()) == kept(swapped)
+        expect kept(dragged(draft, span, to).draft.shown()) == kept(swapped)
       }
     }
   }
