@@ -10,7 +10,7 @@ import ./keeping { at_rest }
 import ./leans { family_in, family_of, is_free_single, looks_like_apostrophe, looks_like_closer }
 import ./nesting { Quotation }
 import ./passages { is_in_any }
-import ./reading { reading_of }
+import ./reading { Reading, reading_of }
 import ./sights { mark_over, with_sights }
 import ./styles { Style }
 import ./ways { Way }
@@ -22,45 +22,65 @@ pub fn as_meant(take edited: Draft, added: Span, is_interruption: Bool) -> Draft
 
   unweighed = copy edited.cleanup.reading
   draft = weighed(edited, added)
-  keys = keys_until(draft.source, added.end) else return draft
-  if added.start == added.end or not is_interrupted(draft.source, keys) { return draft }
-  last = draft.source[..keys.end].find_last_where(cell => family_of(cell.char) is not none)
-    else panic("only a quote is noted as interrupted")
-  latest = Span { start: min(last, added.start), end: last + 1 }
+  if speech_to_reread(draft, unweighed, added, is_interruption) is some(speech)
+      and speech.reread() is some(best)
+      and best != speech.cells {
+    return retaken(draft, speech.offset, best)
+  }
+
+  draft
+}
+
+// The speech that this edit goes on with, if it has been interrupted, and the edit may change how
+// it's best read. Rereading is slow, so the cheap tests come first.
+fn speech_to_reread(
+  draft: Draft,
+  unweighed: Reading,
+  added: Span,
+  is_interruption: Bool,
+) -> Speech? {
+  keys = try interrupted_keys(draft.source, added)
+  latest = latest_quotes(draft.source, added)
+  last_quote = latest.end - 1
 
   // Most keys are too far from a quote to bear on it.
   is_retaken = draft.cleanup.reading != unweighed
   is_near = draft.source[latest.start..added.start].count(cell => is_blank(cell.char)) <= 2
-  if not (is_near or is_retaken or is_interruption) { return draft }
+  if not (is_near or is_retaken or is_interruption) { return none }
 
   // A quotation that she has corrected is still copy.
-  reach = reach_of(draft, keys, latest)
-  if reach.start < keys.start and draft.source[keys.start].follows_speech { return draft }
-  passage = passage_round(draft.source, Span { start: reach.start, end: max(reach.end, keys.end) })
-  speech = Speech {
-    cells: draft.source[passage.start..passage.end],
-    span: less(Span { start: max(reach.start, keys.start), end: keys.end }, passage.start),
-    added: less(added, passage.start),
-    is_interruption,
-    style: draft.style,
-  }
+  quoted = quoted_span(draft, keys, latest)
+  if quoted.start < keys.start and draft.source[keys.start].follows_speech { return none }
 
   // The key after a quote settles it. And a letter that she broke off to mend may be all that was
   // wrong with the speech.
-  is_due = keys.start <= reach.start < last
-    and (last + 1 == added.start
-      or (is_interruption and (speech.is_in_doubt() or is_in_any(draft.cleanup.unset, last))))
-  if not (is_due or is_retaken or speech.is_changed_by_key()) { return draft }
-  best = speech.reread() else return draft
-  if best == speech.cells { draft } else { retaken(draft, passage.start, best) }
+  speech = Speech(draft, keys, quoted, added, is_interruption)
+  is_due = keys.start <= quoted.start < last_quote
+    and (last_quote + 1 == added.start
+      or (is_interruption and (speech.is_in_doubt() or is_in_any(draft.cleanup.unset, last_quote))))
+  if is_due or is_retaken or speech.is_changed_by_key() { speech } else { none }
+}
+
+// All that she has typed here, up to the end of `added`. It's none unless that was interrupted.
+fn interrupted_keys(cells: [Cell], added: Span) -> Span? {
+  keys = try keys_until(cells, added.end)
+  if added.start < added.end and is_interrupted(cells, keys) { keys } else { none }
 }
 
 fn is_interrupted(cells: [Cell], span: Span) -> Bool {
   cells[span.start..span.end].any(cell => cell.is_interrupted)
 }
 
-// The quotations that her latest quotes belong with, as they're read now or by her keys.
-fn reach_of(draft: Draft, keys: Span, latest: Span) -> Span {
+// What was just added, up to its last quote. If it has none, it's the last quote before that.
+fn latest_quotes(cells: [Cell], added: Span) -> Span {
+  last = cells[..added.end].find_last_where(cell => family_of(cell.char) is not none)
+    else panic("only a quote is noted as interrupted")
+  Span { start: min(last, added.start), end: last + 1 }
+}
+
+// It takes in the quotations that her latest quotes belong with, as they're read now or by her
+// keys.
+fn quoted_span(draft: Draft, keys: Span, latest: Span) -> Span {
   keyed = reading_of(as_pasted(draft.source, keys)).quotations
   grown(latest, (draft.cleanup.reading.quotations + keyed).sorted_by(one => one.start))
 }
@@ -73,8 +93,36 @@ fn as_pasted(take cells: List<Cell>, span: Span) -> List<Cell> {
   cells
 }
 
-// `span` is the speech so far, among the cells of its passage. It ends with what was just `added`.
-type Speech { cells: [Cell], span: Span, added: Span, is_interruption: Bool, style: Style }
+// `span` is the speech so far, and ends with what was just `added`. Both are among `cells`, which
+// are the paragraphs round it, and begin at `offset` in the copy.
+type Speech {
+  cells: [Cell],
+  offset: Int,
+  span: Span,
+  added: Span,
+  is_interruption: Bool,
+  style: Style,
+}
+
+// It's the part of her `keys` from where `quoted` begins.
+fn Speech.new(
+  draft: Draft,
+  keys: Span,
+  quoted: Span,
+  added: Span,
+  is_interruption: Bool,
+) -> Speech {
+  Span { start, end } =
+    passage_round(draft.source, Span { start: quoted.start, end: max(quoted.end, keys.end) })
+  Speech {
+    cells: draft.source[start..end],
+    offset: start,
+    span: less(Span { start: max(quoted.start, keys.start), end: keys.end }, start),
+    added: less(added, start),
+    is_interruption,
+    style: draft.style,
+  }
+}
 
 // Whether it looks wrong as it's read now, or has a key that a paste would read another way.
 fn Speech.is_in_doubt(self) -> Bool {
@@ -89,7 +137,7 @@ fn Speech.is_changed_by_key(self) -> Bool {
   Way(pasted).roles() != Way(pasted[..@added.start] + pasted[@added.end..]).roles()
 }
 
-// The passage with the speech read by its keys, or none if it's better as it is.
+// Its cells with the speech read by its keys, or none if it's better as it is.
 fn Speech.reread(self) -> List<Cell>? {
   if not is_interrupted(@cells, @span) { return none }
   (current, pasted) = (Way(@cells), @in_place(as_pasted(@cells, @span)))
