@@ -1,15 +1,14 @@
 // Decides whether each run of hyphens or dashes is a hyphen, a range, a minus or a dash.
-import ./amounts { are_falling_sums, are_rising_amounts, ends_number }
+import ./amounts { are_measures, are_rising_amounts }
 import ./cells { Cell }
 import ./context { char_at, free_end, free_start, is_dash, is_space, side_after, side_before }
+import ./dates { are_days }
 import ./line_ends { breaks_sentence, ends_word }
-import ./listings { are_days, are_hour_and_noon, are_hours, are_sums, are_times, ends_in_minutes }
 import ./marks { Mark, Role }
-import ./numbers {
-  are_measures, ends_negative_number, is_minus, is_range, is_spaced_range, is_subtraction,
-  starts_number,
-}
-import ./ranges { are_sure_ends }
+import ./numbers { ends_negative_number, ends_number, is_minus, starts_number }
+import ./ranges { are_sure_ends, is_closed_up_range, is_spaced_range, is_subtraction }
+import ./sums { are_falling_sums, are_sums_of_one_currency }
+import ./times { are_hour_and_noon, are_hour_and_time, are_twelve_hour_times, ends_in_minutes }
 
 // The dashes are from `start` up to `end`, and with the spaces round them, from `left` to `right`.
 type Run { left: Int, start: Int, end: Int, right: Int, stands_for_hyphen: Bool }
@@ -92,7 +91,7 @@ fn range_or_minus(cells: [Cell], run: Run) -> Mark {
 
 // For one hyphen or en dash.
 fn read_short(cells: [Cell], run: Run, is_spaced: Bool) -> Mark? {
-  if run.stands_for_hyphen and are_times(cells, run.left, run.right) {
+  if run.stands_for_hyphen and are_twelve_hour_times(cells, run.left, run.right) {
     return run.with_spaces(:range)
   }
 
@@ -144,12 +143,13 @@ fn read_spaced(cells: [Cell], run: Run) -> Mark? {
   if is_subtraction(cells, run.left, run.right) { return run.bare(:minus) }
 
   range = run.with_spaces(:range)
-  if is_spaced_range(cells, run.left, run.right) or are_sums(cells, run.left, run.right) {
+  if is_spaced_range(cells, run.left, run.right)
+      or are_sums_of_one_currency(cells, run.left, run.right) {
     return range
   }
 
   if are_days(cells, run.left, run.right) { return Mark { ..range, is_guess: true } }
-  if are_hours(cells, run.left, run.right) {
+  if are_hour_and_time(cells, run.left, run.right) {
     return Mark { ..range, is_guess: not ends_in_minutes(cells, run.left) }
   }
 
@@ -194,7 +194,9 @@ fn read_tight(cells: [Cell], at: Int) -> Role {
     return if ends_speech(cells, at) and not is_in_range { :broken_off } else { :range }
   }
 
-  if is_range(cells, at) or are_hour_and_noon(cells, at, at + 1) or are_measures(cells, at) {
+  if is_closed_up_range(cells, at)
+      or are_hour_and_noon(cells, at, at + 1)
+      or are_measures(cells, at) {
     return :range
   }
 

@@ -5,8 +5,8 @@ import ./cells { Cell }
 import ./context {
   char_at, is_alphanumeric, is_blank, is_letter, is_space, is_tag, run_end, side_before, word_until,
 }
+import ./dates { is_one_of, months, weekdays }
 import ./leans { family_of }
-import ./numbers { is_one_of, months, weekdays }
 import ./rows { is_comma_or_period }
 import ./spaces { ends_reference, is_title }
 

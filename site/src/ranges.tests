@@ -48,14 +48,14 @@ test "but not with part of a word, and no other number does" {
   expect_pause(each("90", "199", "19900", "9999", "1990s", "A1990", "$1990"), "present")
 }
 
-const dates: List<Text> = [
+const full_dates: List<Text> = [
   "Dec. 28, 2026", "December 28 2026", "MAY 1st, 2027", "3 Jan. 2027", "the 3rd of January, 2027",
   "12/28/2026", "28/12/26", "28.12.2026", "2026-12-28", "28-Dec-2026",
 ]
 
 test "any two dates with a month, a day and a year are a range, with or without weekdays" {
   set_time_limit(120s)
-  (first, second) = (each(dates), each(dates))
+  (first, second) = (each(full_dates), each(full_dates))
   for weekday in ["", "Monday, ", "Sun. "] { expect_range("{weekday}{first}", "{weekday}{second}") }
 }
 
@@ -65,10 +65,10 @@ test "a date makes no range with what lacks a month, a day or a year" {
   expect_pause(other, "Dec. 28, 2026")
 }
 
-const times: List<Text> = ["0h", "9h30", "09h05", "9 h 30", "9~h~30", "17h", "17 h", "24H"]
+const h_times: List<Text> = ["0h", "9h30", "09h05", "9 h 30", "9~h~30", "17h", "17 h", "24H"]
 
 test "any two times with an h are a range, even overnight" {
-  expect_range(each(times), each(times))
+  expect_range(each(h_times), each(h_times))
 }
 
 test "a time with an h makes no range with what only looks like one" {
