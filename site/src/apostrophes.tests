@@ -1,5 +1,6 @@
 // Copy in which an apostrophe or a measure stands where a quotation mark could.
 import random
+import ./drawing { one_of }
 import ./proofing { proofed }
 
 test "two apostrophes aren't made a quotation" {
@@ -73,7 +74,7 @@ fn drawn_copy(edit rng: random.Rng, start: Str) -> Text {
   choices = phrases + doubtful_titles
   var text = "{start}"
   for _ in 0..=rng.below(4) {
-    text.add("{joints[rng.below(joints.size)]}{choices[rng.below(choices.size)]}")
+    text.add("{one_of(edit rng, joints)}{one_of(edit rng, choices)}")
   }
 
   "{text}."

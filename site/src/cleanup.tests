@@ -1,5 +1,6 @@
 import random
 import ./cells { cells_of, text_of }
+import ./drawing { one_of }
 import ./sample
 
 fn cleaned(text: Str, style: Style) -> Text { text_of(clean(cells_of(text), style).setting.cells) }
@@ -17,7 +18,7 @@ test "a jumble keeps its letters, is finished after one cleanup, and leaves its 
   (before, after) = ("It's on--see \"Cats\" first.\n\n", "\n\nSo \"don't be late.\" Ages 5-12.")
   var rng = random.new(1), spread_count = 0, left_counts = [0, 0]
   for _ in 0..2000 {
-    jumble = List.filled_by(1 + rng.below(14), _ => scraps[rng.below(scraps.size)]).join("")
+    jumble = List.filled_by(1 + rng.below(14), _ => one_of(edit rng, scraps)).join("")
     newsletter = "{before}{jumble}{after}"
     for style in Style.all {
       for index, text in [jumble, newsletter] {

@@ -5,6 +5,7 @@ import ./cells { cells_of }
 import ./changes { Change }
 import ./clips { clip_of, dragged }
 import ./draft { Draft, Span }
+import ./drawing { one_of }
 import ./edits { Edited, put }
 import ./held_spaces { without_pending }
 import ./proofing { proofs_of }
@@ -60,12 +61,12 @@ type Step { at: Int, removed: Int, added: Text }
 type Correction { before: Text, after: Text, steps: List<Step>, selects: Bool }
 
 fn drawn_correction(edit rng: random.Rng) -> Correction {
-  var plan = leads[rng.below(leads.size)]
-  for char in corrections[rng.below(corrections.size)].chars {
-    if char == '@' { plan.add(phrases[rng.below(phrases.size)]) } else { plan.push_char(char) }
+  var plan = one_of(edit rng, leads)
+  for char in one_of(edit rng, corrections).chars {
+    if char == '@' { plan.add(one_of(edit rng, phrases)) } else { plan.push_char(char) }
   }
 
-  plan.add(endings[rng.below(endings.size)])
+  plan.add(one_of(edit rng, endings))
   var drawn = Correction { ..correction_of(plan), selects: rng.below(2) == 0 }
   if rng.below(2) == 0 { drawn.steps.reverse() }
   drawn
@@ -146,11 +147,9 @@ test "an edit that's right in text that's pasted afresh is right in converted te
   set_time_limit(120s)
   var rng = random.new(1), wrong = List<Text>(), compared_count = 0, guessed_count = 0
   for _ in 0..3000 {
-    (correction, style) = (drawn_correction(edit rng), Style.all[rng.below(3)])
-    text = spelled(
-      correction.before,
-      List.filled_by(1 + rng.below(2), _ => hands[rng.below(hands.size)]),
-    )
+    (correction, style) = (drawn_correction(edit rng), one_of(edit rng, Style.all))
+    text =
+      spelled(correction.before, List.filled_by(1 + rng.below(2), _ => one_of(edit rng, hands)))
     (converted, keys) = (Draft(cells_of(text), style), seen_keys[Int(style)])
     afresh = corrected(Draft(cells_of(converted.text()), style), correction, keys)
     if not is_right(converted, correction.before) or not is_right(afresh, correction.after) {
@@ -177,8 +176,8 @@ test "the keys that the copy was typed with still work, wherever pasting the res
   set_time_limit(120s)
   var rng = random.new(1), wrong = List<Text>(), compared_count = 0, guessed_count = 0
   for _ in 0..3000 {
-    (correction, style) = (drawn_correction(edit rng), Style.all[rng.below(3)])
-    keys = hands[rng.below(2)]
+    (correction, style) = (drawn_correction(edit rng), one_of(edit rng, Style.all))
+    keys = one_of(edit rng, hands[..2])
     text = spelled(correction.before, [keys])
     (draft, whole) =
       (Draft(cells_of(text), style), Draft(cells_of(spelled(correction.after, [keys])), style))
@@ -204,13 +203,12 @@ test "a correction that's right stays so when she types on at the end of the tex
   set_time_limit(120s)
   var rng = random.new(1), wrong = List<Text>()
   for _ in 0..1000 {
-    (correction, style) = (drawn_correction(edit rng), Style.all[rng.below(3)])
-    (text, keys) =
-      (spelled(correction.before, [hands[rng.below(hands.size)]]), seen_keys[Int(style)])
+    (correction, style) = (drawn_correction(edit rng), one_of(edit rng, Style.all))
+    (text, keys) = (spelled(correction.before, [one_of(edit rng, hands)]), seen_keys[Int(style)])
     made = corrected(Draft(cells_of(text), style), correction, keys)
     if not is_right(made, correction.after) { continue }
 
-    more = [" It's on.", " The boys' club won.", "\n\n<Yes,> I say."][rng.below(3)]
+    more = one_of(edit rng, [" It's on.", " The boys' club won.", "\n\n<Yes,> I say."])
     longer = corrected(made, correction_of("{correction.after}[|{more}]"), keys)
     if not longer.text().starts_with(made.text()) {
       wrong.push("{made.text()} became {longer.text()}")

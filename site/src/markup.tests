@@ -1,5 +1,6 @@
 // Copy that has tags, symbols, addresses or code among its words.
 import random
+import ./drawing { one_of }
 import ./proofing { proofed }
 import ./styles { Style }
 
@@ -164,14 +165,12 @@ const hidden_scraps: List<Text> = [
   " ", "\n", "\n\n", "Note", "\"", "it's", " -- ", "...", "<b>", "> ", "<!-- ", "5-7", "`", "?",
 ]
 
-fn one_of(edit rng: random.Rng, choices: [Text]) -> Text { choices[rng.below(choices.size)] }
-
 fn drawn_markup(edit rng: random.Rng) -> Text {
   if rng.below(3) == 0 {
     return "<!--{List.filled_by(rng.below(8), _ => one_of(edit rng, hidden_scraps)).join("")}-->"
   }
 
-  var tag = one_of(edit rng, ["<p", "<IMG", "<my-box", "<h1"])
+  var tag: Text = one_of(edit rng, ["<p", "<IMG", "<my-box", "<h1"])
   for _ in 0..rng.below(4) {
     tag.add(one_of(edit rng, tag_gaps) + one_of(edit rng, attributes))
   }
@@ -182,7 +181,7 @@ fn drawn_markup(edit rng: random.Rng) -> Text {
 test "any tag or comment comes out as it went in, and the prose round it is set as round <p>" {
   var rng = random.new(1)
   for _ in 0..1000 {
-    (markup, style) = (drawn_markup(edit rng), Style.all[rng.below(3)])
+    (markup, style) = (drawn_markup(edit rng), one_of(edit rng, Style.all))
     text = "It's \"on\", so - <p>{one_of(edit rng, quoting)}</p\n> Why?"
     moves_stops = rng.below(2) == 0
     plain = proofed(text.replace("</p\n>", "</p>"), style: style, moves_stops: moves_stops)

@@ -1,6 +1,7 @@
 // An unbreakable space is written as ~.
 import random
 import ./cells { cells_of, text_of }
+import ./drawing { one_of }
 
 fn moved_cells(cells: [Cell], style: Style) -> List<Cell> {
   with_stops_moved(cells, clean(cells, style), style)
@@ -97,7 +98,7 @@ test "in any jumble, only stops and closing quotes change places, and only once"
   set_time_limit(120s)
   var rng = random.new(1), moved_count = 0
   for _ in 0..2000 {
-    jumble = List.filled_by(1 + rng.below(10), _ => scraps[rng.below(scraps.size)]).join("")
+    jumble = List.filled_by(1 + rng.below(10), _ => one_of(edit rng, scraps)).join("")
     text = "So \"we{jumble}"
     for style in Style.all {
       unmoved = text_of(clean(cells_of(text), style).setting.cells).replace("\u{a0}", "~")

@@ -2,6 +2,7 @@
 import random
 import ./cells { cells_of }
 import ./draft { Draft }
+import ./drawing { one_of }
 import ./queries { queries_of }
 import ./styles { Style }
 
@@ -64,7 +65,7 @@ test "sound paragraphs are set as they would be alone, whatever else is in the n
   for _ in 0..500 {
     paragraphs = List.filled_by(2 + rng.below(7), _ => {
       choices = if rng.below(3) == 0 { awkward_passages } else { sound_paragraphs }
-      choices[rng.below(choices.size)]
+      one_of(edit rng, choices)
     })
 
     for style in Style.all {

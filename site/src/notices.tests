@@ -1,5 +1,6 @@
 // Everyday copy, from the paste to what's shown and listed. An unbreakable space is written as ~.
 import random
+import ./drawing { one_of }
 import ./proofing { pasted, proofed }
 import ./queries { queries_of }
 import ./styles { Style }
@@ -80,9 +81,9 @@ const quote_sets: [[Str]] = [
 
 fn drawn_notice(seed: u32, phrases: [Text], max_depth: Int) -> Text {
   var rng = random.new(seed), text = "See", depth = 0
-  quotes = quote_sets[rng.below(quote_sets.size)]
+  quotes = one_of(edit rng, quote_sets)
   for _ in 0..=rng.below(10) {
-    phrase = phrases[rng.below(phrases.size)]
+    phrase = one_of(edit rng, phrases)
     match rng.below(7) {
       0 | 1 if depth < max_depth => {
         text.add(" {quotes[2 * depth]}{phrase}")
@@ -147,9 +148,9 @@ test "everyday dashes, primes and spaces never leave a passage unset" {
   set_time_limit(120s)
   var rng = random.new(1)
   for _ in 0..2000 {
-    quotes = quote_sets[rng.below(quote_sets.size)]
-    speech = [figures, links, figures, last_marks].map(choices => choices[rng.below(choices.size)])
-    text = "{quotes[0]}So {speech.join("")}{quotes[1]}{links[rng.below(links.size)]}she said."
+    quotes = one_of(edit rng, quote_sets)
+    speech = [figures, links, figures, last_marks].map(choices => one_of(edit rng, choices))
+    text = "{quotes[0]}So {speech.join("")}{quotes[1]}{one_of(edit rng, links)}she said."
     for style in Style.all {
       expect (text, pasted(text, style).cleanup.unset) == (text, [])
     }
@@ -252,11 +253,11 @@ test "a speech is set the same wherever an e-mail breaks its lines" {
   set_time_limit(120s)
   var rng = random.new(1)
   for _ in 0..300 {
-    words = List.filled_by(1 + rng.below(6), _ => spoken_phrases[rng.below(spoken_phrases.size)])
-    ending = [",\"", " all night\","][rng.below(2)]
-    beginning = speech_beginnings[rng.below(speech_beginnings.size)]
+    words = List.filled_by(1 + rng.below(6), _ => one_of(edit rng, spoken_phrases))
+    ending = one_of(edit rng, [",\"", " all night\","])
+    beginning = one_of(edit rng, speech_beginnings)
     speech = "\"{beginning} {words.join(" ")} too{ending} she said."
-    gaps = List.filled_by(speech.size, _ => [" ", " ", "\n", "\n\n"][rng.below(4)])
+    gaps = List.filled_by(speech.size, _ => one_of(edit rng, [" ", " ", "\n", "\n\n"]))
     for style in Style.all {
       expect pasted(wrapped(speech, gaps), style).text()
         == wrapped(pasted(speech, style).text(), gaps)
@@ -275,14 +276,14 @@ test "so is a title, whatever marks it came in and however it ends" {
   set_time_limit(120s)
   var rng = random.new(1)
   for _ in 0..600 {
-    words = [title_beginnings[rng.below(title_beginnings.size)]]
-      + List.filled_by(rng.below(3), _ => title_middles[rng.below(title_middles.size)])
-      + [title_endings[rng.below(title_endings.size)]]
-    quotes = quote_sets[rng.below(4)]
+    words = [one_of(edit rng, title_beginnings)]
+      + List.filled_by(rng.below(3), _ => one_of(edit rng, title_middles))
+      + [one_of(edit rng, title_endings)]
+    quotes = one_of(edit rng, quote_sets[..4])
     title = words.join(" ").replace("'", if quotes[0] is "“" | "‘" { "’" } else { "'" })
     text =
-      "She called it {quotes[0]}{title}{quotes[1]}{[" at first.", ".", ", too."][rng.below(3)]}"
-    gaps = List.filled_by(text.size, _ => [" ", " ", "\n", "\n\n"][rng.below(4)])
+      "She called it {quotes[0]}{title}{quotes[1]}{one_of(edit rng, [" at first.", ".", ", too."])}"
+    gaps = List.filled_by(text.size, _ => one_of(edit rng, [" ", " ", "\n", "\n\n"]))
     for style in Style.all {
       draft = pasted(wrapped(text, gaps), style)
       expect draft.text() == wrapped(pasted(text, style).text(), gaps)

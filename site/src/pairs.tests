@@ -3,6 +3,7 @@
 import random
 import ./cells { cells_of }
 import ./draft { Draft }
+import ./drawing { one_of }
 import ./edits { put }
 import ./galley { count_of }
 import ./proofing { pasted, proofed }
@@ -170,8 +171,8 @@ const endings: List<Text> = [">", ",>", ">,", ".>", ">.", ".\n\n<Yes.>"]
 fn drawn_speech(edit rng: random.Rng) -> Text {
   var text = "So"
   for _ in 0..=rng.below(3) {
-    words = List.filled_by(1 + rng.below(3), _ => phrases[rng.below(phrases.size)]).join(" and ")
-    text.add(" said <{words}{endings[rng.below(endings.size)]}")
+    words = List.filled_by(1 + rng.below(3), _ => one_of(edit rng, phrases)).join(" and ")
+    text.add(" said <{words}{one_of(edit rng, endings)}")
   }
 
   text
@@ -194,8 +195,8 @@ test "speeches with pairs are set and listed just as they are with double quotes
   set_time_limit(120s)
   var rng = random.new(1)
   for _ in 0..1000 {
-    (meant, marks) = (drawn_speech(edit rng), keyboards[rng.below(keyboards.size)])
-    (style, moves_stops) = (Style.all[rng.below(3)], rng.below(2) == 0)
+    (meant, marks) = (drawn_speech(edit rng), one_of(edit rng, keyboards))
+    (style, moves_stops) = (one_of(edit rng, Style.all), rng.below(2) == 0)
     plain = spelled(meant, ["\"", "\"", marks[2], marks[3]])
     expect proofed(spelled(meant, marks), style: style, moves_stops: moves_stops)
       == proofed(plain, style: style, moves_stops: moves_stops)
@@ -211,8 +212,8 @@ test "in any jumble, whatever is read as one mark comes out as a double quote wo
   set_time_limit(120s)
   var rng = random.new(1), compared_count = 0
   for _ in 0..2000 {
-    jumble = List.filled_by(1 + rng.below(12), _ => scraps[rng.below(scraps.size)]).join("")
-    draft = pasted(jumble, Style.all[rng.below(3)], moves_stops: rng.below(2) == 0)
+    jumble = List.filled_by(1 + rng.below(12), _ => one_of(edit rng, scraps)).join("")
+    draft = pasted(jumble, one_of(edit rng, Style.all), moves_stops: rng.below(2) == 0)
     var plain = draft.source
     for mark in draft.cleanup.reading.marks.reversed() {
       quotes = List

@@ -2,6 +2,7 @@
 import random
 import ./cells { cells_of }
 import ./draft { Draft }
+import ./drawing { one_of }
 import ./placing { given_back, is_stop_mark, placed_by_hand }
 import ./queries { queries_of }
 import ./styles { Style }
@@ -36,10 +37,10 @@ data Sentence { levels: List<Level>, ending: Ending, is_period: Bool, passed: In
 
 fn drawn(edit rng: random.Rng) -> Sentence {
   levels = List.filled_by(1 + rng.below(2), _ => {
-    Level { lead: Lead.all[rng.below(3)], start: Start.all[rng.below(3)] }
+    Level { lead: one_of(edit rng, Lead.all), start: one_of(edit rng, Start.all) }
   })
 
-  ending = Ending.all[rng.below(Ending.all.size)]
+  ending = one_of(edit rng, Ending.all)
   Sentence { levels, ending, is_period: rng.below(2) == 0, passed: rng.below(levels.size + 1) }
 }
 
@@ -101,7 +102,7 @@ test "each stop can be placed on either side, stays there in every style, and ca
   for _ in 0..300 {
     (sentence, is_inside) = (drawn(edit rng), rng.below(2) == 0)
     copy_text = sentence.written(rng.below(4), sentence.passed)
-    draft = Draft(cells_of(copy_text), Style.all[rng.below(3)], moves_stops: true)
+    draft = Draft(cells_of(copy_text), one_of(edit rng, Style.all), moves_stops: true)
     stop = draft.marks().first_where(is_stop_mark) else panic("no stop in {copy_text}")
     placed = placed_by_hand(draft, stop, if is_inside { :stop_inside } else { :stop_outside })
       else panic("refused in {copy_text}")

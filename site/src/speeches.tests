@@ -5,6 +5,7 @@ import ./cells { cells_of }
 import ./changes { Change }
 import ./corrections { hands, seen_keys, spelled }
 import ./draft { Draft, Span }
+import ./drawing { one_of }
 import ./edits { Edited }
 import ./held_spaces { without_pending }
 import ./proofing { proofs_of }
@@ -51,17 +52,15 @@ type Session { style: Style, head: Text, tail: Text, stretches: List<Stretch>, m
 // She may take to the quotes that she sees for the last stretch, or for each closing quote.
 type Habit = own_keys | seen_at_last | seen_closers
 
-fn pick<T: Copy>(edit rng: random.Rng, choices: [T]) -> T { choices[rng.below(choices.size)] }
-
 fn drawn_session(edit rng: random.Rng, habit: Habit) -> Session {
-  (style, (head, tail)) = (pick(edit rng, Style.all), pick(edit rng, places))
+  (style, (head, tail)) = (one_of(edit rng, Style.all), one_of(edit rng, places))
   var plan = ""
-  for char in pick(edit rng, shapes).chars {
-    if char == '@' { plan.add(pick(edit rng, phrases)) } else { plan.push_char(char) }
+  for char in one_of(edit rng, shapes).chars {
+    if char == '@' { plan.add(one_of(edit rng, phrases)) } else { plan.push_char(char) }
   }
 
   if tail.bytes.first() is some('A'..='Z') { plan.add(" ") }
-  (own, seen) = (hands[pick(edit rng, [0, 0, 0, 1, 1, 5])], seen_keys[Int(style)])
+  (own, seen) = (hands[one_of(edit rng, [0, 0, 0, 1, 1, 5])], seen_keys[Int(style)])
   cuts = List.filled_by(1 + rng.below(4), _ => 1 + rng.below(plan.size - 1)).sorted() + [plan.size]
   var stretches = List<Stretch>(), start = 0
   for end in cuts {
@@ -77,13 +76,13 @@ fn drawn_session(edit rng: random.Rng, habit: Habit) -> Session {
     stretches.push(Stretch {
       keys: spelled(plan[start..end], [keys]),
       is_pasted: keys == own and rng.below(4) == 0,
-      then: if end < plan.size { pick(edit rng, kinds) } else { none },
+      then: if end < plan.size { one_of(edit rng, kinds) } else { none },
     })
 
     start = end
   }
 
-  copy_keys = [pick(edit rng, hands)]
+  copy_keys = [one_of(edit rng, hands)]
   Session {
     style,
     head: spelled(head, copy_keys),

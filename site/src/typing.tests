@@ -4,6 +4,7 @@ import ./cells { is_pending, is_protected }
 import ./changes { change_between }
 import ./clips { clip_of, dragged }
 import ./context { is_space }
+import ./drawing { one_of }
 import ./explaining
 import ./galley
 import ./held_spaces { without_pending }
@@ -270,7 +271,7 @@ test "through any session, the words are the field's, and only an edit removes a
     (before, shown) = (latest.text(), latest.cleanup.setting.cells)
     start = rng.below(shown.size + 1)
     span = Span { start, end: min(start + rng.below(2) * rng.below(3), shown.size) }
-    text = scraps[rng.below(scraps.size)]
+    text = one_of(edit rng, scraps)
     change = Change { span, text }
     edited = if rng.below(2) == 0 {
       paste_in(latest, change)
@@ -278,7 +279,7 @@ test "through any session, the words are the field's, and only an edit removes a
       type_in(latest, span, change)
     }
 
-    latest = edited.draft.in_style(Style.all[rng.below(3)])
+    latest = edited.draft.in_style(one_of(edit rng, Style.all))
     kept = hand_set(latest.shown())
     (head, tail) = (hand_set(shown[..span.start]), hand_set(shown[span.end..]))
     expect kept[..head.size] == head and kept[kept.size - tail.size..] == tail
@@ -288,7 +289,7 @@ test "through any session, the words are the field's, and only an edit removes a
       latest = if mark.role is :by_hand(_) and rng.below(2) == 0 {
         latest.released(mark)
       } else {
-        latest.set_by_hand(mark, choices[rng.below(choices.size)])
+        latest.set_by_hand(mark, one_of(edit rng, choices))
       }
     }
 
@@ -305,7 +306,7 @@ test "a move takes its words and hand-set marks to their new place, and keeps th
   var rng = random.new(seed), latest = Edited { draft: Draft([], style), caret: 0 }
   for _ in 0..12 {
     end = Span { start: latest.caret, end: latest.caret }
-    latest = paste_in(latest.draft, Change { span: end, text: scraps[rng.below(scraps.size)] })
+    latest = paste_in(latest.draft, Change { span: end, text: one_of(edit rng, scraps) })
   }
 
   shown = latest.draft.shown()
@@ -432,8 +433,8 @@ test "through any session with stops moving, only an edit removes a stop or a ha
     (before, shown) = (latest.text(), copy latest.shown())
     start = rng.below(shown.size + 1)
     span = Span { start, end: min(start + rng.below(2) * rng.below(3), shown.size) }
-    text = stop_scraps[rng.below(stop_scraps.size)]
-    latest = paste_in(latest, Change { span, text }).draft.in_style(Style.all[rng.below(3)])
+    text = one_of(edit rng, stop_scraps)
+    latest = paste_in(latest, Change { span, text }).draft.in_style(one_of(edit rng, Style.all))
     kept = hand_set(latest.shown())
     (head, tail) = (hand_set(shown[..span.start]), hand_set(shown[span.end..]))
     expect kept[..head.size] == head and kept[kept.size - tail.size..] == tail
