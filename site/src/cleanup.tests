@@ -2,6 +2,7 @@ import random
 import ./cells { cells_of, text_of }
 import ./drawing { one_of }
 import ./sample
+import ./spelling { typed_and_set }
 
 fn cleaned(text: Str, style: Style) -> Text { text_of(clean(cells_of(text), style).setting.cells) }
 
@@ -86,24 +87,22 @@ table Phrase | forms: [Str] {
 
 type Step = say(Phrase) | quote(Phrase) | unquote | new_paragraph
 
-const openers: [[Str]] = [["\"", "'"], ["“", "‘"], ["‘", "“"], ["«\u{a0}", "“"]]
-const closers: [[Str]] = [["\"", "'"], ["”", "’"], ["’", "”"], ["\u{a0}»", "”"]]
-
 fn story(steps: [Step], form: Int) -> Text {
+  marks = typed_and_set[form]
   var text = "Once", depth = 0
   for step in steps + List.filled(3, Step.unquote) {
     match step {
       :say(phrase) => text.add(" {phrase.forms[form]}")
       :quote(phrase) if depth < 3 => {
-        text.add(" {openers[form][depth % 2]}{phrase.forms[form]}")
+        text.add(" {marks.opening(depth)}{phrase.forms[form]}")
         depth += 1
       }
       :unquote if depth > 0 => {
         depth -= 1
-        text.add(closers[form][depth % 2])
+        text.add(marks.closing(depth))
       }
       :new_paragraph =>
-        text.add("\n\n{List.filled_by(depth, level => openers[form][level % 2]).join("")}Then")
+        text.add("\n\n{List.filled_by(depth, level => marks.opening(level)).join("")}Then")
       else => {}
     }
   }

@@ -11,11 +11,13 @@ import ./held_spaces { without_pending }
 import ./proofing { proofs_of }
 import ./queries { queries_of }
 import ./snapshot { snapshot_of }
+import ./spelling {
+  MarkSet, american_marks, copy_sets, double_keys, seen_keys, single_keys, spelled,
+}
 import ./styles { Style }
 import ./typing { type_in }
 
-// Here < and > are outer quotes, ( and ) are inner ones, # is an inch mark, and every ' is an
-// apostrophe. Each [old|new] is one edit, and each @ stands for some words.
+// These are written for `spelled`. Each [old|new] is one edit, and each @ stands for some words.
 const corrections: List<Text> = [
   "<@ at the Joneses[|'], then @>", "<@ and the girls[|'] team and @>", "<@> at the Joneses[|']",
   "<@ and [|(Cats) ]then @>", "<@ and [|(]Cats[|)] then @>", "<@ and [(|]Emma[)|] then @>",
@@ -33,27 +35,6 @@ const phrases: List<Text> = [
 
 const leads: List<Text> = ["", "She said ", "<Yes,> I say. ", "It's <the kids' day>.\n\nSee "]
 const endings: List<Text> = [".", " today.", ", she said.", " and the girls' team.", ".\n\n<Go.>"]
-
-// How a keyboard or a style makes each of < > ( ) ' #.
-pub const hands: [[Str]] = [
-  ["\"", "\"", "'", "'", "'", "\""], ["'", "'", "\"", "\"", "'", "\""],
-  ["“", "”", "‘", "’", "’", "\u{2033}"], ["‘", "’", "“", "”", "’", "\u{2033}"],
-  ["« ", " »", "“", "”", "’", "\u{2033}"], ["''", "''", "'", "'", "'", "''"],
-]
-
-pub const seen_keys: [[Str]] = [hands[0], hands[1], ["\"", "\"", "\"", "\"", "'", "\""]]
-
-// It goes on to the next way of writing marks after each quotation.
-pub fn spelled(meant: Str, ways: [[Str]]) -> Text {
-  var text = "", closed = 0
-  for char in meant.chars {
-    index = "<>()'#".char_list().find(char)
-    if index is some(at) { text.add(ways[closed % ways.size][at]) } else { text.push_char(char) }
-    if char == '>' { closed += 1 }
-  }
-
-  text
-}
 
 // `at` is a place in the text as it was before any edit.
 type Step { at: Int, removed: Int, added: Text }
@@ -111,7 +92,7 @@ fn pressed(edited: Edited, span: Span, text: Str) -> Edited {
 }
 
 // The caret is moved before each edit. What goes is selected, and then deleted or typed over.
-fn corrected(take draft: Draft, correction: Correction, keys: [Str]) -> Draft {
+fn corrected(take draft: Draft, correction: Correction, keys: MarkSet) -> Draft {
   for index, step in correction.steps {
     // She would have to go by other marks now.
     if index > 0 and not draft.cleanup.unset.is_empty() { break }
@@ -133,7 +114,7 @@ fn corrected(take draft: Draft, correction: Correction, keys: [Str]) -> Draft {
 }
 
 fn is_right(draft: Draft, meant: Str) -> Bool {
-  draft.in_style(:american).text() == spelled(meant, [hands[2]])
+  draft.in_style(:american).text() == spelled(meant, [american_marks])
 }
 
 fn guess_count(draft: Draft) -> Int { queries_of(draft).count(query => query.concern == :guess) }
@@ -149,8 +130,8 @@ test "an edit that's right in text that's pasted afresh is right in converted te
   for _ in 0..3000 {
     (correction, style) = (drawn_correction(edit rng), one_of(edit rng, Style.all))
     text =
-      spelled(correction.before, List.filled_by(1 + rng.below(2), _ => one_of(edit rng, hands)))
-    (converted, keys) = (Draft(cells_of(text), style), seen_keys[Int(style)])
+      spelled(correction.before, List.filled_by(1 + rng.below(2), _ => one_of(edit rng, copy_sets)))
+    (converted, keys) = (Draft(cells_of(text), style), seen_keys(style))
     afresh = corrected(Draft(cells_of(converted.text()), style), correction, keys)
     if not is_right(converted, correction.before) or not is_right(afresh, correction.after) {
       continue
@@ -177,7 +158,7 @@ test "the keys that the copy was typed with still work, wherever pasting the res
   var rng = random.new(1), wrong = List<Text>(), compared_count = 0, guessed_count = 0
   for _ in 0..3000 {
     (correction, style) = (drawn_correction(edit rng), one_of(edit rng, Style.all))
-    keys = one_of(edit rng, hands[..2])
+    keys = one_of(edit rng, [double_keys, single_keys])
     text = spelled(correction.before, [keys])
     (draft, whole) =
       (Draft(cells_of(text), style), Draft(cells_of(spelled(correction.after, [keys])), style))
@@ -204,7 +185,7 @@ test "a correction that's right stays so when she types on at the end of the tex
   var rng = random.new(1), wrong = List<Text>()
   for _ in 0..1000 {
     (correction, style) = (drawn_correction(edit rng), one_of(edit rng, Style.all))
-    (text, keys) = (spelled(correction.before, [one_of(edit rng, hands)]), seen_keys[Int(style)])
+    (text, keys) = (spelled(correction.before, [one_of(edit rng, copy_sets)]), seen_keys(style))
     made = corrected(Draft(cells_of(text), style), correction, keys)
     if not is_right(made, correction.after) { continue }
 
@@ -221,7 +202,7 @@ test "a correction that's right stays so when she types on at the end of the tex
 // Pastes the text, makes the edits that it marks, and gives that in American with what's listed.
 fn proofed_after(style: Style, plan: Str) -> Text {
   correction = correction_of(plan)
-  made = corrected(Draft(cells_of(correction.before), style), correction, seen_keys[Int(style)])
+  made = corrected(Draft(cells_of(correction.before), style), correction, seen_keys(style))
   expect snapshot_of(made).restored().marks() == made.marks()
   proofs_of(made.in_style(:american))
 }
@@ -268,9 +249,9 @@ test "a guess stays listed while she types on after the next paragraph" {
   made = corrected(
     Draft(cells_of("« In 1985 ».\n\n« Go. »"), :american),
     correction_of("<In 1985[>|>]"),
-    seen_keys[0],
+    double_keys,
   )
-  longer = corrected(made, correction_of("<In 1985>.\n\n<Go.>[| So.]"), seen_keys[0])
+  longer = corrected(made, correction_of("<In 1985>.\n\n<Go.>[| So.]"), double_keys)
   expect proofs_of(longer) == "“In 1985”[guess].\n\n“Go.” So."
 }
 
@@ -294,25 +275,25 @@ test "the quotes that are shown follow a switch between two edits, and a new out
   first = corrected(
     Draft(cells_of("'We saw Cats,' I say."), :american),
     correction_of("'We saw [|(]Cats[|)],"),
-    seen_keys[0],
+    double_keys,
   )
   second =
-    corrected(first.in_style(:british), correction_of("'We saw (Cats[)|)],[>|>]"), seen_keys[1])
+    corrected(first.in_style(:british), correction_of("'We saw (Cats[)|)],[>|>]"), single_keys)
   expect proofs_of(second.in_style(:american)) == "“We saw ‘Cats’,” I say."
 
   wrapped = corrected(
     Draft(cells_of(`See "Cats" now.`), :american),
     correction_of("[|<]See (Cats) now.[|>]"),
-    seen_keys[0],
+    double_keys,
   )
-  expect proofs_of(corrected(wrapped, correction_of("<See (Cats[)|)]"), seen_keys[0]))
+  expect proofs_of(corrected(wrapped, correction_of("<See (Cats[)|)]"), double_keys))
     == "“See ‘Cats’ now.”"
 }
 
 test "a quote that's set by hand is matched as it's shown" {
   draft = Draft(cells_of("'We won,' she said."), :american)
   pinned = draft.set_by_hand(draft.marks()[1], :close_double)
-  expect proofs_of(corrected(pinned, correction_of("[<|<]"), seen_keys[0])) == "“We won,” she said."
+  expect proofs_of(corrected(pinned, correction_of("[<|<]"), double_keys)) == "“We won,” she said."
 
   span = Span { start: 0, end: 1 }
   expect proofs_of(type_in(draft, span, Change { span, text: "“" }).draft) == "“We won,” she said."
@@ -327,7 +308,7 @@ test "a quote that's copied or dragged is still the one that was shown" {
 
 test "an edit goes by the quotes that are shown while stops are moved" {
   draft = Draft(cells_of("We saw 'the Joneses, then Cats'."), :american, moves_stops: true)
-  made = corrected(draft, correction_of("We saw <the Joneses[|']"), seen_keys[0])
+  made = corrected(draft, correction_of("We saw <the Joneses[|']"), double_keys)
   expect proofs_of(made) == "We saw “the Joneses’, then Cats.”"
 }
 

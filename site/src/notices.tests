@@ -3,6 +3,7 @@ import random
 import ./drawing { one_of }
 import ./proofing { pasted, proofed }
 import ./queries { queries_of }
+import ./spelling { american_marks, british_marks, double_keys, single_keys, unpaired_sets }
 import ./styles { Style }
 
 test "a closing quote after a figure doesn't become a foot mark" {
@@ -70,35 +71,26 @@ fn miswritten(text: Str) -> List<Text> {
   })
 }
 
-// The outer pair, and then the inner one.
-const quote_sets: [[Str]] = [
-  ["\"", "\"", "'", "'"],
-  ["'", "'", "\"", "\""],
-  ["“", "”", "‘", "’"],
-  ["‘", "’", "“", "”"],
-  ["« ", " »", "“", "”"],
-]
-
 fn drawn_notice(seed: u32, phrases: [Text], max_depth: Int) -> Text {
   var rng = random.new(seed), text = "See", depth = 0
-  quotes = one_of(edit rng, quote_sets)
+  quotes = one_of(edit rng, unpaired_sets)
   for _ in 0..=rng.below(10) {
     phrase = one_of(edit rng, phrases)
     match rng.below(7) {
       0 | 1 if depth < max_depth => {
-        text.add(" {quotes[2 * depth]}{phrase}")
+        text.add(" {quotes.opening(depth)}{phrase}")
         depth += 1
       }
       2 | 3 if depth > 0 => {
         depth -= 1
-        text.add(quotes[2 * depth + 1])
+        text.add(quotes.closing(depth))
       }
       4 => text.add(", {phrase}")
       else => text.add(" {phrase}")
     }
   }
 
-  for open in reverse 0..depth { text.add(quotes[2 * open + 1]) }
+  for open in reverse 0..depth { text.add(quotes.closing(open)) }
   "{text}."
 }
 
@@ -148,9 +140,10 @@ test "everyday dashes, primes and spaces never leave a passage unset" {
   set_time_limit(120s)
   var rng = random.new(1)
   for _ in 0..2000 {
-    quotes = one_of(edit rng, quote_sets)
+    quotes = one_of(edit rng, unpaired_sets)
     speech = [figures, links, figures, last_marks].map(choices => one_of(edit rng, choices))
-    text = "{quotes[0]}So {speech.join("")}{quotes[1]}{one_of(edit rng, links)}she said."
+    text =
+      "{quotes.opening(0)}So {speech.join("")}{quotes.closing(0)}{one_of(edit rng, links)}she said."
     for style in Style.all {
       expect (text, pasted(text, style).cleanup.unset) == (text, [])
     }
@@ -177,10 +170,12 @@ test "a quoted list of prefixes keeps its last hyphen" {
 }
 
 test "so does any list of prefixes, in any marks, but not a speech that breaks off" {
-  (quotes, style) = (each(quote_sets), each(Style.all))
+  (quotes, style) = (each(unpaired_sets), each(Style.all))
   list = "{each("", "all ", "ante-, ")}pre-{each(" and", " or", " to", ",", ", and")} post-"
-  expect proofed("the {quotes[0]}{list}{quotes[1]} forms", style: style).contains(list)
-  expect not proofed("{quotes[0]}You and I-{quotes[1]} he said", style: style).has('-')
+  expect proofed("the {quotes.opening(0)}{list}{quotes.closing(0)} forms", style: style)
+    .contains(list)
+  expect not proofed("{quotes.opening(0)}You and I-{quotes.closing(0)} he said", style: style)
+    .has('-')
 }
 
 test "a word processor's spaced en dash can be a range" {
@@ -279,10 +274,9 @@ test "so is a title, whatever marks it came in and however it ends" {
     words = [one_of(edit rng, title_beginnings)]
       + List.filled_by(rng.below(3), _ => one_of(edit rng, title_middles))
       + [one_of(edit rng, title_endings)]
-    quotes = one_of(edit rng, quote_sets[..4])
-    title = words.join(" ").replace("'", if quotes[0] is "“" | "‘" { "’" } else { "'" })
-    text =
-      "She called it {quotes[0]}{title}{quotes[1]}{one_of(edit rng, [" at first.", ".", ", too."])}"
+    quotes = one_of(edit rng, [double_keys, single_keys, american_marks, british_marks])
+    title = words.join(" ").replace("'", quotes.apostrophe)
+    text = "She called it {quotes.opening(0)}{title}{quotes.closing(0)}{one_of(edit rng, [" at first.", ".", ", too."])}"
     gaps = List.filled_by(text.size, _ => one_of(edit rng, [" ", " ", "\n", "\n\n"]))
     for style in Style.all {
       draft = pasted(wrapped(text, gaps), style)

@@ -9,6 +9,7 @@ import ./galley { count_of }
 import ./proofing { pasted, proofed }
 import ./queries { queries_of }
 import ./signs
+import ./spelling { MarkSet, american_marks, british_marks, pair_keys, spelled }
 import ./styles { Style }
 
 test "a pair opens and closes as a double quote does, and is counted once" {
@@ -158,8 +159,7 @@ test "in an unset passage a pair stays as it came, and still matches a double qu
     == queries_of(pasted(`We played "Keb' Mo' 2" long ago.`, :british)).map(query => query.concern)
 }
 
-// Here < and > are double quotes, ( and ) are single ones, # is an inch mark, and every ' is an
-// apostrophe.
+// These are written for `spelled`.
 const phrases: List<Text> = [
   "we met", "don't", "the '80s were", "get 'em now", "rock 'n' roll", "the girls' team", "Cats",
   "a 9# pan", "5'10# tall", "6#-8# pots", "Apollo 13", "Go!", "so -- no", "(Emma) won",
@@ -178,18 +178,9 @@ fn drawn_speech(edit rng: random.Rng) -> Text {
   text
 }
 
-// How each keyboard makes an opening pair, a closing pair, and the two single quotes.
-const keyboards: [[Str]] = [["''", "''", "'", "'"], ["‘’", "’’", "‘", "’"], ["‘‘", "’’", "‘", "’"]]
-
-fn spelled(meant: Str, marks: [Str]) -> Text {
-  meant
-    .replace("'", marks[3])
-    .replace("<", marks[0])
-    .replace(">", marks[1])
-    .replace("#", marks[1])
-    .replace("(", marks[2])
-    .replace(")", marks[3])
-}
+// A smart keyboard curls the second mark of an opening pair one way or the other.
+const curled_pairs = MarkSet { ..american_marks, outer: ("‘’", "’’"), inches: "’’" }
+const keyboards = [pair_keys, curled_pairs, MarkSet { ..curled_pairs, outer: ("‘‘", "’’") }]
 
 test "speeches with pairs are set and listed just as they are with double quotes" {
   set_time_limit(120s)
@@ -197,8 +188,8 @@ test "speeches with pairs are set and listed just as they are with double quotes
   for _ in 0..1000 {
     (meant, marks) = (drawn_speech(edit rng), one_of(edit rng, keyboards))
     (style, moves_stops) = (one_of(edit rng, Style.all), rng.below(2) == 0)
-    plain = spelled(meant, ["\"", "\"", marks[2], marks[3]])
-    expect proofed(spelled(meant, marks), style: style, moves_stops: moves_stops)
+    plain = spelled(meant, [MarkSet { ..marks, outer: ("\"", "\""), inches: "\"" }])
+    expect proofed(spelled(meant, [marks]), style: style, moves_stops: moves_stops)
       == proofed(plain, style: style, moves_stops: moves_stops)
   }
 }
@@ -248,10 +239,7 @@ test "a speech that begins or ends with an apostrophe keeps it in each style, fr
   for one in meant {
     for other in meant {
       american = "So <we say {one.replace("<", "(").replace(">", ")")} now> and {other}."
-      forms = [["“", "”", "‘", "’"], ["‘", "’", "“", "”"]].map(marks => {
-        spelled(american.replace("'", "’"), marks)
-      })
-
+      forms = [american_marks, british_marks].map(marks => spelled(american, [marks]))
       expect pasted(forms[outer], Style.all[inner]).text() == forms[inner]
     }
   }

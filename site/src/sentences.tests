@@ -5,6 +5,7 @@ import ./draft { Draft }
 import ./drawing { one_of }
 import ./placing { given_back, is_stop_mark, placed_by_hand }
 import ./queries { queries_of }
+import ./spelling { typed_and_set }
 import ./styles { Style }
 
 // How a quotation is led up to.
@@ -63,15 +64,13 @@ fn Sentence.is_guess_in(self, style: Style) -> Bool {
   @is_period and left.any(level => level.start == :capital)
 }
 
-// Each has the outer and the inner mark. The first of each four is how it would be typed.
-const openers: [[Str]] = [["\"", "'"], ["“", "‘"], ["‘", "“"], ["«\u{a0}", "“"]]
-const closers: [[Str]] = [["\"", "'"], ["”", "’"], ["’", "”"], ["\u{a0}»", "”"]]
-
+// Form 0 is how it would be typed, and the others are the styles.
 fn Sentence.written(self, form: Int, passed: Int) -> Text {
+  marks = typed_and_set[form]
   var text = "So ", row = List<Text>()
   for depth, level in @levels {
-    text.add("{level.lead.text}{openers[form][depth]}{level.start.text}")
-    row.insert(0, closers[form][depth])
+    text.add("{level.lead.text}{marks.opening(depth)}{level.start.text}")
+    row.insert(0, marks.closing(depth))
   }
 
   row.insert(passed, if @is_period { "." } else { "," })

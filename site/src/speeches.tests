@@ -3,7 +3,6 @@ import random
 import ./aiming { aimed }
 import ./cells { cells_of }
 import ./changes { Change }
-import ./corrections { hands, seen_keys, spelled }
 import ./draft { Draft, Span }
 import ./drawing { one_of }
 import ./edits { Edited }
@@ -11,10 +10,13 @@ import ./held_spaces { without_pending }
 import ./proofing { proofs_of }
 import ./queries { queries_of }
 import ./snapshot { snapshot_of }
+import ./spelling {
+  MarkSet, american_marks, copy_sets, double_keys, pair_keys, seen_keys, single_keys, spelled,
+}
 import ./styles { Style }
 import ./typing { paste_in, type_in }
 
-// These are written as in corrections.tests, and each @ stands for some words.
+// These are written for `spelled`, and each @ stands for some words.
 const shapes: List<Text> = [
   "<We saw @,> she said.", "<@ and @,> she said.", "She said <@ and @> and left.", "<@. Then @.>",
   "<@ and @.\n\n<Then @,> she said.", "<@.\n\n<Then @.\n\n<So @.>", "<@,> she said, <and @.>",
@@ -52,6 +54,9 @@ type Session { style: Style, head: Text, tail: Text, stretches: List<Stretch>, m
 // She may take to the quotes that she sees for the last stretch, or for each closing quote.
 type Habit = own_keys | seen_at_last | seen_closers
 
+// The keys that she's used to, with the likelier ones repeated.
+const own_sets = [double_keys, double_keys, double_keys, single_keys, single_keys, pair_keys]
+
 fn drawn_session(edit rng: random.Rng, habit: Habit) -> Session {
   (style, (head, tail)) = (one_of(edit rng, Style.all), one_of(edit rng, places))
   var plan = ""
@@ -60,14 +65,14 @@ fn drawn_session(edit rng: random.Rng, habit: Habit) -> Session {
   }
 
   if tail.bytes.first() is some('A'..='Z') { plan.add(" ") }
-  (own, seen) = (hands[one_of(edit rng, [0, 0, 0, 1, 1, 5])], seen_keys[Int(style)])
+  (own, seen) = (one_of(edit rng, own_sets), seen_keys(style))
   cuts = List.filled_by(1 + rng.below(4), _ => 1 + rng.below(plan.size - 1)).sorted() + [plan.size]
   var stretches = List<Stretch>(), start = 0
   for end in cuts {
     if end == start { continue }
     keys = match habit {
       :seen_at_last if end == plan.size => seen
-      :seen_closers => [own[0], seen[1]] + own[2..]
+      :seen_closers => MarkSet { ..own, outer: (own.outer.0, seen.outer.1) }
       else => own
     }
 
@@ -82,13 +87,13 @@ fn drawn_session(edit rng: random.Rng, habit: Habit) -> Session {
     start = end
   }
 
-  copy_keys = [one_of(edit rng, hands)]
+  copy_keys = [one_of(edit rng, copy_sets)]
   Session {
     style,
     head: spelled(head, copy_keys),
     tail: spelled(tail, copy_keys),
     stretches,
-    meant: spelled(head + plan + tail, [hands[2]]),
+    meant: spelled(head + plan + tail, [american_marks]),
   }
 }
 
