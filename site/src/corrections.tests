@@ -1,13 +1,12 @@
 // Drawn corrections whose right result is known, made in copy that came in any style.
 import random
-import ./aiming { aimed }
 import ./cells { cells_of }
 import ./changes { Change }
 import ./clips { clip_of, dragged }
 import ./draft { Draft, Span }
 import ./drawing { one_of }
-import ./edits { Edited, put }
-import ./held_spaces { without_pending }
+import ./edits { put }
+import ./keying { entered_over, keyed, left_alone }
 import ./proofing { proofs_of }
 import ./queries { queries_of }
 import ./snapshot { snapshot_of }
@@ -86,11 +85,6 @@ fn shown_place(draft: Draft, at: Int) -> Int {
   place
 }
 
-fn pressed(edited: Edited, span: Span, text: Str) -> Edited {
-  change = Change { span, text, is_in_one_go: edited.source_caret is not none }
-  aimed(edited.draft, span, edited.source_caret, change, type_in)
-}
-
 // The caret is moved before each edit. What goes is selected, and then deleted or typed over.
 fn corrected(take draft: Draft, correction: Correction, keys: MarkSet) -> Draft {
   for index, step in correction.steps {
@@ -98,16 +92,10 @@ fn corrected(take draft: Draft, correction: Correction, keys: MarkSet) -> Draft 
     if index > 0 and not draft.cleanup.unset.is_empty() { break }
     earlier = correction.steps[..index].filter(other => other.at < step.at)
     at = step.at + earlier.sum(other => other.added.size - other.removed)
-    var span = Span { start: shown_place(draft, at), end: shown_place(draft, at + step.removed) }
-    var edited = Edited { draft, caret: span.end }
-    presses = spelled(step.added, [keys]).char_list().map(key => "{key}")
-    deletes = step.removed > 0 and (presses.is_empty() or not correction.selects)
-    for key in if deletes { [""] + presses } else { presses } {
-      edited = pressed(edited, span, key)
-      span = Span { start: edited.caret, end: edited.caret }
-    }
-
-    draft = edited.draft.with_source(without_pending(edited.draft.source))
+    span = Span { start: shown_place(draft, at), end: shown_place(draft, at + step.removed) }
+    presses = spelled(step.added, [keys])
+    first = presses.first_chars(if step.removed > 0 and not correction.selects { 0 } else { 1 })
+    draft = left_alone(keyed(entered_over(draft, span, first), presses[first.size..]).draft)
   }
 
   draft

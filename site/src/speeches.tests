@@ -1,12 +1,11 @@
 // Drawn speeches that are typed from start to end, with drawn interruptions.
 import random
-import ./aiming { aimed }
 import ./cells { cells_of }
 import ./changes { Change }
 import ./draft { Draft, Span }
 import ./drawing { one_of }
 import ./edits { Edited }
-import ./held_spaces { without_pending }
+import ./keying { entered_over, keyed, left_alone }
 import ./proofing { proofs_of }
 import ./queries { queries_of }
 import ./snapshot { snapshot_of }
@@ -14,7 +13,7 @@ import ./spelling {
   MarkSet, american_marks, copy_sets, double_keys, pair_keys, seen_keys, single_keys, spelled,
 }
 import ./styles { Style }
-import ./typing { paste_in, type_in }
+import ./typing { type_in }
 
 // These are written for `spelled`, and each @ stands for some words.
 const shapes: List<Text> = [
@@ -115,11 +114,17 @@ fn Session.written(self) -> Draft {
     keys = stretch.keys.char_list().map(key => "{key}")
     slip = keys.find_last_where(key => stretch.then == :slip and key is "s" | "m" | "i")
     left = if slip is some(at) { keys[..at] + keys[at + 1..] } else { keys }
-    draft = entered(draft, @place_in(draft), if stretch.is_pasted { [left.join("")] } else { left })
+    (caret, text) = (@place_in(draft), left.join(""))
+    draft = if stretch.is_pasted {
+      entered_over(draft, Span { start: caret, end: caret }, text).draft
+    } else {
+      typed_at(draft, caret, text)
+    }
+
     end = @end_in(draft)
     draft = match stretch.then {
       some(:slip) if slip is some(at) =>
-        entered(draft, draft.shown_at(end - (left.size - at)), [keys[at]])
+        typed_at(draft, draft.shown_at(end - (left.size - at)), keys[at])
       some(:retype) => retyped(draft, end)
       some(:switch) => left_alone(draft).in_style(Style.all[(Int(draft.style) + 1) % 3])
       some(:reload) => snapshot_of(draft).restored()
@@ -135,33 +140,21 @@ fn Session.end_in(self, draft: Draft) -> Int { draft.source.size - @tail.char_co
 
 fn Session.place_in(self, draft: Draft) -> Int { draft.shown_at(@end_in(draft)) }
 
-fn left_alone(draft: Draft) -> Draft { draft.with_source(without_pending(draft.source)) }
-
 // The letter is the last that's before this place in the copy, and follows another.
 fn retyped(draft: Draft, end: Int) -> Draft {
   for at in reverse 1..end {
     if draft.source[at - 1..=at].all(cell => cell.char is 'a'..='z') {
       span = draft.shown_between(at, at + 1)
       cut = type_in(draft, span, Change { span, text: "" })
-      return entered(cut.draft, cut.caret, ["{draft.source[at].char}"])
+      return typed_at(cut.draft, cut.caret, "{draft.source[at].char}")
     }
   }
 
   draft
 }
 
-// She puts the caret here, and presses each key or pastes each longer text.
-fn entered(take draft: Draft, caret: Int, texts: [Text]) -> Draft {
-  var edited = Edited { draft, caret }
-  for index, text in texts {
-    span = Span { start: edited.caret, end: edited.caret }
-    change = Change { span, text, is_in_one_go: index > 0 }
-    edited = aimed(edited.draft, span, edited.source_caret, change, (before, selected, made) => {
-      if text.char_count() > 1 { paste_in(before, made) } else { type_in(before, selected, made) }
-    })
-  }
-
-  edited.draft
+fn typed_at(draft: Draft, caret: Int, keys: Str) -> Draft {
+  keyed(Edited { draft, caret }, keys).draft
 }
 
 fn american(draft: Draft) -> Text { draft.in_style(:american).text() }
@@ -218,7 +211,7 @@ test "a speech whose keys are right when they're pasted is right with any interr
 test "it may have come unfinished, in the middle of the copy" {
   keys = each(` 'Cats' today," I say.`, ` the girls' team," I say.`)
   draft = Draft(cells_of("So. \"We saw\n\nWe left."), :british)
-  made = entered(draft, 11, keys.char_list().map(key => "{key}"))
+  made = typed_at(draft, 11, keys)
   expect proofs_of(made) == proofs_of(Draft(cells_of("So. \"We saw{keys}\n\nWe left."), :british))
 }
 
@@ -251,8 +244,8 @@ test "she can finish a speech with the quotes that she sees, as if those had bee
     session = drawn_session(edit rng, :seen_at_last)
     last = session.stretches.size - 1
     begun = Session { ..session, stretches: session.stretches[..last] }.written()
-    keys = session.stretches[last].keys.char_list().map(key => "{key}")
-    afresh = entered(Draft(cells_of(begun.text()), begun.style), session.place_in(begun), keys)
+    keys = session.stretches[last].keys
+    afresh = typed_at(Draft(cells_of(begun.text()), begun.style), session.place_in(begun), keys)
     if american(left_alone(afresh)) != session.meant { continue }
 
     compared_count += 1

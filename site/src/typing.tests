@@ -1,7 +1,5 @@
 import random
-import ./aiming { aimed }
 import ./cells { is_pending, is_protected }
-import ./changes { change_between }
 import ./clips { clip_of, dragged }
 import ./context { is_space }
 import ./drawing { one_of }
@@ -9,12 +7,12 @@ import ./explaining
 import ./galley
 import ./held_spaces { without_pending }
 import ./keeping { at_rest }
+import ./keying { entered_over, keyed }
 import ./placing
 import ./queries
 import ./styles { Style }
 
-// Types at a caret as a field would report it, where < is Backspace, > is Delete, and = is a hyphen
-// on a keyboard that makes a dash of two. The result has | at the caret.
+// Presses keys at a caret, as `keyed` does. The result has | at the caret.
 fn typed(
   text: Str,
   caret: Int,
@@ -27,27 +25,6 @@ fn typed(
   shown = edited.draft.text()
   head = shown.first_chars(edited.caret)
   "{head}|{shown[head.size..]}".replace("\u{a0}", "~").replace("\u{202f}", "^")
-}
-
-fn keyed(take edited: Edited, keys: Str) -> Edited {
-  for key in keys.chars {
-    before = edited.draft.text()
-    passed = before.first_chars(edited.caret)
-    head = match key {
-      '<' => "{before.first_chars(edited.caret - 1)}"
-      '>' => "{passed}"
-      '=' => if passed.strip_suffix("-") is some(rest) { "{rest}—" } else { "{passed}-" }
-      else => "{passed}{key}"
-    }
-
-    after = head + before[before.first_chars(edited.caret + if key == '>' { 1 } else { 0 }).size..]
-    selected = Span { start: edited.caret, end: edited.caret }
-    reported = change_between(before, selected, after, head.char_count())
-    change = Change { ..reported, is_in_one_go: edited.source_caret is not none }
-    edited = aimed(edited.draft, selected, edited.source_caret, change, type_in)
-  }
-
-  edited
 }
 
 test "a mark is read again as the words after it arrive" {
@@ -129,7 +106,7 @@ test "a mark goes with its spaces and nothing else, in any style, however it's t
   at = context.run_end(draft.shown(), start, is_space)
   for text in ["", "x"] {
     span = Span { start: at, end: at + 1 }
-    expect copy_of(aimed(draft, span, none, Change { span, text }, type_in)) == head + text + tail
+    expect copy_of(entered_over(draft, span, text)) == head + text + tail
   }
 }
 
