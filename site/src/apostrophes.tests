@@ -1,7 +1,8 @@
 // Copy in which an apostrophe or a measure stands where a quotation mark could.
 import random
 import ./drawing { one_of }
-import ./proofing { proofed }
+import ./proofing { pasted, proofed }
+import ./styles { Style }
 
 test "two apostrophes aren't made a quotation" {
   expect proofed("In the ‘80s the girls’ team won.") == "In the ’80s the girls’ team won."
@@ -43,6 +44,62 @@ test "a title that begins with a number is a quotation, or else a guess" {
 
 test "the period of a title doesn't end a sentence" {
   expect proofed("See 'Dr. Jones' too.") == "See “Dr.~Jones” too."
+}
+
+test "a closing quote after a figure doesn't become a foot mark" {
+  expect proofed(`Sign up for "Parents' Night 2027" at the desk.`, style: :british)
+    == "Sign up for ‘Parents’ Night 2027’ at the desk."
+  expect proofed(`We read "Catch-22" at the Joneses'.`, style: :british)
+    == "We read ‘Catch-22’ at the Joneses’."
+  expect proofed(`The "Girls' Cup" boat is 12' long.`, style: :british)
+    == "The ‘Girls’ Cup’ boat is 12′ long."
+  expect proofed(`"Catch-22" and "80s Night"`, style: :british) == "‘Catch-22’ and ‘80s Night’"
+}
+
+test "a quotation ends at a figure and not at a possessive, and that's listed as a guess" {
+  (open, close) = each(("'", "'"), ("‘", "’"))
+  night = "Sign up for {open}Parents{close} Night 2027{close} at the desk."
+  expect proofed(night, style: :british) == "Sign up for ‘Parents’[guess] Night 2027’ at the desk."
+  expect proofed(night) == "Sign up for “Parents’[guess] Night 2027” at the desk."
+  expect proofed("We read {open}Catch-22{close} at the Joneses{close}.")
+    == "We read “Catch-22”[guess] at the Joneses’."
+}
+
+test "so a curled foot mark can be taken for a closing quote, until it's set by hand" {
+  text = "The ‘Osprey’ measures 12’."
+  expect proofed(text) == "The “Osprey’[guess] measures 12”."
+  draft = pasted(text, :american)
+  expect draft.set_by_hand(draft.marks()[2], :prime).text() == "The “Osprey” measures 12′."
+}
+
+test "a word processor's ‘ before a clipped word is still an apostrophe" {
+  expect proofed("‘The girls’ turn, so get ‘em,’ she said.")
+    == "“The girls’ turn, so get ’em,” she said."
+  expect proofed("the ‘80s and ‘90s") == "the ’80s and ’90s"
+}
+
+test "feet that the copy settles are still feet" {
+  text = each(
+    "It measures 12’.",
+    "The 'Osprey' measures 12'.",
+    "The ‘Osprey’ won.\nIt measures 12’.",
+    "‘Look!’ It measures 12’.",
+    "‘It is 12’ at most,’ he said.",
+    "The ‘Girls’ Cup’ boat is 12’ long.",
+    "‘a 12’ boat’",
+    "'It has a 12' mast and oars'.",
+  )
+  shown = proofed(text, style: each(Style.all))
+  expect shown.contains("12′") and not shown.has('[')
+}
+
+test "a quotation keeps its marks round a height, a possessive, an ellipsis or an inner quotation" {
+  expect proofed("'I am 6'2', he said.") == "“I am 6′2”, he said."
+  expect proofed(`'See "Catch-22" 2027'`) == "“See ‘Catch-22’ 2027”"
+  expect proofed("'At the Joneses''") == "“At the Joneses’”"
+  expect proofed("Il dit,«... oui»") == "Il dit,“… oui”"
+  expect proofed(`"At the Joneses', we read 'Emma' aloud."`, style: :british)
+    == "‘At the Joneses’, we read “Emma” aloud.’"
 }
 
 // Here < and > are quotation marks, ^ is a foot mark, and every ' is an apostrophe.

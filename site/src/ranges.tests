@@ -1,4 +1,4 @@
-// Ranges that are known by their two ends, however the hyphen is spaced.
+// Ranges, from the paste to what's shown and listed. An unbreakable space is written as ~.
 import ./proofing { proofed }
 import ./styles { Style }
 
@@ -18,6 +18,42 @@ test "two amounts that rise are a range, and a guess if the hyphen is spaced" {
   expect proofed(text, style: :french)
     == "Take 5~kg–10~kg, or 10\u{202f}%–[guess]15\u{202f}% of it."
   expect proofed("He lost 10 kg - 5 kg of it in May.") == "He lost 10~kg—5~kg of it in May."
+}
+
+test "a word processor's spaced en dash can be a range" {
+  expect proofed("Open Monday – Friday, 9 a.m. – 5 p.m., 1990 – 1995.", style: each(Style.all))
+    == "Open Monday–Friday, 9~a.m.–5~p.m., 1990–1995."
+}
+
+test "spaced days, hours and sums are ranges, and a bare day or hour is a guess" {
+  expect proofed("The fair is March 3 - 5, from 7:30 - 9 p.m., and costs $10 - $15.")
+    == "The fair is March 3–[guess]5, from 7:30–9~p.m., and costs $10–$15."
+  expect proofed("Come 1 – 3 March, from 6 - 8pm.", style: :british)
+    == "Come 1–[guess]3 March, from 6–[guess]8pm."
+}
+
+test "a date and then a time is guessed to be a pause" {
+  expect proofed("March 3 - 7 p.m. in the hall. Week 1 – 20 came.")
+    == "March 3—[guess]7~p.m. in the hall. Week 1—[guess]20 came."
+}
+
+test "one and a half isn't a range" {
+  text = `Add 1-1/2 cups, then 1/2-3/4 cup, to an 8-1/2" pan. Closed 12/24-12/26.`
+  expect proofed(text, style: each(Style.all))
+    == "Add 1-1/2 cups, then 1/2–3/4 cup, to an 8-1/2\u{2033} pan. Closed 12/24–12/26."
+}
+
+test "opening hours are ranges, however each time is written" {
+  hours = "Open 10 a.m. - noon, noon – 2 p.m., 9am - 5 p.m., 9 a.m.-5pm and 8 p.m.-midnight."
+  expect proofed(hours, style: each(Style.all))
+    == "Open 10~a.m.–noon, noon–2~p.m., 9am–5~p.m., 9~a.m.–5pm and 8~p.m.–midnight."
+  expect proofed("Come 10:30 - noon or 9 - noon, or Noon-2 p.m., or 11am - 12 noon.")
+    == "Come 10:30–noon or 9–[guess]noon, or Noon–2~p.m., or 11am–12 noon."
+}
+
+test "noon makes no range with a date, or as part of a word" {
+  expect proofed("March 3 - noon in the hall. Sunday afternoon - 2 p.m. sharp. A noon-hour talk.")
+    == "March 3—noon in the hall. Sunday afternoon—2~p.m. sharp. A noon-hour talk."
 }
 
 const links: List<Text> = ["-", " - ", " – ", " -", "- ", "~- ", "  -  "]
