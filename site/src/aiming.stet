@@ -2,10 +2,11 @@
 import ./cells { Cell, cells_of }
 import ./changes { Change }
 import ./context { is_space, run_end }
-import ./draft { Draft, Span }
+import ./draft { Draft }
 import ./edits { Edited, edited_at }
 import ./leans { family_in, is_free_single }
 import ./moves { caret_after }
+import ./spans { Span }
 import ./typing { joins_hyphens }
 
 // Has `make` make the change that was reported, at the place that she means.

@@ -1,8 +1,9 @@
 // A quote is an answer if it matches an opening mark as that's shown, and not as it was typed.
 import ./cells { text_of }
-import ./draft { Draft, Span }
+import ./draft { Draft }
 import ./leans { Family, family_in, family_of, is_free_single }
 import ./moves { place_before }
+import ./spans { Span }
 
 // A quotation that was typed with " may be shown with ‘, and then a ' should close it too.
 pub fn is_answer(draft: Draft, caret: Int, char: Char) -> Bool {

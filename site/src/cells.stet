@@ -52,6 +52,11 @@ pub spec fn are_finished(cells: [Cell]) -> Bool {
   every cell in cells { cell == finished(cell) }
 }
 
+// Whether no cell that's set by hand is here.
+pub spec fn is_free(cells: [Cell], at: Int) -> Bool {
+  not (0 <= at < cells.size) or cells[at].hand is none
+}
+
 // The cleanup must leave a protected cell just as it is.
 pub fn is_protected(cell: Cell) -> Bool { cell.hand is not none or not is_settable(cell.char) }
 

@@ -1,5 +1,5 @@
 // Works out what was done in a text field, from its old text and its new.
-import ./draft { Span }
+import ./spans { Span }
 
 // `text` takes the place of a span of what's shown. It's in one go with the last key, unless the
 // caret has been moved or something else has been done since.

@@ -1,9 +1,10 @@
 // Cuts, copies and drags, which take along what lies behind the text that's shown.
 import ./cells { Cell, text_of }
-import ./draft { Draft, Span }
+import ./draft { Draft }
 import ./edits { Edited, edited_at }
 import ./held_spaces { without_pending }
 import ./keeping { lasting }
+import ./spans { Span }
 import ./tracing { Traced, traced, traced_with_drop }
 import ./weighing { weighed }
 

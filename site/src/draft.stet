@@ -5,14 +5,15 @@
 // switching styles loses nothing. Nor does moving stops, which is done to the cleanup's result.
 import ./cells { Cell, cells_of, finished, is_protected, text_of }
 import ./cleanup { Cleanup, clean, twice_is_the_same_as_once }
+import ./context { char_at, is_space }
 import ./marks { Mark }
 import ./moves { Move, caret_after, cell_after, differ_in_stops_alone, place_before }
 import ./moving { Moving, is_cleanup_of, moving_of, moving_twice_is_the_same_as_once }
 import ./reading { reading_of }
 import ./setting { positions_are_tracked }
 import ./signs { Sign }
+import ./spans { Span }
 import ./styles { Style }
-import ./context { char_at, is_space }
 
 pub type Draft {
   pub readonly source: List<Cell>,
@@ -89,9 +90,6 @@ pub proof fn cleaning_what_is_shown_changes_nothing(draft: Draft) {
   // That's enough with the switch off, and this is for when it's on.
   moving_twice_is_the_same_as_once(draft.source, draft.cleanup, draft.style)
 }
-
-// A range of cells, in the source or in what's shown.
-pub data Span { start: Int, end: Int }
 
 // A place between a stop and a quote that have changed places is shown after both.
 pub fn Draft.shown_at(self, source_at: Int) -> Int { caret_after(@moves(), @unmoved_at(source_at)) }

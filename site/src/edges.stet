@@ -3,10 +3,10 @@
 // doesn't reach them. The two ends of the text need none.
 import ./cells { Cell }
 import ./context { is_in_word, is_space, run_start }
-import ./draft { Span }
 import ./keeping { at_rest }
 import ./leans { family_of }
 import ./nesting { Quotation }
+import ./spans { Span }
 
 // `added` has just taken the place of what was `removed` from `before`, which had these quotations.
 // Any edit of a quote may begin a speech, unless it goes on with one.

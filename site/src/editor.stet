@@ -6,7 +6,7 @@ import ./aiming { aimed }
 import ./cells { Cell, as_saved, cells_of, is_pending, text_of }
 import ./changes { Change, change_between }
 import ./clips { Clip, clip_of, dragged }
-import ./draft { Draft, Span }
+import ./draft { Draft }
 import ./edits { Edited, put, put_at_held_space }
 import ./held_spaces { without_pending }
 import ./marks { Mark }
@@ -15,6 +15,7 @@ import ./queries { queries_of }
 import ./sample { sample }
 import ./signs { Sign }
 import ./snapshot { Snapshot, snapshot_of }
+import ./spans { Span }
 import ./styles { Style }
 import ./typing { joins_hyphens, paste_in, type_in, typed_sign }
 

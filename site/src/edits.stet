@@ -1,9 +1,10 @@
 // Makes an edit in a draft. Every key, paste and deletion ends up in `put`.
 import ./cells { Cell }
-import ./draft { Draft, Span }
+import ./draft { Draft }
 import ./edges { interrupted, with_edges }
 import ./held_spaces { with_pending, without_pending }
 import ./keeping { is_replaced, lasting_joins, the_cleanup_keeps_what_lasts }
+import ./spans { Span }
 import ./speeches { as_meant }
 import ./tracing { Traced, traced }
 

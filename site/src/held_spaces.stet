@@ -3,9 +3,10 @@
 // is then pending, and the cleanup leaves it as it would one that's set by hand.
 import ./cells { Cell, is_pending, is_protected }
 import ./context { is_space }
-import ./draft { Draft, Span }
+import ./draft { Draft }
 import ./keeping { at_rest, lasting, lasting_joins }
 import ./marks { Mark }
+import ./spans { Span }
 
 pub fn with_pending(take draft: Draft, caret: Int) -> Draft {
   claim lasting(result.source) == lasting((old draft).source)

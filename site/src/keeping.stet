@@ -1,6 +1,7 @@
 // What an edit has to keep, and the lemmas that are used to prove that it does.
 import ./cells { Cell, cuts_alike, finished, is_protected, straightened }
-import ./draft { Draft, Span }
+import ./draft { Draft }
+import ./spans { Span }
 
 // The wording and the hand-set marks, in order. A space that's held for the caret isn't one.
 pub spec fn lasting(cells: [Cell]) -> [Cell] { cells.map(at_rest).filter(is_protected) }

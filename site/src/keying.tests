@@ -1,9 +1,10 @@
 // Helpers that edit a draft as the page would, with no browser.
 import ./aiming { aimed }
 import ./changes { Change, change_between }
-import ./draft { Draft, Span }
+import ./draft { Draft }
 import ./edits { Edited }
 import ./held_spaces { without_pending }
+import ./spans { Span }
 import ./typing { paste_in, type_in }
 
 // Types one character, or pastes several. That's in one go with any edit that `edited` came from.

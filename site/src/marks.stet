@@ -66,3 +66,9 @@ pub fn Role.is_gap(self) -> Bool { self is :thin_gap | :colon_gap }
 
 // It covers the cells from `start` up to `end`. That's none at all where a space is missing.
 pub data Mark { start: Int, end: Int, role: Role, is_guess: Bool = false }
+
+// The mark that covers this cell, in a list that's in the text's order.
+pub fn mark_over(marks: [Mark], at: Int) -> Mark? {
+  mark = try marks.get(marks.partition_point(earlier => earlier.end <= at))
+  if mark.start <= at { mark } else { none }
+}

@@ -8,6 +8,7 @@ import ./cleanup { Cleanup, clean, twice_is_the_same_as_once }
 import ./marks { Mark, Placement, Role }
 import ./moves { Move, cell_after, differ_in_stops_alone, moves_between, with_moves }
 import ./reading { reading_of }
+import ./spans { between }
 import ./stops { Stop, stops_of }
 import ./styles { Style }
 
@@ -138,12 +139,6 @@ fn harmless_in_pieces(cells: [Cell], cleanup: Cleanup, style: Style) -> List<Mov
   }
 
   harmless
-}
-
-// Those of a sorted list whose places are from `start` up to `end`.
-pub fn between<T>(items: [T], start: Int, end: Int, place: fn(T) -> Int) -> [T] {
-  rest = items[items.partition_point(item => place(item) < start)..]
-  rest[..rest.partition_point(item => place(item) < end)]
 }
 
 // `meant` is what the piece's marks were read as in the copy.

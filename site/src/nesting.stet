@@ -1,15 +1,15 @@
 // Pairs quotation marks, and follows nested quotations from one paragraph to the next.
-import ./cells { Cell }
-import ./context { char_at, is_letter, free_end, free_start, is_alphanumeric, is_space, run_start }
+import ./cells { Cell, is_free }
+import ./context { free_end, free_start, is_space }
 import ./doubts { are_no_pair, is_doubtful, may_not_close }
 import ./leans {
-  Family, Lean, Unpaired, is_before_name, is_before_placed_stop, lean_by_context, is_between_words,
-  is_struck_twice, looks_like_apostrophe, looks_like_length, reads_as_clipped, surely_closes,
+  Family, Lean, Unpaired, is_before_placed_stop, is_between_words, is_struck_twice, lean_by_context,
+  looks_like_apostrophe, looks_like_length, reads_as_clipped, surely_closes,
 }
 import ./marks { Mark, Role }
 import ./quotes {
-  Closer, Outlook, Paragraph, Quote, as_closer, closes_later, closes_later_inside, closes_two,
-  count_unsure, outlook, paragraphs_of,
+  Outlook, Paragraph, Quote, as_closer, closes_later, closes_later_inside, closes_two, count_unsure,
+  outlook, paragraphs_of,
 }
 import ./wrapping { closer_of_open, is_wrapped, rival_in_later }
 
@@ -63,10 +63,6 @@ spec fn Nesting.adds_up(self, cells: [Cell]) -> Bool {
         + @open.count(quote => is_free(cells, quote.at))
     and @marks.count(mark => mark.role is :closing(_))
       == @quotations.count(one => one.is_closed and is_free(cells, one.end - 1))
-}
-
-pub spec fn is_free(cells: [Cell], at: Int) -> Bool {
-  not (0 <= at < cells.size) or cells[at].hand is none
 }
 
 pub fn read_quotes(cells: [Cell]) -> Nesting {

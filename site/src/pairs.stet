@@ -6,12 +6,13 @@
 import unicode
 import ./cells { Cell }
 import ./context { char_at, side_after, side_before, word_from }
+import ./joining { Joined }
 import ./leans {
   family_of, is_free_single, is_struck_twice, lean_at, looks_like_apostrophe,
   may_begin_clipped_word,
 }
-import ./marks { Role }
-import ./nesting { Nesting, Quotation, is_free, read_quotes }
+import ./marks { mark_over }
+import ./nesting { Nesting, Quotation, read_quotes }
 import ./quotes { typed_family }
 
 // `prose` is disguised, so there are none in an address, a tag or code.
@@ -50,25 +51,11 @@ fn verdict_on(at: Int, singly: Singly, doubly: Doubly) -> Verdict {
   }
 }
 
-// A text with a " in place of each pair. `origins` has the place that each cell came from, and then
-// the end.
-pub data Joined { cells: List<Cell> = [], origins: List<Int> = [] }
-
-// Whether each cell is set by hand just if the first and the last that it came from are.
-pub spec fn Joined.keeps_hands_of(self, cells: [Cell]) -> Bool {
-  @origins.size == @cells.size + 1
-    and @origins[0] == 0
-    and @origins[@cells.size] == cells.size
-    and every at, cell in @cells {
-      is_free(cells, @origins[at]) == (cell.hand is none)
-        and is_free(cells, @origins[at + 1] - 1) == (cell.hand is none)
-    }
-}
-
 spec fn are_free(cells: [Cell], pairs: [Int]) -> Bool {
   every at in pairs { is_free_single(cells, at) and is_free_single(cells, at + 1) }
 }
 
+// The text with a " in place of each pair.
 pub fn joined(cells: [Cell], pairs: [Int]) -> Joined {
   claim if are_free(cells, pairs) { result.keeps_hands_of(cells) }
   claim if cells.all(cell => cell.hand is none) { result.cells.all(cell => cell.hand is none) }
@@ -131,7 +118,9 @@ fn Singly.has_two_marks(self, at: Int) -> Bool {
   if is_free_single(@prose, at - 1) or is_free_single(@prose, at + 2) { return false }
   halves = [at, at + 1]
   halves.any(half => @has_lone_partner(half))
-    and halves.all(half => @has_lone_partner(half) or role_at(@nesting, half) is :apostrophe(_))
+    and halves.all(
+      half => @has_lone_partner(half) or mark_over(@nesting.marks, half)?.role is :apostrophe(_)
+    )
 }
 
 // Whether this mark's quotation has a single mark that can't be half of a pair.
@@ -186,7 +175,7 @@ fn Doubly.fit_of(self, pair: Int) -> Fit {
   // A fault in its line may mean that the pair has taken what another mark needs.
   line = @line_ends.partition_point(end => end < at)
   is_line_sound = not @has_fault(@line_ends[line - 1], @line_ends[line])
-  if role_at(@nesting, at) == :inches and (is_line_sound or not is_glued(cells, at)) {
+  if mark_over(@nesting.marks, at)?.role == :inches and (is_line_sound or not is_glued(cells, at)) {
     return :inches
   }
 
@@ -223,15 +212,10 @@ fn ends_of(quotation: Quotation) -> List<Int> {
   if quotation.is_closed { [quotation.start, quotation.end - 1] } else { [quotation.start] }
 }
 
-// For a quote that isn't set by hand.
-fn role_at(nesting: Nesting, at: Int) -> Role? {
-  mark = try nesting.marks.get(nesting.marks.partition_point(earlier => earlier.end <= at))
-  if mark.start <= at { mark.role } else { none }
-}
-
-// The quotation that this quote opens, continues or closes.
+// The quotation that this quote opens, continues or closes, unless it's set by hand.
 fn quotation_of(nesting: Nesting, at: Int) -> Quotation? {
-  :opening(depth) | :resuming(depth) | :closing(depth) = try role_at(nesting, at) else return none
+  mark = try mark_over(nesting.marks, at)
+  :opening(depth) | :resuming(depth) | :closing(depth) = mark.role else return none
   begun = nesting.quotations[..nesting.quotations.partition_point(one => one.start <= at)]
   begun.last_where(one => one.depth == depth)
 }

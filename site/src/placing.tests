@@ -1,10 +1,10 @@
 // An unbreakable space is written as ~.
 import ./cells { cells_of }
 import ./changes { Change }
-import ./draft { Span }
 import ./edits { put }
 import ./explaining { choices_for }
 import ./proofing { pasted }
+import ./spans { Span }
 import ./typing { type_in }
 
 fn shown(draft: Draft) -> Text { draft.text().replace("\u{a0}", "~") }

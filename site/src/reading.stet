@@ -2,9 +2,10 @@
 import ./cells { Cell }
 import ./context { char_at, free_end }
 import ./dashes { read_dashes }
+import ./joining { Joined }
 import ./marks { Mark, Role }
 import ./nesting { Quotation, are_accounted_for, only_hands_count, read_quotes, the_rest_are_open }
-import ./pairs { Joined, joined, pairs_of }
+import ./pairs { joined, pairs_of }
 import ./spaces { read_spaces }
 import ./taken { as_taken }
 import ./verbatim { disguised }

@@ -1,8 +1,8 @@
 // The text itself, which is an ordinary textarea with highlights drawn behind it.
 import browser
-import ./draft { Span }
 import ./editor
 import ./galley { Run, lines_of }
+import ./spans { Span }
 
 pub view Sheet(shows_highlights: Bool) {
   // While an accent or an input method is at work, the field's text is left to the browser.

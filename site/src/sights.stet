@@ -1,12 +1,12 @@
 // Notes what each quote is shown as, so that an edit can be read against what the editor saw.
 import ./cells { Cell, Sight }
-import ./draft { Draft, Span }
+import ./draft { Draft }
 import ./keeping { at_rest }
-import ./marks { Mark, Role }
-import ./moving { between }
+import ./marks { Mark, Role, mark_over }
 import ./nesting { Quotation }
 import ./quotes { ends_paragraph }
 import ./signs { is_settable }
+import ./spans { Span, between }
 
 // The copy with its quotes noted. A correction may take several edits, and what's shown between
 // them is no guide, so a passage keeps its notes until it's sound again.
@@ -91,11 +91,6 @@ table is_alike(now: Role?, before: Role?) -> Bool {
   some(:resuming(_)) | some(:resuming(_)) => true
   some(:closing(_))  | some(:closing(_))  => true
   _                  | _                  => false
-}
-
-pub fn mark_over(marks: [Mark], at: Int) -> Mark? {
-  mark = try marks.get(marks.partition_point(earlier => earlier.end <= at))
-  if mark.start <= at { mark } else { none }
 }
 
 pub fn paragraphs_round(cells: [Cell], span: Span) -> Span {

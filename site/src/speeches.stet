@@ -4,17 +4,19 @@
 import ./cells { Cell, Sight }
 import ./context { char_at, is_blank, is_in_word, is_letter, run_start }
 import ./doubts { ends_sentence }
-import ./draft { Draft, Span }
+import ./draft { Draft }
 import ./edges { keys_until }
 import ./keeping { at_rest }
 import ./leans { family_in, family_of, is_free_single, looks_like_apostrophe, looks_like_closer }
+import ./marks { mark_over }
 import ./nesting { Quotation }
 import ./passages { is_in_any }
 import ./reading { Reading, reading_of }
-import ./sights { mark_over, with_sights }
+import ./sights { with_sights }
+import ./spans { Span, grown }
 import ./styles { Style }
 import ./ways { Way }
-import ./weighing { grown, less, passage_round, retaken, weighed }
+import ./weighing { passage_round, retaken, weighed }
 
 // `edited` has just had this span of its source put in, which may itself interrupt a speech.
 pub fn as_meant(take edited: Draft, added: Span, is_interruption: Bool) -> Draft {
@@ -117,8 +119,8 @@ fn Speech.new(
   Speech {
     cells: draft.source[start..end],
     offset: start,
-    span: less(Span { start: max(quoted.start, keys.start), end: keys.end }, start),
-    added: less(added, start),
+    span: Span { start: max(quoted.start, keys.start), end: keys.end }.counted_from(start),
+    added: added.counted_from(start),
     is_interruption,
     style: draft.style,
   }

@@ -2,13 +2,14 @@
 import random
 import ./cells { cells_of }
 import ./changes { Change }
-import ./draft { Draft, Span }
+import ./draft { Draft }
 import ./drawing { one_of }
 import ./edits { Edited }
 import ./keying { entered_over, keyed, left_alone }
 import ./proofing { proofs_of }
 import ./queries { queries_of }
 import ./snapshot { snapshot_of }
+import ./spans { Span }
 import ./spelling {
   MarkSet, american_marks, copy_sets, double_keys, pair_keys, seen_keys, single_keys, spelled,
 }

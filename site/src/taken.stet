@@ -2,7 +2,7 @@
 // its characters, and each such quote says what it's taken as (see weighing.stet).
 import ./cells { Cell }
 import ./context { is_space }
-import ./pairs { Joined }
+import ./joining { Joined }
 
 // The text that has each quote as it's taken, in one cell. `prose` is its disguise, so none in an
 // address, a tag or code is changed.

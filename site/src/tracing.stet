@@ -1,8 +1,9 @@
 // Traces places in what's shown back to the copy, where a stop may be on the other side of a quote.
 import ./cells { Cell, is_protected }
-import ./draft { Draft, Span }
+import ./draft { Draft }
 import ./keeping { at_rest, lasting, level_cuts_agree, level_spans_agree }
 import ./sights { with_sights }
+import ./spans { Span }
 
 // A place in what's shown, and the place that it stands for in the copy.
 data Cut { shown: Int, source: Int }

@@ -3,11 +3,12 @@ import ./answers { is_answer }
 import ./cells { Cell, cells_of, straightened, text_of }
 import ./changes { Change }
 import ./context { char_at }
-import ./draft { Draft, Span }
+import ./draft { Draft }
 import ./edits { Edited, put }
 import ./keeping { is_replaced, straightening_keeps_what_lasts }
 import ./leans { family_of }
 import ./signs { Sign }
+import ./spans { Span }
 
 // A keyboard may curl quotes and join hyphens by itself, so those are taken back to the plain keys.
 // `selected` is what was selected beforehand.

@@ -4,14 +4,14 @@
 // way that upsets less is kept.
 import ./cells { Cell }
 import ./context { is_blank, is_figure, neighbor, run_end }
-import ./draft { Draft, Span }
+import ./draft { Draft }
 import ./keeping { at_rest }
 import ./leans { family_of, may_begin_clipped_word }
 import ./marks { Mark }
-import ./nesting { Quotation }
 import ./reading { reading_of }
 import ./sights { changed_in, is_upset, marks_in, may_be_quote, paragraphs_round }
 import ./signs { Sign }
+import ./spans { Span, grown }
 import ./styles { Style }
 import ./ways { Way }
 
@@ -27,7 +27,13 @@ pub fn weighed(take draft: Draft, added: Span) -> Draft {
   around = paragraphs_round(draft.source, near)
   Span { start, end } = passage_round(draft.source, near)
   cells = draft.source[start..end]
-  best = best_way(cells, less(near, start), less(around, start), added.start - start, draft.style)
+  best = best_way(
+    cells,
+    near.counted_from(start),
+    around.counted_from(start),
+    added.start - start,
+    draft.style,
+  )
   if best == cells { draft } else { retaken(draft, start, best) }
 }
 
@@ -51,10 +57,6 @@ pub fn retaken(draft: Draft, start: Int, noted: [Cell]) -> Draft {
   }
 
   draft.with_source(source)
-}
-
-pub fn less(span: Span, offset: Int) -> Span {
-  Span { start: span.start - offset, end: span.end - offset }
 }
 
 // The edit, the marks round it that have changed, and each quotation that they're part of. It's
@@ -84,17 +86,6 @@ fn reach_of(draft: Draft, added: Span) -> Span? {
 fn is_new(draft: Draft, mark: Mark) -> Bool {
   sight = draft.source[mark.start].sight else return may_be_quote(mark.role)
   mark.is_guess and not sight.is_guess
-}
-
-// It takes in each quotation that it touches, and each that those touch.
-pub fn grown(take span: Span, quotations: [Quotation]) -> Span {
-  for one in quotations + quotations.reversed() {
-    if one.start <= span.end and span.start <= one.end {
-      span = Span { start: min(span.start, one.start), end: max(span.end, one.end) }
-    }
-  }
-
-  span
 }
 
 // Only the quotes that are `near` are taken another way, unless they need those `around` them to
