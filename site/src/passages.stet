@@ -1,10 +1,12 @@
 // A passage is a paragraph, or several that a quotation runs through. It's the least that the
 // cleanup can leave unset, since half a quotation can't be set without the other half. Lists of
-// passages and of marks are in the text's order.
+// passages, marks and quotations are in the text's order.
 import ./cells { Cell }
+import ./context { is_blank, run_end }
 import ./marks { Mark }
 import ./nesting { Quotation }
 import ./quotes { ends_paragraph }
+import ./spans { Span, between }
 
 // It covers the cells from `start` up to `end`, and is left unset because of the mark `trouble`.
 pub data Passage { start: Int, end: Int, trouble: Mark }
@@ -38,10 +40,13 @@ pub spec fn are_narrow(passages: [Passage], cells: [Cell], quotations: [Quotatio
 spec fn Passage.is_narrow(self, cells: [Cell], quotations: [Quotation]) -> Bool {
   opaque
   every at in @start..@end {
-    @trouble.start <= at < @trouble.end
-      or (0 <= at < cells.size and not ends_paragraph(cells, at))
-      or any around in quotations { around.start < at < around.end }
+    @trouble.start <= at < @trouble.end or is_inside_passage(cells, quotations, at)
   }
+}
+
+spec fn is_inside_passage(cells: [Cell], quotations: [Quotation], at: Int) -> Bool {
+  (0 <= at < cells.size and not ends_paragraph(cells, at))
+    or any around in quotations { around.start < at < around.end }
 }
 
 // The passages that these marks stand in, each once.
@@ -51,15 +56,56 @@ pub fn passages_of(cells: [Cell], quotations: [Quotation], marks: [Mark]) -> Lis
   var passages = List<Passage>()
   for trouble in marks {
     if passages.last()?.has(trouble.start) == true { continue }
-    var start = trouble.start, end = trouble.end
-    while start > 0 and not ends_passage(cells, quotations, start - 1) { start -= 1 }
-    while end < cells.size and not ends_passage(cells, quotations, end) { end += 1 }
+    Span { start, end } =
+      passage_over(cells, quotations, Span { start: trouble.start, end: trouble.end })
     passages.push(Passage { start, end, trouble })
   }
 
   passages
 }
 
+// All the passages of a text.
+pub fn passages_in(cells: [Cell], quotations: [Quotation]) -> List<Span> {
+  var passages = List<Span>(), start = 0
+  while start < cells.size {
+    // The earlier quotations have all ended, and searching them for each passage would be slow.
+    later = between(quotations, start, cells.size, one => one.start)
+    passage = passage_over(cells, later, Span { start, end: start })
+    passages.push(passage)
+    start = passage.end + 1
+  }
+
+  passages
+}
+
+// The passage that a span stands in.
+fn passage_over(cells: [Cell], quotations: [Quotation], span: Span) -> Span {
+  claim every at in result.start..result.end {
+    span.start <= at < span.end or is_inside_passage(cells, quotations, at)
+  }
+
+  var start = span.start, end = span.end
+  while start > 0 and not ends_passage(cells, quotations, start - 1) { start -= 1 }
+  while end < cells.size and not ends_passage(cells, quotations, end) { end += 1 }
+  Span { start, end }
+}
+
 fn ends_passage(cells: [Cell], quotations: [Quotation], at: Int) -> Bool {
-  ends_paragraph(cells, at) and not quotations.any(around => around.start < at < around.end)
+  if not ends_paragraph(cells, at) { return false }
+  begun = quotations[..quotations.partition_point(one => one.start < at)]
+  not begun.any(around => around.start < at < around.end)
+}
+
+// The paragraphs that a span stands in, whatever quotations run on from them.
+pub fn paragraphs_round(cells: [Cell], span: Span) -> Span {
+  var start = span.start, end = span.end
+  while start > 0 and not ends_paragraph(cells, start - 1) { start -= 1 }
+  while end < cells.size and not ends_paragraph(cells, end) { end += 1 }
+  Span { start, end }
+}
+
+// Its paragraphs and the next, which says whether a quotation runs on.
+pub fn paragraphs_and_next(cells: [Cell], span: Span) -> Span {
+  around = paragraphs_round(cells, span)
+  paragraphs_round(cells, Span { start: around.start, end: run_end(cells, around.end, is_blank) })
 }

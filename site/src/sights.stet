@@ -4,7 +4,7 @@ import ./draft { Draft }
 import ./keeping { at_rest }
 import ./marks { Mark, Role, mark_over }
 import ./nesting { Quotation }
-import ./quotes { ends_paragraph }
+import ./passages { passages_in }
 import ./signs { is_settable }
 import ./spans { Span, between }
 
@@ -14,7 +14,7 @@ pub fn with_sights(draft: Draft) -> List<Cell> {
   claim result.map(at_rest) == draft.source.map(at_rest)
 
   var source = draft.source
-  for passage in passages_in(draft) {
+  for passage in passages_in(draft.source, draft.cleanup.reading.quotations) {
     styles = draft.source[passage.start..passage.end].filter_map(cell => cell.sight?.style)
     is_first = styles.is_empty() or styles.any(style => style != draft.style)
     if not is_first and is_upset(draft, passage) { continue }
@@ -22,25 +22,6 @@ pub fn with_sights(draft: Draft) -> List<Cell> {
   }
 
   source
-}
-
-// The paragraphs, with those that a quotation runs through taken together.
-fn passages_in(draft: Draft) -> List<Span> {
-  var passages = List<Span>(), start = 0
-  while start < draft.source.size {
-    var end = start
-    loop {
-      end = paragraphs_round(draft.source, Span { start, end }).end
-      last = quotations_in(draft, Span { start, end }).map(one => one.end).max() else break
-      if last <= end { break }
-      end = last
-    }
-
-    passages.push(Span { start, end })
-    start = end + 1
-  }
-
-  passages
 }
 
 fn quotations_in(draft: Draft, span: Span) -> [Quotation] {
@@ -91,13 +72,6 @@ table is_alike(now: Role?, before: Role?) -> Bool {
   some(:resuming(_)) | some(:resuming(_)) => true
   some(:closing(_))  | some(:closing(_))  => true
   _                  | _                  => false
-}
-
-pub fn paragraphs_round(cells: [Cell], span: Span) -> Span {
-  var start = span.start, end = span.end
-  while start > 0 and not ends_paragraph(cells, start - 1) { start -= 1 }
-  while end < cells.size and not ends_paragraph(cells, end) { end += 1 }
-  Span { start, end }
 }
 
 // The apostrophe of "it's" can't be.

@@ -10,13 +10,13 @@ import ./keeping { at_rest }
 import ./leans { family_in, family_of, is_free_single, looks_like_apostrophe, looks_like_closer }
 import ./marks { mark_over }
 import ./nesting { Quotation }
-import ./passages { is_in_any }
+import ./passages { is_in_any, paragraphs_and_next }
 import ./reading { Reading, reading_of }
 import ./sights { with_sights }
 import ./spans { Span, grown }
 import ./styles { Style }
 import ./ways { Way }
-import ./weighing { passage_round, retaken, weighed }
+import ./weighing { retaken, weighed }
 
 // `edited` has just had this span of its source put in, which may itself interrupt a speech.
 pub fn as_meant(take edited: Draft, added: Span, is_interruption: Bool) -> Draft {
@@ -115,7 +115,7 @@ fn Speech.new(
   is_interruption: Bool,
 ) -> Speech {
   Span { start, end } =
-    passage_round(draft.source, Span { start: quoted.start, end: max(quoted.end, keys.end) })
+    paragraphs_and_next(draft.source, Span { start: quoted.start, end: max(quoted.end, keys.end) })
   Speech {
     cells: draft.source[start..end],
     offset: start,

@@ -3,13 +3,14 @@
 // the quotations round an edit are read both as they were shown and as they were typed, and the
 // way that upsets less is kept.
 import ./cells { Cell }
-import ./context { is_blank, is_figure, neighbor, run_end }
+import ./context { is_figure, neighbor }
 import ./draft { Draft }
 import ./keeping { at_rest }
 import ./leans { family_of, may_begin_clipped_word }
 import ./marks { Mark }
+import ./passages { paragraphs_and_next, paragraphs_round }
 import ./reading { reading_of }
-import ./sights { changed_in, is_upset, marks_in, may_be_quote, paragraphs_round }
+import ./sights { changed_in, is_upset, marks_in, may_be_quote }
 import ./signs { Sign }
 import ./spans { Span, grown }
 import ./styles { Style }
@@ -25,7 +26,7 @@ pub fn weighed(take draft: Draft, added: Span) -> Draft {
 
   near = reach_of(draft, added) else return draft
   around = paragraphs_round(draft.source, near)
-  Span { start, end } = passage_round(draft.source, near)
+  Span { start, end } = paragraphs_and_next(draft.source, near)
   cells = draft.source[start..end]
   best = best_way(
     cells,
@@ -35,12 +36,6 @@ pub fn weighed(take draft: Draft, added: Span) -> Draft {
     draft.style,
   )
   if best == cells { draft } else { retaken(draft, start, best) }
-}
-
-// Its paragraphs and the next, which says whether a quotation runs on.
-pub fn passage_round(cells: [Cell], span: Span) -> Span {
-  around = paragraphs_round(cells, span)
-  paragraphs_round(cells, Span { start: around.start, end: run_end(cells, around.end, is_blank) })
 }
 
 // From `start` on, the copy takes the notes of these cells.
