@@ -9,7 +9,7 @@ import ./checking { is_miswritten, is_paired_quote, is_reshaped_dash }
 import ./context { char_at }
 import ./marks { Mark }
 import ./nesting { Quotation }
-import ./passages { Passage, are_narrow, is_in_any, merged, passages_of, runs_into_any }
+import ./passages { Passage, are_narrow, is_in_passage, merged, passages_of, runs_into_any }
 import ./reading { Reading, reading_of }
 import ./setting {
   Setting, as_it_came, positions_are_tracked, set_marks, tracking_carries_on,
@@ -290,7 +290,7 @@ fn withheld(cells: [Cell], reading: Reading, trouble: Mark) -> Cleanup {
 }
 
 pub fn Cleanup.sets(self, mark: Mark) -> Bool {
-  not @is_withheld and not is_in_any(@unset, mark.start)
+  not @is_withheld and not is_in_passage(@unset, mark.start)
 }
 
 fn Cleanup.keeps_unset(self, cells: [Cell]) -> Bool {
@@ -324,7 +324,7 @@ fn settle(cells: [Cell], reading: Reading, style: Style, unset: [Passage]) -> Ou
     result is :settled(cleanup) and cleanup.is_plainly_set(cells, style)
   }
 
-  marks = reading.marks.filter(mark => not is_in_any(unset, mark.start))
+  marks = reading.marks.filter(mark => not is_in_passage(unset, mark.start))
   start = finished_around(cells, unset)
   var latest = set_marks(start, marks, style), changed = 0
   proof tracking_ignores_finishing(latest, start, cells)
@@ -340,7 +340,7 @@ fn settle(cells: [Cell], reading: Reading, style: Style, unset: [Passage]) -> Ou
     invariant if unset.is_empty() and is_set(cells, style) { latest.cells == cells }
 
     (rereading, origins) = (reading_of(latest.cells), latest.origins)
-    found = rereading.marks.filter(mark => not is_in_any(unset, origins[mark.start]))
+    found = rereading.marks.filter(mark => not is_in_passage(unset, origins[mark.start]))
     next = set_marks(latest.cells, found, style)
     prove if unset.is_empty() { found == rereading.marks }
     if next.cells == latest.cells {
@@ -381,6 +381,6 @@ fn finished_around(cells: [Cell], unset: [Passage]) -> List<Cell> {
 
   List.filled_by(cells.size, at => {
     cell = finished(cells[at])
-    if cell != cells[at] and is_in_any(unset, at) { cells[at] } else { cell }
+    if cell != cells[at] and is_in_passage(unset, at) { cells[at] } else { cell }
   })
 }

@@ -20,7 +20,8 @@ pub const end_tag: Char = '⟩'
 
 pub fn is_tag(char: Char) -> Bool { char == start_tag or char == end_tag }
 
-pub fn is_stop(char: Char) -> Bool {
+// What may close up to the end of a word, other than a quote or a dash.
+pub fn is_end_punctuation(char: Char) -> Bool {
   char is '.' | ',' | ';' | ':' | '!' | '?' | '…' | ')' | ']' | '}' | '»' or char == end_tag
 }
 
@@ -84,7 +85,7 @@ pub fn word_until(cells: [Cell], end: Int) -> Text {
 }
 
 // What stands beside a mark. An opening bracket is a gap to what follows it.
-pub type Side = gap | word | stop | dash
+pub type Side = gap | word | punctuation | dash
 
 pub fn side_before(cells: [Cell], at: Int) -> Side {
   char = neighbor(cells, at, -1)
@@ -112,6 +113,6 @@ fn is_see_through(char: Char) -> Bool {
 
 fn side_of(char: Char) -> Side {
   if is_blank(char) { return :gap }
-  if is_stop(char) { return :stop }
+  if is_end_punctuation(char) { return :punctuation }
   if is_dash(char) or char == '/' { :dash } else { :word }
 }

@@ -181,7 +181,7 @@ fn will_be_minus(cells: [Cell], at: Int) -> Bool {
 // Another dash may follow the closing quote, as in "But I--"--she stopped.
 fn ends_speech(cells: [Cell], at: Int) -> Bool {
   side = side_after(cells, at)
-  side is :gap | :stop or (side == :dash and may_close(char_at(cells, at + 1)))
+  side is :gap | :punctuation or (side == :dash and may_close(char_at(cells, at + 1)))
 }
 
 fn may_close(char: Char) -> Bool { char is '"' | '”' | '\'' | '’' }

@@ -29,7 +29,8 @@ pub fn is_doubtful(cells: [Cell], opening: Quote, closer: Quote, is_outermost: B
     closer.lean is :may_close(:feet | :inches, _) and is_space(char_at(cells, closer.at + 1))
   if not is_unsure and not may_measure { return false }
   for at in opening.at..closer.at {
-    if ends_sentence(cells, at) or (is_unsure and is_outermost and ends_paragraph(cells, at)) {
+    if looks_like_sentence_end(cells, at)
+        or (is_unsure and is_outermost and ends_paragraph(cells, at)) {
       return true
     }
   }
@@ -37,7 +38,9 @@ pub fn is_doubtful(cells: [Cell], opening: Quote, closer: Quote, is_outermost: B
   false
 }
 
-pub fn ends_sentence(cells: [Cell], at: Int) -> Bool {
+// This is for copy whose quotes aren't read yet, so it's rougher than `ends_sentence` in
+// periods.stet. It knows no abbreviation but a title, and doesn't look past a quote.
+pub fn looks_like_sentence_end(cells: [Cell], at: Int) -> Bool {
   cells[at].char is '.' | '!' | '?'
     and is_blank(char_at(cells, at + 1))
     and not ends_title(cells, at + 1)

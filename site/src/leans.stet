@@ -98,16 +98,16 @@ pub fn lean_by_context(cells: [Cell], at: Int) -> Lean {
 // Word processors often curl a mark the wrong way, so its curl only counts where its neighbors
 // don't decide.
 table lean_between(before: Side, char: Char, after: Side) -> Lean {
-  _              | '«' or '„' | _                      => :opens
-  _              | '»'        | _                      => :closes
-  :gap or :dash  | _          | :word                  => :opens
-  _              | '“' or '‘' | :dash                  => :opens
-  :gap           | _          | :dash                  => :opens
-  :word or :stop | _          | :gap or :stop or :dash => :closes
-  :dash          | '“' or '‘' | :gap                   => :either
-  _              | '“' or '‘' | _                      => :opens
-  _              | '”' or '’' | _                      => :closes
-  _              | _          | _                      => :either
+  _                     | '«' or '„' | _                             => :opens
+  _                     | '»'        | _                             => :closes
+  :gap or :dash         | _          | :word                         => :opens
+  _                     | '“' or '‘' | :dash                         => :opens
+  :gap                  | _          | :dash                         => :opens
+  :word or :punctuation | _          | :gap or :punctuation or :dash => :closes
+  :dash                 | '“' or '‘' | :gap                          => :either
+  _                     | '“' or '‘' | _                             => :opens
+  _                     | '”' or '’' | _                             => :closes
+  _                     | _          | _                             => :either
 }
 
 // For a mark that follows a figure.
@@ -153,7 +153,7 @@ const contractions: List<Text> = ["s", "d", "ll", "m", "re", "t", "ve"]
 // The word before a contraction may end in anything, as in "Inc.'s" or "C++'s".
 fn is_inside_word(cells: [Cell], at: Int) -> Bool {
   (is_alphanumeric(neighbor(cells, at, -1)) and is_alphanumeric(neighbor(cells, at, 1)))
-    or (side_before(cells, at) is :word | :stop
+    or (side_before(cells, at) is :word | :punctuation
       and contractions.has(word_from(cells, at + 1).lower_ascii()))
 }
 
@@ -189,13 +189,15 @@ fn before_word(cells: [Cell], at: Int) -> Lean {
   previous = word_until(cells, at - 1).lower_ascii()
   if char == '’' or is_clipped_and(cells, at) { return :settled(:apostrophe(:leading)) }
 
-  is_likely =
-    clipped_words.has(word) or is_decade(word) or (is_year(word) and previous is "of" | "in")
+  is_likely = clipped_words.has(word)
+    or is_decade(word)
+    or (is_clipped_year(word) and previous is "of" | "in")
   is_possible = char == '\'' and may_begin_clipped_word(cells, at)
   if is_likely or is_possible { :may_open(:apostrophe(:leading)) } else { :opens }
 }
 
-fn is_year(word: Str) -> Bool { word.size == 2 and word.parse_digits(10) is not none }
+// Such as the 87 of '87.
+fn is_clipped_year(word: Str) -> Bool { word.size == 2 and word.parse_digits(10) is not none }
 
 fn is_decade(word: Str) -> Bool {
   word.size == 3 and word[0].is_digit() and word.ends_with("0s")
@@ -204,16 +206,16 @@ fn is_decade(word: Str) -> Bool {
 pub fn may_begin_clipped_word(cells: [Cell], at: Int) -> Bool {
   word = word_from(cells, at + 1).lower_ascii()
   is_clipped = clipped_words.has(word) or perhaps_clipped_words.has(word)
-  family_of(cells[at].char) == :single and (is_clipped or is_year(word) or is_decade(word))
+  family_of(cells[at].char) == :single and (is_clipped or is_clipped_year(word) or is_decade(word))
 }
 
 // Such as the mark of "get 'em", "the '80s were" or "of '87,", but not that of "the '80s Hits'
 // album" or of "in '10 easy steps'".
 pub fn reads_as_clipped(cells: [Cell], at: Int) -> Bool {
   word = word_from(cells, at + 1)
-  if not is_year(word) and not is_decade(word) { return clipped_words.has(word) }
+  if not is_clipped_year(word) and not is_decade(word) { return clipped_words.has(word) }
   next = char_at(cells, run_end(cells, at + 1 + word.size, context.is_space))
-  may_be_title = if is_year(word) { is_letter(next) } else { unicode.is_upper(next) }
+  may_be_title = if is_clipped_year(word) { is_letter(next) } else { unicode.is_upper(next) }
   word_until(cells, at - 1).lower_ascii() is "the" | "of" | "in" | "early" | "late"
     and not may_be_title
 }

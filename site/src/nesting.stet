@@ -209,7 +209,7 @@ fn Nesting.read_quote(edit self, cells: [Cell], quote: Quote, ahead: Ahead) {
     :may_close(otherwise, false) if @is_doubled(quote, ahead) => @mark(cells, quote, otherwise)
     :may_close(otherwise, false) if @holds_another(cells, quote, ahead) =>
       @mark(cells, quote, otherwise, is_guess: true)
-    :may_close(otherwise, false) if @goes_on(cells, quote, ahead) =>
+    :may_close(otherwise, false) if @would_leave_stray(cells, quote, ahead) =>
       @mark(cells, quote, otherwise, is_guess: true)
     :may_close(otherwise, false) if is_outranked(cells, quote, ahead) =>
       @mark(cells, quote, otherwise, is_guess: true)
@@ -241,7 +241,7 @@ fn Nesting.is_doubled(self, quote: Quote, ahead: Ahead) -> Bool {
 
 // Whether a mark is still to come that would be a stray if this possessive closed the quotation, as
 // in 'We saw the Joneses', and left,' she said.
-fn Nesting.goes_on(self, cells: [Cell], quote: Quote, ahead: Ahead) -> Bool {
+fn Nesting.would_leave_stray(self, cells: [Cell], quote: Quote, ahead: Ahead) -> Bool {
   next = ahead.quotes.get(count_unsure(ahead.quotes)) else return false
   (next.family, next.lean) == (quote.family, :closes)
     and looks_like_apostrophe(cells, quote.at)
@@ -253,9 +253,9 @@ fn Nesting.goes_on(self, cells: [Cell], quote: Quote, ahead: Ahead) -> Bool {
 fn Nesting.holds_another(self, cells: [Cell], quote: Quote, ahead: Ahead) -> Bool {
   if cells[quote.at].char != '’' { return false }
   rest = outlook(ahead.quotes[count_unsure(ahead.quotes)..], quote.family)
-  may_go_on = rest.closer == :possible or @resumed_by(first_quotes(ahead.later)) == @open.size
+  may_end_later = rest.closer == :possible or @resumed_by(first_quotes(ahead.later)) == @open.size
   rest.passes_another
-    and (rest.closer == :likely or (may_go_on and looks_like_apostrophe(cells, quote.at)))
+    and (rest.closer == :likely or (may_end_later and looks_like_apostrophe(cells, quote.at)))
 }
 
 // How many hints say that a quotation goes on past this mark, and closes in a later paragraph. If
@@ -306,18 +306,18 @@ fn Nesting.close_or_yield(
 ) {
   rest = outlook(ahead.quotes, quote.family)
   is_resumed = @resumed_by(first_quotes(ahead.later)) == @open.size
-  may_go_on = rest.closer == :possible or is_resumed
-  will_go_on = rest.closer == :likely or (is_resumed and @open.size > 1)
+  may_end_later = rest.closer == :possible or is_resumed
+  will_end_later = rest.closer == :likely or (is_resumed and @open.size > 1)
   if rest.last_closer is some(rival) and outranks(cells, quote, rival) and not rest.passes_another {
     @close(cells, quote, is_guess: true)
-  } else if will_go_on or (may_go_on and rest.passes_another) {
+  } else if will_end_later or (may_end_later and rest.passes_another) {
     is_length = otherwise is not :apostrophe(_) and looks_like_length(cells, quote.at)
     is_guess = not is_length and rest.last_closer is some(rival) and may_not_close(cells, rival)
     @mark(cells, quote, otherwise, is_guess: is_guess)
   } else if is_outranked(cells, quote, ahead) {
     @mark(cells, quote, otherwise, is_guess: true)
   } else {
-    @close_unless_wrapped(cells, quote, ahead, otherwise, may_go_on or rest.meets_title)
+    @close_unless_wrapped(cells, quote, ahead, otherwise, may_end_later or rest.meets_title)
   }
 }
 

@@ -1,8 +1,8 @@
 // What every reader of numbers needs: where one begins and ends, and what its figures come to.
 import ./cells { Cell }
 import ./context {
-  char_at, is_alphanumeric, is_currency, is_figure, is_letter, is_space, is_stop, run_end,
-  run_start, side_before, text_between,
+  char_at, is_alphanumeric, is_currency, is_figure, is_letter, is_space, is_end_punctuation,
+  run_end, run_start, side_before, text_between,
 }
 import ./spaces { unit_end }
 import ./terms { terms_around }
@@ -26,7 +26,7 @@ pub fn is_in_number(char: Char) -> Bool {
 
 // It takes in any letters that are closed up, but a period or a comma at its end is the sentence's.
 pub fn number_end(cells: [Cell], start: Int) -> Int {
-  max(start, run_start(cells, run_end(cells, start, is_in_number), is_stop))
+  max(start, run_start(cells, run_end(cells, start, is_in_number), is_end_punctuation))
 }
 
 // Whether a number isn't the end of something else, such as $3, 12/3 or 1-3.

@@ -127,7 +127,7 @@ fn Singly.has_two_marks(self, at: Int) -> Bool {
 fn Singly.has_lone_partner(self, at: Int) -> Bool {
   quotation = quotation_of(@nesting, at) else return false
   ends_of(quotation).any(end => {
-    typed_family(@prose[end]) == :single and not is_in_any(@touching, end)
+    typed_family(@prose[end]) == :single and not is_in_pair(@touching, end)
   })
 }
 
@@ -186,7 +186,7 @@ fn Doubly.fit_of(self, pair: Int) -> Fit {
   }
 
   origins = ends.map(end => @text.origins[end])
-  if origins.all(end => is_in_any(@touching, end)) { return :pairs(origins) }
+  if origins.all(end => is_in_pair(@touching, end)) { return :pairs(origins) }
   is_sure = is_line_sound and lean_at(cells, at) != :either
   if is_sure and ends.all(end => is_double(cells[end])) { :double_quote } else { :nothing }
 }
@@ -204,7 +204,7 @@ fn is_double(cell: Cell) -> Bool {
   if cell.hand is none { family_of(cell.char) != :single } else { cell.replaced is not none }
 }
 
-fn is_in_any(pairs: [Int], at: Int) -> Bool {
+fn is_in_pair(pairs: [Int], at: Int) -> Bool {
   pairs.get(pairs.partition_point(start => start + 1 < at)) is some(next) and next <= at
 }
 

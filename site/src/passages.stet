@@ -13,7 +13,7 @@ pub data Passage { start: Int, end: Int, trouble: Mark }
 
 fn Passage.has(self, at: Int) -> Bool { @start <= at < @end }
 
-pub fn is_in_any(passages: [Passage], at: Int) -> Bool {
+pub fn is_in_passage(passages: [Passage], at: Int) -> Bool {
   claim if result {
     any passage in passages { passage.start <= at < passage.end }
   }
@@ -40,11 +40,12 @@ pub spec fn are_narrow(passages: [Passage], cells: [Cell], quotations: [Quotatio
 spec fn Passage.is_narrow(self, cells: [Cell], quotations: [Quotation]) -> Bool {
   opaque
   every at in @start..@end {
-    @trouble.start <= at < @trouble.end or is_inside_passage(cells, quotations, at)
+    @trouble.start <= at < @trouble.end or keeps_passage_open(cells, quotations, at)
   }
 }
 
-spec fn is_inside_passage(cells: [Cell], quotations: [Quotation], at: Int) -> Bool {
+// It's no paragraph's end, or else a quotation runs through it.
+spec fn keeps_passage_open(cells: [Cell], quotations: [Quotation], at: Int) -> Bool {
   (0 <= at < cells.size and not ends_paragraph(cells, at))
     or any around in quotations { around.start < at < around.end }
 }
@@ -81,7 +82,7 @@ pub fn passages_in(cells: [Cell], quotations: [Quotation]) -> List<Span> {
 // The passage that a span stands in.
 fn passage_over(cells: [Cell], quotations: [Quotation], span: Span) -> Span {
   claim every at in result.start..result.end {
-    span.start <= at < span.end or is_inside_passage(cells, quotations, at)
+    span.start <= at < span.end or keeps_passage_open(cells, quotations, at)
   }
 
   var start = span.start, end = span.end

@@ -117,15 +117,15 @@ pub fn words_around(draft: Draft, mark: Mark) -> (Text, Text) {
   span = draft.shown_span(mark)
   before = text_between(draft.shown(), span.start - excerpt_reach, span.start)
   after = text_between(draft.shown(), span.end, span.end + excerpt_reach)
-  (line_end(before), line_start(after))
+  (excerpt_before(before), excerpt_after(after))
 }
 
-fn line_end(text: Str) -> Text {
+fn excerpt_before(text: Str) -> Text {
   if text.cut_last('\n').1 is some(line) { return line }
   if text.char_count() < excerpt_reach { text } else { "…{text.cut(' ').1 else text}" }
 }
 
-fn line_start(text: Str) -> Text {
+fn excerpt_after(text: Str) -> Text {
   if text.has('\n') or text.char_count() < excerpt_reach { return text.cut('\n').0 }
   "{text.cut_last(' ').0}…"
 }

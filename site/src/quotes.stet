@@ -17,7 +17,7 @@ pub data Quote {
 pub data Paragraph { end: Int = 0, quotes: List<Quote> = [] }
 
 // No real quotation has this many quotes or paragraphs in it. The limit bounds the time taken.
-const reach = 5000
+const max_ahead = 5000
 
 // Blank lines aren't paragraphs.
 pub fn paragraphs_of(cells: [Cell]) -> List<Paragraph> {
@@ -71,7 +71,7 @@ pub type Closer = missing | possible | likely
 
 pub fn outlook(ahead: [Quote], family: Family) -> Outlook {
   var found = Outlook {}, depth = 0
-  for quote in ahead[..min(ahead.size, reach)] {
+  for quote in ahead[..min(ahead.size, max_ahead)] {
     closer = as_closer(quote.lean)
     if quote.lean == :opens {
       if depth == 0 and quote.family == family { break }
@@ -100,7 +100,7 @@ pub fn outlook(ahead: [Quote], family: Family) -> Outlook {
 
 // How many single marks come next that aren't sure to open or close anything.
 pub fn count_unsure(ahead: [Quote]) -> Int {
-  near = ahead[..min(ahead.size, reach)]
+  near = ahead[..min(ahead.size, max_ahead)]
   near.find_where(quote => {
     quote.family != :single or quote.lean is :opens | :closes or quote.may_begin_title
   }) else near.size
@@ -115,7 +115,7 @@ pub table as_closer(lean: Lean) -> Closer {
 // Whether the quotes ahead can close two quotations in the same marks, as in "a "b" c".
 pub fn closes_two(ahead: [Quote], family: Family) -> Bool {
   var open = 2
-  for quote in ahead[..min(ahead.size, reach)] {
+  for quote in ahead[..min(ahead.size, max_ahead)] {
     if quote.family != family { continue }
     if quote.lean == :opens { open += 1 }
     closer = as_closer(quote.lean)
@@ -140,7 +140,7 @@ pub fn closes_later_inside(paragraphs: [Paragraph], inner: Family, outer: Family
 }
 
 fn later_closer(paragraphs: [Paragraph], family: Family, closer: Closer) -> Int? {
-  for paragraph in paragraphs[..min(paragraphs.size, reach)] {
+  for paragraph in paragraphs[..min(paragraphs.size, max_ahead)] {
     var is_in_another = false
     for quote in paragraph.quotes {
       if quote.family != family {

@@ -67,14 +67,14 @@ pub fn ends_reference(cells: [Cell], end: Int) -> Bool {
 pub fn ends_title(cells: [Cell], end: Int) -> Bool {
   if char_at(cells, end - 1) != '.' { return titles.has(word_until(cells, end)) }
   word = word_until(cells, end - 1)
-  has_other_initial = is_initial(cells, end + 1) or is_initial(cells, end - 5)
-  is_title(word) or (is_initial(cells, end - 2) and has_other_initial)
+  has_other_initial = is_capital_and_period(cells, end + 1) or is_capital_and_period(cells, end - 5)
+  is_title(word) or (is_capital_and_period(cells, end - 2) and has_other_initial)
 }
 
 // The M of "Monsieur" is only one before a period.
 pub fn is_title(word: Str) -> Bool { titles.has(word) or word == "M" }
 
-fn is_initial(cells: [Cell], at: Int) -> Bool {
+fn is_capital_and_period(cells: [Cell], at: Int) -> Bool {
   stands_alone = not context.is_alphanumeric(char_at(cells, at - 1))
   stands_alone and unicode.is_upper(char_at(cells, at)) and char_at(cells, at + 1) == '.'
 }

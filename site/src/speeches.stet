@@ -3,14 +3,14 @@
 // "We saw the girls' looks closed. So whenever its keys make a sound speech, it's read by those.
 import ./cells { Cell, Sight }
 import ./context { char_at, is_blank, is_in_word, is_letter, run_start }
-import ./doubts { ends_sentence }
+import ./doubts { looks_like_sentence_end }
 import ./draft { Draft }
 import ./edges { keys_until }
 import ./keeping { at_rest }
 import ./leans { family_in, family_of, is_free_single, looks_like_apostrophe, looks_like_closer }
 import ./marks { mark_over }
 import ./nesting { Quotation }
-import ./passages { is_in_any, paragraphs_and_next }
+import ./passages { is_in_passage, paragraphs_and_next }
 import ./reading { Reading, reading_of }
 import ./sights { with_sights }
 import ./spans { Span, grown }
@@ -59,7 +59,8 @@ fn speech_to_reread(
   speech = Speech(draft, keys, quoted, added, is_interruption)
   is_due = keys.start <= quoted.start < last_quote
     and (last_quote + 1 == added.start
-      or (is_interruption and (speech.is_in_doubt() or is_in_any(draft.cleanup.unset, last_quote))))
+      or (is_interruption
+        and (speech.is_in_doubt() or is_in_passage(draft.cleanup.unset, last_quote))))
   if is_due or is_retaken or speech.is_changed_by_key() { speech } else { none }
 }
 
@@ -300,7 +301,7 @@ fn quoted_sentences(way: Way) -> Int {
   var count = 0
   for one in way.quotations {
     for at in one.start..one.end {
-      if ends_sentence(way.cells, at) { count += 1 }
+      if looks_like_sentence_end(way.cells, at) { count += 1 }
     }
   }
 

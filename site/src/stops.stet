@@ -4,7 +4,7 @@ import ./cleanup { Cleanup }
 import ./context { char_at, is_alphanumeric, is_space, is_tag, run_start }
 import ./leans { family_of }
 import ./marks { Placement }
-import ./passages { is_in_any }
+import ./passages { is_in_passage }
 import ./periods { ends_abbreviation, is_in_ellipsis, meets_dots }
 import ./rows { Closing, Row, closings_of, is_comma_or_period, rows_of }
 import ./run_ins { begins_with_capital, run_ins_of }
@@ -24,7 +24,7 @@ pub fn stops_of(source: [Cell], cleanup: Cleanup, style: Style) -> List<Stop> {
   for row in rows {
     found = row.touched(prose).filter(at => is_stop(prose, cells, row, at))
     for at in found.filter(place => cells[place].hand is none) {
-      reason: Placement? = if is_in_any(cleanup.unset, cleanup.setting.origins[at]) {
+      reason: Placement? = if is_in_passage(cleanup.unset, cleanup.setting.origins[at]) {
         :unset
       } else if found.size > 1 or is_comma_or_period(char_at(prose, at + 1)) {
         :crowded

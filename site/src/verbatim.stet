@@ -2,8 +2,8 @@
 // changes.
 import ./cells { Cell }
 import ./context {
-  Side, char_at, end_tag, is_alphanumeric, is_blank, is_letter, is_stop, run_end, run_start,
-  side_before, start_tag, text_between, word_from, word_until,
+  Side, char_at, end_tag, is_alphanumeric, is_blank, is_letter, is_end_punctuation, run_end,
+  run_start, side_before, start_tag, text_between, word_from, word_until,
 }
 import ./tags { last_comment_close, markup_end }
 
@@ -52,7 +52,10 @@ fn masks_for(cells: [Cell], start: Int, before: Side) -> (Char, Char) {
   // A line break ends one thing and begins another, and a tag that touches a word does neither.
   name = word_from(cells, start + 1).lower_ascii()
   if name == "br" { return (end_tag, start_tag) }
-  (start_tag, if inline_tags.has(name) and before is :word | :stop { end_tag } else { start_tag })
+  (
+    start_tag,
+    if inline_tags.has(name) and before is :word | :punctuation { end_tag } else { start_tag },
+  )
 }
 
 // The stretch that the character here gives away, which always includes that character.
@@ -119,7 +122,7 @@ fn address(cells: [Cell], at: Int) -> (Int, Int) {
   )
   right = run_end(cells, at, is_in_address)
   start = run_end(cells, left, char => char is '-' | '.' | '\'')
-  end = run_start(cells, right, char => is_stop(char) or char == '\'')
+  end = run_start(cells, right, char => is_end_punctuation(char) or char == '\'')
   (min(start, at), host_end(cells, at, end) else max(end, at + 1))
 }
 

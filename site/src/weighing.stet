@@ -24,7 +24,7 @@ pub fn weighed(take draft: Draft, added: Span) -> Draft {
     return draft
   }
 
-  near = reach_of(draft, added) else return draft
+  near = span_to_weigh(draft, added) else return draft
   around = paragraphs_round(draft.source, near)
   Span { start, end } = paragraphs_and_next(draft.source, near)
   cells = draft.source[start..end]
@@ -55,12 +55,12 @@ pub fn retaken(draft: Draft, start: Int, noted: [Cell]) -> Draft {
 }
 
 // The edit, the marks round it that have changed, and each quotation that they're part of. It's
-// none if the passage's quotes are all just as she saw them, as they are after most edits.
-fn reach_of(draft: Draft, added: Span) -> Span? {
+// none if its paragraphs' quotes are all just as she saw them, as they are after most edits.
+fn span_to_weigh(draft: Draft, added: Span) -> Span? {
   var quotations = draft.cleanup.reading.quotations
-  passage = paragraphs_round(draft.source, grown(added, quotations))
-  is_sound = not is_upset(draft, passage) and changed_in(draft, passage).is_empty()
-  if is_sound and not marks_in(draft, passage).any(mark => is_new(draft, mark)) { return none }
+  paragraphs = paragraphs_round(draft.source, grown(added, quotations))
+  is_sound = not is_upset(draft, paragraphs) and changed_in(draft, paragraphs).is_empty()
+  if is_sound and not marks_in(draft, paragraphs).any(mark => is_new(draft, mark)) { return none }
 
   // By what was shown, a loose end may have a partner in any other paragraph.
   if not is_sound or quotations.any(one => not one.is_closed) {

@@ -1,9 +1,7 @@
 // Follows a quotation over a line that an e-mail has broken, and that its writer didn't end.
 import ./cells { Cell }
-import ./context { char_at, is_alphanumeric, is_blank, run_end, run_start, word_until, is_letter }
-import ./leans {
-  is_before_name, looks_like_apostrophe, looks_like_closer, looks_like_length, surely_closes,
-}
+import ./context { char_at, is_alphanumeric, is_blank, is_letter, run_end, run_start, word_until }
+import ./leans { looks_like_apostrophe, looks_like_closer, looks_like_length, surely_closes }
 import ./quotes { Closer, Quote, as_closer, count_unsure, outlook }
 
 // Whether no line from `start` up to `end` stops where a sentence does, as in a wrapped e-mail.
@@ -40,10 +38,10 @@ fn line_end(cells: [Cell], at: Int) -> Int { run_end(cells, at, char => char != 
 
 // This many characters, with no line that ends a sentence, are a list and not an e-mail's sentence.
 // Without a limit, each line of that list would look along all the rest.
-const reach = 1000
+const max_wrapped_size = 1000
 
 fn within_reach(ahead: [Quote], from: Int) -> [Quote] {
-  ahead[..ahead.partition_point(quote => quote.at <= from + reach)]
+  ahead[..ahead.partition_point(quote => quote.at <= from + max_wrapped_size)]
 }
 
 // The best mark to close a quotation, among the quotes ahead that come after the first `skipped`.
