@@ -14,14 +14,18 @@ pub type Family = single | double | angle
 // Only nesting.stet may call a mark an opening or a closing one, since it has to pair them.
 pub type Unpaired = Role where it is not :opening(_) | :closing(_)
 
+// The last mark of 'Emma' is firm, and closes unless something speaks against that. That of
+// "the boys' club" is yielding, and leaves the closing to a likelier mark further on.
+pub type Grip = firm | yielding
+
 pub type Lean =
   | opens
   | closes
   | either
   // It opens a quotation if something closes that. If not, it has this role, or is left alone.
   | may_open(otherwise: Unpaired?)
-  // It closes a quotation that's open. One that `yields` leaves that to a likelier mark further on.
-  | may_close(otherwise: Unpaired, yields: Bool)
+  // It may close a quotation that's open. If not, it has this role.
+  | may_close(otherwise: Unpaired, grip: Grip)
   | settled(Unpaired)
 
 pub fn family_of(char: Char) -> Family? {
@@ -122,7 +126,7 @@ fn measure(cells: [Cell], at: Int) -> Lean? {
   is_by = next is 'x' | '×' and char_at(cells, at + 2).is_digit()
   is_height = if role == :feet { next.is_digit() } else { follows_feet(cells, at) }
   if is_by or is_height { return :settled(role) }
-  if role == :inches or not is_letter(next) { return :may_close(role, true) }
+  if role == :inches or not is_letter(next) { return :may_close(role, :yielding) }
 
   // The mark of 6'W or of 33°52'S is one, but not that of 1990'S.
   is_minutes = char_at(cells, run_start(cells, at, is_figure) - 1) == '°'
@@ -172,7 +176,7 @@ fn beside_symbol(cells: [Cell], at: Int) -> Lean {
 
   if not follows_word { return before_word(cells, at) }
   is_elided = elided_words.has(word_until(cells, at).lower_ascii())
-  if is_elided { :may_close(:apostrophe(:inside), true) } else { after_word(cells, at) }
+  if is_elided { :may_close(:apostrophe(:inside), :yielding) } else { after_word(cells, at) }
 }
 
 const clipped_words: List<Text> = ["tis", "twas", "twere", "twill", "twould", "em", "til"]
@@ -224,7 +228,10 @@ fn after_word(cells: [Cell], at: Int) -> Lean {
   if is_clipped_and(cells, at - 2) { return :settled(:apostrophe(:trailing)) }
   word = word_until(cells, at).lower_ascii()
   may_own = word.ends_with("s") and has_word_next(cells, at)
-  :may_close(:apostrophe(:trailing), may_own or may_be_clipped(word))
+  :may_close(
+    :apostrophe(:trailing),
+    if may_own or may_be_clipped(word) { :yielding } else { :firm },
+  )
 }
 
 fn may_be_clipped(word: Str) -> Bool { word.ends_with("in") or word is "o" | "ol" | "an" | "th" }
@@ -251,7 +258,7 @@ pub fn is_between_words(cells: [Cell], at: Int) -> Bool {
 pub fn surely_closes(cells: [Cell], at: Int) -> Bool {
   match lean_at(cells, at) {
     :closes => true
-    :may_close(_, false) => not looks_like_apostrophe(cells, at) and not has_word_next(cells, at)
+    :may_close(_, :firm) => not looks_like_apostrophe(cells, at) and not has_word_next(cells, at)
     else => false
   }
 }

@@ -16,10 +16,11 @@ test "a single mark may drop a letter" {
   expect first_lean("rock 'n' roll") == :settled(:apostrophe(:leading))
   expect first_lean("the letter 'n' is") == :may_open(:apostrophe(:leading))
   expect first_lean(each("'Tis", "the ‘90s", "'cause")) == :may_open(:apostrophe(:leading))
-  expect first_lean(each("boys' club", "goin' home")) == :may_close(:apostrophe(:trailing), true)
+  expect first_lean(each("boys' club", "goin' home"))
+    == :may_close(:apostrophe(:trailing), :yielding)
 }
 
 test "a mark after a digit may be a measure" {
   expect first_lean(each("5'10", "8'x10")) == :settled(:feet)
-  expect first_lean(`12" pizza`) == :may_close(:inches, true)
+  expect first_lean(`12" pizza`) == :may_close(:inches, :yielding)
 }

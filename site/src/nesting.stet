@@ -3,8 +3,8 @@ import ./cells { Cell, is_free }
 import ./context { free_end, free_start, is_space }
 import ./doubts { are_no_pair, is_doubtful, may_not_close }
 import ./leans {
-  Family, Lean, Unpaired, is_before_placed_stop, is_between_words, is_struck_twice, lean_by_context,
-  looks_like_apostrophe, looks_like_length, reads_as_clipped, surely_closes,
+  Family, Grip, Lean, Unpaired, is_before_placed_stop, is_between_words, is_struck_twice,
+  lean_by_context, looks_like_apostrophe, looks_like_length, reads_as_clipped, surely_closes,
 }
 import ./marks { Mark, Role }
 import ./quotes {
@@ -143,7 +143,7 @@ fn Nesting.end_paragraph(edit self, cells: [Cell], end: Int, ahead: Ahead) {
       return
     }
 
-    @end_innermost(end, false)
+    @end_innermost(end)
   }
 }
 
@@ -185,6 +185,8 @@ fn Nesting.family_meant(self, cells: [Cell], quote: Quote, ahead: Ahead) -> Fami
   if is_needed { innermost.family } else { quote.family }
 }
 
+// A mark's lean says what it usually is, and each guard is the one exception to the arm below it.
+// A mark is awaited if it's of the kind that opened the innermost quotation.
 fn Nesting.read_quote(edit self, cells: [Cell], quote: Quote, ahead: Ahead) {
   claim if (old self).adds_up(cells) { @adds_up(cells) }
 
@@ -203,18 +205,91 @@ fn Nesting.read_quote(edit self, cells: [Cell], quote: Quote, ahead: Ahead) {
       @mark(cells, quote, role, is_guess: not is_awaited and could_open(cells, quote, ahead))
     }
     :may_close(otherwise, _) if not is_awaited => @mark(cells, quote, otherwise)
-    :may_close(otherwise, _) if @hints_of_running_on(cells, quote, ahead) >= 2 =>
-      @mark(cells, quote, otherwise, is_guess: @hints_of_running_on(cells, quote, ahead) == 2)
-    :may_close(otherwise, true) => @close_or_yield(cells, quote, ahead, otherwise)
-    :may_close(otherwise, false) if @is_doubled(quote, ahead) => @mark(cells, quote, otherwise)
-    :may_close(otherwise, false) if @holds_another(cells, quote, ahead) =>
-      @mark(cells, quote, otherwise, is_guess: true)
-    :may_close(otherwise, false) if @would_leave_stray(cells, quote, ahead) =>
-      @mark(cells, quote, otherwise, is_guess: true)
-    :may_close(otherwise, false) if is_outranked(cells, quote, ahead) =>
-      @mark(cells, quote, otherwise, is_guess: true)
-    :may_close(otherwise, false) => @close_unless_wrapped(cells, quote, ahead, otherwise, false)
+    :may_close(otherwise, grip) => {
+      Ruling { closes, is_guess } = @ruling_on(cells, quote, ahead, otherwise, grip)
+      if closes {
+        @close(cells, quote, is_guess: is_guess)
+      } else {
+        @mark(cells, quote, otherwise, is_guess: is_guess)
+      }
+    }
     :settled(role) => @mark(cells, quote, role, is_guess: is_struck_twice(cells, quote.at - 1))
+  }
+}
+
+// A mark that may close the innermost quotation does so, or is passed over as an apostrophe or a
+// prime.
+type Ruling { closes: Bool, is_guess: Bool }
+
+// The later paragraphs are asked first. A quotation that runs on into one can't end here, whatever
+// this paragraph suggests, and three hints of that leave nothing to list.
+fn Nesting.ruling_on(
+  self,
+  cells: [Cell],
+  quote: Quote,
+  ahead: Ahead,
+  otherwise: Unpaired,
+  grip: Grip,
+) -> Ruling {
+  hints = @hints_of_running_on(cells, quote, ahead)
+  if hints >= 2 { return Ruling { closes: false, is_guess: hints == 2 } }
+  match grip {
+    :firm => @ruling_on_firm(cells, quote, ahead)
+    :yielding => @ruling_on_yielding(cells, quote, ahead, otherwise)
+  }
+}
+
+// A doubled mark comes first, since it's sure, and `would_leave_stray` would make a guess of it.
+// The next three all lead to the same guess, so their order doesn't matter.
+fn Nesting.ruling_on_firm(self, cells: [Cell], quote: Quote, ahead: Ahead) -> Ruling {
+  if @is_doubled(quote, ahead) { return Ruling { closes: false, is_guess: false } }
+  has_better_end = @holds_another(cells, quote, ahead)
+    or @would_leave_stray(cells, quote, ahead)
+    or is_outranked(cells, quote, ahead)
+  if has_better_end { return Ruling { closes: false, is_guess: true } }
+  @ruling_on_last(cells, quote, ahead)
+}
+
+// This decides the middle mark of 'the boys' club' or of "a 12" pizza". A figure that outranks the
+// later mark comes first, since it would otherwise yield to that. Yielding comes before being
+// outranked, since it needn't be a guess.
+fn Nesting.ruling_on_yielding(
+  self,
+  cells: [Cell],
+  quote: Quote,
+  ahead: Ahead,
+  otherwise: Unpaired,
+) -> Ruling {
+  rest = outlook(ahead.quotes, quote.family)
+  is_resumed = @resumed_by(first_quotes(ahead.later)) == @open.size
+  may_end_later = rest.closer == :possible or is_resumed
+  will_end_later = rest.closer == :likely or (is_resumed and @open.size > 1)
+  if rest.last_closer is some(rival) and outranks(cells, quote, rival) and not rest.passes_another {
+    Ruling { closes: true, is_guess: true }
+  } else if will_end_later or (may_end_later and rest.passes_another) {
+    is_length = otherwise is not :apostrophe(_) and looks_like_length(cells, quote.at)
+    is_guess = not is_length and rest.last_closer is some(rival) and may_not_close(cells, rival)
+    Ruling { closes: false, is_guess }
+  } else if is_outranked(cells, quote, ahead) {
+    Ruling { closes: false, is_guess: true }
+  } else {
+    @ruling_on_last(cells, quote, ahead, is_guess: may_end_later or rest.meets_title)
+  }
+}
+
+// Nothing else in the paragraph closes the quotation, but an e-mail may have cut that short.
+fn Nesting.ruling_on_last(
+  self,
+  cells: [Cell],
+  quote: Quote,
+  ahead: Ahead,
+  is_guess: Bool = false,
+) -> Ruling {
+  opening = @open[@open.size - 1]
+  match rival_in_later(cells, opening, quote, ahead.all_quotes, ahead.quotes.size) {
+    :likely => Ruling { closes: false, is_guess: true }
+    :possible => Ruling { closes: true, is_guess: true }
+    :missing => Ruling { closes: true, is_guess }
   }
 }
 
@@ -296,48 +371,6 @@ fn closer_in_later(rest: Outlook, quote: Quote, ahead: Ahead) -> Int? {
   }
 }
 
-// This decides the middle mark of 'the boys' club' or of "a 12" pizza".
-fn Nesting.close_or_yield(
-  edit self,
-  cells: [Cell],
-  quote: Quote,
-  ahead: Ahead,
-  otherwise: Unpaired,
-) {
-  rest = outlook(ahead.quotes, quote.family)
-  is_resumed = @resumed_by(first_quotes(ahead.later)) == @open.size
-  may_end_later = rest.closer == :possible or is_resumed
-  will_end_later = rest.closer == :likely or (is_resumed and @open.size > 1)
-  if rest.last_closer is some(rival) and outranks(cells, quote, rival) and not rest.passes_another {
-    @close(cells, quote, is_guess: true)
-  } else if will_end_later or (may_end_later and rest.passes_another) {
-    is_length = otherwise is not :apostrophe(_) and looks_like_length(cells, quote.at)
-    is_guess = not is_length and rest.last_closer is some(rival) and may_not_close(cells, rival)
-    @mark(cells, quote, otherwise, is_guess: is_guess)
-  } else if is_outranked(cells, quote, ahead) {
-    @mark(cells, quote, otherwise, is_guess: true)
-  } else {
-    @close_unless_wrapped(cells, quote, ahead, otherwise, may_end_later or rest.meets_title)
-  }
-}
-
-// Nothing else in the paragraph closes the quotation, but an e-mail may have cut that short.
-fn Nesting.close_unless_wrapped(
-  edit self,
-  cells: [Cell],
-  quote: Quote,
-  ahead: Ahead,
-  otherwise: Unpaired,
-  is_guess: Bool,
-) {
-  opening = @open[@open.size - 1]
-  match rival_in_later(cells, opening, quote, ahead.all_quotes, ahead.quotes.size) {
-    :likely => @mark(cells, quote, otherwise, is_guess: true)
-    :possible => @close(cells, quote, is_guess: true)
-    :missing => @close(cells, quote, is_guess: is_guess)
-  }
-}
-
 // Where a quotation could end after a figure or after a word, it ends after the figure. One hint of
 // feet isn't enough to change that, since finished text such as ‘Keb’ Mo’ 2027’ can have one too.
 fn outranks(cells: [Cell], quote: Quote, rival: Quote) -> Bool {
@@ -365,7 +398,7 @@ fn Nesting.begin(edit self, cells: [Cell], quote: Quote, ahead: Ahead) {
   // a finished ‘, apostrophes make that count too unsure.
   if @open.last()?.family == quote.family {
     is_nested = cells[quote.at].char != '‘' and closes_two(ahead.quotes, quote.family)
-    if not is_nested { @end_innermost(quote.at, false) }
+    if not is_nested { @end_innermost(quote.at) }
   }
 
   @mark(cells, quote, :opening(@open.size))
@@ -382,8 +415,8 @@ fn Nesting.close(edit self, cells: [Cell], quote: Quote, is_guess: Bool = false)
 
   is_unsure = quote.at == @guessed_closer
     or (is_doubtful(cells, @open[depth], quote, depth == 0) and not @has_guess_in(@open[depth]))
-  while @open.size > depth + 1 { @end_innermost(quote.at, false) }
-  @end_innermost(quote.at + 1, true)
+  while @open.size > depth + 1 { @end_innermost(quote.at) }
+  @end_innermost(quote.at + 1, is_closed: true)
   @mark(cells, quote, :closing(depth), is_guess: is_guess or is_unsure)
 }
 
@@ -398,7 +431,7 @@ table stray(family: Family) -> Role {
   :angle  => :stray(:close_angle)
 }
 
-fn Nesting.end_innermost(edit self, end: Int, is_closed: Bool) {
+fn Nesting.end_innermost(edit self, end: Int, is_closed: Bool = false) {
   opening = @open.pop() else panic("a quotation is open")
   @quotations.push(Quotation { start: opening.at, end, depth: @open.size, is_closed })
 }

@@ -107,9 +107,9 @@ pub fn count_unsure(ahead: [Quote]) -> Int {
 }
 
 pub table as_closer(lean: Lean) -> Closer {
-  :closes or :may_close(_, false) => :likely
-  :either or :may_close(_, true)  => :possible
-  else                            => :missing
+  :closes or :may_close(_, :firm)     => :likely
+  :either or :may_close(_, :yielding) => :possible
+  else                                => :missing
 }
 
 // Whether the quotes ahead can close two quotations in the same marks, as in "a "b" c".
