@@ -1,4 +1,4 @@
-import ./cells { cells_of, text_of }
+import ./cells { cells_of }
 import ./draft { Draft }
 import ./signs { Sign }
 import ./snapshot { snapshot_of }
